@@ -1,0 +1,43 @@
+test "names that differ only in case, or in how an accent is typed, have one key" {
+  (a, b) = each(
+    ("IMG_1.JPG", "img_1.jpg"),
+    ("Émile.jpg", "éMILE.JPG"),
+    ("\u{e9}.jpg", "E\u{301}.jpg"),
+    ("Straße.jpg", "STRASSE.jpg"),
+    ("Straße.jpg", "STRA\u{1e9e}E.jpg"),
+    ("ΟΔΟΣ.jpg", "οδος.jpg"),
+    ("IŞIK.jpg", "ışık.jpg"),
+    ("\u{212a}.jpg", "k.jpg"),
+  )
+  expect key_of(a) == key_of(b)
+}
+
+expect key_of("resume.jpg") != key_of("résumé.jpg")
+expect key_of("a.jpg") != key_of(" a.jpg")
+
+test "no change of case changes a key" (text: Text) {
+  expect key_of(unicode.upper(unicode.nfd(text))) == key_of(text)
+  expect key_of(unicode.lower(text)) == key_of(text)
+  expect key_of(unicode.nfc(text)) == key_of(text)
+}
+
+test "a path isn't a name" {
+  expect NameText.of(each("", ".", "..", "a/b", `a\b`, "a\nb", "x".repeat(256))) is none
+  expect NameText.of(each("a", ".DS_Store", "a: b?.jpg", "x".repeat(255))) is not none
+}
+
+expect split("IMG_1.CR3") == Parts { base: "IMG_1", ending: ".CR3", kind: :raw }
+expect split("IMG_1.jpeg") == Parts { base: "IMG_1", ending: ".jpeg", kind: :preview }
+expect split("IMG_1.CR3.xmp") == Parts { base: "IMG_1", ending: ".CR3.xmp", kind: :notes }
+expect split("IMG_1.NEF.jpg.pp3") == Parts { base: "IMG_1", ending: ".NEF.jpg.pp3", kind: :notes }
+expect split("12.06.2026.jpg") == Parts { base: "12.06.2026", ending: ".jpg", kind: :preview }
+expect split("raw.jpg") == Parts { base: "raw", ending: ".jpg", kind: :preview }
+expect split("._IMG_1.CR3") is none
+expect split("Exports") is none
+
+test "a name is its base and then its ending" (name: Text) {
+  if split(name) is some(parts) {
+    expect parts.base + parts.ending == name
+    expect parts.ending.starts_with(".") and not parts.base.is_empty()
+  }
+}
