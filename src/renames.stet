@@ -1,0 +1,156 @@
+// Puts one folder's renames in an order that's safe to run.
+//
+// The claims describe a folder as a list of names, in which a file keeps its position when it's
+// renamed. So two such lists are equal only if every file has the very same name in both.
+import ./names { FileName }
+
+pub data Step { from: FileName, to: FileName }
+
+pub spec fn are_distinct(files: [FileName]) -> Bool {
+  every i in 0..files.size {
+    every j in 0..files.size { i == j or files[i].key != files[j].key }
+  }
+}
+
+// The step's file exists, and no file has its new name in any letter case, not even that one.
+pub spec fn can_run(files: [FileName], step: Step) -> Bool {
+  files.has(step.from) and every file in files { file.key != step.to.key }
+}
+
+pub spec fn after_step(files: [FileName], step: Step) -> [FileName] {
+  files.map(file => if file == step.from { step.to } else { file })
+}
+
+pub spec fn after(files: [FileName], steps: [Step]) -> [FileName] {
+  last = steps.last() else return files
+  after_step(after(files, steps[..steps.size - 1]), last)
+}
+
+// Each step can run when its turn comes.
+pub spec fn is_safe(files: [FileName], steps: [Step]) -> Bool {
+  last = steps.last() else return true
+  earlier = steps[..steps.size - 1]
+  is_safe(files, earlier) and can_run(after(files, earlier), last)
+}
+
+// Finds each file by its key. Returns none if two of them collide.
+fn index_by_key(files: [FileName]) -> Map<Text, Size>? {
+  claim (result is not none) == are_distinct(files)
+  claim if result is some(index) { is_index(index, files) }
+
+  var index = Map<Text, Size>()
+  for at, file in files {
+    invariant is_index(index, files[..at])
+
+    if index.has(file.key) { return none }
+    index[file.key] = at
+  }
+
+  index
+}
+
+spec fn is_index(index: Map<Text, Size>, files: [FileName]) -> Bool {
+  (every at in 0..files.size { index.get(files[at].key) == at })
+    and every key, at in index { at < files.size and files[at].key == key }
+}
+
+// A folder partway through a plan.
+type Folder {
+  original: ProofOnly<List<FileName>>,
+  files: List<FileName>,
+  holders: Map<Text, Size>,
+  steps: List<Step> = [],
+}
+  claim is_index(@holders, @files)
+  claim is_safe(@original, @steps) and after(@original, @steps) == @files
+
+fn Folder.rename(edit self, file: Size, to: FileName) {
+  proved require file < @files.size and not @holders.has(to.key)
+  claim @files.size == old @files.size and @files[file] == to
+  claim every other in 0..@files.size { other == file or @files[other] == (old @files)[other] }
+  claim @original == old @original
+
+  step = Step { from: @files[file], to }
+  prove can_run(@files, step)
+  _ = @holders.swap_remove(step.from.key)
+  @holders[to.key] = file
+  @files[file] = to
+  prove @files == after_step(old @files, step)
+  @steps.push(step)
+}
+
+// Returns a temporary name that no file has or will get.
+fn spare_name(holders: Map<Text, Size>, claimed: Map<Text, Size>, edit number: Int) -> FileName {
+  claim not holders.has(result.key) and not claimed.has(result.key)
+
+  loop {
+    number += 1
+    name = FileName("renaming-{number}.tmp")
+    if not holders.has(name.key) and not claimed.has(name.key) { return name }
+  }
+}
+
+// Gives one file the name that it's meant to have, after moving aside any file that's in the way.
+fn Folder.settle(
+  edit self,
+  file: Size,
+  wanted: [FileName],
+  claimed: Map<Text, Size>,
+  edit spares_used: Int,
+) {
+  proved require file < @files.size and wanted.size == @files.size and is_index(claimed, wanted)
+  claim @files.size == wanted.size and @files[file] == wanted[file]
+  claim every other in 0..wanted.size {
+    if (old @files)[other] == wanted[other] { @files[other] == wanted[other] }
+  }
+
+  claim @original == old @original
+
+  if @files[file] == wanted[file] { return }
+  if @holders.get(wanted[file].key) is some(holder) {
+    @rename(holder, spare_name(@holders, claimed, edit spares_used))
+  }
+
+  @rename(file, wanted[file])
+}
+
+// Returns the file that holds this one's new name, then the one that holds that file's, and so on.
+// Settling those from last to first takes no temporary name, or just one if they form a ring.
+fn Folder.blockers(self, file: Size, wanted: [FileName]) -> List<Size> {
+  claim every blocker in result { blocker < @files.size }
+
+  var chain = List<Size>(), last = file
+  while @holders.get(wanted[last].key) is some(holder) and holder != file {
+    chain.push(holder)
+    last = holder
+  }
+
+  chain
+}
+
+// Returns steps that give each file the name at the same position in `wanted`. `files` has to be
+// everything in the folder. Returns none if two names in either list collide.
+pub fn plan(files: [FileName], wanted: [FileName]) -> List<Step>? {
+  require files.size == wanted.size
+  claim (result is not none) == (are_distinct(files) and are_distinct(wanted))
+  claim if result is some(steps) { is_safe(files, steps) and after(files, steps) == wanted }
+
+  claimed = try index_by_key(wanted)
+  var folder = Folder { original: proof_only(files), files, holders: try index_by_key(files) }
+  var spares_used = 0
+  for file in 0..files.size {
+    invariant folder.original == files and folder.files.size == files.size
+    invariant every done in 0..file { folder.files[done] == wanted[done] }
+
+    for blocker in reverse folder.blockers(file, wanted) {
+      invariant folder.original == files and folder.files.size == files.size
+      invariant every done in 0..file { folder.files[done] == wanted[done] }
+
+      folder.settle(blocker, wanted, claimed, edit spares_used)
+    }
+
+    folder.settle(file, wanted, claimed, edit spares_used)
+  }
+
+  folder.steps
+}
