@@ -154,3 +154,64 @@ pub fn plan(files: [FileName], wanted: [FileName]) -> List<Step>? {
 
   folder.steps
 }
+
+pub spec fn backward(steps: [Step]) -> [Step] {
+  steps.reversed().map(step => Step { from: step.to, to: step.from })
+}
+
+pub fn undo(steps: [Step]) -> List<Step> {
+  claim result == backward(steps)
+
+  steps.reversed().map(step => Step { from: step.to, to: step.from })
+}
+
+// Running a plan and then its undo is safe throughout, and gives every file its first name back.
+pub proof fn undo_restores(files: [FileName], steps: [Step]) {
+  require are_distinct(files), is_safe(files, steps)
+  claim is_safe(after(files, steps), backward(steps))
+  claim after(after(files, steps), backward(steps)) == files
+
+  if steps.last() is some(last) {
+    earlier = steps[..steps.size - 1]
+    back = Step { from: last.to, to: last.from }
+    undo_restores(files, earlier)
+    stays_distinct(files, earlier)
+    prove can_run(after(files, steps), back)
+    prove after_step(after(files, steps), back) == after(files, earlier)
+    prove backward(steps) == [back] + backward(earlier)
+    first_step(after(files, steps), back, backward(earlier))
+  }
+}
+
+// If a plan is stopped after some steps, that many from the end of its undo take them back.
+pub proof fn undo_restores_part(files: [FileName], steps: [Step], done: Int) {
+  require are_distinct(files), is_safe(files, steps), 0 <= done <= steps.size
+  claim is_safe(after(files, steps[..done]), backward(steps)[steps.size - done..])
+  claim after(after(files, steps[..done]), backward(steps)[steps.size - done..]) == files
+
+  start_is_safe(files, steps, done)
+  undo_restores(files, steps[..done])
+  prove backward(steps)[steps.size - done..] == backward(steps[..done])
+}
+
+proof fn stays_distinct(files: [FileName], steps: [Step]) {
+  require are_distinct(files), is_safe(files, steps)
+  claim are_distinct(after(files, steps))
+
+  if not steps.is_empty() { stays_distinct(files, steps[..steps.size - 1]) }
+}
+
+proof fn start_is_safe(files: [FileName], steps: [Step], done: Int) {
+  require is_safe(files, steps), 0 <= done <= steps.size
+  claim is_safe(files, steps[..done])
+
+  if done < steps.size { start_is_safe(files, steps[..steps.size - 1], done) }
+}
+
+proof fn first_step(files: [FileName], first: Step, rest: [Step]) {
+  claim after(files, [first] + rest) == after(after_step(files, first), rest)
+  claim is_safe(files, [first] + rest)
+    == (can_run(files, first) and is_safe(after_step(files, first), rest))
+
+  if not rest.is_empty() { first_step(files, first, rest[..rest.size - 1]) }
+}

@@ -37,3 +37,8 @@ test "a long ring takes one extra step" {
   wanted = List.filled_by(size, i => FileName("{(i + 1) % size}"))
   expect plan(files, wanted)?.size == size + 1
 }
+
+test "an undo takes the steps back, last first" {
+  steps = plan(named("1 2"), named("2 3")) else panic("the names are distinct")
+  expect undo(steps).map(step => "{step.from.text}>{step.to.text}") == ["2>1", "3>2"]
+}
