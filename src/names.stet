@@ -8,7 +8,7 @@ pub const max_name_size = 255
 pub type NameText = Text
   where is_name(it), "must be a name of 1 to 255 bytes, with no slash or control character"
 
-fn is_name(text: Str) -> Bool {
+pub fn is_name(text: Str) -> Bool {
   1 <= text.size <= max_name_size
     and text != "."
     and text != ".."

@@ -1,0 +1,59 @@
+import ./samples { clock, listing }
+
+// Each picture's files, with " | " between pictures.
+fn grouped(listings: [Listing]) -> Text {
+  grouping = group(listings)
+  var files = List.filled(grouping.pictures.size, List<Text>())
+  for folder, memberships in grouping.memberships {
+    for at, membership in memberships {
+      if membership is some(part) { files[part.picture].push(listings[folder].files[at].name) }
+    }
+  }
+
+  files.map(names => names.join(" ")).join(" | ")
+}
+
+test "files with one base name are a picture, whatever their case or extension" {
+  expect grouped([listing("card", "A1.CR3 A2.CR3 a1.jpg A1.CR3.xmp A1.WAV A1.new A2.xmp")])
+    == "A1.CR3 a1.jpg A1.CR3.xmp A1.WAV A1.new | A2.CR3 A2.xmp"
+}
+
+test "files with no image, hidden files and subfolders are in no picture" {
+  expect grouped([listing("card", "A1.jpg ._A1.jpg A1 lost.xmp film.mp4")]) == "A1.jpg"
+}
+
+test "two cameras' files of one name are two pictures" {
+  expect grouped([listing("all", "I1.CR3,canon I1.HEIC,phone I1.xmp,Canon")])
+    == "I1.CR3 I1.xmp | I1.HEIC"
+}
+
+test "a file that could be either camera's is refused" {
+  notes = each("I1.xmp", "I1.xmp,third")
+  expect check_listing(listing("all", "I1.CR3,canon I1.HEIC,phone {notes}")) fails :unclear_camera(
+    "I1.xmp"
+  )
+}
+
+test "only images tell cameras apart" {
+  expect grouped([listing("all", "I1.CR3,canon I1.JPG,CANON I1.xmp,editor")])
+    == "I1.CR3 I1.JPG I1.xmp"
+}
+
+test "names that collide are refused" {
+  expect check_listing(listing("card", "a.jpg b.jpg A.JPG")) fails :same_name("a.jpg", "A.JPG")
+}
+
+test "a picture spans folders only if its camera and its second match" {
+  raws = listing("raw", "1.CR3,a,10:00:00.250 2.CR3,a,11:00 3.CR3,a,12:00 4.CR3,a")
+  previews = listing("jpeg", "1.JPG,a,10:00:00 2.JPG,b,11:00 3.JPG,a,12:00:01 4.JPG,a")
+  expect grouped([raws, previews]) == "1.CR3 1.JPG | 2.CR3 | 3.CR3 | 2.JPG | 3.JPG | 4.CR3 | 4.JPG"
+  expect group([previews, raws]).pictures[0].taken_at == clock("10:00:00.250")
+}
+
+test "the raw file's time is trusted first, and then the preview's" {
+  card = listing("card", "1.xmp,,20:00 1.jpg,a,11:00 1.nef,,10:00 2.xmp,,20:00 2.jpg,,12:00 2.nef")
+  expect group([card]).pictures == [
+    Picture { base: "1", camera: "a", taken_at: clock("10:00") },
+    Picture { base: "2", camera: none, taken_at: clock("12:00") },
+  ]
+}
