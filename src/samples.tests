@@ -1,7 +1,10 @@
 // Short ways to write test data.
+import json
 import time
 import zone { LocalTime }
+import ./names
 import ./pictures { File, Listing }
+import ./timeline { Correction, Corrections }
 
 // A time on 12 June 2027, such as "14:00", or a date and a time, such as "2027-06-13T00:30".
 pub fn clock(text: Str) -> LocalTime {
@@ -24,4 +27,13 @@ pub fn listing(folder: Str, words: Str) -> Listing {
   })
 
   Listing { folder, files }
+}
+
+// Each word is a correction, written as `camera=seconds`.
+pub fn corrections(words: Str) -> Corrections {
+  Map.of(words.words().list(), word => {
+    (camera, seconds) = word.cut('=')
+    offset_seconds = json.try_decode<timeline.Offset>(seconds else "") else panic("a bad offset")
+    (names.key_of(camera), Correction { camera, offset_seconds })
+  })
 }

@@ -1,0 +1,125 @@
+// Corrects the cameras' clocks, and then sorts and numbers the pictures.
+import json { Json }
+import zone { LocalTime }
+import ./names { key_of }
+import ./pictures { Label, Picture }
+import ./templates { Count }
+
+pub type Seconds = Decimal(3)
+
+// No two times in the years 0 to 9999 are further apart than this.
+pub type Offset = Seconds where -320_000_000_000 <= it <= 320_000_000_000
+
+// The offset is added to the camera's times, so it's negative for a clock that's fast.
+pub data Correction is Json { camera: Label, offset_seconds: Offset }
+
+// A shoot's corrections, by the key of each camera's name.
+pub type Corrections = Map<Text, Correction>
+
+// Times have no zone, so this is only for comparing and subtracting them.
+fn ms_of(at: LocalTime) -> Int {
+  at.date.day_number() * 86_400_000 + at.time.ms_since_midnight()
+}
+
+// The correction for a camera that showed `camera_time` when it was really `true_time`.
+pub fn offset_between(camera_time: LocalTime, true_time: LocalTime) -> Offset {
+  claim ms_of(camera_time) + result.units == ms_of(true_time)
+
+  Seconds.units(ms_of(true_time) - ms_of(camera_time))
+}
+
+// Holds the camera whose correction would put a picture outside the years 0 to 9999.
+pub data TimeOutOfRange { camera: Text }
+
+pub fn corrected_time(picture: Picture, corrections: Corrections) -> LocalTime? {
+  claim if succeeds { (result is none) == (picture.taken_at is none) }
+  claim if succeeds and result is some(corrected) and picture.taken_at is some(shown) {
+    if picture.camera is some(name) and corrections.get(key_of(name)) is some(found) {
+      ms_of(corrected) == ms_of(shown) + found.offset_seconds.units
+    } else {
+      corrected == shown
+    }
+  }
+
+  taken_at = try picture.taken_at
+  camera = picture.camera else return taken_at
+  correction = corrections.get(key_of(camera)) else return taken_at
+  taken_at.plus(Duration.from_ms(correction.offset_seconds.units))
+    else fail TimeOutOfRange { camera }
+}
+
+// A picture with its corrected time. `picture` is its position in the list that was given.
+pub data Shot { picture: Size, time: LocalTime?, camera_key: Text, base_key: Text }
+
+pub fn shots_of(pictures: [Picture], corrections: Corrections) -> List<Shot> {
+  List.filled_by(pictures.size, at => Shot {
+    picture: at,
+    time: corrected_time(pictures[at], corrections),
+    camera_key: key_of(pictures[at].camera else ""),
+    base_key: key_of(pictures[at].base),
+  })
+}
+
+// Pictures with no time go last.
+fn Shot.rank(self) -> Int {
+  if @time is some(at) { ms_of(at) } else { Int.max_value() }
+}
+
+// Ties are common, since many cameras record whole seconds. Shorter names go first, so that IMG_9
+// comes before IMG_10.
+pub fn in_order(shots: [Shot]) -> List<Shot> {
+  claim is_permutation(result, shots)
+  claim every later in 0..result.size {
+    every earlier in 0..later {
+      if result[later].time is some(b) { result[earlier].time is some(a) and ms_of(a) <= ms_of(b) }
+    }
+  }
+
+  shots.sorted_by(shot => (shot.rank(), shot.camera_key[..], shot.base_key.size, shot.base_key[..]))
+}
+
+pub type FirstNumber = Int where 0 <= it <= 999_999_999
+
+// Numbers the items of each series, counting up from `first`. `series` names each item's.
+pub fn number_within(series: [Text], first: FirstNumber) -> List<Int> {
+  claim result.size == series.size
+  claim every at in 0..series.size {
+    result[at] == first + series[..at].count(other => other == series[at])
+  }
+
+  var numbers = List<Int>(), seen = Map<Text, Int>()
+  for at, name in series {
+    invariant numbers.size == at
+    invariant every one: Text {
+      (seen.get(one) else 0) == series[..at].count(other => other == one)
+    }
+
+    invariant every done in 0..at {
+      numbers[done] == first + series[..done].count(other => other == series[done])
+    }
+
+    earlier = seen.get(name) else 0
+    numbers.push(first + earlier)
+    seen[name] = earlier + 1
+  }
+
+  numbers
+}
+
+// Returns each shot's counts, as `templates.Facts` has them. Only the overall counter begins at
+// `first`. Shots with no time count as one day, and those with no camera as one camera.
+pub fn counts_of(ordered: [Shot], first: FirstNumber) -> List<List<Count>> {
+  var counts = List.filled(ordered.size, List<Count>())
+  for counter in templates.Counter.all {
+    numbers = match counter {
+      :overall => number_within(ordered.map(_ => Text("")), first)
+      :per_day => number_within(ordered.map(shot => shot.time.map(at => "{at.date}") else ""), 1)
+      :per_camera => number_within(ordered.map(shot => shot.camera_key), 1)
+    }
+
+    highest = numbers.max() else continue
+    for at, number in numbers { counts[at].push(Count { number, highest }) }
+  }
+
+  counts
+}
