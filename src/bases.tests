@@ -1,0 +1,14 @@
+fn unique_names(wanted: Str, reserved: [Text] = []) -> Text {
+  given = make_unique(wanted.words().map(word => Text(word)), Set.of(reserved))
+  given.map(name => name.text).join(" ")
+}
+
+expect unique_names("a b c") == "a b c"
+expect unique_names("a A b a") == "a A-2 b a-3"
+expect unique_names("a-2 a a a-3") == "a-2 a a-3 a-3-2"
+expect unique_names("A b", ["a", "a-2"]) == "A-3 b"
+expect unique_names("Con COM1 cone", device_names) == "Con-2 COM1-2 cone"
+
+test "many pictures may want one name" {
+  expect make_unique(List.filled(30_000, Text("same")), Set()).last()?.text == "same-30000"
+}
