@@ -4,10 +4,7 @@ import unicode
 // The longest name that common file systems allow, in bytes.
 pub const max_name_size = 255
 
-// One name in a folder, and so never a path.
-pub type NameText = Text
-  where is_name(it), "must be a name of 1 to 255 bytes, with no slash or control character"
-
+// Whether this is one name in a folder, and so not a path.
 pub fn is_name(text: Str) -> Bool {
   1 <= text.size <= max_name_size
     and text != "."
@@ -31,6 +28,14 @@ pub fn FileName.new(text: Str) -> FileName {
   claim result.text == text
 
   FileName { text, key: key_of(text) }
+}
+
+pub FileName is Shown { fn text(self) -> Text { @text } }
+
+// It's sent and saved as its text.
+pub FileName is FromText {
+  misfit = "must be a name of 1 to 255 bytes, with no slash or control character"
+  fn read(text: Str) -> FileName? { if is_name(text) { FileName(text) } else { none } }
 }
 
 // In the order that they're trusted for a picture's time. Notes are any companion that isn't an

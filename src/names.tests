@@ -22,8 +22,8 @@ test "no change of case changes a key" (text: Text) {
 }
 
 test "a path isn't a name" {
-  expect NameText.of(each("", ".", "..", "a/b", `a\b`, "a\nb", "x".repeat(256))) is none
-  expect NameText.of(each("a", ".DS_Store", "a: b?.jpg", "x".repeat(255))) is not none
+  expect FileName.read(each("", ".", "..", "a/b", `a\b`, "a\nb", "x".repeat(256))) is none
+  expect FileName.read(each("a", ".DS_Store", "a: b?.jpg", "x".repeat(255))) is not none
 }
 
 expect split("IMG_1.CR3") == Parts { base: "IMG_1", ending: ".CR3", kind: :raw }

@@ -1,7 +1,7 @@
 // Finds which of a shoot's files are companions of one picture.
 import json { Json }
 import zone { LocalTime }
-import ./names { key_of, NameText, Parts }
+import ./names { FileName, key_of, Parts }
 
 // What a folder or a camera is called.
 pub type Label = Text
@@ -9,7 +9,7 @@ pub type Label = Text
     "must be a name of 1 to 100 bytes, with no slash or control character"
 
 // `taken_at` is what the camera's own clock showed.
-pub data File is Json { name: NameText, camera: Label? = none, taken_at: LocalTime? = none }
+pub data File is Json { name: FileName, camera: Label? = none, taken_at: LocalTime? = none }
 
 // Everything that's in one folder.
 pub data Listing { folder: Label, files: List<File> }
@@ -35,10 +35,9 @@ fn camera_key(camera: Text?) -> Text? { camera.map(name => key_of(name)) }
 // Fails if `group` couldn't tell what belongs together, or no plan could be undone safely.
 pub fn check_listing(listing: Listing) {
   var seen = Map<Text, Text>()
-  for file in listing.files {
-    key = key_of(file.name)
-    if seen.get(key) is some(other) { fail ListingError.same_name(other, file.name) }
-    seen[key] = file.name
+  for File { name, .. } in listing.files {
+    if seen.get(name.key) is some(other) { fail ListingError.same_name(other, name.text) }
+    seen[name.key] = name.text
   }
 
   _ = companions_in(0, listing.files)
@@ -48,7 +47,7 @@ pub fn check_listing(listing: Listing) {
 fn companions_in(listing: Size, files: [File]) -> List<List<Candidate>> {
   var by_base = Map<Text, List<Candidate>>()
   for at, file in files {
-    parts = names.split(file.name) else continue
+    parts = names.split(file.name.text) else continue
     by_base.get_or_insert(key_of(parts.base), []).push(Candidate { listing, at, file, parts })
   }
 
@@ -70,7 +69,7 @@ fn split_by_camera(namesakes: [Candidate]) -> List<List<Candidate>> {
   if by_camera.size <= 1 { return [copy namesakes] }
 
   for candidate in namesakes {
-    unclear = ListingError.unclear_camera(candidate.file.name)
+    unclear = ListingError.unclear_camera(candidate.file.name.text)
     key = camera_key(candidate.file.camera) else fail unclear
     edit companions = by_camera.get(key) else fail unclear
     companions.push(candidate)
@@ -81,7 +80,7 @@ fn split_by_camera(namesakes: [Candidate]) -> List<List<Candidate>> {
 
 // Takes each fact from the most trusted file that has it.
 fn describe(companions: [Candidate]) -> Picture {
-  ranked = companions.sorted_by(one => (Int(one.parts.kind), one.file.name[..]))
+  ranked = companions.sorted_by(one => (Int(one.parts.kind), one.file.name.key[..]))
   Picture {
     base: ranked[0].parts.base,
     camera: ranked.filter_map(one => one.file.camera).first(),

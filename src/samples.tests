@@ -20,7 +20,7 @@ pub fn listing(folder: Str, words: Str) -> Listing {
   files = words.words().map(word => {
     parts = word.split(',').list()
     File {
-      name: parts[0],
+      name: names.FileName(parts[0]),
       camera: if parts.get(1) is some(camera) and camera != "" { camera } else { none },
       taken_at: parts.get(2).map(text => clock(text)),
     }

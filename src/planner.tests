@@ -1,0 +1,48 @@
+import ./samples { corrections, listing }
+
+fn planned(pattern: Str, listings: [Listing], offsets: Str = "") -> Plan {
+  values = Map.of_pairs([(Text("client"), Text("Lee"))])
+  make(listings, corrections(offsets), Naming { template: templates.parse(pattern), values })
+}
+
+fn shown(plan: Plan) -> List<Text> {
+  plan.folders.map(folder => folder.steps.map(step => "{step.from}>{step.to}").join(" "))
+}
+
+test "a wedding's pictures are numbered across folders, by corrected time" {
+  first = listing("a", "I1.CR3,A,14:00 I1.JPG I1.CR3.xmp I2.CR3,A,14:20 .DS_Store")
+  second = listing("b", "I1.NEF,B,15:10 i1.xmp")
+  plan = planned(`{client}_{time:hhmm}_{counter:2}`, [first, second], "B=-3600")
+  expect shown(plan) == [
+    "I1.CR3>Lee_1400_01.CR3 I1.JPG>Lee_1400_01.JPG I1.CR3.xmp>Lee_1400_01.CR3.xmp"
+      + " I2.CR3>Lee_1420_03.CR3",
+    "I1.NEF>Lee_1410_02.NEF i1.xmp>Lee_1410_02.xmp",
+  ]
+  expect plan.skipped == [Place { folder: "a", name: ".DS_Store" }]
+  expect plan.pictures.map(picture => (picture.number, picture.files.size))
+    == [(1, 3), (2, 2), (3, 1)]
+}
+
+test "two pictures that trade numbers go through a temporary name" {
+  expect shown(planned(`{counter:1}`, [listing("a", "1.jpg,A,11:00 2.jpg,A,10:00")]))
+    == ["1.jpg>renaming-1.tmp 2.jpg>1.jpg renaming-1.tmp>2.jpg"]
+}
+
+test "a picture doesn't adopt stray notes, or another picture's base name" {
+  expect shown(planned(`{client}`, [listing("a", "x.nef y.jpg LEE.xmp")]))
+    == ["x.nef>Lee-2.nef y.jpg>Lee-3.jpg"]
+}
+
+test "names that are already right need no steps" {
+  expect shown(planned(`{counter:1}`, [listing("a", "1.jpg 1.xmp 2.nef")])) == [""]
+  expect planned(`{counter}`, []).pictures.is_empty()
+}
+
+test "a plan is refused if a name can't be made" {
+  card = [listing("a", "x.jpg")]
+  place = Place { folder: "a", name: "x.jpg" }
+  expect planned(`{date|camera}`, card) fails :no_value(place, "date|camera")
+  expect planned(` {venue|''}`, card) fails :empty_name(place)
+  expect planned("n".repeat(252), card) fails :long_name(place)
+  expect planned("n".repeat(251), card).folders[0].steps[0].to.text.size == 255
+}
