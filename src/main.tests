@@ -1,4 +1,5 @@
 // These tests run the real server on a simulated network, disk and clock.
+import json
 import server/access_test { Customer }
 import server/request_search
 import server/scenarios { TestClient, anonymous, as_user, day, wait }
@@ -23,6 +24,72 @@ test "a member opens a studio" with scenarios {
   })
 }
 
+// `path` is the studio's.
+data Team { owner: TestClient, assistant: TestClient, assistant_id: Text, path: Text }
+
+fn object(key: Str, value: Str) -> Text { json.object().put(key, value).finish() }
+
+// Returns the body that accepts the invitation.
+fn invite(owner: TestClient, path: Str) -> Text {
+  object("code", owner.post("{path}/invitation", "").text_at("code"))
+}
+
+// Returns the new assistant's id.
+fn hire(owner: TestClient, path: Str, assistant: TestClient) -> Text {
+  expect assistant.post("{path}/assistants", invite(owner, path)).status() == 201
+  studio = owner.get(path)
+  studio.text_at("people.{studio.int_at("people.size") - 1}.id")
+}
+
+fn open_studio(name: Str = "ann") -> Team {
+  (owner, assistant) = (sign_up(name), sign_up("{name}helper"))
+  path = "/studios/{owner.post("/studios", object("name", "{name} studio")).text_at("id")}"
+  Team { owner, assistant, assistant_id: hire(owner, path, assistant), path }
+}
+
+test "an owner invites and dismisses assistants" with scenarios {
+  with_server(() => {
+    Team { owner, assistant, assistant_id, path } = open_studio()
+    expect assistant.get("/studios").text_at("items.0.role") == "assistant"
+    expect assistant.get(path).text_at("people.0.name") == "ann"
+    expect assistant.post("{path}/invitation", "").status() == 403
+    expect assistant.delete(path).status() == 403
+
+    cy = hire(owner, path, sign_up("cy"))
+    expect assistant.delete("{path}/assistants/{cy}").status() == 403
+    expect owner.delete("{path}/assistants/{cy}").status() == 204
+    expect assistant.delete("{path}/assistants/{assistant_id}").status() == 204
+    expect assistant.get(path).status() == 404
+    expect owner.get(path).int_at("people.size") == 1
+  })
+}
+
+test "an invitation ends after a week, when it's replaced, or when anyone leaves" with scenarios {
+  with_server(() => {
+    Team { owner, assistant, assistant_id, path } = open_studio()
+    acceptance = invite(owner, path)
+    expect assistant.post("{path}/assistants", acceptance).status() == 409
+
+    match each(0..3) {
+      0 => wait(day * 7)
+      1 => _ = invite(owner, path)
+      else => expect owner.delete("{path}/assistants/{assistant_id}").status() == 204
+    }
+
+    expect sign_up("cy").post("{path}/assistants", acceptance).status() == 404
+  })
+}
+
+test "an assistant who deletes their account leaves the studio" with scenarios {
+  with_server(() => {
+    team = open_studio()
+    expect team.assistant.delete("/me").status() == 204
+    wait(1m)
+    expect team.owner.get(team.path).int_at("people.size") == 1
+    expect team.owner.delete("{team.path}/assistants/{team.assistant_id}").status() == 404
+  })
+}
+
 test "an old session needs the password to delete the account" with scenarios {
   with_server(() => {
     ann = sign_up("ann")
@@ -34,13 +101,25 @@ test "an old session needs the password to delete the account" with scenarios {
 
 // A customer is one studio. The next two tests find each route by themselves.
 fn set_up_customer(name: Str) -> Customer {
-  (owner, spare) = (sign_up(name), log_in(name))
-  Customer { people: [owner], leavers: [(spare, spare.new_request("POST", "/logout", ""))] }
+  Team { owner, assistant, path, .. } = open_studio(name)
+  (spare, session) = (sign_up("{name}spare"), log_in(name))
+  spare_id = hire(owner, path, spare)
+  Customer {
+    people: [owner, assistant, spare],
+    leavers: [
+      (spare, owner.new_request("DELETE", "{path}/assistants/{spare_id}", "")),
+      (session, session.new_request("POST", "/logout", "")),
+    ],
+  }
 }
 
 test "each route keeps studios apart" with scenarios {
   set_time_limit(5m)
-  access_test.run(with_server, set_up_customer)
+
+  // An invitation is meant to work for whoever is given its code.
+  access_test.run(with_server, set_up_customer, [
+    :shared_input("POST /studios/:studio/assistants", "code"),
+  ])
 }
 
 test "no sequence of requests breaks a rule" (seed: request_search.Seed) with scenarios {

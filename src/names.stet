@@ -30,12 +30,16 @@ pub fn FileName.new(text: Str) -> FileName {
   FileName { text, key: key_of(text) }
 }
 
-pub FileName is Shown { fn text(self) -> Text { @text } }
+pub FileName is Shown {
+  fn text(self) -> Text { @text }
+}
 
 // It's sent and saved as its text.
 pub FileName is FromText {
   misfit = "must be a name of 1 to 255 bytes, with no slash or control character"
-  fn read(text: Str) -> FileName? { if is_name(text) { FileName(text) } else { none } }
+  fn read(text: Str) -> FileName? {
+    if is_name(text) { FileName(text) } else { none }
+  }
 }
 
 // In the order that they're trusted for a picture's time. Notes are any companion that isn't an

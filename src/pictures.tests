@@ -6,7 +6,9 @@ fn grouped(listings: [Listing]) -> Text {
   var files = List.filled(grouping.pictures.size, List<Text>())
   for folder, memberships in grouping.memberships {
     for at, membership in memberships {
-      if membership is some(part) { files[part.picture].push(listings[folder].files[at].name.text) }
+      if membership is some(part) {
+        files[part.picture].push(listings[folder].files[at].name.text)
+      }
     }
   }
 

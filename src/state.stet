@@ -1,21 +1,61 @@
 // The stored data, and the rules that every change to it has to pass.
+import sha256
 import unicode
 import server/saved_state { Tx }
 import server/store
 
 const max_studios_per_owner = 10
+const max_assistants = 100
 
 pub type Title = Text
   where 1 <= it.char_count() <= 200 and not unicode.trim(it).is_empty(),
     "must have 1 to 200 characters, and not be blank"
 
-// `owner` is a member's id.
-pub data Studio { name: Title, owner: Text }
+pub type Role = owner | assistant
 
-pub data StudioIndexes { owner: store.Index<Text> }
+// Only a hash of the code is saved.
+pub data Invitation { code_hash: [u8; 32], expires_at: Moment }
+
+pub fn Invitation.new(code: Str, expires_at: Moment) -> Invitation {
+  Invitation { code_hash: sha256.sha256(code), expires_at }
+}
+
+pub fn Invitation.admits(self, code: Str, now: Moment) -> Bool {
+  now < @expires_at and sha256.sha256(code) == @code_hash
+}
+
+// `owner` and `assistants` are members' ids.
+pub data Studio {
+  name: Title,
+  owner: Text,
+  assistants: List<Text> = [],
+  invitation: Invitation? = none,
+}
+
+pub fn Studio.role_of(self, member: Str) -> Role? {
+  claim (result == Role.owner) == (member == @owner)
+  claim (result is none) == (member != @owner and not @assistants.has(member))
+
+  if member == @owner { :owner } else if @assistants.has(member) { :assistant } else { none }
+}
+
+pub fn Studio.joined_by(self, assistant: Str) -> Studio {
+  Studio { ..self, assistants: @assistants + [assistant] }
+}
+
+// This ends the invitation too, or whoever left could use it to come back.
+pub fn Studio.without(self, assistant: Str) -> Studio {
+  Studio { ..self, assistants: @assistants.filter(id => id != assistant), invitation: none }
+}
+
+pub data StudioIndexes { owner: store.Index<Text>, people: store.Index<Text> }
 
 pub StudioIndexes is store.Indexes<Text, Studio> {
-  fn add_keys(edit self, _id: Text, studio: Studio) { @owner.add(studio.owner) }
+  fn add_keys(edit self, _id: Text, studio: Studio) {
+    @owner.add(studio.owner)
+    @people.add(studio.owner)
+    for assistant in studio.assistants { @people.add(assistant) }
+  }
 }
 
 pub type State {
@@ -26,10 +66,18 @@ pub State is store.Tables
 
 pub const database = saved_state.Database<State>.new()
 
-// Deletes a removed member's studios. The library calls it as that member.
+pub fn State.role_of(self, member: Str, studio: Str) -> Role? {
+  (try @studios.get(studio)).role_of(member)
+}
+
+// Deletes a removed member's studios, and takes them out of other people's. The library calls it as
+// that member.
 pub fn State.remove_member(edit self, edit tx: Tx, _member_id: Str) {
   State { studios: _ } = self  // A new table won't compile until it's listed here.
   for id in @studios.all_with_key(it => it.owner, tx.user_id).keys() { @studios.remove(id) }
+  for id, studio in @studios.all_with_key(it => it.people, tx.user_id).to_map() {
+    @studios.put(id, studio.without(tx.user_id))
+  }
 }
 
 pub State is saved_state.Stored {
@@ -40,9 +88,25 @@ pub State is saved_state.Stored {
   fn rules(before: State, after: State, edit tx: Tx) {
     State { studios } = after  // A new table won't compile until it's listed here.
 
-    by_owner = studios.all_old_rows(before.studios, studio => studio.owner == tx.user_id)
-      and studios.all_new_values(before.studios, studio => studio.owner, id => id == tx.user_id)
-    tx.guard_rule("only its owner changes a studio", by_owner)
+    by_owner = studios.all_changes(before.studios, (_, was, now) => {
+      if was is some(studio) and studio.owner != tx.user_id {
+        if studio.assistants.has(tx.user_id) { return now == studio.without(tx.user_id) }
+        return studio.invitation is not none and now == studio.joined_by(tx.user_id)
+      }
+
+      now is none or now?.owner == tx.user_id
+    })
+
+    tx.guard_rule(
+      "only its owner changes a studio, though an assistant may join or leave",
+      by_owner,
+    )
+
+    tx.guard_rule(
+      "a studio has at most 100 assistants",
+      studios.all_new_values(before.studios, it => it.assistants.size, n => n <= max_assistants),
+      message: "This studio has too many assistants.",
+    )
 
     tx.guard_rule(
       "a member owns at most 10 studios",

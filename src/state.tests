@@ -1,10 +1,10 @@
 // These tests break each rule in `State.rules` on purpose. The routes never do, so nothing else
 // would notice if a rule were weakened or removed.
 
-// Ann owns the studio "s".
+// Ann owns the studio "s", where Bo and Di assist.
 fn sample_state() -> State {
   var state = State {}
-  state.studios.insert("s", Studio { name: "Light", owner: "ann" })
+  state.studios.insert("s", Studio { name: "Light", owner: "ann", assistants: ["bo", "di"] })
   state
 }
 
@@ -27,6 +27,32 @@ test "only its owner changes a studio" {
   expect not is_allowed("bo", state => state.studios.remove("s"))
   expect not is_allowed("bo", state => state.studios.put("s", Studio { name: "Mine", owner: "bo" }))
   expect not is_allowed("bo", state => add_studios(edit state, "ann", 1))
+}
+
+fn set_assistants(edit state: State, take assistants: List<Text>) {
+  state.studios.put("s", Studio { name: "Light", owner: "ann", assistants })
+}
+
+test "an assistant may leave, but can't add or dismiss anyone" {
+  expect is_allowed("bo", state => set_assistants(edit state, ["di"]))
+  expect not is_allowed("bo", state => set_assistants(edit state, ["bo"]))
+  expect not is_allowed("cy", state => set_assistants(edit state, ["bo", "di", "cy"]))
+}
+
+test "someone who is invited may add themselves, and nobody else" {
+  (studio, now) = (Studio { name: "Light", owner: "ann" }, Moment.epoch())
+  invited = Studio { ..studio, invitation: Invitation("code", now + 1h) }
+  joiner = each("cy", "di")
+  var before = State {}, after = State {}, tx = saved_state.fake_tx("cy", now)
+  before.studios.put("s", invited)
+  after.studios.put("s", invited.joined_by(joiner))
+  saved_state.run_rules(before, after, edit tx)
+  expect (tx.broken_rule is none) == (joiner == "cy")
+}
+
+test "a studio has at most 100 assistants" {
+  expect is_allowed("ann", state => set_assistants(edit state, List.filled_by(100, i => "{i}")))
+  expect not is_allowed("ann", state => set_assistants(edit state, List.filled_by(101, i => "{i}")))
 }
 
 test "a member owns at most 10 studios" {

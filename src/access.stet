@@ -1,0 +1,49 @@
+// Who may do what. Handlers look inside a studio's rows only through these functions, and don't
+// test the caller themselves.
+import error
+import server/http
+import server/private_rows { Reader }
+import server/saved_state { Tx }
+import ./state { Role, State, Studio }
+
+// Someone who works at a studio. The fields are private, so that handlers can't test a role.
+pub check Viewer { reader: Reader, member: Text, role: Role }
+
+// Someone else's studio gets 404, as if it didn't exist.
+pub fn viewer_for(state: State, caller: http.SignedIn<Text>, studio: Str) -> Viewer {
+  claim if succeeds { state.role_of(caller.id, result.reader.owner) == result.role }
+
+  role = error.found(state.role_of(caller.id, studio))
+  Viewer { reader: private_rows.read_as(studio), member: caller.id, role }
+}
+
+// The same for whoever a change is made for, who has to have at least the role `needed`.
+pub fn writer_for(state: State, tx: Tx, studio: Str, needed: Role) -> Viewer {
+  claim if succeeds {
+    state.role_of(tx.user_id, result.reader.owner) == result.role
+  }
+
+  claim if succeeds and needed is :owner { result.role is :owner }
+
+  role = error.found(state.role_of(tx.user_id, studio))
+  if needed is :owner and role is not :owner { fail owner_only() }
+  Viewer { reader: private_rows.read_as(studio), member: tx.user_id, role }
+}
+
+fn owner_only() -> error.Error {
+  error.forbidden("Only the studio's owner may do that.", code: "owner_only")
+}
+
+// The owner may dismiss any assistant, and an assistant may leave.
+pub fn Viewer.permit_dismissal(self, assistant: Str) {
+  if @role is not :owner and assistant != @member { fail owner_only() }
+}
+
+pub fn Viewer.studio(self, state: State) -> Studio { error.found(state.studios.get(@reader.owner)) }
+
+// A wrong or expired code gets 404, so that it doesn't show whether the studio exists.
+pub fn invited_to(state: State, tx: Tx, studio: Str, code: Str) -> Studio {
+  row = error.found(state.studios.get(studio))
+  if not error.found(row.invitation).admits(code, tx.now) { fail error.not_found() }
+  row
+}
