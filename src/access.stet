@@ -2,9 +2,9 @@
 // test the caller themselves.
 import error
 import server/http
-import server/private_rows { Reader }
+import server/private_rows { Private, Reader }
 import server/saved_state { Tx }
-import ./state { Role, State, Studio }
+import ./state { Field, Role, SavedTemplate, State, Studio }
 
 // Someone who works at a studio. The fields are private, so that handlers can't test a role.
 pub check Viewer { reader: Reader, member: Text, role: Role }
@@ -46,4 +46,19 @@ pub fn invited_to(state: State, tx: Tx, studio: Str, code: Str) -> Studio {
   row = error.found(state.studios.get(studio))
   if not error.found(row.invitation).admits(code, tx.now) { fail error.not_found() }
   row
+}
+
+// Only a bug in a route could lead to another studio's row, since keys begin with the studio's id.
+pub fn Viewer.read<T>(self, stored: Private<T>) -> read T {
+  stored.read(@reader) else panic("a row belongs to the studio in its key")
+}
+
+pub fn Viewer.fields(self, state: State) -> Map<Text, Field> {
+  rows = state.fields.all().under(@reader.owner).to_list()
+  Map.of(rows, (((_, name), stored)) => (name, @read(stored)))
+}
+
+pub fn Viewer.templates(self, state: State) -> Map<Text, SavedTemplate> {
+  rows = state.templates.all().under(@reader.owner).to_list()
+  Map.of(rows, (((_, name), stored)) => (name, @read(stored)))
 }

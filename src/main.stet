@@ -12,6 +12,8 @@ import server/private_rows
 import server/saved_state
 import ./access
 import ./accounts
+import ./refusals
+import ./schemes
 import ./state { database }
 import ./studios
 
@@ -22,6 +24,7 @@ claim never uses private_rows.read_as except [access.viewer_for, access.writer_f
 fn add_routes(edit router: http.Router<Text>) {
   accounts.add_routes(edit router)
   studios.add_routes(edit router)
+  schemes.add_routes(edit router)
   router.health("/healthz", () => true)
 }
 
@@ -46,7 +49,7 @@ fn main() {
         port,
         http_config,
         sign_in,
-        http.coded_errors,
+        refusals.respond,
         add_routes,
         store: database.upkeep(),
       )

@@ -90,6 +90,49 @@ test "an assistant who deletes their account leaves the studio" with scenarios {
   })
 }
 
+// Defines the fields client and venue, and the template "wedding".
+fn define_scheme(team: Team) {
+  Team { owner, path, .. } = team
+  expect owner.put("{path}/fields/client", `{"label":"Client","required":true}`).status() == 200
+  expect owner.put("{path}/fields/venue", `{"label":"Venue"}`).status() == 200
+  pattern = `{date|'undated'}_{venue|client}_{counter:2}`
+  expect owner.put("{path}/templates/wedding", object("pattern", pattern)).status() == 200
+}
+
+test "the owner defines fields and templates, and assistants read them" with scenarios {
+  with_server(() => {
+    team = open_studio()
+    Team { owner, assistant, path, .. } = team
+    define_scheme(team)
+    expect assistant.get("{path}/fields").json_at("items.1")
+      == `{"name":"venue","label":"Venue","required":false}`
+    expect assistant.get("{path}/templates").text_at("items.0.name") == "wedding"
+    expect assistant.put("{path}/fields/city", `{"label":"City"}`).status() == 403
+    expect assistant.put("{path}/templates/mine", `{"pattern":"a"}`).status() == 403
+    expect assistant.delete("{path}/templates/wedding").status() == 403
+
+    expect owner.delete("{path}/fields/venue").text_at("details.template") == "wedding"
+    expect owner.delete("{path}/templates/wedding").status() == 204
+    expect owner.delete("{path}/fields/venue").status() == 204
+    expect owner.delete("{path}/fields/venue").status() == 404
+  })
+}
+
+test "a bad field or template is refused with the reason" with scenarios {
+  with_server(() => {
+    Team { owner, path, .. } = open_studio()
+    expect owner.put("{path}/fields/date", `{"label":"Date"}`).status() == 400
+
+    unknown = owner.put("{path}/templates/t", `{"pattern":"{city}"}`)
+    expect unknown.status() == 422 and unknown.text_at("details.field") == "city"
+
+    bad = owner.put("{path}/templates/t", `{"pattern":"{counter:0}"}`)
+    expect bad.body
+      == `{"error":"bad_pattern","message":"A counter's width is 1 to 9.",`
+        + `"details":{"part":"counter:0"}}`
+  })
+}
+
 test "an old session needs the password to delete the account" with scenarios {
   with_server(() => {
     ann = sign_up("ann")
@@ -101,7 +144,9 @@ test "an old session needs the password to delete the account" with scenarios {
 
 // A customer is one studio. The next two tests find each route by themselves.
 fn set_up_customer(name: Str) -> Customer {
-  Team { owner, assistant, path, .. } = open_studio(name)
+  team = open_studio(name)
+  Team { owner, assistant, path, .. } = team
+  define_scheme(team)
   (spare, session) = (sign_up("{name}spare"), log_in(name))
   spare_id = hire(owner, path, spare)
   Customer {

@@ -15,3 +15,6 @@ pub Page<T: Json> is Json { writes_null = true }
 pub fn Page.of<T: Owned>(take page: store.Page<T>) -> Page<T> {
   Page { items: page.items, next: page.next }
 }
+
+// For a list that a quota keeps short.
+pub fn Page.whole<T: Owned>(take items: List<T>) -> Page<T> { Page { items, next: none } }

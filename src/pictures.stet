@@ -3,7 +3,7 @@ import json { Json }
 import zone { LocalTime }
 import ./names { FileName, key_of, Parts }
 
-// What a folder or a camera is called.
+// What a folder, a camera or a template is called.
 pub type Label = Text
   where it.size <= 100 and names.is_name(it),
     "must be a name of 1 to 100 bytes, with no slash or control character"

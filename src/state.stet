@@ -1,11 +1,15 @@
 // The stored data, and the rules that every change to it has to pass.
 import sha256
 import unicode
+import server/private_rows { Private }
 import server/saved_state { Tx }
 import server/store
+import ./templates { Template }
 
 const max_studios_per_owner = 10
 const max_assistants = 100
+const max_fields = 50
+const max_templates = 100
 
 pub type Title = Text
   where 1 <= it.char_count() <= 200 and not unicode.trim(it).is_empty(),
@@ -58,8 +62,20 @@ pub StudioIndexes is store.Indexes<Text, Studio> {
   }
 }
 
+pub data Field { label: Title, required: Bool }
+
+pub type Pattern = Text where 1 <= it.size <= 500
+pub data SavedTemplate { pattern: Pattern }
+
+pub fn SavedTemplate.parsed(self) -> Template {
+  templates.parse(@pattern) catch _ { panic("a pattern was checked when it was saved") }
+}
+
+// Apart from `studios`, each table's keys begin with a studio's id, which is also its rows' owner.
 pub type State {
   pub studios: store.Table<Text, Studio, store.InMemory, StudioIndexes> = store.Table(),
+  pub fields: store.Table<(Text, Text), Private<Field>> = store.Table(),
+  pub templates: store.Table<(Text, Text), Private<SavedTemplate>> = store.Table(),
 }
 
 pub State is store.Tables
@@ -70,11 +86,20 @@ pub fn State.role_of(self, member: Str, studio: Str) -> Role? {
   (try @studios.get(studio)).role_of(member)
 }
 
+fn State.is_owner(self, member: Str, studio: Str) -> Bool { @role_of(member, studio) == Role.owner }
+
+pub fn State.remove_studio(edit self, studio: Str) {
+  // A new table won't compile until it's listed here.
+  State { studios: _, fields: _, templates: _ } = self
+  @studios.remove(studio)
+  _ = @fields.remove_range(:under(studio))
+  _ = @templates.remove_range(:under(studio))
+}
+
 // Deletes a removed member's studios, and takes them out of other people's. The library calls it as
 // that member.
 pub fn State.remove_member(edit self, edit tx: Tx, _member_id: Str) {
-  State { studios: _ } = self  // A new table won't compile until it's listed here.
-  for id in @studios.all_with_key(it => it.owner, tx.user_id).keys() { @studios.remove(id) }
+  for id in @studios.all_with_key(it => it.owner, tx.user_id).keys() { @remove_studio(id) }
   for id, studio in @studios.all_with_key(it => it.people, tx.user_id).to_map() {
     @studios.put(id, studio.without(tx.user_id))
   }
@@ -86,7 +111,8 @@ pub State is saved_state.Stored {
   // This runs after every change, whichever route or job made it. If a rule is broken, nothing is
   // saved. A rule with a message is one that a request may break, and gets 409.
   fn rules(before: State, after: State, edit tx: Tx) {
-    State { studios } = after  // A new table won't compile until it's listed here.
+    // A new table won't compile until it's listed here.
+    State { studios, fields, templates: saved } = after
 
     by_owner = studios.all_changes(before.studios, (_, was, now) => {
       if was is some(studio) and studio.owner != tx.user_id {
@@ -100,6 +126,32 @@ pub State is saved_state.Stored {
     tx.guard_rule(
       "only its owner changes a studio, though an assistant may join or leave",
       by_owner,
+    )
+
+    defined_by_owner = fields.all_changes(
+      before.fields,
+      ((id, _), _, _) => before.is_owner(tx.user_id, id),
+    ) and saved.all_changes(before.templates, ((id, _), _, _) => before.is_owner(tx.user_id, id))
+    tx.guard_rule("only the owner defines fields and templates", defined_by_owner)
+
+    tx.guard_rule(
+      "a studio has at most 50 fields",
+      fields.all_new_values(
+        before.fields,
+        it => it.owner,
+        id => fields.count_under(id) <= max_fields,
+      ),
+      message: "This studio has too many fields.",
+    )
+
+    tx.guard_rule(
+      "a studio has at most 100 templates",
+      saved.all_new_values(
+        before.templates,
+        it => it.owner,
+        id => saved.count_under(id) <= max_templates,
+      ),
+      message: "This studio has too many templates.",
     )
 
     tx.guard_rule(

@@ -60,9 +60,31 @@ test "a member owns at most 10 studios" {
   expect not is_allowed("ann", state => add_studios(edit state, "ann", 10))
 }
 
+fn add_fields(edit state: State, count: Int) {
+  field = Private("s", Field { label: "Client", required: false })
+  for i in 0..count { state.fields.put(("s", "f{i}"), field) }
+}
+
+fn add_templates(edit state: State, count: Int) {
+  template = Private("s", SavedTemplate { pattern: `{counter}` })
+  for i in 0..count { state.templates.put(("s", "t{i}"), template) }
+}
+
+test "only the owner defines fields and templates, up to the quotas" {
+  expect is_allowed("ann", state => add_fields(edit state, 50))
+  expect not is_allowed("ann", state => add_fields(edit state, 51))
+  expect not is_allowed("bo", state => add_fields(edit state, 1))
+  expect is_allowed("ann", state => add_templates(edit state, 100))
+  expect not is_allowed("ann", state => add_templates(edit state, 101))
+  expect not is_allowed("bo", state => add_templates(edit state, 1))
+}
+
 test "a removed member's studios are deleted, and nobody else's are" {
   var state = sample_state(), tx = saved_state.fake_tx("ann", Moment.epoch())
   add_studios(edit state, "cy", 1)
+  add_fields(edit state, 1)
+  add_templates(edit state, 1)
   state.remove_member(edit tx, "ann")
+  expect state.fields.size() == 0 and state.templates.size() == 0
   expect state.studios.all().keys() == ["cy0"]
 }

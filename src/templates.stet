@@ -47,9 +47,7 @@ pub type PatternError =
 const built_in_words: List<Text> =
   ["date", "time", "camera", "original"] + Counter.all.map(counter => Text(counter.word))
 
-pub type FieldName = Text
-  where is_field_name(it),
-    "must be 1 to 40 of a-z, 0-9 and _, begin with a letter, and not be a built-in placeholder"
+pub type FieldName = Text where is_field_name(it)
 
 fn is_field_name(name: Str) -> Bool {
   1 <= name.size <= 40
