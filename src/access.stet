@@ -4,7 +4,7 @@ import error
 import server/http
 import server/private_rows { Private, Reader }
 import server/saved_state { Tx }
-import ./state { Field, Role, SavedTemplate, State, Studio }
+import ./state { Field, Role, SavedTemplate, Shoot, State, Studio }
 
 // Someone who works at a studio. The fields are private, so that handlers can't test a role.
 pub check Viewer { reader: Reader, member: Text, role: Role }
@@ -61,4 +61,8 @@ pub fn Viewer.fields(self, state: State) -> Map<Text, Field> {
 pub fn Viewer.templates(self, state: State) -> Map<Text, SavedTemplate> {
   rows = state.templates.all().under(@reader.owner).to_list()
   Map.of(rows, (((_, name), stored)) => (name, @read(stored)))
+}
+
+pub fn Viewer.shoot(self, state: State, id: Str) -> Shoot {
+  @read(error.found(state.shoots.get((@reader.owner, id))))
 }

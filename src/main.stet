@@ -14,6 +14,7 @@ import ./access
 import ./accounts
 import ./refusals
 import ./schemes
+import ./shoots
 import ./state { database }
 import ./studios
 
@@ -25,6 +26,7 @@ fn add_routes(edit router: http.Router<Text>) {
   accounts.add_routes(edit router)
   studios.add_routes(edit router)
   schemes.add_routes(edit router)
+  shoots.add_routes(edit router)
   router.health("/healthz", () => true)
 }
 

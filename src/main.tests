@@ -133,6 +133,56 @@ test "a bad field or template is refused with the reason" with scenarios {
   })
 }
 
+// Defines the scheme, and returns the path of a new shoot.
+fn add_shoot(team: Team, client: Str = "Lee") -> Text {
+  define_scheme(team)
+  fields = json.object().put("client", client)
+  body = json.object().put("title", "{client} wedding").object("fields", fields).finish()
+  "{team.path}/shoots/{team.assistant.post("{team.path}/shoots", body).text_at("id")}"
+}
+
+test "a shoot has the studio's fields" with scenarios {
+  with_server(() => {
+    team = open_studio()
+    Team { owner, assistant, path, .. } = team
+    shoot = add_shoot(team)
+    expect owner.get("{path}/shoots").text_at("items.0.title") == "Lee wedding"
+    expect assistant.put(shoot, `{"title":"T"}`).text_at("error") == "missing_field"
+    expect assistant.put(shoot, `{"title":"T","fields":{"client":"A","city":"B"}}`).text_at("error")
+      == "unknown_field"
+    expect assistant.put(shoot, `{"title":"T","fields":{"client":"Kim"}}`).status() == 200
+    expect owner.get(shoot).text_at("fields.client") == "Kim"
+
+    expect owner.delete("{path}/templates/wedding").status() == 204
+    expect owner.delete("{path}/fields/client").text_at("error") == "field_in_use"
+    expect assistant.delete(shoot).status() == 403
+    expect owner.delete(shoot).status() == 204
+    expect owner.get(shoot).status() == 404
+  })
+}
+
+test "a clock is corrected by an offset, or by a pair of times" with scenarios {
+  with_server(() => {
+    team = open_studio()
+    (assistant, shoot) = (team.assistant, add_shoot(team))
+    expect assistant.put("{shoot}/clocks/r5", `{"offset_seconds":12}`).status() == 200
+
+    pair = `{"camera_time":"2027-06-12T14:05:00","true_time":"2027-06-12T14:03:29.5"}`
+    expect assistant.put("{shoot}/clocks/R5", pair).status() == 200
+    expect assistant.get(shoot).json_at("clocks") == `[{"camera":"R5","offset_seconds":-90.500}]`
+
+    for bad in [`{}`, `{"true_time":"2027-06-12T14:00"}`, `{"offset_seconds":999999999999}`] {
+      expect assistant.put("{shoot}/clocks/R5", bad).status() == 400
+    }
+
+    expect assistant.delete("{shoot}/clocks/r5").status() == 204
+    expect assistant.delete("{shoot}/clocks/r5").status() == 404
+
+    statuses = List.filled_by(101, i => assistant.put("{shoot}/clocks/c{i}", pair).status())
+    expect statuses == List.filled(100, 200) + [409]
+  })
+}
+
 test "an old session needs the password to delete the account" with scenarios {
   with_server(() => {
     ann = sign_up("ann")
@@ -146,7 +196,13 @@ test "an old session needs the password to delete the account" with scenarios {
 fn set_up_customer(name: Str) -> Customer {
   team = open_studio(name)
   Team { owner, assistant, path, .. } = team
-  define_scheme(team)
+  shoot = add_shoot(team, name)
+  _ = owner.put("{path}/fields/unused", object("label", "{name} unused"))
+  details = `{"title":"NAME","fields":{"client":"NAME","venue":"NAME hall"}}`.replace("NAME", name)
+  _ = assistant.post("{path}/shoots", details)
+  _ = assistant.put(shoot, details)
+  times = `{"camera_time":"2027-06-12T14:05","true_time":"2027-06-12T14:03"}`
+  _ = assistant.put("{shoot}/clocks/{name}cam", times)
   (spare, session) = (sign_up("{name}spare"), log_in(name))
   spare_id = hire(owner, path, spare)
   Customer {

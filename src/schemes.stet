@@ -61,6 +61,13 @@ fn delete_field(caller: SignedIn<Text>, request: Request, studio: Str, field: St
       }
     }
 
+    for row in state.shoots.all().under(studio) {
+      if viewer.read(row.value()).values.has(field) {
+        (_, id) = row.key()
+        fail refusals.new(409, "field_in_use", "A shoot uses this field.", [("shoot", id)])
+      }
+    }
+
     state.fields.remove((studio, field))
     http.empty(204)
   })

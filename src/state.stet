@@ -5,11 +5,13 @@ import server/private_rows { Private }
 import server/saved_state { Tx }
 import server/store
 import ./templates { Template }
+import ./timeline { Corrections }
 
 const max_studios_per_owner = 10
 const max_assistants = 100
 const max_fields = 50
 const max_templates = 100
+const max_shoots = 2_000
 
 pub type Title = Text
   where 1 <= it.char_count() <= 200 and not unicode.trim(it).is_empty(),
@@ -71,11 +73,15 @@ pub fn SavedTemplate.parsed(self) -> Template {
   templates.parse(@pattern) catch _ { panic("a pattern was checked when it was saved") }
 }
 
+// `values` are those of the studio's fields, by name.
+pub data Shoot { title: Title, values: Map<Text, Text>, corrections: Corrections = Map() }
+
 // Apart from `studios`, each table's keys begin with a studio's id, which is also its rows' owner.
 pub type State {
   pub studios: store.Table<Text, Studio, store.InMemory, StudioIndexes> = store.Table(),
   pub fields: store.Table<(Text, Text), Private<Field>> = store.Table(),
   pub templates: store.Table<(Text, Text), Private<SavedTemplate>> = store.Table(),
+  pub shoots: store.Table<(Text, Text), Private<Shoot>> = store.Table(),
 }
 
 pub State is store.Tables
@@ -86,14 +92,21 @@ pub fn State.role_of(self, member: Str, studio: Str) -> Role? {
   (try @studios.get(studio)).role_of(member)
 }
 
+fn State.works_at(self, member: Str, studio: Str) -> Bool { @role_of(member, studio) is not none }
+
 fn State.is_owner(self, member: Str, studio: Str) -> Bool { @role_of(member, studio) == Role.owner }
+
+pub fn State.save_shoot(edit self, studio: Str, id: Str, take shoot: Shoot) {
+  @shoots.put((studio, id), Private(studio, shoot))
+}
 
 pub fn State.remove_studio(edit self, studio: Str) {
   // A new table won't compile until it's listed here.
-  State { studios: _, fields: _, templates: _ } = self
+  State { studios: _, fields: _, templates: _, shoots: _ } = self
   @studios.remove(studio)
   _ = @fields.remove_range(:under(studio))
   _ = @templates.remove_range(:under(studio))
+  _ = @shoots.remove_range(:under(studio))
 }
 
 // Deletes a removed member's studios, and takes them out of other people's. The library calls it as
@@ -112,7 +125,7 @@ pub State is saved_state.Stored {
   // saved. A rule with a message is one that a request may break, and gets 409.
   fn rules(before: State, after: State, edit tx: Tx) {
     // A new table won't compile until it's listed here.
-    State { studios, fields, templates: saved } = after
+    State { studios, fields, templates: saved, shoots } = after
 
     by_owner = studios.all_changes(before.studios, (_, was, now) => {
       if was is some(studio) and studio.owner != tx.user_id {
@@ -133,6 +146,22 @@ pub State is saved_state.Stored {
       ((id, _), _, _) => before.is_owner(tx.user_id, id),
     ) and saved.all_changes(before.templates, ((id, _), _, _) => before.is_owner(tx.user_id, id))
     tx.guard_rule("only the owner defines fields and templates", defined_by_owner)
+
+    shoots_by_team = shoots.all_changes(before.shoots, ((id, _), _, now) => {
+      if now is none { before.is_owner(tx.user_id, id) } else { before.works_at(tx.user_id, id) }
+    })
+
+    tx.guard_rule("a studio's people edit its shoots, and its owner deletes them", shoots_by_team)
+
+    tx.guard_rule(
+      "a studio has at most 2,000 shoots",
+      shoots.all_new_values(
+        before.shoots,
+        it => it.owner,
+        id => shoots.count_under(id) <= max_shoots,
+      ),
+      message: "This studio has too many shoots.",
+    )
 
     tx.guard_rule(
       "a studio has at most 50 fields",

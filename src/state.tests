@@ -1,10 +1,11 @@
 // These tests break each rule in `State.rules` on purpose. The routes never do, so nothing else
 // would notice if a rule were weakened or removed.
 
-// Ann owns the studio "s", where Bo and Di assist.
+// Ann owns the studio "s", where Bo and Di assist. It has the shoot "0".
 fn sample_state() -> State {
   var state = State {}
   state.studios.insert("s", Studio { name: "Light", owner: "ann", assistants: ["bo", "di"] })
+  add_shoots(edit state, 1)
   state
 }
 
@@ -79,12 +80,26 @@ test "only the owner defines fields and templates, up to the quotas" {
   expect not is_allowed("bo", state => add_templates(edit state, 1))
 }
 
+fn add_shoots(edit state: State, count: Int) {
+  for i in 0..count {
+    state.save_shoot("s", "{i}", Shoot { title: "Lee", values: Map() })
+  }
+}
+
+test "a studio's people edit up to 2,000 shoots, and its owner deletes them" {
+  expect is_allowed("bo", state => add_shoots(edit state, 2_000))
+  expect not is_allowed("bo", state => add_shoots(edit state, 2_001))
+  expect not is_allowed("cy", state => add_shoots(edit state, 2))
+  expect is_allowed("ann", state => state.shoots.remove(("s", "0")))
+  expect not is_allowed("bo", state => state.shoots.remove(("s", "0")))
+}
+
 test "a removed member's studios are deleted, and nobody else's are" {
   var state = sample_state(), tx = saved_state.fake_tx("ann", Moment.epoch())
   add_studios(edit state, "cy", 1)
   add_fields(edit state, 1)
   add_templates(edit state, 1)
   state.remove_member(edit tx, "ann")
-  expect state.fields.size() == 0 and state.templates.size() == 0
+  expect state.fields.size() == 0 and state.templates.size() == 0 and state.shoots.size() == 0
   expect state.studios.all().keys() == ["cy0"]
 }
