@@ -4,6 +4,7 @@ import error
 import server/http
 import server/private_rows { Private, Reader }
 import server/saved_state { Tx }
+import ./pictures { Listing }
 import ./state { Field, Role, SavedTemplate, Shoot, State, Studio }
 
 // Someone who works at a studio. The fields are private, so that handlers can't test a role.
@@ -65,4 +66,10 @@ pub fn Viewer.templates(self, state: State) -> Map<Text, SavedTemplate> {
 
 pub fn Viewer.shoot(self, state: State, id: Str) -> Shoot {
   @read(error.found(state.shoots.get((@reader.owner, id))))
+}
+
+// This looks up the shoot too, since a deleted shoot's rows stay until they're swept.
+pub fn Viewer.listing(self, state: State, shoot: Str, folder: Str) -> Listing {
+  _ = @shoot(state, shoot)
+  @read(error.found(state.listings.get((@reader.owner, shoot, folder))))
 }

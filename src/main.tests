@@ -1,8 +1,10 @@
 // These tests run the real server on a simulated network, disk and clock.
 import json
+import tasks
 import server/access_test { Customer }
 import server/request_search
-import server/scenarios { TestClient, anonymous, as_user, day, wait }
+import server/scenarios { Reply, TestClient, anonymous, as_user, day, kill, start, wait }
+import ./samples
 
 fn with_server(scenario: fn()) { scenarios.run(main, scenario) }
 
@@ -183,6 +185,66 @@ test "a clock is corrected by an offset, or by a pair of times" with scenarios {
   })
 }
 
+// `files` are written as for `samples.listing`.
+fn submit(client: TestClient, shoot: Str, folder: Str, files: Str) -> Reply {
+  body = json.object().put("files", samples.listing(folder, files).files).finish()
+  client.put("{shoot}/listings/{folder}", body)
+}
+
+test "a listing is saved, replaced and deleted" with scenarios {
+  with_server(() => {
+    team = open_studio()
+    (assistant, shoot) = (team.assistant, add_shoot(team))
+    expect submit(assistant, shoot, "a", "1.jpg 2.jpg").int_at("file_count") == 2
+    expect submit(assistant, shoot, "a", "3.jpg,R5,14:00").status() == 200
+
+    kill()
+    start([])
+    expect assistant.get(shoot).json_at("listings") == `[{"folder":"a","file_count":1}]`
+    expect assistant.get("{shoot}/listings/a").body
+      == `{"files":[{"name":"3.jpg","camera":"R5","taken_at":"2027-06-12T14:00:00"}]}`
+    expect assistant.delete("{shoot}/listings/a").status() == 204
+    expect assistant.get("{shoot}/listings/a").status() == 404
+
+    expect submit(assistant, shoot, "b", "1.jpg").status() == 200
+    expect team.owner.delete(shoot).status() == 204
+    expect assistant.get("{shoot}/listings/b").status() == 404
+  })
+}
+
+test "a listing that couldn't be planned safely is refused" with scenarios {
+  with_server(() => {
+    team = open_studio()
+    (assistant, shoot) = (team.assistant, add_shoot(team))
+    expect submit(assistant, shoot, "a", "x.jpg X.JPG").json_at("details")
+      == `{"file":"X.JPG","other":"x.jpg"}`
+    expect submit(assistant, shoot, "a", "x.jpg,A x.nef,B x.xmp").text_at("error")
+      == "unclear_camera"
+    expect submit(assistant, shoot, "a", "ok.jpg ../x.jpg").text_at("field") == "files[1].name"
+    expect submit(assistant, shoot, "a", "x.jpg").status() == 200
+    expect submit(assistant, shoot, "A", "y.jpg").text_at("error") == "same_folder"
+
+    statuses = List.filled_by(100, i => submit(assistant, shoot, "f{i}", "").status())
+    expect statuses == List.filled(99, 200) + [409]
+  })
+}
+
+test "listings and corrections that are sent at the same time are all kept" with scenarios {
+  with_server(() => {
+    team = open_studio()
+    shoot = add_shoot(team)
+    statuses = simulate(only: [], () => tasks.map_index(3, i => match i {
+      0 => submit(team.owner, shoot, "a", "1.jpg").status()
+      1 => submit(team.assistant, shoot, "b", "1.jpg").status()
+      else => team.assistant.put("{shoot}/clocks/R5", `{"offset_seconds":1}`).status()
+    }))
+
+    saved = team.owner.get(shoot)
+    expect statuses == [200, 200, 200]
+    expect saved.int_at("listings.size") == 2 and saved.int_at("clocks.size") == 1
+  })
+}
+
 test "an old session needs the password to delete the account" with scenarios {
   with_server(() => {
     ann = sign_up("ann")
@@ -198,11 +260,14 @@ fn set_up_customer(name: Str) -> Customer {
   Team { owner, assistant, path, .. } = team
   shoot = add_shoot(team, name)
   _ = owner.put("{path}/fields/unused", object("label", "{name} unused"))
+  _ = owner.delete("{path}/fields/unused")
+  _ = assistant.put("{shoot}/clocks/{name}spare", `{"offset_seconds":60}`)
   details = `{"title":"NAME","fields":{"client":"NAME","venue":"NAME hall"}}`.replace("NAME", name)
   _ = assistant.post("{path}/shoots", details)
   _ = assistant.put(shoot, details)
   times = `{"camera_time":"2027-06-12T14:05","true_time":"2027-06-12T14:03"}`
   _ = assistant.put("{shoot}/clocks/{name}cam", times)
+  _ = submit(assistant, shoot, "{name}card", "{name}.jpg,{name}cam,14:00 {name}.xmp")
   (spare, session) = (sign_up("{name}spare"), log_in(name))
   spare_id = hire(owner, path, spare)
   Customer {
@@ -224,5 +289,6 @@ test "each route keeps studios apart" with scenarios {
 }
 
 test "no sequence of requests breaks a rule" (seed: request_search.Seed) with scenarios {
+  set_time_limit(5m)
   request_search.run(with_server, seed, set_up_customer)
 }

@@ -3,8 +3,10 @@ import error
 import json { Json }
 import zone { LocalTime }
 import server/http { Created, Reply, Request, Response, SignedIn }
+import server/jobs
 import server/verbs { Verbs }
 import ./access { Viewer }
+import ./listings { ListingSummary }
 import ./names { key_of }
 import ./paging { Page }
 import ./refusals
@@ -21,6 +23,7 @@ pub fn add_routes(edit router: http.Router<Text>) {
   router.write("DELETE /studios/:studio/shoots/:shoot", delete)
   router.write("PUT /studios/:studio/shoots/:shoot/clocks/:camera", put_clock)
   router.write("DELETE /studios/:studio/shoots/:shoot/clocks/:camera", delete_clock)
+  router.background(() => jobs.when_due(database, s => s.sweeps.times(it => it.due), State.sweep))
 }
 
 data Details is Json { title: Title, fields: Map<Text, Title> = Map() }
@@ -40,10 +43,22 @@ fn checked_values(details: Details, state: State, viewer: Viewer) -> Map<Text, T
   Map.of_pairs(details.fields.map((name, value) => (name, Text(value))))
 }
 
-data ShootView is Json { id: Text, title: Text, fields: Map<Text, Text>, clocks: List<Correction> }
+data ShootView is Json {
+  id: Text,
+  title: Text,
+  fields: Map<Text, Text>,
+  clocks: List<Correction>,
+  listings: List<ListingSummary>,
+}
 
 fn view(id: Str, shoot: Shoot) -> ShootView {
-  ShootView { id, title: shoot.title, fields: shoot.values, clocks: shoot.corrections.values() }
+  ShootView {
+    id,
+    title: shoot.title,
+    fields: shoot.values,
+    clocks: shoot.corrections.values(),
+    listings: shoot.file_counts.map((folder, file_count) => ListingSummary { folder, file_count }),
+  }
 }
 
 fn create(caller: SignedIn<Text>, request: Request, studio: Str, details: Details) -> Response {
@@ -99,7 +114,7 @@ fn update(
 fn delete(caller: SignedIn<Text>, request: Request, studio: Str, shoot: Str) -> Response {
   database.write(request, caller, (state, tx) => {
     _ = access.writer_for(state, tx, studio, :owner).shoot(state, shoot)
-    state.shoots.remove((studio, shoot))
+    state.remove_shoot(studio, shoot, tx.now)
     http.empty(204)
   })
 }

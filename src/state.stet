@@ -4,6 +4,7 @@ import unicode
 import server/private_rows { Private }
 import server/saved_state { Tx }
 import server/store
+import ./pictures { Listing }
 import ./templates { Template }
 import ./timeline { Corrections }
 
@@ -73,15 +74,30 @@ pub fn SavedTemplate.parsed(self) -> Template {
   templates.parse(@pattern) catch _ { panic("a pattern was checked when it was saved") }
 }
 
-// `values` are those of the studio's fields, by name.
-pub data Shoot { title: Title, values: Map<Text, Text>, corrections: Corrections = Map() }
+// `values` are those of the studio's fields, by name, and `file_counts` has each listed folder.
+pub data Shoot {
+  title: Title,
+  values: Map<Text, Text>,
+  corrections: Corrections = Map(),
+  file_counts: Map<Text, Int> = Map(),
+}
 
-// Apart from `studios`, each table's keys begin with a studio's id, which is also its rows' owner.
+// A deleted shoot may have too much on disk to remove in one change, so `sweep` does it in steps.
+pub data SweepIndexes { due: store.Due }
+
+pub SweepIndexes is store.Indexes<(Text, Text), Moment> {
+  fn add_keys(edit self, _key: (Text, Text), due: Moment) { @due.add(due) }
+}
+
+// Each table's keys begin with a studio's id, which is also the owner of its private rows. For a
+// shoot and the tables after it, the shoot's id comes next.
 pub type State {
   pub studios: store.Table<Text, Studio, store.InMemory, StudioIndexes> = store.Table(),
   pub fields: store.Table<(Text, Text), Private<Field>> = store.Table(),
   pub templates: store.Table<(Text, Text), Private<SavedTemplate>> = store.Table(),
   pub shoots: store.Table<(Text, Text), Private<Shoot>> = store.Table(),
+  pub listings: store.Table<(Text, Text, Text), Private<Listing>, store.OnDisk> = store.Table(),
+  pub sweeps: store.Table<(Text, Text), Moment, store.InMemory, SweepIndexes> = store.Table(),
 }
 
 pub State is store.Tables
@@ -100,19 +116,33 @@ pub fn State.save_shoot(edit self, studio: Str, id: Str, take shoot: Shoot) {
   @shoots.put((studio, id), Private(studio, shoot))
 }
 
-pub fn State.remove_studio(edit self, studio: Str) {
+pub fn State.remove_shoot(edit self, studio: Str, id: Str, now: Moment) {
+  @shoots.remove((studio, id))
+  @sweeps.put((studio, id), now)
+}
+
+// Removes one of a deleted shoot's large rows, or else finishes.
+pub fn State.sweep(edit self, edit _tx: Tx, shoot: (Text, Text)) {
+  if @listings.remove_range(:under(shoot), limit: 1).is_empty() {
+    @sweeps.remove(shoot)
+  } else {
+    _ = @sweeps.update(shoot, due => { due += 1ms })
+  }
+}
+
+pub fn State.remove_studio(edit self, studio: Str, now: Moment) {
   // A new table won't compile until it's listed here.
-  State { studios: _, fields: _, templates: _, shoots: _ } = self
+  State { studios: _, fields: _, templates: _, shoots: _, listings: _, sweeps: _ } = self
   @studios.remove(studio)
   _ = @fields.remove_range(:under(studio))
   _ = @templates.remove_range(:under(studio))
-  _ = @shoots.remove_range(:under(studio))
+  for (_, shoot) in @shoots.all().under(studio).keys() { @remove_shoot(studio, shoot, now) }
 }
 
 // Deletes a removed member's studios, and takes them out of other people's. The library calls it as
 // that member.
 pub fn State.remove_member(edit self, edit tx: Tx, _member_id: Str) {
-  for id in @studios.all_with_key(it => it.owner, tx.user_id).keys() { @remove_studio(id) }
+  for id in @studios.all_with_key(it => it.owner, tx.user_id).keys() { @remove_studio(id, tx.now) }
   for id, studio in @studios.all_with_key(it => it.people, tx.user_id).to_map() {
     @studios.put(id, studio.without(tx.user_id))
   }
@@ -125,7 +155,7 @@ pub State is saved_state.Stored {
   // saved. A rule with a message is one that a request may break, and gets 409.
   fn rules(before: State, after: State, edit tx: Tx) {
     // A new table won't compile until it's listed here.
-    State { studios, fields, templates: saved, shoots } = after
+    State { studios, fields, templates: saved, shoots, listings, sweeps: _ } = after
 
     by_owner = studios.all_changes(before.studios, (_, was, now) => {
       if was is some(studio) and studio.owner != tx.user_id {
@@ -152,6 +182,12 @@ pub State is saved_state.Stored {
     })
 
     tx.guard_rule("a studio's people edit its shoots, and its owner deletes them", shoots_by_team)
+
+    listed_by_team = listings.all_changes(before.listings, ((id, shoot, _), _, now) => {
+      if shoots.has((id, shoot)) { before.works_at(tx.user_id, id) } else { now is none }
+    })
+
+    tx.guard_rule("only a studio's people change its shoots' listings", listed_by_team)
 
     tx.guard_rule(
       "a studio has at most 2,000 shoots",

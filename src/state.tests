@@ -94,12 +94,34 @@ test "a studio's people edit up to 2,000 shoots, and its owner deletes them" {
   expect not is_allowed("bo", state => state.shoots.remove(("s", "0")))
 }
 
+fn add_listing(edit state: State, shoot: Str, folder: Str = "a") {
+  state.listings.put(("s", shoot, folder), Private("s", Listing { folder, files: [] }))
+}
+
+test "only a studio's people list files, and only for a shoot that exists" {
+  expect is_allowed("bo", state => add_listing(edit state, "0"))
+  expect not is_allowed("cy", state => add_listing(edit state, "0"))
+  expect not is_allowed("bo", state => add_listing(edit state, "1"))
+}
+
+test "sweeping removes a deleted shoot's rows, and no other's" {
+  var state = sample_state(), tx = saved_state.fake_tx("", Moment.epoch())
+  for (shoot, folder) in [("0", "a"), ("0", "b"), ("01", "a")] {
+    add_listing(edit state, shoot, folder)
+  }
+
+  state.remove_shoot("s", "0", tx.now)
+  while state.sweeps.size() > 0 { state.sweep(edit tx, ("s", "0")) }
+  expect state.listings.all().keys() == [("s", "01", "a")]
+}
+
 test "a removed member's studios are deleted, and nobody else's are" {
   var state = sample_state(), tx = saved_state.fake_tx("ann", Moment.epoch())
   add_studios(edit state, "cy", 1)
   add_fields(edit state, 1)
   add_templates(edit state, 1)
   state.remove_member(edit tx, "ann")
+  expect state.sweeps.has(("s", "0"))
   expect state.fields.size() == 0 and state.templates.size() == 0 and state.shoots.size() == 0
   expect state.studios.all().keys() == ["cy0"]
 }

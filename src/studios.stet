@@ -56,7 +56,7 @@ fn show(caller: SignedIn<Text>, request: Request, studio: Str) -> StudioView {
 fn delete(caller: SignedIn<Text>, request: Request, studio: Str) -> Response {
   database.write(request, caller, (state, tx) => {
     _ = access.writer_for(state, tx, studio, :owner)
-    state.remove_studio(studio)
+    state.remove_studio(studio, tx.now)
     http.empty(204)
   })
 }

@@ -1,0 +1,123 @@
+// The routes for the listings of a shoot's folders.
+import error
+import json { Json }
+import server/http { Request, Response, SignedIn }
+import server/private_rows { Private }
+import server/verbs { Verbs }
+import ./access
+import ./names { key_of }
+import ./pictures { File, Listing }
+import ./refusals
+import ./state { database, Shoot }
+
+const max_folders = 100
+
+// A plan is saved as one row, which at this size still fits if every name is as long as can be.
+const max_files = 30_000
+
+// For the routes that handle all of a folder's or a shoot's files at once.
+pub const bulk = http.Options { memory: 512 << 20, cpu: 5s }
+
+pub fn add_routes(edit router: http.Router<Text>) {
+  router.with(bulk, group => {
+    group.read("GET /studios/:studio/shoots/:shoot/listings/:folder", show)
+    group.write("DELETE /studios/:studio/shoots/:shoot/listings/:folder", delete)
+    group.with(http.Options { max_body: 32 << 20 }, large => {
+      large.write("PUT /studios/:studio/shoots/:shoot/listings/:folder", put)
+    })
+  })
+}
+
+data Files is Json { files: List<File> }
+pub data ListingSummary is Json { folder: Text, file_count: Int }
+
+fn put(
+  caller: SignedIn<Text>,
+  request: Request,
+  studio: Str,
+  shoot: Str,
+  folder: Str,
+  body: http.Later<Files>,
+) -> Response {
+  // A stranger's listing is refused before the work of reading it.
+  _ = database.read(request, state => access.viewer_for(state, caller, studio).shoot(state, shoot))
+  listing = Listing { folder: refusals.label("folder", folder), files: body.read().files }
+  if listing.files.size > max_files { fail too_many_files() }
+  request.compute(() => check(listing))
+
+  database.write(request, caller, (state, tx) => {
+    var row = access.writer_for(state, tx, studio, :assistant).shoot(state, shoot)
+    record(edit row, listing)
+    state.save_shoot(studio, shoot, row)
+    state.listings.put((studio, shoot, folder), Private(studio, listing))
+    http.json_of(200, ListingSummary { folder, file_count: listing.files.size })
+  })
+}
+
+fn check(listing: Listing) {
+  pictures.check_listing(listing) catch problem {
+    fail match problem {
+      :same_name(first, second) => refusals.new(
+        422,
+        "same_name",
+        "Two files have the same name, apart from letter case or how an accent is typed.",
+        [("file", second), ("other", first)],
+      )
+      :unclear_camera(file) => refusals.new(
+        422,
+        "unclear_camera",
+        "Several cameras used this base name, so the file has to name one of them.",
+        [("file", file)],
+      )
+    }
+  }
+}
+
+fn record(edit shoot: Shoot, listing: Listing) {
+  // On many disks these would be one folder, and each listing's steps would miss the other's files.
+  for other, _ in shoot.file_counts {
+    if other != listing.folder and key_of(other) == key_of(listing.folder) {
+      message: Literal = "This folder is already listed under another spelling."
+      fail refusals.new(409, "same_folder", message, [("other", other)])
+    }
+  }
+
+  shoot.file_counts[listing.folder] = listing.files.size
+  if shoot.file_counts.values().sum() > max_files { fail too_many_files() }
+  if shoot.file_counts.size > max_folders {
+    fail error.conflict("A shoot has at most {max_folders} folders.", code: "too_many")
+  }
+}
+
+fn too_many_files() -> error.Error {
+  error.conflict("A shoot has at most {max_files} files.", code: "too_many")
+}
+
+fn show(
+  caller: SignedIn<Text>,
+  request: Request,
+  studio: Str,
+  shoot: Str,
+  folder: Str,
+) -> Response {
+  database.read(request, state => {
+    listing = access.viewer_for(state, caller, studio).listing(state, shoot, folder)
+    http.json_of(200, Files { files: listing.files })
+  })
+}
+
+fn delete(
+  caller: SignedIn<Text>,
+  request: Request,
+  studio: Str,
+  shoot: Str,
+  folder: Str,
+) -> Response {
+  database.write(request, caller, (state, tx) => {
+    var row = access.writer_for(state, tx, studio, :assistant).shoot(state, shoot)
+    _ = error.found(row.file_counts.swap_remove(folder))
+    state.save_shoot(studio, shoot, row)
+    state.listings.remove((studio, shoot, folder))
+    http.empty(204)
+  })
+}
