@@ -5,7 +5,8 @@ import server/http
 import server/private_rows { Private, Reader }
 import server/saved_state { Tx }
 import ./pictures { Listing }
-import ./state { Field, Role, SavedTemplate, Shoot, State, Studio }
+import ./planner { Plan }
+import ./state { Field, PlanRecord, Role, SavedTemplate, Shoot, State, Studio }
 
 // Someone who works at a studio. The fields are private, so that handlers can't test a role.
 pub check Viewer { reader: Reader, member: Text, role: Role }
@@ -68,8 +69,18 @@ pub fn Viewer.shoot(self, state: State, id: Str) -> Shoot {
   @read(error.found(state.shoots.get((@reader.owner, id))))
 }
 
-// This looks up the shoot too, since a deleted shoot's rows stay until they're swept.
+// This and the rest look up the shoot too, since a deleted shoot's rows stay until they're swept.
 pub fn Viewer.listing(self, state: State, shoot: Str, folder: Str) -> Listing {
   _ = @shoot(state, shoot)
   @read(error.found(state.listings.get((@reader.owner, shoot, folder))))
+}
+
+pub fn Viewer.plan_record(self, state: State, shoot: Str, id: Str) -> PlanRecord {
+  _ = @shoot(state, shoot)
+  @read(error.found(state.plans.get((@reader.owner, shoot, id))))
+}
+
+pub fn Viewer.plan(self, state: State, shoot: Str, id: Str) -> Plan {
+  _ = @shoot(state, shoot)
+  @read(error.found(state.plan_contents.get((@reader.owner, shoot, id))))
 }

@@ -14,6 +14,7 @@ import server/saved_state_disk
 import ./access
 import ./accounts
 import ./listings
+import ./plans
 import ./refusals
 import ./schemes
 import ./shoots
@@ -30,6 +31,7 @@ fn add_routes(edit router: http.Router<Text>) {
   schemes.add_routes(edit router)
   shoots.add_routes(edit router)
   listings.add_routes(edit router)
+  plans.add_routes(edit router)
   router.health("/healthz", () => true)
 }
 

@@ -4,6 +4,7 @@ import tasks
 import server/access_test { Customer }
 import server/request_search
 import server/scenarios { Reply, TestClient, anonymous, as_user, day, kill, start, wait }
+import server/two_worlds
 import ./samples
 
 fn with_server(scenario: fn()) { scenarios.run(main, scenario) }
@@ -245,6 +246,119 @@ test "listings and corrections that are sent at the same time are all kept" with
   })
 }
 
+fn request_plan(client: TestClient, shoot: Str) -> Reply {
+  client.post("{shoot}/plans", `{"template":"wedding"}`)
+}
+
+test "a plan has its steps and their undo, and outlasts what it was made from" with scenarios {
+  with_server(() => {
+    team = open_studio()
+    Team { owner, assistant, path, .. } = team
+    shoot = add_shoot(team)
+    _ = submit(assistant, shoot, "a", "1.CR3,A,14:00 1.xmp todo.txt")
+    _ = submit(assistant, shoot, "b", "1.jpg,B,14:50 scan.tif")
+    _ = assistant.put("{shoot}/clocks/B", `{"offset_seconds":-3600}`)
+    _ = assistant.put("{shoot}/clocks/typo", `{"offset_seconds":5}`)
+
+    made = assistant.post("{shoot}/plans", `{"template":"wedding","first_number":7}`)
+    expect made.status() == 201 and made.int_at("picture_count") == 3
+    expect made.int_at("step_count") == 4 and made.json_at("unused_clocks") == `["typo"]`
+
+    plan = "{shoot}/plans/{made.text_at("id")}"
+    first = assistant.get(plan)
+    expect first.json_at("is_stale") == "false"
+    expect first.json_at("folders.0")
+      == `{"folder":"a","steps":[`
+        + `{"from":"1.CR3","to":"20270612_Lee_08.CR3"},{"from":"1.xmp","to":"20270612_Lee_08.xmp"}],`
+        + `"undo":[`
+        + `{"from":"20270612_Lee_08.xmp","to":"1.xmp"},{"from":"20270612_Lee_08.CR3","to":"1.CR3"}]}`
+    expect first.text_at("folders.1.steps.1.to") == "undated_Lee_09.tif"
+    expect first.json_at("pictures.0")
+      == `{"number":7,"base":"20270612_Lee_07","camera":"B",`
+        + `"time":"2027-06-12T13:50:00","files":[{"folder":"b","name":"1.jpg"}]}`
+    expect first.json_at("skipped") == `[{"folder":"a","name":"todo.txt"}]`
+
+    _ = submit(assistant, shoot, "a", "other.jpg")
+    expect owner.delete("{path}/templates/wedding").status() == 204
+    kill()
+    start([])
+    expect assistant.get(plan).json_at("folders") == first.json_at("folders")
+    expect assistant.get("{shoot}/plans").json_at("items.0.is_stale") == "true"
+
+    expect assistant.delete(plan).status() == 403
+    expect owner.delete(plan).status() == 204
+    expect owner.get(plan).status() == 404
+  })
+}
+
+test "a plan that can't be made is refused with the reason" with scenarios {
+  with_server(() => {
+    team = open_studio()
+    Team { owner, path, .. } = team
+    shoot = add_shoot(team)
+    expect request_plan(owner, shoot).text_at("error") == "no_listing"
+
+    _ = submit(owner, shoot, "a", "1.jpg,A,14:00")
+    expect owner.post("{shoot}/plans", `{"template":"x"}`).text_at("error") == "unknown_template"
+    for (pattern, code) in [(`{venue}`, "no_value"), (`{''}`, "empty_name")] {
+      _ = owner.put("{path}/templates/wedding", object("pattern", pattern))
+      refused = request_plan(owner, shoot)
+      expect refused.text_at("error") == code and refused.text_at("details.file") == "1.jpg"
+    }
+
+    _ = owner.put("{shoot}/clocks/A", `{"offset_seconds":300000000000}`)
+    expect request_plan(owner, shoot).text_at("error") == "time_out_of_range"
+  })
+}
+
+test "a plan that races a new listing is stale unless it has the new files" with scenarios {
+  with_server(() => {
+    team = open_studio()
+    shoot = add_shoot(team)
+    _ = submit(team.owner, shoot, "a", "old.jpg")
+    replies = simulate(only: [], () => tasks.map_index(2, i => match i {
+      0 => request_plan(team.owner, shoot)
+      else => submit(team.assistant, shoot, "a", "new.jpg")
+    }))
+
+    plan = team.owner.get("{shoot}/plans/{replies[0].text_at("id")}")
+    expect plan.json_at("is_stale") == "{plan.text_at("folders.0.steps.0.from") == "old.jpg"}"
+  })
+}
+
+// This runs many times, with a crash, a power loss or a disk fault at each write and sync in turn.
+test "whatever fails, an acknowledged plan is kept whole and a retry doesn't save it twice"
+    with scenarios {
+  set_time_limit(2m)
+  with_server(() => {
+    team = open_studio()
+    shoot = add_shoot(team)
+    _ = submit(team.owner, shoot, "a", "1.jpg")
+    clients = ["k1", "k2"].map(key => team.assistant.with_header("idempotency-key", key))
+    replies = simulate(() => tasks.map_index(2, i => request_plan(clients[i], shoot)))
+
+    for i, reply in replies {
+      id = request_plan(clients[i], shoot).text_at("id")
+      if reply.end is :status(201) { expect reply.text_at("id") == id }
+      expect team.owner.get("{shoot}/plans/{id}").text_at("folders.0.undo.0.to") == "1.jpg"
+    }
+
+    expect team.owner.get("{shoot}/plans").int_at("items.size") == 2
+  })
+}
+
+test "nobody outside the studio can tell that it has a shoot" with scenarios {
+  set_time_limit(5m)
+  two_worlds.run(with_server, worlds => {
+    (team, outsider) = (open_studio("ann"), open_studio("bo").owner)
+    _ = worlds.secretly(
+      owner: team.owner,
+      outsiders: [outsider, anonymous()],
+      () => team.owner.post("{team.path}/shoots", `{"title":"Secret wedding"}`),
+    )
+  })
+}
+
 test "an old session needs the password to delete the account" with scenarios {
   with_server(() => {
     ann = sign_up("ann")
@@ -268,6 +382,7 @@ fn set_up_customer(name: Str) -> Customer {
   times = `{"camera_time":"2027-06-12T14:05","true_time":"2027-06-12T14:03"}`
   _ = assistant.put("{shoot}/clocks/{name}cam", times)
   _ = submit(assistant, shoot, "{name}card", "{name}.jpg,{name}cam,14:00 {name}.xmp")
+  _ = request_plan(assistant, shoot)
   (spare, session) = (sign_up("{name}spare"), log_in(name))
   spare_id = hire(owner, path, spare)
   Customer {

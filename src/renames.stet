@@ -2,9 +2,10 @@
 //
 // The claims describe a folder as a list of names, in which a file keeps its position when it's
 // renamed. So two such lists are equal only if every file has the very same name in both.
+import json { Json }
 import ./names { FileName }
 
-pub data Step { from: FileName, to: FileName }
+pub data Step is Json { from: FileName, to: FileName }
 
 pub spec fn are_distinct(files: [FileName]) -> Bool {
   every i in 0..files.size {

@@ -5,6 +5,7 @@ import server/private_rows { Private }
 import server/saved_state { Tx }
 import server/store
 import ./pictures { Listing }
+import ./planner { Plan }
 import ./templates { Template }
 import ./timeline { Corrections }
 
@@ -13,6 +14,7 @@ const max_assistants = 100
 const max_fields = 50
 const max_templates = 100
 const max_shoots = 2_000
+const max_plans = 5_000
 
 pub type Title = Text
   where 1 <= it.char_count() <= 200 and not unicode.trim(it).is_empty(),
@@ -75,11 +77,24 @@ pub fn SavedTemplate.parsed(self) -> Template {
 }
 
 // `values` are those of the studio's fields, by name, and `file_counts` has each listed folder.
+// `revision` counts the edits to the shoot, its corrections and its listings.
 pub data Shoot {
   title: Title,
   values: Map<Text, Text>,
   corrections: Corrections = Map(),
   file_counts: Map<Text, Int> = Map(),
+  revision: Int = 0,
+}
+
+// What a list shows of a plan. `revision` is the shoot's, as the plan saw it.
+pub data PlanRecord {
+  created_at: Moment,
+  template: Text,
+  pattern: Text,
+  revision: Int,
+  picture_count: Int,
+  step_count: Int,
+  unused_clocks: List<Text>,
 }
 
 // A deleted shoot may have too much on disk to remove in one change, so `sweep` does it in steps.
@@ -97,6 +112,8 @@ pub type State {
   pub templates: store.Table<(Text, Text), Private<SavedTemplate>> = store.Table(),
   pub shoots: store.Table<(Text, Text), Private<Shoot>> = store.Table(),
   pub listings: store.Table<(Text, Text, Text), Private<Listing>, store.OnDisk> = store.Table(),
+  pub plans: store.Table<(Text, Text, Text), Private<PlanRecord>> = store.Table(),
+  pub plan_contents: store.Table<(Text, Text, Text), Private<Plan>, store.OnDisk> = store.Table(),
   pub sweeps: store.Table<(Text, Text), Moment, store.InMemory, SweepIndexes> = store.Table(),
 }
 
@@ -113,7 +130,7 @@ fn State.works_at(self, member: Str, studio: Str) -> Bool { @role_of(member, stu
 fn State.is_owner(self, member: Str, studio: Str) -> Bool { @role_of(member, studio) == Role.owner }
 
 pub fn State.save_shoot(edit self, studio: Str, id: Str, take shoot: Shoot) {
-  @shoots.put((studio, id), Private(studio, shoot))
+  @shoots.put((studio, id), Private(studio, Shoot { ..shoot, revision: shoot.revision + 1 }))
 }
 
 pub fn State.remove_shoot(edit self, studio: Str, id: Str, now: Moment) {
@@ -123,7 +140,10 @@ pub fn State.remove_shoot(edit self, studio: Str, id: Str, now: Moment) {
 
 // Removes one of a deleted shoot's large rows, or else finishes.
 pub fn State.sweep(edit self, edit _tx: Tx, shoot: (Text, Text)) {
-  if @listings.remove_range(:under(shoot), limit: 1).is_empty() {
+  _ = @plans.remove_range(:under(shoot))
+  is_done = @listings.remove_range(:under(shoot), limit: 1).is_empty()
+    and @plan_contents.remove_range(:under(shoot), limit: 1).is_empty()
+  if is_done {
     @sweeps.remove(shoot)
   } else {
     _ = @sweeps.update(shoot, due => { due += 1ms })
@@ -132,7 +152,17 @@ pub fn State.sweep(edit self, edit _tx: Tx, shoot: (Text, Text)) {
 
 pub fn State.remove_studio(edit self, studio: Str, now: Moment) {
   // A new table won't compile until it's listed here.
-  State { studios: _, fields: _, templates: _, shoots: _, listings: _, sweeps: _ } = self
+  State {
+    studios: _,
+    fields: _,
+    templates: _,
+    shoots: _,
+    listings: _,
+    plans: _,
+    plan_contents: _,
+    sweeps: _,
+  } = self
+
   @studios.remove(studio)
   _ = @fields.remove_range(:under(studio))
   _ = @templates.remove_range(:under(studio))
@@ -148,6 +178,23 @@ pub fn State.remove_member(edit self, edit tx: Tx, _member_id: Str) {
   }
 }
 
+fn may_change_plan(
+  before: State,
+  after: State,
+  member: Str,
+  key: (Text, Text, Text),
+  existed: Bool,
+  exists: Bool,
+) -> Bool {
+  (studio, shoot, _) = key
+  if not after.shoots.has((studio, shoot)) { return not exists }
+  if exists {
+    not existed and before.works_at(member, studio)
+  } else {
+    before.is_owner(member, studio)
+  }
+}
+
 pub State is saved_state.Stored {
   keeps_members = true
 
@@ -155,7 +202,8 @@ pub State is saved_state.Stored {
   // saved. A rule with a message is one that a request may break, and gets 409.
   fn rules(before: State, after: State, edit tx: Tx) {
     // A new table won't compile until it's listed here.
-    State { studios, fields, templates: saved, shoots, listings, sweeps: _ } = after
+    State { studios, fields, templates: saved, shoots, listings, plans, plan_contents, sweeps: _ } =
+      after
 
     by_owner = studios.all_changes(before.studios, (_, was, now) => {
       if was is some(studio) and studio.owner != tx.user_id {
@@ -188,6 +236,21 @@ pub State is saved_state.Stored {
     })
 
     tx.guard_rule("only a studio's people change its shoots' listings", listed_by_team)
+
+    plans_are_fixed = plans.all_changes(before.plans, (key, was, now) => {
+      may_change_plan(before, after, tx.user_id, key, was is not none, now is not none)
+    })
+      and plan_contents.all_changes(before.plan_contents, (key, was, now) => {
+        may_change_plan(before, after, tx.user_id, key, was is not none, now is not none)
+      })
+
+    tx.guard_rule("a saved plan never changes, and only the owner deletes it", plans_are_fixed)
+
+    tx.guard_rule(
+      "a studio has at most 5,000 plans",
+      plans.all_new_values(before.plans, it => it.owner, id => plans.count_under(id) <= max_plans),
+      message: "This studio has too many plans.",
+    )
 
     tx.guard_rule(
       "a studio has at most 2,000 shoots",

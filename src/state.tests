@@ -1,11 +1,12 @@
 // These tests break each rule in `State.rules` on purpose. The routes never do, so nothing else
 // would notice if a rule were weakened or removed.
 
-// Ann owns the studio "s", where Bo and Di assist. It has the shoot "0".
+// Ann owns the studio "s", where Bo and Di assist. It has the shoot "0", with the plan "p".
 fn sample_state() -> State {
   var state = State {}
   state.studios.insert("s", Studio { name: "Light", owner: "ann", assistants: ["bo", "di"] })
   add_shoots(edit state, 1)
+  add_plan(edit state, "p")
   state
 }
 
@@ -104,6 +105,46 @@ test "only a studio's people list files, and only for a shoot that exists" {
   expect not is_allowed("bo", state => add_listing(edit state, "1"))
 }
 
+fn put_record(edit state: State, id: Str, pattern: Str = "a") {
+  record = PlanRecord {
+    created_at: Moment.epoch(),
+    template: "t",
+    pattern,
+    revision: 1,
+    picture_count: 0,
+    step_count: 0,
+    unused_clocks: [],
+  }
+
+  state.plans.put(("s", "0", id), Private("s", record))
+}
+
+fn put_contents(edit state: State, id: Str, folder: Str = "a") {
+  plan = Plan { folders: [planner.FolderPlan { folder, steps: [] }], pictures: [], skipped: [] }
+  state.plan_contents.put(("s", "0", id), Private("s", plan))
+}
+
+fn add_plan(edit state: State, id: Str) {
+  put_record(edit state, id)
+  put_contents(edit state, id)
+}
+
+test "a saved plan never changes, and only the owner deletes it" {
+  expect is_allowed("bo", state => add_plan(edit state, "q"))
+  expect not is_allowed("cy", state => add_plan(edit state, "q"))
+  expect not is_allowed("ann", state => put_record(edit state, "p", "other"))
+  expect not is_allowed("ann", state => put_contents(edit state, "p", "other"))
+
+  member = each("ann", "bo", "")
+  expect is_allowed(member, state => state.plans.remove(("s", "0", "p"))) == (member == "ann")
+  expect is_allowed(member, state => state.plan_contents.clear()) == (member == "ann")
+}
+
+test "a studio has at most 5,000 plans" {
+  expect is_allowed("bo", state => for i in 1..5_000 { put_record(edit state, "{i}") })
+  expect not is_allowed("bo", state => for i in 1..5_001 { put_record(edit state, "{i}") })
+}
+
 test "sweeping removes a deleted shoot's rows, and no other's" {
   var state = sample_state(), tx = saved_state.fake_tx("", Moment.epoch())
   for (shoot, folder) in [("0", "a"), ("0", "b"), ("01", "a")] {
@@ -113,6 +154,7 @@ test "sweeping removes a deleted shoot's rows, and no other's" {
   state.remove_shoot("s", "0", tx.now)
   while state.sweeps.size() > 0 { state.sweep(edit tx, ("s", "0")) }
   expect state.listings.all().keys() == [("s", "01", "a")]
+  expect state.plans.size() == 0 and state.plan_contents.size() == 0
 }
 
 test "a removed member's studios are deleted, and nobody else's are" {

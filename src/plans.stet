@@ -1,0 +1,198 @@
+// The routes for rename plans.
+import error
+import format
+import json { Json }
+import server/http { Created, Reply, Request, Response, SignedIn }
+import server/private_rows { Private }
+import server/verbs { Verbs }
+import ./access { Viewer }
+import ./listings
+import ./names { key_of }
+import ./paging { Page }
+import ./pictures
+import ./planner { NamedPicture, Naming, Place, Plan, PlanError }
+import ./refusals
+import ./renames { Step }
+import ./state { database, PlanRecord, Shoot, State }
+import ./timeline { FirstNumber }
+
+pub fn add_routes(edit router: http.Router<Text>) {
+  router.read("GET /studios/:studio/shoots/:shoot/plans", list)
+  router.with(listings.bulk, group => {
+    group.write("POST /studios/:studio/shoots/:shoot/plans", create)
+    group.read("GET /studios/:studio/shoots/:shoot/plans/:plan", show)
+    group.write("DELETE /studios/:studio/shoots/:shoot/plans/:plan", delete)
+  })
+}
+
+data Summary is Json {
+  id: Text,
+  created_at: Moment,
+  template: Text,
+  pattern: Text,
+  picture_count: Int,
+  step_count: Int,
+  unused_clocks: List<Text>,
+  is_stale: Bool,
+}
+
+fn summarize(id: Str, record: PlanRecord, shoot: Shoot) -> Summary {
+  PlanRecord { created_at, template, pattern, picture_count, step_count, unused_clocks, .. } =
+    record
+  is_stale = record.revision != shoot.revision
+  Summary { id, created_at, template, pattern, picture_count, step_count, unused_clocks, is_stale }
+}
+
+data NewPlan is Json { template: Text, first_number: FirstNumber = 1 }
+
+// The plan is made before the change, so that other writers don't wait for it. If the shoot is
+// edited meanwhile, the plan is saved as stale.
+fn create(
+  caller: SignedIn<Text>,
+  request: Request,
+  studio: Str,
+  shoot: Str,
+  new: NewPlan,
+) -> Response {
+  now = Clock.now()
+  (record, plan) = database.read(request, state => {
+    draft(state, access.viewer_for(state, caller, studio), shoot, new, now)
+  })
+
+  database.write(request, caller, (state, tx) => {
+    row = access.writer_for(state, tx, studio, :assistant).shoot(state, shoot)
+    id = tx.new_id()
+    state.plans.insert((studio, shoot, id), Private(studio, record))
+    state.plan_contents.insert((studio, shoot, id), Private(studio, plan))
+    Created(summarize(id, record, row)).respond()
+  })
+}
+
+fn draft(
+  state: State,
+  viewer: Viewer,
+  shoot: Str,
+  new: NewPlan,
+  now: Moment,
+) -> (PlanRecord, Plan) {
+  row = viewer.shoot(state, shoot)
+  templates = viewer.templates(state)
+  saved = templates.get(new.template)
+    else fail error.new(422, "The studio has no such template.", code: "unknown_template")
+  if row.file_counts.is_empty() {
+    fail error.new(422, "This shoot has no listing yet.", code: "no_listing")
+  }
+
+  folders = row.file_counts.keys().sorted().map(folder => viewer.listing(state, shoot, folder))
+  naming = Naming { template: saved.parsed(), values: row.values, first_number: new.first_number }
+  plan = planner.make(folders, row.corrections, naming) catch failure {
+    fail match failure {
+      PlanError(problem) => refusal_for(problem)
+      pictures.ListingError(_) => panic("a listing was checked when it was saved")
+      timeline.TimeOutOfRange(late) => refusals.new(
+        422,
+        "time_out_of_range",
+        "This camera's correction puts a picture outside the years 0 to 9999.",
+        [("camera", late.camera)],
+      )
+    }
+  }
+
+  record = PlanRecord {
+    created_at: now,
+    template: new.template,
+    pattern: saved.pattern,
+    revision: row.revision,
+    picture_count: plan.pictures.size,
+    step_count: plan.folders.sum(folder => folder.steps.size),
+    unused_clocks: unused_clocks(row, plan),
+  }
+
+  (record, plan)
+}
+
+// A correction that no picture uses most likely has its camera misspelled.
+fn unused_clocks(shoot: Shoot, plan: Plan) -> List<Text> {
+  used = Set.of(plan.pictures.filter_map(picture => key_of(try picture.camera)))
+  shoot.corrections.filter_map((key, clock) => if used.has(key) {
+    none
+  } else {
+    Text(clock.camera)
+  })
+}
+
+fn refusal_for(problem: PlanError) -> error.Error {
+  match problem {
+    :no_value(place, placeholder) => refusals.new(
+      422,
+      "no_value",
+      "A placeholder has no value for this file, and no fallback that does.",
+      details_of(place) + [("placeholder", placeholder)],
+    )
+    :empty_name(place) =>
+      refusals.new(422, "empty_name", "This file's new name would be empty.", details_of(place))
+    :long_name(place) =>
+      refusals.new(422, "long_name", "This file's new name is over 255 bytes.", details_of(place))
+  }
+}
+
+fn details_of(place: Place) -> List<(Text, Text)> {
+  [("folder", place.folder), ("file", place.name)]
+}
+
+fn list(
+  caller: SignedIn<Text>,
+  request: Request,
+  studio: Str,
+  shoot: Str,
+  wanted: paging.Wanted,
+) -> Page<Summary> {
+  database.read(request, state => {
+    viewer = access.viewer_for(state, caller, studio)
+    row = viewer.shoot(state, shoot)
+    rows = state.plans.all().under((studio, shoot)).reversed()
+    Page.of(rows.page(wanted.from, wanted.limit, ((_, _, id), stored) => {
+      summarize(id, viewer.read(stored), row)
+    }))
+  })
+}
+
+data FolderView is Json { folder: Text, steps: List<Step>, undo: List<Step> }
+
+data PlanView is Json {
+  summary: format.Flat<Summary>,
+  folders: List<FolderView>,
+  pictures: List<NamedPicture>,
+  skipped: List<Place>,
+}
+
+fn show(caller: SignedIn<Text>, request: Request, studio: Str, shoot: Str, plan: Str) -> Response {
+  database.read(request, state => {
+    viewer = access.viewer_for(state, caller, studio)
+    summary = summarize(plan, viewer.plan_record(state, shoot, plan), viewer.shoot(state, shoot))
+    Plan { folders, pictures, skipped } = viewer.plan(state, shoot, plan)
+    http.json_of(200, PlanView {
+      summary: format.Flat(summary),
+      folders: folders.map(it => {
+        FolderView { folder: it.folder, steps: it.steps, undo: renames.undo(it.steps) }
+      }),
+      pictures,
+      skipped,
+    })
+  })
+}
+
+fn delete(
+  caller: SignedIn<Text>,
+  request: Request,
+  studio: Str,
+  shoot: Str,
+  plan: Str,
+) -> Response {
+  database.write(request, caller, (state, tx) => {
+    _ = access.writer_for(state, tx, studio, :owner).plan_record(state, shoot, plan)
+    state.plans.remove((studio, shoot, plan))
+    state.plan_contents.remove((studio, shoot, plan))
+    http.empty(204)
+  })
+}
