@@ -1,15 +1,23 @@
 // Checks the built server on real sockets and files. It's run in an empty folder, with the
 // program's path in PROGRAM, a free port in PORT, and its address in URL.
 import exec
+import io
 import json { Json }
 import settings
 import unix
 import web
 
-data Login is Json { name: Text, password: Text }
 data Joined is Json { token: Text }
-data NewStudio is Json { name: Text }
-data Studio is Json { id: Text }
+data Made is Json { id: Text }
+data File is Json { name: Text, camera: Text, taken_at: Text }
+data Files is Json { files: List<File> }
+data Step is Json { from: Text, to: Text }
+data Folder is Json { folder: Text, steps: List<Step>, undo: List<Step> }
+data Plan is Json { folders: List<Folder> }
+
+const cameras: [Str; 3] = ["a", "b", "c"]
+const pictures_per_camera = 1_000
+const max_files = 30_000
 
 // Starts the server, and waits until it says that it's ready.
 fn start() -> exec.Child {
@@ -20,16 +28,143 @@ fn start() -> exec.Child {
   server
 }
 
+data Shoot { api: web.Client, studio: Text, id: Text }
+
+fn new_shoot(api: web.Client, pattern: Str) -> Shoot {
+  studio = api.post_json<Made>("/studios", `{"name":"Light"}`).id
+  body = json.object().put("pattern", pattern).finish()
+  _ = api.request("/studios/{studio}/templates/t", web.Request { method: "PUT", body: :json(body) })
+  Shoot { api, studio, id: api.post_json<Made>("/studios/{studio}/shoots", `{"title":"Lee"}`).id }
+}
+
+fn Shoot.call(self, method: Str, kind: Str, name: Str, body: Str = "") -> List<u8> {
+  request = web.Request {
+    method,
+    body: if body == "" { :empty } else { :json(body) },
+    max_body: 128 << 20,
+  }
+
+  @api.request("/studios/{@studio}/shoots/{@id}/{kind}/{name}", request).body
+}
+
+fn Shoot.make_plan(self) -> Text {
+  @api.post_json<Made>("/studios/{@studio}/shoots/{@id}/plans", `{"template":"t"}`).id
+}
+
+fn Shoot.plan(self, id: Str) -> Plan { json.decode<Plan>(@call("GET", "plans", id)) }
+
+fn clock_at(second: Int) -> Text {
+  parts = [second / 3600, second / 60 % 60, second % 60].map(part => part.zero_pad(2))
+  "2027-06-12T{parts.join(":")}"
+}
+
+// Each file holds its own first name, which says when it was taken.
+fn write_card(camera: Str) {
+  io.make_folders("cards/{camera}")
+  for number in 0..pictures_per_camera {
+    for extension in ["CR3", "JPG", "CR3.xmp"] {
+      name = "IMG_{number.zero_pad(4)}.{extension}"
+      if Fs.write("cards/{camera}/{name}", name) is not :done { panic("a file wasn't written") }
+    }
+  }
+}
+
+fn submit_cards(shoot: Shoot) {
+  for camera in cameras {
+    files = io.list_names("cards/{camera}").map(name => {
+      number = io.read_text("cards/{camera}/{name}")[4..8].to_int() else panic("a file is damaged")
+      File { name, camera, taken_at: clock_at(36_000 + number * 10) }
+    })
+
+    _ = shoot.call("PUT", "listings", camera, json.encode(Files { files }))
+  }
+}
+
+fn run_steps(folder: Str, steps: [Step]) {
+  for Step { from, to } in steps {
+    if io.exists("cards/{folder}/{to}") { panic("a step renames onto a name in use") }
+    io.rename("cards/{folder}/{from}", "cards/{folder}/{to}", durable: false)
+  }
+}
+
+fn expect_file(camera: Str, name: Str, first_name: Str) {
+  if io.read_text("cards/{camera}/{name}") != first_name { panic("a file has the wrong name") }
+}
+
+// Renames a wedding, and again once a clock is corrected. Returns the two plans' ids.
+fn rename_wedding(shoot: Shoot) -> List<Text> {
+  for camera in cameras { write_card(camera) }
+
+  var ids = List<Text>()
+  for (offset, first_of_b) in [(0, "0002"), (25, "0007")] {
+    submit_cards(shoot)
+    _ = shoot.call("PUT", "clocks", "b", json.object().put("offset_seconds", offset).finish())
+    id = shoot.make_plan()
+    for folder in shoot.plan(id).folders { run_steps(folder.folder, folder.steps) }
+    for ending in ["CR3", "JPG", "CR3.xmp"] {
+      expect_file("b", "20270612_{first_of_b}.{ending}", "IMG_0000.{ending}")
+    }
+
+    ids.push(id)
+  }
+
+  ids
+}
+
+fn undo_wedding(shoot: Shoot, plan_ids: [Text]) {
+  for id in reverse plan_ids {
+    for folder in shoot.plan(id).folders { run_steps(folder.folder, folder.undo) }
+  }
+
+  for camera in cameras {
+    names = io.list_names("cards/{camera}")
+    if names.size != 3 * pictures_per_camera { panic("a file is lost") }
+    for name in names { expect_file(camera, name, name) }
+  }
+}
+
+// The most files, with the longest names, each of which changes only in case and so takes two
+// steps.
+fn plan_largest_shoot(api: web.Client) {
+  shoot = new_shoot(api, "É".repeat(123) + `{counter:5}`)
+  files = List.filled_by(max_files, i => File {
+    name: "{"é".repeat(123)}{(i + 1).zero_pad(5)}.jpg",
+    camera: "c".repeat(100),
+    taken_at: clock_at(i),
+  })
+
+  _ = shoot.call("PUT", "listings", "f".repeat(100), json.encode(Files { files }))
+  id = shoot.make_plan()
+  if shoot.plan(id).folders[0].undo.size != 2 * max_files { panic("the largest plan is wrong") }
+  _ = shoot.call("DELETE", "plans", id)
+
+  one_more = json.encode(Files { files: files[..1] })
+  sent = api.send("/studios/{shoot.studio}/shoots/{shoot.id}/listings/more", web.Request {
+    method: "PUT",
+    body: :json(one_more),
+  })
+
+  if sent.status() != some(409) { panic("a shoot took too many files") }
+}
+
 fn main() {
   url = settings.url("URL") else panic("URL isn't set")
-  var api = web.Client { site: web.site(url) }, server = start()
-  login = Login { name: "ann", password: "a long password" }
-  token = api.post_json<Joined>("/join", json.encode(login)).token
+  var api = web.Client { site: web.site(url), timeout: 60s }, server = start()
+  token = api.post_json<Joined>("/join", `{"name":"ann","password":"a long password"}`).token
   api.auth = web.bearer_from_secret(copy token, url)
-  _ = api.post_json<Studio>("/studios", json.encode(NewStudio { name: "Light" }))
+
+  shoot = new_shoot(api, `{date}_{counter}`)
+  plan_ids = rename_wedding(shoot)
+
+  // The plans are really on the disk.
+  _ = exec.stop(server, :kill, 0s)
+  server = start()
+  undo_wedding(shoot, plan_ids)
+
+  plan_largest_shoot(api)
 
   // On Windows, :term is a kill.
-  stopped = exec.stop(server, :term, 10s)
+  stopped = exec.stop(server, :term, 30s)
   if stopped is not :exited(0) and Process.system() is not :windows {
     panic("the server didn't stop cleanly")
   }
