@@ -18,3 +18,29 @@
 4. Pictures are numbered in the order of their corrected times, with no number skipped or repeated.
 5. A saved plan never changes, so its undo still works after the listings or the template have.
 6. Only a studio's own people see or change its data, and only its owner defines fields and templates.
+
+## Other rules
+- Names also count as the same if they differ only in how an accent is typed, or as ß and SS do. A
+  listing with two such names is refused, since its undo would break rule 1. So is a second listing
+  whose folder's name differs only in those ways.
+- A picture needs a raw file or a preview, known by its extension (src/names.stet). Other files,
+  hidden files and names with no extension keep their names.
+- Base names and cameras are matched in any letter case.
+- If the images of one base name in a folder name different cameras, they're different pictures. Every
+  file of that name then has to name one of those cameras, or the listing is refused.
+- Files in different folders are one picture if their base name, camera and second of capture match.
+- A picture's time and camera come from its raw file, or else its preview, or else its notes.
+- A camera with no correction is taken to be right. Pictures with no time go last. Ties go by camera,
+  and then by the old base name, shorter ones first.
+- If a counter's highest number needs more digits than the template gives, all of its numbers get
+  that many. Pictures with no time count as one day, and those with no camera as one camera.
+- New base names are unique across the whole shoot. A picture also gets `-2` if it would take the base
+  name of a file that stays, or a name that Windows reserves, such as CON.
+- A new base name has no dot, no control character and none of `/ \ : * ? " < > |`. A template with
+  one is refused, and in a value each becomes `_`. Spaces at either end are dropped.
+- The whole plan is refused if a placeholder has no value, or a name would be empty or over 255 bytes.
+- A required field is checked when a shoot is saved, so making a field required leaves older shoots
+  alone. A field can't be deleted while a template or a shoot uses it.
+- An invitation lets in anyone with its code, for a week. It ends sooner if the owner makes another,
+  or if any assistant leaves or is dismissed.
+- Deleting a shoot deletes its plans, and deleting an account deletes the studios that it owns.

@@ -1,4 +1,127 @@
 # Photo Naming Schemes
 
 An HTTP service where a studio defines file naming templates and gets collision-free rename plans
-that keep each photograph's companion files together.
+that keep each photograph's companion files together. It never touches the photographs. You send it
+listings, and run the steps that it returns.
+
+## Running it
+
+    stet build
+    tmp/main
+
+It listens on 127.0.0.1:8080 and keeps its data in data/. `HOST`, `PORT` and `DATA` change those,
+and `HOSTS` lists the public names that it answers to. Allow it 1 GB of memory for the largest shoots.
+
+## An example
+
+```sh
+api() { curl -s -X "$1" "127.0.0.1:8080$2" -H "Authorization: Bearer $TOKEN" ${3:+--json "$3"}; echo; }
+pick() { python3 -c "import json, sys; print(json.load(sys.stdin)['$1'])"; }
+
+TOKEN=$(curl -s 127.0.0.1:8080/join --json '{"name": "ann", "password": "a long password"}' | pick token)
+STUDIO=/studios/$(api POST /studios '{"name": "Golden Hour"}' | pick id)
+api PUT $STUDIO/fields/client '{"label": "Client", "required": true}'
+api PUT $STUDIO/templates/wedding '{"pattern": "{date}_{client}_{counter:3}"}'
+
+SHOOT=$STUDIO/shoots/$(api POST $STUDIO/shoots '{"title": "June", "fields": {"client": "Lee"}}' | pick id)
+api PUT $SHOOT/listings/card1 '{"files": [
+  {"name": "IMG_1.CR3", "camera": "R5", "taken_at": "2027-06-12T14:00:00"}, {"name": "IMG_1.xmp"}]}'
+api PUT $SHOOT/listings/card2 '{"files": [
+  {"name": "DSC_7.NEF", "camera": "Z8", "taken_at": "2027-06-12T14:50:00"}]}'
+api PUT $SHOOT/clocks/Z8 '{"offset_seconds": -3600}'
+
+api GET $SHOOT/plans/$(api POST $SHOOT/plans '{"template": "wedding"}' | pick id)
+```
+
+The Z8's clock was an hour fast, so its picture comes first. The plan's `folders` are:
+
+```json
+[{"folder": "card1",
+  "steps": [{"from": "IMG_1.CR3", "to": "20270612_Lee_002.CR3"}, {"from": "IMG_1.xmp", "to": "20270612_Lee_002.xmp"}],
+  "undo": [{"from": "20270612_Lee_002.xmp", "to": "IMG_1.xmp"}, {"from": "20270612_Lee_002.CR3", "to": "IMG_1.CR3"}]},
+ {"folder": "card2",
+  "steps": [{"from": "DSC_7.NEF", "to": "20270612_Lee_001.NEF"}],
+  "undo": [{"from": "20270612_Lee_001.NEF", "to": "DSC_7.NEF"}]}]
+```
+
+## Running a plan
+
+- **List everything in each folder,** including subfolders and files that aren't photographs. A plan
+  can only avoid the names that it was told about.
+- Run each folder's `steps` in order, and its `undo` in order to take them back. If you stopped after
+  n steps, run just the last n of the undo.
+- A temporary name such as `renaming-1.tmp` appears only where files trade names in a ring, or a name
+  changes only in case.
+- Don't start a plan whose `is_stale` is true: the shoot, its listings or its clocks have been edited
+  since. If you already ran it, its undo still works. List the folders again before you plan again.
+- `pictures` has each picture's number, new base name, corrected time and files. `skipped` has the
+  files that keep their names, and `unused_clocks` the corrections that match no picture's camera.
+
+## Templates
+
+| Placeholder | Gives |
+|-|-|
+| `{client}` | The shoot's value for that field |
+| `{date}`, `{time}` | The corrected time, as `YYYYMMDD` and `hhmmss` |
+| `{date:YYYY-MM-DD_hhmm}` | The same, in a format made of `YYYY YY MM DD hh mm ss SSS`, `-`, `_` and spaces |
+| `{counter}`, `{counter:5}` | The picture's number, with at least 4 digits or as many as you give |
+| `{day_counter}`, `{camera_counter}` | Its number within its day or its camera, which take a width too |
+| `{camera}`, `{original}` | Its camera, and the base name that it has now |
+| `{venue\|client\|'wedding'}` | The first of these that has a value. `''` allows none |
+
+A template makes the base name. Each file keeps its own ending, such as `.CR3` or `.CR3.xmp`.
+
+## Routes
+
+Bodies are JSON. `S` is `/studios/:studio`, and `H` is `S/shoots/:shoot`. Any of a studio's people may
+use a route, unless its method is in bold, which means only the owner.
+
+| Path | Methods | Body |
+|-|-|-|
+| `/join`, `/login` | POST | `name`, `password`. Returns the bearer `token` |
+| `/logout`, `/me` | POST, DELETE | To delete an account, `password` |
+| `/studios` | POST, GET | `name` |
+| `S` | GET, **DELETE** | |
+| `S/invitation` | **POST** | None. Returns a `code` |
+| `S/assistants` | POST, by whoever is joining | `code` |
+| `S/assistants/:member` | **DELETE**, or to leave | |
+| `S/fields`, `S/templates` | GET | |
+| `S/fields/:field` | **PUT**, **DELETE** | `label`, `required` |
+| `S/templates/:template` | **PUT**, **DELETE** | `pattern` |
+| `S/shoots` | POST, GET | `title`, `fields` |
+| `H` | GET, PUT, **DELETE** | `title`, `fields` |
+| `H/listings/:folder` | PUT, GET, DELETE | `files`, each with `name`, and `camera` and `taken_at` if known |
+| `H/clocks/:camera` | PUT, DELETE | `offset_seconds` to add, or what a `camera_time` was in `true_time` |
+| `H/plans` | POST, GET | `template`, and `first_number` for `{counter}`. Returns a summary |
+| `H/plans/:plan` | GET, **DELETE** | |
+
+Times are as a clock shows them, with no zone. A list has `items`, and a `next` to pass as `?from=`.
+An error has an `error` code, a `message`, and often a `field` or `details`. A write that repeats an
+`Idempotency-Key` header isn't done twice. `GET /healthz` says whether the server is up.
+
+A shoot may have 30,000 files in 100 folders, and 100 clock corrections. A studio may have 2,000
+shoots, 5,000 plans, 100 templates, 50 fields and 100 assistants, and a member may own 10 studios.
+
+## What's proved, and what's tested
+
+Proved, for every plan that's made:
+- Each step renames a file that exists onto a name that no listed file has at that moment. Which
+  names count as the same, in any letter case, is only tested.
+- Running the steps and then their undo gives every file its exact name back, and the undo's steps
+  are just as safe. That holds for a plan that was stopped partway too.
+
+Proved of the parts, while the code that joins them is only tested:
+- After a folder's steps, each file of a picture has that picture's base name and its own ending, and
+  other files have the names that they had. Finding which files make a picture is only tested.
+- No two pictures are given one base name.
+- A correction moves its camera's times by exactly its offset, sorting loses no picture and puts none
+  before an earlier one, and a counter skips and repeats no number.
+
+It's also proved that a studio's fields, templates, shoots, listings and plans can only be read for
+someone who works there, trusting sign-in.
+
+Checked on every write: who may change what, that a saved plan never changes, and the quotas.
+
+Only tested: templates, the replies' JSON, invitations, recovery from crashes, and that a plan is
+made whenever one should be. The tests run generated shoots' plans on a pretend disk, and a
+9,000-file wedding's on a real one.
