@@ -152,7 +152,13 @@ test "sweeping removes a deleted shoot's rows, and no other's" {
   }
 
   state.remove_shoot("s", "0", tx.now)
-  while state.sweeps.size() > 0 { state.sweep(edit tx, ("s", "0")) }
+  while state.sweeps.size() > 0 {
+    before = copy state
+    state.sweep(edit tx, ("s", "0"))
+    saved_state.run_rules(before, state, edit tx)
+  }
+
+  expect tx.broken_rule is none
   expect state.listings.all().keys() == [("s", "01", "a")]
   expect state.plans.size() == 0 and state.plan_contents.size() == 0
 }
