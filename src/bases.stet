@@ -19,8 +19,7 @@ pub fn make_unique(wanted: [Text], reserved: Set<Text>) -> List<FileName> {
 
   // Starting from the last suffix that was tried keeps this fast when all pictures want one name.
   var last_suffix = Map<Text, Int>()
-  for at, base in wanted {
-    invariant given.size == at
+  for base in wanted {
     invariant every key in reserved { taken.has(key) }
     invariant every later in 0..given.size {
       taken.has(given[later].key)

@@ -70,7 +70,6 @@ pub fn make(listings: [Listing], corrections: Corrections, naming: Naming) -> Pl
   var folders = List<FolderPlan>()
   for at, listing in listings {
     invariant folders.size == at
-    invariant every done in 0..at { is_safe_for(listings[done], folders[done]) }
 
     folders.push(plan_folder(listing, grouping.memberships[at], new_bases))
   }

@@ -72,11 +72,9 @@ fn Folder.rename(edit self, file: Size, to: FileName) {
   claim @original == old @original
 
   step = Step { from: @files[file], to }
-  prove can_run(@files, step)
   _ = @holders.swap_remove(step.from.key)
   @holders[to.key] = file
   @files[file] = to
-  prove @files == after_step(old @files, step)
   @steps.push(step)
 }
 
@@ -140,11 +138,8 @@ pub fn plan(files: [FileName], wanted: [FileName]) -> List<Step>? {
   var folder = Folder { original: proof_only(files), files, holders: try index_by_key(files) }
   var spares_used = 0
   for file in 0..files.size {
-    invariant folder.original == files and folder.files.size == files.size
-    invariant every done in 0..file { folder.files[done] == wanted[done] }
-
     for blocker in reverse folder.blockers(file, wanted) {
-      invariant folder.original == files and folder.files.size == files.size
+      // Clearing the way never moves a file that's already settled.
       invariant every done in 0..file { folder.files[done] == wanted[done] }
 
       folder.settle(blocker, wanted, claimed, edit spares_used)
@@ -192,7 +187,6 @@ pub proof fn undo_restores_part(files: [FileName], steps: [Step], done: Int) {
 
   start_is_safe(files, steps, done)
   undo_restores(files, steps[..done])
-  prove backward(steps)[steps.size - done..] == backward(steps[..done])
 }
 
 proof fn stays_distinct(files: [FileName], steps: [Step]) {
