@@ -1,4 +1,3 @@
-import unicode
 import ./samples { corrections, listing }
 
 fn planned(pattern: Str, listings: [Listing], offsets: Str = "") -> Plan {
@@ -46,94 +45,4 @@ test "a plan is refused if a name can't be made" {
   expect planned(` {venue|''}`, card) fails :empty_name(place)
   expect planned("n".repeat(252), card) fails :long_name(place)
   expect planned("n".repeat(251), card).folders[0].steps[0].to.text.size == 255
-}
-
-// The rest runs plans on a pretend disk, and judges them by the spec's words. There are few names,
-// and they look like the new ones, so that they often collide.
-type Pick = Int where 0 <= it <= 7
-
-const old_bases: [Str; 8] = ["1", "2", "3", "lee", "lee-2", "é", "a.b", "renaming-1"]
-const endings: [Str; 8] = [".cr3", ".nef", ".jpg", ".heic", ".xmp", ".cr3.xmp", ".wav", ".tmp"]
-const patterns: [Str; 4] = [`{counter:1}`, `{client}`, `{original}`, `{camera_counter:1}`]
-
-// A file's folder, and so its camera, is "a" or "b". Its base decides when it was taken.
-data Drawn { in_b: Bool, base: Pick, ending: Pick, is_upper: Bool }
-
-fn Drawn.name(self) -> Text {
-  name = "{old_bases[@base]}{endings[@ending]}"
-  if @is_upper { unicode.upper(name) } else { name }
-}
-
-fn Drawn.is_namesake(self, other: Drawn) -> Bool { @in_b == other.in_b and @base == other.base }
-
-// Runs a step on the files of one folder. `disk` has each drawn file's name.
-fn run(edit disk: List<Text>, files: [Drawn], in_b: Bool, step: Step) {
-  here = List.filled_by(files.size, at => at).filter(at => files[at].in_b == in_b)
-  expect not here.any(at => unicode.lower(disk[at]) == unicode.lower(step.to.text))
-  source = here.first_where(at => disk[at] == step.from.text) else panic("there's no such file")
-  disk[source] = step.to.text
-}
-
-test "any shoot's plan keeps the rules" (drawn: List<Drawn>, minutes: [Pick; 8], b_fast_by: Pick) {
-  var files = List<Drawn>()
-  for file in drawn {
-    if not files.any(other => other.is_namesake(file) and other.ending == file.ending) {
-      files.push(file)
-    }
-  }
-
-  listings = ["a", "b"].map(folder => {
-    here = files.filter(file => file.in_b == (folder == "b"))
-    listing(folder, here.map(file => "{file.name()},{folder},10:0{minutes[file.base]}").join(" "))
-  })
-
-  pattern = each(patterns)
-  plan = planned(pattern, listings, "b={-60 * b_fast_by}")
-
-  original = files.map(file => file.name())
-  var disk = copy original
-  for folder in plan.folders {
-    for step in folder.steps { run(edit disk, files, folder.folder == "b", step) }
-  }
-
-  in_picture = files.map(file => files.any(other => other.is_namesake(file) and other.ending < 4))
-  new_bases = List.filled_by(files.size, at => {
-    Text(disk[at][..disk[at].size - endings[files[at].ending].size])
-  })
-
-  times = files.map(file => minutes[file.base] - if file.in_b { b_fast_by } else { 0 })
-  for i, file in files {
-    if not in_picture[i] {
-      expect disk[i] == original[i]
-      continue
-    }
-
-    expect original[i].ends_with(disk[i][new_bases[i].size..])
-    for j, other in files {
-      if file.is_namesake(other) {
-        expect new_bases[i] == new_bases[j]
-      } else {
-        expect unicode.lower(new_bases[i]) != unicode.lower(new_bases[j])
-      }
-    }
-  }
-
-  numbers = List.filled_by(files.size, at => {
-    plan.pictures.first_where(picture => picture.base == new_bases[at])?.number
-  })
-
-  expect plan.pictures.map(picture => picture.number)
-    == List.filled_by(plan.pictures.size, at => at + 1)
-  for i in 0..files.size {
-    expect (numbers[i] is not none) == in_picture[i]
-    for j in 0..files.size {
-      if numbers[i] is some(a) and numbers[j] is some(b) and times[i] < times[j] { expect a < b }
-    }
-  }
-
-  for folder in plan.folders {
-    for step in renames.undo(folder.steps) { run(edit disk, files, folder.folder == "b", step) }
-  }
-
-  expect disk == original
 }

@@ -1,0 +1,238 @@
+// Runs drawn shoots' plans on a pretend disk, and judges them by the spec's words and the model.
+import unicode
+import zone { LocalTime }
+import ./names { FileName }
+import ./pictures { File, Listing }
+import ./planner { Naming, Place, Plan }
+import ./renames { Step }
+import ./samples
+import ./shoot_model {
+  Companions, DrawnFile, DrawnShoot, Few, camera_name, draw_shoot, pictures_of,
+}
+import ./templates
+import ./timeline
+
+const folders: [Few; 3] = [0, 1, 2]
+const day_ms = 86_400_000
+
+table Scheme     | pattern: Str {
+  counter        | `{counter:1}`
+  client         | `{client}`
+  original       | `{original}`
+  camera_counter | `{camera_counter:1}`
+  dated          | `{date:DD|'undated'}_{day_counter:1}_{camera|client}`
+}
+
+fn folded(name: Str) -> Text { unicode.nfd(unicode.lower(name)) }
+
+fn day_of(ms: Int) -> Int { 13 + ms.floor_div(day_ms) }
+
+fn time_at(ms: Int) -> LocalTime {
+  rest = ms.floor_mod(day_ms)
+  parts = [rest / 3_600_000, rest / 60_000 % 60, rest / 1_000 % 60].map(part => part.zero_pad(2))
+  samples.clock("2027-06-{day_of(ms)}T{parts.join(":")}.{(rest % 1_000).zero_pad(3)}")
+}
+
+fn place_of(file: DrawnFile) -> Place { Place { folder: "{file.folder}", name: file.name() } }
+
+fn listed(files: [DrawnFile]) -> List<Listing> {
+  folders.map(folder => {
+    here = files.filter(file => file.folder == folder).map(file => File {
+      name: FileName(file.name()),
+      camera: file.camera_text(),
+      taken_at: file.ms().map(time_at),
+    })
+
+    listing = Listing { folder: "{folder}", files: here }
+    pictures.check_listing(listing)
+    listing
+  })
+}
+
+// Takes out the files that a listing has to be refused for, and sees that it is.
+fn accepted(drawn: [DrawnFile]) -> List<DrawnFile> {
+  var distinct = List<DrawnFile>()
+  for file in drawn {
+    if not distinct.any(other => other.has_name_of(file)) { distinct.push(file) }
+  }
+
+  clear = distinct.filter(file => not file.is_unclear(distinct))
+  for file in drawn {
+    if clear.has(file) { continue }
+    if clear.any(other => other.has_name_of(file)) {
+      expect listed(clear + [file]) fails :same_name(_, file.name())
+    } else if distinct.has(file) {
+      expect listed(clear + [file]) fails :unclear_camera(file.name())
+    }
+  }
+
+  clear
+}
+
+fn planned(shoot: DrawnShoot, scheme: Scheme) -> Plan {
+  offsets = [0, 1, 2].filter_map(camera => {
+    "{camera_name(camera)}={timeline.Seconds.units(try shoot.offset(camera))}"
+  })
+
+  planner.make(listed(shoot.files), samples.corrections(offsets.join(" ")), Naming {
+    template: templates.parse(scheme.pattern),
+    values: Map.of_pairs([(Text("client"), Text("Lee"))]),
+    first_number: shoot.first(),
+  })
+}
+
+// Returns the model's pictures, in the plan's order.
+fn check_pictures(shoot: DrawnShoot, plan: Plan) -> List<Companions> {
+  var left = pictures_of(shoot.files), ordered = List<Companions>()
+  strays = shoot.files.filter(file => not left.any(picture => picture.files.has(file)))
+  expect plan.skipped == strays.sorted_by(file => file.folder).map(place_of)
+
+  for at, named in plan.pictures {
+    found = left.find_where(picture => {
+      picture.files.size == named.files.size
+        and picture.files.all(file => named.files.has(place_of(file)))
+    })
+
+    picture = left.remove(found else panic("these files aren't a picture"))
+    expect named.number == shoot.first() + at
+    expect named.camera == picture.camera_text()
+    expect named.time == picture.corrected_ms(shoot).map(time_at)
+    ordered.push(picture)
+  }
+
+  expect left.is_empty()
+  ranks = ordered.map(picture => {
+    (ms, base) = (picture.corrected_ms(shoot), folded(picture.files[0].base_text()))
+    (ms else Int.max_value(), picture.camera().map(camera_name) else "", base.size, base)
+  })
+
+  expect ranks.is_sorted()
+  ordered
+}
+
+// The number of one item among those of its series, padded as the largest series needs.
+fn counter(series: [Int], at: Int, first: Int) -> Text {
+  highest = first - 1 + (series.map(one => series.count(other => other == one)).max() else 0)
+  (first + series[..at].count(other => other == series[at])).zero_pad("{highest}".size)
+}
+
+fn check_bases(shoot: DrawnShoot, scheme: Scheme, ordered: [Companions], plan: Plan) {
+  strays = shoot.files.filter(file => plan.skipped.has(place_of(file)))
+  var taken = strays.map(file => folded(file.base_text()))
+  days = ordered.map(picture => picture.corrected_ms(shoot).map(day_of) else -1)
+  cameras = ordered.map(picture => picture.camera().map(camera => Int(camera)) else -1)
+  for at, picture in ordered {
+    wanted: Text = match scheme {
+      :counter => counter(ordered.map(_ => 0), at, shoot.first())
+      :client => "Lee"
+      :original => picture.files[0].base_text().replace(".", "_")
+      :camera_counter => counter(cameras, at, 1)
+      :dated => {
+        date: Text = if days[at] < 0 { "undated" } else { "{days[at]}" }
+        "{date}_{counter(days, at, 1)}_{picture.camera_text() else "Lee"}"
+      }
+    }
+
+    var base = copy wanted, suffix = 1
+    while taken.has(folded(base)) {
+      suffix += 1
+      base = "{wanted}-{suffix}"
+    }
+
+    expect plan.pictures[at].base == base
+    taken.push(folded(base))
+  }
+}
+
+// Runs a step on the files of one folder. `disk` has each drawn file's name.
+fn run(edit disk: List<Text>, files: [DrawnFile], folder: Str, step: Step) {
+  here = List.filled_by(files.size, at => at).filter(at => "{files[at].folder}" == folder)
+  expect not here.any(at => folded(disk[at]) == folded(step.to.text))
+  source = here.first_where(at => disk[at] == step.from.text) else panic("there's no such file")
+  disk[source] = step.to.text
+}
+
+fn check_steps(files: [DrawnFile], ordered: [Companions], plan: Plan) {
+  original = files.map(file => file.name())
+  var disk = copy original
+  for folder in plan.folders {
+    for step in folder.steps { run(edit disk, files, folder.folder, step) }
+  }
+
+  owners = files.map(file => ordered.find_where(picture => picture.files.has(file)))
+  new_bases =
+    List.filled_by(files.size, at => folded(disk[at].trim_suffix(files[at].ending_text())))
+  for i, file in files {
+    if owners[i] is some(owner) {
+      expect disk[i] == plan.pictures[owner].base + file.ending_text()
+      for j in 0..files.size {
+        expect (new_bases[i] == new_bases[j]) == (owners[i] == owners[j])
+      }
+    } else {
+      expect disk[i] == original[i]
+    }
+  }
+
+  for folder in plan.folders {
+    for step in renames.undo(folder.steps) { run(edit disk, files, folder.folder, step) }
+  }
+
+  expect disk == original
+}
+
+fn check_plans(drawn: DrawnShoot) {
+  shoot = DrawnShoot { ..drawn, files: accepted(drawn.files) }
+  for scheme in Scheme.all {
+    plan = planned(shoot, scheme)
+    ordered = check_pictures(shoot, plan)
+    check_bases(shoot, scheme, ordered, plan)
+    check_steps(shoot.files, ordered, plan)
+  }
+}
+
+test "any shoot's plan keeps the rules" (shoot: DrawnShoot) { check_plans(shoot) }
+
+const seeds = 300
+
+test "the plans of shoots that are drawn a picture at a time keep the rules" {
+  check_plans(draw_shoot(each(0..seeds)))
+}
+
+type Oddity =
+  | across_folders
+  | two_cameras_one_name
+  | unclear_camera
+  | no_time
+  | no_camera
+  | corrected_to_next_day
+  | corrected_to_day_before
+  | tie
+  | other_first_number
+
+fn has_oddity(drawn: DrawnShoot, files: [DrawnFile], found: [Companions], oddity: Oddity) -> Bool {
+  moves = found.filter_map(it => day_of(try it.corrected_ms(drawn)) - day_of(try it.ms()))
+  times = found.filter_map(it => it.corrected_ms(drawn))
+  match oddity {
+    :across_folders => found.any(it => it.files.any(file => file.folder != it.files[0].folder))
+    :two_cameras_one_name => files.any(file => file.rival_cameras(files).size > 1)
+    :unclear_camera => drawn.files.any(file => file.is_unclear(files))
+    :no_time => found.any(it => it.ms() is none)
+    :no_camera => found.any(it => it.camera() is none)
+    :corrected_to_next_day => moves.has(1)
+    :corrected_to_day_before => moves.has(-1)
+    :tie => Set.of(times).size < times.size
+    :other_first_number => drawn.first() != 1 and not found.is_empty()
+  }
+}
+
+test "each odd case is in at least a tenth of those shoots" {
+  var seen = List<Oddity>()
+  for seed in 0..seeds {
+    drawn = draw_shoot(seed)
+    files = accepted(drawn.files)
+    found = pictures_of(files)
+    seen.append(Oddity.all.filter(oddity => has_oddity(drawn, files, found, oddity)))
+  }
+
+  expect Oddity.all.filter(oddity => seen.count(one => one == oddity) < seeds / 10) == []
+}
