@@ -15,9 +15,57 @@ pub fn is_name(text: Str) -> Bool {
 // Two names collide if their keys are equal. A plan may be run on any disk, so the key ignores
 // letter case by both of the usual methods (upper-casing and case folding), and also whether an
 // accent is a character of its own.
+//
+// It folds the pieces between dots one at a time, so that a proof can tell that a name's key is its
+// base's and then its ending's.
 pub fn key_of(text: Str) -> Text {
-  if text.bytes.is_ascii() { return text.lower_ascii() }
+  claim result == folded(text)
+
+  if text.bytes.is_ascii() {
+    proof ascii_is_lowered(text)
+    return text.lower_ascii()
+  }
+
+  var key = "", rest = text
+  loop {
+    invariant key + folded(rest) == folded(text)
+
+    (piece, after) = rest.cut('.')
+    if piece.bytes.is_ascii() {
+      key.add(piece.lower_ascii())
+    } else {
+      // No character folds to a dot, but a proof can't see Unicode's tables.
+      key.add(fold_unicode(piece).replace(".", ""))
+    }
+
+    rest = after else return key
+    key.push('.')
+  }
+}
+
+fn fold_unicode(text: Str) -> Text {
   unicode.nfd(unicode.fold_full(unicode.upper(unicode.nfd(text))))
+}
+
+// What `key_of` returns, in a form that lemmas can use.
+pub spec fn folded(text: [u8]) -> [u8] {
+  decreases text.size
+
+  dot = text.find('.') else return folded_piece(text)
+  folded_piece(text[..dot]) + ['.'] + folded(text[dot + 1..])
+}
+
+spec fn folded_piece(piece: [u8]) -> [u8] {
+  opaque
+
+  claim if not piece.has('.') { not result.has('.') }
+
+  if piece.all(byte => byte < 128) { return piece.map(byte => byte.lower_ascii()) }
+  if is_utf8(piece) and piece.size <= 1 << 48 {
+    fold_unicode(piece).bytes.replace(".", "")
+  } else {
+    []
+  }
 }
 
 // A name with its key worked out.
@@ -61,10 +109,18 @@ fn kind_of(extension: Str) -> Kind { image_kinds.get(key_of(extension)) else :no
 // The ending starts with a dot, and is kept exactly as it is when the file is renamed.
 pub data Parts { base: Text, ending: Text, kind: Kind }
 
+pub spec fn is_ending(text: [u8]) -> Bool { text.size > 0 and text[0] == '.' }
+
 // Splits a name before its extension, and before any image's extension that comes just ahead of
 // that, so that IMG_1.CR3.xmp has the base IMG_1. Returns none for a name that can't belong to a
 // picture, because it's hidden or has no extension.
 pub fn split(name: Str) -> Parts? {
+  claim if result is some(parts) {
+    parts.base + parts.ending == name and is_ending(parts.ending)
+  }
+
+  claim (result is none) == (name.starts_with(".") or not name.has('.'))
+
   if name.starts_with(".") { return none }
   (front, extension) = name.cut_last('.')
   kind = kind_of(try extension)
@@ -76,4 +132,40 @@ pub fn split(name: Str) -> Parts? {
   }
 
   Parts { base, ending: name[base.size..], kind }
+}
+
+proof fn ascii_is_lowered(text: [u8]) {
+  require text.all(byte => byte < 128)
+  decreases text.size
+  claim folded(text) == text.map(byte => byte.lower_ascii())
+
+  if text.find('.') is some(dot) { ascii_is_lowered(text[dot + 1..]) }
+}
+
+pub proof fn key_splits_at_ending(base: [u8], ending: [u8]) {
+  require is_ending(ending)
+  decreases base.size
+  claim folded(base + ending) == folded(base) + folded(ending)
+
+  if base.find('.') is some(dot) {
+    key_splits_at_ending(base[dot + 1..], ending)
+    prove (base + ending).find('.') == dot
+    prove (base + ending)[..dot] == base[..dot]
+    prove (base + ending)[dot + 1..] == base[dot + 1..] + ending
+  } else {
+    prove (base + ending).find('.') == base.size
+    prove (base + ending)[..base.size] == base
+    prove (base + ending)[base.size + 1..] == ending[1..]
+    prove folded(ending) == ['.'] + folded(ending[1..])
+  }
+}
+
+// If two names collide and their bases have no dot, then so do both their bases and their endings.
+pub proof fn parts_collide(base: [u8], ending: [u8], other_base: [u8], other_ending: [u8]) {
+  require is_ending(ending), is_ending(other_ending), not base.has('.'), not other_base.has('.')
+  require folded(base + ending) == folded(other_base + other_ending)
+  claim folded(base) == folded(other_base) and folded(ending) == folded(other_ending)
+
+  key_splits_at_ending(base, ending)
+  key_splits_at_ending(other_base, other_ending)
 }

@@ -21,6 +21,28 @@ test "no change of case changes a key" (text: Text) {
   expect key_of(unicode.nfc(text)) == key_of(text)
 }
 
+// Saved corrections are looked up by key, so a key has to stay just what this gives.
+fn plain_key(text: Str) -> Text {
+  unicode.nfd(unicode.fold_full(unicode.upper(unicode.nfd(text))))
+}
+
+test "a key is the whole text folded at once" (pieces: List<Text>) {
+  text = pieces.join(each(".", ".\u{301}", "Σ."))
+  expect key_of(text) == plain_key(text)
+}
+
+test "each character has the key of its other cases, and none folds to a dot" {
+  // No character after these has another case or form.
+  for code in 0..0x3_0000 {
+    text = "{Char.of(u32(code)) else continue}"
+    key = key_of(text)
+    expect key == plain_key(text)
+    for other in [unicode.lower(text), unicode.upper(text), unicode.nfc(text)] {
+      if other != text { expect key_of(other) == key }
+    }
+  }
+}
+
 test "a path isn't a name" {
   expect FileName.read(each("", ".", "..", "a/b", `a\b`, "a\nb", "x".repeat(256))) is none
   expect FileName.read(each("a", ".DS_Store", "a: b?.jpg", "x".repeat(255))) is not none
