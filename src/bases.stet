@@ -6,10 +6,16 @@ pub const device_names: List<Text> = "con prn aux nul".words().map(word => Text(
   + List.filled_by(10, digit => "com{digit}")
   + List.filled_by(10, digit => "lpt{digit}")
 
+// The name is the wanted one, followed by nothing but dashes and digits.
+pub spec fn is_version_of(name: [u8], wanted: [u8]) -> Bool {
+  wanted.is_prefix_of(name) and every at in wanted.size..name.size { name[at] is '-' | '0'..='9' }
+}
+
 // Returns the wanted names in order, with -2, -3 and so on after any that's taken by then.
 // `reserved` has the keys of names that no picture may have.
 pub fn make_unique(wanted: [Text], reserved: Set<Text>) -> List<FileName> {
   claim result.size == wanted.size
+  claim every at, name in result { is_version_of(name.text, wanted[at]) }
   claim every later in 0..result.size {
     not reserved.has(result[later].key)
       and every earlier in 0..later { result[earlier].key != result[later].key }
@@ -19,7 +25,9 @@ pub fn make_unique(wanted: [Text], reserved: Set<Text>) -> List<FileName> {
 
   // Starting from the last suffix that was tried keeps this fast when all pictures want one name.
   var last_suffix = Map<Text, Int>()
-  for base in wanted {
+  for at, base in wanted {
+    invariant given.size == at
+    invariant every done, name in given { is_version_of(name.text, wanted[done]) }
     invariant every key in reserved { taken.has(key) }
     invariant every later in 0..given.size {
       taken.has(given[later].key)
@@ -30,6 +38,8 @@ pub fn make_unique(wanted: [Text], reserved: Set<Text>) -> List<FileName> {
     var name = FileName(base)
     edit suffix = last_suffix.get_or_insert(name.key, 1)
     while taken.has(name.key) {
+      invariant is_version_of(name.text, base)
+
       suffix += 1
       name = FileName("{base}-{suffix}")
     }

@@ -12,6 +12,15 @@ pub fn is_name(text: Str) -> Bool {
     and not text.bytes.any(byte => byte < 0x20 or byte == 0x7f or byte == '/' or byte == '\\')
 }
 
+// A new base name has no dot, no ASCII control character, and nothing else that a disk refuses.
+pub spec fn is_safe_base(text: [u8]) -> Bool {
+  every byte in text { is_safe_byte(byte) }
+}
+
+pub spec fn is_safe_byte(byte: u8) -> Bool {
+  byte >= 0x20 and byte is not 0x7f | '.' | '/' | '\\' | ':' | '*' | '?' | '"' | '<' | '>' | '|'
+}
+
 // Two names collide if their keys are equal. A plan may be run on any disk, so the key ignores
 // letter case by both of the usual methods (upper-casing and case folding), and also whether an
 // accent is a character of its own.

@@ -1,6 +1,7 @@
 // Naming templates, such as {date:YYYY-MM-DD}_{client|'wedding'}_{counter:4}.
 import unicode
 import zone { LocalTime }
+import ./names { is_safe_base }
 
 pub table Counter | word: Str {
   overall         | "counter"
@@ -35,6 +36,23 @@ type Source =
 data Piece { written: Text, sources: List<Source> }
 
 pub type Template { pieces: List<Piece> }
+  claim every piece in @pieces { piece.is_safe() }
+
+spec fn Piece.is_safe(self) -> Bool {
+  every source in @sources { source.is_safe() }
+}
+
+spec fn Source.is_safe(self) -> Bool {
+  match self {
+    :text(text) => is_safe_base(text)
+    :time(format) => is_safe_format(format)
+    else => true
+  }
+}
+
+spec fn is_safe_format(format: [TimePiece]) -> Bool {
+  every piece in format { piece is :unit(_) | :separator('-' | '_' | ' ') }
+}
 
 // Each case holds the part of the pattern that's at fault.
 pub type PatternError =
@@ -81,11 +99,20 @@ pub fn parse(pattern: Str) -> Template {
 }
 
 fn parse_text(text: Str) -> Source {
-  if text.char_list().any(is_unsafe) { fail PatternError.unsafe_text(text) }
-  :text(text)
+  claim if succeeds { result.is_safe() }
+
+  var safe = ""
+  for c in text.chars {
+    if is_unsafe(c) { fail PatternError.unsafe_text(text) }
+    safe.push_char(c)
+  }
+
+  :text(safe)
 }
 
 fn parse_source(written: Str) -> Source {
+  claim if succeeds { result.is_safe() }
+
   if written.strip_prefix("'")?.strip_suffix("'") is some(quoted) { return parse_text(quoted) }
 
   (word, option) = written.cut(':')
@@ -106,6 +133,8 @@ fn parse_source(written: Str) -> Source {
 
 // Letters outside a token are refused, since they're most likely a token that's misspelled.
 fn parse_time_format(format: Str) -> List<TimePiece> {
+  claim if succeeds { is_safe_format(result) }
+
   if format == "" { fail PatternError.bad_time_format(format) }
 
   var pieces = List<TimePiece>(), rest = format
@@ -142,12 +171,16 @@ pub data NoValue { placeholder: Text }
 
 // Returns a picture's base name. `values` are the shoot's, by field.
 pub fn Template.render(self, values: Map<Text, Text>, facts: Facts) -> Text {
+  claim if succeeds { is_safe_base(result) }
+
   var base = ""
   for piece in @pieces { base.add(piece.render(values, facts)) }
   unicode.trim(base)
 }
 
 fn Piece.render(self, values: Map<Text, Text>, facts: Facts) -> Text {
+  claim if succeeds and @is_safe() { is_safe_base(result) }
+
   for source in @sources {
     if source.render(values, facts) is some(text) { return text }
   }
@@ -156,6 +189,8 @@ fn Piece.render(self, values: Map<Text, Text>, facts: Facts) -> Text {
 }
 
 fn Source.render(self, values: Map<Text, Text>, facts: Facts) -> Text? {
+  claim if @is_safe() and result is some(text) { is_safe_base(text) }
+
   match self {
     :text(text) => text
     :field(name) => made_safe(try values.get(name))
@@ -172,6 +207,8 @@ fn Source.render(self, values: Map<Text, Text>, facts: Facts) -> Text? {
 
 // Returns none for a blank value, so that a fallback is used.
 fn made_safe(value: Str) -> Text? {
+  claim if result is some(text) { is_safe_base(text) }
+
   var safe = ""
   for c in unicode.trim(value).chars {
     safe.push_char(if is_unsafe(c) { '_' } else { c })
@@ -181,6 +218,8 @@ fn made_safe(value: Str) -> Text? {
 }
 
 fn format_time(format: [TimePiece], at: LocalTime) -> Text {
+  claim if is_safe_format(format) { is_safe_base(result) }
+
   var text = ""
   for piece in format {
     match piece {
