@@ -43,9 +43,7 @@ fn listed(files: [DrawnFile]) -> List<Listing> {
       taken_at: file.ms().map(time_at),
     })
 
-    listing = Listing { folder: "{folder}", files: here }
-    pictures.check_listing(listing)
-    listing
+    Listing("{folder}", here)
   })
 }
 

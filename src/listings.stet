@@ -6,7 +6,7 @@ import server/private_rows { Private }
 import server/verbs { Verbs }
 import ./access
 import ./names { key_of }
-import ./pictures { File, Listing }
+import ./pictures { File, Label, Listing }
 import ./refusals
 import ./state { database, Shoot }
 
@@ -41,9 +41,9 @@ fn put(
 ) -> Response {
   // A stranger's listing is refused before the work of reading it.
   _ = database.read(request, state => access.viewer_for(state, caller, studio).shoot(state, shoot))
-  listing = Listing { folder: refusals.label("folder", folder), files: body.read().files }
-  if listing.files.size > max_files { fail too_many_files() }
-  request.compute(() => check(listing))
+  (label, files) = (refusals.label("folder", folder), body.read().files)
+  if files.size > max_files { fail too_many_files() }
+  listing = request.compute(() => checked(label, files))
 
   database.write(request, caller, (state, tx) => {
     var row = access.writer_for(state, tx, studio, :assistant).shoot(state, shoot)
@@ -54,8 +54,8 @@ fn put(
   })
 }
 
-fn check(listing: Listing) {
-  pictures.check_listing(listing) catch problem {
+fn checked(folder: Label, files: [File]) -> Listing {
+  Listing(folder, files) catch problem {
     fail match problem {
       :same_name(first, second) => refusals.new(
         422,

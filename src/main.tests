@@ -186,9 +186,9 @@ test "a clock is corrected by an offset, or by a pair of times" with scenarios {
   })
 }
 
-// `files` are written as for `samples.listing`.
+// `files` are written as for `samples.files`.
 fn submit(client: TestClient, shoot: Str, folder: Str, files: Str) -> Reply {
-  body = json.object().put("files", samples.listing(folder, files).files).finish()
+  body = json.object().put("files", samples.files(files)).finish()
   client.put("{shoot}/listings/{folder}", body)
 }
 

@@ -143,6 +143,15 @@ pub fn split(name: Str) -> Parts? {
   Parts { base, ending: name[base.size..], kind }
 }
 
+// This is much faster than folding the base again.
+pub fn FileName.base_key(self, parts: Parts) -> Str {
+  proved require split(@text) == parts
+  claim result == folded(parts.base)
+
+  proof key_splits_at_ending(parts.base, parts.ending)
+  @key[..@key.size - key_of(parts.ending).size]
+}
+
 proof fn ascii_is_lowered(text: [u8]) {
   require text.all(byte => byte < 128)
   decreases text.size

@@ -31,9 +31,7 @@ test "two cameras' files of one name are two pictures" {
 
 test "a file that could be either camera's is refused" {
   notes = each("I1.xmp", "I1.xmp,third")
-  expect check_listing(listing("all", "I1.CR3,canon I1.HEIC,phone {notes}")) fails :unclear_camera(
-    "I1.xmp"
-  )
+  expect listing("all", "I1.CR3,canon I1.HEIC,phone {notes}") fails :unclear_camera("I1.xmp")
 }
 
 test "only images tell cameras apart" {
@@ -42,7 +40,15 @@ test "only images tell cameras apart" {
 }
 
 test "names that collide are refused" {
-  expect check_listing(listing("card", "a.jpg b.jpg A.JPG")) fails :same_name("a.jpg", "A.JPG")
+  expect listing("card", "a.jpg b.jpg A.JPG") fails :same_name("a.jpg", "A.JPG")
+}
+
+test "a saved listing is read back only if it passes the check" {
+  card = listing("all", "I1.CR3,canon I1.HEIC,phone")
+  expect Listing.from_stand_in(card.stand_in()) == card
+
+  files = card.files + samples.files(each("i1.cr3,canon", "I1.xmp"))
+  expect Listing.from_stand_in(SavedListing { folder: "all", files }) is none
 }
 
 test "a picture spans folders only if its camera and its second match" {

@@ -9,7 +9,6 @@ import ./access { Viewer }
 import ./listings
 import ./names { key_of }
 import ./paging { Page }
-import ./pictures
 import ./planner { NamedPicture, Naming, Place, Plan, PlanError }
 import ./refusals
 import ./renames { Step }
@@ -88,7 +87,6 @@ fn draft(
   plan = planner.make(folders, row.corrections, naming) catch failure {
     fail match failure {
       PlanError(problem) => refusal_for(problem)
-      pictures.ListingError(_) => panic("a listing was checked when it was saved")
       timeline.TimeOutOfRange(late) => refusals.new(
         422,
         "time_out_of_range",

@@ -16,8 +16,8 @@ pub fn clock(text: Str) -> LocalTime {
 }
 
 // Each word is a file, written as `name`, `name,camera` or `name,camera,time`.
-pub fn listing(folder: Str, words: Str) -> Listing {
-  files = words.words().map(word => {
+pub fn files(words: Str) -> List<File> {
+  words.words().map(word => {
     parts = word.split(',').list()
     File {
       name: names.FileName(parts[0]),
@@ -25,9 +25,9 @@ pub fn listing(folder: Str, words: Str) -> Listing {
       taken_at: parts.get(2).map(text => clock(text)),
     }
   })
-
-  Listing { folder, files }
 }
+
+pub fn listing(folder: Str, words: Str) -> Listing { Listing(folder, files(words)) }
 
 // Each word is a correction, written as `camera=seconds`.
 pub fn corrections(words: Str) -> Corrections {

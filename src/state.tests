@@ -96,7 +96,8 @@ test "a studio's people edit up to 2,000 shoots, and its owner deletes them" {
 }
 
 fn add_listing(edit state: State, shoot: Str, folder: Str = "a") {
-  state.listings.put(("s", shoot, folder), Private("s", Listing { folder, files: [] }))
+  listing = Listing(folder, []) catch _ { panic("an empty listing is valid") }
+  state.listings.put(("s", shoot, folder), Private("s", listing))
 }
 
 test "only a studio's people list files, and only for a shoot that exists" {
