@@ -152,28 +152,139 @@ pub data Membership { picture: Size, ending: Text }
 // `memberships` has a list for each listing, with an item for each of its files.
 pub data Grouping { pictures: List<Picture>, memberships: List<List<Membership?>> }
 
+// The file has a base name of this key, and then just this ending.
+pub spec fn File.is_named(self, base: [u8], ending: [u8]) -> Bool {
+  names.split(@name.text) is some(parts) and folded(parts.base) == base and parts.ending == ending
+}
+
+// A picture's files all have its base name, in some letter case.
+pub spec fn are_memberships_of(
+  memberships: [Membership?],
+  files: [File],
+  pictures: [Picture],
+) -> Bool {
+  memberships.size == files.size and every at in 0..files.size {
+    if memberships[at] is some(part) {
+      part.picture < pictures.size
+        and files[at].is_named(folded(pictures[part.picture].base), part.ending)
+    }
+  }
+}
+
+pub spec fn Grouping.is_of(self, listings: [Listing]) -> Bool {
+  @memberships.size == listings.size and every index in 0..listings.size {
+    are_memberships_of(@memberships[index], listings[index].files, @pictures)
+  }
+}
+
+pub spec fn File.is_image(self) -> Bool {
+  names.split(@name.text) is some(parts) and parts.kind is not :notes
+}
+
+// Two files have one base name, and if several cameras used that name, one camera.
+pub spec fn are_companions(files: [File], one: File, other: File) -> Bool {
+  names.split(one.name.text) is some(a)
+    and names.split(other.name.text) is some(b)
+    and folded(a.base) == folded(b.base)
+    and (not is_contested(files, folded(a.base))
+      or camera_key(one.camera) == camera_key(other.camera))
+}
+
+pub spec fn are_together(one: Membership?, other: Membership?) -> Bool {
+  one?.picture == other?.picture
+}
+
 // A file that could belong to a picture, and where it's listed.
 data Candidate { listing: Size, at: Size, file: File, parts: Parts }
 
 fn Candidate.is_image(self) -> Bool { @parts.kind is not :notes }
 
+spec fn Candidate.is_from(self, index: Int, files: [File]) -> Bool {
+  @listing == index
+    and @at < files.size
+    and @file == files[@at]
+    and names.split(@file.name.text) == @parts
+}
+
+spec fn includes(group: [Candidate], index: Int, at: Int) -> Bool {
+  any one in group { one.listing == index and one.at == at }
+}
+
+// Its files are listed, have this base name, and have all of their companions with them.
+spec fn is_whole(group: [Candidate], base: [u8], listings: [Listing]) -> Bool {
+  every one in group {
+    one.listing < listings.size
+      and one.is_from(one.listing, listings[one.listing].files)
+      and folded(one.parts.base) == base
+      and every at, other in listings[one.listing].files {
+        if are_companions(listings[one.listing].files, one.file, other) {
+          includes(group, one.listing, at)
+        }
+      }
+  }
+}
+
+spec fn is_group(group: [Candidate], listings: [Listing]) -> Bool {
+  group.size > 0 and is_whole(group, folded(group[0].parts.base), listings)
+}
+
 fn camera_key(camera: Text?) -> Text? { camera.map(name => key_of(name)) }
 
-// Divides one folder's files by base name, and by camera where several used that name.
-fn companions_in(index: Size, listing: Listing) -> List<List<Candidate>> {
-  var groups = Map<(Text, Text?), List<Candidate>>()
+// The key of a base name, and of a camera if several used that name.
+type Family = (Text, Text?)
+
+spec fn File.is_in(self, family: Family, contested: Set<Text>) -> Bool {
+  names.split(@name.text) is some(parts)
+    and folded(parts.base) == family.0
+    and if contested.has(family.0) { family.1 == camera_key(@camera) } else { family.1 is none }
+}
+
+// Divides one folder's files into their families.
+fn companions_in(index: Size, listings: [Listing]) -> List<List<Candidate>> {
+  require index < listings.size
+  claim every group in result { is_group(group, listings) }
+  claim every at, file in listings[index].files {
+    if file.is_image() {
+      any group in result { includes(group, index, at) }
+    }
+  }
+
+  listing = listings[index]
+  var families = Map<Family, List<Candidate>>()
   for at, file in listing.files {
+    invariant every family, group in families {
+      group.size > 0 and every one in group {
+        one.is_from(index, listing.files) and one.file.is_in(family, listing.contested)
+      }
+    }
+
+    invariant every done in 0..at {
+      if names.split(listing.files[done].name.text) is not none {
+        any family, _ in families { listing.files[done].is_in(family, listing.contested) }
+      }
+    }
+
+    invariant every family, group in families {
+      every done in 0..at {
+        if listing.files[done].is_in(family, listing.contested) { includes(group, index, done) }
+      }
+    }
+
     parts = names.split(file.name.text) else continue
     base: Text = file.name.base_key(parts)
     camera = if listing.contested.has(base) { camera_key(file.camera) } else { none }
-    groups.get_or_insert((base, camera), []).push(Candidate { listing: index, at, file, parts })
+    prove file.is_in((base, camera), listing.contested)
+    families.get_or_insert((base, camera), []).push(Candidate { listing: index, at, file, parts })
   }
 
-  groups.values()
+  prove every family, group in families { is_whole(group, family.0, listings) }
+  families.values()
 }
 
 // Takes each fact from the most trusted file that has it.
 fn describe(companions: [Candidate]) -> Picture {
+  claim any one in companions { result.base == one.parts.base }
+
   ranked = companions.sorted_by(one => (Int(one.parts.kind), one.file.name.key[..]))
   Picture {
     base: ranked[0].parts.base,
@@ -191,31 +302,138 @@ fn exposure_of(picture: Picture) -> Exposure? {
   (key_of(picture.base), camera_key(picture.camera) else "", second)
 }
 
+pub spec fn keeps_companions(memberships: [List<Membership?>], listings: [Listing]) -> Bool {
+  memberships.size == listings.size and every index, listing in listings {
+    memberships[index].size == listing.files.size and every i, one in listing.files {
+      every j, other in listing.files {
+        if are_companions(listing.files, one, other) {
+          are_together(memberships[index][i], memberships[index][j])
+        }
+      }
+    }
+  }
+}
+
+// Returns each folder's groups of companions, joined with those of the same exposure.
+fn companions_across(listings: [Listing]) -> List<List<Candidate>> {
+  claim every group in result { is_group(group, listings) }
+  claim every index, listing in listings {
+    every at, file in listing.files {
+      if file.is_image() {
+        any group in result { includes(group, index, at) }
+      }
+    }
+  }
+
+  var groups = List<List<Candidate>>()
+  for index in 0..listings.size {
+    invariant every group in groups { is_group(group, listings) }
+    invariant every done in 0..index {
+      every at, file in listings[done].files {
+        if file.is_image() {
+          any group in groups { includes(group, done, at) }
+        }
+      }
+    }
+
+    groups.append(companions_in(index, listings))
+  }
+
+  join_exposures(groups, proof_only(listings))
+}
+
+fn join_exposures(
+  groups: [List<Candidate>],
+  listings: ProofOnly<List<Listing>>,
+) -> List<List<Candidate>> {
+  proved require every group in groups { is_group(group, listings) }
+  claim every group in result { is_group(group, listings) }
+  claim every group in groups {
+    every one in group {
+      any joined in result { joined.has(one) }
+    }
+  }
+
+  var untimed = List<List<Candidate>>(), by_exposure = Map<Exposure, List<Candidate>>()
+  for at, companions in groups {
+    invariant every group in untimed { is_group(group, listings) }
+    invariant every exposure, group in by_exposure {
+      group.size > 0 and is_whole(group, exposure.0, listings)
+    }
+
+    invariant every done in 0..at {
+      every one in groups[done] {
+        (any group in untimed { group.has(one) }) or any _, group in by_exposure { group.has(one) }
+      }
+    }
+
+    if exposure_of(describe(companions)) is some(exposure) {
+      by_exposure.get_or_insert(exposure, []).extend(companions)
+    } else {
+      untimed.push(companions)
+    }
+  }
+
+  by_exposure.values() + untimed
+}
+
 pub fn group(listings: [Listing]) -> Grouping {
-  var groups = List<List<Candidate>>(), by_exposure = Map<Exposure, List<Candidate>>()
-  for at, listing in listings {
-    for companions in companions_in(at, listing) {
-      if exposure_of(describe(companions)) is some(exposure) {
-        by_exposure.get_or_insert(exposure, []).extend(companions)
-      } else {
-        groups.push(companions)
+  claim result.is_of(listings)
+  claim every index, listing in listings {
+    every at, file in listing.files {
+      if file.is_image() { result.memberships[index][at] is not none }
+    }
+  }
+
+  claim keeps_companions(result.memberships, listings)
+
+  var grouping = Grouping {
+    pictures: [],
+    memberships: listings.map(listing => List<Membership?>.filled(listing.files.size, none)),
+  }
+
+  groups = companions_across(listings)
+  for at, companions in groups {
+    invariant grouping.is_of(listings) and keeps_companions(grouping.memberships, listings)
+    invariant every done in 0..at {
+      every one in groups[done] {
+        if one.is_image() { grouping.memberships[one.listing][one.at] is not none }
+      }
+    }
+
+    if companions.any(one => one.is_image()) { grouping.add(companions, proof_only(listings)) }
+  }
+
+  grouping
+}
+
+fn Grouping.add(edit self, companions: [Candidate], listings: ProofOnly<List<Listing>>) {
+  proved require is_group(companions, listings)
+  proved require @is_of(listings) and keeps_companions(@memberships, listings)
+  claim @is_of(listings)
+  claim keeps_companions(@memberships, listings)
+  claim every index, listing in listings {
+    every at in 0..listing.files.size {
+      if includes(companions, index, at) or (old @memberships)[index][at] is not none {
+        @memberships[index][at] is not none
       }
     }
   }
 
-  var pictures = List<Picture>()
-  var memberships = listings.map(listing => List<Membership?>.filled(listing.files.size, none))
-  for companions in by_exposure.values() + groups {
-    if not companions.any(one => one.is_image()) { continue }
-    for one in companions {
-      memberships[one.listing][one.at] = Membership {
-        picture: pictures.size,
-        ending: one.parts.ending,
+  picture = @pictures.size
+  @pictures.push(describe(companions))
+  for done, one in companions {
+    invariant @is_of(listings)
+    invariant every index, listing in listings {
+      every at in 0..listing.files.size {
+        if includes(companions[..done], index, at) {
+          @memberships[index][at]?.picture == picture
+        } else {
+          @memberships[index][at] == (old @memberships)[index][at]
+        }
       }
     }
 
-    pictures.push(describe(companions))
+    @memberships[one.listing][one.at] = Membership { picture, ending: one.parts.ending }
   }
-
-  Grouping { pictures, memberships }
 }
