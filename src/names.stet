@@ -1,6 +1,8 @@
 // File names: which are valid, when two are the same, and where a base name ends.
 import unicode
 
+part lemmas/names
+
 // The longest name that common file systems allow, in bytes.
 pub const max_name_size = 255
 
@@ -79,7 +81,7 @@ spec fn folded_piece(piece: [u8]) -> [u8] {
 
 // A name with its key worked out.
 pub type FileName { pub readonly text: Text, pub readonly key: Text }
-  claim @key == key_of(@text)
+  claim @key == folded(@text)
 
 pub fn FileName.new(text: Str) -> FileName {
   claim result.text == text
@@ -113,7 +115,35 @@ const image_kinds: Map<Text, Kind> = Map.of_pairs(
     + preview_extensions.words().map(extension => (Text(extension), Kind.preview))
 )
 
-fn kind_of(extension: Str) -> Kind { image_kinds.get(key_of(extension)) else :notes }
+spec fn is_image_key(key: [u8]) -> Bool {
+  opaque
+
+  any extension, kind in image_kinds { extension == key and kind is not :notes }
+}
+
+fn kind_of(extension: Str) -> Kind {
+  claim (result is not :notes) == is_image_key(folded(extension))
+
+  image_kinds.get(key_of(extension)) else :notes
+}
+
+// A key without the image extensions that it ends in.
+spec fn stem(key: [u8]) -> [u8] {
+  decreases key.size
+
+  dot = key.find_last('.') else return key
+  if is_image_key(key[dot + 1..]) { stem(key[..dot]) } else { key }
+}
+
+// Finds the base in a whole name's key.
+spec fn base_in(key: [u8]) -> [u8] { stem(key[..key.find_last('.') else key.size]) }
+
+// The base ends in no image's extension, and all but the last of the ending's are images'.
+spec fn is_cut_before_extensions(base: [u8], ending: [u8]) -> Bool {
+  opaque
+
+  stem(folded(base)) == folded(base) and base_in(folded(ending)) == []
+}
 
 // The ending starts with a dot, and is kept exactly as it is when the file is renamed.
 pub data Parts { base: Text, ending: Text, kind: Kind }
@@ -128,6 +158,7 @@ pub fn split(name: Str) -> Parts? {
     parts.base + parts.ending == name and is_ending(parts.ending)
   }
 
+  claim if result is some(parts) { is_cut_before_extensions(parts.base, parts.ending) }
   claim (result is none) == (name.starts_with(".") or not name.has('.'))
 
   if name.starts_with(".") { return none }
@@ -135,12 +166,32 @@ pub fn split(name: Str) -> Parts? {
   kind = kind_of(try extension)
   var base = front
   loop {
+    invariant base.size <= front.size and base == front[..base.size]
+    invariant are_image_extensions(front.bytes[base.size..])
+
     (rest, inner) = base.cut_last('.')
+    proof stem_step(base)
     if kind_of(inner else break) is :notes { break }
+    proof one_more_extension(base.bytes[rest.size + 1..], front.bytes[base.size..])
+    prove front.bytes[rest.size..] == ['.'] + base.bytes[rest.size + 1..] + front.bytes[base.size..]
     base = rest
   }
 
+  prove name.bytes[base.size..] == front.bytes[base.size..] + ['.'] + name.bytes[front.size + 1..]
+  proof last_dot_stays_last(front.bytes[base.size..], name.bytes[front.size + 1..])
   Parts { base, ending: name[base.size..], kind }
+}
+
+pub spec fn parts_of(name: Str) -> Parts? { split(name) }
+
+pub spec fn has_ending(name: Str, ending: [u8]) -> Bool {
+  split(name) is some(parts) and parts.ending == ending
+}
+
+// The name's base doesn't have this key. A name that can't be split counts as having an empty base.
+pub spec fn has_other_base(name: Str, key: [u8]) -> Bool {
+  if name.starts_with(".") or not name.has('.') { return not key.is_empty() }
+  split(name) is some(parts) and folded(parts.base) != key
 }
 
 // This is much faster than folding the base again.
@@ -150,40 +201,4 @@ pub fn FileName.base_key(self, parts: Parts) -> Str {
 
   proof key_splits_at_ending(parts.base, parts.ending)
   @key[..@key.size - key_of(parts.ending).size]
-}
-
-proof fn ascii_is_lowered(text: [u8]) {
-  require text.all(byte => byte < 128)
-  decreases text.size
-  claim folded(text) == text.map(byte => byte.lower_ascii())
-
-  if text.find('.') is some(dot) { ascii_is_lowered(text[dot + 1..]) }
-}
-
-pub proof fn key_splits_at_ending(base: [u8], ending: [u8]) {
-  require is_ending(ending)
-  decreases base.size
-  claim folded(base + ending) == folded(base) + folded(ending)
-
-  if base.find('.') is some(dot) {
-    key_splits_at_ending(base[dot + 1..], ending)
-    prove (base + ending).find('.') == dot
-    prove (base + ending)[..dot] == base[..dot]
-    prove (base + ending)[dot + 1..] == base[dot + 1..] + ending
-  } else {
-    prove (base + ending).find('.') == base.size
-    prove (base + ending)[..base.size] == base
-    prove (base + ending)[base.size + 1..] == ending[1..]
-    prove folded(ending) == ['.'] + folded(ending[1..])
-  }
-}
-
-// If two names collide and their bases have no dot, then so do both their bases and their endings.
-pub proof fn parts_collide(base: [u8], ending: [u8], other_base: [u8], other_ending: [u8]) {
-  require is_ending(ending), is_ending(other_ending), not base.has('.'), not other_base.has('.')
-  require folded(base + ending) == folded(other_base + other_ending)
-  claim folded(base) == folded(other_base) and folded(ending) == folded(other_ending)
-
-  key_splits_at_ending(base, ending)
-  key_splits_at_ending(other_base, other_ending)
 }

@@ -177,17 +177,29 @@ pub spec fn Grouping.is_of(self, listings: [Listing]) -> Bool {
   }
 }
 
+// The picture of one listing's file.
+pub spec fn Grouping.picture_of(self, index: Int, at: Int) -> Int? {
+  if 0 <= index < @memberships.size
+      and 0 <= at < @memberships[index].size
+      and @memberships[index][at] is some(part) {
+    part.picture
+  } else {
+    none
+  }
+}
+
 pub spec fn File.is_image(self) -> Bool {
   names.split(@name.text) is some(parts) and parts.kind is not :notes
 }
+
+pub spec fn File.folded_camera(self) -> [u8]? { folded(try @camera) }
 
 // Two files have one base name, and if several cameras used that name, one camera.
 pub spec fn are_companions(files: [File], one: File, other: File) -> Bool {
   names.split(one.name.text) is some(a)
     and names.split(other.name.text) is some(b)
     and folded(a.base) == folded(b.base)
-    and (not is_contested(files, folded(a.base))
-      or camera_key(one.camera) == camera_key(other.camera))
+    and (not is_contested(files, folded(a.base)) or one.folded_camera() == other.folded_camera())
 }
 
 pub spec fn are_together(one: Membership?, other: Membership?) -> Bool {
@@ -203,7 +215,8 @@ spec fn Candidate.is_from(self, index: Int, files: [File]) -> Bool {
   @listing == index
     and @at < files.size
     and @file == files[@at]
-    and names.split(@file.name.text) == @parts
+    and names.split(@file.name.text) is some(parts)
+    and identical(parts, @parts)
 }
 
 spec fn includes(group: [Candidate], index: Int, at: Int) -> Bool {
@@ -225,10 +238,12 @@ spec fn is_whole(group: [Candidate], base: [u8], listings: [Listing]) -> Bool {
 }
 
 spec fn is_group(group: [Candidate], listings: [Listing]) -> Bool {
+  opaque
+
   group.size > 0 and is_whole(group, folded(group[0].parts.base), listings)
 }
 
-fn camera_key(camera: Text?) -> Text? { camera.map(name => key_of(name)) }
+fn camera_key(camera: Text?) -> Text? { key_of(try camera) }
 
 // The key of a base name, and of a camera if several used that name.
 type Family = (Text, Text?)
@@ -236,7 +251,15 @@ type Family = (Text, Text?)
 spec fn File.is_in(self, family: Family, contested: Set<Text>) -> Bool {
   names.split(@name.text) is some(parts)
     and folded(parts.base) == family.0
-    and if contested.has(family.0) { family.1 == camera_key(@camera) } else { family.1 is none }
+    and if contested.has(family.0) {
+      (if family.1 is some(key) {
+        @folded_camera() is some(own) and own == key
+      } else {
+        @camera is none
+      })
+    } else {
+      family.1 is none
+    }
 }
 
 // Divides one folder's files into their families.
@@ -278,6 +301,10 @@ fn companions_in(index: Size, listings: [Listing]) -> List<List<Candidate>> {
   }
 
   prove every family, group in families { is_whole(group, family.0, listings) }
+  prove every family, group in families { is_group(group, listings) } by {
+    whole_is_group(group, family.0, listings)
+  }
+
   families.values()
 }
 
@@ -297,6 +324,8 @@ fn describe(companions: [Candidate]) -> Picture {
 type Exposure = (Text, Text, Int)
 
 fn exposure_of(picture: Picture) -> Exposure? {
+  claim if result is some(exposure) { exposure.0 == folded(picture.base) }
+
   taken_at = try picture.taken_at
   second = taken_at.date.day_number() * 86_400 + taken_at.time.ms_since_midnight() / 1000
   (key_of(picture.base), camera_key(picture.camera) else "", second)
@@ -339,13 +368,10 @@ fn companions_across(listings: [Listing]) -> List<List<Candidate>> {
     groups.append(companions_in(index, listings))
   }
 
-  join_exposures(groups, proof_only(listings))
+  join_exposures(groups, listings)
 }
 
-fn join_exposures(
-  groups: [List<Candidate>],
-  listings: ProofOnly<List<Listing>>,
-) -> List<List<Candidate>> {
+fn join_exposures(groups: [List<Candidate>], listings: [Listing]) -> List<List<Candidate>> {
   proved require every group in groups { is_group(group, listings) }
   claim every group in result { is_group(group, listings) }
   claim every group in groups {
@@ -358,7 +384,7 @@ fn join_exposures(
   for at, companions in groups {
     invariant every group in untimed { is_group(group, listings) }
     invariant every exposure, group in by_exposure {
-      group.size > 0 and is_whole(group, exposure.0, listings)
+      group.size > 0 and is_group(group, listings) and folded(group[0].parts.base) == exposure.0
     }
 
     invariant every done in 0..at {
@@ -368,6 +394,8 @@ fn join_exposures(
     }
 
     if exposure_of(describe(companions)) is some(exposure) {
+      prove companions.size > 0 and folded(companions[0].parts.base) == exposure.0
+      proof joined_is_group(by_exposure.get(exposure) else [], companions, listings)
       by_exposure.get_or_insert(exposure, []).extend(companions)
     } else {
       untimed.push(companions)
@@ -381,7 +409,7 @@ pub fn group(listings: [Listing]) -> Grouping {
   claim result.is_of(listings)
   claim every index, listing in listings {
     every at, file in listing.files {
-      if file.is_image() { result.memberships[index][at] is not none }
+      if file.is_image() { result.picture_of(index, at) is not none }
     }
   }
 
@@ -397,26 +425,33 @@ pub fn group(listings: [Listing]) -> Grouping {
     invariant grouping.is_of(listings) and keeps_companions(grouping.memberships, listings)
     invariant every done in 0..at {
       every one in groups[done] {
-        if one.is_image() { grouping.memberships[one.listing][one.at] is not none }
+        if one.is_image() { grouping.picture_of(one.listing, one.at) is not none }
       }
     }
 
-    if companions.any(one => one.is_image()) { grouping.add(companions, proof_only(listings)) }
+    if companions.any(one => one.is_image()) { grouping.add(companions, listings) }
+  }
+
+  prove every group in groups {
+    every one in group {
+      one.listing < listings.size
+        and one.is_from(one.listing, listings[one.listing].files)
+        and if one.file.is_image() { one.is_image() }
+    }
   }
 
   grouping
 }
 
-fn Grouping.add(edit self, companions: [Candidate], listings: ProofOnly<List<Listing>>) {
+fn Grouping.add(edit self, companions: [Candidate], listings: [Listing]) {
   proved require is_group(companions, listings)
   proved require @is_of(listings) and keeps_companions(@memberships, listings)
   claim @is_of(listings)
   claim keeps_companions(@memberships, listings)
-  claim every index, listing in listings {
-    every at in 0..listing.files.size {
-      if includes(companions, index, at) or (old @memberships)[index][at] is not none {
-        @memberships[index][at] is not none
-      }
+  claim every one in companions { @picture_of(one.listing, one.at) is not none }
+  claim every index: Int {
+    every at: Int {
+      if (old self).picture_of(index, at) is not none { @picture_of(index, at) is not none }
     }
   }
 
@@ -436,4 +471,22 @@ fn Grouping.add(edit self, companions: [Candidate], listings: ProofOnly<List<Lis
 
     @memberships[one.listing][one.at] = Membership { picture, ending: one.parts.ending }
   }
+}
+
+proof fn joined_is_group(first: [Candidate], second: [Candidate], listings: [Listing]) {
+  require second.size > 0, is_group(second, listings)
+  require first.is_empty()
+    or (is_group(first, listings) and folded(first[0].parts.base) == folded(second[0].parts.base))
+  claim is_group(first + second, listings)
+
+  base = folded(second[0].parts.base)
+  prove is_whole(first, base, listings) and is_whole(second, base, listings)
+  prove is_whole(first + second, base, listings)
+}
+
+proof fn whole_is_group(group: [Candidate], base: [u8], listings: [Listing]) {
+  require group.size > 0, is_whole(group, base, listings)
+  claim is_group(group, listings)
+
+  prove folded(group[0].parts.base) == base
 }

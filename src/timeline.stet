@@ -31,15 +31,19 @@ pub fn offset_between(camera_time: LocalTime, true_time: LocalTime) -> Offset {
 // Holds the camera whose correction would put a picture outside the years 0 to 9999.
 pub data TimeOutOfRange { camera: Text }
 
-pub fn corrected_time(picture: Picture, corrections: Corrections) -> LocalTime? {
-  claim if succeeds { (result is none) == (picture.taken_at is none) }
-  claim if succeeds and result is some(corrected) and picture.taken_at is some(shown) {
-    if picture.camera is some(name) and corrections.get(key_of(name)) is some(found) {
-      ms_of(corrected) == ms_of(shown) + found.offset_seconds.units
-    } else {
-      corrected == shown
-    }
+// The time is the picture's own, moved by exactly its camera's offset if it has one.
+pub spec fn is_corrected(time: LocalTime?, picture: Picture, corrections: Corrections) -> Bool {
+  shown = picture.taken_at else return time is none
+  corrected = time else return false
+  if picture.camera is some(name) and corrections.get(key_of(name)) is some(found) {
+    ms_of(corrected) == ms_of(shown) + found.offset_seconds.units
+  } else {
+    corrected == shown
   }
+}
+
+pub fn corrected_time(picture: Picture, corrections: Corrections) -> LocalTime? {
+  claim if succeeds { is_corrected(result, picture, corrections) }
 
   taken_at = try picture.taken_at
   camera = picture.camera else return taken_at
@@ -52,6 +56,13 @@ pub fn corrected_time(picture: Picture, corrections: Corrections) -> LocalTime? 
 pub data Shot { picture: Size, time: LocalTime?, camera_key: Text, base_key: Text }
 
 pub fn shots_of(pictures: [Picture], corrections: Corrections) -> List<Shot> {
+  claim if succeeds { result.size == pictures.size }
+  claim if succeeds {
+    every at, shot in result {
+      shot.picture == at and is_corrected(shot.time, pictures[at], corrections)
+    }
+  }
+
   List.filled_by(pictures.size, at => Shot {
     picture: at,
     time: corrected_time(pictures[at], corrections),
@@ -65,17 +76,45 @@ fn Shot.rank(self) -> Int {
   if @time is some(at) { ms_of(at) } else { Int.max_value() }
 }
 
+pub spec fn may_precede(earlier: LocalTime?, later: LocalTime?) -> Bool {
+  if later is some(b) { earlier is some(a) and ms_of(a) <= ms_of(b) }
+}
+
 // Ties are common, since many cameras record whole seconds. Shorter names go first, so that IMG_9
 // comes before IMG_10.
 pub fn in_order(shots: [Shot]) -> List<Shot> {
   claim is_permutation(result, shots)
   claim every later in 0..result.size {
-    every earlier in 0..later {
-      if result[later].time is some(b) { result[earlier].time is some(a) and ms_of(a) <= ms_of(b) }
-    }
+    every earlier in 0..later { may_precede(result[earlier].time, result[later].time) }
   }
 
   shots.sorted_by(shot => (shot.rank(), shot.camera_key[..], shot.base_key.size, shot.base_key[..]))
+}
+
+// There's just one shot of each of this many pictures.
+pub spec fn has_each_once(shots: [Shot], count: Int) -> Bool {
+  shots.size == count
+    and shots.all_distinct(shot => shot.picture)
+    and (every shot in shots { shot.picture < count })
+    and every picture in 0..count {
+      any shot in shots { shot.picture == picture }
+    }
+}
+
+// Corrects the pictures' times, and sorts them by those.
+pub fn arrange(pictures: [Picture], corrections: Corrections) -> List<Shot> {
+  claim if succeeds { has_each_once(result, pictures.size) }
+  claim if succeeds {
+    every shot in result { is_corrected(shot.time, pictures[shot.picture], corrections) }
+  }
+
+  claim if succeeds {
+    every later in 0..result.size {
+      every earlier in 0..later { may_precede(result[earlier].time, result[later].time) }
+    }
+  }
+
+  in_order(shots_of(pictures, corrections))
 }
 
 pub type FirstNumber = Int where 0 <= it <= 999_999_999

@@ -1,7 +1,7 @@
 import ./samples { clock, corrections, listing }
 
 fn ordered(files: Str, offsets: Str = "") -> List<Shot> {
-  in_order(shots_of(pictures.group([listing("card", files)]).pictures, corrections(offsets)))
+  arrange(pictures.group([listing("card", files)]).pictures, corrections(offsets))
 }
 
 fn order(files: Str, offsets: Str = "") -> Text {

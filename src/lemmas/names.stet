@@ -1,0 +1,141 @@
+// Lemmas about how a name's key follows from its base and its ending.
+part of names
+
+proof fn ascii_is_lowered(text: [u8]) {
+  require text.all(byte => byte < 128)
+  decreases text.size
+  claim folded(text) == text.map(byte => byte.lower_ascii())
+
+  if text.find('.') is some(dot) { ascii_is_lowered(text[dot + 1..]) }
+}
+
+pub proof fn key_splits_at_ending(base: [u8], ending: [u8]) {
+  require is_ending(ending)
+  decreases base.size
+  claim folded(base + ending) == folded(base) + folded(ending)
+
+  if base.find('.') is some(dot) {
+    key_splits_at_ending(base[dot + 1..], ending)
+    prove (base + ending).find('.') == dot
+    prove (base + ending)[..dot] == base[..dot]
+    prove (base + ending)[dot + 1..] == base[dot + 1..] + ending
+  } else {
+    prove (base + ending).find('.') == base.size
+    prove (base + ending)[..base.size] == base
+    prove (base + ending)[base.size + 1..] == ending[1..]
+    prove folded(ending) == ['.'] + folded(ending[1..])
+  }
+}
+
+// If two names collide and their bases have no dot, then so do both their bases and their endings.
+pub proof fn parts_collide(base: [u8], ending: [u8], other_base: [u8], other_ending: [u8]) {
+  require is_ending(ending), is_ending(other_ending), not base.has('.'), not other_base.has('.')
+  require folded(base + ending) == folded(other_base + other_ending)
+  claim folded(base) == folded(other_base) and folded(ending) == folded(other_ending)
+
+  key_splits_at_ending(base, ending)
+  key_splits_at_ending(other_base, other_ending)
+}
+
+spec fn are_image_extensions(text: [u8]) -> Bool {
+  (text.is_empty() or is_ending(text)) and stem(folded(text)) == []
+}
+
+proof fn last_dot_stays_last(front: [u8], extension: [u8]) {
+  require not extension.has('.')
+  claim folded(front + ['.'] + extension) == folded(front) + ['.'] + folded(extension)
+  claim folded(front + ['.'] + extension).find_last('.') == folded(front).size
+  claim base_in(folded(front + ['.'] + extension)) == stem(folded(front))
+  claim stem(folded(front + ['.'] + extension))
+    == if is_image_key(folded(extension)) {
+      stem(folded(front))
+    } else {
+      folded(front + ['.'] + extension)
+    }
+
+  key_splits_at_ending(front, ['.'] + extension)
+  prove front + ['.'] + extension == front + (['.'] + extension)
+  prove (['.'] + extension)[1..] == extension
+  prove folded(['.'] + extension) == ['.'] + folded(extension)
+  prove not folded(extension).has('.')
+  key = folded(front) + ['.'] + folded(extension)
+  prove folded(front + ['.'] + extension) == key
+  prove key.find_last('.') == folded(front).size
+  prove key[..folded(front).size] == folded(front)
+  prove key[folded(front).size + 1..] == folded(extension)
+}
+
+proof fn stem_step(text: [u8]) {
+  claim stem(folded(text))
+    == if text.find_last('.') is some(dot) and is_image_key(folded(text[dot + 1..])) {
+      stem(folded(text[..dot]))
+    } else {
+      folded(text)
+    }
+
+  if text.find_last('.') is some(dot) {
+    prove text == text[..dot] + ['.'] + text[dot + 1..]
+    last_dot_stays_last(text[..dot], text[dot + 1..])
+  } else {
+    prove not folded(text).has('.')
+  }
+}
+
+proof fn stem_skips(key: [u8], extensions: [u8]) {
+  require stem(extensions) == []
+  decreases extensions.size
+  claim stem(key + extensions) == stem(key)
+
+  if extensions.find_last('.') is some(dot) {
+    stem_skips(key, extensions[..dot])
+    prove (key + extensions).find_last('.') == key.size + dot
+    prove (key + extensions)[..key.size + dot] == key + extensions[..dot]
+    prove (key + extensions)[key.size + dot + 1..] == extensions[dot + 1..]
+  }
+}
+
+proof fn one_more_extension(extension: [u8], others: [u8]) {
+  require not extension.has('.'), is_image_key(folded(extension)), are_image_extensions(others)
+  claim are_image_extensions(['.'] + extension + others)
+
+  last_dot_stays_last([], extension)
+  prove stem(folded(['.'] + extension)) == []
+  if not others.is_empty() {
+    key_splits_at_ending(['.'] + extension, others)
+    stem_skips(folded(['.'] + extension), folded(others))
+  }
+}
+
+proof fn base_before_ending(base: [u8], ending: [u8]) {
+  require is_ending(ending), base_in(folded(ending)) == []
+  claim base_in(folded(base + ending)) == stem(folded(base))
+
+  key_splits_at_ending(base, ending)
+  prove is_ending(folded(ending))
+  if folded(ending).find_last('.') is some(dot) {
+    key = folded(base) + folded(ending)
+    prove key.find_last('.') == folded(base).size + dot
+    prove key[..folded(base).size + dot] == folded(base) + folded(ending)[..dot]
+    stem_skips(folded(base), folded(ending)[..dot])
+  }
+}
+
+// A file that keeps its ending can't collide with one whose base isn't its new one.
+pub proof fn other_bases_never_collide(new_base: [u8], name: Str, ending: [u8], other: Str) {
+  require not new_base.has('.'), has_ending(name, ending), has_other_base(other, folded(new_base))
+  claim folded(new_base + ending) != folded(other)
+
+  key_splits_at_ending(new_base, ending)
+  prove is_ending(folded(ending))
+  prove not folded(new_base).has('.')
+  prove folded(new_base + ending)[folded(new_base).size] == '.'
+  if other.starts_with(".") {
+    prove is_ending(folded(other))
+    prove folded(new_base + ending)[0] != '.'
+  } else if not other.has('.') {
+    prove not folded(other).has('.')
+  } else if parts_of(other) is some(parts) {
+    base_before_ending(new_base, ending)
+    base_before_ending(parts.base, parts.ending)
+  }
+}
