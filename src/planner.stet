@@ -32,27 +32,166 @@ pub data Plan { folders: List<FolderPlan>, pictures: List<NamedPicture>, skipped
 pub type PlanError = no_value(Place, placeholder: Text) | empty_name(Place) | long_name(Place)
 
 pub fn make(listings: [Listing], corrections: Corrections, naming: Naming) -> Plan {
+  spec found = pictures.group(listings)
   claim if succeeds { result.folders.size == listings.size }
   claim if succeeds {
     every at in 0..listings.size { is_safe_for(listings[at], result.folders[at]) }
   }
 
+  // No two pictures have one base name, and none has that of a skipped file.
+  claim if succeeds { result.has_unique_bases() }
+
+  // Numbers follow the corrected times, with none skipped or repeated.
+  claim if succeeds { result.is_numbered_from(naming.first_number) }
+
+  // A base name is what the template gives for that number and time, with perhaps a -2 or the like.
+  claim if succeeds {
+    every picture in result.pictures { picture.is_named_by(naming) }
+  }
+
+  // `pictures` has each picture once, and agrees with the names that the steps give.
+  claim if succeeds {
+    timeline.arrange(found.pictures, corrections) returns shots
+      and result.describes(listings, found, corrections, shots)
+  }
+
   grouping = pictures.group(listings)
   (files_of, skipped) = places(listings, grouping)
-  shots = timeline.arrange(grouping.pictures, corrections)
-  counts = timeline.counts_of(shots, naming.first_number)
-  wanted = wanted_bases(naming, grouping.pictures, files_of, shots, counts)
-  given = bases.make_unique(wanted, reserved_bases(skipped))
-  named = List.filled_by(shots.size, at => NamedPicture {
+  order = timeline.arrange(grouping.pictures, corrections)
+  counts = timeline.counts_of(order, naming.first_number)
+  wanted = wanted_bases(naming, grouping.pictures, files_of, order, counts)
+  given = unique_bases(wanted, skipped)
+  named = List.filled_by(order.size, at => NamedPicture {
     number: counts[at][Int(templates.Counter.overall)].number,
     base: given[at].text,
-    camera: grouping.pictures[shots[at].picture].camera,
-    time: shots[at].time,
-    files: files_of[shots[at].picture],
+    camera: grouping.pictures[order[at].picture].camera,
+    time: order[at].time,
+    files: files_of[order[at].picture],
   })
 
-  folders = plan_folders(listings, grouping, by_picture(given, shots))
+  prove every at, picture in named {
+    bases.is_version_of(picture.base, wanted[at])
+      and naming.gives(wanted[at], picture.number, picture.time)
+  }
+
+  folders = plan_folders(listings, grouping, by_picture(given, order))
   Plan { folders, pictures: named, skipped }
+}
+
+spec fn Plan.has_unique_bases(self) -> Bool {
+  @pictures.all_distinct(picture => folded(picture.base)) and every picture in @pictures {
+    is_safe_base(picture.base)
+      and every place in @skipped { names.has_other_base(place.name, folded(picture.base)) }
+  }
+}
+
+spec fn Plan.is_numbered_from(self, first: Int) -> Bool {
+  every at, picture in @pictures {
+    picture.number == first + at
+      and every earlier in 0..at { timeline.may_precede(@pictures[earlier].time, picture.time) }
+  }
+}
+
+spec fn NamedPicture.is_named_by(self, naming: Naming) -> Bool {
+  any wanted: Text {
+    bases.is_version_of(@base, wanted) and naming.gives(wanted, @number, @time)
+  }
+}
+
+spec fn Naming.gives(self, base: Str, number: Int, time: LocalTime?) -> Bool {
+  opaque
+
+  any facts: Facts {
+    timeline.has_number(facts.counts, number)
+      and facts.time == time
+      and @template.render(@values, facts) returns text
+      and text == base
+  }
+}
+
+// `shots` only says which of the grouping's pictures each of the plan's is.
+spec fn Plan.describes(
+  self,
+  listings: [Listing],
+  grouping: Grouping,
+  corrections: Corrections,
+  shots: [Shot],
+) -> Bool {
+  timeline.has_each_once(shots, grouping.pictures.size)
+    and @pictures.size == shots.size
+    and are_places_of(@skipped, listings, grouping, none)
+    and (every at, picture in @pictures {
+      grouping.pictures.get(shots[at].picture) is some(source)
+        and picture.camera == source.camera
+        and timeline.is_corrected(picture.time, source, corrections)
+        and are_places_of(picture.files, listings, grouping, shots[at].picture)
+    })
+    and @folders.size == listings.size
+    and grouping.memberships.size == listings.size
+    and every index, listing in listings {
+      have_names_of(
+        @pictures,
+        shots,
+        listing.files,
+        after(names_in(listing), @folders[index].steps),
+        grouping.memberships[index],
+      )
+    }
+}
+
+// Each of a picture's files ends up with its `base` and their own ending. The rest stay as they
+// are.
+spec fn have_names_of(
+  named: [NamedPicture],
+  shots: [Shot],
+  files: [File],
+  new_names: [FileName],
+  memberships: [Membership?],
+) -> Bool {
+  named.size == shots.size
+    and new_names.size == files.size
+    and memberships.size == files.size
+    and every at, file in files {
+      if memberships[at] is some(part) {
+        names.has_ending(file.name.text, part.ending) and every rank, shot in shots {
+          if shot.picture == part.picture { new_names[at].text == named[rank].base + part.ending }
+        }
+      } else {
+        new_names[at] == file.name
+      }
+    }
+}
+
+spec fn Place.is_of(self, listing: Listing, file: File) -> Bool {
+  @folder == listing.folder and @name == file.name.text
+}
+
+// It's where a file of this picture is listed, or with none, a file that's in no picture.
+spec fn Place.belongs_to(self, listings: [Listing], grouping: Grouping, picture: Int?) -> Bool {
+  any index, listing in listings {
+    any at, file in listing.files {
+      grouping.picture_of(index, at) == picture and @is_of(listing, file)
+    }
+  }
+}
+
+// These are all of those files, and no others.
+spec fn are_places_of(
+  places: [Place],
+  listings: [Listing],
+  grouping: Grouping,
+  picture: Int?,
+) -> Bool {
+  opaque
+
+  (every place in places { place.belongs_to(listings, grouping, picture) })
+    and every index, listing in listings {
+      every at, file in listing.files {
+        if grouping.picture_of(index, at) == picture {
+          any place in places { place.is_of(listing, file) }
+        }
+      }
+    }
 }
 
 // These are just what `renames.undo_restores` needs.
@@ -75,11 +214,41 @@ fn places(listings: [Listing], grouping: Grouping) -> (List<List<Place>>, List<P
     }
   }
 
+  claim result.0.size == grouping.pictures.size
+  claim every picture, files in result.0 { are_places_of(files, listings, grouping, picture) }
+  claim are_places_of(result.1, listings, grouping, none)
+
   var files_of = List.filled(grouping.pictures.size, List<Place>()), skipped = List<Place>()
   for index, listing in listings {
-    for at, membership in grouping.memberships[index] {
-      place = Place { folder: listing.folder, name: listing.files[at].name.text }
-      if membership is some(part) {
+    invariant are_sorted_out(files_of, skipped, listings, grouping)
+    invariant every done in 0..index {
+      every at, file in listings[done].files {
+        is_recorded(files_of, skipped, grouping.picture_of(done, at), listings[done], file)
+      }
+    }
+
+    for at, file in listing.files {
+      invariant are_sorted_out(files_of, skipped, listings, grouping)
+      invariant every done in 0..index {
+        every i, other in listings[done].files {
+          is_recorded(files_of, skipped, grouping.picture_of(done, i), listings[done], other)
+        }
+      }
+
+      invariant every done in 0..at {
+        is_recorded(
+          files_of,
+          skipped,
+          grouping.picture_of(index, done),
+          listing,
+          listing.files[done],
+        )
+      }
+
+      place = Place { folder: listing.folder, name: file.name.text }
+      prove place.is_of(listing, file)
+      prove place.belongs_to(listings, grouping, grouping.picture_of(index, at))
+      if grouping.memberships[index][at] is some(part) {
         files_of[part.picture].push(place)
       } else {
         skipped.push(place)
@@ -90,6 +259,33 @@ fn places(listings: [Listing], grouping: Grouping) -> (List<List<Place>>, List<P
   (files_of, skipped)
 }
 
+spec fn are_sorted_out(
+  files_of: [List<Place>],
+  skipped: [Place],
+  listings: [Listing],
+  grouping: Grouping,
+) -> Bool {
+  files_of.size == grouping.pictures.size
+    and (every place in skipped { place.belongs_to(listings, grouping, none) })
+    and every picture, files in files_of {
+      every place in files { place.belongs_to(listings, grouping, picture) }
+    }
+}
+
+spec fn is_recorded(
+  files_of: [List<Place>],
+  skipped: [Place],
+  picture: Int?,
+  listing: Listing,
+  file: File,
+) -> Bool {
+  if picture is some(at) {
+    0 <= at < files_of.size and any place in files_of[at] { place.is_of(listing, file) }
+  } else {
+    any place in skipped { place.is_of(listing, file) }
+  }
+}
+
 fn wanted_bases(
   naming: Naming,
   found: [Picture],
@@ -97,12 +293,20 @@ fn wanted_bases(
   shots: [Shot],
   counts: [List<templates.Count>],
 ) -> List<Text> {
+  proved require every at, its in counts { timeline.has_number(its, naming.first_number + at) }
   claim if succeeds {
-    result.size == shots.size and every base in result { is_safe_base(base) }
+    result.size == shots.size and every at, base in result {
+      is_safe_base(base) and naming.gives(base, naming.first_number + at, shots[at].time)
+    }
   }
 
   var wanted = List<Text>()
   for at, shot in shots {
+    invariant wanted.size == at
+    invariant every done, base in wanted {
+      is_safe_base(base) and naming.gives(base, naming.first_number + done, shots[done].time)
+    }
+
     picture = found[shot.picture]
     facts = Facts {
       original: picture.base,
@@ -125,6 +329,17 @@ fn wanted_base(naming: Naming, facts: Facts, example: Place) -> Text {
   if base == "" { fail PlanError.empty_name(example) }
   if base.size > names.max_name_size { fail PlanError.long_name(example) }
   base
+}
+
+fn unique_bases(wanted: [Text], skipped: [Place]) -> List<FileName> {
+  proved require every base in wanted { is_safe_base(base) }
+  claim result.size == wanted.size and are_new_bases(result)
+  claim every at, base in result { bases.is_version_of(base.text, wanted[at]) }
+  claim every base in result {
+    every place in skipped { names.has_other_base(place.name, base.key) }
+  }
+
+  bases.make_unique(wanted, reserved_bases(skipped))
 }
 
 // A picture mustn't take the base name of a file that stays, such as notes whose picture was

@@ -148,17 +148,27 @@ pub fn number_within(series: [Text], first: FirstNumber) -> List<Int> {
 // Returns each shot's counts, as `templates.Facts` has them. Only the overall counter begins at
 // `first`. Shots with no time count as one day, and those with no camera as one camera.
 pub fn counts_of(ordered: [Shot], first: FirstNumber) -> List<List<Count>> {
-  var counts = List.filled(ordered.size, List<Count>())
-  for counter in templates.Counter.all {
-    numbers = match counter {
-      :overall => number_within(ordered.map(_ => Text("")), first)
-      :per_day => number_within(ordered.map(shot => shot.time.map(at => "{at.date}") else ""), 1)
-      :per_camera => number_within(ordered.map(shot => shot.camera_key), 1)
-    }
+  claim result.size == ordered.size
+  claim every at, counts in result { has_number(counts, first + at) }
 
-    highest = numbers.max() else continue
-    for at, number in numbers { counts[at].push(Count { number, highest }) }
+  overall = count_within(ordered.map(_ => Text("")), first)
+  per_day = count_within(ordered.map(shot => shot.time.map(at => "{at.date}") else ""), 1)
+  per_camera = count_within(ordered.map(shot => shot.camera_key), 1)
+  List.filled_by(ordered.size, at => [overall[at], per_day[at], per_camera[at]])
+}
+
+// This is what `{counter}` shows.
+pub spec fn has_number(counts: [Count], number: Int) -> Bool {
+  counts.get(Int(templates.Counter.overall)) is some(count) and count.number == number
+}
+
+fn count_within(series: [Text], first: FirstNumber) -> List<Count> {
+  claim result.size == series.size
+  claim every at in 0..series.size {
+    result[at].number == first + series[..at].count(other => other == series[at])
   }
 
-  counts
+  numbers = number_within(series, first)
+  highest = numbers.max() else return []
+  numbers.map(number => Count { number, highest })
 }
