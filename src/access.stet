@@ -13,6 +13,8 @@ pub check Viewer { reader: Reader, member: Text, role: Role }
 
 // Someone else's studio gets 404, as if it didn't exist.
 pub fn viewer_for(state: State, caller: http.SignedIn<Text>, studio: Str) -> Viewer {
+  claim succeeds == (state.role_of(caller.id, studio) is not none)
+  claim if succeeds { result.reader.owner == studio }
   claim if succeeds { state.role_of(caller.id, result.reader.owner) == result.role }
 
   role = error.found(state.role_of(caller.id, studio))
@@ -26,6 +28,10 @@ pub fn writer_for(state: State, tx: Tx, studio: Str, needed: Role) -> Viewer {
   }
 
   claim if succeeds and needed is :owner { result.role is :owner }
+  claim if succeeds { result.reader.owner == studio }
+  claim if state.role_of(tx.user_id, studio) is some(held) and (held is :owner or held == needed) {
+    succeeds
+  }
 
   role = error.found(state.role_of(tx.user_id, studio))
   if needed is :owner and role is not :owner { fail owner_only() }

@@ -359,6 +359,22 @@ test "nobody outside the studio can tell that it has a shoot" with scenarios {
   })
 }
 
+// Every word of the scene is tried in every part of a path, so it has as few as it can.
+test "nobody outside the studio can tell what it has listed or planned" with scenarios {
+  set_time_limit(5m)
+  two_worlds.run(with_server, worlds => {
+    (owner, outsider) = (sign_up("ann"), sign_up("bo"))
+    path = "/studios/{owner.post("/studios", `{"name":"wedding"}`).text_at("id")}"
+    shoot = "{path}/shoots/{owner.post("{path}/shoots", `{"title":"wedding"}`).text_at("id")}"
+    _ = worlds.secretly(owner: owner, outsiders: [outsider], () => {
+      expect owner.put("{path}/templates/wedding", `{"pattern":"wedding"}`).status() == 200
+      expect owner.put("{shoot}/clocks/wedding", `{"offset_seconds":1}`).status() == 200
+      expect submit(owner, shoot, "wedding", "1.jpg").status() == 200
+      request_plan(owner, shoot)
+    })
+  })
+}
+
 test "an old session needs the password to delete the account" with scenarios {
   with_server(() => {
     ann = sign_up("ann")
