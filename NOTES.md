@@ -29,13 +29,15 @@
 - If the images of one base name in a folder name different cameras, they're different pictures. Every
   file of that name then has to name one of those cameras, or the listing is refused.
 - Files in different folders are one picture if their base name, camera and second of capture match.
-- A picture's time and camera come from its raw file, or else its preview, or else its notes.
+- A picture's time and camera come from its raw file, or else its preview, or else its notes. Each is
+  taken from the first file that has it, and files of one kind go by name.
 - A camera with no correction is taken to be right. Pictures with no time go last. Ties go by camera,
   and then by the old base name, shorter ones first.
 - If a counter's highest number needs more digits than the template gives, all of its numbers get
   that many. Pictures with no time count as one day, and those with no camera as one camera.
 - New base names are unique across the whole shoot. A picture also gets `-2` if it would take the base
-  name of a file that stays, or a name that Windows reserves, such as CON.
+  name of a file that stays, or a name that Windows reserves, such as CON. A name with no extension,
+  such as a subfolder's, has no base name.
 - A new base name has no dot, no control character and none of `/ \ : * ? " < > |`. A template with
   one is refused, and in a value each becomes `_`. Spaces at either end are dropped.
 - The whole plan is refused if a placeholder has no value, or a name would be empty or over 255 bytes.

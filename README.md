@@ -104,24 +104,44 @@ shoots, 5,000 plans, 100 templates, 50 fields and 100 assistants, and a member m
 
 ## What's proved, and what's tested
 
-Proved, for every plan that's made:
-- Each step renames a file that exists onto a name that no listed file has at that moment. Which
-  names count as the same, in any letter case, is only tested.
+Proved, for every plan that's made (`planner.make`):
+- Each step renames a file that exists onto a name that no listed file has at that moment.
 - Running the steps and then their undo gives every file its exact name back, and the undo's steps
   are just as safe. That holds for a plan that was stopped partway too.
+- `pictures` has each picture once, with just its own files, and `skipped` has the rest. After the
+  steps, each of a picture's files has that picture's `base` and its own ending, and each skipped
+  file has the name that it had.
+- No two pictures have the same base name, and none has a skipped file's. A new base name has no dot,
+  no ASCII control character and none of `/ \ : * ? " < > |`.
+- Each picture's time is moved by exactly its camera's offset. Numbers count up from `first_number`
+  in the order of those times, with none skipped or repeated, and pictures with no time come last.
+- A base name is what the template gives for that number and time, followed by nothing but dashes
+  and digits.
 
-Proved of the parts, while the code that joins them is only tested:
-- After a folder's steps, each file of a picture has that picture's base name and its own ending, and
-  other files have the names that they had. Finding which files make a picture is only tested.
-- No two pictures are given one base name.
-- A correction moves its camera's times by exactly its offset, sorting loses no picture and puts none
-  before an earlier one, and a counter skips and repeats no number.
+Also proved:
+- Every raw file and preview is in a picture, and a picture's files all had one base name. Files of
+  one base name in a folder are never parted, unless they name different cameras and that name's
+  images do too.
+- The check of a listing refuses just those with two names that collide or a file whose camera is
+  unclear, and no such listing can reach the planner. The new names in a folder never collide.
+- A studio's fields, templates, shoots, listings and plans can only be read for someone who works
+  there, trusting sign-in. The check of a caller's role lets in everyone who has that role.
 
-It's also proved that a studio's fields, templates, shoots, listings and plans can only be read for
-someone who works there, trusting sign-in.
+Where those proofs stop, and only tests go on:
+- Which names count as the same, in any letter case, and which extensions are images.
+- That two cameras' files of one name are two pictures, which files in different folders are one
+  picture, which file gives a picture its time and camera, and how ties are ordered.
+- What a template writes, the counters by day and by camera, and which suffix a duplicate name gets.
+- That a plan is made whenever one should be.
+- The routes' part: passing the shoot's listings and clocks to the planner, saving the plan, and
+  sending it as JSON with its undo.
+- That an outsider learns nothing from a count or a refusal, invitations, and recovery from crashes.
 
-Checked on every write: who may change what, that a saved plan never changes, and the quotas.
+Checked as the server runs, and not proved: on every write, who may change what, that a saved plan
+never changes, and the quotas. A saved listing is checked again whenever it's read. Making a plan
+checks that its saved template parses, and that each picture has a file.
 
-Only tested: templates, the replies' JSON, invitations, recovery from crashes, and that a plan is
-made whenever one should be. The tests run generated shoots' plans on a pretend disk, and a
-9,000-file wedding's on a real one.
+The tests compare drawn shoots' plans with a slow model of the rules, and run them on a pretend disk.
+Those have pictures across folders, several cameras in a folder, missing times and cameras,
+corrections that cross midnight, and other first numbers. A 9,000-file wedding's plans are run on a
+real disk.
