@@ -25,8 +25,7 @@ pub fn make_unique(wanted: [Text], reserved: Set<Text>) -> List<FileName> {
 
   // Starting from the last suffix that was tried keeps this fast when all pictures want one name.
   var last_suffix = Map<Text, Int>()
-  for at, base in wanted {
-    invariant given.size == at
+  for base in wanted {
     invariant every done, name in given { is_version_of(name.text, wanted[done]) }
     invariant every key in reserved { taken.has(key) }
     invariant every later in 0..given.size {
@@ -38,8 +37,6 @@ pub fn make_unique(wanted: [Text], reserved: Set<Text>) -> List<FileName> {
     var name = FileName(base)
     edit suffix = last_suffix.get_or_insert(name.key, 1)
     while taken.has(name.key) {
-      invariant is_version_of(name.text, base)
-
       suffix += 1
       name = FileName("{base}-{suffix}")
     }

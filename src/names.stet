@@ -167,17 +167,17 @@ pub fn split(name: Str) -> Parts? {
   var base = front
   loop {
     invariant base.size <= front.size and base == front[..base.size]
+
+    // Only images' extensions have been taken off.
     invariant are_image_extensions(front.bytes[base.size..])
 
     (rest, inner) = base.cut_last('.')
     proof stem_step(base)
     if kind_of(inner else break) is :notes { break }
     proof one_more_extension(base.bytes[rest.size + 1..], front.bytes[base.size..])
-    prove front.bytes[rest.size..] == ['.'] + base.bytes[rest.size + 1..] + front.bytes[base.size..]
     base = rest
   }
 
-  prove name.bytes[base.size..] == front.bytes[base.size..] + ['.'] + name.bytes[front.size + 1..]
   proof last_dot_stays_last(front.bytes[base.size..], name.bytes[front.size + 1..])
   Parts { base, ending: name[base.size..], kind }
 }

@@ -356,7 +356,6 @@ fn companions_across(listings: [Listing]) -> List<List<Candidate>> {
 
   var groups = List<List<Candidate>>()
   for index in 0..listings.size {
-    invariant every group in groups { is_group(group, listings) }
     invariant every done in 0..index {
       every at, file in listings[done].files {
         if file.is_image() {
@@ -371,6 +370,7 @@ fn companions_across(listings: [Listing]) -> List<List<Candidate>> {
   join_exposures(groups, listings)
 }
 
+// Here and in `Grouping.add`, `listings` is only for the claims.
 fn join_exposures(groups: [List<Candidate>], listings: [Listing]) -> List<List<Candidate>> {
   proved require every group in groups { is_group(group, listings) }
   claim every group in result { is_group(group, listings) }
@@ -382,7 +382,6 @@ fn join_exposures(groups: [List<Candidate>], listings: [Listing]) -> List<List<C
 
   var untimed = List<List<Candidate>>(), by_exposure = Map<Exposure, List<Candidate>>()
   for at, companions in groups {
-    invariant every group in untimed { is_group(group, listings) }
     invariant every exposure, group in by_exposure {
       group.size > 0 and is_group(group, listings) and folded(group[0].parts.base) == exposure.0
     }
@@ -394,7 +393,6 @@ fn join_exposures(groups: [List<Candidate>], listings: [Listing]) -> List<List<C
     }
 
     if exposure_of(describe(companions)) is some(exposure) {
-      prove companions.size > 0 and folded(companions[0].parts.base) == exposure.0
       proof joined_is_group(by_exposure.get(exposure) else [], companions, listings)
       by_exposure.get_or_insert(exposure, []).extend(companions)
     } else {

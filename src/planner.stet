@@ -228,7 +228,6 @@ fn places(listings: [Listing], grouping: Grouping) -> (List<List<Place>>, List<P
     }
 
     for at, file in listing.files {
-      invariant are_sorted_out(files_of, skipped, listings, grouping)
       invariant every done in 0..index {
         every i, other in listings[done].files {
           is_recorded(files_of, skipped, grouping.picture_of(done, i), listings[done], other)
@@ -246,7 +245,6 @@ fn places(listings: [Listing], grouping: Grouping) -> (List<List<Place>>, List<P
       }
 
       place = Place { folder: listing.folder, name: file.name.text }
-      prove place.is_of(listing, file)
       prove place.belongs_to(listings, grouping, grouping.picture_of(index, at))
       if grouping.memberships[index][at] is some(part) {
         files_of[part.picture].push(place)
@@ -302,11 +300,6 @@ fn wanted_bases(
 
   var wanted = List<Text>()
   for at, shot in shots {
-    invariant wanted.size == at
-    invariant every done, base in wanted {
-      is_safe_base(base) and naming.gives(base, naming.first_number + done, shots[done].time)
-    }
-
     picture = found[shot.picture]
     facts = Facts {
       original: picture.base,
@@ -419,15 +412,6 @@ fn plan_folders(
   var folders = List<FolderPlan>()
   for at, listing in listings {
     invariant folders.size == at
-    invariant every done in 0..at {
-      is_safe_for(listings[done], folders[done])
-        and are_renamed(
-          listings[done].files,
-          after(names_in(listings[done]), folders[done].steps),
-          grouping.memberships[done],
-          new_bases,
-        )
-    }
 
     wanted = wanted_names(listing, grouping.memberships[at], new_bases)
     proof new_names_differ(listing, wanted, grouping.memberships[at], grouping.pictures, new_bases)
@@ -464,8 +448,6 @@ fn wanted_names(
 
   var wanted = List<FileName>()
   for at, file in listing.files {
-    invariant are_renamed(listing.files[..at], wanted, memberships[..at], new_bases)
-
     if memberships[at] is some(part) {
       name = new_bases[part.picture].text + part.ending
       if name.size > names.max_name_size {
@@ -524,9 +506,10 @@ proof fn new_names_differ(
           new_bases[b.picture].text,
           b.ending,
         )
-        prove a.picture == b.picture
         names.key_splits_at_ending(x.base, x.ending)
         names.key_splits_at_ending(y.base, y.ending)
+
+        // So their old names collided too, which a listing rules out.
         prove one.key == other.key
       } else {
         names.other_bases_never_collide(new_bases[a.picture].text, one.text, a.ending, other.text)

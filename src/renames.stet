@@ -185,7 +185,6 @@ pub proof fn undo_restores_part(files: [FileName], steps: [Step], done: Int) {
   claim is_safe(after(files, steps[..done]), backward(steps)[steps.size - done..])
   claim after(after(files, steps[..done]), backward(steps)[steps.size - done..]) == files
 
-  start_is_safe(files, steps, done)
   undo_restores(files, steps[..done])
 }
 
@@ -194,13 +193,6 @@ proof fn stays_distinct(files: [FileName], steps: [Step]) {
   claim are_distinct(after(files, steps))
 
   if not steps.is_empty() { stays_distinct(files, steps[..steps.size - 1]) }
-}
-
-proof fn start_is_safe(files: [FileName], steps: [Step], done: Int) {
-  require is_safe(files, steps), 0 <= done <= steps.size
-  claim is_safe(files, steps[..done])
-
-  if done < steps.size { start_is_safe(files, steps[..steps.size - 1], done) }
 }
 
 proof fn first_step(files: [FileName], first: Step, rest: [Step]) {

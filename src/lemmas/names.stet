@@ -14,17 +14,7 @@ pub proof fn key_splits_at_ending(base: [u8], ending: [u8]) {
   decreases base.size
   claim folded(base + ending) == folded(base) + folded(ending)
 
-  if base.find('.') is some(dot) {
-    key_splits_at_ending(base[dot + 1..], ending)
-    prove (base + ending).find('.') == dot
-    prove (base + ending)[..dot] == base[..dot]
-    prove (base + ending)[dot + 1..] == base[dot + 1..] + ending
-  } else {
-    prove (base + ending).find('.') == base.size
-    prove (base + ending)[..base.size] == base
-    prove (base + ending)[base.size + 1..] == ending[1..]
-    prove folded(ending) == ['.'] + folded(ending[1..])
-  }
+  if base.find('.') is some(dot) { key_splits_at_ending(base[dot + 1..], ending) }
 }
 
 // If two names collide and their bases have no dot, then so do both their bases and their endings.
@@ -52,17 +42,6 @@ proof fn last_dot_stays_last(front: [u8], extension: [u8]) {
     } else {
       folded(front + ['.'] + extension)
     }
-
-  key_splits_at_ending(front, ['.'] + extension)
-  prove front + ['.'] + extension == front + (['.'] + extension)
-  prove (['.'] + extension)[1..] == extension
-  prove folded(['.'] + extension) == ['.'] + folded(extension)
-  prove not folded(extension).has('.')
-  key = folded(front) + ['.'] + folded(extension)
-  prove folded(front + ['.'] + extension) == key
-  prove key.find_last('.') == folded(front).size
-  prove key[..folded(front).size] == folded(front)
-  prove key[folded(front).size + 1..] == folded(extension)
 }
 
 proof fn stem_step(text: [u8]) {
@@ -73,12 +52,7 @@ proof fn stem_step(text: [u8]) {
       folded(text)
     }
 
-  if text.find_last('.') is some(dot) {
-    prove text == text[..dot] + ['.'] + text[dot + 1..]
-    last_dot_stays_last(text[..dot], text[dot + 1..])
-  } else {
-    prove not folded(text).has('.')
-  }
+  if text.find_last('.') is some(dot) { last_dot_stays_last(text[..dot], text[dot + 1..]) }
 }
 
 proof fn stem_skips(key: [u8], extensions: [u8]) {
@@ -86,12 +60,7 @@ proof fn stem_skips(key: [u8], extensions: [u8]) {
   decreases extensions.size
   claim stem(key + extensions) == stem(key)
 
-  if extensions.find_last('.') is some(dot) {
-    stem_skips(key, extensions[..dot])
-    prove (key + extensions).find_last('.') == key.size + dot
-    prove (key + extensions)[..key.size + dot] == key + extensions[..dot]
-    prove (key + extensions)[key.size + dot + 1..] == extensions[dot + 1..]
-  }
+  if extensions.find_last('.') is some(dot) { stem_skips(key, extensions[..dot]) }
 }
 
 proof fn one_more_extension(extension: [u8], others: [u8]) {
@@ -99,7 +68,6 @@ proof fn one_more_extension(extension: [u8], others: [u8]) {
   claim are_image_extensions(['.'] + extension + others)
 
   last_dot_stays_last([], extension)
-  prove stem(folded(['.'] + extension)) == []
   if not others.is_empty() {
     key_splits_at_ending(['.'] + extension, others)
     stem_skips(folded(['.'] + extension), folded(others))
@@ -111,13 +79,7 @@ proof fn base_before_ending(base: [u8], ending: [u8]) {
   claim base_in(folded(base + ending)) == stem(folded(base))
 
   key_splits_at_ending(base, ending)
-  prove is_ending(folded(ending))
-  if folded(ending).find_last('.') is some(dot) {
-    key = folded(base) + folded(ending)
-    prove key.find_last('.') == folded(base).size + dot
-    prove key[..folded(base).size + dot] == folded(base) + folded(ending)[..dot]
-    stem_skips(folded(base), folded(ending)[..dot])
-  }
+  if folded(ending).find_last('.') is some(dot) { stem_skips(folded(base), folded(ending)[..dot]) }
 }
 
 // A file that keeps its ending can't collide with one whose base isn't its new one.
@@ -125,16 +87,9 @@ pub proof fn other_bases_never_collide(new_base: [u8], name: Str, ending: [u8], 
   require not new_base.has('.'), has_ending(name, ending), has_other_base(other, folded(new_base))
   claim folded(new_base + ending) != folded(other)
 
-  key_splits_at_ending(new_base, ending)
-  prove is_ending(folded(ending))
   prove not folded(new_base).has('.')
-  prove folded(new_base + ending)[folded(new_base).size] == '.'
-  if other.starts_with(".") {
-    prove is_ending(folded(other))
-    prove folded(new_base + ending)[0] != '.'
-  } else if not other.has('.') {
-    prove not folded(other).has('.')
-  } else if parts_of(other) is some(parts) {
+
+  if not other.starts_with(".") and other.has('.') and parts_of(other) is some(parts) {
     base_before_ending(new_base, ending)
     base_before_ending(parts.base, parts.ending)
   }
