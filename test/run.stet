@@ -3,55 +3,18 @@
 import exec
 import io
 import json { Json }
-import settings
 import unix
 import web
+import ./support/studio { File, Files, Shoot, join, max_files, new_shoot, start }
 
-data Joined is Json { token: Text }
-data Made is Json { id: Text }
-data File is Json { name: Text, camera: Text, taken_at: Text }
-data Files is Json { files: List<File> }
 data Step is Json { from: Text, to: Text }
 data Folder is Json { folder: Text, steps: List<Step>, undo: List<Step> }
 data Plan is Json { folders: List<Folder> }
 
 const cameras: [Str; 3] = ["a", "b", "c"]
 const pictures_per_camera = 1_000
-const max_files = 30_000
 
-// Starts the server, and waits until it says that it's ready.
-fn start() -> exec.Child {
-  program = settings.program("PROGRAM") else panic("PROGRAM isn't set")
-  options = exec.Start { output: :pipe, error: :inherit, overrides: exec.any_environment() }
-  :started(server) = exec.start(program, options) else panic("the server didn't start")
-  if Exec.stream(server, :output)?.next() is none { panic("the server didn't start") }
-  server
-}
-
-data Shoot { api: web.Client, studio: Text, id: Text }
-
-fn new_shoot(api: web.Client, pattern: Str) -> Shoot {
-  studio = api.post_json<Made>("/studios", `{"name":"Light"}`).id
-  body = json.object().put("pattern", pattern).finish()
-  _ = api.request("/studios/{studio}/templates/t", web.Request { method: "PUT", body: :json(body) })
-  Shoot { api, studio, id: api.post_json<Made>("/studios/{studio}/shoots", `{"title":"Lee"}`).id }
-}
-
-fn Shoot.call(self, method: Str, kind: Str, name: Str, body: Str = "") -> List<u8> {
-  request = web.Request {
-    method,
-    body: if body == "" { :empty } else { :json(body) },
-    max_body: 128 << 20,
-  }
-
-  @api.request("/studios/{@studio}/shoots/{@id}/{kind}/{name}", request).body
-}
-
-fn Shoot.make_plan(self) -> Text {
-  @api.post_json<Made>("/studios/{@studio}/shoots/{@id}/plans", `{"template":"t"}`).id
-}
-
-fn Shoot.plan(self, id: Str) -> Plan { json.decode<Plan>(@call("GET", "plans", id)) }
+fn plan_of(shoot: Shoot, id: Str) -> Plan { json.decode<Plan>(shoot.call("GET", "plans", id)) }
 
 fn clock_at(second: Int) -> Text {
   parts = [second / 3600, second / 60 % 60, second % 60].map(part => part.zero_pad(2))
@@ -100,7 +63,7 @@ fn rename_wedding(shoot: Shoot) -> List<Text> {
     submit_cards(shoot)
     _ = shoot.call("PUT", "clocks", "b", json.object().put("offset_seconds", offset).finish())
     id = shoot.make_plan()
-    for folder in shoot.plan(id).folders { run_steps(folder.folder, folder.steps) }
+    for folder in plan_of(shoot, id).folders { run_steps(folder.folder, folder.steps) }
     for ending in ["CR3", "JPG", "CR3.xmp"] {
       expect_file("b", "20270612_{first_of_b}.{ending}", "IMG_0000.{ending}")
     }
@@ -113,7 +76,7 @@ fn rename_wedding(shoot: Shoot) -> List<Text> {
 
 fn undo_wedding(shoot: Shoot, plan_ids: [Text]) {
   for id in reverse plan_ids {
-    for folder in shoot.plan(id).folders { run_steps(folder.folder, folder.undo) }
+    for folder in plan_of(shoot, id).folders { run_steps(folder.folder, folder.undo) }
   }
 
   for camera in cameras {
@@ -135,7 +98,7 @@ fn plan_largest_shoot(api: web.Client) {
 
   _ = shoot.call("PUT", "listings", "f".repeat(100), json.encode(Files { files }))
   id = shoot.make_plan()
-  if shoot.plan(id).folders[0].undo.size != 2 * max_files { panic("the largest plan is wrong") }
+  if plan_of(shoot, id).folders[0].undo.size != 2 * max_files { panic("the largest plan is wrong") }
   _ = shoot.call("DELETE", "plans", id)
 
   one_more = json.encode(Files { files: files[..1] })
@@ -148,11 +111,8 @@ fn plan_largest_shoot(api: web.Client) {
 }
 
 fn main() {
-  url = settings.url("URL") else panic("URL isn't set")
-  var api = web.Client { site: web.site(url), timeout: 60s }, server = start()
-  token = api.post_json<Joined>("/join", `{"name":"ann","password":"a long password"}`).token
-  api.auth = web.bearer_from_secret(copy token, url)
-
+  var server = start()
+  api = join("ann")
   shoot = new_shoot(api, `{date}_{counter}`)
   plan_ids = rename_wedding(shoot)
 

@@ -1,0 +1,54 @@
+// Starts the built server for a script, and calls it as a studio would.
+import exec
+import json { Json }
+import settings
+import web
+
+pub const max_files = 30_000
+
+data Joined is Json { token: Text }
+data Made is Json { id: Text }
+pub data File is Json { name: Text, camera: Text? = none, taken_at: Text? = none }
+pub data Files is Json { files: List<File> }
+
+// Starts the server, and waits until it says that it's ready.
+pub fn start() -> exec.Child {
+  program = settings.program("PROGRAM") else panic("PROGRAM isn't set")
+  options = exec.Start { output: :pipe, error: :inherit, overrides: exec.any_environment() }
+  :started(server) = exec.start(program, options) else panic("the server didn't start")
+  if Exec.stream(server, :output)?.next() is none { panic("the server didn't start") }
+  server
+}
+
+// Returns a client that's signed in as a new member.
+pub fn join(name: Str) -> web.Client {
+  url = settings.url("URL") else panic("URL isn't set")
+  var api = web.Client { site: web.site(url), timeout: 60s }
+  body = json.object().put("name", name).put("password", "a long password").finish()
+  api.auth = web.bearer_from_secret(api.post_json<Joined>("/join", body).token, url)
+  api
+}
+
+pub data Shoot { api: web.Client, studio: Text, id: Text }
+
+// Opens a studio with one shoot, and with this pattern as its template "t".
+pub fn new_shoot(api: web.Client, pattern: Str) -> Shoot {
+  studio = api.post_json<Made>("/studios", `{"name":"Light"}`).id
+  body = json.object().put("pattern", pattern).finish()
+  _ = api.request("/studios/{studio}/templates/t", web.Request { method: "PUT", body: :json(body) })
+  Shoot { api, studio, id: api.post_json<Made>("/studios/{studio}/shoots", `{"title":"Lee"}`).id }
+}
+
+pub fn Shoot.call(self, method: Str, kind: Str, name: Str, body: Str = "") -> List<u8> {
+  request = web.Request {
+    method,
+    body: if body == "" { :empty } else { :json(body) },
+    max_body: 128 << 20,
+  }
+
+  @api.request("/studios/{@studio}/shoots/{@id}/{kind}/{name}", request).body
+}
+
+pub fn Shoot.make_plan(self) -> Text {
+  @api.post_json<Made>("/studios/{@studio}/shoots/{@id}/plans", `{"template":"t"}`).id
+}
