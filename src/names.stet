@@ -79,7 +79,8 @@ spec fn folded_piece(piece: [u8]) -> [u8] {
   }
 }
 
-// A name with its key worked out.
+// A name with its key worked out. Give it no format, so that nothing that's saved or sent can hold
+// one. The store reads rows while all other writers wait, and keys are slow to work out.
 pub type FileName { pub readonly text: Text, pub readonly key: Text }
   claim @key == folded(@text)
 
@@ -91,14 +92,6 @@ pub fn FileName.new(text: Str) -> FileName {
 
 pub FileName is Shown {
   fn text(self) -> Text { @text }
-}
-
-// It's sent and saved as its text.
-pub FileName is FromText {
-  misfit = "must be a name of 1 to 255 bytes, with no slash or control character"
-  fn read(text: Str) -> FileName? {
-    if is_name(text) { FileName(text) } else { none }
-  }
 }
 
 // In the order that they're trusted for a picture's time. Notes are any companion that isn't an

@@ -69,19 +69,6 @@ pub fn Listing.new(take folder: Label, take files: List<File>) -> Listing {
   Listing { folder, files, contested }
 }
 
-// A listing is saved as just this, and is checked again as it's read.
-pub data SavedListing { folder: Label, files: List<File> }
-
-pub Listing is Equal
-
-pub Listing is StandIn {
-  fn stand_in(self) -> SavedListing { SavedListing { folder: @folder, files: @files } }
-
-  fn from_stand_in(take saved: SavedListing) -> Listing? {
-    Listing(saved.folder, saved.files) catch _ { none }
-  }
-}
-
 fn check_names(files: [File]) {
   claim succeeds == have_distinct_names(files)
 
