@@ -138,8 +138,8 @@ Where those proofs stop, and only tests go on:
 - That an outsider learns nothing from a count or a refusal, invitations, and recovery from crashes.
 
 Checked as the server runs, and not proved: on every write, who may change what, that a saved plan
-never changes, and the quotas. A saved listing is checked again whenever it's read. Making a plan
-checks that its saved template parses, and that each picture has a file.
+never changes, and the quotas. Making a plan checks that its saved template parses, and that each
+picture has a file.
 
 The tests compare drawn shoots' plans with a slow model of the rules, and run them on a pretend disk.
 Those have pictures across folders, several cameras in a folder, missing times and cameras,

@@ -4,7 +4,7 @@ import error
 import server/http
 import server/private_rows { Private, Reader }
 import server/saved_state { Tx }
-import ./pictures { Listing }
+import ./pictures { SavedListing }
 import ./planner { Plan }
 import ./state { Field, PlanRecord, Role, SavedTemplate, Shoot, State, Studio }
 
@@ -76,7 +76,7 @@ pub fn Viewer.shoot(self, state: State, id: Str) -> Shoot {
 }
 
 // This and the rest look up the shoot too, since a deleted shoot's rows stay until they're swept.
-pub fn Viewer.listing(self, state: State, shoot: Str, folder: Str) -> Listing {
+pub fn Viewer.listing(self, state: State, shoot: Str, folder: Str) -> SavedListing {
   _ = @shoot(state, shoot)
   @read(error.found(state.listings.get((@reader.owner, shoot, folder))))
 }

@@ -145,9 +145,9 @@ fn check_bases(shoot: DrawnShoot, scheme: Scheme, ordered: [Companions], plan: P
 // Runs a step on the files of one folder. `disk` has each drawn file's name.
 fn run(edit disk: List<Text>, files: [DrawnFile], folder: Str, step: Step) {
   here = List.filled_by(files.size, at => at).filter(at => "{files[at].folder}" == folder)
-  expect not here.any(at => folded(disk[at]) == folded(step.to.text))
-  source = here.first_where(at => disk[at] == step.from.text) else panic("there's no such file")
-  disk[source] = step.to.text
+  expect not here.any(at => folded(disk[at]) == folded(step.to))
+  source = here.first_where(at => disk[at] == step.from) else panic("there's no such file")
+  disk[source] = step.to
 }
 
 fn check_steps(files: [DrawnFile], ordered: [Companions], plan: Plan) {

@@ -6,7 +6,7 @@ import server/private_rows { Private }
 import server/verbs { Verbs }
 import ./access
 import ./names { key_of }
-import ./pictures { File, Label, Listing }
+import ./pictures { ListedFile, Listing, SavedListing }
 import ./refusals
 import ./state { database, Shoot }
 
@@ -28,7 +28,7 @@ pub fn add_routes(edit router: http.Router<Text>) {
   })
 }
 
-data Files is Json { files: List<File> }
+data Files is Json { files: List<ListedFile> }
 pub data ListingSummary is Json { folder: Text, file_count: Int }
 
 fn put(
@@ -41,9 +41,9 @@ fn put(
 ) -> Response {
   // A stranger's listing is refused before the work of reading it.
   _ = database.read(request, state => access.viewer_for(state, caller, studio).shoot(state, shoot))
-  (label, files) = (refusals.label("folder", folder), body.read().files)
-  if files.size > max_files { fail too_many_files() }
-  listing = request.compute(() => checked(label, files))
+  listing = SavedListing { folder: refusals.label("folder", folder), files: body.read().files }
+  if listing.files.size > max_files { fail too_many_files() }
+  request.compute(() => { _ = checked(listing) })
 
   database.write(request, caller, (state, tx) => {
     var row = access.writer_for(state, tx, studio, :assistant).shoot(state, shoot)
@@ -54,8 +54,8 @@ fn put(
   })
 }
 
-fn checked(folder: Label, files: [File]) -> Listing {
-  Listing(folder, files) catch problem {
+pub fn checked(listing: SavedListing) -> Listing {
+  listing.checked() catch problem {
     fail match problem {
       :same_name(first, second) => refusals.new(
         422,
@@ -73,7 +73,7 @@ fn checked(folder: Label, files: [File]) -> Listing {
   }
 }
 
-fn record(edit shoot: Shoot, listing: Listing) {
+fn record(edit shoot: Shoot, listing: SavedListing) {
   // On many disks these would be one folder, and each listing's steps would miss the other's files.
   for other, _ in shoot.file_counts {
     if other != listing.folder and key_of(other) == key_of(listing.folder) {

@@ -221,7 +221,8 @@ test "a listing that couldn't be planned safely is refused" with scenarios {
       == `{"file":"X.JPG","other":"x.jpg"}`
     expect submit(assistant, shoot, "a", "x.jpg,A x.nef,B x.xmp").text_at("error")
       == "unclear_camera"
-    expect submit(assistant, shoot, "a", "ok.jpg ../x.jpg").text_at("field") == "files[1].name"
+    with_path = `{"files":[{"name":"ok.jpg"},{"name":"../x.jpg"}]}`
+    expect assistant.put("{shoot}/listings/a", with_path).text_at("field") == "files[1].name"
     expect submit(assistant, shoot, "a", "x.jpg").status() == 200
     expect submit(assistant, shoot, "A", "y.jpg").text_at("error") == "same_folder"
 

@@ -14,6 +14,9 @@ pub fn is_name(text: Str) -> Bool {
     and not text.bytes.any(byte => byte < 0x20 or byte == 0x7f or byte == '/' or byte == '\\')
 }
 
+pub type Name = Text
+  where is_name(it), "must be a name of 1 to 255 bytes, with no slash or control character"
+
 // A new base name has no dot, no ASCII control character, and nothing else that a disk refuses.
 pub spec fn is_safe_base(text: [u8]) -> Bool {
   every byte in text { is_safe_byte(byte) }
@@ -90,9 +93,7 @@ pub fn FileName.new(text: Str) -> FileName {
   FileName { text, key: key_of(text) }
 }
 
-pub FileName is Shown {
-  fn text(self) -> Text { @text }
-}
+pub spec fn texts_of(files: [FileName]) -> [Text] { files.map(file => file.text) }
 
 // In the order that they're trusted for a picture's time. Notes are any companion that isn't an
 // image, such as an XMP file or a voice memo.

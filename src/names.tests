@@ -44,8 +44,8 @@ test "each character has the key of its other cases, and none folds to a dot" {
 }
 
 test "a path isn't a name" {
-  expect FileName.read(each("", ".", "..", "a/b", `a\b`, "a\nb", "x".repeat(256))) is none
-  expect FileName.read(each("a", ".DS_Store", "a: b?.jpg", "x".repeat(255))) is not none
+  expect Name.of(each("", ".", "..", "a/b", `a\b`, "a\nb", "x".repeat(256))) is none
+  expect Name.of(each("a", ".DS_Store", "a: b?.jpg", "x".repeat(255))) is not none
 }
 
 expect split("IMG_1.CR3") == Parts { base: "IMG_1", ending: ".CR3", kind: :raw }

@@ -1,15 +1,27 @@
 // Finds which of a shoot's files are companions of one picture.
 import json { Json }
 import zone { LocalTime }
-import ./names { FileName, folded, key_of, Parts }
+import server/store
+import ./old_rows { FileV1 }
+import ./names { FileName, folded, key_of, Name, Parts }
 
 // What a folder, a camera or a template is called.
 pub type Label = Text
   where it.size <= 100 and names.is_name(it),
     "must be a name of 1 to 100 bytes, with no slash or control character"
 
-// `taken_at` is what the camera's own clock showed.
-pub data File is Json { name: FileName, camera: Label? = none, taken_at: LocalTime? = none }
+// A file as it's sent and saved. `taken_at` is what the camera's own clock showed.
+pub data ListedFile is Json { name: Name, camera: Label? = none, taken_at: LocalTime? = none }
+
+pub ListedFile is store.Row {
+  version = 2
+  fn upgrade(take old: FileV1) -> ListedFile {
+    ListedFile { name: old.name.text, camera: old.camera, taken_at: old.taken_at }
+  }
+}
+
+// A listed file, with its name's key.
+pub data File { name: FileName, camera: Label?, taken_at: LocalTime? }
 
 // The keys of a file's base name and its camera.
 type Signature = (Text, Text)
@@ -46,7 +58,7 @@ spec fn is_clear(files: [File], file: File) -> Bool {
 
 spec fn have_distinct_names(files: [File]) -> Bool { files.all_distinct(file => file.name.key) }
 
-// Everything that's in one folder. There's no way to make or to read one that couldn't be planned.
+// Everything that's in one folder. There's no way to make one that couldn't be planned.
 pub type Listing {
   pub readonly folder: Label,
   pub readonly files: List<File>,
@@ -67,6 +79,15 @@ pub fn Listing.new(take folder: Label, take files: List<File>) -> Listing {
   contested = contested_bases(files)
   check_cameras(files, contested)
   Listing { folder, files, contested }
+}
+
+pub data SavedListing { folder: Label, files: List<ListedFile> }
+
+// This compares all of the names, so it's too slow to call inside a change.
+pub fn SavedListing.checked(self) -> Listing {
+  Listing(@folder, @files.map(file => {
+    File { name: FileName(file.name), camera: file.camera, taken_at: file.taken_at }
+  }))
 }
 
 fn check_names(files: [File]) {

@@ -43,14 +43,6 @@ test "names that collide are refused" {
   expect listing("card", "a.jpg b.jpg A.JPG") fails :same_name("a.jpg", "A.JPG")
 }
 
-test "a saved listing is read back only if it passes the check" {
-  card = listing("all", "I1.CR3,canon I1.HEIC,phone")
-  expect Listing.from_stand_in(card.stand_in()) == card
-
-  files = card.files + samples.files(each("i1.cr3,canon", "I1.xmp"))
-  expect Listing.from_stand_in(SavedListing { folder: "all", files }) is none
-}
-
 test "a picture spans folders only if its camera and its second match" {
   raws = listing("raw", "1.CR3,a,10:00:00.250 2.CR3,a,11:00 3.CR3,a,12:00 4.CR3,a")
   previews = listing("jpeg", "1.JPG,a,10:00:00 2.JPG,b,11:00 3.JPG,a,12:00:01 4.JPG,a")

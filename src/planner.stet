@@ -2,9 +2,9 @@
 import json { Json }
 import zone { LocalTime }
 import ./bases
-import ./names { FileName, folded, is_safe_base, key_of }
+import ./names { FileName, folded, is_safe_base, key_of, texts_of }
 import ./pictures { File, Grouping, Listing, Membership, Picture, are_memberships_of }
-import ./renames { Step, after, are_distinct, is_safe }
+import ./renames { Step, after, are_distinct, is_safe, never_collide }
 import ./templates { Facts, Template }
 import ./timeline { Corrections, FirstNumber, Shot }
 
@@ -145,7 +145,7 @@ spec fn have_names_of(
   named: [NamedPicture],
   shots: [Shot],
   files: [File],
-  new_names: [FileName],
+  new_names: [Text],
   memberships: [Membership?],
 ) -> Bool {
   named.size == shots.size
@@ -154,10 +154,10 @@ spec fn have_names_of(
     and every at, file in files {
       if memberships[at] is some(part) {
         names.has_ending(file.name.text, part.ending) and every rank, shot in shots {
-          if shot.picture == part.picture { new_names[at].text == named[rank].base + part.ending }
+          if shot.picture == part.picture { new_names[at] == named[rank].base + part.ending }
         }
       } else {
-        new_names[at] == file.name
+        new_names[at] == file.name.text
       }
     }
 }
@@ -197,11 +197,11 @@ spec fn are_places_of(
 // These are just what `renames.undo_restores` needs.
 spec fn is_safe_for(listing: Listing, plan: FolderPlan) -> Bool {
   plan.folder == listing.folder
-    and are_distinct(names_in(listing))
+    and never_collide(names_in(listing))
     and is_safe(names_in(listing), plan.steps)
 }
 
-spec fn names_in(listing: Listing) -> [FileName] { listing.files.map(file => file.name) }
+spec fn names_in(listing: Listing) -> [Text] { listing.files.map(file => file.name.text) }
 
 // Returns each picture's files, and those that are in none.
 fn places(listings: [Listing], grouping: Grouping) -> (List<List<Place>>, List<Place>) {
@@ -424,16 +424,15 @@ fn plan_folders(
 // Each of a picture's files has that picture's base name, and other files keep their names.
 spec fn are_renamed(
   files: [File],
-  new_names: [FileName],
+  new_names: [Text],
   memberships: [Membership?],
   new_bases: [FileName],
 ) -> Bool {
   new_names.size == files.size and memberships.size == files.size and every at in 0..files.size {
     if memberships[at] is some(part) {
-      part.picture < new_bases.size
-        and new_names[at].text == new_bases[part.picture].text + part.ending
+      part.picture < new_bases.size and new_names[at] == new_bases[part.picture].text + part.ending
     } else {
-      new_names[at] == files[at].name
+      new_names[at] == files[at].name.text
     }
   }
 }
@@ -444,7 +443,9 @@ fn wanted_names(
   new_bases: [FileName],
 ) -> List<FileName> {
   require memberships.size == listing.files.size
-  claim if succeeds { are_renamed(listing.files, result, memberships, new_bases) }
+  claim if succeeds {
+    are_renamed(listing.files, texts_of(result), memberships, new_bases)
+  }
 
   var wanted = List<FileName>()
   for at, file in listing.files {
@@ -465,7 +466,7 @@ fn wanted_names(
 
 fn plan_folder(listing: Listing, wanted: [FileName]) -> FolderPlan {
   proved require wanted.size == listing.files.size and are_distinct(wanted)
-  claim is_safe_for(listing, result) and after(names_in(listing), result.steps) == wanted
+  claim is_safe_for(listing, result) and after(names_in(listing), result.steps) == texts_of(wanted)
 
   steps = renames.plan(listing.files.map(file => file.name), wanted) else names_collided()
   FolderPlan { folder: listing.folder, steps }
@@ -488,7 +489,7 @@ proof fn new_names_differ(
   new_bases: [FileName],
 ) {
   require are_memberships_of(memberships, listing.files, found), are_new_bases(new_bases)
-  require are_renamed(listing.files, new_names, memberships, new_bases)
+  require are_renamed(listing.files, texts_of(new_names), memberships, new_bases)
   require avoid_skipped(new_bases, listing.files, memberships)
   claim are_distinct(new_names)
 

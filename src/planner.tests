@@ -44,5 +44,5 @@ test "a plan is refused if a name can't be made" {
   expect planned(`{date|camera}`, card) fails :no_value(place, "date|camera")
   expect planned(` {venue|''}`, card) fails :empty_name(place)
   expect planned("n".repeat(252), card) fails :long_name(place)
-  expect planned("n".repeat(251), card).folders[0].steps[0].to.text.size == 255
+  expect planned("n".repeat(251), card).folders[0].steps[0].to.size == 255
 }

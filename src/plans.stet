@@ -82,7 +82,10 @@ fn draft(
     fail error.new(422, "This shoot has no listing yet.", code: "no_listing")
   }
 
-  folders = row.file_counts.keys().sorted().map(folder => viewer.listing(state, shoot, folder))
+  folders = row.file_counts.keys()
+    .sorted()
+    .map(folder => { listings.checked(viewer.listing(state, shoot, folder)) })
+
   naming = Naming { template: saved.parsed(), values: row.values, first_number: new.first_number }
   plan = planner.make(folders, row.corrections, naming) catch failure {
     fail match failure {

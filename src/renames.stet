@@ -3,9 +3,16 @@
 // The claims describe a folder as a list of names, in which a file keeps its position when it's
 // renamed. So two such lists are equal only if every file has the very same name in both.
 import json { Json }
-import ./names { FileName }
+import server/store
+import ./names { FileName, folded, texts_of }
+import ./old_rows { StepV1 }
 
-pub data Step is Json { from: FileName, to: FileName }
+pub data Step is Json { from: Text, to: Text }
+
+pub Step is store.Row {
+  version = 2
+  fn upgrade(take old: StepV1) -> Step { Step { from: old.from.text, to: old.to.text } }
+}
 
 pub spec fn are_distinct(files: [FileName]) -> Bool {
   every i in 0..files.size {
@@ -13,22 +20,29 @@ pub spec fn are_distinct(files: [FileName]) -> Bool {
   }
 }
 
-// The step's file exists, and no file has its new name in any letter case, not even that one.
-pub spec fn can_run(files: [FileName], step: Step) -> Bool {
-  files.has(step.from) and every file in files { file.key != step.to.key }
+// The same, of names whose keys haven't been worked out.
+pub spec fn never_collide(files: [Text]) -> Bool {
+  every i in 0..files.size {
+    every j in 0..files.size { i == j or folded(files[i]) != folded(files[j]) }
+  }
 }
 
-pub spec fn after_step(files: [FileName], step: Step) -> [FileName] {
+// The step's file exists, and no file has its new name in any letter case, not even that one.
+pub spec fn can_run(files: [Text], step: Step) -> Bool {
+  files.has(step.from) and every file in files { folded(file) != folded(step.to) }
+}
+
+pub spec fn after_step(files: [Text], step: Step) -> [Text] {
   files.map(file => if file == step.from { step.to } else { file })
 }
 
-pub spec fn after(files: [FileName], steps: [Step]) -> [FileName] {
+pub spec fn after(files: [Text], steps: [Step]) -> [Text] {
   last = steps.last() else return files
   after_step(after(files, steps[..steps.size - 1]), last)
 }
 
 // Each step can run when its turn comes.
-pub spec fn is_safe(files: [FileName], steps: [Step]) -> Bool {
+pub spec fn is_safe(files: [Text], steps: [Step]) -> Bool {
   last = steps.last() else return true
   earlier = steps[..steps.size - 1]
   is_safe(files, earlier) and can_run(after(files, earlier), last)
@@ -57,13 +71,13 @@ spec fn is_index(index: Map<Text, Size>, files: [FileName]) -> Bool {
 
 // A folder partway through a plan.
 type Folder {
-  original: ProofOnly<List<FileName>>,
+  original: ProofOnly<List<Text>>,
   files: List<FileName>,
   holders: Map<Text, Size>,
   steps: List<Step> = [],
 }
   claim is_index(@holders, @files)
-  claim is_safe(@original, @steps) and after(@original, @steps) == @files
+  claim is_safe(@original, @steps) and after(@original, @steps) == texts_of(@files)
 
 fn Folder.rename(edit self, file: Size, to: FileName) {
   proved require file < @files.size and not @holders.has(to.key)
@@ -71,8 +85,8 @@ fn Folder.rename(edit self, file: Size, to: FileName) {
   claim every other in 0..@files.size { other == file or @files[other] == (old @files)[other] }
   claim @original == old @original
 
-  step = Step { from: @files[file], to }
-  _ = @holders.swap_remove(step.from.key)
+  step = Step { from: @files[file].text, to: to.text }
+  _ = @holders.swap_remove(@files[file].key)
   @holders[to.key] = file
   @files[file] = to
   @steps.push(step)
@@ -132,10 +146,17 @@ fn Folder.blockers(self, file: Size, wanted: [FileName]) -> List<Size> {
 pub fn plan(files: [FileName], wanted: [FileName]) -> List<Step>? {
   require files.size == wanted.size
   claim (result is not none) == (are_distinct(files) and are_distinct(wanted))
-  claim if result is some(steps) { is_safe(files, steps) and after(files, steps) == wanted }
+  claim if result is some(steps) {
+    is_safe(texts_of(files), steps) and after(texts_of(files), steps) == texts_of(wanted)
+  }
 
   claimed = try index_by_key(wanted)
-  var folder = Folder { original: proof_only(files), files, holders: try index_by_key(files) }
+  var folder = Folder {
+    original: proof_only(texts_of(files)),
+    files,
+    holders: try index_by_key(files),
+  }
+
   var spares_used = 0
   for file in 0..files.size {
     for blocker in reverse folder.blockers(file, wanted) {
@@ -162,8 +183,8 @@ pub fn undo(steps: [Step]) -> List<Step> {
 }
 
 // Running a plan and then its undo is safe throughout, and gives every file its first name back.
-pub proof fn undo_restores(files: [FileName], steps: [Step]) {
-  require are_distinct(files), is_safe(files, steps)
+pub proof fn undo_restores(files: [Text], steps: [Step]) {
+  require never_collide(files), is_safe(files, steps)
   claim is_safe(after(files, steps), backward(steps))
   claim after(after(files, steps), backward(steps)) == files
 
@@ -180,22 +201,22 @@ pub proof fn undo_restores(files: [FileName], steps: [Step]) {
 }
 
 // If a plan is stopped after some steps, that many from the end of its undo take them back.
-pub proof fn undo_restores_part(files: [FileName], steps: [Step], done: Int) {
-  require are_distinct(files), is_safe(files, steps), 0 <= done <= steps.size
+pub proof fn undo_restores_part(files: [Text], steps: [Step], done: Int) {
+  require never_collide(files), is_safe(files, steps), 0 <= done <= steps.size
   claim is_safe(after(files, steps[..done]), backward(steps)[steps.size - done..])
   claim after(after(files, steps[..done]), backward(steps)[steps.size - done..]) == files
 
   undo_restores(files, steps[..done])
 }
 
-proof fn stays_distinct(files: [FileName], steps: [Step]) {
-  require are_distinct(files), is_safe(files, steps)
-  claim are_distinct(after(files, steps))
+proof fn stays_distinct(files: [Text], steps: [Step]) {
+  require never_collide(files), is_safe(files, steps)
+  claim never_collide(after(files, steps))
 
   if not steps.is_empty() { stays_distinct(files, steps[..steps.size - 1]) }
 }
 
-proof fn first_step(files: [FileName], first: Step, rest: [Step]) {
+proof fn first_step(files: [Text], first: Step, rest: [Step]) {
   claim after(files, [first] + rest) == after(after_step(files, first), rest)
   claim is_safe(files, [first] + rest)
     == (can_run(files, first) and is_safe(after_step(files, first), rest))

@@ -2,7 +2,7 @@ fn named(texts: Str) -> List<FileName> { texts.words().map(text => FileName(text
 
 fn steps_between(before: Str, wanted: Str) -> Text? {
   steps = try plan(named(before), named(wanted))
-  steps.map(step => "{step.from.text}>{step.to.text}").join(" ")
+  steps.map(step => "{step.from}>{step.to}").join(" ")
 }
 
 expect steps_between("", "") == ""
@@ -40,5 +40,5 @@ test "a long ring takes one extra step" {
 
 test "an undo takes the steps back, last first" {
   steps = plan(named("1 2"), named("2 3")) else panic("the names are distinct")
-  expect undo(steps).map(step => "{step.from.text}>{step.to.text}") == ["2>1", "3>2"]
+  expect undo(steps).map(step => "{step.from}>{step.to}") == ["2>1", "3>2"]
 }

@@ -3,7 +3,7 @@ import json
 import time
 import zone { LocalTime }
 import ./names
-import ./pictures { File, Listing }
+import ./pictures { ListedFile, Listing, SavedListing }
 import ./timeline { Correction, Corrections }
 
 // A time on 12 June 2027, such as "14:00", or a date and a time, such as "2027-06-13T00:30".
@@ -16,18 +16,20 @@ pub fn clock(text: Str) -> LocalTime {
 }
 
 // Each word is a file, written as `name`, `name,camera` or `name,camera,time`.
-pub fn files(words: Str) -> List<File> {
+pub fn files(words: Str) -> List<ListedFile> {
   words.words().map(word => {
     parts = word.split(',').list()
-    File {
-      name: names.FileName(parts[0]),
+    ListedFile {
+      name: parts[0],
       camera: if parts.get(1) is some(camera) and camera != "" { camera } else { none },
       taken_at: parts.get(2).map(text => clock(text)),
     }
   })
 }
 
-pub fn listing(folder: Str, words: Str) -> Listing { Listing(folder, files(words)) }
+pub fn listing(folder: Str, words: Str) -> Listing {
+  SavedListing { folder, files: files(words) }.checked()
+}
 
 // Each word is a correction, written as `camera=seconds`.
 pub fn corrections(words: Str) -> Corrections {

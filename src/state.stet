@@ -4,7 +4,7 @@ import unicode
 import server/private_rows { Private }
 import server/saved_state { Tx }
 import server/store
-import ./pictures { Listing }
+import ./pictures { SavedListing }
 import ./planner { Plan }
 import ./templates { Template }
 import ./timeline { Corrections }
@@ -111,7 +111,8 @@ pub type State {
   pub fields: store.Table<(Text, Text), Private<Field>> = store.Table(),
   pub templates: store.Table<(Text, Text), Private<SavedTemplate>> = store.Table(),
   pub shoots: store.Table<(Text, Text), Private<Shoot>> = store.Table(),
-  pub listings: store.Table<(Text, Text, Text), Private<Listing>, store.OnDisk> = store.Table(),
+  pub listings: store.Table<(Text, Text, Text), Private<SavedListing>, store.OnDisk> =
+    store.Table(),
   pub plans: store.Table<(Text, Text, Text), Private<PlanRecord>> = store.Table(),
   pub plan_contents: store.Table<(Text, Text, Text), Private<Plan>, store.OnDisk> = store.Table(),
   pub sweeps: store.Table<(Text, Text), Moment, store.InMemory, SweepIndexes> = store.Table(),

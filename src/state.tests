@@ -96,7 +96,7 @@ test "a studio's people edit up to 2,000 shoots, and its owner deletes them" {
 }
 
 fn add_listing(edit state: State, shoot: Str, folder: Str = "a") {
-  listing = Listing(folder, []) catch _ { panic("an empty listing is valid") }
+  listing = SavedListing { folder, files: [] }
   state.listings.put(("s", shoot, folder), Private("s", listing))
 }
 
