@@ -4,6 +4,7 @@ import tasks
 import server/access_test { Customer }
 import server/request_search
 import server/scenarios { Reply, TestClient, anonymous, as_user, day, kill, start, wait }
+import server/scenarios_disk { disk_store_rows }
 import server/two_worlds
 import ./samples
 
@@ -158,9 +159,11 @@ test "a shoot has the studio's fields" with scenarios {
 
     expect owner.delete("{path}/templates/wedding").status() == 204
     expect owner.delete("{path}/fields/client").text_at("error") == "field_in_use"
+    expect owner.delete("{path}/fields/venue").status() == 204
     expect assistant.delete(shoot).status() == 403
     expect owner.delete(shoot).status() == 204
     expect owner.get(shoot).status() == 404
+    expect owner.delete("{path}/fields/client").status() == 204
   })
 }
 
@@ -324,6 +327,24 @@ test "a plan that races a new listing is stale unless it has the new files" with
 
     plan = team.owner.get("{shoot}/plans/{replies[0].text_at("id")}")
     expect plan.json_at("is_stale") == "{plan.text_at("folders.0.steps.0.from") == "old.jpg"}"
+  })
+}
+
+test "nothing is left of a deleted studio, even if the server stops at once" with scenarios {
+  with_server(() => {
+    team = open_studio()
+    shoot = add_shoot(team)
+    _ = submit(team.owner, shoot, "a", "1.jpg")
+    _ = request_plan(team.owner, shoot)
+    tables = ["studios", "fields", "templates", "shoots", "listings", "plans", "plan_contents"]
+    expect tables.all(table => not disk_store_rows(table).is_empty())
+
+    expect team.owner.delete(each(team.path, "/me")).status() == 204
+    kill()
+    start([])
+    wait(1m)
+    expect team.assistant.get(shoot).status() == 404
+    expect tables.all(table => disk_store_rows(table).is_empty())
   })
 }
 

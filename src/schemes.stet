@@ -61,11 +61,8 @@ fn delete_field(caller: SignedIn<Text>, request: Request, studio: Str, field: St
       }
     }
 
-    for row in state.shoots.all().under(studio) {
-      if viewer.read(row.value()).values.has(field) {
-        (_, id) = row.key()
-        fail refusals.new(409, "field_in_use", "A shoot uses this field.", [("shoot", id)])
-      }
+    for (_, id) in state.shoots.all_with_key(it => it.fields, (studio, field)).limit(1).keys() {
+      fail refusals.new(409, "field_in_use", "A shoot uses this field.", [("shoot", id)])
     }
 
     state.fields.remove((studio, field))

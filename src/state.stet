@@ -86,6 +86,15 @@ pub data Shoot {
   revision: Int = 0,
 }
 
+// Finds the shoots that have a value for a field, by their studio and its name.
+pub data ShootIndexes { fields: store.Index<(Text, Text)> }
+
+pub ShootIndexes is store.Indexes<(Text, Text), Private<Shoot>> {
+  fn add_keys(edit self, key: (Text, Text), stored: Private<Shoot>) {
+    for name in stored.read_for_index(@fields).values.keys() { @fields.add((key.0, name)) }
+  }
+}
+
 // What a list shows of a plan. `revision` is the shoot's, as the plan saw it.
 pub data PlanRecord {
   created_at: Moment,
@@ -104,16 +113,25 @@ pub SweepIndexes is store.Indexes<(Text, Text), Moment> {
   fn add_keys(edit self, _key: (Text, Text), due: Moment) { @due.add(due) }
 }
 
+// The same for a deleted studio's shoots, which `sweep_studio` removes.
+pub data StudioSweepIndexes { due: store.Due }
+
+pub StudioSweepIndexes is store.Indexes<Text, Moment> {
+  fn add_keys(edit self, _studio: Text, due: Moment) { @due.add(due) }
+}
+
 // Each table's keys begin with a studio's id, which is also the owner of its private rows. For a
-// shoot and the tables after it, the shoot's id comes next.
+// shoot and the tables after it, the shoot's id comes next. Anyone may open a studio, so whatever
+// grows with its work is on disk.
 pub type State {
   pub studios: store.Table<Text, Studio, store.InMemory, StudioIndexes> = store.Table(),
   pub fields: store.Table<(Text, Text), Private<Field>> = store.Table(),
   pub templates: store.Table<(Text, Text), Private<SavedTemplate>> = store.Table(),
-  pub shoots: store.Table<(Text, Text), Private<Shoot>> = store.Table(),
+  pub studio_sweeps: store.Table<Text, Moment, store.InMemory, StudioSweepIndexes> = store.Table(),
+  pub shoots: store.Table<(Text, Text), Private<Shoot>, store.OnDisk, ShootIndexes> = store.Table(),
   pub listings: store.Table<(Text, Text, Text), Private<SavedListing>, store.OnDisk> =
     store.Table(),
-  pub plans: store.Table<(Text, Text, Text), Private<PlanRecord>> = store.Table(),
+  pub plans: store.Table<(Text, Text, Text), Private<PlanRecord>, store.OnDisk> = store.Table(),
   pub plan_contents: store.Table<(Text, Text, Text), Private<Plan>, store.OnDisk> = store.Table(),
   pub sweeps: store.Table<(Text, Text), Moment, store.InMemory, SweepIndexes> = store.Table(),
 }
@@ -139,10 +157,13 @@ pub fn State.remove_shoot(edit self, studio: Str, id: Str, now: Moment) {
   @sweeps.put((studio, id), now)
 }
 
-// Removes one of a deleted shoot's large rows, or else finishes.
+// How many shoots or plans' summaries a sweep removes while other writers wait.
+const sweep_size = 50
+
+// Removes some of a deleted shoot's rows, or else finishes.
 pub fn State.sweep(edit self, edit _tx: Tx, shoot: (Text, Text)) {
-  _ = @plans.remove_range(:under(shoot))
-  is_done = @listings.remove_range(:under(shoot), limit: 1).is_empty()
+  is_done = @plans.remove_range(:under(shoot), limit: sweep_size).is_empty()
+    and @listings.remove_range(:under(shoot), limit: 1).is_empty()
     and @plan_contents.remove_range(:under(shoot), limit: 1).is_empty()
   if is_done {
     @sweeps.remove(shoot)
@@ -157,6 +178,7 @@ pub fn State.remove_studio(edit self, studio: Str, now: Moment) {
     studios: _,
     fields: _,
     templates: _,
+    studio_sweeps: _,
     shoots: _,
     listings: _,
     plans: _,
@@ -167,7 +189,18 @@ pub fn State.remove_studio(edit self, studio: Str, now: Moment) {
   @studios.remove(studio)
   _ = @fields.remove_range(:under(studio))
   _ = @templates.remove_range(:under(studio))
-  for (_, shoot) in @shoots.all().under(studio).keys() { @remove_shoot(studio, shoot, now) }
+  @studio_sweeps.put(studio, now)
+}
+
+// Removes some of a deleted studio's shoots, or else finishes.
+pub fn State.sweep_studio(edit self, edit tx: Tx, studio: Str) {
+  batch = @shoots.all().under(studio).limit(sweep_size).keys()
+  for (_, shoot) in batch { @remove_shoot(studio, shoot, tx.now) }
+  if batch.is_empty() {
+    @studio_sweeps.remove(studio)
+  } else {
+    _ = @studio_sweeps.update(studio, due => { due += 1ms })
+  }
 }
 
 // Deletes a removed member's studios, and takes them out of other people's. The library calls it as
@@ -203,8 +236,17 @@ pub State is saved_state.Stored {
   // saved. A rule with a message is one that a request may break, and gets 409.
   fn rules(before: State, after: State, edit tx: Tx) {
     // A new table won't compile until it's listed here.
-    State { studios, fields, templates: saved, shoots, listings, plans, plan_contents, sweeps: _ } =
-      after
+    State {
+      studios,
+      fields,
+      templates: saved,
+      shoots,
+      listings,
+      plans,
+      plan_contents,
+      studio_sweeps: _,
+      sweeps: _,
+    } = after
 
     by_owner = studios.all_changes(before.studios, (_, was, now) => {
       if was is some(studio) and studio.owner != tx.user_id {
@@ -227,6 +269,7 @@ pub State is saved_state.Stored {
     tx.guard_rule("only the owner defines fields and templates", defined_by_owner)
 
     shoots_by_team = shoots.all_changes(before.shoots, ((id, _), _, now) => {
+      if not studios.has(id) { return now is none }
       if now is none { before.is_owner(tx.user_id, id) } else { before.works_at(tx.user_id, id) }
     })
 

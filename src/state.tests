@@ -92,7 +92,7 @@ test "a studio's people edit up to 2,000 shoots, and its owner deletes them" {
   expect not is_allowed("bo", state => add_shoots(edit state, 2_001))
   expect not is_allowed("cy", state => add_shoots(edit state, 2))
   expect is_allowed("ann", state => state.shoots.remove(("s", "0")))
-  expect not is_allowed("bo", state => state.shoots.remove(("s", "0")))
+  expect not is_allowed(each("bo", ""), state => state.shoots.remove(("s", "0")))
 }
 
 fn add_listing(edit state: State, shoot: Str, folder: Str = "a") {
@@ -169,8 +169,20 @@ test "a removed member's studios are deleted, and nobody else's are" {
   add_studios(edit state, "cy", 1)
   add_fields(edit state, 1)
   add_templates(edit state, 1)
+  add_shoots(edit state, 2 * sweep_size + 1)
+  state.save_shoot("cy0", "0", Shoot { title: "Kim", values: Map() })
   state.remove_member(edit tx, "ann")
-  expect state.sweeps.has(("s", "0"))
-  expect state.fields.size() == 0 and state.templates.size() == 0 and state.shoots.size() == 0
+
+  var job = saved_state.fake_tx("", Moment.epoch())
+  while state.studio_sweeps.size() > 0 {
+    before = copy state
+    state.sweep_studio(edit job, "s")
+    saved_state.run_rules(before, state, edit job)
+  }
+
+  expect job.broken_rule is none
+  expect state.sweeps.count_under("s") == 2 * sweep_size + 1
+  expect state.fields.size() == 0 and state.templates.size() == 0
+  expect state.shoots.all().keys() == [("cy0", "0")]
   expect state.studios.all().keys() == ["cy0"]
 }

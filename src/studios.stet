@@ -3,10 +3,11 @@ import codec
 import error
 import json { Json }
 import server/http { Created, Reply, Request, Response, SignedIn }
+import server/jobs
 import server/verbs { Verbs }
 import ./access
 import ./paging { Page }
-import ./state { database, Invitation, Role, Studio, Title }
+import ./state { database, Invitation, Role, State, Studio, Title }
 
 pub fn add_routes(edit router: http.Router<Text>) {
   router.write("POST /studios", create)
@@ -16,6 +17,9 @@ pub fn add_routes(edit router: http.Router<Text>) {
   router.write("POST /studios/:studio/invitation", invite)
   router.write("POST /studios/:studio/assistants", join)
   router.write("DELETE /studios/:studio/assistants/:member", dismiss)
+  router.background(() => {
+    jobs.when_due(database, s => s.studio_sweeps.times(it => it.due), State.sweep_studio)
+  })
 }
 
 data NewStudio is Json { name: Title }
