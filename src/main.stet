@@ -9,11 +9,13 @@ import server/config
 import server/http
 import server/members
 import server/private_rows
+import server/rate
 import server/saved_state
 import server/saved_state_disk
 import ./access
 import ./accounts
 import ./listings
+import ./planner
 import ./plans
 import ./refusals
 import ./schemes
@@ -24,6 +26,9 @@ import ./studios
 // A studio's private rows can only be read for one of its people. That takes this claim and those
 // in access.stet. It trusts sign-in, and doesn't follow what has already been read.
 claim never uses private_rows.read_as except [access.viewer_for, access.writer_for]
+
+// Every plan is counted toward a limit before it's made.
+claim before planner.make(_, _, _) inside plans.create { rate.enforce returned _ }
 
 fn add_routes(edit router: http.Router<Text>) {
   accounts.add_routes(edit router)
