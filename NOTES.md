@@ -41,6 +41,8 @@
 - A new base name has no dot, no control character and none of `/ \ : * ? " < > |`. A template with
   one is refused, and in a value each becomes `_`. Spaces at either end are dropped.
 - The whole plan is refused if a placeholder has no value, or a name would be empty or over 255 bytes.
+- A plan's files count toward its maker's daily limit even if it's then refused, or is a retry. A
+  restart clears those counts.
 - A required field is checked when a shoot is saved, so making a field required leaves older shoots
   alone. A field can't be deleted while a template or a shoot uses it.
 - An invitation lets in anyone with its code, for a week. It ends sooner if the owner makes another,

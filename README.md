@@ -101,6 +101,7 @@ An error has an `error` code, a `message`, and often a `field` or `details`. A w
 
 A shoot may have 30,000 files in 100 folders, and 100 clock corrections. A studio may have 2,000
 shoots, 5,000 plans, 100 templates, 50 fields and 100 assistants, and a member may own 10 studios.
+A member may plan 3 million files in any 24 hours, and then gets 429.
 
 ## What's proved, and what's tested
 

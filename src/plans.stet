@@ -4,15 +4,17 @@ import format
 import json { Json }
 import server/http { Created, Reply, Request, Response, SignedIn }
 import server/private_rows { Private }
+import server/rate
 import server/verbs { Verbs }
 import ./access { Viewer }
 import ./listings
 import ./names { key_of }
 import ./paging { Page }
+import ./pictures { SavedListing }
 import ./planner { NamedPicture, Naming, Place, Plan, PlanError }
 import ./refusals
 import ./renames { Step }
-import ./state { database, PlanRecord, Shoot, State }
+import ./state { database, PlanRecord, SavedTemplate, Shoot, State }
 import ./timeline { FirstNumber }
 
 pub fn add_routes(edit router: http.Router<Text>) {
@@ -44,6 +46,10 @@ fn summarize(id: Str, record: PlanRecord, shoot: Shoot) -> Summary {
 
 data NewPlan is Json { template: Text, first_number: FirstNumber = 1 }
 
+// A plan's request is tiny, but its work and its size go by the shoot's files. This allows a member
+// 100 plans of the largest shoot.
+const planned_files = rate.Rate { name: "planned_files", n: 3_000_000, per: 24h }
+
 // The plan is made before the change, so that other writers don't wait for it. If the shoot is
 // edited meanwhile, the plan is saved as stale.
 fn create(
@@ -54,9 +60,12 @@ fn create(
   new: NewPlan,
 ) -> Response {
   now = Clock.now()
-  (record, plan) = database.read(request, state => {
-    draft(state, access.viewer_for(state, caller, studio), shoot, new, now)
+  sources = database.read(request, state => {
+    sources_for(state, access.viewer_for(state, caller, studio), shoot, new)
   })
+
+  rate.enforce(planned_files, caller.id, sources.listings.sum(listing => listing.files.size))
+  (record, plan) = request.compute(() => draft(sources, new, now))
 
   database.write(request, caller, (state, tx) => {
     row = access.writer_for(state, tx, studio, :assistant).shoot(state, shoot)
@@ -67,13 +76,10 @@ fn create(
   })
 }
 
-fn draft(
-  state: State,
-  viewer: Viewer,
-  shoot: Str,
-  new: NewPlan,
-  now: Moment,
-) -> (PlanRecord, Plan) {
+// What a plan is made from.
+data Sources { shoot: Shoot, template: SavedTemplate, listings: List<SavedListing> }
+
+fn sources_for(state: State, viewer: Viewer, shoot: Str, new: NewPlan) -> Sources {
   row = viewer.shoot(state, shoot)
   templates = viewer.templates(state)
   saved = templates.get(new.template)
@@ -82,10 +88,13 @@ fn draft(
     fail error.new(422, "This shoot has no listing yet.", code: "no_listing")
   }
 
-  folders = row.file_counts.keys()
-    .sorted()
-    .map(folder => { listings.checked(viewer.listing(state, shoot, folder)) })
+  folders = row.file_counts.keys().sorted().map(folder => viewer.listing(state, shoot, folder))
+  Sources { shoot: row, template: saved, listings: folders }
+}
 
+fn draft(sources: Sources, new: NewPlan, now: Moment) -> (PlanRecord, Plan) {
+  (row, saved) = (sources.shoot, sources.template)
+  folders = sources.listings.map(listings.checked)
   naming = Naming { template: saved.parsed(), values: row.values, first_number: new.first_number }
   plan = planner.make(folders, row.corrections, naming) catch failure {
     fail match failure {
