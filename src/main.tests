@@ -330,6 +330,20 @@ test "a plan that races a new listing is stale unless it has the new files" with
   })
 }
 
+test "a retry gets the plan that was saved, even if it couldn't be made now" with scenarios {
+  with_server(() => {
+    team = open_studio()
+    shoot = add_shoot(team)
+    _ = submit(team.owner, shoot, "a", "1.jpg")
+    client = team.assistant.with_header("idempotency-key", "k")
+    first = request_plan(client, shoot)
+
+    expect team.owner.delete("{team.path}/templates/wedding").status() == 204
+    retry = request_plan(client, shoot)
+    expect retry.status() == 201 and retry.body == first.body
+  })
+}
+
 test "nothing is left of a deleted studio, even if the server stops at once" with scenarios {
   with_server(() => {
     team = open_studio()
