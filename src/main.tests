@@ -330,17 +330,51 @@ test "a plan that races a new listing is stale unless it has the new files" with
   })
 }
 
-test "a retry gets the plan that was saved, even if it couldn't be made now" with scenarios {
+// Each way to edit what a plan was made from. Most leave nothing that could be planned.
+table Edit    | makes_stale: Bool {
+  template    | false
+  no_template | false
+  details     | true
+  listing     | true
+  new_listing | true
+  no_listing  | true
+  clock       | true
+  no_clock    | true
+}
+
+fn Edit.send(self, team: Team, shoot: Str) -> Reply {
+  Team { owner, path, .. } = team
+  match self {
+    :template => owner.put("{path}/templates/wedding", `{"pattern":"{venue}"}`)
+    :no_template => owner.delete("{path}/templates/wedding")
+    :details =>
+      owner.put(shoot, `{"title":"T","fields":{"client":"NAME"}}`.replace("NAME", "é".repeat(200)))
+    :listing => submit(owner, shoot, "a", "1.jpg 1.{"x".repeat(250)}")
+    :new_listing => submit(owner, shoot, "b", "2.jpg 2.{"x".repeat(250)}")
+    :no_listing => owner.delete("{shoot}/listings/a")
+    :clock => owner.put("{shoot}/clocks/A", `{"offset_seconds":300000000000}`)
+    :no_clock => owner.delete("{shoot}/clocks/A")
+  }
+}
+
+test "after any edit, a retry gets the plan that was saved, which says if it's stale"
+    with scenarios {
   with_server(() => {
     team = open_studio()
     shoot = add_shoot(team)
-    _ = submit(team.owner, shoot, "a", "1.jpg")
+    _ = submit(team.owner, shoot, "a", "1.jpg,A,14:00")
+    _ = team.owner.put("{shoot}/clocks/A", `{"offset_seconds":1}`)
     client = team.assistant.with_header("idempotency-key", "k")
     first = request_plan(client, shoot)
 
-    expect team.owner.delete("{team.path}/templates/wedding").status() == 204
+    change = each(Edit.all)
+    expect change.send(team, shoot).status() is 200 | 204
     retry = request_plan(client, shoot)
     expect retry.status() == 201 and retry.body == first.body
+
+    plans = team.owner.get("{shoot}/plans")
+    expect plans.int_at("items.size") == 1
+    expect plans.json_at("items.0.is_stale") == "{change.makes_stale}"
   })
 }
 
