@@ -396,6 +396,20 @@ test "nothing is left of a deleted studio, even if the server stops at once" wit
   })
 }
 
+test "a dismissed assistant's retry doesn't show the plan" with scenarios {
+  with_server(() => {
+    team = open_studio()
+    shoot = add_shoot(team)
+    _ = submit(team.owner, shoot, "a", "1.jpg")
+    client = team.assistant.with_header("idempotency-key", "k")
+    id = request_plan(client, shoot).text_at("id")
+
+    expect team.owner.delete("{team.path}/assistants/{team.assistant_id}").status() == 204
+    retry = request_plan(client, shoot)
+    expect retry.status() == 409 and not retry.contains(id)
+  })
+}
+
 // This runs many times, with a crash, a power loss or a disk fault at each write and sync in turn.
 test "whatever fails, an acknowledged plan is kept whole and a retry doesn't save it twice"
     with scenarios {

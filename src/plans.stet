@@ -59,13 +59,10 @@ fn create(
   shoot: Str,
   new: NewPlan,
 ) -> Response {
-  now = Clock.now()
-  sources = database.read(request, state => {
-    sources_for(state, access.viewer_for(state, caller, studio), shoot, new)
-  })
-
-  rate.enforce(planned_files, caller.id, sources.listings.sum(listing => listing.files.size))
-  (record, plan) = request.compute(() => draft(sources, new, now))
+  (record, plan) = prepare(caller, request, studio, shoot, new) catch refusal {
+    // Only a write can tell whether this is a retry, which has to get the plan that was saved.
+    return database.write(request, caller, (_, _) => fail refusal)
+  }
 
   database.write(request, caller, (state, tx) => {
     row = access.writer_for(state, tx, studio, :assistant).shoot(state, shoot)
@@ -74,6 +71,22 @@ fn create(
     state.plan_contents.insert((studio, shoot, id), Private(studio, plan))
     Created(summarize(id, record, row)).respond()
   })
+}
+
+fn prepare(
+  caller: SignedIn<Text>,
+  request: Request,
+  studio: Str,
+  shoot: Str,
+  new: NewPlan,
+) -> (PlanRecord, Plan) {
+  now = Clock.now()
+  sources = database.read(request, state => {
+    sources_for(state, access.viewer_for(state, caller, studio), shoot, new)
+  })
+
+  rate.enforce(planned_files, caller.id, sources.listings.sum(listing => listing.files.size))
+  request.compute(() => draft(sources, new, now))
 }
 
 // What a plan is made from.
