@@ -46,3 +46,8 @@ test "a plan is refused if a name can't be made" {
   expect planned("n".repeat(252), card) fails :long_name(place)
   expect planned("n".repeat(251), card).folders[0].steps[0].to.size == 255
 }
+
+test "a name in use is avoided in its Turkish case too" {
+  expect shown(planned("ipek", [listing("a", "1.jpg İPEK.jpg")]))
+    == ["İPEK.jpg>ipek-2.jpg 1.jpg>ipek.jpg"]
+}
