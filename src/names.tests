@@ -21,6 +21,13 @@ test "no change of case changes a key" (text: Text) {
   expect key_of(unicode.nfc(text)) == key_of(text)
 }
 
+// Turkish and Azerbaijani pair İ with i, and I with ı.
+test "no Turkish change of case changes a key" (pieces: List<Text>) {
+  text = unicode.nfd(pieces.join(each("i", "ı", "I", "i\u{323}", "I\u{323}\u{307}")))
+  expect key_of(unicode.upper(text.replace("i", "İ"))) == key_of(text)
+  expect key_of(unicode.lower(text.replace("I\u{307}", "i").replace("I", "ı"))) == key_of(text)
+}
+
 // Saved corrections are looked up by key, so a key has to stay just what this gives.
 fn plain_key(text: Str) -> Text {
   unicode.nfd(unicode.fold_full(unicode.upper(unicode.nfd(text))))
@@ -34,10 +41,15 @@ test "a key is the whole text folded at once" (pieces: List<Text>) {
 test "each character has the key of its other cases, and none folds to a dot" {
   // No character after these has another case or form.
   for code in 0..0x3_0000 {
-    text = "{Char.of(u32(code)) else continue}"
+    c = Char.of(u32(code)) else continue
+    text = "{c}"
     key = key_of(text)
     expect key == plain_key(text)
-    for other in [unicode.lower(text), unicode.upper(text), unicode.nfc(text)] {
+
+    // A disk's table of cases maps one character to one.
+    simple = [unicode.lower_char(c), unicode.upper_char(c), unicode.title_char(c)]
+    for other in [unicode.lower(text), unicode.upper(text), unicode.nfc(text)]
+        + simple.map(it => "{it}") {
       if other != text { expect key_of(other) == key }
     }
   }
