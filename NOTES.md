@@ -20,9 +20,10 @@
 6. Only a studio's own people see or change its data, and only its owner defines fields and templates.
 
 ## Other rules
-- Names also count as the same if they differ only in how an accent is typed, or as ß and SS do. A
-  listing with two such names is refused, since its undo would break rule 1. So is a second listing
-  whose folder's name differs only in those ways.
+- Names also count as the same if they differ only in how an accent is typed, or as ß and SS do, or
+  as i, ı, I and İ do. A listing with two such names is refused, since its undo would break rule 1. So
+  is a second listing whose folder's name differs only in those ways. If an earlier release took such
+  a listing, its shoot's plans are refused until it's replaced.
 - A picture needs a raw file or a preview, known by its extension (src/names.stet). Other files,
   hidden files and names with no extension keep their names.
 - Base names and cameras are matched in any letter case.

@@ -54,6 +54,7 @@ fn put(
   })
 }
 
+// A saved listing can fail this too, if names have come to be compared differently since.
 pub fn checked(listing: SavedListing) -> Listing {
   listing.checked() catch problem {
     fail match problem {
@@ -61,13 +62,13 @@ pub fn checked(listing: SavedListing) -> Listing {
         422,
         "same_name",
         "Two files have the same name, apart from letter case or how an accent is typed.",
-        [("file", second), ("other", first)],
+        [("folder", listing.folder), ("file", second), ("other", first)],
       )
       :unclear_camera(file) => refusals.new(
         422,
         "unclear_camera",
         "Several cameras used this base name, so the file has to name one of them.",
-        [("file", file)],
+        [("folder", listing.folder), ("file", file)],
       )
     }
   }

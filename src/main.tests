@@ -221,7 +221,7 @@ test "a listing that couldn't be planned safely is refused" with scenarios {
     team = open_studio()
     (assistant, shoot) = (team.assistant, add_shoot(team))
     expect submit(assistant, shoot, "a", "x.jpg X.JPG").json_at("details")
-      == `{"file":"X.JPG","other":"x.jpg"}`
+      == `{"folder":"a","file":"X.JPG","other":"x.jpg"}`
     expect submit(assistant, shoot, "a", "x.jpg,A x.nef,B x.xmp").text_at("error")
       == "unclear_camera"
     with_path = `{"files":[{"name":"ok.jpg"},{"name":"../x.jpg"}]}`

@@ -58,7 +58,20 @@ pub fn key_of(text: Str) -> Text {
 }
 
 fn fold_unicode(text: Str) -> Text {
-  unicode.nfd(unicode.fold_full(unicode.upper(unicode.nfd(text))))
+  without_dots_on_i(unicode.nfd(unicode.fold_full(unicode.upper(unicode.nfd(text)))))
+}
+
+// İ is the capital of i in Turkish, but it folds to an i with a second dot.
+fn without_dots_on_i(text: Str) -> Text {
+  if not text.contains("\u{307}") { return text }
+
+  var kept = "", is_on_i = false
+  for c in text.chars {
+    if unicode.category(c) is not :nonspacing_mark { is_on_i = c == 'i' }
+    if not (is_on_i and c == '\u{307}') { kept.push_char(c) }
+  }
+
+  kept
 }
 
 // What `key_of` returns, in a form that lemmas can use.

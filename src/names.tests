@@ -13,6 +13,7 @@ test "names that differ only in case, or in how an accent is typed, have one key
 }
 
 expect key_of("resume.jpg") != key_of("résumé.jpg")
+expect key_of("zona.jpg") != key_of("żona.jpg") and key_of("iz.jpg") != key_of("iż.jpg")
 expect key_of("a.jpg") != key_of(" a.jpg")
 
 test "no change of case changes a key" (text: Text) {
@@ -28,9 +29,8 @@ test "no Turkish change of case changes a key" (pieces: List<Text>) {
   expect key_of(unicode.lower(text.replace("I\u{307}", "i").replace("I", "ı"))) == key_of(text)
 }
 
-// Saved corrections are looked up by key, so a key has to stay just what this gives.
 fn plain_key(text: Str) -> Text {
-  unicode.nfd(unicode.fold_full(unicode.upper(unicode.nfd(text))))
+  without_dots_on_i(unicode.nfd(unicode.fold_full(unicode.upper(unicode.nfd(text)))))
 }
 
 test "a key is the whole text folded at once" (pieces: List<Text>) {

@@ -3,6 +3,8 @@ import zone { LocalTime }
 import server/store
 import ./names { Name }
 import ./pictures { Label }
+import ./state { Title }
+import ./timeline { Correction }
 
 pub data NameV1 { text: Name }
 
@@ -19,3 +21,13 @@ pub FileV1 is store.Row
 
 pub data StepV1 { from: NameV1, to: NameV1 }
 pub StepV1 is store.Row
+
+pub data ShootV1 {
+  title: Title,
+  values: Map<Text, Text>,
+  corrections: Map<Text, Correction> = Map(),
+  file_counts: Map<Text, Int> = Map(),
+  revision: Int = 0,
+}
+
+pub ShootV1 is store.Row

@@ -109,7 +109,7 @@ fn draft(sources: Sources, new: NewPlan, now: Moment) -> (PlanRecord, Plan) {
   (row, saved) = (sources.shoot, sources.template)
   folders = sources.listings.map(listings.checked)
   naming = Naming { template: saved.parsed(), values: row.values, first_number: new.first_number }
-  plan = planner.make(folders, row.corrections, naming) catch failure {
+  plan = planner.make(folders, timeline.by_camera(row.clocks), naming) catch failure {
     fail match failure {
       PlanError(problem) => refusal_for(problem)
       timeline.TimeOutOfRange(late) => refusals.new(
@@ -137,11 +137,7 @@ fn draft(sources: Sources, new: NewPlan, now: Moment) -> (PlanRecord, Plan) {
 // A correction that no picture uses most likely has its camera misspelled.
 fn unused_clocks(shoot: Shoot, plan: Plan) -> List<Text> {
   used = Set.of(plan.pictures.filter_map(picture => key_of(try picture.camera)))
-  shoot.corrections.filter_map((key, clock) => if used.has(key) {
-    none
-  } else {
-    Text(clock.camera)
-  })
+  shoot.clocks.filter(clock => not used.has(key_of(clock.camera))).map(clock => Text(clock.camera))
 }
 
 fn refusal_for(problem: PlanError) -> error.Error {

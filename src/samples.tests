@@ -2,7 +2,6 @@
 import json
 import time
 import zone { LocalTime }
-import ./names
 import ./pictures { ListedFile, Listing, SavedListing }
 import ./timeline { Correction, Corrections }
 
@@ -33,9 +32,9 @@ pub fn listing(folder: Str, words: Str) -> Listing {
 
 // Each word is a correction, written as `camera=seconds`.
 pub fn corrections(words: Str) -> Corrections {
-  Map.of(words.words().list(), word => {
+  timeline.by_camera(words.words().map(word => {
     (camera, seconds) = word.cut('=')
     offset_seconds = json.try_decode<timeline.Offset>(seconds else "") else panic("a bad offset")
-    (names.key_of(camera), Correction { camera, offset_seconds })
-  })
+    Correction { camera, offset_seconds }
+  }))
 }

@@ -56,7 +56,7 @@ fn view(id: Str, shoot: Shoot) -> ShootView {
     id,
     title: shoot.title,
     fields: shoot.values,
-    clocks: shoot.corrections.values(),
+    clocks: shoot.clocks,
     listings: shoot.file_counts.map((folder, file_count) => ListingSummary { folder, file_count }),
   }
 }
@@ -145,8 +145,10 @@ fn put_clock(
   correction = Correction { camera: refusals.label("camera", camera), offset_seconds: new.offset() }
   database.write(request, caller, (state, tx) => {
     var row = access.writer_for(state, tx, studio, :assistant).shoot(state, shoot)
-    row.corrections[key_of(camera)] = correction
-    if row.corrections.size > max_clocks {
+    var corrections = timeline.by_camera(row.clocks)
+    corrections[key_of(camera)] = correction
+    row.clocks = corrections.values()
+    if row.clocks.size > max_clocks {
       fail error.conflict("This shoot has too many clock corrections.", code: "too_many")
     }
 
@@ -164,7 +166,9 @@ fn delete_clock(
 ) -> Response {
   database.write(request, caller, (state, tx) => {
     var row = access.writer_for(state, tx, studio, :assistant).shoot(state, shoot)
-    _ = error.found(row.corrections.swap_remove(key_of(camera)))
+    var corrections = timeline.by_camera(row.clocks)
+    _ = error.found(corrections.swap_remove(key_of(camera)))
+    row.clocks = corrections.values()
     state.save_shoot(studio, shoot, row)
     http.empty(204)
   })

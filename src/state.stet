@@ -4,10 +4,11 @@ import unicode
 import server/private_rows { Private }
 import server/saved_state { Tx }
 import server/store
+import ./old_rows { ShootV1 }
 import ./pictures { SavedListing }
 import ./planner { Plan }
 import ./templates { Template }
-import ./timeline { Corrections }
+import ./timeline { Correction }
 
 const max_studios_per_owner = 10
 const max_assistants = 100
@@ -77,13 +78,26 @@ pub fn SavedTemplate.parsed(self) -> Template {
 }
 
 // `values` are those of the studio's fields, by name, and `file_counts` has each listed folder.
-// `revision` counts the edits to the shoot, its corrections and its listings.
+// `revision` counts the edits to the shoot, its clocks and its listings.
 pub data Shoot {
   title: Title,
   values: Map<Text, Text>,
-  corrections: Corrections = Map(),
+  clocks: List<Correction> = [],
   file_counts: Map<Text, Int> = Map(),
   revision: Int = 0,
+}
+
+pub Shoot is store.Row {
+  version = 2
+  fn upgrade(take old: ShootV1) -> Shoot {
+    Shoot {
+      title: old.title,
+      values: old.values,
+      clocks: old.corrections.values(),
+      file_counts: old.file_counts,
+      revision: old.revision,
+    }
+  }
 }
 
 // Finds the shoots that have a value for a field, by their studio and its name.

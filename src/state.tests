@@ -186,3 +186,10 @@ test "a removed member's studios are deleted, and nobody else's are" {
   expect state.shoots.all().keys() == [("cy0", "0")]
   expect state.studios.all().keys() == ["cy0"]
 }
+
+test "a shoot from an earlier release keeps its corrections, whatever their keys were" {
+  clock = Correction { camera: "İz", offset_seconds: 5 }
+  corrections = Map.of_pairs([(Text("i\u{307}z"), clock)])
+  shoot = Shoot.upgrade(ShootV1 { title: "Lee", values: Map(), corrections, revision: 3 })
+  expect timeline.by_camera(shoot.clocks).get("iz") == clock and shoot.revision == 3
+}

@@ -16,6 +16,10 @@ pub data Correction is Json { camera: Label, offset_seconds: Offset }
 // A shoot's corrections, by the key of each camera's name.
 pub type Corrections = Map<Text, Correction>
 
+pub fn by_camera(clocks: [Correction]) -> Corrections {
+  Map.of(clocks, clock => (key_of(clock.camera), clock))
+}
+
 // Times have no zone, so this is only for comparing and subtracting them.
 fn ms_of(at: LocalTime) -> Int {
   at.date.day_number() * 86_400_000 + at.time.ms_since_midnight()
