@@ -12,3 +12,11 @@ expect unique_names("Con COM1 cone", device_names) == "Con-2 COM1-2 cone"
 test "many pictures may want one name" {
   expect make_unique(List.filled(30_000, Text("same")), Set()).last()?.text == "same-30000"
 }
+
+// As Microsoft's "Naming Files, Paths, and Namespaces" and its page on CreateFile list them.
+test "no picture gets the name of one of Windows's devices" {
+  port = each("COM", "LPT") + each("1", "2", "3", "4", "5", "6", "7", "8", "9", "¹", "²", "³")
+  for name in [port, "CON", "PRN", "AUX", "NUL", "CONIN$", "CONOUT$"] {
+    expect unique_names(name, device_names) == "{name}-2"
+  }
+}
