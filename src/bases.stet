@@ -2,9 +2,9 @@
 import ./names { FileName }
 
 // Windows treats these as devices, whatever extension follows.
-pub const device_names: List<Text> = "con prn aux nul".words().map(word => Text(word))
-  + List.filled_by(10, digit => "com{digit}")
-  + List.filled_by(10, digit => "lpt{digit}")
+pub const device_names: List<Text> = "con prn aux nul conin$ conout$".words()
+    .map(word => Text(word))
+  + "0123456789¹²³".char_list().flat_map(digit => [Text("com{digit}"), Text("lpt{digit}")])
 
 // The name is the wanted one, followed by nothing but dashes and digits.
 pub spec fn is_version_of(name: [u8], wanted: [u8]) -> Bool {
