@@ -51,3 +51,16 @@ test "a name in use is avoided in its Turkish case too" {
   expect shown(planned("ipek", [listing("a", "1.jpg İPEK.jpg")]))
     == ["İPEK.jpg>ipek-2.jpg 1.jpg>ipek.jpg"]
 }
+
+test "the notes on a picture's video or edit go along with it" {
+  card = listing("a", "I1.HEIC I1.MOV I1.MOV.xmp I1.HEIC.xmp I1.HEIC.xmp.bak")
+  expect shown(planned(`{client}`, [card])) == [
+    "I1.HEIC>Lee.HEIC I1.MOV>Lee.MOV I1.MOV.xmp>Lee.MOV.xmp I1.HEIC.xmp>Lee.HEIC.xmp"
+      + " I1.HEIC.xmp.bak>Lee.HEIC.xmp.bak",
+  ]
+}
+
+test "a picture doesn't adopt the stray notes on a video" {
+  expect shown(planned(`{client}`, [listing("a", "x.jpg x.mov Lee.mov.xmp")]))
+    == ["x.jpg>Lee-2.jpg x.mov>Lee-2.mov"]
+}
