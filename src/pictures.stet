@@ -210,6 +210,25 @@ pub spec fn are_companions(files: [File], one: File, other: File) -> Bool {
     and (not is_contested(files, folded(a.base)) or one.folded_camera() == other.folded_camera())
 }
 
+// Its base name is the other file's whole name, or begins with that and a dot, as I1.MOV.xmp's does
+// with I1.MOV.
+pub spec fn File.is_named_after(self, host: File) -> Bool {
+  names.split(@name.text) is some(parts) and begins_with_name(folded(parts.base), host.name.key)
+}
+
+spec fn begins_with_name(base: [u8], name: [u8]) -> Bool {
+  name.is_prefix_of(base) and (name.size == base.size or base[name.size] == '.')
+}
+
+// No file stays as it is while one that it's named after is renamed.
+pub spec fn strands_none(memberships: [Membership?], files: [File]) -> Bool {
+  memberships.size == files.size and every i, file in files {
+    every j, host in files {
+      if file.is_named_after(host) and memberships[j] is not none { memberships[i] is not none }
+    }
+  }
+}
+
 pub spec fn are_together(one: Membership?, other: Membership?) -> Bool {
   one?.picture == other?.picture
 }
@@ -420,6 +439,7 @@ pub fn group(listings: [Listing]) -> Grouping {
   }
 
   claim keeps_companions(result.memberships, listings)
+  claim every index, listing in listings { strands_none(result.memberships[index], listing.files) }
 
   var grouping = Grouping {
     pictures: [],

@@ -1,0 +1,61 @@
+// Programs keep their notes on a file under its whole name and one more extension. This draws such
+// folders, and judges each plan by the names alone, without asking what a base name is.
+import unicode
+import ./planner { Naming }
+import ./samples
+import ./templates
+
+type Pick = Int where 0 <= it <= 7
+
+const stems: [Str; 8] = ["1", "2", "3", "1.5", "é", "É.2", "e\u{301}.2", "2-2"]
+const extensions: [Str; 8] = [".jpg", ".CR3", ".mov", ".MOV", ".xmp", ".k25", ".bak", ".é"]
+
+// Each file is named after an earlier one, or else after a stem.
+data Drawn { parent: Pick?, stem: Pick, extension: Pick }
+
+fn folded(name: Str) -> Text { unicode.nfd(unicode.lower(name)) }
+
+fn is_image(name: Str) -> Bool { name.ends_with(".jpg") or name.ends_with(".CR3") }
+
+fn is_named_after(name: Str, other: Str) -> Bool { folded(name).starts_with(folded(other) + ".") }
+
+fn names_of(drawn: [Drawn]) -> List<Text> {
+  var all = List<Text>()
+  for Drawn { parent, stem, extension } in drawn.first_items(30) {
+    front: Text = if parent is some(at) and at < all.size { all[at] } else { stems[stem] }
+    name = front + extensions[extension]
+    if not all.any(other => folded(other) == folded(name)) { all.push(name) }
+  }
+
+  all
+}
+
+fn renamed(before: [Text], pattern: Str) -> List<Text> {
+  naming = Naming { template: templates.parse(pattern), values: Map() }
+  plan = planner.make([samples.listing("a", before.join(" "))], Map(), naming)
+  var disk = copy before
+  for step in plan.folders[0].steps {
+    expect not disk.any(name => folded(name) == folded(step.to))
+    disk[disk.find(step.from) else panic("there's no such file")] = step.to
+  }
+
+  disk
+}
+
+test "a plan neither parts a file from its notes, nor gives it another's" (drawn: List<Drawn>) {
+  before = names_of(drawn)
+  after = renamed(before, each(`{counter:1}`, `{original}`, "2"))
+  for notes, name in before {
+    for file, other in before {
+      // An image is a picture in its own right, and may have a better claim to the notes.
+      if before.any(one => is_image(one) and is_named_after(one, other)) { continue }
+      if is_named_after(name, other) { expect is_named_after(after[notes], after[file]) }
+    }
+
+    if after[notes] == name {
+      for file, other in before {
+        if is_named_after(name, after[file]) { expect is_named_after(name, other) }
+      }
+    }
+  }
+}
