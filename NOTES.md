@@ -26,6 +26,8 @@
   a listing, its shoot's plans are refused until it's replaced.
 - A picture needs a raw file or a preview, known by its extension (src/names.stet). Other files,
   hidden files and names with no extension keep their names.
+- A file that would otherwise stay goes with a picture's file in its folder if it's named after that,
+  as I1.MOV.xmp is after I1.MOV. It gives the picture no time or camera.
 - Base names and cameras are matched in any letter case.
 - If the images of one base name in a folder name different cameras, they're different pictures. Every
   file of that name then has to name one of those cameras, or the listing is refused.
@@ -36,9 +38,8 @@
   and then by the old base name, shorter ones first.
 - If a counter's highest number needs more digits than the template gives, all of its numbers get
   that many. Pictures with no time count as one day, and those with no camera as one camera.
-- New base names are unique across the whole shoot. A picture also gets `-2` if it would take the base
-  name of a file that stays, or a name that Windows reserves, such as CON. A name with no extension,
-  such as a subfolder's, has no base name.
+- New base names are unique across the whole shoot. A picture also gets `-2` if it would take what
+  comes before the first dot of a file that stays, or a name that Windows reserves, such as CON.
 - A new base name has no dot, no control character and none of `/ \ : * ? " < > |`. A template with
   one is refused, and in a value each becomes `_`. Spaces at either end are dropped.
 - The whole plan is refused if a placeholder has no value, or a name would be empty or over 255 bytes.

@@ -123,6 +123,8 @@ Also proved:
 - Every raw file and preview is in a picture, and a picture's files all had one base name. Files of
   one base name in a folder are never parted, unless they name different cameras and that name's
   images do too.
+- If a file's base name is the whole name of a picture's file in its folder, or begins with that and
+  a dot, it's in a picture too. So `I1.MOV.xmp` is never left behind by `I1.MOV`.
 - The check of a listing refuses just those with two names that collide or a file whose camera is
   unclear, and no such listing can reach the planner. The new names in a folder never collide.
 - A studio's fields, templates, shoots, listings and plans can only be read for someone who works
@@ -131,7 +133,7 @@ Also proved:
 Where those proofs stop, and only tests go on:
 - Which names count as the same, in any letter case, and which extensions are images.
 - That two cameras' files of one name are two pictures, which files in different folders are one
-  picture, which file gives a picture its time and camera, and how ties are ordered.
+  picture, which picture `I1.MOV.xmp` joins, which file gives a picture its time and camera, and how ties are ordered.
 - What a template writes, the counters by day and by camera, and which suffix a duplicate name gets.
 - That a plan is made whenever one should be.
 - The routes' part: passing the shoot's listings and clocks to the planner, saving the plan, and
@@ -139,8 +141,8 @@ Where those proofs stop, and only tests go on:
 - That an outsider learns nothing from a count or a refusal, invitations, and recovery from crashes.
 
 Checked as the server runs, and not proved: on every write, who may change what, that a saved plan
-never changes, and the quotas. Making a plan checks that its saved template parses, and that each
-picture has a file.
+never changes, and the quotas. Making a plan checks that its saved template parses, that each
+picture has a file, and that a file such as `I1.MOV.xmp` begins with its picture's base name.
 
 The tests compare drawn shoots' plans with a slow model of the rules, and run them on a pretend disk.
 Those have pictures across folders, several cameras in a folder, missing times and cameras,

@@ -116,7 +116,7 @@ fn counter(series: [Int], at: Int, first: Int) -> Text {
 
 fn check_bases(shoot: DrawnShoot, scheme: Scheme, ordered: [Companions], plan: Plan) {
   strays = shoot.files.filter(file => plan.skipped.has(place_of(file)))
-  var taken = strays.map(file => folded(file.base_text()))
+  var taken = strays.map(file => folded(file.base_text().cut('.').0))
   days = ordered.map(picture => picture.corrected_ms(shoot).map(day_of) else -1)
   cameras = ordered.map(picture => picture.camera().map(camera => Int(camera)) else -1)
   for at, picture in ordered {

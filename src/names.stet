@@ -191,14 +191,26 @@ pub fn split(name: Str) -> Parts? {
 
 pub spec fn parts_of(name: Str) -> Parts? { split(name) }
 
-pub spec fn has_ending(name: Str, ending: [u8]) -> Bool {
-  split(name) is some(parts) and parts.ending == ending
+pub spec fn has_ending(name: [u8], ending: [u8]) -> Bool {
+  is_ending(ending) and ending.size <= name.size and name[name.size - ending.size..] == ending
 }
 
-// The name's base doesn't have this key. A name that can't be split counts as having an empty base.
-pub spec fn has_other_base(name: Str, key: [u8]) -> Bool {
-  if name.starts_with(".") or not name.has('.') { return not key.is_empty() }
-  split(name) is some(parts) and folded(parts.base) != key
+// Returns the rest of a name that's known to begin with this base name, in some letter case.
+pub fn ending_after(name: Str, base: Str) -> Text {
+  claim has_ending(name, result) and folded(name.bytes[..name.size - result.size]) == folded(base)
+
+  size = name.split('.').list()[..base.count(".") + 1].join(".").size
+  if key_of(name[..size]) != key_of(base) or not name[size..].starts_with(".") {
+    panic("the name begins with that base name")
+  }
+
+  name[size..]
+}
+
+// The name doesn't begin with a base name of this key and then a dot.
+pub spec fn has_other_base(name: [u8], key: [u8]) -> Bool {
+  dot = name.find('.') else return true
+  folded(name[..dot]) != key
 }
 
 // This is much faster than folding the base again.

@@ -162,7 +162,8 @@ pub data Grouping { pictures: List<Picture>, memberships: List<List<Membership?>
 
 // The file has a base name of this key, and then just this ending.
 pub spec fn File.is_named(self, base: [u8], ending: [u8]) -> Bool {
-  names.split(@name.text) is some(parts) and folded(parts.base) == base and parts.ending == ending
+  names.has_ending(@name.text, ending)
+    and folded(@name.text.bytes[..@name.text.size - ending.size]) == base
 }
 
 // A picture's files all have its base name, in some letter case.
@@ -359,13 +360,14 @@ fn exposure_of(picture: Picture) -> Exposure? {
 }
 
 pub spec fn keeps_companions(memberships: [List<Membership?>], listings: [Listing]) -> Bool {
-  memberships.size == listings.size and every index, listing in listings {
-    memberships[index].size == listing.files.size and every i, one in listing.files {
-      every j, other in listing.files {
-        if are_companions(listing.files, one, other) {
-          are_together(memberships[index][i], memberships[index][j])
-        }
-      }
+  memberships.size == listings.size
+    and every index, listing in listings { keeps_together(memberships[index], listing.files) }
+}
+
+spec fn keeps_together(memberships: [Membership?], files: [File]) -> Bool {
+  memberships.size == files.size and every i, one in files {
+    every j, other in files {
+      if are_companions(files, one, other) { are_together(memberships[i], memberships[j]) }
     }
   }
 }
@@ -441,6 +443,107 @@ pub fn group(listings: [Listing]) -> Grouping {
   claim keeps_companions(result.memberships, listings)
   claim every index, listing in listings { strands_none(result.memberships[index], listing.files) }
 
+  Grouping { pictures, memberships } = group_by_base(listings)
+  with_notes = List.filled_by(listings.size, index => {
+    with_followers(memberships[index], listings[index].files, pictures)
+  })
+
+  prove every index, listing in listings { keeps_together(with_notes[index], listing.files) }
+  Grouping { pictures, memberships: with_notes }
+}
+
+// Notes are often named after a whole file, as I1.MOV.xmp is. If that file isn't an image, their
+// base name isn't the picture's, so this finds them by the file.
+fn with_followers(
+  memberships: [Membership?],
+  files: [File],
+  pictures: [Picture],
+) -> List<Membership?> {
+  proved require are_memberships_of(memberships, files, pictures)
+  proved require keeps_together(memberships, files)
+  claim are_memberships_of(result, files, pictures)
+  claim every at, part in memberships { part is none or result[at] == part }
+  claim keeps_together(result, files)
+  claim strands_none(result, files)
+
+  var hosts = Map<Text, Size>()
+  for at, file in files {
+    invariant every done in 0..at { memberships[done] is none or hosts.has(files[done].name.key) }
+
+    if memberships[at] is some(part) { hosts[file.name.key] = part.picture }
+  }
+
+  all = List.filled_by(files.size, at => memberships[at] else follower(files[at], hosts, pictures))
+  prove every i, file in files {
+    every j, host in files {
+      if file.is_named_after(host) and all[j] is not none { all[i] is not none }
+    }
+  } by {
+    if memberships[j] is none { follows_in_turn(file, host, hosts) }
+  }
+
+  all
+}
+
+// `hosts` has the picture of each file that's in one, by its name's key.
+fn follower(file: File, hosts: Map<Text, Size>, pictures: [Picture]) -> Membership? {
+  claim if result is some(part) {
+    part.picture < pictures.size and file.is_named(folded(pictures[part.picture].base), part.ending)
+  }
+
+  claim (result is not none) == file.has_host(hosts)
+  claim if result is some(part) {
+    names.split(file.name.text) is some(parts)
+      and is_nearest_host(part.picture, folded(parts.base), hosts)
+  }
+
+  parts = try names.split(file.name.text)
+  picture = try host_picture(file.name.base_key(parts), hosts)
+  Membership { picture, ending: names.ending_after(file.name.text, pictures[picture].base) }
+}
+
+spec fn File.has_host(self, hosts: Map<Text, Size>) -> Bool {
+  names.split(@name.text) is some(parts)
+    and any name, _ in hosts { begins_with_name(folded(parts.base), name) }
+}
+
+// It's the picture of the longest name that the base name begins with.
+spec fn is_nearest_host(picture: Int, base: [u8], hosts: Map<Text, Size>) -> Bool {
+  any name, its in hosts {
+    its == picture and begins_with_name(base, name) and every other, _ in hosts {
+      if begins_with_name(base, other) { other.size <= name.size }
+    }
+  }
+}
+
+fn host_picture(base: Str, hosts: Map<Text, Size>) -> Size? {
+  claim (result is not none) == any name, _ in hosts { begins_with_name(base, name) }
+  claim if result is some(picture) { is_nearest_host(picture, base, hosts) }
+
+  var front = base
+  loop {
+    invariant begins_with_name(base, front)
+    invariant every name, _ in hosts {
+      if begins_with_name(base, name) { name.size <= front.size }
+    }
+
+    if hosts.get(front) is some(picture) { return picture }
+    (rest, last) = front.cut_last('.')
+    if last is none { return none }
+    front = rest
+  }
+}
+
+fn group_by_base(listings: [Listing]) -> Grouping {
+  claim result.is_of(listings)
+  claim every index, listing in listings {
+    every at, file in listing.files {
+      if file.is_image() { result.picture_of(index, at) is not none }
+    }
+  }
+
+  claim keeps_companions(result.memberships, listings)
+
   var grouping = Grouping {
     pictures: [],
     memberships: listings.map(listing => List<Membership?>.filled(listing.files.size, none)),
@@ -496,6 +599,15 @@ fn Grouping.add(edit self, companions: [Candidate], listings: [Listing]) {
     }
 
     @memberships[one.listing][one.at] = Membership { picture, ending: one.parts.ending }
+  }
+}
+
+// A file that's named after a follower is named after that follower's host too.
+proof fn follows_in_turn(file: File, other: File, hosts: Map<Text, Size>) {
+  claim if file.is_named_after(other) and other.has_host(hosts) { file.has_host(hosts) }
+
+  if names.parts_of(other.name.text) is some(parts) {
+    names.key_splits_at_ending(parts.base, parts.ending)
   }
 }
 

@@ -29,6 +29,13 @@ test "two cameras' files of one name are two pictures" {
     == "I1.CR3 I1.xmp | I1.HEIC"
 }
 
+test "notes go with the nearest file that they're named after, whoever's it is" {
+  card = listing("all", "I1.CR3,canon I1.HEIC,phone I1.MOV,phone i1.mov.xmp I1.CR3.out.pp3 I1.x.y")
+  expect grouped([card]) == "I1.CR3 I1.CR3.out.pp3 | I1.HEIC I1.MOV i1.mov.xmp"
+  expect grouped([listing("a", "1.jpg 1.mov 1.mov.jpg 1.mov.jpg.a.b 1.movie.xmp")])
+    == "1.jpg 1.mov | 1.mov.jpg 1.mov.jpg.a.b"
+}
+
 test "a file that could be either camera's is refused" {
   notes = each("I1.xmp", "I1.xmp,third")
   expect listing("all", "I1.CR3,canon I1.HEIC,phone {notes}") fails :unclear_camera("I1.xmp")

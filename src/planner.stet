@@ -335,8 +335,8 @@ fn unique_bases(wanted: [Text], skipped: [Place]) -> List<FileName> {
   bases.make_unique(wanted, reserved_bases(skipped))
 }
 
-// A picture mustn't take the base name of a file that stays, such as notes whose picture was
-// deleted. Even if no name collided, those would then pass for its own.
+// A picture mustn't take what comes before the first dot of a file that stays, such as notes whose
+// picture was deleted. Even if no name collided, those would then pass for its own.
 fn reserved_bases(skipped: [Place]) -> Set<Text> {
   claim every place in skipped {
     every key: Text { result.has(key) or names.has_other_base(place.name, key) }
@@ -350,7 +350,8 @@ fn reserved_bases(skipped: [Place]) -> Set<Text> {
       }
     }
 
-    reserved.add(if names.split(place.name) is some(parts) { key_of(parts.base) } else { "" })
+    (front, rest) = place.name.cut('.')
+    if rest is not none { reserved.add(key_of(front)) }
   }
 
   reserved
@@ -499,24 +500,24 @@ proof fn new_names_differ(
     }
   } by {
     (one, other) = (listing.files[i].name, listing.files[j].name)
-    if memberships[i] is some(a) and names.parts_of(one.text) is some(x) {
-      if memberships[j] is some(b) and names.parts_of(other.text) is some(y) {
+    if memberships[i] is some(a) {
+      if memberships[j] is some(b) {
         names.parts_collide(
           new_bases[a.picture].text,
           a.ending,
           new_bases[b.picture].text,
           b.ending,
         )
-        names.key_splits_at_ending(x.base, x.ending)
-        names.key_splits_at_ending(y.base, y.ending)
+        names.key_splits_at_ending(one.text.bytes[..one.text.size - a.ending.size], a.ending)
+        names.key_splits_at_ending(other.text.bytes[..other.text.size - b.ending.size], b.ending)
 
         // So their old names collided too, which a listing rules out.
         prove one.key == other.key
       } else {
-        names.other_bases_never_collide(new_bases[a.picture].text, one.text, a.ending, other.text)
+        names.other_bases_never_collide(new_bases[a.picture].text, a.ending, other.text)
       }
     } else if memberships[j] is some(b) {
-      names.other_bases_never_collide(new_bases[b.picture].text, other.text, b.ending, one.text)
+      names.other_bases_never_collide(new_bases[b.picture].text, b.ending, one.text)
     }
   }
 }

@@ -74,23 +74,13 @@ proof fn one_more_extension(extension: [u8], others: [u8]) {
   }
 }
 
-proof fn base_before_ending(base: [u8], ending: [u8]) {
-  require is_ending(ending), base_in(folded(ending)) == []
-  claim base_in(folded(base + ending)) == stem(folded(base))
-
-  key_splits_at_ending(base, ending)
-  if folded(ending).find_last('.') is some(dot) { stem_skips(folded(base), folded(ending)[..dot]) }
-}
-
-// A file that keeps its ending can't collide with one whose base isn't its new one.
-pub proof fn other_bases_never_collide(new_base: [u8], name: Str, ending: [u8], other: Str) {
-  require not new_base.has('.'), has_ending(name, ending), has_other_base(other, folded(new_base))
+// A file with a new base name can't collide with one whose name doesn't begin with that.
+pub proof fn other_bases_never_collide(new_base: [u8], ending: [u8], other: [u8]) {
+  require not new_base.has('.'), is_ending(ending), has_other_base(other, folded(new_base))
   claim folded(new_base + ending) != folded(other)
 
-  prove not folded(new_base).has('.')
-
-  if not other.starts_with(".") and other.has('.') and parts_of(other) is some(parts) {
-    base_before_ending(new_base, ending)
-    base_before_ending(parts.base, parts.ending)
+  key_splits_at_ending(new_base, ending)
+  if other.find('.') is some(dot) and folded(new_base + ending) == folded(other) {
+    parts_collide(new_base, ending, other[..dot], other[dot..])
   }
 }
