@@ -129,6 +129,11 @@ Also proved:
   unclear, and no such listing can reach the planner. The new names in a folder never collide.
 - A studio's fields, templates, shoots, listings and plans can only be read for someone who works
   there, trusting sign-in. The check of a caller's role lets in everyone who has that role.
+- No route or job changes or replaces a saved plan, and only the owner deletes one or its shoot. Only
+  the owner changes a studio's fields and templates, and only its people its shoots and listings.
+  Only the owner changes the studio itself, though someone may leave, or join while it has an
+  invitation. The cleanup after a deletion checks as it runs that it has the right rows.
+- A plan is only made after a rate limit has let it through.
 
 Where those proofs stop, and only tests go on:
 - Which names count as the same, in any letter case, and which extensions are images.
@@ -140,9 +145,9 @@ Where those proofs stop, and only tests go on:
   sending it as JSON with its undo.
 - That an outsider learns nothing from a count or a refusal, invitations, and recovery from crashes.
 
-Checked as the server runs, and not proved: on every write, who may change what, that a saved plan
-never changes, and the quotas. Making a plan checks that its saved template parses, that each
-picture has a file, and that a file such as `I1.MOV.xmp` begins with its picture's base name.
+Checked as the server runs, and not proved: the quotas. Making a plan checks that its saved template
+parses, that each picture has a file, and that a file such as `I1.MOV.xmp` begins with its picture's
+base name.
 
 The tests compare drawn shoots' plans with a slow model of the rules, and run them on a pretend disk.
 Those have pictures across folders, several cameras in a folder, missing times and cameras,

@@ -176,6 +176,7 @@ const sweep_size = 50
 
 // Removes some of a deleted shoot's rows, or else finishes.
 pub fn State.sweep(edit self, edit _tx: Tx, shoot: (Text, Text)) {
+  if @shoots.has(shoot) { panic("only a deleted shoot is swept") }
   is_done = @plans.remove_range(:under(shoot), limit: sweep_size).is_empty()
     and @listings.remove_range(:under(shoot), limit: 1).is_empty()
     and @plan_contents.remove_range(:under(shoot), limit: 1).is_empty()
@@ -208,6 +209,7 @@ pub fn State.remove_studio(edit self, studio: Str, now: Moment) {
 
 // Removes some of a deleted studio's shoots, or else finishes.
 pub fn State.sweep_studio(edit self, edit tx: Tx, studio: Str) {
+  if @studios.has(studio) { panic("only a deleted studio is swept") }
   batch = @shoots.all().under(studio).limit(sweep_size).keys()
   for (_, shoot) in batch { @remove_shoot(studio, shoot, tx.now) }
   if batch.is_empty() {
@@ -218,10 +220,27 @@ pub fn State.sweep_studio(edit self, edit tx: Tx, studio: Str) {
 }
 
 // Deletes a removed member's studios, and takes them out of other people's. The library calls it as
-// that member.
+// that member. It tests what the indexes give, since the rules' proofs rest on that.
 pub fn State.remove_member(edit self, edit tx: Tx, _member_id: Str) {
-  for id in @studios.all_with_key(it => it.owner, tx.user_id).keys() { @remove_studio(id, tx.now) }
-  for id, studio in @studios.all_with_key(it => it.people, tx.user_id).to_map() {
+  for id in @studios.all_with_key(it => it.owner, tx.user_id).keys() {
+    invariant every other: Text {
+      if @studios.row(other) is some(row) { identical((old self).studios.row(other), some(row)) }
+    }
+
+    invariant every key: (Text, Text) {
+      (old self).is_owner(tx.user_id, key.0)
+        or (identical(@fields.row(key), (old self).fields.row(key))
+          and identical(@templates.row(key), (old self).templates.row(key)))
+    }
+
+    studio = @studios.get(id) else panic("the index finds each studio once")
+    if studio.owner != tx.user_id { panic("the index finds a member's own studios") }
+    @remove_studio(id, tx.now)
+  }
+
+  for id in @studios.all_with_key(it => it.people, tx.user_id).keys() {
+    studio = @studios.get(id) else panic("the index finds studios that exist")
+    if not studio.assistants.has(tx.user_id) { panic("the rest are those that they assist at") }
     @studios.put(id, studio.without(tx.user_id))
   }
 }
@@ -271,29 +290,36 @@ pub State is saved_state.Stored {
       now is none or now?.owner == tx.user_id
     })
 
-    tx.guard_rule(
+    kept_by_owner = tx.keeps_rule(
       "only its owner changes a studio, though an assistant may join or leave",
       by_owner,
     )
+    proved require kept_by_owner
 
     defined_by_owner = fields.all_changes(
       before.fields,
       ((id, _), _, _) => before.is_owner(tx.user_id, id),
     ) and saved.all_changes(before.templates, ((id, _), _, _) => before.is_owner(tx.user_id, id))
-    tx.guard_rule("only the owner defines fields and templates", defined_by_owner)
+    kept_defined_by_owner =
+      tx.keeps_rule("only the owner defines fields and templates", defined_by_owner)
+    proved require kept_defined_by_owner
 
     shoots_by_team = shoots.all_changes(before.shoots, ((id, _), _, now) => {
       if not studios.has(id) { return now is none }
       if now is none { before.is_owner(tx.user_id, id) } else { before.works_at(tx.user_id, id) }
     })
 
-    tx.guard_rule("a studio's people edit its shoots, and its owner deletes them", shoots_by_team)
+    kept_shoots_by_team =
+      tx.keeps_rule("a studio's people edit its shoots, and its owner deletes them", shoots_by_team)
+    proved require kept_shoots_by_team
 
     listed_by_team = listings.all_changes(before.listings, ((id, shoot, _), _, now) => {
       if shoots.has((id, shoot)) { before.works_at(tx.user_id, id) } else { now is none }
     })
 
-    tx.guard_rule("only a studio's people change its shoots' listings", listed_by_team)
+    kept_listed_by_team =
+      tx.keeps_rule("only a studio's people change its shoots' listings", listed_by_team)
+    proved require kept_listed_by_team
 
     plans_are_fixed = plans.all_changes(before.plans, (key, was, now) => {
       may_change_plan(before, after, tx.user_id, key, was is not none, now is not none)
@@ -302,7 +328,9 @@ pub State is saved_state.Stored {
         may_change_plan(before, after, tx.user_id, key, was is not none, now is not none)
       })
 
-    tx.guard_rule("a saved plan never changes, and only the owner deletes it", plans_are_fixed)
+    kept_plans_are_fixed =
+      tx.keeps_rule("a saved plan never changes, and only the owner deletes it", plans_are_fixed)
+    proved require kept_plans_are_fixed
 
     tx.guard_rule(
       "a studio has at most 5,000 plans",
