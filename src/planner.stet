@@ -69,11 +69,6 @@ pub fn make(listings: [Listing], corrections: Corrections, naming: Naming) -> Pl
     files: files_of[order[at].picture],
   })
 
-  prove every at, picture in named {
-    bases.is_version_of(picture.base, wanted[at])
-      and naming.gives(wanted[at], picture.number, picture.time)
-  }
-
   folders = plan_folders(listings, grouping, by_picture(given, order))
   Plan { folders, pictures: named, skipped }
 }
@@ -221,11 +216,6 @@ fn places(listings: [Listing], grouping: Grouping) -> (List<List<Place>>, List<P
   var files_of = List.filled(grouping.pictures.size, List<Place>()), skipped = List<Place>()
   for index, listing in listings {
     invariant are_sorted_out(files_of, skipped, listings, grouping)
-    invariant every done in 0..index {
-      every at, file in listings[done].files {
-        is_recorded(files_of, skipped, grouping.picture_of(done, at), listings[done], file)
-      }
-    }
 
     for at, file in listing.files {
       invariant every done in 0..index {

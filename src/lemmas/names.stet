@@ -78,9 +78,4 @@ proof fn one_more_extension(extension: [u8], others: [u8]) {
 pub proof fn other_bases_never_collide(new_base: [u8], ending: [u8], other: [u8]) {
   require not new_base.has('.'), is_ending(ending), has_other_base(other, folded(new_base))
   claim folded(new_base + ending) != folded(other)
-
-  key_splits_at_ending(new_base, ending)
-  if other.find('.') is some(dot) and folded(new_base + ending) == folded(other) {
-    parts_collide(new_base, ending, other[..dot], other[dot..])
-  }
 }
