@@ -3,7 +3,19 @@
 ## Open questions about the spec
 - **Which files are one picture?** The spec names a raw file, a preview and a notes file. Here every
   file with the same base name goes along, whatever its extension, so that an unknown kind of
-  companion is never left behind.
+  companion is never left behind. But a raw file whose extension isn't known, such as .eip, is only
+  renamed if it has a preview, and darktable's notes on a duplicate (I1_01.CR3.xmp) stay.
+- **Should a listing say which names are subfolders?** Here it can't, so a subfolder called
+  `01. Ceremony` is renamed as a companion of `01.jpg`. A flag on each file would prevent that.
+- **May companions in different folders be matched by name alone?** Here they aren't, since cameras
+  reuse names. So notes in a folder of their own stay, unless they're listed with the picture's camera
+  and time, and a preview that's listed without those is a picture of its own.
+- **Should two cameras of one model be told apart?** Here a camera is just the name in the listing,
+  so each body needs its own, or they share a correction and their IMG_0001s in a folder are one picture.
+- **Should a tie allow for a camera's counter starting again?** Here it doesn't, so IMG_0001 comes
+  before an IMG_9999 that was taken in the same second.
+- **How much may one account store, and who may open one?** Here anyone may join. Plans are limited
+  by the day, but listings only by the quotas, so one account can upload enough to fill the disk.
 - **Do files move between folders?** Here they don't. Each folder is listed by itself, pictures are
   numbered across all of a shoot's folders, and each file is renamed where it is.
 - **Should a template that gives two pictures one name be refused?** Here it isn't. The later

@@ -47,13 +47,16 @@ The Z8's clock was an hour fast, so its picture comes first. The plan's `folders
 ## Running a plan
 
 - **List everything in each folder,** including subfolders and files that aren't photographs. A plan
-  can only avoid the names that it was told about.
+  can only avoid the names that it was told about. It can't tell a subfolder from a file, so it would
+  rename one called `01. Ceremony` along with `01.jpg`.
 - Run each folder's `steps` in order, and its `undo` in order to take them back. If you stopped after
   n steps, run just the last n of the undo.
 - A temporary name such as `renaming-1.tmp` appears only where files trade names in a ring, or a name
   changes only in case.
 - Don't start a plan whose `is_stale` is true: the shoot, its listings or its clocks have been edited
   since. If you already ran it, its undo still works. List the folders again before you plan again.
+- The service doesn't know what you've run, so running one plan doesn't make another stale. Undo the
+  first before you run another that was made from the same listings.
 - `pictures` has each picture's number, new base name, corrected time and files. `skipped` has the
   files that keep their names, and `unused_clocks` the corrections that match no picture's camera.
 
@@ -139,10 +142,13 @@ Where those proofs stop, and only tests go on:
 - Which names count as the same, in any letter case, and which extensions are images.
 - That two cameras' files of one name are two pictures, which files in different folders are one
   picture, which picture `I1.MOV.xmp` joins, which file gives a picture its time and camera, and how ties are ordered.
-- What a template writes, the counters by day and by camera, and which suffix a duplicate name gets.
+- What a template writes, which camera and old name it's given, the counters by day and by camera,
+  and which suffix a duplicate name gets.
+- That a new name has at most 255 bytes, and isn't one that Windows reserves.
 - That a plan is made whenever one should be.
 - The routes' part: passing the shoot's listings and clocks to the planner, saving the plan, and
-  sending it as JSON with its undo.
+  sending it as JSON with its undo and `is_stale`.
+- How much the rate limit allows, and that one studio can't fill the memory or hold up others' writes.
 - That an outsider learns nothing from a count or a refusal, invitations, and recovery from crashes.
 
 Checked as the server runs, and not proved: the quotas. Making a plan checks that its saved template
@@ -151,5 +157,5 @@ base name.
 
 The tests compare drawn shoots' plans with a slow model of the rules, and run them on a pretend disk.
 Those have pictures across folders, several cameras in a folder, missing times and cameras,
-corrections that cross midnight, and other first numbers. A 9,000-file wedding's plans are run on a
-real disk.
+corrections that cross midnight, and other first numbers. Other drawn folders have files that are
+named after each other. A 9,000-file wedding's plans are run on a real disk.
