@@ -11,7 +11,8 @@
   reuse names. So notes in a folder of their own stay, unless they're listed with the picture's camera
   and time, and a preview that's listed without those is a picture of its own.
 - **Should two cameras of one model be told apart?** Here a camera is just the name in the listing,
-  so each body needs its own, or they share a correction and their IMG_0001s in a folder are one picture.
+  so each body needs its own, or they share a correction and their IMG_0001s in a folder are one
+  picture.
 - **Should a tie allow for a camera's counter starting again?** Here it doesn't, so IMG_0001 comes
   before an IMG_9999 that was taken in the same second.
 - **How much may one account store, and who may open one?** Here anyone may join. Plans are limited

@@ -123,9 +123,9 @@ Proved, for every plan that's made (`planner.make`):
   and digits.
 
 Also proved:
-- Every raw file and preview is in a picture, and a picture's files all had one base name. Files of
-  one base name in a folder are never parted, unless they name different cameras and that name's
-  images do too.
+- Every raw file and preview is in a picture, a picture's images all had one base name, and its other
+  files' names began with that and a dot. Files of one base name in a folder are never parted, unless
+  they name different cameras and that name's images do too.
 - If a file's base name is the whole name of a picture's file in its folder, or begins with that and
   a dot, it's in a picture too. So `I1.MOV.xmp` is never left behind by `I1.MOV`.
 - The check of a listing refuses just those with two names that collide or a file whose camera is
@@ -141,7 +141,8 @@ Also proved:
 Where those proofs stop, and only tests go on:
 - Which names count as the same, in any letter case, and which extensions are images.
 - That two cameras' files of one name are two pictures, which files in different folders are one
-  picture, which picture `I1.MOV.xmp` joins, which file gives a picture its time and camera, and how ties are ordered.
+  picture, which picture `I1.MOV.xmp` joins, which file gives a picture its time and camera, and how
+  ties are ordered.
 - What a template writes, which camera and old name it's given, the counters by day and by camera,
   and which suffix a duplicate name gets.
 - That a new name has at most 255 bytes, and isn't one that Windows reserves.

@@ -160,10 +160,13 @@ pub data Membership { picture: Size, ending: Text }
 // `memberships` has a list for each listing, with an item for each of its files.
 pub data Grouping { pictures: List<Picture>, memberships: List<List<Membership?>> }
 
-// The file has a base name of this key, and then just this ending.
+// The file's name is a base name of this key, and then just this ending. An image's is all of its
+// base name, so that 1.5.jpg is never taken for one of 1.jpg's files.
 pub spec fn File.is_named(self, base: [u8], ending: [u8]) -> Bool {
   names.has_ending(@name.text, ending)
     and folded(@name.text.bytes[..@name.text.size - ending.size]) == base
+    and names.split(@name.text) is some(parts)
+    and (parts.kind is :notes or parts.ending == ending)
 }
 
 // A picture's files all have its base name, in some letter case.
@@ -461,6 +464,7 @@ fn with_followers(
 ) -> List<Membership?> {
   proved require are_memberships_of(memberships, files, pictures)
   proved require keeps_together(memberships, files)
+  proved require every at, file in files { not file.is_image() or memberships[at] is not none }
   claim are_memberships_of(result, files, pictures)
   claim every at, part in memberships { part is none or result[at] == part }
   claim keeps_together(result, files)
@@ -487,7 +491,7 @@ fn with_followers(
 
 // `hosts` has the picture of each file that's in one, by its name's key.
 fn follower(file: File, hosts: Map<Text, Size>, pictures: [Picture]) -> Membership? {
-  claim if result is some(part) {
+  claim if result is some(part) and not file.is_image() {
     part.picture < pictures.size and file.is_named(folded(pictures[part.picture].base), part.ending)
   }
 
