@@ -193,3 +193,18 @@ test "a shoot from an earlier release keeps its corrections, whatever their keys
   shoot = Shoot.upgrade(ShootV1 { title: "Lee", values: Map(), corrections, revision: 3 })
   expect timeline.by_camera(shoot.clocks).get("iz") == clock and shoot.revision == 3
 }
+
+test "the sweeps leave nothing of a deleted studio" {
+  var state = sample_state(), job = saved_state.fake_tx("", Moment.epoch())
+  add_fields(edit state, 1)
+  add_templates(edit state, 1)
+  add_listing(edit state, "0")
+  for i in 0..2 * sweep_size { put_record(edit state, "{i}") }
+
+  state.remove_studio("s", job.now)
+  while state.studio_sweeps.has("s") { state.sweep_studio(edit job, "s") }
+  while state.sweeps.has(("s", "0")) { state.sweep(edit job, ("s", "0")) }
+  expect state.studios.size() + state.fields.size() + state.templates.size() == 0
+  expect state.shoots.size() + state.listings.size() + state.sweeps.size() == 0
+  expect state.plans.size() + state.plan_contents.size() == 0
+}
