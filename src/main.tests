@@ -294,6 +294,47 @@ test "a plan has its steps and their undo, and outlasts what it was made from" w
   })
 }
 
+// Makes a plan with this pattern, and reads it.
+fn plan_with(team: Team, shoot: Str, pattern: Str) -> Reply {
+  _ = team.owner.put("{team.path}/templates/wedding", object("pattern", pattern))
+  team.owner.get("{shoot}/plans/{request_plan(team.owner, shoot).text_at("id")}")
+}
+
+test "a marked subfolder keeps its name, and its mark" with scenarios {
+  with_server(() => {
+    team = open_studio()
+    shoot = add_shoot(team)
+    body = `{"files":[{"name":"01.jpg","camera":"R5","taken_at":"2027-06-12T10:00:00"},`
+      + `{"name":"01. Ceremony","is_folder":true},{"name":"02.RAW","is_folder":true}]}`
+    sent = body.replace(`"R5"`, each(`"R5"`, `"R5","is_folder":false`))
+    expect team.owner.put("{shoot}/listings/top", sent).status() == 200
+    expect team.owner.get("{shoot}/listings/top").body == body
+
+    for (pattern, base) in [(`{client}_{counter}`, "Lee"), (`{date}_{counter}`, "20270612")] {
+      plan = plan_with(team, shoot, pattern)
+      expect plan.json_at("folders.0.steps")
+        == `[{"from":"01.jpg","to":"BASE_0001.jpg"}]`.replace("BASE", base)
+      expect plan.json_at("skipped")
+        == `[{"folder":"top","name":"01. Ceremony"},{"folder":"top","name":"02.RAW"}]`
+    }
+  })
+}
+
+test "a subfolder's name is in use" with scenarios {
+  with_server(() => {
+    team = open_studio()
+    shoot = add_shoot(team)
+    body = `{"files":[{"name":"x.jpg","camera":"R5","taken_at":"2027-06-12T10:00:00"},`
+      + `{"name":"lee_0001.JPG","is_folder":true}]}`
+    expect team.owner.put("{shoot}/listings/top", body).status() == 200
+    expect plan_with(team, shoot, `{client}_{counter}`).json_at("folders.0.steps")
+      == `[{"from":"x.jpg","to":"Lee_0001-2.jpg"}]`
+
+    clash = `{"files":[{"name":"raw"},{"name":"RAW","is_folder":true}]}`
+    expect team.owner.put("{shoot}/listings/top", clash).text_at("error") == "same_name"
+  })
+}
+
 test "a plan that can't be made is refused with the reason" with scenarios {
   with_server(() => {
     team = open_studio()
