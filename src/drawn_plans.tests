@@ -41,6 +41,7 @@ fn listed(files: [DrawnFile]) -> List<Listing> {
       name: FileName(file.name()),
       camera: file.camera_text(),
       taken_at: file.ms().map(time_at),
+      is_folder: file.is_folder(),
     })
 
     Listing("{folder}", here)
@@ -147,6 +148,7 @@ fn run(edit disk: List<Text>, files: [DrawnFile], folder: Str, step: Step) {
   here = List.filled_by(files.size, at => at).filter(at => "{files[at].folder}" == folder)
   expect not here.any(at => folded(disk[at]) == folded(step.to))
   source = here.first_where(at => disk[at] == step.from) else panic("there's no such file")
+  expect not files[source].is_folder()
   disk[source] = step.to
 }
 
@@ -206,6 +208,7 @@ type Oddity =
   | corrected_to_day_before
   | tie
   | other_first_number
+  | subfolder_named_like_a_picture
 
 fn has_oddity(drawn: DrawnShoot, files: [DrawnFile], found: [Companions], oddity: Oddity) -> Bool {
   moves = found.filter_map(it => day_of(try it.corrected_ms(drawn)) - day_of(try it.ms()))
@@ -220,6 +223,9 @@ fn has_oddity(drawn: DrawnShoot, files: [DrawnFile], found: [Companions], oddity
     :corrected_to_day_before => moves.has(-1)
     :tie => Set.of(times).size < times.size
     :other_first_number => drawn.first() != 1 and not found.is_empty()
+    :subfolder_named_like_a_picture => files.any(file => {
+      file.is_folder() and found.any(it => it.files.any(other => other.is_namesake(file)))
+    })
   }
 }
 

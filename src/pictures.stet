@@ -10,8 +10,15 @@ pub type Label = Text
   where it.size <= 100 and names.is_name(it),
     "must be a name of 1 to 100 bytes, with no slash or control character"
 
-// A file as it's sent and saved. `taken_at` is what the camera's own clock showed.
-pub data ListedFile is Json { name: Name, camera: Label? = none, taken_at: LocalTime? = none }
+// A file or a subfolder, as it's sent and saved. `taken_at` is what the camera's own clock showed.
+pub data ListedFile {
+  name: Name,
+  camera: Label? = none,
+  taken_at: LocalTime? = none,
+  is_folder: Bool = false,
+}
+
+pub ListedFile is Json { omits_defaults = true }
 
 pub ListedFile is store.Row {
   version = 2
@@ -20,8 +27,8 @@ pub ListedFile is store.Row {
   }
 }
 
-// A listed file, with its name's key.
-pub data File { name: FileName, camera: Label?, taken_at: LocalTime? }
+// A listed file or subfolder, with its name's key.
+pub data File { name: FileName, camera: Label?, taken_at: LocalTime?, is_folder: Bool }
 
 // The keys of a file's base name and its camera.
 type Signature = (Text, Text)
@@ -85,8 +92,11 @@ pub data SavedListing { folder: Label, files: List<ListedFile> }
 
 // This compares all of the names, so it's too slow to call inside a change.
 pub fn SavedListing.checked(self) -> Listing {
-  Listing(@folder, @files.map(file => {
-    File { name: FileName(file.name), camera: file.camera, taken_at: file.taken_at }
+  Listing(@folder, @files.map(file => File {
+    name: FileName(file.name),
+    camera: file.camera,
+    taken_at: file.taken_at,
+    is_folder: file.is_folder,
   }))
 }
 

@@ -38,6 +38,11 @@ pub fn make(listings: [Listing], corrections: Corrections, naming: Naming) -> Pl
     every at in 0..listings.size { is_safe_for(listings[at], result.folders[at]) }
   }
 
+  // No step renames a subfolder, or renames anything onto its name.
+  claim if succeeds {
+    every at in 0..listings.size { spares_subfolders(listings[at], result.folders[at]) }
+  }
+
   // No two pictures have one base name, and none has that of a skipped file.
   claim if succeeds { result.has_unique_bases() }
 
@@ -194,6 +199,12 @@ spec fn is_safe_for(listing: Listing, plan: FolderPlan) -> Bool {
   plan.folder == listing.folder
     and never_collide(names_in(listing))
     and is_safe(names_in(listing), plan.steps)
+}
+
+spec fn spares_subfolders(listing: Listing, plan: FolderPlan) -> Bool {
+  every file in listing.files {
+    if file.is_folder { renames.leave_alone(plan.steps, file.name.key) }
+  }
 }
 
 spec fn names_in(listing: Listing) -> [Text] { listing.files.map(file => file.name.text) }

@@ -48,6 +48,11 @@ pub spec fn is_safe(files: [Text], steps: [Step]) -> Bool {
   is_safe(files, earlier) and can_run(after(files, earlier), last)
 }
 
+// No step renames from or onto a name of this key, and so no step of their undo does.
+pub spec fn leave_alone(steps: [Step], key: [u8]) -> Bool {
+  every step in steps { folded(step.from) != key and folded(step.to) != key }
+}
+
 // Finds each file by its key. Returns none if two of them collide.
 fn index_by_key(files: [FileName]) -> Map<Text, Size>? {
   claim (result is not none) == are_distinct(files)

@@ -14,14 +14,16 @@ pub fn clock(text: Str) -> LocalTime {
   }
 }
 
-// Each word is a file, written as `name`, `name,camera` or `name,camera,time`.
+// Each word is a file, written as `name`, `name,camera` or `name,camera,time`. A subfolder's name
+// ends in a slash.
 pub fn files(words: Str) -> List<ListedFile> {
   words.words().map(word => {
     parts = word.split(',').list()
     ListedFile {
-      name: parts[0],
+      name: parts[0].trim_suffix("/"),
       camera: if parts.get(1) is some(camera) and camera != "" { camera } else { none },
       taken_at: parts.get(2).map(text => clock(text)),
+      is_folder: parts[0].ends_with("/"),
     }
   })
 }

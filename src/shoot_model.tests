@@ -19,6 +19,7 @@ const offsets: [Int; 8] = [0, 250, -750, 60_000, -60_000, 3_600_000, -3_600_000,
 const lags: [Int; 3] = [0, 250, 1_000]
 
 // `spelling` is lower case, upper case, or lower case with each accent joined to its letter.
+// One `mark` in eight makes it a subfolder.
 pub data DrawnFile {
   folder: Few,
   base: Pick,
@@ -27,6 +28,7 @@ pub data DrawnFile {
   camera: Few?,
   time: Pick?,
   lag: Few,
+  mark: Pick = 0,
 }
 
 // `corrections` has an item for each camera.
@@ -56,7 +58,9 @@ pub fn DrawnFile.camera_text(self) -> Text? { @spelled(camera_name(try @camera))
 
 pub fn DrawnFile.ms(self) -> Int? { times[try @time] + lags[@lag] }
 
-fn DrawnFile.is_image(self) -> Bool { @ending < 4 }
+pub fn DrawnFile.is_folder(self) -> Bool { @mark == 7 }
+
+fn DrawnFile.is_image(self) -> Bool { @ending < 4 and not @is_folder() }
 
 pub fn DrawnFile.is_namesake(self, other: DrawnFile) -> Bool {
   @folder == other.folder and @base == other.base
@@ -74,7 +78,7 @@ pub fn DrawnFile.rival_cameras(self, files: [DrawnFile]) -> Set<Few> {
 
 pub fn DrawnFile.is_unclear(self, files: [DrawnFile]) -> Bool {
   cameras = @rival_cameras(files)
-  cameras.size > 1 and not (@camera is some(own) and cameras.has(own))
+  not @is_folder() and cameras.size > 1 and not (@camera is some(own) and cameras.has(own))
 }
 
 // Files that belong together, with the most trusted first.
@@ -104,7 +108,8 @@ fn DrawnFile.companions_in_folder(self, files: [DrawnFile]) -> Companions {
   }))
 }
 
-pub fn pictures_of(files: [DrawnFile]) -> List<Companions> {
+pub fn pictures_of(listed: [DrawnFile]) -> List<Companions> {
+  files = listed.filter(file => not file.is_folder())
   var groups = List<Companions>(), found = List<Companions>()
   for file in files { groups.push_unique(file.companions_in_folder(files)) }
 
@@ -150,5 +155,14 @@ pub fn draw_shoot(seed: Int) -> DrawnShoot {
     if rng.below(4) != 0 { correction = rng.below(8) }
   }
 
-  DrawnShoot { files, corrections, first_number: rng.below(8) }
+  first_number = rng.below(8)
+
+  // Each subfolder looks like one of a picture's files, or like another camera's.
+  for _ in 0..rng.below(3) {
+    like = rng.choice(files) else break
+    subfolder = DrawnFile { ..like, ending: rng.below(8), camera: rng.below(3), mark: 7 }
+    files.insert(rng.below(files.size + 1), subfolder)
+  }
+
+  DrawnShoot { files, corrections, first_number }
 }

@@ -1,7 +1,7 @@
 // Programs keep their notes on a file under its whole name and one more extension. This draws such
 // folders, and judges each plan by the names alone, without asking what a base name is.
 import unicode
-import ./planner { Naming }
+import ./planner { Naming, Plan }
 import ./samples
 import ./templates
 
@@ -30,9 +30,13 @@ fn names_of(drawn: [Drawn]) -> List<Text> {
   all
 }
 
-fn renamed(before: [Text], pattern: Str) -> List<Text> {
+fn planned(words: [Text], pattern: Str) -> Plan {
   naming = Naming { template: templates.parse(pattern), values: Map() }
-  plan = planner.make([samples.listing("a", before.join(" "))], Map(), naming)
+  planner.make([samples.listing("a", words.join(" "))], Map(), naming)
+}
+
+fn renamed(before: [Text], pattern: Str) -> List<Text> {
+  plan = planned(before, pattern)
   var disk = copy before
   for step in plan.folders[0].steps {
     expect not disk.any(name => folded(name) == folded(step.to))
@@ -56,6 +60,25 @@ test "a plan neither parts a file from its notes, nor gives it another's" (drawn
       for file, other in before {
         if is_named_after(name, after[file]) { expect is_named_after(name, other) }
       }
+    }
+  }
+}
+
+test "a subfolder is left alone, and the pictures are as they'd be without it" (
+  drawn: List<Drawn>,
+  marks: List<Pick>,
+) {
+  all = names_of(drawn)
+  subfolders = marks.filter_map(at => copy all.get(at))
+  pattern = each(`{counter:1}`, `{original}`, "2")
+  plan = planned(all.map(name => if subfolders.has(name) { "{name}/" } else { name }), pattern)
+  without = planned(all.filter(name => not subfolders.has(name)), pattern)
+  expect plan.pictures.map(it => it.files) == without.pictures.map(it => it.files)
+
+  for name in subfolders {
+    expect plan.skipped.any(place => place.name == name)
+    for step in plan.folders[0].steps {
+      expect folded(step.from) != folded(name) and folded(step.to) != folded(name)
     }
   }
 }
