@@ -5,8 +5,6 @@
   file with the same base name goes along, whatever its extension, so that an unknown kind of
   companion is never left behind. But a raw file whose extension isn't known, such as .eip, is only
   renamed if it has a preview, and darktable's notes on a duplicate (I1_01.CR3.xmp) stay.
-- **Should a listing say which names are subfolders?** Here it can't, so a subfolder called
-  `01. Ceremony` is renamed as a companion of `01.jpg`. A flag on each file would prevent that.
 - **May companions in different folders be matched by name alone?** Here they aren't, since cameras
   reuse names. So notes in a folder of their own stay, unless they're listed with the picture's camera
   and time, and a preview that's listed without those is a picture of its own.
@@ -31,6 +29,7 @@
 4. Pictures are numbered in the order of their corrected times, with no number skipped or repeated.
 5. A saved plan never changes, so its undo still works after the listings or the template have.
 6. Only a studio's own people see or change its data, and only its owner defines fields and templates.
+7. No step renames a marked subfolder, or renames anything onto its name.
 
 ## Other rules
 - Names also count as the same if they differ only in how an accent is typed, or as ß and SS do, or
@@ -39,6 +38,9 @@
   a listing, its shoot's plans are refused until it's replaced.
 - A picture needs a raw file or a preview, known by its extension (src/names.stet). Other files,
   hidden files and names with no extension keep their names.
+- A marked subfolder is never part of a picture, and nothing goes along with it. Otherwise it's like
+  a file that stays: its name is in use, pictures avoid it, and it counts toward every limit on files.
+  A camera or a time that's given for it has to be well formed and is read back, but has no effect.
 - A file that would otherwise stay goes with a picture's file in its folder if it's named after that,
   as I1.MOV.xmp is after I1.MOV. It gives the picture no time or camera.
 - Base names and cameras are matched in any letter case.

@@ -47,8 +47,8 @@ The Z8's clock was an hour fast, so its picture comes first. The plan's `folders
 ## Running a plan
 
 - **List everything in each folder,** including subfolders and files that aren't photographs. A plan
-  can only avoid the names that it was told about. It can't tell a subfolder from a file, so it would
-  rename one called `01. Ceremony` along with `01.jpg`.
+  can only avoid the names that it was told about. Mark each subfolder with `"is_folder": true`, and
+  it keeps its name. Unmarked, one called `01. Ceremony` would be renamed along with `01.jpg`.
 - Run each folder's `steps` in order, and its `undo` in order to take them back. If you stopped after
   n steps, run just the last n of the undo.
 - A temporary name such as `renaming-1.tmp` appears only where files trade names in a ring, or a name
@@ -58,7 +58,8 @@ The Z8's clock was an hour fast, so its picture comes first. The plan's `folders
 - The service doesn't know what you've run, so running one plan doesn't make another stale. Undo the
   first before you run another that was made from the same listings.
 - `pictures` has each picture's number, new base name, corrected time and files. `skipped` has the
-  files that keep their names, and `unused_clocks` the corrections that match no picture's camera.
+  other files and the subfolders, which keep their names, and `unused_clocks` the corrections that
+  match no picture's camera.
 
 ## Templates
 
@@ -93,7 +94,7 @@ use a route, unless its method is in bold, which means only the owner.
 | `S/templates/:template` | **PUT**, **DELETE** | `pattern` |
 | `S/shoots` | POST, GET | `title`, `fields` |
 | `H` | GET, PUT, **DELETE** | `title`, `fields` |
-| `H/listings/:folder` | PUT, GET, DELETE | `files`, each with `name`, and `camera` and `taken_at` if known |
+| `H/listings/:folder` | PUT, GET, DELETE | `files`, each with `name`, `camera` and `taken_at` if known, and `is_folder` if it's a subfolder |
 | `H/clocks/:camera` | PUT, DELETE | `offset_seconds` to add, or what a `camera_time` was in `true_time` |
 | `H/plans` | POST, GET | `template`, and `first_number` for `{counter}`. Returns a summary |
 | `H/plans/:plan` | GET, **DELETE** | |
@@ -110,6 +111,7 @@ A member may plan 3 million files in any 24 hours, and then gets 429.
 
 Proved, for every plan that's made (`planner.make`):
 - Each step renames a file that exists onto a name that no listed file has at that moment.
+- No step renames a marked subfolder, or renames anything onto its name.
 - Running the steps and then their undo gives every file its exact name back, and the undo's steps
   are just as safe. That holds for a plan that was stopped partway too.
 - `pictures` has each picture once, with just its own files, and `skipped` has the rest. After the
@@ -157,6 +159,6 @@ parses, that each picture has a file, and that a file such as `I1.MOV.xmp` begin
 base name.
 
 The tests compare drawn shoots' plans with a slow model of the rules, and run them on a pretend disk.
-Those have pictures across folders, several cameras in a folder, missing times and cameras,
-corrections that cross midnight, and other first numbers. Other drawn folders have files that are
-named after each other. A 9,000-file wedding's plans are run on a real disk.
+Those have pictures across folders, several cameras in a folder, subfolders, missing times and
+cameras, corrections that cross midnight, and other first numbers. Other drawn folders have files
+that are named after each other. A 9,000-file wedding's plans are run on a real disk.

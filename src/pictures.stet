@@ -30,12 +30,17 @@ pub ListedFile is store.Row {
 // A listed file or subfolder, with its name's key.
 pub data File { name: FileName, camera: Label?, taken_at: LocalTime?, is_folder: Bool }
 
+// A subfolder has no base name or extension, whatever it's called, so it's never in a picture.
+fn File.parts(self) -> Parts? {
+  if @is_folder { none } else { names.split(@name.text) }
+}
+
 // The keys of a file's base name and its camera.
 type Signature = (Text, Text)
 
 // Returns none for notes, and for an image that doesn't name its camera.
 fn File.image_signature(self) -> Signature? {
-  parts = try names.split(@name.text)
+  parts = try @parts()
   if parts.kind is :notes { return none }
   (@name.base_key(parts), key_of(try @camera))
 }
@@ -56,7 +61,7 @@ pub spec fn is_contested(files: [File], base: [u8]) -> Bool {
 // Then every file of that name has to say whose it is, since a guess could give one picture
 // another's notes.
 spec fn is_clear(files: [File], file: File) -> Bool {
-  parts = names.split(file.name.text) else return true
+  parts = file.parts() else return true
   not is_contested(files, folded(parts.base))
     or (file.camera is some(camera) and any image in files {
       image.image_signature() is some(it) and it.0 == folded(parts.base) and it.1 == folded(camera)
@@ -151,10 +156,11 @@ fn check_cameras(files: [File], contested: Set<Text>) {
 
   if contested.is_empty() { return }
   signatures = Set.of(files.filter_map(file => file.image_signature()))
-  for at, File { name, camera, .. } in files {
+  for at, file in files {
     invariant every done in 0..at { is_clear(files, files[done]) }
 
-    base: Text = name.base_key(names.split(name.text) else continue)
+    File { name, camera, .. } = file
+    base: Text = name.base_key(file.parts() else continue)
     if contested.has(base) and not (camera is some(own) and signatures.has((base, key_of(own)))) {
       fail ListingError.unclear_camera(name.text)
     }
@@ -175,7 +181,7 @@ pub data Grouping { pictures: List<Picture>, memberships: List<List<Membership?>
 pub spec fn File.is_named(self, base: [u8], ending: [u8]) -> Bool {
   names.has_ending(@name.text, ending)
     and folded(@name.text.bytes[..@name.text.size - ending.size]) == base
-    and names.split(@name.text) is some(parts)
+    and @parts() is some(parts)
     and (parts.kind is :notes or parts.ending == ending)
 }
 
@@ -210,16 +216,14 @@ pub spec fn Grouping.picture_of(self, index: Int, at: Int) -> Int? {
   }
 }
 
-pub spec fn File.is_image(self) -> Bool {
-  names.split(@name.text) is some(parts) and parts.kind is not :notes
-}
+pub spec fn File.is_image(self) -> Bool { @parts() is some(parts) and parts.kind is not :notes }
 
 pub spec fn File.folded_camera(self) -> [u8]? { folded(try @camera) }
 
 // Two files have one base name, and if several cameras used that name, one camera.
 pub spec fn are_companions(files: [File], one: File, other: File) -> Bool {
-  names.split(one.name.text) is some(a)
-    and names.split(other.name.text) is some(b)
+  one.parts() is some(a)
+    and other.parts() is some(b)
     and folded(a.base) == folded(b.base)
     and (not is_contested(files, folded(a.base)) or one.folded_camera() == other.folded_camera())
 }
@@ -227,7 +231,7 @@ pub spec fn are_companions(files: [File], one: File, other: File) -> Bool {
 // Its base name is the other file's whole name, or begins with that and a dot, as I1.MOV.xmp's does
 // with I1.MOV.
 pub spec fn File.is_named_after(self, host: File) -> Bool {
-  names.split(@name.text) is some(parts) and begins_with_name(folded(parts.base), host.name.key)
+  @parts() is some(parts) and begins_with_name(folded(parts.base), host.name.key)
 }
 
 spec fn begins_with_name(base: [u8], name: [u8]) -> Bool {
@@ -256,7 +260,7 @@ spec fn Candidate.is_from(self, index: Int, files: [File]) -> Bool {
   @listing == index
     and @at < files.size
     and @file == files[@at]
-    and names.split(@file.name.text) is some(parts)
+    and @file.parts() is some(parts)
     and identical(parts, @parts)
 }
 
@@ -290,7 +294,7 @@ fn camera_key(camera: Text?) -> Text? { key_of(try camera) }
 type Family = (Text, Text?)
 
 spec fn File.is_in(self, family: Family, contested: Set<Text>) -> Bool {
-  names.split(@name.text) is some(parts)
+  @parts() is some(parts)
     and folded(parts.base) == family.0
     and if contested.has(family.0) {
       (if family.1 is some(key) {
@@ -323,7 +327,7 @@ fn companions_in(index: Size, listings: [Listing]) -> List<List<Candidate>> {
     }
 
     invariant every done in 0..at {
-      if names.split(listing.files[done].name.text) is not none {
+      if listing.files[done].parts() is not none {
         any family, _ in families { listing.files[done].is_in(family, listing.contested) }
       }
     }
@@ -334,7 +338,7 @@ fn companions_in(index: Size, listings: [Listing]) -> List<List<Candidate>> {
       }
     }
 
-    parts = names.split(file.name.text) else continue
+    parts = file.parts() else continue
     base: Text = file.name.base_key(parts)
     camera = if listing.contested.has(base) { camera_key(file.camera) } else { none }
     prove file.is_in((base, camera), listing.contested)
@@ -507,18 +511,16 @@ fn follower(file: File, hosts: Map<Text, Size>, pictures: [Picture]) -> Membersh
 
   claim (result is not none) == file.has_host(hosts)
   claim if result is some(part) {
-    names.split(file.name.text) is some(parts)
-      and is_nearest_host(part.picture, folded(parts.base), hosts)
+    file.parts() is some(parts) and is_nearest_host(part.picture, folded(parts.base), hosts)
   }
 
-  parts = try names.split(file.name.text)
+  parts = try file.parts()
   picture = try host_picture(file.name.base_key(parts), hosts)
   Membership { picture, ending: names.ending_after(file.name.text, pictures[picture].base) }
 }
 
 spec fn File.has_host(self, hosts: Map<Text, Size>) -> Bool {
-  names.split(@name.text) is some(parts)
-    and any name, _ in hosts { begins_with_name(folded(parts.base), name) }
+  @parts() is some(parts) and any name, _ in hosts { begins_with_name(folded(parts.base), name) }
 }
 
 // It's the picture of the longest name that the base name begins with.

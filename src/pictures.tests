@@ -24,6 +24,17 @@ test "files with no image, hidden files and subfolders are in no picture" {
   expect grouped([listing("card", "A1.jpg ._A1.jpg A1 lost.xmp film.mp4")]) == "A1.jpg"
 }
 
+test "a marked subfolder is in no picture, and nothing goes along with it" {
+  expect grouped([listing("a", "1.jpg 1.xmp/ 1.xmp.bak 1.jpg.d.x/ 2.raw/ 2.xmp 2.raw.a.b")])
+    == "1.jpg"
+}
+
+test "a subfolder's camera and time are ignored" {
+  card = listing("a", "1.jpg,A 1.raw/,B,10:00 1.xmp 2.jpg,A 2.nef,B 2.d/")
+  expect grouped([card]) == "1.jpg 1.xmp | 2.jpg | 2.nef"
+  expect group([card]).pictures[0] == Picture { base: "1", camera: "A", taken_at: none }
+}
+
 test "two cameras' files of one name are two pictures" {
   expect grouped([listing("all", "I1.CR3,canon I1.HEIC,phone I1.xmp,Canon")])
     == "I1.CR3 I1.xmp | I1.HEIC"

@@ -402,6 +402,7 @@ fn plan_folders(
   claim if succeeds {
     every at, listing in listings {
       is_safe_for(listing, result[at])
+        and spares_subfolders(listing, result[at])
         and are_renamed(
           listing.files,
           after(names_in(listing), result[at].steps),
@@ -469,6 +470,9 @@ fn wanted_names(
 fn plan_folder(listing: Listing, wanted: [FileName]) -> FolderPlan {
   proved require wanted.size == listing.files.size and are_distinct(wanted)
   claim is_safe_for(listing, result) and after(names_in(listing), result.steps) == texts_of(wanted)
+  claim every at, file in listing.files {
+    if file.name.text == wanted[at].text { renames.leave_alone(result.steps, file.name.key) }
+  }
 
   steps = renames.plan(listing.files.map(file => file.name), wanted) else names_collided()
   FolderPlan { folder: listing.folder, steps }

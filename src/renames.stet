@@ -86,6 +86,12 @@ type Folder {
 
 fn Folder.rename(edit self, file: Size, to: FileName) {
   proved require file < @files.size and not @holders.has(to.key)
+  claim every key: Text {
+    if key != (old @files)[file].key and key != to.key and leave_alone(old @steps, key) {
+      leave_alone(@steps, key)
+    }
+  }
+
   claim @files.size == old @files.size and @files[file] == to
   claim every other in 0..@files.size { other == file or @files[other] == (old @files)[other] }
   claim @original == old @original
@@ -122,6 +128,12 @@ fn Folder.settle(
     if (old @files)[other] == wanted[other] { @files[other] == wanted[other] }
   }
 
+  claim every other, name in wanted {
+    if (old @files)[other] == name and leave_alone(old @steps, name.key) {
+      leave_alone(@steps, name.key)
+    }
+  }
+
   claim @original == old @original
 
   if @files[file] == wanted[file] { return }
@@ -146,6 +158,13 @@ fn Folder.blockers(self, file: Size, wanted: [FileName]) -> List<Size> {
   chain
 }
 
+// No step so far has touched a file that had its wanted name from the start.
+spec fn Folder.spares_settled(self, files: [FileName], wanted: [FileName]) -> Bool {
+  @files.size == files.size and wanted.size == files.size and every at, file in files {
+    if file.text == wanted[at].text { @files[at] == wanted[at] and leave_alone(@steps, file.key) }
+  }
+}
+
 // Returns steps that give each file the name at the same position in `wanted`. `files` has to be
 // everything in the folder. Returns none if two names in either list collide.
 pub fn plan(files: [FileName], wanted: [FileName]) -> List<Step>? {
@@ -153,6 +172,13 @@ pub fn plan(files: [FileName], wanted: [FileName]) -> List<Step>? {
   claim (result is not none) == (are_distinct(files) and are_distinct(wanted))
   claim if result is some(steps) {
     is_safe(texts_of(files), steps) and after(texts_of(files), steps) == texts_of(wanted)
+  }
+
+  // A file that keeps its name isn't even moved aside.
+  claim if result is some(steps) {
+    every at, file in files {
+      if file.text == wanted[at].text { leave_alone(steps, file.key) }
+    }
   }
 
   claimed = try index_by_key(wanted)
@@ -164,7 +190,11 @@ pub fn plan(files: [FileName], wanted: [FileName]) -> List<Step>? {
 
   var spares_used = 0
   for file in 0..files.size {
+    invariant folder.spares_settled(files, wanted)
+
     for blocker in reverse folder.blockers(file, wanted) {
+      invariant folder.spares_settled(files, wanted)
+
       // Clearing the way never moves a file that's already settled.
       invariant every done in 0..file { folder.files[done] == wanted[done] }
 
