@@ -47,6 +47,43 @@ test "a plan is refused if a name can't be made" {
   expect planned("n".repeat(251), card).folders[0].steps[0].to.size == 255
 }
 
+const numbered = `{client}_{counter}`
+
+test "a preview and notes in folders of their own join their raw file" {
+  plan = planned(numbered, [
+    listing("jpg", "I1.JPG"),
+    listing("raw", "I1.CR3,R5,10:00 I2.CR3,R5,10:01"),
+    listing("xmp", "I1.xmp I1.xmp.bak"),
+  ])
+
+  expect shown(plan) == [
+    "I1.JPG>Lee_0001.JPG",
+    "I1.CR3>Lee_0001.CR3 I2.CR3>Lee_0002.CR3",
+    "I1.xmp>Lee_0001.xmp I1.xmp.bak>Lee_0001.xmp.bak",
+  ]
+  expect plan.pictures.size == 2 and plan.skipped == []
+}
+
+test "by name alone, a preview joins a raw file, but not another preview" {
+  expect shown(planned(numbered, [listing("jpg", "I1.JPG"), listing("raw", "I1.CR3")]))
+    == ["I1.JPG>Lee_0001.JPG", "I1.CR3>Lee_0001.CR3"]
+  expect shown(planned(numbered, [listing("a", "01.jpg"), listing("b", "01.jpg")]))
+    == ["01.jpg>Lee_0001.jpg", "01.jpg>Lee_0002.jpg"]
+}
+
+test "notes that could be either of two pictures' stay, unless they name a camera" {
+  cards = [listing("a", "I1.CR3,R5,10:00"), listing("b", "I1.NEF,Z8,11:00")]
+  unsure = planned(numbered, cards + [listing("xmp", "I1.xmp")])
+  expect shown(unsure)[2] == "" and unsure.skipped == [Place { folder: "xmp", name: "I1.xmp" }]
+  expect shown(planned(numbered, cards + [listing("xmp", "I1.xmp,z8")]))[2] == "I1.xmp>Lee_0002.xmp"
+}
+
+test "a preview with a time of its own isn't loose, and nor is a video" {
+  (later, video) = (listing("later", "I1.JPG,R5,12:00"), listing("video", "I1.MP4"))
+  expect shown(planned(numbered, [later, listing("raw", "I1.CR3,R5,10:00"), video]))
+    == ["I1.JPG>Lee_0002.JPG", "I1.CR3>Lee_0001.CR3", ""]
+}
+
 test "a name in use is avoided in its Turkish case too" {
   expect shown(planned("ipek", [listing("a", "1.jpg İPEK.jpg")]))
     == ["İPEK.jpg>ipek-2.jpg 1.jpg>ipek.jpg"]
