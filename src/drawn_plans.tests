@@ -7,7 +7,7 @@ import ./planner { Naming, Place, Plan }
 import ./renames { Step }
 import ./samples
 import ./shoot_model {
-  Companions, DrawnFile, DrawnShoot, Few, camera_name, draw_shoot, pictures_of,
+  Companions, DrawnFile, DrawnShoot, Few, camera_name, draw_shoot, groups_in_folders, pictures_of,
 }
 import ./templates
 import ./timeline
@@ -83,13 +83,13 @@ fn planned(shoot: DrawnShoot, scheme: Scheme) -> Plan {
 // Returns the model's pictures, in the plan's order.
 fn check_pictures(shoot: DrawnShoot, plan: Plan) -> List<Companions> {
   var left = pictures_of(shoot.files), ordered = List<Companions>()
-  strays = shoot.files.filter(file => not left.any(picture => picture.files.has(file)))
+  strays = shoot.files.filter(file => not left.any(picture => picture.with_joined().has(file)))
   expect plan.skipped == strays.sorted_by(file => file.folder).map(place_of)
 
   for at, named in plan.pictures {
     found = left.find_where(picture => {
-      picture.files.size == named.files.size
-        and picture.files.all(file => named.files.has(place_of(file)))
+      picture.with_joined().size == named.files.size
+        and picture.with_joined().all(file => named.files.has(place_of(file)))
     })
 
     picture = left.remove(found else panic("these files aren't a picture"))
@@ -159,7 +159,7 @@ fn check_steps(files: [DrawnFile], ordered: [Companions], plan: Plan) {
     for step in folder.steps { run(edit disk, files, folder.folder, step) }
   }
 
-  owners = files.map(file => ordered.find_where(picture => picture.files.has(file)))
+  owners = files.map(file => ordered.find_where(picture => picture.with_joined().has(file)))
   new_bases =
     List.filled_by(files.size, at => folded(disk[at].trim_suffix(files[at].ending_text())))
   for i, file in files {
@@ -209,10 +209,15 @@ type Oddity =
   | tie
   | other_first_number
   | subfolder_named_like_a_picture
+  | loose_with_one_owner
+  | loose_with_several_owners
+  | loose_with_no_owner
+  | loose_settled_by_camera
 
 fn has_oddity(drawn: DrawnShoot, files: [DrawnFile], found: [Companions], oddity: Oddity) -> Bool {
   moves = found.filter_map(it => day_of(try it.corrected_ms(drawn)) - day_of(try it.ms()))
   times = found.filter_map(it => it.corrected_ms(drawn))
+  loose = groups_in_folders(files).filter(it => it.is_loose())
   match oddity {
     :across_folders => found.any(it => it.files.any(file => file.folder != it.files[0].folder))
     :two_cameras_one_name => files.any(file => file.rival_cameras(files).size > 1)
@@ -225,6 +230,13 @@ fn has_oddity(drawn: DrawnShoot, files: [DrawnFile], found: [Companions], oddity
     :other_first_number => drawn.first() != 1 and not found.is_empty()
     :subfolder_named_like_a_picture => files.any(file => {
       file.is_folder() and found.any(it => it.files.any(other => other.is_namesake(file)))
+    })
+    :loose_with_one_owner => found.any(it => not it.joined.is_empty())
+    :loose_with_several_owners => loose.any(it => it.owners_among(found).size > 1)
+    :loose_with_no_owner => loose.any(it => it.owners_among(found).is_empty())
+    :loose_settled_by_camera => loose.any(it => {
+      unnamed = Companions { files: it.files.map(file => DrawnFile { ..file, camera: none }) }
+      it.owners_among(found).size == 1 and unnamed.owners_among(found).size > 1
     })
   }
 }

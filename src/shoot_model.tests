@@ -62,6 +62,10 @@ pub fn DrawnFile.is_folder(self) -> Bool { @mark == 7 }
 
 fn DrawnFile.is_image(self) -> Bool { @ending < 4 and not @is_folder() }
 
+fn DrawnFile.is_raw(self) -> Bool { @ending < 2 }
+
+fn DrawnFile.is_xmp(self) -> Bool { endings[@ending].ends_with(".xmp") }
+
 pub fn DrawnFile.is_namesake(self, other: DrawnFile) -> Bool {
   @folder == other.folder and @base == other.base
 }
@@ -81,8 +85,11 @@ pub fn DrawnFile.is_unclear(self, files: [DrawnFile]) -> Bool {
   not @is_folder() and cameras.size > 1 and not (@camera is some(own) and cameras.has(own))
 }
 
-// Files that belong together, with the most trusted first.
-pub data Companions { files: List<DrawnFile> }
+// Files that belong together, with the most trusted first. `joined` are loose ones from other
+// folders, which say nothing about the picture.
+pub data Companions { files: List<DrawnFile>, joined: List<DrawnFile> = [] }
+
+pub fn Companions.with_joined(self) -> List<DrawnFile> { @files + @joined }
 
 fn Companions.of(files: [DrawnFile]) -> Companions {
   Companions { files: files.sorted_by(file => (file.ending, file.folder)) }
@@ -108,15 +115,41 @@ fn DrawnFile.companions_in_folder(self, files: [DrawnFile]) -> Companions {
   }))
 }
 
-pub fn pictures_of(listed: [DrawnFile]) -> List<Companions> {
+pub fn groups_in_folders(listed: [DrawnFile]) -> List<Companions> {
   files = listed.filter(file => not file.is_folder())
-  var groups = List<Companions>(), found = List<Companions>()
+  var groups = List<Companions>()
   for file in files { groups.push_unique(file.companions_in_folder(files)) }
 
+  groups
+}
+
+pub fn Companions.is_loose(self) -> Bool {
+  @files.all(file => not file.is_raw() and file.time is none)
+    and @files.any(file => file.is_image() or file.is_xmp())
+}
+
+// The pictures that these files could belong to, if they're loose.
+pub fn Companions.owners_among(self, found: [Companions]) -> List<Companions> {
+  found.filter(picture => {
+    picture.files[0].base == @files[0].base
+      and picture.files.any(file => file.is_raw() or file.time is not none)
+      and (@camera() is none or @camera() == picture.camera())
+  })
+}
+
+pub fn pictures_of(listed: [DrawnFile]) -> List<Companions> {
+  groups = groups_in_folders(listed)
+  var found = List<Companions>()
   for group in groups {
     matching = groups.filter(other => other == group or is_same_exposure(other, group))
     picture = Companions.of(matching.flat_map(other => other.files))
     if picture.files.any(file => file.is_image()) { found.push_unique(picture) }
+  }
+
+  for loose in groups.filter(group => group.is_loose()) {
+    [owner] = loose.owners_among(found) else continue
+    found.retain(picture => picture != loose and picture != owner)
+    found.push(Companions { ..owner, joined: owner.joined + loose.files })
   }
 
   found
@@ -156,6 +189,23 @@ pub fn draw_shoot(seed: Int) -> DrawnShoot {
   }
 
   first_number = rng.below(8)
+
+  // Some files are listed with no time in another folder, and some of their names are used again.
+  for _ in 0..rng.below(6) {
+    like = rng.choice(files.filter(file => file.is_image())) else break
+    files.push(DrawnFile {
+      ..like,
+      folder: (like.folder + 1) % 3,
+      ending: 2 + rng.below(6),
+      spelling: rng.below(3),
+      camera: if rng.below(2) == 0 { none } else { like.camera },
+      time: none,
+    })
+
+    if rng.below(3) != 0 {
+      files.push(DrawnFile { ..like, folder: (like.folder + 2) % 3, camera: rng.below(3) })
+    }
+  }
 
   // Each subfolder looks like one of a picture's files, or like another camera's.
   for _ in 0..rng.below(3) {
