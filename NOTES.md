@@ -5,9 +5,8 @@
   file with the same base name goes along, whatever its extension, so that an unknown kind of
   companion is never left behind. But a raw file whose extension isn't known, such as .eip, is only
   renamed if it has a preview, and darktable's notes on a duplicate (I1_01.CR3.xmp) stay.
-- **May companions in different folders be matched by name alone?** Here they aren't, since cameras
-  reuse names. So notes in a folder of their own stay, unless they're listed with the picture's camera
-  and time, and a preview that's listed without those is a picture of its own.
+- **Which camera counts if loose files name different ones?** Here it's chosen as a picture's is, so
+  I1.JPG's camera outranks I1.xmp's, and they both join that camera's picture.
 - **Should two cameras of one model be told apart?** Here a camera is just the name in the listing,
   so each body needs its own, or they share a correction and their IMG_0001s in a folder are one
   picture.
@@ -30,6 +29,8 @@
 5. A saved plan never changes, so its undo still works after the listings or the template have.
 6. Only a studio's own people see or change its data, and only its owner defines fields and templates.
 7. No step renames a marked subfolder, or renames anything onto its name.
+8. Loose files get the base name of the one picture that they could belong to, and are never given to
+   one of several.
 
 ## Other rules
 - Names also count as the same if they differ only in how an accent is typed, or as ß and SS do, or
@@ -47,6 +48,12 @@
 - If the images of one base name in a folder name different cameras, they're different pictures. Every
   file of that name then has to name one of those cameras, or the listing is refused.
 - Files in different folders are one picture if their base name, camera and second of capture match.
+- A folder's files of one base name (and one camera, where the folder tells cameras apart) are *loose*
+  if none is a raw file, none has a time, and one is a preview or has the extension xmp, in any case.
+- Loose files join the picture of their base name that has a raw file or a time, if the shoot has
+  exactly one. If they name a camera, only that camera's pictures count, and not those with no camera.
+  They give it no time, camera or `{original}`. With no such picture, or several, loose files with a
+  preview are a picture of their own, and others are like any notes with no picture.
 - A picture's time and camera come from its raw file, or else its preview, or else its notes. Each is
   taken from the first file that has it, and files of one kind go by name.
 - A camera with no correction is taken to be right. Pictures with no time go last. Ties go by camera,

@@ -61,6 +61,19 @@ The Z8's clock was an hour fast, so its picture comes first. The plan's `folders
   other files and the subfolders, which keep their names, and `unused_clocks` the corrections that
   match no picture's camera.
 
+## Companions in folders of their own
+
+Files of one base name in different folders are one picture if their camera and second match. Previews
+and XMP files may also be listed with no time. They're then *loose*, along with their folder's other
+files of that base name, unless one of those is a raw file or has a time. Loose files join the picture
+of that base name that has a raw file or a time, if the shoot has exactly one. If they name a camera,
+only that camera's pictures count.
+
+**Cameras reuse names, so this can't always be right.** If one camera's `I1.JPG` is listed by name
+alone, and the only other `I1` is another camera's raw file, they're taken for one picture. If two
+pictures fit, the loose files join neither: a preview gets a number of its own, and notes stay. List
+each file's camera and time where you can, and look at `pictures` and `skipped` before you run a plan.
+
 ## Templates
 
 | Placeholder | Gives |
@@ -130,6 +143,8 @@ Also proved:
   they name different cameras and that name's images do too.
 - If a file's base name is the whole name of a picture's file in its folder, or begins with that and
   a dot, it's in a picture too. So `I1.MOV.xmp` is never left behind by `I1.MOV`.
+- The step that places loose files puts them with the one picture that they could belong to, and never
+  with one of several. It moves no other files, and changes no picture's time, camera or old name.
 - The check of a listing refuses just those with two names that collide or a file whose camera is
   unclear, and no such listing can reach the planner. The new names in a folder never collide.
 - A studio's fields, templates, shoots, listings and plans can only be read for someone who works
@@ -145,6 +160,8 @@ Where those proofs stop, and only tests go on:
 - That two cameras' files of one name are two pictures, which files in different folders are one
   picture, which picture `I1.MOV.xmp` joins, which file gives a picture its time and camera, and how
   ties are ordered.
+- Which files are loose and which pictures may take them, and that the plan keeps them where that step
+  put them.
 - What a template writes, which camera and old name it's given, the counters by day and by camera,
   and which suffix a duplicate name gets.
 - That a new name has at most 255 bytes, and isn't one that Windows reserves.
@@ -159,6 +176,6 @@ parses, that each picture has a file, and that a file such as `I1.MOV.xmp` begin
 base name.
 
 The tests compare drawn shoots' plans with a slow model of the rules, and run them on a pretend disk.
-Those have pictures across folders, several cameras in a folder, subfolders, missing times and
-cameras, corrections that cross midnight, and other first numbers. Other drawn folders have files
-that are named after each other. A 9,000-file wedding's plans are run on a real disk.
+Those have pictures across folders, loose files, several cameras in a folder, subfolders, missing
+times and cameras, corrections that cross midnight, and other first numbers. Other drawn folders have
+files that are named after each other. A 9,000-file wedding's plans are run on a real disk.

@@ -5,6 +5,8 @@ import server/store
 import ./old_rows { FileV1 }
 import ./names { FileName, folded, key_of, Name, Parts }
 
+part loose
+
 // What a folder, a camera or a template is called.
 pub type Label = Text
   where it.size <= 100 and names.is_name(it),
@@ -550,6 +552,26 @@ fn host_picture(base: Str, hosts: Map<Text, Size>) -> Size? {
   }
 }
 
+fn clusters_of(take groups: List<List<Candidate>>, listings: [Listing]) -> List<Cluster> {
+  proved require every group in groups { is_group(group, listings) }
+  claim result.size == (old groups).size and every at, cluster in result {
+    identical(cluster.companions, (old groups)[at]) and cluster.is_whole_in(listings)
+  }
+
+  var clusters = List<Cluster>()
+  for at, companions in take groups {
+    invariant clusters.size == at and every done, cluster in clusters {
+      identical(cluster.companions, (old groups)[done]) and cluster.is_whole_in(listings)
+    }
+
+    picture = describe(companions)
+    proof group_is_whole(companions, folded(picture.base), listings)
+    clusters.push(Cluster { companions, picture })
+  }
+
+  clusters
+}
+
 fn group_by_base(listings: [Listing]) -> Grouping {
   claim result.is_of(listings)
   claim every index, listing in listings {
@@ -565,20 +587,20 @@ fn group_by_base(listings: [Listing]) -> Grouping {
     memberships: listings.map(listing => List<Membership?>.filled(listing.files.size, none)),
   }
 
-  groups = companions_across(listings)
-  for at, companions in groups {
+  clusters = join_loose(clusters_of(companions_across(listings), listings), listings)
+  for at, cluster in clusters {
     invariant grouping.is_of(listings) and keeps_companions(grouping.memberships, listings)
     invariant every done in 0..at {
-      every one in groups[done] {
+      every one in clusters[done].companions {
         if one.is_image() { grouping.picture_of(one.listing, one.at) is not none }
       }
     }
 
-    if companions.any(one => one.is_image()) { grouping.add(companions, listings) }
+    if cluster.has_image() { grouping.add(cluster.picture, cluster.companions, listings) }
   }
 
-  prove every group in groups {
-    every one in group {
+  prove every cluster in clusters {
+    every one in cluster.companions {
       one.listing < listings.size
         and one.is_from(one.listing, listings[one.listing].files)
         and if one.file.is_image() { one.is_image() }
@@ -588,8 +610,8 @@ fn group_by_base(listings: [Listing]) -> Grouping {
   grouping
 }
 
-fn Grouping.add(edit self, companions: [Candidate], listings: [Listing]) {
-  proved require is_group(companions, listings)
+fn Grouping.add(edit self, described: Picture, companions: [Candidate], listings: [Listing]) {
+  proved require is_whole(companions, folded(described.base), listings)
   proved require @is_of(listings) and keeps_companions(@memberships, listings)
   claim @is_of(listings)
   claim keeps_companions(@memberships, listings)
@@ -601,7 +623,7 @@ fn Grouping.add(edit self, companions: [Candidate], listings: [Listing]) {
   }
 
   picture = @pictures.size
-  @pictures.push(describe(companions))
+  @pictures.push(described)
   for done, one in companions {
     invariant @is_of(listings)
     invariant every index, listing in listings {
@@ -641,6 +663,13 @@ proof fn joined_is_group(first: [Candidate], second: [Candidate], listings: [Lis
 proof fn whole_is_group(group: [Candidate], base: [u8], listings: [Listing]) {
   require group.size > 0, is_whole(group, base, listings)
   claim is_group(group, listings)
+
+  prove folded(group[0].parts.base) == base
+}
+
+proof fn group_is_whole(group: [Candidate], base: [u8], listings: [Listing]) {
+  require is_group(group, listings), any one in group { folded(one.parts.base) == base }
+  claim is_whole(group, base, listings)
 
   prove folded(group[0].parts.base) == base
 }

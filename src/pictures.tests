@@ -61,11 +61,42 @@ test "names that collide are refused" {
   expect listing("card", "a.jpg b.jpg A.JPG") fails :same_name("a.jpg", "A.JPG")
 }
 
-test "a picture spans folders only if its camera and its second match" {
+test "files with times span folders only if their camera and their second match" {
   raws = listing("raw", "1.CR3,a,10:00:00.250 2.CR3,a,11:00 3.CR3,a,12:00 4.CR3,a")
   previews = listing("jpeg", "1.JPG,a,10:00:00 2.JPG,b,11:00 3.JPG,a,12:00:01 4.JPG,a")
-  expect grouped([raws, previews]) == "1.CR3 1.JPG | 2.CR3 | 3.CR3 | 2.JPG | 3.JPG | 4.CR3 | 4.JPG"
+  expect grouped([raws, previews]) == "1.CR3 1.JPG | 2.CR3 | 3.CR3 | 2.JPG | 3.JPG | 4.CR3 4.JPG"
   expect group([previews, raws]).pictures[0].taken_at == clock("10:00:00.250")
+}
+
+test "loose files need a preview or an xmp file, and take their folder's namesakes along" {
+  raws = listing("raw", "1.CR3 2.CR3 3.CR3 4.CR3 5.CR3 6.CR3")
+  others = listing("other", "1.XmP 1.wav 2.CR3.xmp 3.wav 4.xmp.pp3 5.xmp/ 6.xmp 6.wav,,10:00")
+  expect grouped([raws, others])
+    == "1.CR3 1.XmP 1.wav | 2.CR3 2.CR3.xmp | 3.CR3 | 4.CR3 | 5.CR3 | 6.CR3"
+}
+
+test "only a picture takes loose files, and its time may come from its notes" {
+  video = listing("video", "1.mp4,,10:00 2.mp4,,10:00")
+  card = listing("card", "1.jpg 1.wav,,11:00 2.CR3/,,11:00")
+  expect grouped([video, card, listing("xmp", "1.xmp 2.xmp")]) == "1.jpg 1.wav 1.xmp"
+}
+
+test "loose files that name a camera join only that camera's picture" {
+  raws = listing("raw", "1.CR3,a 1.NEF,b 2.CR3 3.CR3,a 4.CR3,a 4.NEF,b")
+  previews = listing("jpg", "1.HEIC,B 1.JPG,A 2.JPG,a 3.JPG,b 4.JPG,a 4.xmp,b")
+  expect grouped([raws, previews])
+    == "1.CR3 1.JPG | 1.NEF 1.HEIC | 2.CR3 | 3.CR3 | 4.CR3 4.JPG 4.xmp | 4.NEF | 2.JPG | 3.JPG"
+}
+
+test "loose files give their picture no camera or old name" {
+  card = listing("card", "img.jpg img.xmp,r5,10:00")
+  expect group([listing("a", "IMG.heic,R5"), card]).pictures
+    == [Picture { base: "img", camera: "r5", taken_at: clock("10:00") }]
+}
+
+test "a loose preview that could be several pictures' is one of its own, in its folder's turn" {
+  expect grouped([listing("a", "1.CR3"), listing("b", "1.JPG 1.xmp"), listing("c", "1.NEF")])
+    == "1.CR3 | 1.JPG 1.xmp | 1.NEF"
 }
 
 test "the raw file's time is trusted first, and then the preview's" {
