@@ -27,11 +27,15 @@ pub fn start(take variables: List<exec.EnvVar> = []) -> exec.Child {
 }
 
 // Returns a client that's signed in as a new member.
-pub fn join(name: Str) -> web.Client {
+pub fn join(name: Str) -> web.Client { sign_in("/join", name) }
+
+pub fn log_in(name: Str) -> web.Client { sign_in("/login", name) }
+
+fn sign_in(path: Url, name: Str) -> web.Client {
   url = settings.url("URL") else panic("URL isn't set")
   var api = web.Client { site: web.site(url), timeout: 60s }
   body = json.object().put("name", name).put("password", "a long password").finish()
-  api.auth = web.bearer_from_secret(api.post_json<Joined>("/join", body).token, url)
+  api.auth = web.bearer_from_secret(api.post_json<Joined>(path, body).token, url)
   api
 }
 

@@ -1,0 +1,2 @@
+
+996558911 12759 21 2 9231
