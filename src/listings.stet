@@ -2,7 +2,6 @@
 import error
 import json { Json }
 import server/http { Request, Response, SignedIn }
-import server/private_rows { Private }
 import server/verbs { Verbs }
 import ./access
 import ./names { key_of }
@@ -49,7 +48,7 @@ fn put(
     var row = access.writer_for(state, tx, studio, :assistant).shoot(state, shoot)
     record(edit row, listing)
     state.save_shoot(studio, shoot, row)
-    state.listings.put((studio, shoot, folder), Private(studio, listing))
+    state.save_listing(studio, shoot, listing)
     http.json_of(200, ListingSummary { folder, file_count: listing.files.size })
   })
 }

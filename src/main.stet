@@ -30,6 +30,11 @@ claim never uses private_rows.read_as except [access.viewer_for, access.writer_f
 // Every plan is counted toward a limit before it's made.
 claim before planner.make(_, _, _) inside plans.create { rate.enforce returned _ }
 
+// All of a listing's files are counted toward a limit before it's saved.
+claim before state.State.save_listing(_, _, _, listing) inside listings.put {
+  rate.enforce(_, _, listing.files.size) returned _
+}
+
 fn add_routes(edit router: http.Router<Text>) {
   accounts.add_routes(edit router)
   studios.add_routes(edit router)

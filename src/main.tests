@@ -2,6 +2,7 @@
 import json
 import tasks
 import server/access_test { Customer }
+import server/rate
 import server/request_search
 import server/scenarios { Reply, TestClient, anonymous, as_user, day, kill, start, wait }
 import server/two_worlds
@@ -246,6 +247,91 @@ test "listings and corrections that are sent at the same time are all kept" with
     saved = team.owner.get(shoot)
     expect statuses == [200, 200, 200]
     expect saved.int_at("listings.size") == 2 and saved.int_at("clocks.size") == 1
+  })
+}
+
+// Unlike `main` itself, this keeps its counts where the scene does.
+fn main_with_shared_counts() -> u8 { main() }
+
+// Uses up the assistant's daily limit on listing, but for this many files.
+fn leave_room_for(team: Team, files: Int) {
+  limit = rate.Rate { name: "listed_files", n: 3_000_000, per: 24h }
+  expect rate.spend(limit, team.assistant_id, limit.n - files)
+}
+
+test "a listing past the daily limit changes nothing, wherever it's sent" with scenarios {
+  scenarios.run(main_with_shared_counts, () => {
+    team = open_studio()
+    (assistant, shoot) = (team.assistant, add_shoot(team))
+    leave_room_for(team, 3)
+    expect submit(assistant, shoot, "a", "1.jpg extras/").status() == 200
+    expect request_plan(assistant, shoot).status() == 201
+
+    own = "/studios/{assistant.post("/studios", `{"name":"Own"}`).text_at("id")}"
+    elsewhere = "{own}/shoots/{assistant.post("{own}/shoots", `{"title":"T"}`).text_at("id")}"
+    (target, folder) = each((shoot, "a"), (shoot, "b"), (elsewhere, "a"))
+    seen = [target, "{shoot}/listings/a", "{shoot}/plans"]
+    before = seen.map(path => assistant.get(path).body)
+
+    refused = submit(assistant, target, folder, "2.jpg 3.jpg")
+    expect refused.status() == 429 and refused.header("retry-after") != ""
+    expect seen.map(path => assistant.get(path).body) == before
+    expect submit(assistant, target, folder, "2.jpg").status() == 200
+    expect submit(team.owner, shoot, "a", "2.jpg 3.jpg").status() == 200
+  })
+}
+
+test "listed files count for 24 hours, whatever becomes of the listing" with scenarios {
+  scenarios.run(main_with_shared_counts, () => {
+    team = open_studio()
+    (assistant, shoot) = (team.assistant, add_shoot(team))
+    leave_room_for(team, 2)
+    match each(0..4) {
+      0 => expect submit(assistant, shoot, "a", "x.jpg X.JPG").status() == 422
+      1 => for _ in 0..2 {
+        client = assistant.with_header("idempotency-key", "k")
+        expect submit(client, shoot, "a", "1.jpg").status() == 200
+      }
+      2 => for files in ["1.jpg 2.jpg", ""] {
+        expect submit(assistant, shoot, "a", files).status() == 200
+      }
+      else => {
+        expect submit(assistant, shoot, "a", "1.jpg 2.jpg").status() == 200
+        expect assistant.delete("{shoot}/listings/a").status() == 204
+      }
+    }
+
+    wait(day - 1m)
+    expect submit(assistant, shoot, "a", "3.jpg").status() == 429
+    wait(2m)
+    expect submit(assistant, shoot, "a", "3.jpg").status() == 200
+  })
+}
+
+test "a retry past the daily limit gets the first reply" with scenarios {
+  scenarios.run(main_with_shared_counts, () => {
+    team = open_studio()
+    shoot = add_shoot(team)
+    leave_room_for(team, 1)
+    client = team.assistant.with_header("idempotency-key", "k")
+    first = submit(client, shoot, "a", "1.jpg")
+    retry = submit(client, shoot, "a", "1.jpg")
+    expect retry.status() == 200 and retry.body == first.body
+    expect submit(team.assistant, shoot, "a", "1.jpg").status() == 429
+  })
+}
+
+test "listings that are sent at the same time don't pass the daily limit" with scenarios {
+  scenarios.run(main_with_shared_counts, () => {
+    team = open_studio()
+    shoot = add_shoot(team)
+    leave_room_for(team, 2)
+    statuses = simulate(only: [], () => tasks.map_index(3, i => {
+      submit(team.assistant, shoot, "f{i}", "1.jpg").status()
+    }))
+
+    expect statuses.sorted() == [200, 200, 429]
+    expect team.owner.get(shoot).int_at("listings.size") == 2
   })
 }
 

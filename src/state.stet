@@ -166,6 +166,10 @@ pub fn State.save_shoot(edit self, studio: Str, id: Str, take shoot: Shoot) {
   @shoots.put((studio, id), Private(studio, Shoot { ..shoot, revision: shoot.revision + 1 }))
 }
 
+pub fn State.save_listing(edit self, studio: Str, shoot: Str, listing: SavedListing) {
+  @listings.put((studio, shoot, listing.folder), Private(studio, listing))
+}
+
 pub fn State.remove_shoot(edit self, studio: Str, id: Str, now: Moment) {
   @shoots.remove((studio, id))
   @sweeps.put((studio, id), now)
