@@ -12,8 +12,6 @@
   picture.
 - **Should a tie allow for a camera's counter starting again?** Here it doesn't, so IMG_0001 comes
   before an IMG_9999 that was taken in the same second.
-- **How much may one account store, and who may open one?** Here anyone may join. Plans are limited
-  by the day, but listings only by the quotas, so one account can upload enough to fill the disk.
 - **Do files move between folders?** Here they don't. Each folder is listed by itself, pictures are
   numbered across all of a shoot's folders, and each file is renamed where it is.
 - **Should a template that gives two pictures one name be refused?** Here it isn't. The later
@@ -67,6 +65,9 @@
 - The whole plan is refused if a placeholder has no value, or a name would be empty or over 255 bytes.
 - A plan's files count toward its maker's daily limit even if it's then refused, or is a retry. A
   restart clears those counts.
+- A listing's files count in the same way, toward a limit of their own, and replacing or deleting it
+  gives nothing back. One that's malformed, has over 30,000 files or is for a shoot that its sender
+  can't see is refused before it's counted. A retry past either limit still gets the first reply.
 - A required field is checked when a shoot is saved, so making a field required leaves older shoots
   alone. A field can't be deleted while a template or a shoot uses it.
 - An invitation lets in anyone with its code, for a week. It ends sooner if the owner makes another,

@@ -118,7 +118,11 @@ An error has an `error` code, a `message`, and often a `field` or `details`. A w
 
 A shoot may have 30,000 files in 100 folders, and 100 clock corrections. A studio may have 2,000
 shoots, 5,000 plans, 100 templates, 50 fields and 100 assistants, and a member may own 10 studios.
-A member may plan 3 million files in any 24 hours, and then gets 429.
+In any 24 hours a member may list 3 million files and plan 3 million, and past either gets 429.
+Subfolders count as files.
+
+**These limits are for each account, and anyone may join.** So a server that strangers can reach can
+still be filled.
 
 ## What's proved, and what's tested
 
@@ -153,7 +157,8 @@ Also proved:
   the owner changes a studio's fields and templates, and only its people its shoots and listings.
   Only the owner changes the studio itself, though someone may leave, or join while it has an
   invitation. The cleanup after a deletion checks as it runs that it has the right rows.
-- A plan is only made after a rate limit has let it through.
+- A plan is only made after a rate limit has let it through, and a listing is only saved by
+  `State.save_listing` after one has counted all of its files.
 
 Where those proofs stop, and only tests go on:
 - Which names count as the same, in any letter case, and which extensions are images.
@@ -168,7 +173,8 @@ Where those proofs stop, and only tests go on:
 - That a plan is made whenever one should be.
 - The routes' part: passing the shoot's listings and clocks to the planner, saving the plan, and
   sending it as JSON with its undo and `is_stale`.
-- How much the rate limit allows, and that one studio can't fill the memory or hold up others' writes.
+- How much the rate limits allow and whose count they use, and that one studio can't fill the memory
+  or hold up others' writes.
 - That an outsider learns nothing from a count or a refusal, invitations, and recovery from crashes.
 
 Checked as the server runs, and not proved: the quotas. Making a plan checks that its saved template

@@ -2,6 +2,7 @@
 import error
 import json { Json }
 import server/http { Request, Response, SignedIn }
+import server/rate
 import server/verbs { Verbs }
 import ./access
 import ./names { key_of }
@@ -13,6 +14,9 @@ const max_folders = 100
 
 // A plan is saved as one row, which at this size still fits if every name is as long as can be.
 const max_files = 30_000
+
+// This allows a member 100 of the largest listings, whether or not they replace each other.
+const listed_files = rate.Rate { name: "listed_files", n: 3_000_000, per: 24h }
 
 // For the routes that handle all of a folder's or a shoot's files at once.
 pub const bulk = http.Options { memory: 512 << 20, cpu: 5s }
@@ -42,6 +46,11 @@ fn put(
   _ = database.read(request, state => access.viewer_for(state, caller, studio).shoot(state, shoot))
   listing = SavedListing { folder: refusals.label("folder", folder), files: body.read().files }
   if listing.files.size > max_files { fail too_many_files() }
+  rate.enforce(listed_files, caller.id, listing.files.size) catch refusal {
+    // Only a write can tell whether this is a retry, which has to get the first reply.
+    return database.write(request, caller, (_, _) => fail refusal)
+  }
+
   request.compute(() => { _ = checked(listing) })
 
   database.write(request, caller, (state, tx) => {

@@ -2,7 +2,7 @@
 import json
 import tasks
 import server/access_test { Customer }
-import server/rate
+import server/rate { Rates }
 import server/request_search
 import server/scenarios { Reply, TestClient, anonymous, as_user, day, kill, start, wait }
 import server/two_worlds
@@ -250,17 +250,16 @@ test "listings and corrections that are sent at the same time are all kept" with
   })
 }
 
-// Unlike `main` itself, this keeps its counts where the scene does.
-fn main_with_shared_counts() -> u8 { main() }
-
-// Uses up the assistant's daily limit on listing, but for this many files.
+// Uses up the assistant's daily limit on listing, but for this many files. The test has to provide
+// `Rates`, or the server would keep counts of its own.
 fn leave_room_for(team: Team, files: Int) {
   limit = rate.Rate { name: "listed_files", n: 3_000_000, per: 24h }
   expect rate.spend(limit, team.assistant_id, limit.n - files)
 }
 
-test "a listing past the daily limit changes nothing, wherever it's sent" with scenarios {
-  scenarios.run(main_with_shared_counts, () => {
+test "a listing past the daily limit changes nothing, wherever it's sent"
+    with scenarios, Rates = rate.Meter.new() {
+  with_server(() => {
     team = open_studio()
     (assistant, shoot) = (team.assistant, add_shoot(team))
     leave_room_for(team, 3)
@@ -281,8 +280,9 @@ test "a listing past the daily limit changes nothing, wherever it's sent" with s
   })
 }
 
-test "listed files count for 24 hours, whatever becomes of the listing" with scenarios {
-  scenarios.run(main_with_shared_counts, () => {
+test "listed files count for 24 hours, whatever becomes of the listing"
+    with scenarios, Rates = rate.Meter.new() {
+  with_server(() => {
     team = open_studio()
     (assistant, shoot) = (team.assistant, add_shoot(team))
     leave_room_for(team, 2)
@@ -308,8 +308,8 @@ test "listed files count for 24 hours, whatever becomes of the listing" with sce
   })
 }
 
-test "a retry past the daily limit gets the first reply" with scenarios {
-  scenarios.run(main_with_shared_counts, () => {
+test "a retry past the daily limit gets the first reply" with scenarios, Rates = rate.Meter.new() {
+  with_server(() => {
     team = open_studio()
     shoot = add_shoot(team)
     leave_room_for(team, 1)
@@ -321,8 +321,9 @@ test "a retry past the daily limit gets the first reply" with scenarios {
   })
 }
 
-test "listings that are sent at the same time don't pass the daily limit" with scenarios {
-  scenarios.run(main_with_shared_counts, () => {
+test "listings that are sent at the same time don't pass the daily limit"
+    with scenarios, Rates = rate.Meter.new() {
+  with_server(() => {
     team = open_studio()
     shoot = add_shoot(team)
     leave_room_for(team, 2)
