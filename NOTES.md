@@ -1,23 +1,11 @@
 # Notes
 
 ## Open questions about the spec
-- **Which files are one picture?** The spec names a raw file, a preview and a notes file. Here every
-  file with the same base name goes along, whatever its extension, so that an unknown kind of
-  companion is never left behind. But a raw file whose extension isn't known, such as .eip, is only
-  renamed if it has a preview, and darktable's notes on a duplicate (I1_01.CR3.xmp) stay.
 - **Which camera counts if loose files name different ones?** Here it's chosen as a picture's is, so
   I1.JPG's camera outranks I1.xmp's, and they both join that camera's picture.
-- **Should two cameras of one model be told apart?** Here a camera is just the name in the listing,
-  so each body needs its own, or they share a correction and their IMG_0001s in a folder are one
-  picture.
-- **Should a tie allow for a camera's counter starting again?** Here it doesn't, so IMG_0001 comes
-  before an IMG_9999 that was taken in the same second.
-- **Do files move between folders?** Here they don't. Each folder is listed by itself, pictures are
-  numbered across all of a shoot's folders, and each file is renamed where it is.
-- **Should a template that gives two pictures one name be refused?** Here it isn't. The later
-  picture gets `-2`, the next `-3`, and so on.
-- **Who makes shoots and plans?** The spec doesn't say. Here assistants may, but only the owner
-  deletes them, since a deleted plan takes its undo with it.
+- **Should loose notes prefer a file beside them that they're named after?** Here they don't. So
+  I1.MOV.xmp leaves I1.MOV if another folder has an I1.MOV.jpg with a time, as it would if that were
+  in its own folder.
 
 ## Rules that must always hold
 1. No step renames a file onto a name in use, even one that differs only in letter case.
@@ -37,12 +25,18 @@
   a listing, its shoot's plans are refused until it's replaced.
 - A picture needs a raw file or a preview, known by its extension (src/names.stet). Other files,
   hidden files and names with no extension keep their names.
+- Every file of a picture's base name in its folder goes along, whatever its extension. So a raw file
+  of an unknown kind, such as .eip, is only renamed if it has a preview, and darktable's notes on a
+  duplicate (I1_01.CR3.xmp) stay.
 - A marked subfolder is never part of a picture, and nothing goes along with it. Otherwise it's like
   a file that stays: its name is in use, pictures avoid it, and it counts toward every limit on files.
   A camera or a time that's given for it has to be well formed and is read back, but has no effect.
 - A file that would otherwise stay goes with a picture's file in its folder if it's named after that,
   as I1.MOV.xmp is after I1.MOV. It gives the picture no time or camera.
-- Base names and cameras are matched in any letter case.
+- Base names and cameras are matched in any letter case. A camera is just its name in the listings, so
+  each body needs its own, or they share a correction and their IMG_0001s in a folder are one picture.
+- Files never move between folders. Pictures are numbered across all of a shoot's folders, and each
+  file is renamed where it is.
 - If the images of one base name in a folder name different cameras, they're different pictures. Every
   file of that name then has to name one of those cameras, or the listing is refused.
 - Files in different folders are one picture if their base name, camera and second of capture match.
@@ -55,14 +49,17 @@
 - A picture's time and camera come from its raw file, or else its preview, or else its notes. Each is
   taken from the first file that has it, and files of one kind go by name.
 - A camera with no correction is taken to be right. Pictures with no time go last. Ties go by camera,
-  and then by the old base name, shorter ones first.
+  and then by the old base name, shorter ones first. That doesn't allow for a camera's counter
+  starting again, so IMG_0001 comes before an IMG_9999 of the same time.
 - If a counter's highest number needs more digits than the template gives, all of its numbers get
   that many. Pictures with no time count as one day, and those with no camera as one camera.
-- New base names are unique across the whole shoot. A picture also gets `-2` if it would take what
-  comes before the first dot of a file that stays, or a name that Windows reserves, such as CON.
+- New base names are unique across the whole shoot. If a template gives two pictures one name, the
+  later gets `-2`, the next `-3`, and so on. A picture also gets `-2` if it would take what comes
+  before the first dot of a file that stays, or a name that Windows reserves, such as CON.
 - A new base name has no dot, no control character and none of `/ \ : * ? " < > |`. A template with
   one is refused, and in a value each becomes `_`. Spaces at either end are dropped.
 - The whole plan is refused if a placeholder has no value, or a name would be empty or over 255 bytes.
+- Anyone may join. Assistants may make shoots and plans, and only the owner deletes them.
 - A plan's files count toward its maker's daily limit even if it's then refused, or is a retry. A
   restart clears those counts.
 - A listing's files count in the same way, toward a limit of their own, and replacing or deleting it

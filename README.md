@@ -49,6 +49,10 @@ The Z8's clock was an hour fast, so its picture comes first. The plan's `folders
 - **List everything in each folder,** including subfolders and files that aren't photographs. A plan
   can only avoid the names that it was told about. Mark each subfolder with `"is_folder": true`, and
   it keeps its name. Unmarked, one called `01. Ceremony` would be renamed along with `01.jpg`.
+- Give each camera body its own name, even if two are the same model.
+- List times with their fractions of a second, as in `2027-06-12T14:00:00.250`, if the camera records
+  them. A camera's ties go by name, so if its counter starts again, `IMG_0001` comes before an
+  `IMG_9999` of the same time.
 - Run each folder's `steps` in order, and its `undo` in order to take them back. If you stopped after
   n steps, run just the last n of the undo.
 - A temporary name such as `renaming-1.tmp` appears only where files trade names in a ring, or a name
@@ -143,8 +147,8 @@ Proved, for every plan that's made (`planner.make`):
 
 Also proved:
 - Every raw file and preview is in a picture, a picture's images all had one base name, and its other
-  files' names began with that and a dot. Files of one base name in a folder are never parted, unless
-  they name different cameras and that name's images do too.
+  files' names began with that and a dot. No marked subfolder is in one. Files of one base name in a
+  folder are never parted, unless they name different cameras and that name's images do too.
 - If a file's base name is the whole name of a picture's file in its folder, or begins with that and
   a dot, it's in a picture too. So `I1.MOV.xmp` is never left behind by `I1.MOV`.
 - The step that places loose files puts them with the one picture that they could belong to, and never
@@ -157,8 +161,8 @@ Also proved:
   the owner changes a studio's fields and templates, and only its people its shoots and listings.
   Only the owner changes the studio itself, though someone may leave, or join while it has an
   invitation. The cleanup after a deletion checks as it runs that it has the right rows.
-- A plan is only made after a rate limit has let it through, and a listing is only saved by
-  `State.save_listing` after one has counted all of its files.
+- A plan is only made after a rate limit has let it through. The function that saves a listing is only
+  called after one has counted all of the listing's files.
 
 Where those proofs stop, and only tests go on:
 - Which names count as the same, in any letter case, and which extensions are images.
@@ -171,8 +175,9 @@ Where those proofs stop, and only tests go on:
   and which suffix a duplicate name gets.
 - That a new name has at most 255 bytes, and isn't one that Windows reserves.
 - That a plan is made whenever one should be.
-- The routes' part: passing the shoot's listings and clocks to the planner, saving the plan, and
-  sending it as JSON with its undo and `is_stale`.
+- The routes' part: passing the shoot's listings, their marks and its clocks to the planner, saving
+  the plan, and sending it as JSON with its undo and `is_stale`. Also that data from the last release
+  reads as it did.
 - How much the rate limits allow and whose count they use, and that one studio can't fill the memory
   or hold up others' writes.
 - That an outsider learns nothing from a count or a refusal, invitations, and recovery from crashes.
