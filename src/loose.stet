@@ -102,6 +102,7 @@ spec fn are_owners(owners: Map<Wanted, List<Size>>, clusters: [Cluster], count: 
 
 // Moves loose files to their picture's cluster, which leaves their own empty. The clusters keep
 // their order, which settles the last ties, and their pictures, so loose files give those nothing.
+// Here and in `clusters_of`, `listings` is only for the claims.
 fn join_loose(take clusters: List<Cluster>, listings: [Listing]) -> List<Cluster> {
   proved require every cluster in clusters { cluster.is_whole_in(listings) }
   claim every cluster in result { cluster.is_whole_in(listings) }

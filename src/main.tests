@@ -396,6 +396,7 @@ test "a marked subfolder keeps its name, and its mark" with scenarios {
     sent = body.replace(`"R5"`, each(`"R5"`, `"R5","is_folder":false`))
     expect team.owner.put("{shoot}/listings/top", sent).status() == 200
     expect team.owner.get("{shoot}/listings/top").body == body
+    expect team.owner.get(shoot).int_at("listings.0.file_count") == 3
 
     for (pattern, base) in [(`{client}_{counter}`, "Lee"), (`{date}_{counter}`, "20270612")] {
       plan = plan_with(team, shoot, pattern)

@@ -99,6 +99,13 @@ test "a loose preview that could be several pictures' is one of its own, in its 
     == "1.CR3 | 1.JPG 1.xmp | 1.NEF"
 }
 
+test "loose notes join a picture of their base name before a file that they're named after" {
+  card = listing("a", "1.CR3 1.MOV 1.MOV.xmp")
+  expect grouped([card, listing("stills", "1.MOV.jpg")]) == "1.CR3 1.MOV 1.MOV.xmp | 1.MOV.jpg"
+  expect grouped([card, listing("stills", "1.MOV.jpg,,10:00")])
+    == "1.MOV.xmp 1.MOV.jpg | 1.CR3 1.MOV"
+}
+
 test "the raw file's time is trusted first, and then the preview's" {
   card = listing("card", "1.xmp,,20:00 1.jpg,a,11:00 1.nef,,10:00 2.xmp,,20:00 2.jpg,,12:00 2.nef")
   expect group([card]).pictures == [
