@@ -1,22 +1,28 @@
 # Notes
 
 ## Open questions about the spec
-- **Which camera counts if loose files name different ones?** Here it's chosen as a picture's is, so
-  I1.JPG's camera outranks I1.xmp's, and they both join that camera's picture.
-- **Should loose notes prefer a file beside them that they're named after?** Here they don't. So
-  I1.MOV.xmp leaves I1.MOV if another folder has an I1.MOV.jpg with a time, as it would if that were
-  in its own folder.
+- **Is a run that's undone and recorded again the same run?** Here it is, since it gives the same
+  names. So a plan that was made after it can be run again too.
+- **Should a run be refused if something that it renames has since been marked as a subfolder?** Here
+  it isn't. Only names are compared, and the steps have already been run, so the entry takes its new
+  name and keeps its mark.
 
 ## Rules that must always hold
 1. No step renames a file onto a name in use, even one that differs only in letter case.
 2. A picture's companion files always share the same base name, and no other file is given it.
 3. Running a plan and then its undo restores every original name exactly.
-4. Pictures are numbered in the order of their corrected times, with no number skipped or repeated.
-5. A saved plan never changes, so its undo still works after the listings or the template have.
+4. A plan numbers its pictures in the order of their corrected times, with no number skipped or
+   repeated.
+5. A saved plan's steps and undo never change, so its undo still works after the listings or the
+   template have.
 6. Only a studio's own people see or change its data, and only its owner defines fields and templates.
 7. No step renames a marked subfolder, or renames anything onto its name.
 8. Loose files get the base name of the one picture that they could belong to, and are never given to
    one of several.
+9. A plan that keeps names never renames a kept picture's file, and never gives a picture a base name
+   or a `number` that the series has used.
+10. Recording changes all of a plan's listings or none, and recording a run and then its undo gives
+    them back exactly.
 
 ## Other rules
 - Names also count as the same if they differ only in how an accent is typed, or as ß and SS do, or
@@ -46,6 +52,10 @@
   exactly one. If they name a camera, only that camera's pictures count, and not those with no camera.
   They give it no time, camera or `{original}`. With no such picture, or several, loose files with a
   preview are a picture of their own, and others are like any notes with no picture.
+- If loose files name different cameras, theirs is chosen as a picture's is. So I1.JPG's camera
+  outranks I1.xmp's, and they both join that camera's picture.
+- Loose notes don't prefer a file beside them that they're named after. So I1.MOV.xmp leaves I1.MOV if
+  another folder has an I1.MOV.jpg with a time, as it would if that were in its own folder.
 - A picture's time and camera come from its raw file, or else its preview, or else its notes. Each is
   taken from the first file that has it, and files of one kind go by name.
 - A camera with no correction is taken to be right. Pictures with no time go last. Ties go by camera,
@@ -65,6 +75,14 @@
 - A listing's files count in the same way, toward a limit of their own, and replacing or deleting it
   gives nothing back. One that's malformed, has over 30,000 files or is for a shoot that its sender
   can't see is refused before it's counted. A retry past either limit still gets the first reply.
+- Recording a run or an undo counts all of the plan's files toward the limit on listing, renamed or
+  not, and even if it's then out of step or is a retry.
+- Recording compares names exactly, so one that's listed in another letter case is out of step. It
+  doesn't check cameras. If an undo brings two cameras' images back to one base name, and a file of
+  that name has been listed with neither, the shoot's plans are refused until that listing is replaced.
+- A kept picture needs no time or value, so it never gets a plan refused.
+- If the series has no pictures, numbers start at `first_number`, or else at 1. They may carry on past
+  the highest `first_number` that can be asked for.
 - A required field is checked when a shoot is saved, so making a field required leaves older shoots
   alone. A field can't be deleted while a template or a shoot uses it.
 - An invitation lets in anyone with its code, for a week. It ends sooner if the owner makes another,
