@@ -1,8 +1,8 @@
 // Runs drawn shoots' plans on a pretend disk, and judges them by the spec's words and the model.
 import unicode
 import zone { LocalTime }
-import ./names { FileName }
-import ./pictures { File, Listing }
+import ./outcomes
+import ./pictures { ListedFile, Listing, SavedListing }
 import ./planner { Naming, Place, Plan }
 import ./renames { Step }
 import ./samples
@@ -35,17 +35,24 @@ fn time_at(ms: Int) -> LocalTime {
 
 fn place_of(file: DrawnFile) -> Place { Place { folder: "{file.folder}", name: file.name() } }
 
-fn listed(files: [DrawnFile]) -> List<Listing> {
+// `disk` has each drawn file's name.
+fn saved(files: [DrawnFile], disk: [Text]) -> List<SavedListing> {
   folders.map(folder => {
-    here = files.filter(file => file.folder == folder).map(file => File {
-      name: FileName(file.name()),
-      camera: file.camera_text(),
-      taken_at: file.ms().map(time_at),
-      is_folder: file.is_folder(),
-    })
-
-    Listing("{folder}", here)
+    here = List.filled_by(files.size, at => at).filter(at => files[at].folder == folder)
+    SavedListing {
+      folder: "{folder}",
+      files: here.map(at => ListedFile {
+        name: disk[at],
+        camera: files[at].camera_text(),
+        taken_at: files[at].ms().map(time_at),
+        is_folder: files[at].is_folder(),
+      }),
+    }
   })
+}
+
+fn listed(files: [DrawnFile]) -> List<Listing> {
+  saved(files, files.map(file => file.name())).map(listing => listing.checked())
 }
 
 // Takes out the files that a listing has to be refused for, and sees that it is.
@@ -152,6 +159,15 @@ fn run(edit disk: List<Text>, files: [DrawnFile], folder: Str, step: Step) {
   disk[source] = step.to
 }
 
+// Recording has to agree with the pretend disk.
+fn check_recording(plan: Plan, before: [SavedListing], after: [SavedListing]) {
+  (ran, undone) = (outcomes.of_plan(plan, :run), outcomes.of_plan(plan, :undo))
+  for at, listing in before {
+    expect ran[at].applied_to(listing) == after[at]
+    expect undone[at].applied_to(after[at]) == listing
+  }
+}
+
 fn check_steps(files: [DrawnFile], ordered: [Companions], plan: Plan) {
   original = files.map(file => file.name())
   var disk = copy original
@@ -173,6 +189,7 @@ fn check_steps(files: [DrawnFile], ordered: [Companions], plan: Plan) {
     }
   }
 
+  check_recording(plan, saved(files, original), saved(files, disk))
   for folder in plan.folders {
     for step in renames.undo(folder.steps) { run(edit disk, files, folder.folder, step) }
   }
