@@ -16,7 +16,7 @@ const max_folders = 100
 const max_files = 30_000
 
 // This allows a member 100 of the largest listings, whether or not they replace each other.
-const listed_files = rate.Rate { name: "listed_files", n: 3_000_000, per: 24h }
+pub const listed_files = rate.Rate { name: "listed_files", n: 3_000_000, per: 24h }
 
 // For the routes that handle all of a folder's or a shoot's files at once.
 pub const bulk = http.Options { memory: 512 << 20, cpu: 5s }

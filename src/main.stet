@@ -18,6 +18,7 @@ import ./listings
 import ./planner
 import ./plans
 import ./refusals
+import ./runs
 import ./schemes
 import ./shoots
 import ./state { database }
@@ -31,8 +32,8 @@ claim never uses private_rows.read_as except [access.viewer_for, access.writer_f
 claim before planner.make(_, _, _) inside plans.create { rate.enforce returned _ }
 
 // All of a listing's files are counted toward a limit before it's saved.
-claim before state.State.save_listing(_, _, _, listing) inside listings.put {
-  rate.enforce(_, _, listing.files.size) returned _
+claim before state.State.save_listing(_, _, _, listing) inside listings.put, runs.record {
+  any rate.enforce(_, _, counted) returned _ { listing.files.size <= counted }
 }
 
 fn add_routes(edit router: http.Router<Text>) {
@@ -42,6 +43,7 @@ fn add_routes(edit router: http.Router<Text>) {
   shoots.add_routes(edit router)
   listings.add_routes(edit router)
   plans.add_routes(edit router)
+  runs.add_routes(edit router)
   router.health("/healthz", () => true)
 }
 

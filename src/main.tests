@@ -336,8 +336,9 @@ test "listings that are sent at the same time don't pass the daily limit"
   })
 }
 
-fn request_plan(client: TestClient, shoot: Str) -> Reply {
-  client.post("{shoot}/plans", `{"template":"wedding"}`)
+// `options` are more members of its JSON, each after a comma.
+fn request_plan(client: TestClient, shoot: Str, options: Str = "") -> Reply {
+  client.post("{shoot}/plans", `{"template":"wedding"` + options + "}")
 }
 
 test "a plan has its steps and their undo, and outlasts what it was made from" with scenarios {
@@ -506,6 +507,140 @@ test "after any edit, a retry gets the plan that was saved, which says if it's s
   })
 }
 
+const first_card = "I1.CR3,R5,10:00 I1.xmp I2.CR3,R5,11:00 edits/"
+const first_card_renamed = "Lee_0001.CR3,R5,10:00 Lee_0001.xmp Lee_0002.CR3,R5,11:00 edits/"
+
+// A shoot whose folder a has `first_card`, and the path of a plan of that.
+data Wedding { team: Team, shoot: Text, plan: Text }
+
+fn new_wedding(pattern: Str = `{client}_{counter}`) -> Wedding {
+  team = open_studio()
+  shoot = add_shoot(team)
+  _ = team.owner.put("{team.path}/templates/wedding", object("pattern", pattern))
+  expect submit(team.owner, shoot, "a", first_card).status() == 200
+  plan = add_plan(team.owner, shoot)
+  Wedding { team, shoot, plan }
+}
+
+// Returns the new plan's path.
+fn add_plan(client: TestClient, shoot: Str, options: Str = "") -> Text {
+  "{shoot}/plans/{request_plan(client, shoot, options).text_at("id")}"
+}
+
+fn run_plan(client: TestClient, plan: Str) -> Reply { client.post("{plan}/run", "") }
+
+fn undo_plan(client: TestClient, plan: Str) -> Reply { client.post("{plan}/undo", "") }
+
+fn is_listed(client: TestClient, shoot: Str, folder: Str, files: Str) -> Bool {
+  client.get("{shoot}/listings/{folder}").json_at("files") == json.encode(samples.files(files))
+}
+
+fn is_out_of_step(reply: Reply, why: Str) -> Bool {
+  reply.status() == 409
+    and reply.text_at("error") == "out_of_step"
+    and reply.text_at("message").contains(why)
+}
+
+test "a recorded run renames the listing, and is in force until its undo is recorded"
+    with scenarios {
+  with_server(() => {
+    Wedding { team, shoot, plan } = new_wedding()
+    Team { owner, assistant, .. } = team
+    (other, steps) = (add_plan(owner, shoot), owner.get(plan).json_at("folders"))
+    ran = run_plan(assistant, plan)
+    expect ran.status() == 200 and ran.json_at("is_run") == "true"
+    expect is_listed(owner, shoot, "a", first_card_renamed)
+
+    both = owner.get("{shoot}/plans")
+    expect both.json_at("items.1") == ran.body and both.json_at("items.0.is_run") == "false"
+    expect [plan, other].all(it => owner.get(it).json_at("is_stale") == "true")
+    expect is_out_of_step(run_plan(owner, plan), "already in force")
+    expect is_out_of_step(run_plan(owner, other), "aren't the same")
+    expect is_out_of_step(undo_plan(owner, other), "no run in force")
+    kept = owner.delete(plan)
+    expect kept.status() == 409 and kept.text_at("error") == "is_run"
+    expect assistant.delete(plan).status() == 403
+
+    kill()
+    start([])
+    undone = undo_plan(assistant, plan)
+    expect undone.status() == 200 and undone.json_at("is_run") == "false"
+    expect is_listed(owner, shoot, "a", first_card)
+    expect owner.get(plan).json_at("folders") == steps
+    expect owner.delete(plan).status() == 204
+    expect run_plan(owner, other).status() == 200
+    expect owner.delete(shoot).status() == 204
+    expect undo_plan(owner, other).status() == 404
+  })
+}
+
+test "a stale plan's run is recorded, but not an undo once its folder has other names"
+    with scenarios {
+  with_server(() => {
+    Wedding { team, shoot, plan } = new_wedding()
+    owner = team.owner
+    _ = owner.put("{shoot}/clocks/R5", `{"offset_seconds":60}`)
+    _ = submit(owner, shoot, "b", "D1.NEF")
+    expect run_plan(sign_up("bo"), plan).status() == 404
+    expect run_plan(owner, plan).status() == 200
+    expect is_listed(owner, shoot, "b", "D1.NEF")
+
+    _ = submit(owner, shoot, "a", "{first_card_renamed} Lee_0002.xmp")
+    _ = add_plan(owner, shoot)
+    seen = [shoot, "{shoot}/listings/a", "{shoot}/plans"]
+    before = seen.map(path => owner.get(path).body)
+    expect is_out_of_step(undo_plan(owner, plan), "names")
+    expect seen.map(path => owner.get(path).body) == before
+  })
+}
+
+test "recording needs each folder's exact names, in any order, and changes all or none"
+    with scenarios {
+  with_server(() => {
+    Wedding { team, shoot, .. } = new_wedding()
+    owner = team.owner
+    _ = submit(owner, shoot, "b", "D1.NEF,Z8,12:00 todo.txt")
+    plan = add_plan(owner, shoot)
+    for files in ["D1.NEF", "D1.NEF TODO.txt", "D1.NEF todo.txt D2.NEF"] {
+      _ = submit(owner, shoot, "b", files)
+      refused = run_plan(owner, plan)
+      expect is_out_of_step(refused, "names") and refused.text_at("details.folder") == "b"
+    }
+
+    _ = owner.delete("{shoot}/listings/b")
+    expect is_out_of_step(run_plan(owner, plan), "no longer listed")
+    expect is_listed(owner, shoot, "a", first_card)
+
+    _ = submit(owner, shoot, "b", "todo.txt D1.NEF,X,09:00")
+    expect run_plan(owner, plan).status() == 200
+    expect is_listed(owner, shoot, "b", "todo.txt Lee_0003.NEF,X,09:00")
+  })
+}
+
+// These plans have no steps, so only the runs in force can tell them apart.
+test "runs are undone last first, and a plan only follows the runs that it was made after"
+    with scenarios {
+  with_server(() => {
+    Wedding { team, shoot, plan: first } = new_wedding(`{original}`)
+    (owner, rival) = (team.owner, add_plan(team.owner, shoot))
+    _ = run_plan(owner, first)
+    second = add_plan(owner, shoot)
+    expect run_plan(owner, second).json_at("is_stale") == "true"
+    expect is_out_of_step(undo_plan(owner, first), "later run")
+    expect owner.delete(first).text_at("error") == "is_run"
+
+    third = add_plan(owner, shoot)
+    expect undo_plan(owner, second).status() == 200
+    expect owner.get(third).json_at("is_stale") == "true"
+    expect undo_plan(owner, first).status() == 200
+    expect is_out_of_step(run_plan(owner, second), "aren't the same")
+    expect run_plan(owner, rival).status() == 200
+    expect is_out_of_step(run_plan(owner, second), "aren't the same")
+    expect undo_plan(owner, rival).status() == 200
+    expect [first, second, third].map(plan => run_plan(owner, plan).status()) == [200, 200, 200]
+  })
+}
+
 test "a deleted studio is gone, even if the server stops at once" with scenarios {
   with_server(() => {
     team = open_studio()
@@ -609,6 +744,7 @@ fn set_up_customer(name: Str) -> Customer {
   times = `{"camera_time":"2027-06-12T14:05","true_time":"2027-06-12T14:03"}`
   _ = assistant.put("{shoot}/clocks/{name}cam", times)
   _ = submit(assistant, shoot, "{name}card", "{name}.jpg,{name}cam,14:00 {name}.xmp")
+  _ = run_plan(assistant, add_plan(assistant, shoot))
   _ = request_plan(assistant, shoot)
   (spare, session) = (sign_up("{name}spare"), log_in(name))
   spare_id = hire(owner, path, spare)

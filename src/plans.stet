@@ -26,7 +26,7 @@ pub fn add_routes(edit router: http.Router<Text>) {
   })
 }
 
-data Summary is Json {
+pub data Summary {
   id: Text,
   created_at: Moment,
   template: Text,
@@ -35,13 +35,25 @@ data Summary is Json {
   step_count: Int,
   unused_clocks: List<Text>,
   is_stale: Bool,
+  is_run: Bool,
 }
 
-fn summarize(id: Str, record: PlanRecord, shoot: Shoot) -> Summary {
+pub Summary is Json
+
+pub fn summarize(id: Str, record: PlanRecord, shoot: Shoot) -> Summary {
   PlanRecord { created_at, template, pattern, picture_count, step_count, unused_clocks, .. } =
     record
-  is_stale = record.revision != shoot.revision
-  Summary { id, created_at, template, pattern, picture_count, step_count, unused_clocks, is_stale }
+  Summary {
+    id,
+    created_at,
+    template,
+    pattern,
+    picture_count,
+    step_count,
+    unused_clocks,
+    is_stale: record.revision != shoot.revision,
+    is_run: shoot.is_run(id),
+  }
 }
 
 data NewPlan is Json { template: Text, first_number: FirstNumber = 1 }
@@ -129,6 +141,7 @@ fn draft(sources: Sources, new: NewPlan, now: Moment) -> (PlanRecord, Plan) {
     picture_count: plan.pictures.size,
     step_count: plan.folders.sum(folder => folder.steps.size),
     unused_clocks: unused_clocks(row, plan),
+    follows: row.latest_run(),
   }
 
   (record, plan)
@@ -209,7 +222,15 @@ fn delete(
   plan: Str,
 ) -> Response {
   database.write(request, caller, (state, tx) => {
-    _ = access.writer_for(state, tx, studio, :owner).plan_record(state, shoot, plan)
+    viewer = access.writer_for(state, tx, studio, :owner)
+    _ = viewer.plan_record(state, shoot, plan)
+    if viewer.shoot(state, shoot).is_run(plan) {
+      fail error.conflict(
+        "This plan's run is in force, so its undo has to be kept.",
+        code: "is_run",
+      )
+    }
+
     state.plans.remove((studio, shoot, plan))
     state.plan_contents.remove((studio, shoot, plan))
     http.empty(204)

@@ -78,14 +78,20 @@ pub fn SavedTemplate.parsed(self) -> Template {
 }
 
 // `values` are those of the studio's fields, by name, and `file_counts` has each listed folder.
-// `revision` counts the edits to the shoot, its clocks and its listings.
+// `revision` counts the edits to the shoot, its clocks and its listings. `runs` has the ids of the
+// plans whose runs are in force, oldest first.
 pub data Shoot {
   title: Title,
   values: Map<Text, Text>,
   clocks: List<Correction> = [],
   file_counts: Map<Text, Int> = Map(),
   revision: Int = 0,
+  runs: List<Text> = [],
 }
+
+pub fn Shoot.is_run(self, plan: Str) -> Bool { @runs.has(plan) }
+
+pub fn Shoot.latest_run(self) -> Text? { @runs.last() }
 
 pub Shoot is store.Row {
   version = 2
@@ -109,7 +115,8 @@ pub ShootIndexes is store.Indexes<(Text, Text), Private<Shoot>> {
   }
 }
 
-// What a list shows of a plan. `revision` is the shoot's, as the plan saw it.
+// What a list shows of a plan. `revision` is the shoot's, as the plan saw it, and `follows` was
+// then its latest run in force.
 pub data PlanRecord {
   created_at: Moment,
   template: Text,
@@ -118,6 +125,7 @@ pub data PlanRecord {
   picture_count: Int,
   step_count: Int,
   unused_clocks: List<Text>,
+  follows: Text? = none,
 }
 
 // A deleted shoot may have too much on disk to remove in one change, so `sweep` does it in steps.

@@ -10,6 +10,11 @@ const old_data = embed "old_release/data/"
 // What that build sent for the plan.
 const old_plan: [u8] = embed "old_release/plan.json"
 
+// That, with the fields that have been added since.
+fn old_plan_today() -> List<u8> {
+  old_plan.replace(`"is_stale":false`, `"is_stale":false,"is_run":false`)
+}
+
 const listings: List<(Text, Text)> = [
   ("jpg", `{"files":[{"name":"I1.JPG"}]}`),
   ("xmp", `{"files":[{"name":"I1.xmp"},{"name":"I1.xmp.bak"}]}`),
@@ -53,6 +58,6 @@ fn main() {
   }
 
   check_new_plan(json.decode<Plan>(shoot.call("GET", "plans", shoot.make_plan())))
-  if shoot.call("GET", "plans", saved) != old_plan { panic("a saved plan has changed") }
+  if shoot.call("GET", "plans", saved) != old_plan_today() { panic("a saved plan has changed") }
   _ = take server
 }

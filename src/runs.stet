@@ -1,0 +1,114 @@
+// The routes that record that a plan, or its undo, has been run.
+import error
+import server/http { Request, Response, SignedIn }
+import server/rate
+import server/verbs { Verbs }
+import ./access { Viewer }
+import ./listings
+import ./outcomes { Direction, Outcome }
+import ./pictures { SavedListing }
+import ./plans
+import ./refusals
+import ./state { database, PlanRecord, Shoot, State }
+
+pub fn add_routes(edit router: http.Router<Text>) {
+  router.with(listings.bulk, group => {
+    group.write("POST /studios/:studio/shoots/:shoot/plans/:plan/run", run)
+    group.write("POST /studios/:studio/shoots/:shoot/plans/:plan/undo", undo)
+  })
+}
+
+fn run(caller: SignedIn<Text>, request: Request, studio: Str, shoot: Str, plan: Str) -> Response {
+  record(caller, request, studio, shoot, plan, :run)
+}
+
+fn undo(caller: SignedIn<Text>, request: Request, studio: Str, shoot: Str, plan: Str) -> Response {
+  record(caller, request, studio, shoot, plan, :undo)
+}
+
+// A saved plan never changes, so its steps are followed before the change, and other writers don't
+// wait for that. Whatever can change is checked inside it.
+fn record(
+  caller: SignedIn<Text>,
+  request: Request,
+  studio: Str,
+  shoot: Str,
+  plan: Str,
+  direction: Direction,
+) -> Response {
+  expected = prepare(caller, request, studio, shoot, plan, direction) catch refusal {
+    // Only a write can tell whether this is a retry, which has to get the first reply.
+    return database.write(request, caller, (_, _) => fail refusal)
+  }
+
+  database.write(request, caller, (state, tx) => {
+    viewer = access.writer_for(state, tx, studio, :assistant)
+    saved = viewer.plan_record(state, shoot, plan)
+    var row = viewer.shoot(state, shoot)
+    take_turn(edit row, plan, saved, direction)
+    for outcome in expected {
+      state.save_listing(studio, shoot, renamed(state, viewer, shoot, row, outcome))
+    }
+
+    state.save_shoot(studio, shoot, row)
+    http.json_of(200, plans.summarize(plan, saved, viewer.shoot(state, shoot)))
+  })
+}
+
+fn prepare(
+  caller: SignedIn<Text>,
+  request: Request,
+  studio: Str,
+  shoot: Str,
+  plan: Str,
+  direction: Direction,
+) -> List<Outcome> {
+  expected = database.read(request, state => {
+    outcomes.of_plan(access.viewer_for(state, caller, studio).plan(state, shoot, plan), direction)
+  })
+
+  rate.enforce(listings.listed_files, caller.id, expected.sum(outcome => outcome.new_names.size))
+  expected
+}
+
+// Puts the plan's run in force, or ends it.
+fn take_turn(edit shoot: Shoot, id: Str, plan: PlanRecord, direction: Direction) {
+  match direction {
+    :run => {
+      if shoot.is_run(id) { fail out_of_step("This plan's run is already in force.") }
+
+      // Each run only ever follows the one that its plan names, so the earlier ones match too.
+      if shoot.latest_run() != plan.follows {
+        fail out_of_step("The runs in force aren't the same as when this plan was made.")
+      }
+
+      shoot.runs.push(id)
+    }
+    :undo => {
+      if not shoot.is_run(id) { fail out_of_step("This plan has no run in force.") }
+      if shoot.latest_run() != id { fail out_of_step("A later run has to be undone first.") }
+      _ = shoot.runs.pop()
+    }
+  }
+}
+
+fn renamed(state: State, viewer: Viewer, id: Str, shoot: Shoot, outcome: Outcome) -> SavedListing {
+  details: List<(Text, Text)> = [("folder", outcome.folder)]
+  file_count = shoot.file_counts.get(outcome.folder)
+    else fail out_of_step("One of the plan's folders is no longer listed.", details)
+
+  // The count comes first, so that a small plan can't hold up other writers with a large listing.
+  if file_count == outcome.new_names.size
+      and outcome.applied_to(viewer.listing(state, id, outcome.folder)) is some(listing) {
+    return listing
+  }
+
+  fail out_of_step(
+    "A folder's names aren't those that the plan was made from, or for an undo, that its run left.",
+    details,
+  )
+}
+
+fn out_of_step(message: Literal, details: [(Text, Text)] = []) -> error.Error {
+  refusals.new(409, "out_of_step", message, details)
+}
