@@ -641,6 +641,77 @@ test "runs are undone last first, and a plan only follows the runs that it was m
   })
 }
 
+test "recording counts all of a plan's files toward the daily limit, even if it's out of step"
+    with scenarios, Rates = rate.Meter.new() {
+  with_server(() => {
+    Wedding { team, shoot, plan } = new_wedding()
+    assistant = team.assistant
+    leave_room_for(team, 3 * 4 + 3)
+    expect undo_plan(assistant, plan).status() == 409
+    expect run_plan(assistant, plan).status() == 200
+    client = assistant.with_header("idempotency-key", "k")
+    first = undo_plan(client, plan)
+    expect first.status() == 200
+
+    expect run_plan(assistant, plan).status() == 429
+    expect is_listed(assistant, shoot, "a", first_card)
+    expect undo_plan(client, plan).body == first.body
+    expect submit(assistant, shoot, "b", "1.jpg 2.jpg 3.jpg").status() == 200
+    expect submit(assistant, shoot, "c", "1.jpg").status() == 429
+    expect run_plan(team.owner, plan).status() == 200
+  })
+}
+
+test "of two runs, a deletion and a new listing at the same time, only those that agree are saved"
+    with scenarios {
+  with_server(() => {
+    Wedding { team, shoot, plan } = new_wedding()
+    Team { owner, assistant, .. } = team
+    rival = each(0..4)
+    other = add_plan(owner, shoot, `,"first_number":5`)
+    statuses = simulate(only: [], () => tasks.map_index(2, i => match (i, rival) {
+      (0, _) => run_plan(assistant, plan).status()
+      (_, 0) => run_plan(owner, other).status()
+      (_, 1) => owner.delete(plan).status()
+      (_, 2) => submit(owner, shoot, "a", "new.jpg").status()
+      else => owner.put("{shoot}/clocks/R5", `{"offset_seconds":1}`).status()
+    }))
+
+    left: Text = match (rival, statuses[0], statuses[1]) {
+      (0 | 1, 200, 409) | (3, 200, 200) => first_card_renamed
+      (0, 409, 200) => first_card_renamed.replace("0001", "0005").replace("0002", "0006")
+      (1, 404, 204) => first_card
+      (2, 200 | 409, 200) => "new.jpg"
+      else => panic("no order of the two gives those replies")
+    }
+
+    expect is_listed(owner, shoot, "a", left)
+    expect owner.get(plan).contains(`"is_run":true`) == (statuses[0] == 200)
+  })
+}
+
+test "whatever fails, recording changes all of a plan's listings or none, and a retry finishes it"
+    with scenarios {
+  set_time_limit(2m)
+  with_server(() => {
+    Wedding { team, shoot, .. } = new_wedding()
+    owner = team.owner
+    _ = submit(owner, shoot, "b", "D1.NEF")
+    plan = add_plan(owner, shoot)
+    is_undo = each(false, true)
+    if is_undo { _ = run_plan(owner, plan) }
+
+    client = team.assistant.with_header("idempotency-key", "k")
+    path = if is_undo { "{plan}/undo" } else { "{plan}/run" }
+    reply = simulate(() => client.post(path, ""))
+    is_run = owner.get(plan).json_at("is_run") == "true"
+    if reply.end is :status(200) { expect is_run != is_undo }
+    expect is_listed(owner, shoot, "a", if is_run { first_card_renamed } else { first_card })
+    expect is_listed(owner, shoot, "b", if is_run { "Lee_0003.NEF" } else { "D1.NEF" })
+    expect client.post(path, "").json_at("is_run") == "{not is_undo}"
+  })
+}
+
 test "a deleted studio is gone, even if the server stops at once" with scenarios {
   with_server(() => {
     team = open_studio()

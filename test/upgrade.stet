@@ -1,19 +1,18 @@
-// Starts the server on what the last build without subfolders or loose files saved. That's one
-// member with one shoot, its three listings, and a plan from the template {client}_{counter}.
+// Starts the server on what earlier builds saved. Each has one member with one shoot, and a plan
+// from the template {client}_{counter}. old_release is from the last build without subfolders or
+// loose files, and before_runs from the last that couldn't record runs.
+import exec
 import io
 import json { Json }
 import web
 import ./support/studio { Shoot, log_in, start }
 
-const old_data = embed "old_release/data/"
+const old_release = embed "old_release/data/"
+const before_runs = embed "before_runs/data/"
 
-// What that build sent for the plan.
-const old_plan: [u8] = embed "old_release/plan.json"
-
-// That, with the fields that have been added since.
-fn old_plan_today() -> List<u8> {
-  old_plan.replace(`"is_stale":false`, `"is_stale":false,"is_run":false`)
-}
+// What those builds sent for their plans.
+const old_release_plan: [u8] = embed "old_release/plan.json"
+const before_runs_plan: [u8] = embed "before_runs/plan.json"
 
 const listings: List<(Text, Text)> = [
   ("jpg", `{"files":[{"name":"I1.JPG"}]}`),
@@ -43,21 +42,45 @@ fn check_new_plan(plan: Plan) {
   }
 }
 
-fn main() {
-  io.make_folders("data")
-  for (name, bytes) in old_data { io.save("data/{name}", bytes) }
+// Runs `check` on the one shoot in this data, and the id of its one plan.
+fn with_old_data<E>(folder: Literal, files: [(Str, [u8])], check: fn(Shoot, Str) fails E) {
+  io.make_folders("{folder}")
+  for (name, bytes) in files { io.save("{folder}/{name}", bytes) }
 
-  server = start()
+  var server = start([exec.EnvVar { name: "DATA", value: "{folder}" }])
   api = log_in("ann")
   studio = first_id(api, "/studios")
   id = first_id(api, "/studios/{studio}/shoots")
-  saved = first_id(api, "/studios/{studio}/shoots/{id}/plans")
-  shoot = Shoot { api, studio, id }
+  plan = first_id(api, "/studios/{studio}/shoots/{id}/plans")
+  check(Shoot { api, studio, id }, plan)
+  _ = exec.stop(server, :kill, 0s)
+}
+
+// `sent` is what the earlier build sent for the plan, which lacks the fields that came later.
+fn check_old_plan(shoot: Shoot, plan: Str, sent: [u8]) {
+  expected = sent.replace(`"is_stale":false`, `"is_stale":false,"is_run":false`)
+  if shoot.call("GET", "plans", plan) != expected { panic("a saved plan has changed") }
+}
+
+fn check_loose_files(shoot: Shoot, plan: Str) {
   for (folder, body) in listings {
     if shoot.call("GET", "listings", folder) != body.bytes { panic("a saved listing has changed") }
   }
 
   check_new_plan(json.decode<Plan>(shoot.call("GET", "plans", shoot.make_plan())))
-  if shoot.call("GET", "plans", saved) != old_plan_today() { panic("a saved plan has changed") }
-  _ = take server
+  check_old_plan(shoot, plan, old_release_plan)
+}
+
+fn check_run(shoot: Shoot, plan: Str) {
+  check_old_plan(shoot, plan, before_runs_plan)
+  shoot.record(plan, "run")
+  renamed = `{"files":[{"name":"Lee_0001.CR3","camera":"R5","taken_at":"2027-06-12T10:00:00"},`
+    + `{"name":"Lee_0001.xmp"},{"name":"Lee_0002.CR3","camera":"R5","taken_at":"2027-06-12T11:00:00"},`
+    + `{"name":"edits","is_folder":true}]}`
+  if shoot.call("GET", "listings", "a") != renamed.bytes { panic("an old plan's run is wrong") }
+}
+
+fn main() {
+  with_old_data("old_release", old_release, check_loose_files)
+  with_old_data("before_runs", before_runs, check_run)
 }

@@ -59,6 +59,11 @@ pub fn Shoot.call(self, method: Str, kind: Str, name: Str, body: Str = "") -> Li
   @api.request("/studios/{@studio}/shoots/{@id}/{kind}/{name}", request).body
 }
 
+// `what` is "run" or "undo".
+pub fn Shoot.record(self, plan: Str, what: Str) {
+  _ = @api.post("/studios/{@studio}/shoots/{@id}/plans/{plan}/{what}", :empty)
+}
+
 pub fn Shoot.make_plan(self) -> Text {
   @api.post_json<Made>("/studios/{@studio}/shoots/{@id}/plans", `{"template":"t"}`).id
 }

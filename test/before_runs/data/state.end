@@ -1,0 +1,2 @@
+
+2911301662 12146 19 2 9345
