@@ -1,5 +1,6 @@
 // Gives each picture a base name of its own.
 import ./names { FileName }
+import ./series { Series }
 
 // Windows treats these as devices, whatever extension follows.
 pub const device_names: List<Text> = "con prn aux nul conin$ conout$".words()
@@ -12,8 +13,8 @@ pub spec fn is_version_of(name: [u8], wanted: [u8]) -> Bool {
 }
 
 // Returns the wanted names in order, with -2, -3 and so on after any that's taken by then.
-// `reserved` has the keys of names that no picture may have.
-pub fn make_unique(wanted: [Text], reserved: Set<Text>) -> List<FileName> {
+// `reserved` has the keys of names that no picture may have, and nor may it have the series'.
+pub fn make_unique(wanted: [Text], reserved: Set<Text>, series: Series) -> List<FileName> {
   claim result.size == wanted.size
   claim every at, name in result { is_version_of(name.text, wanted[at]) }
   claim every later in 0..result.size {
@@ -36,7 +37,7 @@ pub fn make_unique(wanted: [Text], reserved: Set<Text>) -> List<FileName> {
 
     var name = FileName(base)
     edit suffix = last_suffix.get_or_insert(name.key, 1)
-    while taken.has(name.key) {
+    while taken.has(name.key) or series.has_base(name.key) {
       suffix += 1
       name = FileName("{base}-{suffix}")
     }

@@ -1,5 +1,5 @@
 fn unique_names(wanted: Str, reserved: [Text] = []) -> Text {
-  given = make_unique(wanted.words().map(word => Text(word)), Set.of(reserved))
+  given = make_unique(wanted.words().map(word => Text(word)), Set.of(reserved), Series())
   given.map(name => name.text).join(" ")
 }
 
@@ -10,7 +10,8 @@ expect unique_names("A b", ["a", "a-2"]) == "A-3 b"
 expect unique_names("Con COM1 cone", device_names) == "Con-2 COM1-2 cone"
 
 test "many pictures may want one name" {
-  expect make_unique(List.filled(30_000, Text("same")), Set()).last()?.text == "same-30000"
+  expect make_unique(List.filled(30_000, Text("same")), Set(), Series()).last()?.text
+    == "same-30000"
 }
 
 // As Microsoft's "Naming Files, Paths, and Namespaces" and its page on CreateFile list them.

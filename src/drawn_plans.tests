@@ -6,6 +6,7 @@ import ./pictures { ListedFile, Listing, SavedListing }
 import ./planner { Naming, Place, Plan }
 import ./renames { Step }
 import ./samples
+import ./series { Series }
 import ./shoot_model {
   Companions, DrawnFile, DrawnShoot, Few, camera_name, draw_shoot, groups_in_folders, pictures_of,
 }
@@ -80,11 +81,16 @@ fn planned(shoot: DrawnShoot, scheme: Scheme) -> Plan {
     "{camera_name(camera)}={timeline.Seconds.units(try shoot.offset(camera))}"
   })
 
-  planner.make(listed(shoot.files), samples.corrections(offsets.join(" ")), Naming {
-    template: templates.parse(scheme.pattern),
-    values: Map.of_pairs([(Text("client"), Text("Lee"))]),
-    first_number: shoot.first(),
-  })
+  planner.make(
+    listed(shoot.files),
+    samples.corrections(offsets.join(" ")),
+    Naming {
+      template: templates.parse(scheme.pattern),
+      values: Map.of_pairs([(Text("client"), Text("Lee"))]),
+      first_number: shoot.first(),
+    },
+    Series(),
+  )
 }
 
 // Returns the model's pictures, in the plan's order.

@@ -5,10 +5,11 @@ import ./bases
 import ./names { FileName, folded, is_safe_base, key_of, texts_of }
 import ./pictures { File, Grouping, Listing, Membership, Picture, are_memberships_of }
 import ./renames { Step, after, are_distinct, is_safe, never_collide }
+import ./series { Series }
 import ./templates { Facts, Template }
-import ./timeline { Corrections, FirstNumber, Shot }
+import ./timeline { Corrections, Shot }
 
-pub data Naming { template: Template, values: Map<Text, Text>, first_number: FirstNumber = 1 }
+pub data Naming { template: Template, values: Map<Text, Text>, first_number: Int = 1 }
 
 // A file as it's listed, before any renaming.
 pub data Place is Json { folder: Text, name: Text }
@@ -29,9 +30,14 @@ pub data FolderPlan { folder: Text, steps: List<Step> }
 // `pictures` are in order, and `skipped` are the files that are in none.
 pub data Plan { folders: List<FolderPlan>, pictures: List<NamedPicture>, skipped: List<Place> }
 
-pub type PlanError = no_value(Place, placeholder: Text) | empty_name(Place) | long_name(Place)
+pub type PlanError =
+  | no_value(Place, placeholder: Text)
+  | empty_name(Place)
+  | long_name(Place)
+  | number_used(next_number: Int)
 
-pub fn make(listings: [Listing], corrections: Corrections, naming: Naming) -> Plan {
+// `series` is empty for a plan that doesn't keep names.
+pub fn make(listings: [Listing], corrections: Corrections, naming: Naming, series: Series) -> Plan {
   spec found = pictures.group(listings)
   claim if succeeds { result.folders.size == listings.size }
   claim if succeeds {
@@ -60,12 +66,16 @@ pub fn make(listings: [Listing], corrections: Corrections, naming: Naming) -> Pl
       and result.describes(listings, found, corrections, shots)
   }
 
+  if series.next_number() is some(next) and naming.first_number < next {
+    fail PlanError.number_used(next)
+  }
+
   grouping = pictures.group(listings)
   (files_of, skipped) = places(listings, grouping)
   order = timeline.arrange(grouping.pictures, corrections)
-  counts = timeline.counts_of(order, naming.first_number)
+  counts = timeline.counts_of(order, naming.first_number, series)
   wanted = wanted_bases(naming, grouping.pictures, files_of, order, counts)
-  given = unique_bases(wanted, skipped)
+  given = unique_bases(wanted, skipped, series)
   named = List.filled_by(order.size, at => NamedPicture {
     number: counts[at][Int(templates.Counter.overall)].number,
     base: given[at].text,
@@ -325,7 +335,7 @@ fn wanted_base(naming: Naming, facts: Facts, example: Place) -> Text {
   base
 }
 
-fn unique_bases(wanted: [Text], skipped: [Place]) -> List<FileName> {
+fn unique_bases(wanted: [Text], skipped: [Place], series: Series) -> List<FileName> {
   proved require every base in wanted { is_safe_base(base) }
   claim result.size == wanted.size and are_new_bases(result)
   claim every at, base in result { bases.is_version_of(base.text, wanted[at]) }
@@ -333,7 +343,7 @@ fn unique_bases(wanted: [Text], skipped: [Place]) -> List<FileName> {
     every place in skipped { names.has_other_base(place.name, base.key) }
   }
 
-  bases.make_unique(wanted, reserved_bases(skipped))
+  bases.make_unique(wanted, reserved_bases(skipped), series)
 }
 
 // A picture mustn't take what comes before the first dot of a file that stays, such as notes whose

@@ -2,7 +2,21 @@ import ./samples { corrections, listing }
 
 fn planned(pattern: Str, listings: [Listing], offsets: Str = "") -> Plan {
   values = Map.of_pairs([(Text("client"), Text("Lee"))])
-  make(listings, corrections(offsets), Naming { template: templates.parse(pattern), values })
+  make(
+    listings,
+    corrections(offsets),
+    Naming { template: templates.parse(pattern), values },
+    Series(),
+  )
+}
+
+// Carries on from earlier plans.
+fn planned_after(earlier: [Plan], pattern: Str, listings: [Listing], first_number: Int) -> Plan {
+  var series = Series()
+  for picture in earlier.flat_map(plan => plan.pictures) { series.add(picture) }
+
+  naming = Naming { template: templates.parse(pattern), values: Map(), first_number }
+  make(listings, corrections("late=60"), naming, series)
 }
 
 fn shown(plan: Plan) -> List<Text> {
@@ -100,4 +114,28 @@ test "the notes on a picture's video or edit go along with it" {
 test "a picture doesn't adopt the stray notes on a video" {
   expect shown(planned(`{client}`, [listing("a", "x.jpg x.mov Lee.mov.xmp")]))
     == ["x.jpg>Lee-2.jpg x.mov>Lee-2.mov"]
+}
+
+test "a plan can't start at or below the series' highest number" {
+  first = planned_after([], `{counter}`, [listing("a", "x.jpg y.jpg")], 7)
+  earlier = [first, planned(`{counter}`, [listing("a", "x.jpg")]), planned(`{counter}`, [])]
+  card = [listing("b", "z.jpg")]
+  expect planned_after(earlier, `{counter}`, card, each(0, 6, 8)) fails :number_used(9)
+  expect shown(planned_after(earlier, `{counter}`, card, 9)) == ["z.jpg>0009.jpg"]
+}
+
+test "counters carry on by corrected day and by camera, and are as wide as the new numbers" {
+  pattern = `{counter:1}_{day_counter:1}_{camera_counter:1}`
+  nine = List.filled_by(9, i => Text("{i}.jpg,A,10:00")).join(" ")
+  first = planned(pattern, [listing("a", "{nine} x.jpg y.jpg,B,23:30")], "B=3600")
+  expect shown(
+    planned_after([first], pattern, [listing("b", "p.jpg,b,2027-06-13T00:00 q.jpg")], 12)
+  ) == ["p.jpg>12_2_2.jpg q.jpg>13_2_2.jpg"]
+  expect shown(planned_after([first], pattern, [listing("b", "p.jpg,C,09:00 q.jpg,a")], 12))
+    == ["p.jpg>12_10_01.jpg q.jpg>13_02_10.jpg"]
+}
+
+test "the series' base names are taken in any letter case, though they aren't listed" {
+  first = planned("É", [listing("a", "x.jpg y.jpg")])
+  expect shown(planned_after([first], "é", [listing("b", "z.jpg")], 3)) == ["z.jpg>é-3.jpg"]
 }

@@ -14,8 +14,9 @@ import ./pictures { SavedListing }
 import ./planner { NamedPicture, Naming, Place, Plan, PlanError }
 import ./refusals
 import ./renames { Step }
+import ./series { Series }
 import ./state { database, PlanRecord, SavedTemplate, Shoot, State }
-import ./timeline { FirstNumber }
+import ./timeline
 
 pub fn add_routes(edit router: http.Router<Text>) {
   router.read("GET /studios/:studio/shoots/:shoot/plans", list)
@@ -56,6 +57,7 @@ pub fn summarize(id: Str, record: PlanRecord, shoot: Shoot) -> Summary {
   }
 }
 
+type FirstNumber = Int where 0 <= it <= 999_999_999
 data NewPlan is Json { template: Text, first_number: FirstNumber = 1 }
 
 // A plan's request is tiny, but its work and its size go by the shoot's files. This allows a member
@@ -121,7 +123,7 @@ fn draft(sources: Sources, new: NewPlan, now: Moment) -> (PlanRecord, Plan) {
   (row, saved) = (sources.shoot, sources.template)
   folders = sources.listings.map(listings.checked)
   naming = Naming { template: saved.parsed(), values: row.values, first_number: new.first_number }
-  plan = planner.make(folders, timeline.by_camera(row.clocks), naming) catch failure {
+  plan = planner.make(folders, timeline.by_camera(row.clocks), naming, Series()) catch failure {
     fail match failure {
       PlanError(problem) => refusal_for(problem)
       timeline.TimeOutOfRange(late) => refusals.new(
@@ -165,6 +167,12 @@ fn refusal_for(problem: PlanError) -> error.Error {
       refusals.new(422, "empty_name", "This file's new name would be empty.", details_of(place))
     :long_name(place) =>
       refusals.new(422, "long_name", "This file's new name is over 255 bytes.", details_of(place))
+    :number_used(next) => refusals.new(
+      422,
+      "number_used",
+      "A plan that keeps names has to start after the highest number that's been given.",
+      [("next_number", "{next}")],
+    )
   }
 }
 

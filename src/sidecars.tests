@@ -3,6 +3,7 @@
 import unicode
 import ./planner { Naming, Plan }
 import ./samples
+import ./series { Series }
 import ./templates
 
 type Pick = Int where 0 <= it <= 7
@@ -32,7 +33,7 @@ fn names_of(drawn: [Drawn]) -> List<Text> {
 
 fn planned(words: [Text], pattern: Str) -> Plan {
   naming = Naming { template: templates.parse(pattern), values: Map() }
-  planner.make([samples.listing("a", words.join(" "))], Map(), naming)
+  planner.make([samples.listing("a", words.join(" "))], Map(), naming, Series())
 }
 
 fn renamed(before: [Text], pattern: Str) -> List<Text> {

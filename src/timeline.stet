@@ -3,6 +3,7 @@ import json { Json }
 import zone { LocalTime }
 import ./names { key_of }
 import ./pictures { Label, Picture }
+import ./series { Series }
 import ./templates { Count }
 
 pub type Seconds = Decimal(3)
@@ -121,43 +122,48 @@ pub fn arrange(pictures: [Picture], corrections: Corrections) -> List<Shot> {
   in_order(shots_of(pictures, corrections))
 }
 
-pub type FirstNumber = Int where 0 <= it <= 999_999_999
-
-// Numbers the items of each series, counting up from `first`. `series` names each item's.
-pub fn number_within(series: [Text], first: FirstNumber) -> List<Int> {
-  claim result.size == series.size
-  claim every at in 0..series.size {
-    result[at] == first + series[..at].count(other => other == series[at])
+// Numbers the items of each group, counting up. `groups` names each item's, and `firsts` has the
+// first number of that group.
+pub fn number_within(groups: [Text], firsts: [Int]) -> List<Int> {
+  require firsts.size == groups.size
+  claim result.size == groups.size
+  claim every at in 0..groups.size {
+    result[at] == firsts[at] + groups[..at].count(other => other == groups[at])
   }
 
   var numbers = List<Int>(), seen = Map<Text, Int>()
-  for at, name in series {
+  for at, name in groups {
     invariant numbers.size == at
     invariant every one: Text {
-      (seen.get(one) else 0) == series[..at].count(other => other == one)
+      (seen.get(one) else 0) == groups[..at].count(other => other == one)
     }
 
     invariant every done in 0..at {
-      numbers[done] == first + series[..done].count(other => other == series[done])
+      numbers[done] == firsts[done] + groups[..done].count(other => other == groups[done])
     }
 
     earlier = seen.get(name) else 0
-    numbers.push(first + earlier)
+    numbers.push(firsts[at] + earlier)
     seen[name] = earlier + 1
   }
 
   numbers
 }
 
-// Returns each shot's counts, as `templates.Facts` has them. Only the overall counter begins at
-// `first`. Shots with no time count as one day, and those with no camera as one camera.
-pub fn counts_of(ordered: [Shot], first: FirstNumber) -> List<List<Count>> {
+// Pictures with no time count as one day.
+pub fn day_of(time: LocalTime?) -> Text { time.map(at => "{at.date}") else "" }
+
+// Returns each shot's counts, as `templates.Facts` has them. The overall counter begins at `first`,
+// and the others carry on from the series. Shots with no camera count as one camera.
+pub fn counts_of(ordered: [Shot], first: Int, series: Series) -> List<List<Count>> {
   claim result.size == ordered.size
   claim every at, counts in result { has_number(counts, first + at) }
 
-  overall = count_within(ordered.map(_ => Text("")), first)
-  per_day = count_within(ordered.map(shot => shot.time.map(at => "{at.date}") else ""), 1)
-  per_camera = count_within(ordered.map(shot => shot.camera_key), 1)
+  overall = count_within(ordered.map(_ => Text("")), ordered.map(_ => first))
+  days = ordered.map(shot => day_of(shot.time))
+  per_day = count_within(days, days.map(day => series.count_on_day(day) + 1))
+  cameras = ordered.map(shot => shot.camera_key)
+  per_camera = count_within(cameras, cameras.map(key => series.count_by_camera(key) + 1))
   List.filled_by(ordered.size, at => [overall[at], per_day[at], per_camera[at]])
 }
 
@@ -166,13 +172,14 @@ pub spec fn has_number(counts: [Count], number: Int) -> Bool {
   counts.get(Int(templates.Counter.overall)) is some(count) and count.number == number
 }
 
-fn count_within(series: [Text], first: FirstNumber) -> List<Count> {
-  claim result.size == series.size
-  claim every at in 0..series.size {
-    result[at].number == first + series[..at].count(other => other == series[at])
+fn count_within(groups: [Text], firsts: [Int]) -> List<Count> {
+  require firsts.size == groups.size
+  claim result.size == groups.size
+  claim every at in 0..groups.size {
+    result[at].number == firsts[at] + groups[..at].count(other => other == groups[at])
   }
 
-  numbers = number_within(series, first)
+  numbers = number_within(groups, firsts)
   highest = numbers.max() else return []
   numbers.map(number => Count { number, highest })
 }

@@ -32,9 +32,9 @@ test "a correction can change the date, but can't leave the calendar" {
 
 test "counters run overall, by corrected day and by camera" {
   shots = ordered("1.jpg,A,22:00 2.jpg,B,22:00 3.jpg,a,23:00 4.jpg,B,23:30 5.jpg", "B=3000")
-  counts = counts_of(shots, 98)
+  counts = counts_of(shots, 98, Series())
   expect counts.map(each => each.map(count => "{count.number}").join("/"))
     == ["98/1/1", "99/2/1", "100/3/2", "101/1/2", "102/1/1"]
   expect counts[0].map(count => count.highest) == [102, 3, 2]
-  expect counts_of([], 1).is_empty()
+  expect counts_of([], 1, Series()).is_empty()
 }
