@@ -90,7 +90,7 @@ fn planned(shoot: DrawnShoot, scheme: Scheme) -> Plan {
       first_number: shoot.first(),
     },
     Series(),
-  )
+  ).plan
 }
 
 // Returns the model's pictures, in the plan's order.

@@ -32,7 +32,7 @@ fn outcome_in(folder: Str, planned: [Text], steps: [Step], direction: Direction)
 
 // A plan shows every name that it was made from, so it needs no copy of its listings.
 pub fn of_plan(plan: Plan, direction: Direction) -> List<Outcome> {
-  places: List<Place> = plan.pictures.flat_map(picture => picture.files) + plan.skipped
+  places: List<Place> = plan.pictures.flat_map(picture => picture.files) + plan.skipped + plan.kept
   var planned = Map<Text, List<Text>>()
   for place in places { planned.get_or_insert(place.folder, []).push(place.name) }
 

@@ -8,7 +8,7 @@ fn listed(words: Str) -> SavedListing { SavedListing { folder: "a", files: sampl
 // What's listed after a plan that numbers the `planned` files, if `now` was listed before it.
 fn recorded(planned: Str, direction: Direction, now: Str) -> SavedListing? {
   naming = Naming { template: templates.parse(`{counter:1}`), values: Map() }
-  plan = planner.make([listed(planned).checked()], Map(), naming, Series())
+  plan = planner.make([listed(planned).checked()], Map(), naming, Series()).plan
   of_plan(plan, direction)[0].applied_to(listed(now))
 }
 

@@ -2,6 +2,7 @@
 import json { Json }
 import zone { LocalTime }
 import ./bases
+import ./keeping { Division, Fate }
 import ./names { FileName, folded, is_safe_base, key_of, texts_of }
 import ./pictures { File, Grouping, Listing, Membership, Picture, are_memberships_of }
 import ./renames { Step, after, are_distinct, is_safe, never_collide }
@@ -27,8 +28,17 @@ pub NamedPicture is Json { writes_null = true }
 
 pub data FolderPlan { folder: Text, steps: List<Step> }
 
-// `pictures` are in order, and `skipped` are the files that are in none.
-pub data Plan { folders: List<FolderPlan>, pictures: List<NamedPicture>, skipped: List<Place> }
+// `pictures` are those that it names, in order. `kept` are the other pictures' files, and `skipped`
+// are the files that are in none.
+pub data Plan {
+  folders: List<FolderPlan>,
+  pictures: List<NamedPicture>,
+  skipped: List<Place>,
+  kept: List<Place> = [],
+}
+
+// `cameras` are those of all the shoot's pictures, including the kept ones.
+pub data Draft { plan: Plan, cameras: List<Text> }
 
 pub type PlanError =
   | no_value(Place, placeholder: Text)
@@ -37,45 +47,51 @@ pub type PlanError =
   | number_used(next_number: Int)
 
 // `series` is empty for a plan that doesn't keep names.
-pub fn make(listings: [Listing], corrections: Corrections, naming: Naming, series: Series) -> Plan {
-  spec found = pictures.group(listings)
-  claim if succeeds { result.folders.size == listings.size }
+pub fn make(
+  listings: [Listing],
+  corrections: Corrections,
+  naming: Naming,
+  series: Series,
+) -> Draft {
+  spec found = keeping.divide(pictures.group(listings), series)
+  claim if succeeds { result.plan.folders.size == listings.size }
   claim if succeeds {
-    every at in 0..listings.size { is_safe_for(listings[at], result.folders[at]) }
+    every at in 0..listings.size { is_safe_for(listings[at], result.plan.folders[at]) }
   }
 
   // No step renames a subfolder, or renames anything onto its name.
   claim if succeeds {
-    every at in 0..listings.size { spares_subfolders(listings[at], result.folders[at]) }
+    every at in 0..listings.size { spares_subfolders(listings[at], result.plan.folders[at]) }
   }
 
-  // No two pictures have one base name, and none has that of a skipped file.
-  claim if succeeds { result.has_unique_bases() }
+  // No two pictures have one base name, and none has that of a file that stays.
+  claim if succeeds { result.plan.has_unique_bases() }
 
   // Numbers follow the corrected times, with none skipped or repeated.
-  claim if succeeds { result.is_numbered_from(naming.first_number) }
+  claim if succeeds { result.plan.is_numbered_from(naming.first_number) }
 
   // A base name is what the template gives for that number and time, with perhaps a -2 or the like.
   claim if succeeds {
-    every picture in result.pictures { picture.is_named_by(naming) }
+    every picture in result.plan.pictures { picture.is_named_by(naming) }
   }
 
   // `pictures` has each picture once, and agrees with the names that the steps give.
   claim if succeeds {
-    timeline.arrange(found.pictures, corrections) returns shots
-      and result.describes(listings, found, corrections, shots)
+    timeline.arrange(found.fresh.pictures, corrections) returns shots
+      and result.plan.describes(listings, found, corrections, shots)
   }
 
   if series.next_number() is some(next) and naming.first_number < next {
     fail PlanError.number_used(next)
   }
 
-  grouping = pictures.group(listings)
-  (files_of, skipped) = places(listings, grouping)
+  division = keeping.divide(pictures.group(listings), series)
+  grouping = division.fresh
+  Places { files_of, skipped, kept } = places(listings, division)
   order = timeline.arrange(grouping.pictures, corrections)
   counts = timeline.counts_of(order, naming.first_number, series)
   wanted = wanted_bases(naming, grouping.pictures, files_of, order, counts)
-  given = unique_bases(wanted, skipped, series)
+  given = unique_bases(wanted, skipped + kept, series)
   named = List.filled_by(order.size, at => NamedPicture {
     number: counts[at][Int(templates.Counter.overall)].number,
     base: given[at].text,
@@ -85,13 +101,14 @@ pub fn make(listings: [Listing], corrections: Corrections, naming: Naming, serie
   })
 
   folders = plan_folders(listings, grouping, by_picture(given, order))
-  Plan { folders, pictures: named, skipped }
+  cameras = division.all.pictures.filter_map(picture => picture.camera)
+  Draft { plan: Plan { folders, pictures: named, skipped, kept }, cameras }
 }
 
 spec fn Plan.has_unique_bases(self) -> Bool {
   @pictures.all_distinct(picture => folded(picture.base)) and every picture in @pictures {
     is_safe_base(picture.base)
-      and every place in @skipped { names.has_other_base(place.name, folded(picture.base)) }
+      and every place in @skipped + @kept { names.has_other_base(place.name, folded(picture.base)) }
   }
 }
 
@@ -119,22 +136,24 @@ spec fn Naming.gives(self, base: Str, number: Int, time: LocalTime?) -> Bool {
   }
 }
 
-// `shots` only says which of the grouping's pictures each of the plan's is.
+// `shots` only says which of the fresh pictures each of the plan's is.
 spec fn Plan.describes(
   self,
   listings: [Listing],
-  grouping: Grouping,
+  division: Division,
   corrections: Corrections,
   shots: [Shot],
 ) -> Bool {
+  grouping = division.fresh
   timeline.has_each_once(shots, grouping.pictures.size)
     and @pictures.size == shots.size
-    and are_places_of(@skipped, listings, grouping, none)
+    and are_places_of(@skipped, listings, division, :skipped)
+    and are_places_of(@kept, listings, division, :kept)
     and (every at, picture in @pictures {
       grouping.pictures.get(shots[at].picture) is some(source)
         and picture.camera == source.camera
         and timeline.is_corrected(picture.time, source, corrections)
-        and are_places_of(picture.files, listings, grouping, shots[at].picture)
+        and are_places_of(picture.files, listings, division, :named(shots[at].picture))
     })
     and @folders.size == listings.size
     and grouping.memberships.size == listings.size
@@ -176,11 +195,11 @@ spec fn Place.is_of(self, listing: Listing, file: File) -> Bool {
   @folder == listing.folder and @name == file.name.text
 }
 
-// It's where a file of this picture is listed, or with none, a file that's in no picture.
-spec fn Place.belongs_to(self, listings: [Listing], grouping: Grouping, picture: Int?) -> Bool {
+// It's where a file with this fate is listed.
+spec fn Place.belongs_to(self, listings: [Listing], division: Division, fate: Fate) -> Bool {
   any index, listing in listings {
     any at, file in listing.files {
-      grouping.picture_of(index, at) == picture and @is_of(listing, file)
+      division.fate_of(index, at) == fate and @is_of(listing, file)
     }
   }
 }
@@ -189,15 +208,15 @@ spec fn Place.belongs_to(self, listings: [Listing], grouping: Grouping, picture:
 spec fn are_places_of(
   places: [Place],
   listings: [Listing],
-  grouping: Grouping,
-  picture: Int?,
+  division: Division,
+  fate: Fate,
 ) -> Bool {
   opaque
 
-  (every place in places { place.belongs_to(listings, grouping, picture) })
+  (every place in places { place.belongs_to(listings, division, fate) })
     and every index, listing in listings {
       every at, file in listing.files {
-        if grouping.picture_of(index, at) == picture {
+        if division.fate_of(index, at) == fate {
           any place in places { place.is_of(listing, file) }
         }
       }
@@ -219,79 +238,69 @@ spec fn spares_subfolders(listing: Listing, plan: FolderPlan) -> Bool {
 
 spec fn names_in(listing: Listing) -> [Text] { listing.files.map(file => file.name.text) }
 
-// Returns each picture's files, and those that are in none.
-fn places(listings: [Listing], grouping: Grouping) -> (List<List<Place>>, List<Place>) {
-  proved require grouping.is_of(listings)
+// `files_of` has each fresh picture's.
+data Places { files_of: List<List<Place>>, skipped: List<Place> = [], kept: List<Place> = [] }
+
+fn places(listings: [Listing], division: Division) -> Places {
+  proved require division.all.is_of(listings) and division.fresh.is_of(listings)
   claim every index, listing in listings {
     every at, file in listing.files {
-      if grouping.memberships[index][at] is none {
-        any place in result.1 { place.name == file.name.text }
+      if division.fresh.memberships[index][at] is none {
+        any place in result.skipped + result.kept { place.name == file.name.text }
       }
     }
   }
 
-  claim result.0.size == grouping.pictures.size
-  claim every picture, files in result.0 { are_places_of(files, listings, grouping, picture) }
-  claim are_places_of(result.1, listings, grouping, none)
+  claim result.files_of.size == division.fresh.pictures.size
+  claim every picture, files in result.files_of {
+    are_places_of(files, listings, division, :named(picture))
+  }
 
-  var files_of = List.filled(grouping.pictures.size, List<Place>()), skipped = List<Place>()
+  claim are_places_of(result.skipped, listings, division, :skipped)
+  claim are_places_of(result.kept, listings, division, :kept)
+
+  var found = Places { files_of: List.filled(division.fresh.pictures.size, List<Place>()) }
   for index, listing in listings {
-    invariant are_sorted_out(files_of, skipped, listings, grouping)
+    invariant found.are_sorted_out(listings, division)
 
     for at, file in listing.files {
       invariant every done in 0..index {
         every i, other in listings[done].files {
-          is_recorded(files_of, skipped, grouping.picture_of(done, i), listings[done], other)
+          found.has(division.fate_of(done, i), listings[done], other)
         }
       }
 
       invariant every done in 0..at {
-        is_recorded(
-          files_of,
-          skipped,
-          grouping.picture_of(index, done),
-          listing,
-          listing.files[done],
-        )
+        found.has(division.fate_of(index, done), listing, listing.files[done])
       }
 
       place = Place { folder: listing.folder, name: file.name.text }
-      prove place.belongs_to(listings, grouping, grouping.picture_of(index, at))
-      if grouping.memberships[index][at] is some(part) {
-        files_of[part.picture].push(place)
-      } else {
-        skipped.push(place)
+      prove place.belongs_to(listings, division, division.fate_of(index, at))
+      match division.fate_of(index, at) {
+        :named(picture) => found.files_of[picture].push(place)
+        :kept => found.kept.push(place)
+        :skipped => found.skipped.push(place)
       }
     }
   }
 
-  (files_of, skipped)
+  found
 }
 
-spec fn are_sorted_out(
-  files_of: [List<Place>],
-  skipped: [Place],
-  listings: [Listing],
-  grouping: Grouping,
-) -> Bool {
-  files_of.size == grouping.pictures.size
-    and (every place in skipped { place.belongs_to(listings, grouping, none) })
-    and every picture, files in files_of {
-      every place in files { place.belongs_to(listings, grouping, picture) }
+spec fn Places.are_sorted_out(self, listings: [Listing], division: Division) -> Bool {
+  @files_of.size == division.fresh.pictures.size
+    and (every place in @skipped { place.belongs_to(listings, division, :skipped) })
+    and (every place in @kept { place.belongs_to(listings, division, :kept) })
+    and every picture, files in @files_of {
+      every place in files { place.belongs_to(listings, division, :named(picture)) }
     }
 }
 
-spec fn is_recorded(
-  files_of: [List<Place>],
-  skipped: [Place],
-  picture: Int?,
-  listing: Listing,
-  file: File,
-) -> Bool {
-  if picture is some(at) {
-    0 <= at < files_of.size and any place in files_of[at] { place.is_of(listing, file) }
-  } else {
-    any place in skipped { place.is_of(listing, file) }
+spec fn Places.has(self, fate: Fate, listing: Listing, file: File) -> Bool {
+  match fate {
+    :named(at) => at < @files_of.size and any place in @files_of[at] { place.is_of(listing, file) }
+    :kept => any place in @kept { place.is_of(listing, file) }
+    :skipped => any place in @skipped { place.is_of(listing, file) }
   }
 }
 
@@ -335,29 +344,29 @@ fn wanted_base(naming: Naming, facts: Facts, example: Place) -> Text {
   base
 }
 
-fn unique_bases(wanted: [Text], skipped: [Place], series: Series) -> List<FileName> {
+fn unique_bases(wanted: [Text], staying: [Place], series: Series) -> List<FileName> {
   proved require every base in wanted { is_safe_base(base) }
   claim result.size == wanted.size and are_new_bases(result)
   claim every at, base in result { bases.is_version_of(base.text, wanted[at]) }
   claim every base in result {
-    every place in skipped { names.has_other_base(place.name, base.key) }
+    every place in staying { names.has_other_base(place.name, base.key) }
   }
 
-  bases.make_unique(wanted, reserved_bases(skipped), series)
+  bases.make_unique(wanted, reserved_bases(staying), series)
 }
 
 // A picture mustn't take what comes before the first dot of a file that stays, such as notes whose
 // picture was deleted. Even if no name collided, those would then pass for its own.
-fn reserved_bases(skipped: [Place]) -> Set<Text> {
-  claim every place in skipped {
+fn reserved_bases(staying: [Place]) -> Set<Text> {
+  claim every place in staying {
     every key: Text { result.has(key) or names.has_other_base(place.name, key) }
   }
 
   var reserved = Set.of(bases.device_names)
-  for at, place in skipped {
+  for at, place in staying {
     invariant every done in 0..at {
       every key: Text {
-        reserved.has(key) or names.has_other_base(skipped[done].name, key)
+        reserved.has(key) or names.has_other_base(staying[done].name, key)
       }
     }
 
@@ -368,7 +377,7 @@ fn reserved_bases(skipped: [Place]) -> Set<Text> {
   reserved
 }
 
-spec fn avoid_skipped(new_bases: [FileName], files: [File], memberships: [Membership?]) -> Bool {
+spec fn avoid_staying(new_bases: [FileName], files: [File], memberships: [Membership?]) -> Bool {
   memberships.size == files.size and every at, file in files {
     if memberships[at] is none {
       every base in new_bases { names.has_other_base(file.name.text, base.key) }
@@ -405,7 +414,7 @@ fn plan_folders(
   proved require grouping.is_of(listings)
   proved require new_bases.size == grouping.pictures.size and are_new_bases(new_bases)
   proved require every at, listing in listings {
-    avoid_skipped(new_bases, listing.files, grouping.memberships[at])
+    avoid_staying(new_bases, listing.files, grouping.memberships[at])
   }
 
   claim if succeeds { result.size == listings.size }
@@ -506,7 +515,7 @@ proof fn new_names_differ(
 ) {
   require are_memberships_of(memberships, listing.files, found), are_new_bases(new_bases)
   require are_renamed(listing.files, texts_of(new_names), memberships, new_bases)
-  require avoid_skipped(new_bases, listing.files, memberships)
+  require avoid_staying(new_bases, listing.files, memberships)
   claim are_distinct(new_names)
 
   prove every i in 0..new_names.size {

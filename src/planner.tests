@@ -7,7 +7,7 @@ fn planned(pattern: Str, listings: [Listing], offsets: Str = "") -> Plan {
     corrections(offsets),
     Naming { template: templates.parse(pattern), values },
     Series(),
-  )
+  ).plan
 }
 
 // Carries on from earlier plans.
@@ -16,7 +16,7 @@ fn planned_after(earlier: [Plan], pattern: Str, listings: [Listing], first_numbe
   for picture in earlier.flat_map(plan => plan.pictures) { series.add(picture) }
 
   naming = Naming { template: templates.parse(pattern), values: Map(), first_number }
-  make(listings, corrections("late=60"), naming, series)
+  make(listings, corrections("late=60"), naming, series).plan
 }
 
 fn shown(plan: Plan) -> List<Text> {
@@ -138,4 +138,32 @@ test "counters carry on by corrected day and by camera, and are as wide as the n
 test "the series' base names are taken in any letter case, though they aren't listed" {
   first = planned("É", [listing("a", "x.jpg y.jpg")])
   expect shown(planned_after([first], "é", [listing("b", "z.jpg")], 3)) == ["z.jpg>é-3.jpg"]
+}
+
+test "a picture is kept if the series gave its base name, and then needs no value or valid time" {
+  first = planned("Lee", [listing("a", "x.jpg y.jpg z.jpg")])
+  plan = planned_after(
+    [first],
+    `{date}`,
+    [
+      listing(
+        "a",
+        "LEE.mov new.jpg,A,10:00 Lee-2.jpg,late,9999-12-31T23:59:59 lee.CR3 Lee.mov.xmp",
+      ),
+      listing("b", "Lee-3.xmp Lee.xmp Lee-2.jpg/"),
+    ],
+    4,
+  )
+
+  expect shown(plan) == ["new.jpg>20270612.jpg", ""]
+  expect plan.pictures.map(picture => picture.number) == [4]
+  expect plan.kept.map(it => Text("{it.folder}/{it.name}")).join(" ")
+    == "a/LEE.mov a/Lee-2.jpg a/lee.CR3 a/Lee.mov.xmp b/Lee.xmp"
+  expect plan.skipped.map(place => place.name) == ["Lee-3.xmp", "Lee-2.jpg"]
+}
+
+test "names alone decide, so a late preview doesn't join a raw file that's been renamed" {
+  first = planned(`{counter}`, [listing("a", "I1.CR3,A,10:00")])
+  cards = [listing("a", "0001.CR3,A,10:00"), listing("b", "I1.JPG,A,10:00 0001.NEF,B,12:00")]
+  expect shown(planned_after([first], `{counter}`, cards, 2)) == ["", "I1.JPG>0002.JPG"]
 }

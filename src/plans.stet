@@ -11,7 +11,7 @@ import ./listings
 import ./names { key_of }
 import ./paging { Page }
 import ./pictures { SavedListing }
-import ./planner { NamedPicture, Naming, Place, Plan, PlanError }
+import ./planner { Draft, NamedPicture, Naming, Place, Plan, PlanError }
 import ./refusals
 import ./renames { Step }
 import ./series { Series }
@@ -123,7 +123,12 @@ fn draft(sources: Sources, new: NewPlan, now: Moment) -> (PlanRecord, Plan) {
   (row, saved) = (sources.shoot, sources.template)
   folders = sources.listings.map(listings.checked)
   naming = Naming { template: saved.parsed(), values: row.values, first_number: new.first_number }
-  plan = planner.make(folders, timeline.by_camera(row.clocks), naming, Series()) catch failure {
+  Draft { plan, cameras } = planner.make(
+    folders,
+    timeline.by_camera(row.clocks),
+    naming,
+    Series(),
+  ) catch failure {
     fail match failure {
       PlanError(problem) => refusal_for(problem)
       timeline.TimeOutOfRange(late) => refusals.new(
@@ -142,7 +147,7 @@ fn draft(sources: Sources, new: NewPlan, now: Moment) -> (PlanRecord, Plan) {
     revision: row.revision,
     picture_count: plan.pictures.size,
     step_count: plan.folders.sum(folder => folder.steps.size),
-    unused_clocks: unused_clocks(row, plan),
+    unused_clocks: unused_clocks(row, cameras),
     follows: row.latest_run(),
   }
 
@@ -150,8 +155,8 @@ fn draft(sources: Sources, new: NewPlan, now: Moment) -> (PlanRecord, Plan) {
 }
 
 // A correction that no picture uses most likely has its camera misspelled.
-fn unused_clocks(shoot: Shoot, plan: Plan) -> List<Text> {
-  used = Set.of(plan.pictures.filter_map(picture => key_of(try picture.camera)))
+fn unused_clocks(shoot: Shoot, cameras: [Text]) -> List<Text> {
+  used = Set.of(cameras.map(camera => key_of(camera)))
   shoot.clocks.filter(clock => not used.has(key_of(clock.camera))).map(clock => Text(clock.camera))
 }
 
@@ -204,13 +209,14 @@ data PlanView is Json {
   folders: List<FolderView>,
   pictures: List<NamedPicture>,
   skipped: List<Place>,
+  kept: List<Place>,
 }
 
 fn show(caller: SignedIn<Text>, request: Request, studio: Str, shoot: Str, plan: Str) -> Response {
   database.read(request, state => {
     viewer = access.viewer_for(state, caller, studio)
     summary = summarize(plan, viewer.plan_record(state, shoot, plan), viewer.shoot(state, shoot))
-    Plan { folders, pictures, skipped } = viewer.plan(state, shoot, plan)
+    Plan { folders, pictures, skipped, kept } = viewer.plan(state, shoot, plan)
     http.json_of(200, PlanView {
       summary: format.Flat(summary),
       folders: folders.map(it => {
@@ -218,6 +224,7 @@ fn show(caller: SignedIn<Text>, request: Request, studio: Str, shoot: Str, plan:
       }),
       pictures,
       skipped,
+      kept,
     })
   })
 }

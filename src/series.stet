@@ -26,6 +26,9 @@ pub fn Series.add(edit self, picture: NamedPicture) {
 
 pub fn Series.has_base(self, key: Str) -> Bool { @bases.has(sha256.sha256(key)) }
 
+// Keys are slow to work out, and most plans have no series.
+pub fn Series.gave(self, base: Str) -> Bool { not @bases.is_empty() and @has_base(key_of(base)) }
+
 pub fn Series.next_number(self) -> Int? { (try @highest) + 1 }
 
 pub fn Series.count_on_day(self, day: Str) -> Int { @per_day.get(day) else 0 }

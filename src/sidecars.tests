@@ -33,7 +33,7 @@ fn names_of(drawn: [Drawn]) -> List<Text> {
 
 fn planned(words: [Text], pattern: Str) -> Plan {
   naming = Naming { template: templates.parse(pattern), values: Map() }
-  planner.make([samples.listing("a", words.join(" "))], Map(), naming, Series())
+  planner.make([samples.listing("a", words.join(" "))], Map(), naming, Series()).plan
 }
 
 fn renamed(before: [Text], pattern: Str) -> List<Text> {

@@ -58,7 +58,8 @@ fn with_old_data<E>(folder: Literal, files: [(Str, [u8])], check: fn(Shoot, Str)
 
 // `sent` is what the earlier build sent for the plan, which lacks the fields that came later.
 fn check_old_plan(shoot: Shoot, plan: Str, sent: [u8]) {
-  expected = sent.replace(`"is_stale":false`, `"is_stale":false,"is_run":false`)
+  front = sent[..sent.size - 1].replace(`"is_stale":false`, `"is_stale":false,"is_run":false`)
+  expected = concat([front, `,"kept":[]}`])
   if shoot.call("GET", "plans", plan) != expected { panic("a saved plan has changed") }
 }
 
