@@ -1,11 +1,13 @@
 // These tests run the real server on a simulated network, disk and clock.
-import json
+import json { Json }
 import tasks
 import server/access_test { Customer }
 import server/rate { Rates }
 import server/request_search
 import server/scenarios { Reply, TestClient, anonymous, as_user, day, kill, start, wait }
 import server/two_worlds
+import ./planner { Place }
+import ./renames { Step }
 import ./samples
 
 fn with_server(scenario: fn()) { scenarios.run(main, scenario) }
@@ -712,6 +714,186 @@ test "whatever fails, recording changes all of a plan's listings or none, and a 
   })
 }
 
+const keep = `,"keep_names":true`
+
+// The wedding, once its plan has been run.
+fn delivered(pattern: Str = `{client}_{counter}`) -> Wedding {
+  wedding = new_wedding(pattern)
+  expect run_plan(wedding.team.owner, wedding.plan).status() == 200
+  wedding
+}
+
+data ShownFolder is Json { steps: List<Step> }
+data ShownPlan is Json { folders: List<ShownFolder>, kept: List<Place>, skipped: List<Place> }
+
+fn read_plan(client: TestClient, plan: Str) -> ShownPlan {
+  json.decode<ShownPlan>(client.get(plan).body)
+}
+
+fn steps_of(client: TestClient, plan: Str) -> Text {
+  steps = read_plan(client, plan).folders.flat_map(folder => folder.steps)
+  steps.map(step => "{step.from}>{step.to}").sorted().join(" ")
+}
+
+fn paths_of(places: [Place]) -> Text {
+  places.map(place => "{place.folder}/{place.name}").join(" ")
+}
+
+const late_card = "D1.NEF,Z8,10:30 D2.NEF,Z8,09:00"
+
+test "a plan that keeps names numbers a late card after the delivered pictures" with scenarios {
+  with_server(() => {
+    Wedding { team, shoot, .. } = delivered()
+    owner = team.owner
+    _ = submit(owner, shoot, "b", late_card)
+    plan = add_plan(owner, shoot, keep)
+    expect steps_of(owner, plan) == "D1.NEF>Lee_0004.NEF D2.NEF>Lee_0003.NEF"
+    expect owner.get(plan).int_at("picture_count") == 2
+    expect paths_of(read_plan(owner, plan).kept) == "a/Lee_0001.CR3 a/Lee_0001.xmp a/Lee_0002.CR3"
+    expect paths_of(read_plan(owner, plan).skipped) == "a/edits"
+
+    expect steps_of(owner, add_plan(owner, shoot, keep + `,"first_number":10`))
+      == "D1.NEF>Lee_0011.NEF D2.NEF>Lee_0010.NEF"
+    expect request_plan(owner, shoot, keep + `,"first_number":3`).status() == 201
+    expect request_plan(owner, shoot, `,"first_number":null`).status() == 400
+    for number in 0..=2 {
+      refused = request_plan(owner, shoot, keep + `,"first_number":` + "{number}")
+      expect refused.status() == 422 and refused.text_at("error") == "number_used"
+    }
+
+    afresh = add_plan(owner, shoot, each("", `,"keep_names":false`))
+    expect owner.get(afresh).json_at("kept") == "[]"
+    expect steps_of(owner, afresh)
+      == "D1.NEF>Lee_0003.NEF D2.NEF>Lee_0001.NEF Lee_0001.CR3>Lee_0002.CR3"
+        + " Lee_0001.xmp>Lee_0002.xmp Lee_0002.CR3>Lee_0004.CR3"
+  })
+}
+
+test "a series outlasts its listings, and starts again at a run that doesn't keep names"
+    with scenarios {
+  with_server(() => {
+    Wedding { team, shoot, plan } = delivered()
+    owner = team.owner
+    _ = submit(owner, shoot, "b", late_card)
+    expect run_plan(owner, add_plan(owner, shoot, keep)).status() == 200
+    expect is_out_of_step(undo_plan(owner, plan), "later run")
+
+    _ = owner.delete("{shoot}/listings/b")
+    _ = submit(owner, shoot, "c", "E1.JPG,X,08:00")
+    expect steps_of(owner, add_plan(owner, shoot, keep)) == "E1.JPG>Lee_0005.JPG"
+
+    afresh = add_plan(owner, shoot)
+    expect run_plan(owner, afresh).status() == 200
+    expect [0, 1, 2].map(at => owner.get(afresh).int_at("pictures.{at}.number")) == [1, 2, 3]
+    _ = submit(owner, shoot, "d", "F1.JPG")
+    expect steps_of(owner, add_plan(owner, shoot, keep)) == "F1.JPG>Lee_0004.JPG"
+
+    // Undoing that run brings the earlier series back.
+    expect undo_plan(owner, afresh).status() == 200
+    expect steps_of(owner, add_plan(owner, shoot, keep))
+      == "E1.JPG>Lee_0005.JPG F1.JPG>Lee_0006.JPG"
+  })
+}
+
+test "a kept picture's files keep their names wherever they are, and its camera counts"
+    with scenarios {
+  with_server(() => {
+    Wedding { team, shoot, .. } = delivered()
+    owner = team.owner
+    _ = owner.put("{shoot}/clocks/R5", `{"offset_seconds":60}`)
+    _ = submit(owner, shoot, "a", "Lee_0001.CR3,R5,10:00 Lee_0001.xmp edits/")
+    _ = submit(owner, shoot, "picks", "lee_0001.JPG")
+    _ = submit(owner, shoot, "video", "Lee_0001.MP4")
+    _ = submit(owner, shoot, "b", "D1.NEF,Z8,10:30")
+    plan = add_plan(owner, shoot, keep)
+    expect steps_of(owner, plan) == "D1.NEF>Lee_0003.NEF"
+    expect paths_of(read_plan(owner, plan).kept)
+      == "a/Lee_0001.CR3 a/Lee_0001.xmp picks/lee_0001.JPG"
+    expect paths_of(read_plan(owner, plan).skipped) == "a/edits video/Lee_0001.MP4"
+    expect owner.get(plan).json_at("unused_clocks") == "[]"
+  })
+}
+
+test "the counters by day and by camera carry on from the series" with scenarios {
+  with_server(() => {
+    Wedding { team, shoot, plan } = delivered(`{date}_{day_counter:1}_{camera_counter:1}`)
+    owner = team.owner
+    expect steps_of(owner, plan)
+      == "I1.CR3>20270612_1_1.CR3 I1.xmp>20270612_1_1.xmp I2.CR3>20270612_2_2.CR3"
+    _ = submit(owner, shoot, "b", "I3.CR3,r5,09:00 D1.NEF,Z8,12:00 D2.NEF,Z8,2027-06-13T10:00")
+    expect steps_of(owner, add_plan(owner, shoot, keep))
+      == "D1.NEF>20270612_4_1.NEF D2.NEF>20270613_1_2.NEF I3.CR3>20270612_3_3.CR3"
+  })
+}
+
+test "a picture that wants one of the series' names gets the next free suffix" with scenarios {
+  with_server(() => {
+    Wedding { team, shoot, plan } = delivered(`{client}`)
+    owner = team.owner
+    expect steps_of(owner, plan) == "I1.CR3>Lee.CR3 I1.xmp>Lee.xmp I2.CR3>Lee-2.CR3"
+    _ = submit(owner, shoot, "a", "Lee.CR3,R5,10:00 Lee.xmp edits/")
+    _ = submit(owner, shoot, "b", "D1.NEF,Z8,09:00")
+    late = add_plan(owner, shoot, keep)
+    expect steps_of(owner, late) == "D1.NEF>Lee-3.NEF"
+    expect owner.get(late).int_at("pictures.0.number") == 3
+  })
+}
+
+test "with no run in force, keeping names changes nothing, and its run begins a series"
+    with scenarios {
+  with_server(() => {
+    Wedding { team, shoot, plan } = delivered()
+    owner = team.owner
+    _ = undo_plan(owner, plan)
+    expect read_plan(owner, add_plan(owner, shoot, keep)) == read_plan(owner, plan)
+
+    (first, next) = each(("0", "0002"), ("999999999", "1000000001"))
+    _ = run_plan(owner, add_plan(owner, shoot, keep + `,"first_number":` + first))
+    _ = submit(owner, shoot, "b", "D1.NEF")
+    expect steps_of(owner, add_plan(owner, shoot, keep)) == "D1.NEF>Lee_{next}.NEF"
+  })
+}
+
+test "a series of 30 runs can't be added to, but a new one can begin" with scenarios {
+  with_server(() => {
+    Wedding { team, shoot, .. } = delivered()
+    owner = team.owner
+    added = List.filled_by(29, _ => {
+      plan = add_plan(owner, shoot, keep)
+      expect run_plan(owner, plan).int_at("picture_count") == 0
+      plan
+    })
+
+    refused = request_plan(owner, shoot, keep)
+    expect refused.status() == 409 and refused.text_at("error") == "too_many"
+    freed = if each(true, false) {
+      undo_plan(owner, added[28])
+    } else {
+      run_plan(owner, add_plan(owner, shoot))
+    }
+
+    expect freed.status() == 200
+    _ = submit(owner, shoot, "b", "D1.NEF")
+    expect steps_of(owner, add_plan(owner, shoot, keep)) == "D1.NEF>Lee_0003.NEF"
+  })
+}
+
+test "a plan that races a run can only be run if it kept that run's names" with scenarios {
+  with_server(() => {
+    Wedding { team, shoot, plan } = new_wedding()
+    replies = simulate(only: [], () => tasks.map_index(2, i => match i {
+      0 => request_plan(team.owner, shoot, keep)
+      else => run_plan(team.assistant, plan)
+    }))
+
+    late = "{shoot}/plans/{replies[0].text_at("id")}"
+    saw_run = team.owner.get(late).int_at("kept.size") == 3
+    expect team.owner.get(late).json_at("is_stale") == "{not saw_run}"
+    expect run_plan(team.owner, late).status() == if saw_run { 200 } else { 409 }
+    expect is_listed(team.owner, shoot, "a", first_card_renamed)
+  })
+}
+
 test "a deleted studio is gone, even if the server stops at once" with scenarios {
   with_server(() => {
     team = open_studio()
@@ -816,7 +998,7 @@ fn set_up_customer(name: Str) -> Customer {
   _ = assistant.put("{shoot}/clocks/{name}cam", times)
   _ = submit(assistant, shoot, "{name}card", "{name}.jpg,{name}cam,14:00 {name}.xmp")
   _ = run_plan(assistant, add_plan(assistant, shoot))
-  _ = request_plan(assistant, shoot)
+  _ = request_plan(assistant, shoot, keep)
   (spare, session) = (sign_up("{name}spare"), log_in(name))
   spare_id = hire(owner, path, spare)
   Customer {

@@ -58,7 +58,8 @@ pub fn summarize(id: Str, record: PlanRecord, shoot: Shoot) -> Summary {
 }
 
 type FirstNumber = Int where 0 <= it <= 999_999_999
-data NewPlan is Json { template: Text, first_number: FirstNumber = 1 }
+data NewPlan { template: Text, first_number: FirstNumber? = none, keep_names: Bool = false }
+NewPlan is Json { null_is_none = false }
 
 // A plan's request is tiny, but its work and its size go by the shoot's files. This allows a member
 // 100 plans of the largest shoot.
@@ -104,7 +105,7 @@ fn prepare(
 }
 
 // What a plan is made from.
-data Sources { shoot: Shoot, template: SavedTemplate, listings: List<SavedListing> }
+data Sources { shoot: Shoot, template: SavedTemplate, listings: List<SavedListing>, series: Series }
 
 fn sources_for(state: State, viewer: Viewer, shoot: Str, new: NewPlan) -> Sources {
   row = viewer.shoot(state, shoot)
@@ -115,19 +116,44 @@ fn sources_for(state: State, viewer: Viewer, shoot: Str, new: NewPlan) -> Source
     fail error.new(422, "This shoot has no listing yet.", code: "no_listing")
   }
 
+  series = if new.keep_names { series_of(state, viewer, shoot, row) } else { Series() }
   folders = row.file_counts.keys().sorted().map(folder => viewer.listing(state, shoot, folder))
-  Sources { shoot: row, template: saved, listings: folders }
+  Sources { shoot: row, template: saved, listings: folders, series }
+}
+
+const max_series_runs = 30
+
+// The series is the latest run in force that didn't keep names and those after it, or else all.
+fn series_of(state: State, viewer: Viewer, id: Str, shoot: Shoot) -> Series {
+  var runs = List<Text>()
+  for plan in reverse shoot.runs {
+    runs.push(plan)
+    if runs.size == max_series_runs {
+      fail error.conflict("A series has at most {max_series_runs} runs.", code: "too_many")
+    }
+
+    if not viewer.plan_record(state, id, plan).keeps_names { break }
+  }
+
+  // A plan may be 50 MB, so only one is held at a time.
+  var series = Series()
+  for plan in runs {
+    for picture in viewer.plan(state, id, plan).pictures { series.add(picture) }
+  }
+
+  series
 }
 
 fn draft(sources: Sources, new: NewPlan, now: Moment) -> (PlanRecord, Plan) {
   (row, saved) = (sources.shoot, sources.template)
   folders = sources.listings.map(listings.checked)
-  naming = Naming { template: saved.parsed(), values: row.values, first_number: new.first_number }
+  first_number: Int = new.first_number else sources.series.next_number() else 1
+  naming = Naming { template: saved.parsed(), values: row.values, first_number }
   Draft { plan, cameras } = planner.make(
     folders,
     timeline.by_camera(row.clocks),
     naming,
-    Series(),
+    sources.series,
   ) catch failure {
     fail match failure {
       PlanError(problem) => refusal_for(problem)
@@ -149,6 +175,7 @@ fn draft(sources: Sources, new: NewPlan, now: Moment) -> (PlanRecord, Plan) {
     step_count: plan.folders.sum(folder => folder.steps.size),
     unused_clocks: unused_clocks(row, cameras),
     follows: row.latest_run(),
+    keeps_names: new.keep_names,
   }
 
   (record, plan)

@@ -126,6 +126,7 @@ pub data PlanRecord {
   step_count: Int,
   unused_clocks: List<Text>,
   follows: Text? = none,
+  keeps_names: Bool = false,
 }
 
 // A deleted shoot may have too much on disk to remove in one change, so `sweep` does it in steps.
