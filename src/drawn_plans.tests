@@ -3,7 +3,7 @@ import unicode
 import zone { LocalTime }
 import ./outcomes
 import ./pictures { ListedFile, Listing, SavedListing }
-import ./planner { Naming, Place, Plan }
+import ./planner { NamedPicture, Naming, Place, Plan }
 import ./renames { Step }
 import ./samples
 import ./series { Series }
@@ -76,7 +76,19 @@ fn accepted(drawn: [DrawnFile]) -> List<DrawnFile> {
   clear
 }
 
-fn planned(shoot: DrawnShoot, scheme: Scheme) -> Plan {
+// Here and below, `earlier` has the series' pictures, as their plans show them.
+fn first_number(shoot: DrawnShoot, earlier: [NamedPicture]) -> Int {
+  (earlier.map(picture => picture.number + 1) + [shoot.first()]).max() else panic("it isn't empty")
+}
+
+fn is_kept(picture: Companions, earlier: [NamedPicture]) -> Bool {
+  earlier.any(given => folded(given.base) == folded(picture.files[0].base_text()))
+}
+
+fn planned(shoot: DrawnShoot, scheme: Scheme, earlier: [NamedPicture]) -> Plan {
+  var series = Series()
+  for picture in earlier { series.add(picture) }
+
   offsets = [0, 1, 2].filter_map(camera => {
     "{camera_name(camera)}={timeline.Seconds.units(try shoot.offset(camera))}"
   })
@@ -87,17 +99,22 @@ fn planned(shoot: DrawnShoot, scheme: Scheme) -> Plan {
     Naming {
       template: templates.parse(scheme.pattern),
       values: Map.of_pairs([(Text("client"), Text("Lee"))]),
-      first_number: shoot.first(),
+      first_number: first_number(shoot, earlier),
     },
-    Series(),
+    series,
   ).plan
 }
 
-// Returns the model's pictures, in the plan's order.
-fn check_pictures(shoot: DrawnShoot, plan: Plan) -> List<Companions> {
+// Returns the model's pictures that aren't kept, in the plan's order.
+fn check_pictures(shoot: DrawnShoot, earlier: [NamedPicture], plan: Plan) -> List<Companions> {
   var left = pictures_of(shoot.files), ordered = List<Companions>()
   strays = shoot.files.filter(file => not left.any(picture => picture.with_joined().has(file)))
   expect plan.skipped == strays.sorted_by(file => file.folder).map(place_of)
+
+  kept = left.filter(picture => is_kept(picture, earlier)).flat_map(it => it.with_joined())
+  expect plan.kept
+    == shoot.files.filter(file => kept.has(file)).sorted_by(file => file.folder).map(place_of)
+  left.retain(picture => not is_kept(picture, earlier))
 
   for at, named in plan.pictures {
     found = left.find_where(picture => {
@@ -106,7 +123,7 @@ fn check_pictures(shoot: DrawnShoot, plan: Plan) -> List<Companions> {
     })
 
     picture = left.remove(found else panic("these files aren't a picture"))
-    expect named.number == shoot.first() + at
+    expect named.number == first_number(shoot, earlier) + at
     expect named.camera == picture.camera_text()
     expect named.time == picture.corrected_ms(shoot).map(time_at)
     ordered.push(picture)
@@ -122,26 +139,37 @@ fn check_pictures(shoot: DrawnShoot, plan: Plan) -> List<Companions> {
   ordered
 }
 
-// The number of one item among those of its series, padded as the largest series needs.
-fn counter(series: [Int], at: Int, first: Int) -> Text {
-  highest = first - 1 + (series.map(one => series.count(other => other == one)).max() else 0)
-  (first + series[..at].count(other => other == series[at])).zero_pad("{highest}".size)
+// The number of one item among those of its group, padded as the largest of those groups needs.
+// `earlier` has the groups of the series' pictures.
+fn counter<T: Equal + Copy>(earlier: [T], groups: [T], at: Int, first: Int) -> Text {
+  all = earlier + groups
+  highest = first - 1 + (groups.map(one => all.count(other => other == one)).max() else 0)
+  (first + all[..earlier.size + at].count(other => other == groups[at])).zero_pad("{highest}".size)
 }
 
-fn check_bases(shoot: DrawnShoot, scheme: Scheme, ordered: [Companions], plan: Plan) {
+fn check_bases(
+  shoot: DrawnShoot,
+  scheme: Scheme,
+  earlier: [NamedPicture],
+  ordered: [Companions],
+  plan: Plan,
+) {
   strays = shoot.files.filter(file => plan.skipped.has(place_of(file)))
   var taken = strays.map(file => folded(file.base_text().cut('.').0))
+    + earlier.map(picture => folded(picture.base))
   days = ordered.map(picture => picture.corrected_ms(shoot).map(day_of) else -1)
-  cameras = ordered.map(picture => picture.camera().map(camera => Int(camera)) else -1)
+  earlier_days = earlier.map(picture => picture.time.map(at => Int(at.date.day)) else -1)
+  cameras = ordered.map(picture => picture.camera().map(camera_name))
+  earlier_cameras = earlier.map(picture => picture.camera.map(camera => folded(camera)))
   for at, picture in ordered {
     wanted: Text = match scheme {
-      :counter => counter(ordered.map(_ => 0), at, shoot.first())
+      :counter => counter([], ordered.map(_ => 0), at, first_number(shoot, earlier))
       :client => "Lee"
       :original => picture.files[0].base_text().replace(".", "_")
-      :camera_counter => counter(cameras, at, 1)
+      :camera_counter => counter(earlier_cameras, cameras, at, 1)
       :dated => {
         date: Text = if days[at] < 0 { "undated" } else { "{days[at]}" }
-        "{date}_{counter(days, at, 1)}_{picture.camera_text() else "Lee"}"
+        "{date}_{counter(earlier_days, days, at, 1)}_{picture.camera_text() else "Lee"}"
       }
     }
 
@@ -203,22 +231,48 @@ fn check_steps(files: [DrawnFile], ordered: [Companions], plan: Plan) {
   expect disk == original
 }
 
-fn check_plans(drawn: DrawnShoot) {
-  shoot = DrawnShoot { ..drawn, files: accepted(drawn.files) }
+// Each shoot's plan keeps the names of those before it, as if it had replaced their listings.
+fn check_plans(series: [DrawnShoot]) {
+  shoots = series.map(drawn => DrawnShoot { ..drawn, files: accepted(drawn.files) })
   for scheme in Scheme.all {
-    plan = planned(shoot, scheme)
-    ordered = check_pictures(shoot, plan)
-    check_bases(shoot, scheme, ordered, plan)
-    check_steps(shoot.files, ordered, plan)
+    var earlier = List<NamedPicture>()
+    for shoot in shoots {
+      plan = planned(shoot, scheme, earlier)
+      ordered = check_pictures(shoot, earlier, plan)
+      check_bases(shoot, scheme, earlier, ordered, plan)
+      check_steps(shoot.files, ordered, plan)
+      earlier.extend(plan.pictures)
+    }
   }
 }
 
-test "any shoot's plan keeps the rules" (shoot: DrawnShoot) { check_plans(shoot) }
+test "any shoot's plan keeps the rules, and so does a later one" (
+  shoot: DrawnShoot,
+  later: DrawnShoot,
+) {
+  check_plans([shoot, later])
+}
 
 const seeds = 300
 
 test "the plans of shoots that are drawn a picture at a time keep the rules" {
-  check_plans(draw_shoot(each(0..seeds)))
+  seed = each(0..seeds)
+  check_plans([0, 1, 2].map(later => draw_shoot(seed + later)))
+}
+
+test "at least a tenth of those series both keep and name pictures, by most schemes" {
+  scheme = each(Scheme.counter, Scheme.client, Scheme.original, Scheme.camera_counter)
+  shoots = List.filled_by(seeds + 1, seed => {
+    drawn = draw_shoot(seed)
+    DrawnShoot { ..drawn, files: accepted(drawn.files) }
+  })
+
+  later = List.filled_by(
+    seeds,
+    at => planned(shoots[at + 1], scheme, planned(shoots[at], scheme, []).pictures),
+  )
+  expect later.count(plan => not plan.kept.is_empty() and not plan.pictures.is_empty())
+    >= seeds / 10
 }
 
 type Oddity =
