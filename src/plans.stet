@@ -21,7 +21,11 @@ import ./timeline
 pub fn add_routes(edit router: http.Router<Text>) {
   router.read("GET /studios/:studio/shoots/:shoot/plans", list)
   router.with(listings.bulk, group => {
-    group.write("POST /studios/:studio/shoots/:shoot/plans", create)
+    // The longest series, with the slowest names to compare, takes most of a minute to read.
+    group.with(http.Options { time_limit: 3m }, slow => {
+      slow.write("POST /studios/:studio/shoots/:shoot/plans", create)
+    })
+
     group.read("GET /studios/:studio/shoots/:shoot/plans/:plan", show)
     group.write("DELETE /studios/:studio/shoots/:shoot/plans/:plan", delete)
   })

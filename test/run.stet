@@ -9,7 +9,7 @@ import ./support/studio { File, Files, Shoot, join, max_files, new_shoot, start 
 
 data Step is Json { from: Text, to: Text }
 data Folder is Json { folder: Text, steps: List<Step>, undo: List<Step> }
-data Plan is Json { folders: List<Folder> }
+data Plan is Json { folders: List<Folder>, kept: List<json.RawJson> }
 
 const cameras: [Str; 3] = ["a", "b", "c"]
 const pictures_per_camera = 1_000
@@ -54,6 +54,17 @@ fn expect_file(camera: Str, name: Str, first_name: Str) {
   if io.read_text("cards/{camera}/{name}") != first_name { panic("a file has the wrong name") }
 }
 
+// Records what was just run, after which the listings have to agree with the disk.
+fn record(shoot: Shoot, id: Str, what: Str) {
+  shoot.record(id, what)
+  for camera in cameras {
+    listed = json.decode<Files>(shoot.call("GET", "listings", camera)).files.map(file => file.name)
+    if listed.sorted() != io.list_names("cards/{camera}").map(name => Text(name)).sorted() {
+      panic("a listing doesn't agree with its folder")
+    }
+  }
+}
+
 // Renames a wedding, and again once a clock is corrected. Returns the two plans' ids.
 fn rename_wedding(shoot: Shoot) -> List<Text> {
   for camera in cameras { write_card(camera) }
@@ -64,6 +75,7 @@ fn rename_wedding(shoot: Shoot) -> List<Text> {
     _ = shoot.call("PUT", "clocks", "b", json.object().put("offset_seconds", offset).finish())
     id = shoot.make_plan()
     for folder in plan_of(shoot, id).folders { run_steps(folder.folder, folder.steps) }
+    record(shoot, id, "run")
     for ending in ["CR3", "JPG", "CR3.xmp"] {
       expect_file("b", "20270612_{first_of_b}.{ending}", "IMG_0000.{ending}")
     }
@@ -77,6 +89,7 @@ fn rename_wedding(shoot: Shoot) -> List<Text> {
 fn undo_wedding(shoot: Shoot, plan_ids: [Text]) {
   for id in reverse plan_ids {
     for folder in plan_of(shoot, id).folders { run_steps(folder.folder, folder.undo) }
+    record(shoot, id, "undo")
   }
 
   for camera in cameras {
@@ -96,9 +109,16 @@ fn plan_largest_shoot(api: web.Client) {
     taken_at: clock_at(i),
   })
 
-  _ = shoot.call("PUT", "listings", "f".repeat(100), json.encode(Files { files }))
+  (folder, listing) = ("f".repeat(100), json.encode(Files { files }))
+  _ = shoot.call("PUT", "listings", folder, listing)
   id = shoot.make_plan()
   if plan_of(shoot, id).folders[0].undo.size != 2 * max_files { panic("the largest plan is wrong") }
+
+  shoot.record(id, "run")
+  later = plan_of(shoot, shoot.make_plan(keep_names: true))
+  if later.kept.size != max_files { panic("the largest plan's names weren't kept") }
+  shoot.record(id, "undo")
+  if shoot.call("GET", "listings", folder) != listing.bytes { panic("the undo changed a listing") }
   _ = shoot.call("DELETE", "plans", id)
 
   one_more = json.encode(Files { files: files[..1] })

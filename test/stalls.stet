@@ -22,6 +22,12 @@ fn main() {
   // Planning has to compare them, so it shows how long that takes on this machine.
   _ = shoot.call("PUT", "listings", "card", json.encode(Files { files }))
   planning = time_of(() => { _ = shoot.make_plan() })
+  plan = shoot.make_plan()
+  recording = time_of(() => shoot.record(plan, "run"))
+  if recording > planning / 2 {
+    panic("recording a run took {recording}, and planning {planning}")
+  }
+
   deleting = time_of(() => { _ = shoot.call("DELETE", "listings", "card") })
   if deleting > planning / 4 {
     panic("deleting a listing took {deleting}, and planning {planning}")

@@ -64,6 +64,7 @@ pub fn Shoot.record(self, plan: Str, what: Str) {
   _ = @api.post("/studios/{@studio}/shoots/{@id}/plans/{plan}/{what}", :empty)
 }
 
-pub fn Shoot.make_plan(self) -> Text {
-  @api.post_json<Made>("/studios/{@studio}/shoots/{@id}/plans", `{"template":"t"}`).id
+pub fn Shoot.make_plan(self, keep_names: Bool = false) -> Text {
+  body = json.object().put("template", "t").put("keep_names", keep_names).finish()
+  @api.post_json<Made>("/studios/{@studio}/shoots/{@id}/plans", body).id
 }
