@@ -17,6 +17,7 @@ pub spec fn is_version_of(name: [u8], wanted: [u8]) -> Bool {
 pub fn make_unique(wanted: [Text], reserved: Set<Text>, series: Series) -> List<FileName> {
   claim result.size == wanted.size
   claim every at, name in result { is_version_of(name.text, wanted[at]) }
+  claim every name in result { series.lacks(name.key) }
   claim every later in 0..result.size {
     not reserved.has(result[later].key)
       and every earlier in 0..later { result[earlier].key != result[later].key }
@@ -28,6 +29,7 @@ pub fn make_unique(wanted: [Text], reserved: Set<Text>, series: Series) -> List<
   var last_suffix = Map<Text, Int>()
   for base in wanted {
     invariant every done, name in given { is_version_of(name.text, wanted[done]) }
+    invariant every name in given { series.lacks(name.key) }
     invariant every key in reserved { taken.has(key) }
     invariant every later in 0..given.size {
       taken.has(given[later].key)

@@ -1,7 +1,7 @@
 // What running a plan, or its undo, does to the listings of its folders.
 import ./pictures { ListedFile, SavedListing }
 import ./planner { Place, Plan }
-import ./renames { Step }
+import ./renames { Step, after, backward, is_safe, name_after, never_collide }
 
 pub type Direction = run | undo
 
@@ -9,15 +9,36 @@ pub type Direction = run | undo
 pub data Outcome { folder: Text, new_names: Map<Text, Text> }
 
 pub fn Outcome.new(folder: Str, listed: [Text], steps: [Step]) -> Outcome {
+  claim every name: Text {
+    result.new_names.get(name)
+      == if listed.has(name) { some(name_after(name, steps)) } else { none }
+  }
+
+  claim if never_collide(listed) {
+    result.new_names.values() == listed.map(name => name_after(name, steps))
+  }
+
   // Going from the last step to the first, it's already known where each step's new name ends up.
   var ends = Map<Text, Text>()
-  for step in reverse steps {
+  for at, step in reverse steps {
+    invariant every name: Text { (ends.get(name) else name) == name_after(name, steps[at..]) }
+
     end: Text = ends.get(step.to) else step.to
     ends[step.from] = end
   }
 
   var new_names = Map<Text, Text>()
-  for name in listed { new_names[name] = ends.get(name) else name }
+  for at, name in listed {
+    invariant every one: Text {
+      new_names.get(one) == if listed[..at].has(one) { some(name_after(one, steps)) } else { none }
+    }
+
+    invariant if never_collide(listed) {
+      new_names.values() == listed[..at].map(one => name_after(one, steps))
+    }
+
+    new_names[name] = ends.get(name) else name
+  }
 
   Outcome { folder, new_names }
 }
@@ -42,6 +63,20 @@ pub fn of_plan(plan: Plan, direction: Direction) -> List<Outcome> {
 // Returns none unless the listing has just the names that this expects. No listing has a name
 // twice.
 pub fn Outcome.applied_to(self, listing: SavedListing) -> SavedListing? {
+  claim (result is not none)
+    == (listing.files.size == @new_names.size
+      and every file in listing.files { @new_names.has(file.name) })
+
+  // Entries keep their order, camera, time and mark.
+  claim if result is some(renamed) {
+    renamed.folder == listing.folder
+      and renamed.files.size == listing.files.size
+      and every at, file in renamed.files {
+        @new_names.get(listing.files[at].name) == file.name
+          and ListedFile { ..file, name: listing.files[at].name } == listing.files[at]
+      }
+  }
+
   if listing.files.size != @new_names.size { return none }
 
   var files = List<ListedFile>()
@@ -50,4 +85,21 @@ pub fn Outcome.applied_to(self, listing: SavedListing) -> SavedListing? {
   }
 
   SavedListing { ..listing, files }
+}
+
+// Once a run has been recorded, its undo can be, and that gives the listing back exactly. The
+// planner proves what this requires, of the names that it was given.
+pub proof fn undo_gives_back(listing: SavedListing, planned: [Text], steps: [Step]) {
+  require never_collide(planned), is_safe(planned, steps)
+  claim if outcome_in(listing.folder, planned, steps, :run) returns run
+      and outcome_in(listing.folder, planned, steps, :undo) returns undo
+      and run.applied_to(listing) returns some(ran)
+      and undo.applied_to(ran) returns undone {
+    undone == listing
+  }
+
+  renames.undo_restores(planned, steps)
+  renames.stays_distinct(planned, steps)
+  renames.each_goes_its_own_way(planned, steps)
+  renames.each_goes_its_own_way(after(planned, steps), backward(steps))
 }

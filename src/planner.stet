@@ -53,7 +53,7 @@ pub fn make(
   naming: Naming,
   series: Series,
 ) -> Draft {
-  spec found = keeping.divide(pictures.group(listings), series)
+  spec found = keeping.divide(pictures.group(listings), series, listings)
   claim if succeeds { result.plan.folders.size == listings.size }
   claim if succeeds {
     every at in 0..listings.size { is_safe_for(listings[at], result.plan.folders[at]) }
@@ -81,11 +81,32 @@ pub fn make(
       and result.plan.describes(listings, found, corrections, shots)
   }
 
+  // No step touches a file of a picture whose base name the series gave.
+  claim if succeeds {
+    every at in 0..listings.size {
+      spares_kept(
+        listings[at],
+        result.plan.folders[at],
+        found.all.memberships[at],
+        found.all.pictures,
+        series,
+      )
+    }
+  }
+
+  // No picture gets a base name or a number that the series has used.
+  claim if succeeds {
+    every picture in result.plan.pictures {
+      series.lacks(folded(picture.base))
+        and every earlier in series.given { earlier.number < picture.number }
+    }
+  }
+
   if series.next_number() is some(next) and naming.first_number < next {
     fail PlanError.number_used(next)
   }
 
-  division = keeping.divide(pictures.group(listings), series)
+  division = keeping.divide(pictures.group(listings), series, listings)
   grouping = division.fresh
   Places { files_of, skipped, kept } = places(listings, division)
   order = timeline.arrange(grouping.pictures, corrections)
@@ -236,6 +257,28 @@ spec fn spares_subfolders(listing: Listing, plan: FolderPlan) -> Bool {
   }
 }
 
+spec fn spares_kept(
+  listing: Listing,
+  plan: FolderPlan,
+  memberships: [Membership?],
+  found: [Picture],
+  series: Series,
+) -> Bool {
+  memberships.size == listing.files.size and every at, file in listing.files {
+    if memberships[at] is some(part) {
+      part.picture < found.size
+        and (series.lacks(folded(found[part.picture].base))
+          or renames.leave_alone(plan.steps, file.name.key))
+    }
+  }
+}
+
+spec fn spares_staying(listing: Listing, plan: FolderPlan, memberships: [Membership?]) -> Bool {
+  memberships.size == listing.files.size and every at, file in listing.files {
+    if memberships[at] is none { renames.leave_alone(plan.steps, file.name.key) }
+  }
+}
+
 spec fn names_in(listing: Listing) -> [Text] { listing.files.map(file => file.name.text) }
 
 // `files_of` has each fresh picture's.
@@ -347,6 +390,7 @@ fn wanted_base(naming: Naming, facts: Facts, example: Place) -> Text {
 fn unique_bases(wanted: [Text], staying: [Place], series: Series) -> List<FileName> {
   proved require every base in wanted { is_safe_base(base) }
   claim result.size == wanted.size and are_new_bases(result)
+  claim every base in result { series.lacks(base.key) }
   claim every at, base in result { bases.is_version_of(base.text, wanted[at]) }
   claim every base in result {
     every place in staying { names.has_other_base(place.name, base.key) }
@@ -422,6 +466,7 @@ fn plan_folders(
     every at, listing in listings {
       is_safe_for(listing, result[at])
         and spares_subfolders(listing, result[at])
+        and spares_staying(listing, result[at], grouping.memberships[at])
         and are_renamed(
           listing.files,
           after(names_in(listing), result[at].steps),

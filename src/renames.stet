@@ -41,6 +41,12 @@ pub spec fn after(files: [Text], steps: [Step]) -> [Text] {
   after_step(after(files, steps[..steps.size - 1]), last)
 }
 
+// What one file is called after the steps.
+pub spec fn name_after(name: Text, steps: [Step]) -> Text {
+  first = steps.first() else return name
+  name_after(if name == first.from { first.to } else { name }, steps[1..])
+}
+
 // Each step can run when its turn comes.
 pub spec fn is_safe(files: [Text], steps: [Step]) -> Bool {
   last = steps.last() else return true
@@ -244,7 +250,18 @@ pub proof fn undo_restores_part(files: [Text], steps: [Step], done: Int) {
   undo_restores(files, steps[..done])
 }
 
-proof fn stays_distinct(files: [Text], steps: [Step]) {
+pub proof fn each_goes_its_own_way(files: [Text], steps: [Step]) {
+  decreases steps.size
+  claim after(files, steps) == files.map(file => name_after(file, steps))
+
+  if steps.first() is some(first) {
+    prove steps == [first] + steps[1..]
+    first_step(files, first, steps[1..])
+    each_goes_its_own_way(after_step(files, first), steps[1..])
+  }
+}
+
+pub proof fn stays_distinct(files: [Text], steps: [Step]) {
   require never_collide(files), is_safe(files, steps)
   claim never_collide(after(files, steps))
 

@@ -63,6 +63,13 @@ fn prepare(
   plan: Str,
   direction: Direction,
 ) -> List<Outcome> {
+  claim if succeeds {
+    any rate.enforce(_, _, counted) returned _ {
+      counted == result.sum(outcome => outcome.new_names.size)
+        and every outcome in result { outcome.new_names.size <= counted }
+    }
+  }
+
   expected = database.read(request, state => {
     outcomes.of_plan(access.viewer_for(state, caller, studio).plan(state, shoot, plan), direction)
   })
@@ -93,6 +100,8 @@ fn take_turn(edit shoot: Shoot, id: Str, plan: PlanRecord, direction: Direction)
 }
 
 fn renamed(state: State, viewer: Viewer, id: Str, shoot: Shoot, outcome: Outcome) -> SavedListing {
+  claim if succeeds { result.files.size == outcome.new_names.size }
+
   details: List<(Text, Text)> = [("folder", outcome.folder)]
   file_count = shoot.file_counts.get(outcome.folder)
     else fail out_of_step("One of the plan's folders is no longer listed.", details)

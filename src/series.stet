@@ -1,35 +1,82 @@
 // The names and numbers that a shoot's series of runs has used, which a new plan carries on from.
 import sha256
-import ./names { key_of }
+import ./names { folded, key_of }
 import ./planner { NamedPicture }
 import ./timeline { day_of }
 
 // A series may have 900,000 pictures, whose keys wouldn't fit in a request's memory.
 type Digest = [u8; 32]
 
-// `highest` is none until it has a picture.
 pub type Series {
+  pub readonly given: ProofOnly<List<NamedPicture>> = proof_only([]),
   bases: Set<Digest> = Set(),
   highest: Int? = none,
   per_day: Map<Text, Int> = Map(),
   per_camera: Map<Digest, Int> = Map(),
 }
+  claim every picture in @given {
+    @bases.has(sha256.sha256_of(folded(picture.base)))
+      and @highest is some(number)
+      and picture.number <= number
+  }
 
-pub fn Series.new() -> Series { Series {} }
+  claim every digest in @bases {
+    any picture in @given { sha256.sha256_of(folded(picture.base)) == digest }
+  }
+
+  claim if @highest is some(number) {
+    any picture in @given { picture.number == number }
+  }
+
+// None of its pictures has a base name of this key.
+pub spec fn Series.lacks(self, key: [u8]) -> Bool {
+  every picture in @given { folded(picture.base) != key }
+}
+
+// That's the same as not lacking it, unless two keys have one SHA-256 digest.
+pub spec fn Series.has_digest_of(self, key: [u8]) -> Bool {
+  any picture in @given {
+    sha256.sha256_of(folded(picture.base)) == sha256.sha256_of(key)
+  }
+}
+
+pub fn Series.new() -> Series {
+  claim result.given.is_empty()
+
+  Series {}
+}
 
 pub fn Series.add(edit self, picture: NamedPicture) {
+  claim @given == old @given + [picture]
+
+  @given = proof_only(@given + [picture])
   @bases.add(sha256.sha256(key_of(picture.base)))
   @highest = max(@highest else picture.number, picture.number)
   @per_day.increment(day_of(picture.time))
   @per_camera.increment(sha256.sha256(key_of(picture.camera else "")))
 }
 
-pub fn Series.has_base(self, key: Str) -> Bool { @bases.has(sha256.sha256(key)) }
+pub fn Series.has_base(self, key: Str) -> Bool {
+  claim result or @lacks(key)
+
+  @bases.has(sha256.sha256(key))
+}
 
 // Keys are slow to work out, and most plans have no series.
-pub fn Series.gave(self, base: Str) -> Bool { not @bases.is_empty() and @has_base(key_of(base)) }
+pub fn Series.gave(self, base: Str) -> Bool {
+  claim result == @has_digest_of(folded(base))
 
-pub fn Series.next_number(self) -> Int? { (try @highest) + 1 }
+  not @bases.is_empty() and @has_base(key_of(base))
+}
+
+pub fn Series.next_number(self) -> Int? {
+  claim every picture in @given { result is some(next) and picture.number < next }
+  claim if result is some(next) {
+    any picture in @given { picture.number + 1 == next }
+  }
+
+  (try @highest) + 1
+}
 
 pub fn Series.count_on_day(self, day: Str) -> Int { @per_day.get(day) else 0 }
 
