@@ -81,6 +81,8 @@
   doesn't check cameras. If an undo brings two cameras' images back to one base name, and a file of
   that name has been listed with neither, the shoot's plans are refused until that listing is replaced.
 - A kept picture needs no time or value, so it never gets a plan refused.
+- A plan that keeps names may get 409 `out_of_step` if, while it's being made, one of the series' runs
+  is undone and its plan deleted.
 - If the series has no pictures, numbers start at `first_number`, or else at 1. They may carry on past
   the highest `first_number` that can be asked for.
 - A required field is checked when a shoot is saved, so making a field required leaves older shoots

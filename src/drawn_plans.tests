@@ -87,7 +87,7 @@ fn is_kept(picture: Companions, earlier: [NamedPicture]) -> Bool {
 
 fn planned(shoot: DrawnShoot, scheme: Scheme, earlier: [NamedPicture]) -> Plan {
   var series = Series()
-  for picture in earlier { series.add(picture) }
+  for pictures in earlier.chunks(3) { series.merge(Series(pictures)) }
 
   offsets = [0, 1, 2].filter_map(camera => {
     "{camera_name(camera)}={timeline.Seconds.units(try shoot.offset(camera))}"

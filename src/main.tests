@@ -894,6 +894,24 @@ test "a plan that races a run can only be run if it kept that run's names" with 
   })
 }
 
+test "a plan that races the deletion of a run's plan is made from all of its series or refused"
+    with scenarios {
+  with_server(() => {
+    Wedding { team, shoot, plan } = delivered()
+    replies = simulate(only: [], () => tasks.map_index(2, i => {
+      if i == 0 { return request_plan(team.assistant, shoot, keep) }
+      _ = undo_plan(team.owner, plan)
+      team.owner.delete(plan)
+    }))
+
+    expect replies[1].status() == 204
+    if is_out_of_step(replies[0], "deleted") { return }
+    late = "{shoot}/plans/{replies[0].text_at("id")}"
+    saw_run = team.owner.get(late).json_at("is_stale") == "true"
+    expect team.owner.get(late).int_at("kept.size") == if saw_run { 3 } else { 0 }
+  })
+}
+
 test "a deleted studio is gone, even if the server stops at once" with scenarios {
   with_server(() => {
     team = open_studio()

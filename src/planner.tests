@@ -13,7 +13,7 @@ fn planned(pattern: Str, listings: [Listing], offsets: Str = "") -> Plan {
 // Carries on from earlier plans.
 fn planned_after(earlier: [Plan], pattern: Str, listings: [Listing], first_number: Int) -> Plan {
   var series = Series()
-  for picture in earlier.flat_map(plan => plan.pictures) { series.add(picture) }
+  for plan in earlier { series.merge(Series(plan.pictures)) }
 
   naming = Naming { template: templates.parse(pattern), values: Map(), first_number }
   make(listings, corrections("late=60"), naming, series).plan

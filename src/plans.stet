@@ -105,11 +105,25 @@ fn prepare(
   })
 
   rate.enforce(planned_files, caller.id, sources.listings.sum(listing => listing.files.size))
-  request.compute(() => draft(sources, new, now))
+
+  // A plan may be 50 MB, and the store ends a read that goes on for seconds, so each gets its own.
+  var series = Series()
+  for plan in sources.series {
+    series.merge(database.read(request, state => {
+      given_by(state, access.viewer_for(state, caller, studio), shoot, plan)
+    }))
+  }
+
+  request.compute(() => draft(sources, series, new, now))
 }
 
-// What a plan is made from.
-data Sources { shoot: Shoot, template: SavedTemplate, listings: List<SavedListing>, series: Series }
+// What a plan is made from. `series` has the ids of the plans whose names it keeps.
+data Sources {
+  shoot: Shoot,
+  template: SavedTemplate,
+  listings: List<SavedListing>,
+  series: List<Text>,
+}
 
 fn sources_for(state: State, viewer: Viewer, shoot: Str, new: NewPlan) -> Sources {
   row = viewer.shoot(state, shoot)
@@ -120,7 +134,7 @@ fn sources_for(state: State, viewer: Viewer, shoot: Str, new: NewPlan) -> Source
     fail error.new(422, "This shoot has no listing yet.", code: "no_listing")
   }
 
-  series = if new.keep_names { series_of(state, viewer, shoot, row) } else { Series() }
+  series = if new.keep_names { series_of(state, viewer, shoot, row) } else { [] }
   folders = row.file_counts.keys().sorted().map(folder => viewer.listing(state, shoot, folder))
   Sources { shoot: row, template: saved, listings: folders, series }
 }
@@ -128,7 +142,7 @@ fn sources_for(state: State, viewer: Viewer, shoot: Str, new: NewPlan) -> Source
 const max_series_runs = 30
 
 // The series is the latest run in force that didn't keep names and those after it, or else all.
-fn series_of(state: State, viewer: Viewer, id: Str, shoot: Shoot) -> Series {
+fn series_of(state: State, viewer: Viewer, id: Str, shoot: Shoot) -> List<Text> {
   var runs = List<Text>()
   for plan in reverse shoot.runs {
     runs.push(plan)
@@ -139,25 +153,31 @@ fn series_of(state: State, viewer: Viewer, id: Str, shoot: Shoot) -> Series {
     if not viewer.plan_record(state, id, plan).keeps_names { break }
   }
 
-  // A plan may be 50 MB, so only one is held at a time.
-  var series = Series()
-  for plan in runs {
-    for picture in viewer.plan(state, id, plan).pictures { series.add(picture) }
-  }
-
-  series
+  runs
 }
 
-fn draft(sources: Sources, new: NewPlan, now: Moment) -> (PlanRecord, Plan) {
+fn given_by(state: State, viewer: Viewer, shoot: Str, plan: Str) -> Series {
+  _ = viewer.shoot(state, shoot)
+  saved = viewer.plan(state, shoot, plan) catch error.Error { status: 404, .. } {
+    fail error.conflict(
+      "A run was undone and its plan deleted while this one was made.",
+      code: "out_of_step",
+    )
+  }
+
+  Series(saved.pictures)
+}
+
+fn draft(sources: Sources, series: Series, new: NewPlan, now: Moment) -> (PlanRecord, Plan) {
   (row, saved) = (sources.shoot, sources.template)
   folders = sources.listings.map(listings.checked)
-  first_number: Int = new.first_number else sources.series.next_number() else 1
+  first_number: Int = new.first_number else series.next_number() else 1
   naming = Naming { template: saved.parsed(), values: row.values, first_number }
   Draft { plan, cameras } = planner.make(
     folders,
     timeline.by_camera(row.clocks),
     naming,
-    sources.series,
+    series,
   ) catch failure {
     fail match failure {
       PlanError(problem) => refusal_for(problem)

@@ -40,13 +40,30 @@ pub spec fn Series.has_digest_of(self, key: [u8]) -> Bool {
   }
 }
 
-pub fn Series.new() -> Series {
-  claim result.given.is_empty()
+pub fn Series.new(pictures: [NamedPicture] = []) -> Series {
+  claim result.given == pictures
 
-  Series {}
+  var series = Series {}
+  for at, picture in pictures {
+    invariant series.given == pictures[..at]
+
+    series.add(picture)
+  }
+
+  series
 }
 
-pub fn Series.add(edit self, picture: NamedPicture) {
+pub fn Series.merge(edit self, other: Series) {
+  claim @given == old @given + other.given
+
+  for day, count in other.per_day { @per_day.get_or_insert(day, 0) += count }
+  for camera, count in other.per_camera { @per_camera.get_or_insert(camera, 0) += count }
+  @given = proof_only(@given + other.given)
+  @bases.add_all(other.bases)
+  if other.highest is some(number) { @highest = max(@highest else number, number) }
+}
+
+fn Series.add(edit self, picture: NamedPicture) {
   claim @given == old @given + [picture]
 
   @given = proof_only(@given + [picture])
