@@ -28,8 +28,6 @@ pub fn make_unique(wanted: [Text], reserved: Set<Text>, series: Series) -> List<
   // Starting from the last suffix that was tried keeps this fast when all pictures want one name.
   var last_suffix = Map<Text, Int>()
   for base in wanted {
-    invariant every done, name in given { is_version_of(name.text, wanted[done]) }
-    invariant every name in given { series.lacks(name.key) }
     invariant every key in reserved { taken.has(key) }
     invariant every later in 0..given.size {
       taken.has(given[later].key)

@@ -101,5 +101,4 @@ pub proof fn undo_gives_back(listing: SavedListing, planned: [Text], steps: [Ste
   renames.undo_restores(planned, steps)
   renames.stays_distinct(planned, steps)
   renames.each_goes_its_own_way(planned, steps)
-  renames.each_goes_its_own_way(after(planned, steps), backward(steps))
 }

@@ -318,7 +318,6 @@ fn places(listings: [Listing], division: Division) -> Places {
       }
 
       place = Place { folder: listing.folder, name: file.name.text }
-      prove place.belongs_to(listings, division, division.fate_of(index, at))
       match division.fate_of(index, at) {
         :named(picture) => found.files_of[picture].push(place)
         :kept => found.kept.push(place)

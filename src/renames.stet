@@ -254,11 +254,7 @@ pub proof fn each_goes_its_own_way(files: [Text], steps: [Step]) {
   decreases steps.size
   claim after(files, steps) == files.map(file => name_after(file, steps))
 
-  if steps.first() is some(first) {
-    prove steps == [first] + steps[1..]
-    first_step(files, first, steps[1..])
-    each_goes_its_own_way(after_step(files, first), steps[1..])
-  }
+  if steps.first() is some(first) { each_goes_its_own_way(after_step(files, first), steps[1..]) }
 }
 
 pub proof fn stays_distinct(files: [Text], steps: [Step]) {

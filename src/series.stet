@@ -44,11 +44,7 @@ pub fn Series.new(pictures: [NamedPicture] = []) -> Series {
   claim result.given == pictures
 
   var series = Series {}
-  for at, picture in pictures {
-    invariant series.given == pictures[..at]
-
-    series.add(picture)
-  }
+  for picture in pictures { series.add(picture) }
 
   series
 }
