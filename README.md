@@ -58,12 +58,44 @@ The Z8's clock was an hour fast, so its picture comes first. The plan's `folders
 - A temporary name such as `renaming-1.tmp` appears only where files trade names in a ring, or a name
   changes only in case.
 - Don't start a plan whose `is_stale` is true: the shoot, its listings or its clocks have been edited
-  since. If you already ran it, its undo still works. List the folders again before you plan again.
-- The service doesn't know what you've run, so running one plan doesn't make another stale. Undo the
-  first before you run another that was made from the same listings.
+  since, or a run or an undo has been recorded. If you already ran it, its undo still works, and you
+  can still record it.
 - `pictures` has each picture's number, new base name, corrected time and files. `skipped` has the
   other files and the subfolders, which keep their names, and `unused_clocks` the corrections that
   match no picture's camera.
+
+## Recording a run
+
+Once you've run all of a plan's steps, POST to its `/run`, and once you've run all of its undo, to its
+`/undo`. The listings of its folders then take the resulting names, so you needn't list them again.
+Their entries keep their order, camera, time and mark. Either makes all of the shoot's plans stale.
+
+A run is *in force* until its undo is recorded. Its plan's `is_run` is then true, and deleting the plan
+gets 409 `is_run`, though the shoot may be deleted. Recording gets 409 `out_of_step`, with the reason,
+and changes nothing, unless:
+- For a run, the same runs are in force as when the plan was made, and each of its folders is listed
+  with exactly the names that it was made from, in any order.
+- For an undo, it's the latest run in force, and each of its folders is listed with exactly the names
+  that the run left.
+
+## Keeping names when a late card comes
+
+List the card, and make a plan with `"keep_names": true`. It carries on from the shoot's *series*,
+which is the latest run in force that didn't keep names and those after it, or else all that are in
+force. With no run in force, it's like any other plan.
+- A picture is *kept* if its base name, in any letter case, is one that the series gave. Its files keep
+  their names wherever they now are, and are in the plan's `kept`, which has the form of `skipped`.
+  Its camera still counts for `unused_clocks`.
+- The other pictures are numbered by corrected time from one past the series' highest number, even if
+  they were taken earlier. `first_number` may start them higher, and a lower one gets 422 `number_used`.
+- `{day_counter}` and `{camera_counter}` carry on after the series' pictures of that day or camera, as
+  their plans show them. Widths go by the new plan's numbers.
+- A picture that wants one of the series' base names gets the next free suffix. Those names and numbers
+  stay used even if their pictures are no longer listed.
+- Once the series has 30 runs, such a plan gets 409 `too_many`.
+
+**Names alone decide.** A late picture that happens to have one of the series' names is kept, and a
+late preview doesn't join a raw file that's already been renamed.
 
 ## Companions in folders of their own
 
@@ -113,8 +145,9 @@ use a route, unless its method is in bold, which means only the owner.
 | `H` | GET, PUT, **DELETE** | `title`, `fields` |
 | `H/listings/:folder` | PUT, GET, DELETE | `files`, each with `name`, `camera` and `taken_at` if known, and `is_folder` if it's a subfolder |
 | `H/clocks/:camera` | PUT, DELETE | `offset_seconds` to add, or what a `camera_time` was in `true_time` |
-| `H/plans` | POST, GET | `template`, and `first_number` for `{counter}`. Returns a summary |
+| `H/plans` | POST, GET | `template`, `first_number` for `{counter}`, and `keep_names`. Returns a summary |
 | `H/plans/:plan` | GET, **DELETE** | |
+| `H/plans/:plan/run`, `H/plans/:plan/undo` | POST | None. Returns the plan's summary |
 
 Times are as a clock shows them, with no zone. A list has `items`, and a `next` to pass as `?from=`.
 An error has an `error` code, a `message`, and often a `field` or `details`. A write that repeats an
@@ -123,10 +156,11 @@ An error has an `error` code, a `message`, and often a `field` or `details`. A w
 A shoot may have 30,000 files in 100 folders, and 100 clock corrections. A studio may have 2,000
 shoots, 5,000 plans, 100 templates, 50 fields and 100 assistants, and a member may own 10 studios.
 In any 24 hours a member may list 3 million files and plan 3 million, and past either gets 429.
-Subfolders count as files.
+Subfolders count as files, and recording a run or an undo counts as listing all of the plan's.
 
 **These limits are for each account, and anyone may join.** So a server that strangers can reach can
-still be filled.
+still be filled, or kept busy: a plan that keeps names reads all of its series, which takes seconds for
+the longest, but only the files that are listed count toward the limit.
 
 ## What's proved, and what's tested
 
@@ -135,13 +169,17 @@ Proved, for every plan that's made (`planner.make`):
 - No step renames a marked subfolder, or renames anything onto its name.
 - Running the steps and then their undo gives every file its exact name back, and the undo's steps
   are just as safe. That holds for a plan that was stopped partway too.
-- `pictures` has each picture once, with just its own files, and `skipped` has the rest. After the
-  steps, each of a picture's files has that picture's `base` and its own ending, and each skipped
-  file has the name that it had.
-- No two pictures have the same base name, and none has a skipped file's. A new base name has no dot,
-  no ASCII control character and none of `/ \ : * ? " < > |`.
-- Each picture's time is moved by exactly its camera's offset. Numbers count up from `first_number`
-  in the order of those times, with none skipped or repeated, and pictures with no time come last.
+- `pictures` has each picture that isn't kept once, with just its own files. `kept` has the kept
+  pictures' files, and `skipped` has the rest. After the steps, each file in `pictures` has its
+  picture's `base` and its own ending, and each other file has the name that it had.
+- Every picture whose base name the series gave is kept, and no step touches its files. No other is
+  kept, unless two names have one SHA-256 digest.
+- No picture gets a base name or a number that the series has used.
+- No two in `pictures` have the same base name, and none has a skipped or kept file's. A new base name
+  has no dot, no ASCII control character and none of `/ \ : * ? " < > |`.
+- Each picture's time is moved by exactly its camera's offset. Numbers count up from the one that the
+  planner is given, in the order of those times, with none skipped or repeated, and pictures with no
+  time come last.
 - A base name is what the template gives for that number and time, followed by nothing but dashes
   and digits.
 
@@ -155,6 +193,9 @@ Also proved:
   with one of several. It moves no other files, and changes no picture's time, camera or old name.
 - The check of a listing refuses just those with two names that collide or a file whose camera is
   unclear, and no such listing can reach the planner. The new names in a folder never collide.
+- The step that records a run or an undo in one listing gives each entry the name that the steps leave
+  it with, and changes nothing else. It refuses just a listing that has an unexpected name, or the wrong
+  number of them. After a run's, the undo's gives the listing back exactly.
 - A studio's fields, templates, shoots, listings and plans can only be read for someone who works
   there, trusting sign-in. The check of a caller's role lets in everyone who has that role.
 - No route or job changes or replaces a saved plan, and only the owner deletes one or its shoot. Only
@@ -162,7 +203,7 @@ Also proved:
   Only the owner changes the studio itself, though someone may leave, or join while it has an
   invitation. The cleanup after a deletion checks as it runs that it has the right rows.
 - A plan is only made after a rate limit has let it through. The function that saves a listing is only
-  called after one has counted all of the listing's files.
+  called after one has counted at least as many files as the listing has.
 
 Where those proofs stop, and only tests go on:
 - Which names count as the same, in any letter case, and which extensions are images.
@@ -175,9 +216,12 @@ Where those proofs stop, and only tests go on:
   and which suffix a duplicate name gets.
 - That a new name has at most 255 bytes, and isn't one that Windows reserves.
 - That a plan is made whenever one should be.
-- The routes' part: passing the shoot's listings, their marks and its clocks to the planner, saving
-  the plan, and sending it as JSON with its undo and `is_stale`. Also that data from the last release
-  reads as it did.
+- Which runs are in force, which are the series, and where its numbers carry on from. When a run or an
+  undo may be recorded, finding the names that its plan was made from, and that it changes all of its
+  listings or none. That a plan isn't deleted while its run is in force.
+- The routes' part: passing the shoot's listings, their marks, its clocks, its series and the first
+  number to the planner, saving the plan, and sending it as JSON with its undo and `is_stale`. Also
+  that data from earlier releases reads as it did.
 - How much the rate limits allow and whose count they use, and that one studio can't fill the memory
   or hold up others' writes.
 - That an outsider learns nothing from a count or a refusal, invitations, and recovery from crashes.
@@ -189,4 +233,6 @@ base name.
 The tests compare drawn shoots' plans with a slow model of the rules, and run them on a pretend disk.
 Those have pictures across folders, loose files, several cameras in a folder, subfolders, missing
 times and cameras, corrections that cross midnight, and other first numbers. Other drawn folders have
-files that are named after each other. A 9,000-file wedding's plans are run on a real disk.
+files that are named after each other. Drawn shoots also follow one another as a series, and recording
+their plans has to agree with the pretend disk. A 9,000-file wedding's plans are run on a real disk,
+and recorded. slow/longest_series.stet, which `stet test` doesn't run, makes 30 runs of 30,000 pictures.
