@@ -1,11 +1,10 @@
 # Notes
 
 ## Open questions about the spec
-- **Is a run that's undone and recorded again the same run?** Here it is, since it gives the same
-  names. So a plan that was made after it can be run again too.
-- **Should a run be refused if something that it renames has since been marked as a subfolder?** Here
-  it isn't. Only names are compared, and the steps have already been run, so the entry takes its new
-  name and keeps its mark.
+- **What should `standard_extensions` do if a picture has both I1.JPG and I1.JPEG in one folder?** They
+  can't both end in `.jpg` (rule 1), or get different base names (rules 2 and 11). Here the plan is
+  still made, and they end in `.jpg` and `.jpeg`, so the lab's form won't take the second. The other
+  choice is to refuse the whole plan.
 
 ## Rules that must always hold
 1. No step renames a file onto a name in use, even one that differs only in letter case.
@@ -23,6 +22,8 @@
    or a `number` that the series has used.
 10. Recording changes all of a plan's listings or none, and recording a run and then its undo gives
     them back exactly.
+11. `standard_extensions` changes only endings: pictures have the same files, numbers and base names as
+    without it. Without it, every file keeps its own ending.
 
 ## Other rules
 - Names also count as the same if they differ only in how an accent is typed, or as ß and SS do, or
@@ -68,7 +69,14 @@
   before the first dot of a file that stays, or a name that Windows reserves, such as CON.
 - A new base name has no dot, no control character and none of `/ \ : * ? " < > |`. A template with
   one is refused, and in a value each becomes `_`. Spaces at either end are dropped.
-- The whole plan is refused if a placeholder has no value, or a name would be empty or over 255 bytes.
+- With `standard_extensions`, the files of each picture that a plan numbers get standard endings, even if
+  its base name stays. A to Z become lower case, and then a part between dots that's just jpeg or jpe
+  becomes jpg, and tiff becomes tif. Skipped and kept files keep their names.
+- If that would give two of a picture's files in one folder the same name, they only get lower case. So
+  do its other files, in any folder, whose ending's first part is theirs in any spelling. That keeps
+  I1.JPEG.xmp named after I1.JPEG and not after I1.JPG, while I1.TIFF still gets `.tif`.
+- The whole plan is refused if a placeholder has no value, or a name would be empty or over 255 bytes
+  with the ending that it gets.
 - Anyone may join. Assistants may make shoots and plans, and only the owner deletes them.
 - A plan's files count toward its maker's daily limit even if it's then refused, or is a retry. A
   restart clears those counts.
@@ -80,6 +88,10 @@
 - Recording compares names exactly, so one that's listed in another letter case is out of step. It
   doesn't check cameras. If an undo brings two cameras' images back to one base name, and a file of
   that name has been listed with neither, the shoot's plans are refused until that listing is replaced.
+- Nor does recording compare marks. An entry that's been marked as a subfolder since the plan was made
+  takes its new name and keeps its mark, since the steps have already been run.
+- A run that's undone and recorded again is the same run, so a plan that was made after it can be run
+  again too.
 - A kept picture needs no time or value, so it never gets a plan refused.
 - A plan that keeps names may get 409 `out_of_step` if, while it's being made, one of the series' runs
   is undone and its plan deleted.
