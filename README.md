@@ -204,6 +204,7 @@ Also proved:
   invitation. The cleanup after a deletion checks as it runs that it has the right rows.
 - A plan is only made after a rate limit has let it through. The function that saves a listing is only
   called after one has counted at least as many files as the listing has.
+- Listing a folder counts exactly its files toward its sender's daily limit, once, before it's saved.
 
 Where those proofs stop, and only tests go on:
 - Which names count as the same, in any letter case, and which extensions are images.
@@ -222,8 +223,8 @@ Where those proofs stop, and only tests go on:
 - The routes' part: passing the shoot's listings, their marks, its clocks, its series and the first
   number to the planner, saving the plan, and sending it as JSON with its undo and `is_stale`. Also
   that data from earlier releases reads as it did.
-- How much the rate limits allow and whose count they use, and that one studio can't fill the memory
-  or hold up others' writes.
+- How much the rate limits allow, whose count a plan or a recording uses, and that one studio can't fill
+  the memory or hold up others' writes.
 - That an outsider learns nothing from a count or a refusal, invitations, and recovery from crashes.
 
 Checked as the server runs, and not proved: the quotas. Making a plan checks that its saved template

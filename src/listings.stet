@@ -8,7 +8,7 @@ import ./access
 import ./names { key_of }
 import ./pictures { ListedFile, Listing, SavedListing }
 import ./refusals
-import ./state { database, Shoot }
+import ./state { database, Shoot, State }
 
 const max_folders = 100
 
@@ -42,6 +42,12 @@ fn put(
   folder: Str,
   body: http.Later<Files>,
 ) -> Response {
+  // A listing is counted once, as exactly its files, toward its sender's daily limit.
+  claim rate.enforce.calls.size <= 1
+  claim before State.save_listing(_, _, _, saved) {
+    rate.enforce(listed_files, caller.id, saved.files.size) returned _
+  }
+
   // A stranger's listing is refused before the work of reading it.
   _ = database.read(request, state => access.viewer_for(state, caller, studio).shoot(state, shoot))
   listing = SavedListing { folder: refusals.label("folder", folder), files: body.read().files }
