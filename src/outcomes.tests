@@ -21,6 +21,11 @@ test "entries take their new names, and keep their order, camera, time and mark"
   expect recorded("", each(Direction.all), "") == listed("")
 }
 
+test "an entry that's been marked as a subfolder since takes its new name, and keeps its mark" {
+  expect recorded("x.jpg x.edits", :run, "x.jpg x.edits/") == listed("1.jpg 1.edits/")
+  expect recorded("x.jpg x.edits", :undo, "1.jpg 1.edits/") == listed("x.jpg x.edits/")
+}
+
 test "names are followed through chains, rings and temporary names" {
   (before, after) = each(
     ("1.jpg,A,11:00 2.jpg,A,10:00", "2.jpg,A,11:00 1.jpg,A,10:00"),
