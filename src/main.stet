@@ -29,7 +29,7 @@ import ./studios
 claim never uses private_rows.read_as except [access.viewer_for, access.writer_for]
 
 // Every plan is counted toward a limit before it's made.
-claim before planner.make(_, _, _, _) inside plans.create { rate.enforce returned _ }
+claim before planner.make(_, _, _, _, _) inside plans.create { rate.enforce returned _ }
 
 // All of a listing's files are counted toward a limit before it's saved.
 claim before state.State.save_listing(_, _, _, listing) inside listings.put, runs.record {

@@ -2,6 +2,7 @@
 import json { Json }
 import zone { LocalTime }
 import ./bases
+import ./endings { Endings }
 import ./keeping { Division, Fate }
 import ./names { FileName, folded, is_safe_base, key_of, texts_of }
 import ./pictures { File, Grouping, Listing, Membership, Picture, are_memberships_of }
@@ -52,6 +53,7 @@ pub fn make(
   corrections: Corrections,
   naming: Naming,
   series: Series,
+  standard_extensions: Bool = false,
 ) -> Draft {
   spec found = keeping.divide(pictures.group(listings), series, listings)
   claim if succeeds { result.plan.folders.size == listings.size }
@@ -121,7 +123,13 @@ pub fn make(
     files: files_of[order[at].picture],
   })
 
-  folders = plan_folders(listings, grouping, by_picture(given, order))
+  new_endings = if standard_extensions {
+    endings.standard_for(grouping.memberships)
+  } else {
+    Endings.own
+  }
+
+  folders = plan_folders(listings, grouping, by_picture(given, order), new_endings)
   cameras = division.all.pictures.filter_map(picture => picture.camera)
   Draft { plan: Plan { folders, pictures: named, skipped, kept }, cameras }
 }
@@ -453,6 +461,7 @@ fn plan_folders(
   listings: [Listing],
   grouping: Grouping,
   new_bases: [FileName],
+  new_endings: Endings,
 ) -> List<FolderPlan> {
   proved require grouping.is_of(listings)
   proved require new_bases.size == grouping.pictures.size and are_new_bases(new_bases)
@@ -479,7 +488,7 @@ fn plan_folders(
   for at, listing in listings {
     invariant folders.size == at
 
-    wanted = wanted_names(listing, grouping.memberships[at], new_bases)
+    wanted = wanted_names(listing, grouping.memberships[at], new_bases, new_endings)
     proof new_names_differ(listing, wanted, grouping.memberships[at], grouping.pictures, new_bases)
     folders.push(plan_folder(listing, wanted))
   }
@@ -507,6 +516,7 @@ fn wanted_names(
   listing: Listing,
   memberships: [Membership?],
   new_bases: [FileName],
+  new_endings: Endings,
 ) -> List<FileName> {
   require memberships.size == listing.files.size
   claim if succeeds {
@@ -516,7 +526,7 @@ fn wanted_names(
   var wanted = List<FileName>()
   for at, file in listing.files {
     if memberships[at] is some(part) {
-      name = new_bases[part.picture].text + part.ending
+      name = new_bases[part.picture].text + new_endings.of(part)
       if name.size > names.max_name_size {
         fail PlanError.long_name(Place { folder: listing.folder, name: file.name.text })
       }

@@ -167,3 +167,75 @@ test "names alone decide, so a late preview doesn't join a raw file that's been 
   cards = [listing("a", "0001.CR3,A,10:00"), listing("b", "I1.JPG,A,10:00 0001.NEF,B,12:00")]
   expect shown(planned_after([first], `{counter}`, cards, 2)) == ["", "I1.JPG>0002.JPG"]
 }
+
+fn standardized(pattern: Str, listings: [Listing], series: Series = Series()) -> Plan {
+  values = Map.of_pairs([(Text("client"), Text("Lee"))])
+  first_number = series.next_number() else 1
+  naming = Naming { template: templates.parse(pattern), values, first_number }
+  make(listings, Map(), naming, series, standard_extensions: true).plan
+}
+
+test "standard endings are in lower case, with jpg and tif spelled one way" {
+  (before, after) = each(
+    (".CR3", ".cr3"),
+    (".Jpe", ".jpg"),
+    (".JPEG.XMP", ".jpg.xmp"),
+    (".TIFF.JPEG.JPE.TIFF", ".tif.jpg.jpg.tif"),
+    (".DNG..JPEG.", ".dng..jpg."),
+    (".JPEGMINI", ".jpegmini"),
+    (".XJPE", ".xjpe"),
+    (".ÉDIT", ".Édit"),
+    (".TİFF", ".tİff"),
+  )
+
+  plan = standardized("TIFF", [listing("a", "x.dng x{before}")])
+  expect shown(plan) == ["x.dng>TIFF.dng x{before}>TIFF{after}"]
+}
+
+test "a skipped file, a subfolder and a kept picture keep their endings" {
+  first = planned(numbered, [listing("a", "I1.JPEG")])
+  card = listing("a", "Lee_0001.JPEG Lee_0001.XMP I2.JPEG I2.TIFF/ M2.MP4 Notes.TXT")
+  expect shown(standardized(numbered, [card], Series(first.pictures))) == ["I2.JPEG>Lee_0002.jpg"]
+}
+
+test "an ending changes even if the base name doesn't, by a temporary name if only in case" {
+  expect shown(standardized(`{original}`, [listing("a", "A.jpeg B.JPG C.jpg")]))
+    == ["A.jpeg>A.jpg B.JPG>renaming-1.tmp renaming-1.tmp>B.jpg"]
+}
+
+test "files that would get one name only get lower case, and so do their notes" {
+  cards = [
+    listing("a", "I1.JPEG,A,10:00 I1.JPEG.XMP I1.JPG I1.TIFF I2.JPEG,A,11:00"),
+    listing("xmp", "I1.JPEG.xmp"),
+  ]
+
+  expect shown(standardized(`{counter:1}`, cards)) == [
+    "I1.JPEG>1.jpeg I1.JPEG.XMP>1.jpeg.xmp I1.JPG>1.jpg I1.TIFF>1.tif I2.JPEG>2.jpg",
+    "I1.JPEG.xmp>1.jpeg.xmp",
+  ]
+}
+
+test "endings clash wherever their new names would count as the same" {
+  (files, steps) = each(
+    ("x.JPE x.JPEG", "x.JPE>1.jpe x.JPEG>1.jpeg"),
+    ("x.TIFF x.TİF", "x.TIFF>1.tiff x.TİF>1.tİf"),
+    ("x.CR3 x.CR3.TIF x.CR3.TIFF", "x.CR3>1.cr3 x.CR3.TIF>1.cr3.tif x.CR3.TIFF>1.cr3.tiff"),
+    ("x.JPEG x.JPEG.XMP x.JPG.XMP", "x.JPEG>1.jpeg x.JPEG.XMP>1.jpeg.xmp x.JPG.XMP>1.jpg.xmp"),
+  )
+
+  expect shown(standardized(`{counter:1}`, [listing("a", files)])) == [steps]
+}
+
+test "endings don't clash across folders, or across two cameras' pictures of one name" {
+  folders = [listing("a", "x.JPG,A,10:00"), listing("b", "x.JPEG,A,10:00")]
+  expect shown(standardized(`{counter:1}`, folders)) == ["x.JPG>1.jpg", "x.JPEG>1.jpg"]
+  expect shown(standardized(`{counter:1}`, [listing("a", "x.JPG,A x.JPEG,B")]))
+    == ["x.JPG>1.jpg x.JPEG>2.jpg"]
+}
+
+test "a name's size is judged with the ending that it gets" {
+  (card, place) = ([listing("a", "x.jpeg")], Place { folder: "a", name: "x.jpeg" })
+  expect planned("n".repeat(251), card) fails :long_name(place)
+  expect standardized("n".repeat(251), card).folders[0].steps[0].to.size == 255
+  expect standardized("n".repeat(252), card) fails :long_name(place)
+}
