@@ -85,7 +85,7 @@ fn is_kept(picture: Companions, earlier: [NamedPicture]) -> Bool {
   earlier.any(given => folded(given.base) == folded(picture.files[0].base_text()))
 }
 
-fn planned(shoot: DrawnShoot, scheme: Scheme, earlier: [NamedPicture]) -> Plan {
+fn planned(shoot: DrawnShoot, scheme: Scheme, earlier: [NamedPicture], standard_extensions: Bool = false) -> Plan {
   var series = Series()
   for pictures in earlier.chunks(3) { series.merge(Series(pictures)) }
 
@@ -102,6 +102,7 @@ fn planned(shoot: DrawnShoot, scheme: Scheme, earlier: [NamedPicture]) -> Plan {
       first_number: first_number(shoot, earlier),
     },
     series,
+    standard_extensions,
   ).plan
 }
 
@@ -202,7 +203,7 @@ fn check_recording(plan: Plan, before: [SavedListing], after: [SavedListing]) {
   }
 }
 
-fn check_steps(files: [DrawnFile], ordered: [Companions], plan: Plan) {
+fn check_steps(files: [DrawnFile], ordered: [Companions], plan: Plan, is_standard: Bool) {
   original = files.map(file => file.name())
   var disk = copy original
   for folder in plan.folders {
@@ -210,11 +211,18 @@ fn check_steps(files: [DrawnFile], ordered: [Companions], plan: Plan) {
   }
 
   owners = files.map(file => ordered.find_where(picture => picture.with_joined().has(file)))
-  new_bases =
-    List.filled_by(files.size, at => folded(disk[at].trim_suffix(files[at].ending_text())))
+  new_endings = List.filled_by(files.size, at => {
+    if is_standard and owners[at] is some(owner) {
+      ordered[owner].standard_ending(files[at])
+    } else {
+      files[at].ending_text()
+    }
+  })
+
+  new_bases = List.filled_by(files.size, at => folded(disk[at].trim_suffix(new_endings[at])))
   for i, file in files {
     if owners[i] is some(owner) {
-      expect disk[i] == plan.pictures[owner].base + file.ending_text()
+      expect disk[i] == plan.pictures[owner].base + new_endings[i]
       for j in 0..files.size {
         expect (new_bases[i] == new_bases[j]) == (owners[i] == owners[j])
       }
@@ -240,7 +248,11 @@ fn check_plans(series: [DrawnShoot]) {
       plan = planned(shoot, scheme, earlier)
       ordered = check_pictures(shoot, earlier, plan)
       check_bases(shoot, scheme, earlier, ordered, plan)
-      check_steps(shoot.files, ordered, plan)
+      check_steps(shoot.files, ordered, plan, is_standard: false)
+
+      standard = planned(shoot, scheme, earlier, standard_extensions: true)
+      expect Plan { ..standard, folders: plan.folders } == plan
+      check_steps(shoot.files, ordered, standard, is_standard: true)
       earlier.extend(plan.pictures)
     }
   }
@@ -290,11 +302,18 @@ type Oddity =
   | loose_with_several_owners
   | loose_with_no_owner
   | loose_settled_by_camera
+  | respelled_ending
+  | clashing_endings
 
 fn has_oddity(drawn: DrawnShoot, files: [DrawnFile], found: [Companions], oddity: Oddity) -> Bool {
   moves = found.filter_map(it => day_of(try it.corrected_ms(drawn)) - day_of(try it.ms()))
   times = found.filter_map(it => it.corrected_ms(drawn))
   loose = groups_in_folders(files).filter(it => it.is_loose())
+  new_jpeg_endings = found.flat_map(it => {
+    jpegs = it.with_joined().filter(file => folded(file.ending_text()) == ".jpeg")
+    jpegs.map(file => it.standard_ending(file))
+  })
+
   match oddity {
     :across_folders => found.any(it => it.files.any(file => file.folder != it.files[0].folder))
     :two_cameras_one_name => files.any(file => file.rival_cameras(files).size > 1)
@@ -315,6 +334,8 @@ fn has_oddity(drawn: DrawnShoot, files: [DrawnFile], found: [Companions], oddity
       unnamed = Companions { files: it.files.map(file => DrawnFile { ..file, camera: none }) }
       it.owners_among(found).size == 1 and unnamed.owners_among(found).size > 1
     })
+    :respelled_ending => new_jpeg_endings.has(".jpg")
+    :clashing_endings => new_jpeg_endings.has(".jpeg")
   }
 }
 

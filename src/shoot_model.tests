@@ -9,7 +9,7 @@ pub type Few = Int where 0 <= it <= 2
 const old_bases: [Str; 8] = ["1", "2", "3", "lee", "lee-2", "e\u{301}", "a.b", "renaming-1"]
 
 // Two raw files, two previews and then notes, in the order that they're trusted.
-const endings: [Str; 8] = [".cr3", ".nef", ".heic", ".jpg", ".cr3.xmp", ".tmp", ".wav", ".xmp"]
+const endings: [Str; 8] = [".cr3", ".nef", ".jpeg", ".jpg", ".cr3.xmp", ".tmp", ".wav", ".xmp"]
 
 // Times are milliseconds from a midnight, so a negative one is on the day before.
 const times: [Int; 8] = [-3_600_000, -60_000, -1_000, -500, 0, 750, 60_000, 3_600_000]
@@ -99,6 +99,13 @@ pub fn Companions.camera(self) -> Few? { @files.filter_map(file => file.camera).
 
 pub fn Companions.camera_text(self) -> Text? {
   @files.filter_map(file => file.camera_text()).first()
+}
+
+// One of its files' endings under `standard_extensions`.
+pub fn Companions.standard_ending(self, file: DrawnFile) -> Text {
+  jpegs = @with_joined().filter(other => endings[other.ending] is ".jpeg" | ".jpg")
+  is_crowded = jpegs.any(one => jpegs.count(other => other.folder == one.folder) > 1)
+  if endings[file.ending] == ".jpeg" and not is_crowded { ".jpg" } else { endings[file.ending] }
 }
 
 pub fn Companions.ms(self) -> Int? { @files.filter_map(file => file.ms()).first() }

@@ -1,0 +1,79 @@
+// Draws one picture whose files have many spellings in two folders, and judges its standard endings
+// by the names alone.
+import random
+import unicode
+import ./planner { Naming }
+import ./samples
+import ./series { Series }
+import ./templates
+
+const parts: List<Text> = ["JPG", "jpg", "JPEG", "Jpe", "TIF", "tiff", "TİF", "CR3"]
+
+fn folded(name: Str) -> Text { unicode.lower(name.replace("İ", "i")) }
+
+fn is_named_after(name: Str, other: Str) -> Bool { folded(name).starts_with(folded(other) + ".") }
+
+// What the name would be if no other file were in its way.
+fn wished(name: Str) -> Text {
+  var text = name.lower_ascii() + "."
+  for (odd, usual) in [(".jpeg.", ".jpg."), (".jpe.", ".jpg."), (".tiff.", ".tif.")] {
+    while text.contains(odd) { text = text.replace(odd, usual) }
+  }
+
+  text.trim_suffix(".")
+}
+
+fn kind(name: Str) -> Text { folded(wished(name)).split('.').list()[1] }
+
+fn draw_folder(edit rng: random.Rng) -> List<Text> {
+  var all: List<Text> = ["x.NEF"]
+  for _ in 0..rng.below(6) {
+    var name = "x"
+    for _ in 0..=rng.below(3) / 2 { name.add(".{parts[rng.below(parts.size)]}") }
+
+    for one in [name, "{name}.XMP"] {
+      if rng.below(3) != 0 and not all.any(other => folded(other) == folded(one)) { all.push(one) }
+    }
+  }
+
+  all
+}
+
+fn renamed(folders: [List<Text>]) -> List<List<Text>> {
+  listings = List.filled_by(folders.size, at => {
+    samples.listing("{at}", folders[at].map(name => "{name},A,10:00").join(" "))
+  })
+
+  naming = Naming { template: templates.parse("x"), values: Map() }
+  plan = planner.make(listings, Map(), naming, Series(), standard_extensions: true).plan
+  var disk = copy folders
+  for at, folder in plan.folders {
+    for step in folder.steps {
+      expect not disk[at].any(name => folded(name) == folded(step.to))
+      source = disk[at].find(step.from) else panic("there's no such file")
+      disk[at][source] = step.to
+    }
+  }
+
+  disk
+}
+
+test "endings are standard unless they clash, notes follow their image, and twice is like once" {
+  var rng = random.new(each(0..500))
+  folders = [draw_folder(edit rng), draw_folder(edit rng)]
+  clashing = folders.flat_map(all => {
+    all.filter(name => all.count(other => folded(wished(other)) == folded(wished(name))) > 1)
+  })
+
+  disk = renamed(folders)
+  (before, after) = (folders[0] + folders[1], disk[0] + disk[1])
+  for at, name in before {
+    is_held = clashing.any(other => kind(other) == kind(name))
+    expect after[at] == if is_held { name.lower_ascii() } else { wished(name) }
+    for image, other in before {
+      if is_named_after(name, other) { expect is_named_after(after[at], after[image]) }
+    }
+  }
+
+  expect renamed(disk) == disk
+}
