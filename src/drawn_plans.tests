@@ -85,7 +85,12 @@ fn is_kept(picture: Companions, earlier: [NamedPicture]) -> Bool {
   earlier.any(given => folded(given.base) == folded(picture.files[0].base_text()))
 }
 
-fn planned(shoot: DrawnShoot, scheme: Scheme, earlier: [NamedPicture], standard_extensions: Bool = false) -> Plan {
+fn planned(
+  shoot: DrawnShoot,
+  scheme: Scheme,
+  earlier: [NamedPicture],
+  standard_extensions: Bool = false,
+) -> Plan {
   var series = Series()
   for pictures in earlier.chunks(3) { series.merge(Series(pictures)) }
 

@@ -178,6 +178,7 @@ fn draft(sources: Sources, series: Series, new: NewPlan, now: Moment) -> (PlanRe
     timeline.by_camera(row.clocks),
     naming,
     series,
+    saved.standard_extensions,
   ) catch failure {
     fail match failure {
       PlanError(problem) => refusal_for(problem)

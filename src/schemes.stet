@@ -70,16 +70,20 @@ fn delete_field(caller: SignedIn<Text>, request: Request, studio: Str, field: St
   })
 }
 
-data TemplateView is Json { name: Text, pattern: Text }
+data TemplateView is Json { name: Text, pattern: Text, standard_extensions: Bool }
 
 fn list_templates(caller: SignedIn<Text>, request: Request, studio: Str) -> Page<TemplateView> {
   database.read(request, state => {
     saved = access.viewer_for(state, caller, studio).templates(state)
-    Page.whole(saved.map((name, it) => TemplateView { name, pattern: it.pattern }))
+    Page.whole(saved.map((name, it) => TemplateView {
+      name,
+      pattern: it.pattern,
+      standard_extensions: it.standard_extensions,
+    }))
   })
 }
 
-data NewTemplate is Json { pattern: Pattern }
+data NewTemplate is Json { pattern: Pattern, standard_extensions: Bool = false }
 
 fn put_template(
   caller: SignedIn<Text>,
@@ -91,12 +95,17 @@ fn put_template(
   database.write(request, caller, (state, tx) => {
     _ = access.writer_for(state, tx, studio, :owner)
     name = refusals.label("template", template)
-    for field in parse(new.pattern).fields() {
+    NewTemplate { pattern, standard_extensions } = new
+    for field in parse(pattern).fields() {
       if not state.fields.has((studio, field)) { fail refusals.unknown_field(field) }
     }
 
-    state.templates.put((studio, name), Private(studio, SavedTemplate { pattern: new.pattern }))
-    http.json_of(200, TemplateView { name, pattern: new.pattern })
+    state.templates.put((studio, name), Private(studio, SavedTemplate {
+      pattern,
+      standard_extensions,
+    }))
+
+    http.json_of(200, TemplateView { name, pattern, standard_extensions })
   })
 }
 

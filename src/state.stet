@@ -71,7 +71,7 @@ pub StudioIndexes is store.Indexes<Text, Studio> {
 pub data Field { label: Title, required: Bool }
 
 pub type Pattern = Text where 1 <= it.size <= 500
-pub data SavedTemplate { pattern: Pattern }
+pub data SavedTemplate { pattern: Pattern, standard_extensions: Bool = false }
 
 pub fn SavedTemplate.parsed(self) -> Template {
   templates.parse(@pattern) catch _ { panic("a pattern was checked when it was saved") }
