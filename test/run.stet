@@ -130,6 +130,26 @@ fn plan_largest_shoot(api: web.Client) {
   if sent.status() != some(409) { panic("a shoot took too many files") }
 }
 
+// The most files, with the most parts in their endings. Every other picture's endings clash.
+fn standardize_largest_shoot(api: web.Client) {
+  shoot = new_shoot(api, `{original}`, standard_extensions: true)
+  endings: [(Str, Str); 4] = [("JPEG", "jpg"), ("NEF", "nef"), ("JPEG", "jpeg"), ("JPG", "jpg")]
+  files = List.filled_by(max_files, i => File {
+    name: "{(i / 2).zero_pad(6)}{".JPE".repeat(61)}.{endings[i % 4].0}",
+  })
+
+  _ = shoot.call("PUT", "listings", "card", json.encode(Files { files }))
+  shoot.record(shoot.make_plan(), "run")
+  expected = List.filled_by(max_files, i => {
+    inner: Str = if i % 4 < 2 { ".jpg" } else { ".jpe" }
+    File { name: "{(i / 2).zero_pad(6)}{inner.repeat(61)}.{endings[i % 4].1}" }
+  })
+
+  if json.decode<Files>(shoot.call("GET", "listings", "card")).files != expected {
+    panic("the largest shoot has the wrong endings")
+  }
+}
+
 fn main() {
   var server = start()
   api = join("ann")
@@ -142,6 +162,7 @@ fn main() {
   undo_wedding(shoot, plan_ids)
 
   plan_largest_shoot(api)
+  standardize_largest_shoot(api)
 
   // On Windows, :term is a kill.
   stopped = exec.stop(server, :term, 30s)

@@ -81,7 +81,28 @@ fn check_run(shoot: Shoot, plan: Str) {
   if shoot.call("GET", "listings", "a") != renamed.bytes { panic("an old plan's run is wrong") }
 }
 
+// A template that was saved before there were standard extensions doesn't have them, until it's
+// saved with them.
+fn check_template(shoot: Shoot, _plan: Str) {
+  if has_standard_extensions(shoot) { panic("an old template has standard extensions") }
+  body = `{"pattern":"{client}_{counter}","standard_extensions":true}`
+  request = web.Request { method: "PUT", body: :json(body) }
+  _ = shoot.api.request("/studios/{shoot.studio}/templates/t", request)
+}
+
+fn check_restart(shoot: Shoot, plan: Str) {
+  if not has_standard_extensions(shoot) { panic("a template lost its standard extensions") }
+  check_old_plan(shoot, plan, before_runs_plan)
+}
+
+fn has_standard_extensions(shoot: Shoot) -> Bool {
+  listed = json.parse(shoot.api.request("/studios/{shoot.studio}/templates", web.Request {}).body)
+  listed.at("items").item(0).at("standard_extensions").bool()
+}
+
 fn main() {
   with_old_data("old_release", old_release, check_loose_files)
   with_old_data("before_runs", before_runs, check_run)
+  with_old_data("templates", before_runs, check_template)
+  with_old_data("templates", [], check_restart)  // This starts again on what that left.
 }

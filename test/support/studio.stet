@@ -42,9 +42,10 @@ fn sign_in(path: Url, name: Str) -> web.Client {
 pub data Shoot { api: web.Client, studio: Text, id: Text }
 
 // Opens a studio with one shoot, and with this pattern as its template "t".
-pub fn new_shoot(api: web.Client, pattern: Str) -> Shoot {
+pub fn new_shoot(api: web.Client, pattern: Str, standard_extensions: Bool = false) -> Shoot {
   studio = api.post_json<Made>("/studios", `{"name":"Light"}`).id
-  body = json.object().put("pattern", pattern).finish()
+  body =
+    json.object().put("pattern", pattern).put("standard_extensions", standard_extensions).finish()
   _ = api.request("/studios/{studio}/templates/t", web.Request { method: "PUT", body: :json(body) })
   Shoot { api, studio, id: api.post_json<Made>("/studios/{studio}/shoots", `{"title":"Lee"}`).id }
 }
