@@ -9,9 +9,11 @@ import ./templates
 
 const parts: List<Text> = ["JPG", "jpg", "JPEG", "Jpe", "TIF", "tiff", "TİF", "CR3"]
 
-fn folded(name: Str) -> Text { unicode.lower(name.replace("İ", "i")) }
+fn caseless(name: Str) -> Text { unicode.lower(name.replace("İ", "i")) }
 
-fn is_named_after(name: Str, other: Str) -> Bool { folded(name).starts_with(folded(other) + ".") }
+fn is_named_after(name: Str, other: Str) -> Bool {
+  caseless(name).starts_with(caseless(other) + ".")
+}
 
 // What the name would be if no other file were in its way.
 fn wished(name: Str) -> Text {
@@ -23,7 +25,7 @@ fn wished(name: Str) -> Text {
   text.trim_suffix(".")
 }
 
-fn kind(name: Str) -> Text { folded(wished(name)).split('.').list()[1] }
+fn kind(name: Str) -> Text { caseless(wished(name)).split('.').list()[1] }
 
 fn draw_folder(edit rng: random.Rng) -> List<Text> {
   var all: List<Text> = ["x.NEF"]
@@ -32,7 +34,9 @@ fn draw_folder(edit rng: random.Rng) -> List<Text> {
     for _ in 0..=rng.below(3) / 2 { name.add(".{parts[rng.below(parts.size)]}") }
 
     for one in [name, "{name}.XMP"] {
-      if rng.below(3) != 0 and not all.any(other => folded(other) == folded(one)) { all.push(one) }
+      if rng.below(3) != 0 and not all.any(other => caseless(other) == caseless(one)) {
+        all.push(one)
+      }
     }
   }
 
@@ -49,7 +53,7 @@ fn renamed(folders: [List<Text>]) -> List<List<Text>> {
   var disk = copy folders
   for at, folder in plan.folders {
     for step in folder.steps {
-      expect not disk[at].any(name => folded(name) == folded(step.to))
+      expect not disk[at].any(name => caseless(name) == caseless(step.to))
       source = disk[at].find(step.from) else panic("there's no such file")
       disk[at][source] = step.to
     }
@@ -62,7 +66,7 @@ test "endings are standard unless they clash, notes follow their image, and twic
   var rng = random.new(each(0..500))
   folders = [draw_folder(edit rng), draw_folder(edit rng)]
   clashing = folders.flat_map(all => {
-    all.filter(name => all.count(other => folded(wished(other)) == folded(wished(name))) > 1)
+    all.filter(name => all.count(other => caseless(wished(other)) == caseless(wished(name))) > 1)
   })
 
   disk = renamed(folders)

@@ -48,8 +48,8 @@ pub fn key_of(text: Str) -> Text {
     if piece.bytes.is_ascii() {
       key.add(piece.lower_ascii())
     } else {
-      // No character folds to a dot, but a proof can't see Unicode's tables.
-      key.add(fold_unicode(piece).replace(".", ""))
+      // Folding lowers A to Z anyway and makes no dot, but a proof can't see Unicode's tables.
+      key.add(fold_unicode(piece.lower_ascii()).replace(".", ""))
     }
 
     rest = after else return key
@@ -87,9 +87,10 @@ spec fn folded_piece(piece: [u8]) -> [u8] {
 
   claim if not piece.has('.') { not result.has('.') }
 
-  if piece.all(byte => byte < 128) { return piece.map(byte => byte.lower_ascii()) }
-  if is_utf8(piece) and piece.size <= 1 << 48 {
-    fold_unicode(piece).bytes.replace(".", "")
+  lower = piece.lower_ascii()
+  if lower.all(byte => byte < 128) { return lower }
+  if is_utf8(lower) and lower.size <= 1 << 48 {
+    fold_unicode(lower).bytes.replace(".", "")
   } else {
     []
   }

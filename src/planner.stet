@@ -80,7 +80,13 @@ pub fn make(
   // `pictures` has each picture once, and agrees with the names that the steps give.
   claim if succeeds {
     timeline.arrange(found.fresh.pictures, corrections) returns shots
-      and result.plan.describes(listings, found, corrections, shots)
+      and result.plan.describes(
+        listings,
+        found,
+        corrections,
+        shots,
+        Endings(standard_extensions, found.fresh.memberships),
+      )
   }
 
   // No step touches a file of a picture whose base name the series gave.
@@ -104,11 +110,36 @@ pub fn make(
     }
   }
 
+  // Only the steps depend on `standard_extensions`.
+  claim if succeeds {
+    name_pictures(listings, found, corrections, naming, series) returns named
+      and Plan { ..result.plan, folders: [] } == named.plan
+  }
+
   if series.next_number() is some(next) and naming.first_number < next {
     fail PlanError.number_used(next)
   }
 
   division = keeping.divide(pictures.group(listings), series, listings)
+  named = name_pictures(listings, division, corrections, naming, series)
+  new_endings = Endings(standard_extensions, division.fresh.memberships)
+  folders = plan_folders(listings, division.fresh, named.new_bases, new_endings)
+  cameras = division.all.pictures.filter_map(picture => picture.camera)
+  Draft { plan: Plan { ..named.plan, folders }, cameras }
+}
+
+// A plan that has no folders yet, and the new base name of each of the fresh pictures.
+data Named { plan: Plan, new_bases: List<FileName> }
+
+fn name_pictures(
+  listings: [Listing],
+  division: Division,
+  corrections: Corrections,
+  naming: Naming,
+  series: Series,
+) -> Named {
+  proved require division.all.is_of(listings) and division.fresh.is_of(listings)
+
   grouping = division.fresh
   Places { files_of, skipped, kept } = places(listings, division)
   order = timeline.arrange(grouping.pictures, corrections)
@@ -123,15 +154,23 @@ pub fn make(
     files: files_of[order[at].picture],
   })
 
-  new_endings = if standard_extensions {
-    endings.standard_for(grouping.memberships)
-  } else {
-    Endings.own
+  Named {
+    plan: Plan { folders: [], pictures: named, skipped, kept },
+    new_bases: by_picture(given, order),
   }
+}
 
-  folders = plan_folders(listings, grouping, by_picture(given, order), new_endings)
-  cameras = division.all.pictures.filter_map(picture => picture.camera)
-  Draft { plan: Plan { folders, pictures: named, skipped, kept }, cameras }
+// The option changes nothing but the steps.
+pub proof fn only_endings_change(
+  listings: [Listing],
+  corrections: Corrections,
+  naming: Naming,
+  series: Series,
+) {
+  claim if make(listings, corrections, naming, series, false) returns plain
+      and make(listings, corrections, naming, series, true) returns standard {
+    Plan { ..standard.plan, folders: plain.plan.folders } == plain.plan
+  }
 }
 
 spec fn Plan.has_unique_bases(self) -> Bool {
@@ -172,6 +211,7 @@ spec fn Plan.describes(
   division: Division,
   corrections: Corrections,
   shots: [Shot],
+  new_endings: Endings,
 ) -> Bool {
   grouping = division.fresh
   timeline.has_each_once(shots, grouping.pictures.size)
@@ -193,18 +233,20 @@ spec fn Plan.describes(
         listing.files,
         after(names_in(listing), @folders[index].steps),
         grouping.memberships[index],
+        new_endings,
       )
     }
 }
 
-// Each of a picture's files ends up with its `base` and their own ending. The rest stay as they
-// are.
+// Each of a picture's files ends up with its `base` and what `new_endings` makes of their own
+// ending. The rest stay as they are.
 spec fn have_names_of(
   named: [NamedPicture],
   shots: [Shot],
   files: [File],
   new_names: [Text],
   memberships: [Membership?],
+  new_endings: Endings,
 ) -> Bool {
   named.size == shots.size
     and new_names.size == files.size
@@ -212,7 +254,9 @@ spec fn have_names_of(
     and every at, file in files {
       if memberships[at] is some(part) {
         names.has_ending(file.name.text, part.ending) and every rank, shot in shots {
-          if shot.picture == part.picture { new_names[at] == named[rank].base + part.ending }
+          if shot.picture == part.picture {
+            new_names[at] == named[rank].base + new_endings.ending_of(part)
+          }
         }
       } else {
         new_names[at] == file.name.text
@@ -467,6 +511,7 @@ fn plan_folders(
   proved require new_bases.size == grouping.pictures.size and are_new_bases(new_bases)
   proved require every at, listing in listings {
     avoid_staying(new_bases, listing.files, grouping.memberships[at])
+      and new_endings.covers(grouping.memberships[at])
   }
 
   claim if succeeds { result.size == listings.size }
@@ -480,6 +525,7 @@ fn plan_folders(
           after(names_in(listing), result[at].steps),
           grouping.memberships[at],
           new_bases,
+          new_endings,
         )
     }
   }
@@ -489,7 +535,14 @@ fn plan_folders(
     invariant folders.size == at
 
     wanted = wanted_names(listing, grouping.memberships[at], new_bases, new_endings)
-    proof new_names_differ(listing, wanted, grouping.memberships[at], grouping.pictures, new_bases)
+    proof new_names_differ(
+      listing,
+      wanted,
+      grouping.memberships[at],
+      grouping.pictures,
+      new_bases,
+      new_endings,
+    )
     folders.push(plan_folder(listing, wanted))
   }
 
@@ -502,10 +555,12 @@ spec fn are_renamed(
   new_names: [Text],
   memberships: [Membership?],
   new_bases: [FileName],
+  new_endings: Endings,
 ) -> Bool {
   new_names.size == files.size and memberships.size == files.size and every at in 0..files.size {
     if memberships[at] is some(part) {
-      part.picture < new_bases.size and new_names[at] == new_bases[part.picture].text + part.ending
+      part.picture < new_bases.size
+        and new_names[at] == new_bases[part.picture].text + new_endings.ending_of(part)
     } else {
       new_names[at] == files[at].name.text
     }
@@ -520,7 +575,7 @@ fn wanted_names(
 ) -> List<FileName> {
   require memberships.size == listing.files.size
   claim if succeeds {
-    are_renamed(listing.files, texts_of(result), memberships, new_bases)
+    are_renamed(listing.files, texts_of(result), memberships, new_bases, new_endings)
   }
 
   var wanted = List<FileName>()
@@ -559,17 +614,18 @@ fn names_collided() -> never {
 }
 
 // Two pictures' files get different bases. One picture's had the same base, so their endings
-// differ.
+// differed, and they still do.
 proof fn new_names_differ(
   listing: Listing,
   new_names: [FileName],
   memberships: [Membership?],
   found: [Picture],
   new_bases: [FileName],
+  new_endings: Endings,
 ) {
   require are_memberships_of(memberships, listing.files, found), are_new_bases(new_bases)
-  require are_renamed(listing.files, texts_of(new_names), memberships, new_bases)
-  require avoid_staying(new_bases, listing.files, memberships)
+  require are_renamed(listing.files, texts_of(new_names), memberships, new_bases, new_endings)
+  require avoid_staying(new_bases, listing.files, memberships), new_endings.covers(memberships)
   claim are_distinct(new_names)
 
   prove every i in 0..new_names.size {
@@ -578,24 +634,31 @@ proof fn new_names_differ(
     }
   } by {
     (one, other) = (listing.files[i].name, listing.files[j].name)
+    if memberships[i] is some(a) { new_endings.keeps_branch(a) }
+    if memberships[j] is some(b) { new_endings.keeps_branch(b) }
     if memberships[i] is some(a) {
       if memberships[j] is some(b) {
         names.parts_collide(
           new_bases[a.picture].text,
-          a.ending,
+          new_endings.ending_of(a),
           new_bases[b.picture].text,
-          b.ending,
+          new_endings.ending_of(b),
         )
+        new_endings.keeps_apart(memberships, a, b)
         names.key_splits_at_ending(one.text.bytes[..one.text.size - a.ending.size], a.ending)
         names.key_splits_at_ending(other.text.bytes[..other.text.size - b.ending.size], b.ending)
 
         // So their old names collided too, which a listing rules out.
         prove one.key == other.key
       } else {
-        names.other_bases_never_collide(new_bases[a.picture].text, a.ending, other.text)
+        names.other_bases_never_collide(
+          new_bases[a.picture].text,
+          new_endings.ending_of(a),
+          other.text,
+        )
       }
     } else if memberships[j] is some(b) {
-      names.other_bases_never_collide(new_bases[b.picture].text, b.ending, one.text)
+      names.other_bases_never_collide(new_bases[b.picture].text, new_endings.ending_of(b), one.text)
     }
   }
 }

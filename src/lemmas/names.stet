@@ -1,12 +1,30 @@
 // Lemmas about how a name's key follows from its base and its ending.
 part of names
 
-proof fn ascii_is_lowered(text: [u8]) {
+pub proof fn ascii_is_lowered(text: [u8]) {
   require text.all(byte => byte < 128)
   decreases text.size
   claim folded(text) == text.map(byte => byte.lower_ascii())
 
   if text.find('.') is some(dot) { ascii_is_lowered(text[dot + 1..]) }
+}
+
+pub proof fn lower_case_keeps_key(text: [u8]) {
+  decreases text.size
+  claim folded(text.lower_ascii()) == folded(text)
+
+  prove text.lower_ascii().find('.') == text.find('.')
+
+  piece = before_dot(text)
+  prove piece.lower_ascii().lower_ascii() == piece.lower_ascii()
+  prove folded_piece(piece.lower_ascii()) == folded_piece(piece)
+  if text.find('.') is some(dot) { lower_case_keeps_key(text[dot + 1..]) }
+}
+
+pub spec fn before_dot(text: [u8]) -> [u8] { text[..text.find('.') else text.size] }
+
+pub proof fn key_begins_alike(text: [u8]) {
+  claim before_dot(folded(text)) == folded(before_dot(text))
 }
 
 pub proof fn key_splits_at_ending(base: [u8], ending: [u8]) {
