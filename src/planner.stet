@@ -634,6 +634,8 @@ proof fn new_names_differ(
     }
   } by {
     (one, other) = (listing.files[i].name, listing.files[j].name)
+
+    // Both new endings still begin with a dot.
     if memberships[i] is some(a) { new_endings.keeps_branch(a) }
     if memberships[j] is some(b) { new_endings.keeps_branch(b) }
     if memberships[i] is some(a) {

@@ -25,10 +25,8 @@ proof fn same_key_same_branch(one: [u8], other: [u8]) {
   require is_ending(one), is_ending(other), folded(one) == folded(other)
   claim branch_key(one) == branch_key(other)
 
-  prove folded(one[1..]) == folded(other[1..])
-
   names.key_begins_alike(one[1..])
-  names.key_begins_alike(other[1..])
+  names.key_begins_alike(other[1..])  // So both first parts' keys come from that one key.
 }
 
 proof fn standard_form_keeps_branch(ending: [u8]) {
@@ -38,10 +36,7 @@ proof fn standard_form_keeps_branch(ending: [u8]) {
   standard_form_begins(ending)
   part = first_part(ending).lower_ascii()
   names.lower_case_keeps_key(first_part(ending))
-  if usual_spelling(part) != part {
-    names.ascii_is_lowered(part)
-    names.ascii_is_lowered(usual_spelling(part))
-  }
+  if usual_spelling(part) != part { names.ascii_is_lowered(part) }
 }
 
 pub proof fn Endings.keeps_branch(self, part: Membership) {

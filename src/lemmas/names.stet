@@ -17,7 +17,6 @@ pub proof fn lower_case_keeps_key(text: [u8]) {
 
   piece = before_dot(text)
   prove piece.lower_ascii().lower_ascii() == piece.lower_ascii()
-  prove folded_piece(piece.lower_ascii()) == folded_piece(piece)
   if text.find('.') is some(dot) { lower_case_keeps_key(text[dot + 1..]) }
 }
 
