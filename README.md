@@ -122,7 +122,16 @@ each file's camera and time where you can, and look at `pictures` and `skipped` 
 | `{camera}`, `{original}` | Its camera, and the base name that it has now |
 | `{venue\|client\|'wedding'}` | The first of these that has a value. `''` allows none |
 
-A template makes the base name. Each file keeps its own ending, such as `.CR3` or `.CR3.xmp`.
+A template makes the base name. Each file keeps its own ending, such as `.CR3` or `.CR3.xmp`, unless the
+template has `"standard_extensions": true`. The files of every picture that a plan numbers then get
+standard endings, even if its base name stays. Skipped and kept files keep their names.
+- A to Z become lower case, so `.CR3` becomes `.cr3`.
+- A part between dots that's then just `jpeg` or `jpe` becomes `jpg`, and `tiff` becomes `tif`. So
+  `.JPEG.XMP` becomes `.jpg.xmp`.
+
+**Two files can't have one name.** If a picture has both `I1.JPG` and `I1.JPEG` in one folder, its JPEGs
+and their notes only get lower case, in all of its folders, so those two end in `.jpg` and `.jpeg`. The
+same goes for any two endings that would clash. Move or delete one, list the folder again, and plan again.
 
 ## Routes
 
@@ -140,7 +149,7 @@ use a route, unless its method is in bold, which means only the owner.
 | `S/assistants/:member` | **DELETE**, or to leave | |
 | `S/fields`, `S/templates` | GET | |
 | `S/fields/:field` | **PUT**, **DELETE** | `label`, `required` |
-| `S/templates/:template` | **PUT**, **DELETE** | `pattern` |
+| `S/templates/:template` | **PUT**, **DELETE** | `pattern`, and `standard_extensions`, which is false if left out |
 | `S/shoots` | POST, GET | `title`, `fields` |
 | `H` | GET, PUT, **DELETE** | `title`, `fields` |
 | `H/listings/:folder` | PUT, GET, DELETE | `files`, each with `name`, `camera` and `taken_at` if known, and `is_folder` if it's a subfolder |
@@ -171,7 +180,12 @@ Proved, for every plan that's made (`planner.make`):
   are just as safe. That holds for a plan that was stopped partway too.
 - `pictures` has each picture that isn't kept once, with just its own files. `kept` has the kept
   pictures' files, and `skipped` has the rest. After the steps, each file in `pictures` has its
-  picture's `base` and its own ending, and each other file has the name that it had.
+  picture's `base` and then an ending, and each other file has the name that it had.
+- Without `standard_extensions`, that's the file's own ending. With it, it's the standard one, unless
+  two of the picture's files in one folder would then have one name. Those, and its others whose ending
+  has the same first part in any spelling, get their own in lower case.
+- If a plan is made both with `standard_extensions` and without, the two have the same `pictures`,
+  `skipped` and `kept`.
 - Every picture whose base name the series gave is kept, and no step touches its files. No other is
   kept, unless two names have one SHA-256 digest.
 - No picture gets a base name or a number that the series has used.
@@ -215,14 +229,15 @@ Where those proofs stop, and only tests go on:
   put them.
 - What a template writes, which camera and old name it's given, the counters by day and by camera,
   and which suffix a duplicate name gets.
+- That notes are still named after their image once both have standard endings.
 - That a new name has at most 255 bytes, and isn't one that Windows reserves.
 - That a plan is made whenever one should be.
 - Which runs are in force, which are the series, and where its numbers carry on from. When a run or an
   undo may be recorded, finding the names that its plan was made from, and that it changes all of its
   listings or none. That a plan isn't deleted while its run is in force.
-- The routes' part: passing the shoot's listings, their marks, its clocks, its series and the first
-  number to the planner, saving the plan, and sending it as JSON with its undo and `is_stale`. Also
-  that data from earlier releases reads as it did.
+- The routes' part: passing the shoot's listings, their marks, its clocks, its series, the first
+  number and the template's option to the planner, saving the plan, and sending it as JSON with its
+  undo and `is_stale`. Also that data from earlier releases reads as it did.
 - How much the rate limits allow, whose count a plan or a recording uses, and that one studio can't fill
   the memory or hold up others' writes.
 - That an outsider learns nothing from a count or a refusal, invitations, and recovery from crashes.
@@ -234,6 +249,7 @@ base name.
 The tests compare drawn shoots' plans with a slow model of the rules, and run them on a pretend disk.
 Those have pictures across folders, loose files, several cameras in a folder, subfolders, missing
 times and cameras, corrections that cross midnight, and other first numbers. Other drawn folders have
-files that are named after each other. Drawn shoots also follow one another as a series, and recording
-their plans has to agree with the pretend disk. A 9,000-file wedding's plans are run on a real disk,
-and recorded. slow/longest_series.stet, which `stet test` doesn't run, makes 30 runs of 30,000 pictures.
+files that are named after each other, or whose standard endings clash. Drawn shoots are planned with
+`standard_extensions` and without. They also follow one another as a series, and recording their plans
+has to agree with the pretend disk. A 9,000-file wedding's plans are run on a real disk, and recorded.
+slow/longest_series.stet, which `stet test` doesn't run, makes 30 runs of 30,000 pictures.
