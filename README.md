@@ -58,8 +58,10 @@ The Z8's clock was an hour fast, so its picture comes first. The plan's `folders
 - A temporary name such as `renaming-1.tmp` appears only where files trade names in a ring, or a name
   changes only in case.
 - Don't start a plan whose `is_stale` is true: the shoot, its listings or its clocks have been edited
-  since, or a run or an undo has been recorded. If you already ran it, its undo still works, and you
-  can still record it.
+  since, or a run or an undo has been recorded. If you already ran it, you can still record it, as long
+  as its folders are listed as they were.
+- **An undo knows nothing of files that came later.** If a late card has brought an old name such as
+  `IMG_0001.CR3` back into the folder, move that file out first, or the undo renames onto it.
 - `pictures` has each picture's number, new base name, corrected time and files. `skipped` has the
   other files and the subfolders, which keep their names, and `unused_clocks` the corrections that
   match no picture's camera.
@@ -173,78 +175,87 @@ the longest, but only the files that are listed count toward the limit.
 
 ## What's proved, and what's tested
 
-Proved, for every plan that's made (`planner.make`):
-- Each step renames a file that exists onto a name that no listed file has at that moment.
+The proofs are about each folder as it was listed. They don't cover files that weren't listed, or that
+came later.
+
+Proved, of every plan's steps:
+- Each step renames a file that exists onto a name that no file has at that moment, in any letter case.
 - No step renames a marked subfolder, or renames anything onto its name.
 - Running the steps and then their undo gives every file its exact name back, and the undo's steps
   are just as safe. That holds for a plan that was stopped partway too.
-- `pictures` has each picture that isn't kept once, with just its own files. `kept` has the kept
-  pictures' files, and `skipped` has the rest. After the steps, each file in `pictures` has its
-  picture's `base` and then an ending, and each other file has the name that it had.
-- Without `standard_extensions`, that's the file's own ending. With it, it's the standard one, unless
-  two of the picture's files in one folder would then have one name. Those, and its others whose ending
-  has the same first part in any spelling, get their own in lower case.
-- If a plan is made both with `standard_extensions` and without, the two have the same `pictures`,
-  `skipped` and `kept`.
+- After the steps, each file in `pictures` has its picture's `base` and then an ending. Every other file
+  has the name that it had.
+- Without `standard_extensions`, each file keeps its ending. With it, each file in `pictures` gets the
+  standard one, except in a clash: if a picture has `I1.JPG` and `I1.JPEG` in one folder, its JPEGs and
+  their notes only get lower case.
+- `standard_extensions` makes no difference to `pictures`, `skipped` or `kept`.
+
+Proved, of every plan's names and numbers:
+- Each picture that isn't kept is in `pictures` once, with just its own files. `kept` has the kept
+  pictures' files, and `skipped` has the rest.
+- Each picture's time is moved by exactly its camera's offset. Numbers count up in the order of those
+  times, with none skipped or repeated, and pictures with no time come last.
+- A base name is what the template gives for that number and time, followed by nothing but dashes
+  and digits. It has no dot, no ASCII control character and none of `/ \ : * ? " < > |`.
+- No two in `pictures` have the same base name, and no skipped or kept file's name begins with one of
+  those and a dot.
 - Every picture whose base name the series gave is kept, and no step touches its files. No other is
   kept, unless two names have one SHA-256 digest.
 - No picture gets a base name or a number that the series has used.
-- No two in `pictures` have the same base name, and none has a skipped or kept file's. A new base name
-  has no dot, no ASCII control character and none of `/ \ : * ? " < > |`.
-- Each picture's time is moved by exactly its camera's offset. Numbers count up from the one that the
-  planner is given, in the order of those times, with none skipped or repeated, and pictures with no
-  time come last.
-- A base name is what the template gives for that number and time, followed by nothing but dashes
-  and digits.
 
-Also proved:
-- Every raw file and preview is in a picture, a picture's images all had one base name, and its other
-  files' names began with that and a dot. No marked subfolder is in one. Files of one base name in a
-  folder are never parted, unless they name different cameras and that name's images do too.
-- If a file's base name is the whole name of a picture's file in its folder, or begins with that and
-  a dot, it's in a picture too. So `I1.MOV.xmp` is never left behind by `I1.MOV`.
-- The step that places loose files puts them with the one picture that they could belong to, and never
-  with one of several. It moves no other files, and changes no picture's time, camera or old name.
-- The check of a listing refuses just those with two names that collide or a file whose camera is
-  unclear, and no such listing can reach the planner. The new names in a folder never collide.
-- The step that records a run or an undo in one listing gives each entry the name that the steps leave
-  it with, and changes nothing else. It refuses just a listing that has an unexpected name, or the wrong
-  number of them. After a run's, the undo's gives the listing back exactly.
+Proved, of which files make a picture:
+- Every raw file and preview is in a picture, unless its name begins with a dot. No marked subfolder is.
+- A picture's images all had one base name, and its other files' names began with that and a dot.
+- Files of one base name in a folder are never parted, unless several cameras' images have that name.
+  Then each camera's files stay together.
+- If `I1.MOV` is in a picture, notes that are named after it in its folder, such as `I1.MOV.xmp`, are
+  never skipped. They may be in another picture, though, as they are if there's an `I1.MOV.jpg`.
+- Placing loose files puts them with the one picture that they could belong to, and never with one of
+  several. It moves no other files, and changes no picture's time, camera or old name.
+
+Proved, of listings:
+- The check of a listing refuses just those with two names that count as the same, or with a file that
+  doesn't say which of several cameras it's from. No plan is made from such a listing.
+- Recording a run or an undo in a listing gives each entry the name that the steps leave it with, and
+  changes nothing else. It refuses just a listing with an unexpected name, or the wrong number of names.
+  Recording a run and then its undo gives the listing back exactly.
+- A request to list a folder counts exactly its files toward its sender's daily limit, once, before the
+  listing is saved. Recording counts at least the files of each listing that it saves, and no plan is
+  made until a limit has let it through.
+
+Proved, of who may do what, if sign-in is right about who's calling:
 - A studio's fields, templates, shoots, listings and plans can only be read for someone who works
-  there, trusting sign-in. The check of a caller's role lets in everyone who has that role.
-- No route or job changes or replaces a saved plan, and only the owner deletes one or its shoot. Only
-  the owner changes a studio's fields and templates, and only its people its shoots and listings.
-  Only the owner changes the studio itself, though someone may leave, or join while it has an
-  invitation. The cleanup after a deletion checks as it runs that it has the right rows.
-- A plan is only made after a rate limit has let it through. The function that saves a listing is only
-  called after one has counted at least as many files as the listing has.
-- Listing a folder counts exactly its files toward its sender's daily limit, once, before it's saved.
+  there. The check of a caller's role lets in everyone who has that role.
+- A saved plan never changes, and only the owner deletes one or its shoot.
+- Only the owner changes a studio's fields and templates, and only its people its shoots and listings.
+- Only the owner changes the studio itself, though someone may leave, or join while it has an invitation.
 
 Where those proofs stop, and only tests go on:
-- Which names count as the same, in any letter case, and which extensions are images.
+- Which names count as the same, beyond the case of A to Z, and which extensions are images.
 - That two cameras' files of one name are two pictures, which files in different folders are one
   picture, which picture `I1.MOV.xmp` joins, which file gives a picture its time and camera, and how
   ties are ordered.
-- Which files are loose and which pictures may take them, and that the plan keeps them where that step
-  put them.
-- What a template writes, which camera and old name it's given, the counters by day and by camera,
-  and which suffix a duplicate name gets.
+- Which files are loose, which pictures they could belong to, and that they stay where they're placed.
+- What a template writes, which camera and old name it's given, and the counters by day and by camera.
+- That only a name that's taken gets a suffix such as `-2`, and which suffix.
 - That notes are still named after their image once both have standard endings.
 - That a new name has at most 255 bytes, and isn't one that Windows reserves.
 - That a plan is made whenever one should be.
-- Which runs are in force, which are the series, and where its numbers carry on from. When a run or an
-  undo may be recorded, finding the names that its plan was made from, and that it changes all of its
-  listings or none. That a plan isn't deleted while its run is in force.
-- The routes' part: passing the shoot's listings, their marks, its clocks, its series, the first
-  number and the template's option to the planner, saving the plan, and sending it as JSON with its
-  undo and `is_stale`. Also that data from earlier releases reads as it did.
-- How much the rate limits allow, whose count a plan or a recording uses, and that one studio can't fill
-  the memory or hold up others' writes.
-- That an outsider learns nothing from a count or a refusal, invitations, and recovery from crashes.
+- Which runs are in force, which are the series, and where its numbers carry on from. That a plan isn't
+  deleted while its run is in force.
+- When a run or an undo may be recorded, which names it expects, and that it changes all of its listings
+  or none.
+- That a plan is made from the shoot's own listings, marks, clocks and series, with the first number and
+  the template that were asked for. That it's saved and sent as it was made, with its undo and `is_stale`.
+- That data from earlier releases reads as it did, and recovery from crashes.
+- How much the daily limits allow, how many files a plan counts, and whose limit a plan or a recording
+  uses. That one studio can't fill the memory or hold up others' writes.
+- That joining takes the right code, in time. That an outsider learns nothing from a count or a refusal,
+  nor a dismissed assistant from a retry.
 
-Checked as the server runs, and not proved: the quotas. Making a plan checks that its saved template
-parses, that each picture has a file, and that a file such as `I1.MOV.xmp` begins with its picture's
-base name.
+Checked as the server runs, and not proved: the quotas, and that the cleanup after a deletion has the
+right rows. Making a plan checks that its saved template parses, that each picture has a file, and that
+a file such as `I1.MOV.xmp` begins with its picture's base name.
 
 The tests compare drawn shoots' plans with a slow model of the rules, and run them on a pretend disk.
 Those have pictures across folders, loose files, several cameras in a folder, subfolders, missing
