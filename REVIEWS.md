@@ -47,3 +47,49 @@ I saw each of these. They're worst first, and the template is `{client}_{counter
 7. **Some folders can't be listed whole.** The `Icon\r` file that macOS puts in a folder with its own icon gets
    the listing a 400, though README.md says to list everything. Leaving it out is safe.
 8. A `taken_at` with only a date is taken as midnight, so that picture comes first in its day.
+
+## 2027-01-07, a second review of the same code
+
+**No bug found.** This one looked where the first didn't. The first one's eight points are still open.
+
+Tried on the built server:
+- Data from four earlier releases, built from the history and each stopped cleanly and by a kill. Their
+  listings, clocks and plans read as they did, and their plans could be recorded and undone.
+- 1,900 drawn shoots with odd Unicode and endings, sent to this release and the last. Without
+  `standard_extensions`, all 5,567 plans were the same in both. With it, only the steps differed, and
+  once one was recorded, a plan that keeps names had nothing left to rename.
+- A series of 30 runs of 30,000 pictures, each with its own day and camera, and names that are slow to
+  compare. The numbers carried on, and the 31st plan got 409. The slowest plan took 53 s on a busy machine,
+  memory peaked at about 550 MB, and another studio's writes never took more than 0.6 s.
+- Up to eight shoots of 30,000 files at once, in 1 GB. With ordinary names all went through. With the longest,
+  some got 500 or 503 for lack of memory once there were four, and retries with their keys made one plan each.
+- Callers racing past the quotas on studios, assistants, fields, templates, shoots, folders, clocks and plans,
+  and past the daily limit on planning. An edit, a recorded run and a deletion while a plan was being made.
+- Deleting an account and then killing the server, and joining again under a deleted account's name.
+- Each file of a small store cut short, changed or removed, writes that fail for lack of room, and a second
+  server on the same data. The saved plan read back whole or the server refused to start, and a refused
+  listing left nothing behind.
+- Odd folder and camera names in paths, a key used for another request, and README.md's example.
+
+Not tried: whatever needs days to pass, such as an invitation's end or a daily limit's renewal.
+
+### For the owner to decide
+
+I saw each of these, and each follows the rules as they're written. They're worst first, and the template
+is `{client}_{counter}` unless another is given.
+
+1. **`keep_names` keeps nothing if the run wasn't recorded, and doesn't say so.** Run a plan that makes
+   `Lee_0001.CR3` (R5, 10:00), and list the folder again without recording it. List a late `D1.NEF` (Z8, 09:00).
+   A plan with `keep_names` gives `Lee_0001` to the late picture, and renames the delivered one to `Lee_0002`.
+   Recording the first plan now gets 409, until the old names are listed again. Shoots that were renamed
+   before runs could be recorded are in this position. Should such a plan be refused, or carry a warning?
+2. **A space after a camera's name makes it another camera.** Some cameras pad that name in their files. In
+   one folder, `I1.CR3` (`"R5"`, 10:00) and `I1.JPG` (`"R5 "`, 10:00) get two numbers. A correction for R5 moves
+   only the raw file, and `unused_clocks` is empty. Should spaces at either end be ignored, or refused?
+3. **Some phones' companions are parted, since their base names differ.** A Pixel's `PXL_1.RAW-01.COVER.jpg`
+   and `PXL_1.RAW-02.ORIGINAL.dng`, with one camera and time, become `Lee_0001.jpg` and `Lee_0002.dng`. An
+   iPhone's `IMG_O1.AAE` is skipped while `IMG_1.HEIC` and `IMG_1.AAE` are renamed.
+4. **`{original}` can change a base name that needn't change,** which matters if it's used just to tidy endings.
+   With a skipped video/`IMG_1.MOV`, a/`IMG_1.JPG` becomes `IMG_1-2.jpg`. And of a/`A.jpg` (R5, 10:00), b/`A.jpg`
+   (Z8, 11:00) and a/`A-2.jpg` (R5, 12:00), the second takes the third's name, and the third becomes `A-2-2.jpg`.
+   Should a suffix pass over names that other pictures want?
