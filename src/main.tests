@@ -512,14 +512,14 @@ test "after any edit, a retry gets the plan that was saved, which says if it's s
 const first_card = "I1.CR3,R5,10:00 I1.xmp I2.CR3,R5,11:00 edits/"
 const first_card_renamed = "Lee_0001.CR3,R5,10:00 Lee_0001.xmp Lee_0002.CR3,R5,11:00 edits/"
 
-// A shoot whose folder a has `first_card`, and the path of a plan of that.
+// A shoot whose folder a has `card`, and the path of a plan of that.
 data Wedding { team: Team, shoot: Text, plan: Text }
 
-fn new_wedding(pattern: Str = `{client}_{counter}`) -> Wedding {
+fn new_wedding(pattern: Str = `{client}_{counter}`, card: Str = first_card) -> Wedding {
   team = open_studio()
   shoot = add_shoot(team)
   _ = team.owner.put("{team.path}/templates/wedding", object("pattern", pattern))
-  expect submit(team.owner, shoot, "a", first_card).status() == 200
+  expect submit(team.owner, shoot, "a", card).status() == 200
   plan = add_plan(team.owner, shoot)
   Wedding { team, shoot, plan }
 }
@@ -737,6 +737,59 @@ fn steps_of(client: TestClient, plan: Str) -> Text {
 
 fn paths_of(places: [Place]) -> Text {
   places.map(place => "{place.folder}/{place.name}").join(" ")
+}
+
+fn undo_blockers(client: TestClient, plan: Str) -> Text {
+  paths_of(json.decode<List<Place>>(client.get(plan).json_at("undo_blocked_by")))
+}
+
+test "a plan whose run is in force shows the later entries that its undo would overwrite"
+    with scenarios {
+  with_server(() => {
+    Wedding { team, shoot, plan } = new_wedding(card: "IMG_0001.CR3,R5,10:00 IMG_0002.CR3,R5,11:00")
+    owner = team.owner
+    folders = owner.get(plan).json_at("folders")
+    expect owner.get(plan).json_at("undo_blocked_by") == "null"
+    expect not run_plan(owner, plan).contains("undo_blocked_by")
+    expect undo_blockers(owner, plan) == ""
+
+    left = "Lee_0001.CR3,R5,10:00 Lee_0002.CR3,R5,11:00"
+    _ = submit(owner, shoot, "a", "{left} IMG_0003.CR3 img_0002.cr3/ IMG_0001.CR3,R6,12:00")
+    _ = submit(owner, shoot, "b", "IMG_0001.CR3")
+    expect undo_blockers(team.assistant, plan) == "a/img_0002.cr3 a/IMG_0001.CR3"
+    expect owner.get(plan).json_at("folders") == folders
+    expect not owner.get("{shoot}/plans").contains("undo_blocked_by")
+
+    _ = submit(owner, shoot, "a", left)
+    expect undo_blockers(owner, plan) == ""
+    expect undo_plan(owner, plan).status() == 200
+    expect owner.get(plan).json_at("undo_blocked_by") == "null"
+  })
+}
+
+const before_swap = "Lee_0001.JPG,R5,10:00 Lee_0002.JPG,Z8,10:30"
+const after_swap = "Lee_0002.JPG,R5,10:00 Lee_0001.JPG,Z8,10:30"
+
+// A shoot whose plan has two pictures trade names.
+fn swapped_wedding() -> Wedding {
+  Wedding { team, shoot, .. } = new_wedding(card: before_swap)
+  _ = team.owner.put("{shoot}/clocks/Z8", `{"offset_seconds":-3600}`)
+  plan = add_plan(team.owner, shoot)
+  Wedding { team, shoot, plan }
+}
+
+test "an undo is blocked by a file with its temporary name, but not by those that it moves"
+    with scenarios {
+  with_server(() => {
+    Wedding { team, shoot, plan } = swapped_wedding()
+    owner = team.owner
+    expect run_plan(owner, plan).status() == 200
+    expect undo_blockers(owner, plan) == ""
+    _ = submit(owner, shoot, "a", "{after_swap} renaming-1.tmp")
+    expect undo_blockers(owner, plan) == "a/renaming-1.tmp"
+    _ = owner.delete("{shoot}/listings/a")
+    expect undo_blockers(owner, plan) == ""
+  })
 }
 
 const late_card = "D1.NEF,Z8,10:30 D2.NEF,Z8,09:00"
