@@ -1,6 +1,8 @@
 // These tests run the real server on a simulated network, disk and clock.
 import json { Json }
+import random
 import tasks
+import unicode
 import server/access_test { Customer }
 import server/rate { Rates }
 import server/request_search
@@ -723,8 +725,14 @@ fn delivered(pattern: Str = `{client}_{counter}`) -> Wedding {
   wedding
 }
 
-data ShownFolder is Json { steps: List<Step> }
-data ShownPlan is Json { folders: List<ShownFolder>, kept: List<Place>, skipped: List<Place> }
+data ShownFolder is Json { folder: Text, steps: List<Step>, undo: List<Step> }
+
+data ShownPlan is Json {
+  folders: List<ShownFolder>,
+  kept: List<Place>,
+  skipped: List<Place>,
+  undo_blocked_by: List<Place>? = none,
+}
 
 fn read_plan(client: TestClient, plan: Str) -> ShownPlan {
   json.decode<ShownPlan>(client.get(plan).body)
@@ -789,6 +797,68 @@ test "an undo is blocked by a file with its temporary name, but not by those tha
     expect undo_blockers(owner, plan) == "a/renaming-1.tmp"
     _ = owner.delete("{shoot}/listings/a")
     expect undo_blockers(owner, plan) == ""
+  })
+}
+
+fn is_same_name(one: Str, other: Str) -> Bool {
+  unicode.nfd(unicode.lower(one)) == unicode.nfd(unicode.lower(other))
+}
+
+// Adds names that look like the new and the temporary ones, in any spelling, and shuffles them all.
+fn with_drawn_names(edit rng: random.Rng, take names: List<Text>) -> List<Text> {
+  for name in "1.jpg 2.jpg 3.jpg 1.xmp é.jpg é.xmp renaming-1.tmp todo.txt".words() {
+    spellings: List<Text> = [name, name, unicode.upper(name), unicode.nfd(name)]
+    if rng.below(2) == 0 and not names.any(other => is_same_name(other, name)) {
+      names.push(spellings[rng.below(4)])
+    }
+  }
+
+  rng.shuffle(edit names)
+  names
+}
+
+// Runs steps on a pretend folder. Returns the names that are left, and the files that were in a
+// step's way, by their first names.
+fn run_on_disk(names: [Text], steps: [Step]) -> (List<Text>, List<Text>) {
+  var disk = Map.of(names, name => (name, name))
+  for step in steps {
+    disk.retain((_, now) => not is_same_name(now, step.to))
+    for first, now in copy disk {
+      if now == step.from { disk[first] = step.to }
+    }
+  }
+
+  (disk.values(), names.filter(name => not disk.has(name)))
+}
+
+test "whatever has come or gone since a run, its plan shows just what's in its undo's way"
+    with scenarios {
+  with_server(() => {
+    Wedding { team, shoot, .. } = new_wedding(`{counter:1}`)
+    owner = team.owner
+    var rng = random.new(each(0..4)), blocked_rounds = 0
+    for _ in 0..25 {
+      listed = List.filled_by(2, _ => with_drawn_names(edit rng, []))
+      for at, folder in ["a", "b"] {
+        files = listed[at].map(name => "{name},R5,1{rng.below(10)}:00")
+        expect submit(owner, shoot, folder, files.join(" ")).status() == 200
+      }
+
+      plan = add_plan(owner, shoot)
+      expect run_plan(owner, plan).status() == 200
+      var in_the_way = List<Place>()
+      for at, ShownFolder { folder, steps, undo } in read_plan(owner, plan).folders {
+        left = run_on_disk(listed[at], steps).0.filter(_ => rng.below(4) != 0)
+        now = if rng.below(2) == 0 { left } else { with_drawn_names(edit rng, left) }
+        expect submit(owner, shoot, folder, now.join(" ")).status() == 200
+        in_the_way.append(run_on_disk(now, undo).1.map(name => Place { folder, name }))
+      }
+
+      expect (read_plan(owner, plan).undo_blocked_by else []) == in_the_way
+      if not in_the_way.is_empty() { blocked_rounds += 1 }
+    }
+
+    expect 5 <= blocked_rounds <= 20
   })
 }
 
