@@ -12,8 +12,9 @@
 3. Running a plan and then its undo restores every original name exactly.
 4. A plan numbers its pictures in the order of their corrected times, with no number skipped or
    repeated.
-5. A saved plan's steps and undo never change, so its undo still works after the listings or the
-   template have.
+5. A saved plan's steps and undo never change, so a file that comes later may be in the undo's way. If
+   `undo_blocked_by` is an empty list, the undo renames nothing onto a name in use in the plan's folders
+   as they're listed.
 6. Only a studio's own people see or change its data, and only its owner defines fields and templates.
 7. No step renames a marked subfolder, or renames anything onto its name.
 8. Loose files get the base name of the one picture that they could belong to, and are never given to
@@ -90,6 +91,8 @@
   that name has been listed with neither, the shoot's plans are refused until that listing is replaced.
 - Nor does recording compare marks. An entry that's been marked as a subfolder since the plan was made
   takes its new name and keeps its mark, since the steps have already been run.
+- `undo_blocked_by` also looks in a plan's folder that's now listed under another spelling, such as `A`
+  for `a`, and shows that spelling. It doesn't show files that have gone, or allow for later runs' undos.
 - A run that's undone and recorded again is the same run, so a plan that was made after it can be run
   again too.
 - A kept picture needs no time or value, so it never gets a plan refused.

@@ -60,8 +60,11 @@ The Z8's clock was an hour fast, so its picture comes first. The plan's `folders
 - Don't start a plan whose `is_stale` is true: the shoot, its listings or its clocks have been edited
   since, or a run or an undo has been recorded. If you already ran it, you can still record it, as long
   as its folders are listed as they were.
-- **An undo knows nothing of files that came later.** If a late card has brought an old name such as
-  `IMG_0001.CR3` back into the folder, move that file out first, or the undo renames onto it.
+- **Before you undo a plan, list its folders again and look at its `undo_blocked_by`.** A late card may
+  have brought back an old name such as `IMG_0001.CR3`, and the undo would overwrite that file. It has
+  the form of `skipped`, with each listed entry that the run didn't leave and whose name the undo renames
+  onto, even as a temporary one. Move those out, and list again until it's empty. It's null unless the
+  plan's run is in force (see below), and summaries don't have it.
 - `pictures` has each picture's number, new base name, corrected time and files. `skipped` has the
   other files and the subfolders, which keep their names, and `unused_clocks` the corrections that
   match no picture's camera.

@@ -81,6 +81,11 @@ pub fn Viewer.listing(self, state: State, shoot: Str, folder: Str) -> SavedListi
   @read(error.found(state.listings.get((@reader.owner, shoot, folder))))
 }
 
+// In the order of their folders' names.
+pub fn Viewer.listings(self, state: State, shoot: Str) -> List<SavedListing> {
+  @shoot(state, shoot).file_counts.keys().sorted().map(folder => @listing(state, shoot, folder))
+}
+
 pub fn Viewer.plan_record(self, state: State, shoot: Str, id: Str) -> PlanRecord {
   _ = @shoot(state, shoot)
   @read(error.found(state.plans.get((@reader.owner, shoot, id))))

@@ -800,6 +800,16 @@ test "an undo is blocked by a file with its temporary name, but not by those tha
   })
 }
 
+test "an undo is blocked in a folder that's been listed again under another spelling"
+    with scenarios {
+  with_server(() => {
+    Wedding { team, shoot, plan } = delivered()
+    _ = team.owner.delete("{shoot}/listings/a")
+    _ = submit(team.owner, shoot, "A", "{first_card_renamed} I2.CR3")
+    expect undo_blockers(team.owner, plan) == "A/I2.CR3"
+  })
+}
+
 fn is_same_name(one: Str, other: Str) -> Bool {
   unicode.nfd(unicode.lower(one)) == unicode.nfd(unicode.lower(other))
 }

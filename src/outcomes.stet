@@ -1,4 +1,5 @@
 // What running a plan, or its undo, does to the listings of its folders.
+import ./names { key_of }
 import ./pictures { ListedFile, SavedListing }
 import ./planner { Place, Plan }
 import ./renames { Step, after, backward, is_safe, name_after, never_collide }
@@ -85,6 +86,33 @@ pub fn Outcome.applied_to(self, listing: SavedListing) -> SavedListing? {
   }
 
   SavedListing { ..listing, files }
+}
+
+// The entries that have come since a plan's run, and that its undo would rename onto. `listings`
+// are all of the shoot's.
+pub fn undo_blockers(plan: Plan, listings: [SavedListing]) -> List<Place> {
+  // A folder may have been listed again under another spelling.
+  by_folder = listings.group_by(listing => key_of(listing.folder))
+  var blockers = List<Place>()
+  for at, outcome in of_plan(plan, :undo) {
+    for listing in by_folder.get(key_of(outcome.folder)) else [] {
+      listed = listing.files.map(file => Text(file.name))
+      in_way = outcome.in_way_of(renames.undo(plan.folders[at].steps), listed)
+      blockers.append(in_way.map(name => Place { folder: listing.folder, name }))
+    }
+  }
+
+  blockers
+}
+
+// The names that this doesn't expect, and that one of the steps renames onto.
+fn Outcome.in_way_of(self, steps: [Step], listed: [Text]) -> List<Text> {
+  unexpected = listed.filter(name => not @new_names.has(name))
+
+  // Keys are slow to work out, and most folders are as their run left them.
+  if unexpected.is_empty() { return [] }
+  targets = Set.of(steps.map(step => key_of(step.to)))
+  unexpected.filter(name => targets.has(key_of(name)))
 }
 
 // Once a run has been recorded, its undo can be, and that gives the listing back exactly. The

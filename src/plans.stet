@@ -9,6 +9,7 @@ import server/verbs { Verbs }
 import ./access { Viewer }
 import ./listings
 import ./names { key_of }
+import ./outcomes
 import ./paging { Page }
 import ./pictures { SavedListing }
 import ./planner { Draft, NamedPicture, Naming, Place, Plan, PlanError }
@@ -135,8 +136,7 @@ fn sources_for(state: State, viewer: Viewer, shoot: Str, new: NewPlan) -> Source
   }
 
   series = if new.keep_names { series_of(state, viewer, shoot, row) } else { [] }
-  folders = row.file_counts.keys().sorted().map(folder => viewer.listing(state, shoot, folder))
-  Sources { shoot: row, template: saved, listings: folders, series }
+  Sources { shoot: row, template: saved, listings: viewer.listings(state, shoot), series }
 }
 
 const max_series_runs = 30
@@ -256,29 +256,36 @@ fn list(
 
 data FolderView is Json { folder: Text, steps: List<Step>, undo: List<Step> }
 
-data PlanView is Json {
+data PlanView {
   summary: format.Flat<Summary>,
   folders: List<FolderView>,
   pictures: List<NamedPicture>,
   skipped: List<Place>,
   kept: List<Place>,
+  undo_blocked_by: List<Place>?,
 }
 
+PlanView is Json { writes_null = true }
+
 fn show(caller: SignedIn<Text>, request: Request, studio: Str, shoot: Str, plan: Str) -> Response {
-  database.read(request, state => {
+  (summary, saved, listed) = database.read(request, state => {
     viewer = access.viewer_for(state, caller, studio)
-    summary = summarize(plan, viewer.plan_record(state, shoot, plan), viewer.shoot(state, shoot))
-    Plan { folders, pictures, skipped, kept } = viewer.plan(state, shoot, plan)
-    http.json_of(200, PlanView {
-      summary: format.Flat(summary),
-      folders: folders.map(it => {
-        FolderView { folder: it.folder, steps: it.steps, undo: renames.undo(it.steps) }
-      }),
-      pictures,
-      skipped,
-      kept,
-    })
+    found = summarize(plan, viewer.plan_record(state, shoot, plan), viewer.shoot(state, shoot))
+    now_listed = if found.is_run { viewer.listings(state, shoot) } else { [] }
+    (found, viewer.plan(state, shoot, plan), now_listed)
   })
+
+  // Comparing names can take seconds, which is too long for a read of the store.
+  request.compute(() => http.json_of(200, PlanView {
+    summary: format.Flat(summary),
+    folders: saved.folders.map(it => {
+      FolderView { folder: it.folder, steps: it.steps, undo: renames.undo(it.steps) }
+    }),
+    pictures: saved.pictures,
+    skipped: saved.skipped,
+    kept: saved.kept,
+    undo_blocked_by: if summary.is_run { outcomes.undo_blockers(saved, listed) } else { none },
+  }))
 }
 
 fn delete(

@@ -59,7 +59,7 @@ fn with_old_data<E>(folder: Literal, files: [(Str, [u8])], check: fn(Shoot, Str)
 // `sent` is what the earlier build sent for the plan, which lacks the fields that came later.
 fn check_old_plan(shoot: Shoot, plan: Str, sent: [u8]) {
   front = sent[..sent.size - 1].replace(`"is_stale":false`, `"is_stale":false,"is_run":false`)
-  expected = concat([front, `,"kept":[]}`])
+  expected = concat([front, `,"kept":[],"undo_blocked_by":null}`])
   if shoot.call("GET", "plans", plan) != expected { panic("a saved plan has changed") }
 }
 
