@@ -987,6 +987,24 @@ test "with no run in force, keeping names changes nothing, and its run begins a 
   })
 }
 
+test "names can't be kept until a run is recorded, even one with no steps" with scenarios {
+  with_server(() => {
+    card = "Lee_0001.CR3,R5,10:00 D1.NEF,Z8,09:00"
+    Wedding { team, shoot, .. } = new_wedding(card: card)
+    owner = team.owner
+    saved = owner.get("{shoot}/plans").body
+    refused = request_plan(owner, shoot, keep)
+    expect refused.status() == 409 and refused.text_at("error") == "no_run"
+    expect refused.text_at("message").contains("Record the run first")
+    expect owner.get("{shoot}/plans").body == saved
+
+    _ = submit(owner, shoot, "a", "Lee_0001.CR3,R5,10:00")
+    expect run_plan(owner, add_plan(owner, shoot)).int_at("step_count") == 0
+    _ = submit(owner, shoot, "a", card)
+    expect steps_of(owner, add_plan(owner, shoot, keep)) == "D1.NEF>Lee_0002.NEF"
+  })
+}
+
 test "a series of 30 runs can't be added to, but a new one can begin" with scenarios {
   with_server(() => {
     Wedding { team, shoot, .. } = delivered()
