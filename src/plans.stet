@@ -127,6 +127,11 @@ data Sources {
 }
 
 fn sources_for(state: State, viewer: Viewer, shoot: Str, new: NewPlan) -> Sources {
+  // A plan that's asked to keep names always carries on from the latest run in force.
+  claim if succeeds and new.keep_names {
+    result.shoot.latest_run() is some(latest) and result.series.has(latest)
+  }
+
   row = viewer.shoot(state, shoot)
   templates = viewer.templates(state)
   saved = templates.get(new.template)
