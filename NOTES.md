@@ -19,8 +19,8 @@
 7. No step renames a marked subfolder, or renames anything onto its name.
 8. Loose files get the base name of the one picture that they could belong to, and are never given to
    one of several.
-9. A plan that keeps names never renames a kept picture's file, and never gives a picture a base name
-   or a `number` that the series has used.
+9. A plan that keeps names is only made if a run is in force. It never renames a kept picture's file, and
+   never gives a picture a base name or a `number` that the series has used.
 10. Recording changes all of a plan's listings or none, and recording a run and then its undo gives
     them back exactly.
 11. `standard_extensions` changes only endings: pictures have the same files, numbers and base names as
@@ -79,8 +79,8 @@
 - The whole plan is refused if a placeholder has no value, or a name would be empty or over 255 bytes
   with the ending that it gets.
 - Anyone may join. Assistants may make shoots and plans, and only the owner deletes them.
-- A plan's files count toward its maker's daily limit even if it's then refused, or is a retry. A
-  restart clears those counts.
+- A plan's files count toward its maker's daily limit even if it's then refused, or is a retry, but not if
+  it gets `unknown_template`, `no_run` or `too_many` for its series. A restart clears those counts.
 - A listing's files count in the same way, toward a limit of their own, and replacing or deleting it
   gives nothing back. One that's malformed, has over 30,000 files or is for a shoot that its sender
   can't see is refused before it's counted. A retry past either limit still gets the first reply.
@@ -98,6 +98,7 @@
 - A kept picture needs no time or value, so it never gets a plan refused.
 - A plan that keeps names may get 409 `out_of_step` if, while it's being made, one of the series' runs
   is undone and its plan deleted.
+- Earlier releases let a shoot's first run keep names. If all the runs in force did, they're the series.
 - If the series has no pictures, numbers start at `first_number`, or else at 1. They may carry on past
   the highest `first_number` that can be asked for.
 - A required field is checked when a shoot is saved, so making a field required leaves older shoots

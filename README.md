@@ -86,8 +86,8 @@ and changes nothing, unless:
 ## Keeping names when a late card comes
 
 List the card, and make a plan with `"keep_names": true`. It carries on from the shoot's *series*,
-which is the latest run in force that didn't keep names and those after it, or else all that are in
-force. With no run in force, it's like any other plan.
+which is the latest run in force that didn't keep names and those after it. With no run in force it
+gets 409 `no_run`, so record the run first.
 - A picture is *kept* if its base name, in any letter case, is one that the series gave. Its files keep
   their names wherever they now are, and are in the plan's `kept`, which has the form of `skipped`.
   Its camera still counts for `unused_clocks`.
@@ -98,6 +98,13 @@ force. With no run in force, it's like any other plan.
 - A picture that wants one of the series' base names gets the next free suffix. Those names and numbers
   stay used even if their pictures are no longer listed.
 - Once the series has 30 runs, such a plan gets 409 `too_many`.
+
+**To carry on from names that were never recorded,** list the folders with just the delivered files, and
+make a plan that doesn't keep names, with the template, `first_number` and corrections that named them.
+Check that it has no steps, and record its run. Then list the late card, and make a plan that keeps names.
+
+**Record every run.** Once one is in force, a later run that wasn't recorded goes unnoticed, and a plan
+that keeps names may rename its files.
 
 **Names alone decide.** A late picture that happens to have one of the series' names is kept, and a
 late preview doesn't join a raw file that's already been renamed.

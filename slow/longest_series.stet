@@ -22,7 +22,7 @@ fn main() {
     })
 
     _ = shoot.call("PUT", "listings", "f".repeat(100), json.encode(Files { files }))
-    id = shoot.make_plan(keep_names: true)
+    id = shoot.make_plan(keep_names: run > 0)
     shoot.record(id, "run")
 
     number = (run + 1) * max_files

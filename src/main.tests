@@ -972,16 +972,18 @@ test "a picture that wants one of the series' names gets the next free suffix" w
   })
 }
 
-test "with no run in force, keeping names changes nothing, and its run begins a series"
+fn is_no_run(reply: Reply) -> Bool { reply.status() == 409 and reply.text_at("error") == "no_run" }
+
+test "an undone run has no names to keep, and a new series may begin at any first number"
     with scenarios {
   with_server(() => {
     Wedding { team, shoot, plan } = delivered()
     owner = team.owner
     _ = undo_plan(owner, plan)
-    expect read_plan(owner, add_plan(owner, shoot, keep)) == read_plan(owner, plan)
+    expect is_no_run(request_plan(owner, shoot, keep))
 
     (first, next) = each(("0", "0002"), ("999999999", "1000000001"))
-    _ = run_plan(owner, add_plan(owner, shoot, keep + `,"first_number":` + first))
+    _ = run_plan(owner, add_plan(owner, shoot, `,"first_number":` + first))
     _ = submit(owner, shoot, "b", "D1.NEF")
     expect steps_of(owner, add_plan(owner, shoot, keep)) == "D1.NEF>Lee_{next}.NEF"
   })
@@ -994,8 +996,7 @@ test "names can't be kept until a run is recorded, even one with no steps" with 
     owner = team.owner
     saved = owner.get("{shoot}/plans").body
     refused = request_plan(owner, shoot, keep)
-    expect refused.status() == 409 and refused.text_at("error") == "no_run"
-    expect refused.text_at("message").contains("Record the run first")
+    expect is_no_run(refused) and refused.text_at("message").contains("Record the run first")
     expect owner.get("{shoot}/plans").body == saved
 
     _ = submit(owner, shoot, "a", "Lee_0001.CR3,R5,10:00")
@@ -1031,14 +1032,21 @@ test "a series of 30 runs can't be added to, but a new one can begin" with scena
 
 test "a plan that races a run can only be run if it kept that run's names" with scenarios {
   with_server(() => {
-    Wedding { team, shoot, plan } = new_wedding()
+    Wedding { team, shoot, plan: empty } = new_wedding(card: "")
+    has_earlier_run = each(false, true)
+    if has_earlier_run { _ = run_plan(team.owner, empty) }
+    _ = submit(team.owner, shoot, "a", first_card)
+    plan = add_plan(team.owner, shoot)
     replies = simulate(only: [], () => tasks.map_index(2, i => match i {
       0 => request_plan(team.owner, shoot, keep)
       else => run_plan(team.assistant, plan)
     }))
 
+    expect is_listed(team.owner, shoot, "a", first_card_renamed)
+    if not has_earlier_run and is_no_run(replies[0]) { return }
     late = "{shoot}/plans/{replies[0].text_at("id")}"
     saw_run = team.owner.get(late).int_at("kept.size") == 3
+    expect saw_run or has_earlier_run
     expect team.owner.get(late).json_at("is_stale") == "{not saw_run}"
     expect run_plan(team.owner, late).status() == if saw_run { 200 } else { 409 }
     expect is_listed(team.owner, shoot, "a", first_card_renamed)
@@ -1056,10 +1064,9 @@ test "a plan that races the deletion of a run's plan is made from all of its ser
     }))
 
     expect replies[1].status() == 204
-    if is_out_of_step(replies[0], "deleted") { return }
-    late = "{shoot}/plans/{replies[0].text_at("id")}"
-    saw_run = team.owner.get(late).json_at("is_stale") == "true"
-    expect team.owner.get(late).int_at("kept.size") == if saw_run { 3 } else { 0 }
+    if is_out_of_step(replies[0], "deleted") or is_no_run(replies[0]) { return }
+    late = team.owner.get("{shoot}/plans/{replies[0].text_at("id")}")
+    expect late.json_at("is_stale") == "true" and late.int_at("kept.size") == 3
   })
 }
 

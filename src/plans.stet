@@ -146,8 +146,18 @@ fn sources_for(state: State, viewer: Viewer, shoot: Str, new: NewPlan) -> Source
 
 const max_series_runs = 30
 
-// The series is the latest run in force that didn't keep names and those after it, or else all.
+// The series is the latest run in force that didn't keep names and those after it. It's all of them
+// if the first kept names, which earlier releases allowed.
 fn series_of(state: State, viewer: Viewer, id: Str, shoot: Shoot) -> List<Text> {
+  claim if succeeds { result.size > 0 and shoot.latest_run() == result[0] }
+
+  if shoot.runs.is_empty() {
+    fail error.conflict(
+      "No run is in force, so there are no names to keep. Record the run first.",
+      code: "no_run",
+    )
+  }
+
   var runs = List<Text>()
   for plan in reverse shoot.runs {
     runs.push(plan)
