@@ -810,6 +810,42 @@ test "an undo is blocked in a folder that's been listed again under another spel
   })
 }
 
+test "files that trade names are only recorded if they're listed with their own cameras and times"
+    with scenarios {
+  with_server(() => {
+    Wedding { team, shoot, plan } = swapped_wedding()
+    owner = team.owner
+    _ = submit(owner, shoot, "a", "Lee_0001.JPG,Z8,10:30 Lee_0002.JPG,R5,10:00")
+    seen = [shoot, "{shoot}/listings/a", "{shoot}/plans"]
+    before = seen.map(path => owner.get(path).body)
+    refused = run_plan(owner, plan)
+    expect is_out_of_step(refused, "camera or time")
+    expect refused.json_at("details") == `{"folder":"a","file":"Lee_0001.JPG"}`
+    expect seen.map(path => owner.get(path).body) == before
+
+    _ = submit(owner, shoot, "a", "Lee_0002.JPG,z8,10:30 Lee_0001.JPG,R5,10:00")
+    kill()
+    start([])
+    expect run_plan(owner, plan).status() == 200
+    expect is_listed(owner, shoot, "a", "Lee_0001.JPG,z8,10:30 Lee_0002.JPG,R5,10:00")
+
+    _ = submit(owner, shoot, "a", before_swap)
+    expect is_out_of_step(undo_plan(owner, plan), "camera or time")
+    _ = submit(owner, shoot, "a", after_swap)
+    expect undo_plan(owner, plan).status() == 200
+    expect is_listed(owner, shoot, "a", before_swap)
+  })
+}
+
+test "a folder whose names change is recorded whatever its times are" with scenarios {
+  with_server(() => {
+    Wedding { team, shoot, plan } = new_wedding(card: "I1.CR3,R5,10:00")
+    _ = submit(team.owner, shoot, "a", "I1.CR3,R5,10:05")
+    expect run_plan(team.owner, plan).status() == 200
+    expect is_listed(team.owner, shoot, "a", "Lee_0001.CR3,R5,10:05")
+  })
+}
+
 fn is_same_name(one: Str, other: Str) -> Bool {
   unicode.nfd(unicode.lower(one)) == unicode.nfd(unicode.lower(other))
 }

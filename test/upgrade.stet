@@ -1,6 +1,7 @@
-// Starts the server on what earlier builds saved. Each has one member with one shoot, and a plan
-// from the template {client}_{counter}. old_release is from the last build without subfolders or
-// loose files, and before_runs from the last that couldn't record runs.
+// Starts the server on what earlier builds saved. Each has one member with a shoot, and a plan from
+// the template {client}_{counter}. old_release is from the last build without subfolders or loose
+// files, and before_runs from the last that couldn't record runs. before_trades is from the last
+// that recorded by names alone and told padded cameras apart, and has three shoots.
 import exec
 import io
 import json { Json }
@@ -9,6 +10,7 @@ import ./support/studio { Shoot, log_in, start }
 
 const old_release = embed "old_release/data/"
 const before_runs = embed "before_runs/data/"
+const before_trades = embed "before_trades/data/"
 
 // What those builds sent for their plans.
 const old_release_plan: [u8] = embed "old_release/plan.json"
@@ -42,7 +44,7 @@ fn check_new_plan(plan: Plan) {
   }
 }
 
-// Runs `check` on the one shoot in this data, and the id of its one plan.
+// Runs `check` on the newest shoot in this data, and the id of its one plan.
 fn with_old_data<E>(folder: Literal, files: [(Str, [u8])], check: fn(Shoot, Str) fails E) {
   io.make_folders("{folder}")
   for (name, bytes) in files { io.save("{folder}/{name}", bytes) }
@@ -100,9 +102,31 @@ fn has_standard_extensions(shoot: Shoot) -> Bool {
   listed.at("items").item(0).at("standard_extensions").bool()
 }
 
+// Another of the studio's shoots.
+fn titled(shoot: Shoot, title: Str) -> Shoot {
+  all = json.parse(shoot.api.request("/studios/{shoot.studio}/shoots", web.Request {}).body)
+  for item in all.at("items").items() {
+    if item.at("title").text() == title { return Shoot { ..shoot, id: item.at("id").text() } }
+  }
+
+  panic("a shoot is lost")
+}
+
+// Its plan swaps Lee_0001.JPG and Lee_0002.JPG, and is recorded whatever they're listed with.
+fn check_swap(newest: Shoot, _plan: Str) {
+  shoot = titled(newest, "swap")
+  plan = first_id(shoot.api, "/studios/{shoot.studio}/shoots/{shoot.id}/plans")
+  for what in ["run", "undo"] { shoot.record(plan, what) }
+
+  bare = `{"files":[{"name":"Lee_0001.JPG"},{"name":"Lee_0002.JPG"}]}`
+  _ = shoot.call("PUT", "listings", "a", bare)
+  for what in ["run", "undo"] { shoot.record(plan, what) }
+}
+
 fn main() {
   with_old_data("old_release", old_release, check_loose_files)
   with_old_data("before_runs", before_runs, check_run)
   with_old_data("templates", before_runs, check_template)
   with_old_data("templates", [], check_restart)  // This starts again on what that left.
+  with_old_data("swap", before_trades, check_swap)
 }

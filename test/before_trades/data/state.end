@@ -1,0 +1,2 @@
+
+3665186190 15711 28 2 9861
