@@ -8,6 +8,7 @@ import server/rate { Rates }
 import server/request_search
 import server/scenarios { Reply, TestClient, anonymous, as_user, day, kill, start, wait }
 import server/two_worlds
+import ./pictures { ListedFile }
 import ./planner { Place }
 import ./renames { Step }
 import ./samples
@@ -905,6 +906,50 @@ test "whatever has come or gone since a run, its plan shows just what's in its u
     }
 
     expect 5 <= blocked_rounds <= 20
+  })
+}
+
+// Pictures that are already numbered, but in any order, so that their plan often trades names.
+fn draw_numbered(edit rng: random.Rng) -> List<ListedFile> {
+  var files = samples.files("todo.txt")
+  (cameras, times) = (["", "R5", "Z8"], ["", ",10:00", ",10:00:00.250", ",11:00"])
+  for number in 1..=2 + rng.below(3) {
+    files.append(samples.files("{number}.jpg,{cameras[rng.below(3)]}{times[rng.below(4)]}"))
+    if rng.below(8) == 0 { files.append(samples.files("{number}.xmp")) }
+  }
+
+  files
+}
+
+test "whenever a folder is listed, recording leaves each picture its own camera and time"
+    with scenarios {
+  with_server(() => {
+    Wedding { team, shoot, .. } = new_wedding(`{counter:1}`)
+    (owner, path) = (team.owner, "{shoot}/listings/a")
+    var rng = random.new(each(0..4)), trading_rounds = 0
+    for _ in 0..20 {
+      before = draw_numbered(edit rng)
+      _ = owner.put(path, json.object().put("files", before).finish())
+      plan = add_plan(owner, shoot)
+      old_names = before.map(file => Text(file.name))
+      new_names = run_on_disk(old_names, read_plan(owner, plan).folders[0].steps).0
+      after = List.filled_by(before.size, at => ListedFile { ..before[at], name: new_names[at] })
+      if new_names != old_names and new_names.sorted() == old_names.sorted() { trading_rounds += 1 }
+
+      for (what, from, to) in [("run", before, after), ("undo", after, before)] {
+        // The steps have been run, and the folder is listed as it now is.
+        _ = owner.put(path, json.object().put("files", to).finish())
+        if owner.post("{plan}/{what}", "").status() != 200 {
+          _ = owner.put(path, json.object().put("files", from).finish())
+          expect owner.post("{plan}/{what}", "").status() == 200
+        }
+
+        listed = json.decode<List<ListedFile>>(owner.get(path).json_at("files"))
+        expect listed.sorted_by(file => file.name[..]) == to.sorted_by(file => file.name[..])
+      }
+    }
+
+    expect trading_rounds >= 5
   })
 }
 
