@@ -22,7 +22,8 @@
 9. A plan that keeps names is only made if a run is in force. It never renames a kept picture's file, and
    never gives a picture a base name or a `number` that the series has used.
 10. Recording changes all of a plan's listings or none, and recording a run and then its undo gives
-    them back exactly.
+    them back exactly. Where files only trade names, it never gives one another's camera or time,
+    unless the plan is from an earlier release.
 11. `standard_extensions` changes only endings: pictures have the same files, numbers and base names as
     without it. Without it, every file keeps its own ending.
 
@@ -86,9 +87,10 @@
   can't see is refused before it's counted. A retry past either limit still gets the first reply.
 - Recording a run or an undo counts all of the plan's files toward the limit on listing, renamed or
   not, and even if it's then out of step or is a retry.
-- Recording compares names exactly, so one that's listed in another letter case is out of step. It
-  doesn't check cameras. If an undo brings two cameras' images back to one base name, and a file of
-  that name has been listed with neither, the shoot's plans are refused until that listing is replaced.
+- Recording compares names exactly, so one that's listed in another letter case is out of step. Where it
+  compares times, that's to the millisecond, and a camera or a time that's left out only matches another.
+- Elsewhere it doesn't check cameras. If an undo brings two cameras' images back to one base name, and a
+  file of that name has been listed with neither, the shoot's plans are refused until that's replaced.
 - Nor does recording compare marks. An entry that's been marked as a subfolder since the plan was made
   takes its new name and keeps its mark, since the steps have already been run.
 - `undo_blocked_by` also looks in a plan's folder that's now listed under another spelling, such as `A`

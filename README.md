@@ -82,6 +82,12 @@ and changes nothing, unless:
   with exactly the names that it was made from, in any order.
 - For an undo, it's the latest run in force, and each of its folders is listed with exactly the names
   that the run left.
+- Where the steps leave a folder with exactly the names that it had, as when two files swap, each file
+  that they rename there is listed with the camera and time that it had when the plan was made, or for
+  an undo, that the run left it with. Plans from earlier releases aren't checked for this.
+
+So record before you list the folders again. If you've already listed them, first list them as they
+were before the steps.
 
 ## Keeping names when a late card comes
 

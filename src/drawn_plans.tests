@@ -12,6 +12,7 @@ import ./shoot_model {
 }
 import ./templates
 import ./timeline
+import ./trades { CameraKeys }
 
 const folders: [Few; 3] = [0, 1, 2]
 const day_ms = 86_400_000
@@ -205,6 +206,8 @@ fn check_recording(plan: Plan, before: [SavedListing], after: [SavedListing]) {
   for at, listing in before {
     expect ran[at].applied_to(listing) == after[at]
     expect undone[at].applied_to(after[at]) == listing
+    expect trades.first_changed(ran[at].traded, listing.files, CameraKeys([])) is none
+    expect trades.first_changed(undone[at].traded, after[at].files, CameraKeys([])) is none
   }
 }
 

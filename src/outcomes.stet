@@ -1,13 +1,14 @@
 // What running a plan, or its undo, does to the listings of its folders.
 import ./names { key_of }
 import ./pictures { ListedFile, SavedListing }
-import ./planner { Place, Plan }
+import ./planner { FolderPlan, Place, Plan }
 import ./renames { Step, after, backward, is_safe, name_after, never_collide }
+import ./trades { Traded }
 
 pub type Direction = run | undo
 
 // `new_names` has every name that the folder has beforehand, and what that's called afterward.
-pub data Outcome { folder: Text, new_names: Map<Text, Text> }
+pub data Outcome { folder: Text, new_names: Map<Text, Text>, traded: Traded = Map() }
 
 pub fn Outcome.new(folder: Str, listed: [Text], steps: [Step]) -> Outcome {
   claim every name: Text {
@@ -44,11 +45,16 @@ pub fn Outcome.new(folder: Str, listed: [Text], steps: [Step]) -> Outcome {
   Outcome { folder, new_names }
 }
 
-fn outcome_in(folder: Str, planned: [Text], steps: [Step], direction: Direction) -> Outcome {
-  run = Outcome(folder, planned, steps)
+fn outcome_in(plan: FolderPlan, planned: [Text], direction: Direction) -> Outcome {
+  run = Outcome(plan.folder, planned, plan.steps)
   match direction {
-    :run => run
-    :undo => Outcome(folder, run.new_names.values(), renames.undo(steps))
+    :run => Outcome { ..run, traded: plan.traded }
+    :undo => Outcome {
+      ..Outcome(plan.folder, run.new_names.values(), renames.undo(plan.steps)),
+      traded: Map.of_pairs(plan.traded.map((name, capture) => {
+        (run.new_names.get(name) else panic("a plan shows each file that it renames"), capture)
+      })),
+    }
   }
 }
 
@@ -58,7 +64,7 @@ pub fn of_plan(plan: Plan, direction: Direction) -> List<Outcome> {
   var planned = Map<Text, List<Text>>()
   for place in places { planned.get_or_insert(place.folder, []).push(place.name) }
 
-  plan.folders.map(it => outcome_in(it.folder, planned.get(it.folder) else [], it.steps, direction))
+  plan.folders.map(it => outcome_in(it, planned.get(it.folder) else [], direction))
 }
 
 // Returns none unless the listing has just the names that this expects. No listing has a name
@@ -117,16 +123,16 @@ fn Outcome.in_way_of(self, steps: [Step], listed: [Text]) -> List<Text> {
 
 // Once a run has been recorded, its undo can be, and that gives the listing back exactly. The
 // planner proves what this requires, of the names that it was given.
-pub proof fn undo_gives_back(listing: SavedListing, planned: [Text], steps: [Step]) {
-  require never_collide(planned), is_safe(planned, steps)
-  claim if outcome_in(listing.folder, planned, steps, :run) returns run
-      and outcome_in(listing.folder, planned, steps, :undo) returns undo
+pub proof fn undo_gives_back(listing: SavedListing, planned: [Text], plan: FolderPlan) {
+  require never_collide(planned), is_safe(planned, plan.steps)
+  claim if outcome_in(plan, planned, :run) returns run
+      and outcome_in(plan, planned, :undo) returns undo
       and run.applied_to(listing) returns some(ran)
       and undo.applied_to(ran) returns undone {
     undone == listing
   }
 
-  renames.undo_restores(planned, steps)
-  renames.stays_distinct(planned, steps)
-  renames.each_goes_its_own_way(planned, steps)
+  renames.undo_restores(planned, plan.steps)
+  renames.stays_distinct(planned, plan.steps)
+  renames.each_goes_its_own_way(planned, plan.steps)
 }

@@ -10,6 +10,7 @@ import ./renames { Step, after, are_distinct, is_safe, never_collide }
 import ./series { Series }
 import ./templates { Facts, Template }
 import ./timeline { Corrections, Shot }
+import ./trades { Traded }
 
 pub data Naming { template: Template, values: Map<Text, Text>, first_number: Int = 1 }
 
@@ -27,7 +28,8 @@ pub data NamedPicture {
 
 pub NamedPicture is Json { writes_null = true }
 
-pub data FolderPlan { folder: Text, steps: List<Step> }
+// `traded` is only for recording, and is empty in plans from earlier releases.
+pub data FolderPlan { folder: Text, steps: List<Step>, traded: Traded = Map() }
 
 // `pictures` are those that it names, in order. `kept` are the other pictures' files, and `skipped`
 // are the files that are in none.
@@ -603,7 +605,7 @@ fn plan_folder(listing: Listing, wanted: [FileName]) -> FolderPlan {
   }
 
   steps = renames.plan(listing.files.map(file => file.name), wanted) else names_collided()
-  FolderPlan { folder: listing.folder, steps }
+  FolderPlan { folder: listing.folder, steps, traded: trades.traded_among(listing.files, wanted) }
 }
 
 // A caller has to prove that it never gets here.

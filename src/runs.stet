@@ -10,6 +10,7 @@ import ./pictures { SavedListing }
 import ./plans
 import ./refusals
 import ./state { database, PlanRecord, Shoot, State }
+import ./trades { CameraKeys }
 
 pub fn add_routes(edit router: http.Router<Text>) {
   router.with(listings.bulk, group => {
@@ -36,7 +37,7 @@ fn record(
   plan: Str,
   direction: Direction,
 ) -> Response {
-  expected = prepare(caller, request, studio, shoot, plan, direction) catch refusal {
+  (expected, keys) = prepare(caller, request, studio, shoot, plan, direction) catch refusal {
     // Only a write can tell whether this is a retry, which has to get the first reply.
     return database.write(request, caller, (_, _) => fail refusal)
   }
@@ -47,7 +48,7 @@ fn record(
     var row = viewer.shoot(state, shoot)
     take_turn(edit row, plan, saved, direction)
     for outcome in expected {
-      state.save_listing(studio, shoot, renamed(state, viewer, shoot, row, outcome))
+      state.save_listing(studio, shoot, renamed(state, viewer, shoot, row, outcome, keys))
     }
 
     state.save_shoot(studio, shoot, row)
@@ -62,11 +63,11 @@ fn prepare(
   shoot: Str,
   plan: Str,
   direction: Direction,
-) -> List<Outcome> {
+) -> (List<Outcome>, CameraKeys) {
   claim if succeeds {
     any rate.enforce(_, _, counted) returned _ {
-      counted == result.sum(outcome => outcome.new_names.size)
-        and every outcome in result { outcome.new_names.size <= counted }
+      counted == result.0.sum(outcome => outcome.new_names.size)
+        and every outcome in result.0 { outcome.new_names.size <= counted }
     }
   }
 
@@ -75,7 +76,26 @@ fn prepare(
   })
 
   rate.enforce(listings.listed_files, caller.id, expected.sum(outcome => outcome.new_names.size))
-  expected
+  (expected, camera_keys(caller, request, studio, shoot, expected))
+}
+
+// The keys of the cameras that recording may have to compare.
+fn camera_keys(
+  caller: SignedIn<Text>,
+  request: Request,
+  studio: Str,
+  shoot: Str,
+  expected: [Outcome],
+) -> CameraKeys {
+  if expected.all(outcome => outcome.traded.is_empty()) { return CameraKeys([]) }
+
+  listed = database.read(request, state => {
+    all = access.viewer_for(state, caller, studio).listings(state, shoot)
+    all.flat_map(listing => listing.files.filter_map(file => Text(try file.camera)))
+  })
+
+  planned = expected.flat_map(outcome => outcome.traded.filter_map((_, capture) => capture.camera))
+  request.compute(() => CameraKeys(listed + planned))
 }
 
 // Puts the plan's run in force, or ends it.
@@ -99,7 +119,14 @@ fn take_turn(edit shoot: Shoot, id: Str, plan: PlanRecord, direction: Direction)
   }
 }
 
-fn renamed(state: State, viewer: Viewer, id: Str, shoot: Shoot, outcome: Outcome) -> SavedListing {
+fn renamed(
+  state: State,
+  viewer: Viewer,
+  id: Str,
+  shoot: Shoot,
+  outcome: Outcome,
+  keys: CameraKeys,
+) -> SavedListing {
   claim if succeeds { result.files.size == outcome.new_names.size }
 
   details: List<(Text, Text)> = [("folder", outcome.folder)]
@@ -107,12 +134,21 @@ fn renamed(state: State, viewer: Viewer, id: Str, shoot: Shoot, outcome: Outcome
     else fail out_of_step("One of the plan's folders is no longer listed.", details)
 
   // The count comes first, so that a small plan can't hold up other writers with a large listing.
-  if file_count == outcome.new_names.size
-      and outcome.applied_to(viewer.listing(state, id, outcome.folder)) is some(listing) {
-    return listing
+  if file_count != outcome.new_names.size { fail other_names(details) }
+  listed = viewer.listing(state, id, outcome.folder)
+  listing = outcome.applied_to(listed) else fail other_names(details)
+  if trades.first_changed(outcome.traded, listed.files, keys) is some(file) {
+    fail out_of_step(
+      "Files trade names here, and one has another camera or time. List them as before the steps.",
+      details + [("file", file)],
+    )
   }
 
-  fail out_of_step(
+  listing
+}
+
+fn other_names(details: [(Text, Text)]) -> error.Error {
+  out_of_step(
     "A folder's names aren't those that the plan was made from, or for an undo, that its run left.",
     details,
   )

@@ -1,0 +1,56 @@
+// If a plan's files only trade names, a listing's names don't show whether it was made before or
+// after the steps were run. Their cameras and times do.
+import zone { LocalTime }
+import ./names { FileName, key_of }
+import ./pictures { File, ListedFile }
+
+// What a file is listed with.
+pub data Capture { camera: Text?, taken_at: LocalTime? }
+
+// The files that trade names in one folder, by the names that they have beforehand.
+pub type Traded = Map<Text, Capture>
+
+// `wanted` has each file's new name. It's empty unless those are just the names that the folder
+// has.
+pub fn traded_among(files: [File], wanted: [FileName]) -> Traded {
+  require wanted.size == files.size
+
+  var traded = Traded()
+  had = Set.of(files.map(file => file.name.text))
+  if not wanted.all(name => had.has(name.text)) { return traded }
+  for at, File { name, camera, taken_at, .. } in files {
+    if name.text != wanted[at].text { traded[name.text] = Capture { camera, taken_at } }
+  }
+
+  traded
+}
+
+// Cameras' keys can take seconds to work out, so that's done before other writers have to wait.
+pub type CameraKeys { known: Map<Text, Text> }
+
+pub fn CameraKeys.new(cameras: [Text]) -> CameraKeys {
+  var known = Map<Text, Text>()
+  for camera in cameras {
+    if not known.has(camera) { known[camera] = key_of(camera) }
+  }
+
+  CameraKeys { known }
+}
+
+// A camera that isn't known is in a listing that has just been replaced.
+fn CameraKeys.get(self, camera: Text?) -> Text {
+  name = camera else return ""
+  @known.get(name) else key_of(name)
+}
+
+// Returns the name of the first of those files that's now listed with another camera or time.
+pub fn first_changed(traded: Traded, files: [ListedFile], keys: CameraKeys) -> Text? {
+  for file in files {
+    was = traded.get(file.name) else continue
+    if file.taken_at != was.taken_at or keys.get(file.camera) != keys.get(was.camera) {
+      return file.name
+    }
+  }
+
+  none
+}
