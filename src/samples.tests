@@ -15,13 +15,17 @@ pub fn clock(text: Str) -> LocalTime {
 }
 
 // Each word is a file, written as `name`, `name,camera` or `name,camera,time`. A subfolder's name
-// ends in a slash.
+// ends in a slash. Here and below, ~ in a camera's name is a space.
 pub fn files(words: Str) -> List<ListedFile> {
   words.words().map(word => {
     parts = word.split(',').list()
     ListedFile {
       name: parts[0].trim_suffix("/"),
-      camera: if parts.get(1) is some(camera) and camera != "" { camera } else { none },
+      camera: if parts.get(1) is some(camera) and camera != "" {
+        camera.replace("~", " ")
+      } else {
+        none
+      },
       taken_at: parts.get(2).map(text => clock(text)),
       is_folder: parts[0].ends_with("/"),
     }
@@ -37,6 +41,6 @@ pub fn corrections(words: Str) -> Corrections {
   timeline.by_camera(words.words().map(word => {
     (camera, seconds) = word.cut('=')
     offset_seconds = json.try_decode<timeline.Offset>(seconds else "") else panic("a bad offset")
-    Correction { camera, offset_seconds }
+    Correction { camera: camera.replace("~", " "), offset_seconds }
   }))
 }

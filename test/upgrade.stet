@@ -123,10 +123,60 @@ fn check_swap(newest: Shoot, _plan: Str) {
   for what in ["run", "undo"] { shoot.record(plan, what) }
 }
 
+fn new_plan(shoot: Shoot, keep_names: Bool = false) -> json.Doc {
+  json.parse(shoot.call("GET", "plans", shoot.make_plan(keep_names)))
+}
+
+fn first_time(shoot: Shoot) -> Text { new_plan(shoot).at("pictures").item(0).at("time").text() }
+
+fn corrected_cameras(shoot: Shoot) -> List<Text> {
+  shown = shoot.api.request("/studios/{shoot.studio}/shoots/{shoot.id}", web.Request {})
+  json.parse(shown.body).at("clocks").items().map(clock => clock.at("camera").text())
+}
+
+// It has I1.CR3 ("R5 ", 10:00), and corrections of 3600 for "R5" and then 60 for "R5 ".
+fn check_padded_clocks(newest: Shoot, _plan: Str) {
+  shoot = titled(newest, "clocks")
+  if first_time(shoot) != "2027-06-12T11:00:00" { panic("the first correction isn't used") }
+  _ = shoot.call("PUT", "clocks", " r5", `{"offset_seconds":120}`)
+  if corrected_cameras(shoot) != [" r5"] { panic("a correction didn't replace every spelling") }
+  if first_time(shoot) != "2027-06-12T10:02:00" { panic("a new correction isn't used") }
+  _ = shoot.call("DELETE", "clocks", "R5")
+  if not corrected_cameras(shoot).is_empty() { panic("a correction wasn't deleted") }
+}
+
+fn check_deleted_clocks(newest: Shoot, _plan: Str) {
+  shoot = titled(newest, "clocks")
+  _ = shoot.call("PUT", "clocks", "Z8", `{"offset_seconds":1}`)
+  if corrected_cameras(shoot) != ["R5", "R5 ", "Z8"] { panic("a camera lost a correction") }
+  _ = shoot.call("DELETE", "clocks", "R5 ")
+  if corrected_cameras(shoot) != ["Z8"] { panic("a spelling wasn't deleted") }
+}
+
+// Its only run kept names, and numbered a picture from "R5 " and one from "  ".
+fn check_padded_series(shoot: Shoot, _plan: Str) {
+  body = `{"pattern":"{counter:1}_{camera_counter:1}"}`
+  request = web.Request { method: "PUT", body: :json(body) }
+  _ = shoot.api.request("/studios/{shoot.studio}/templates/t", request)
+  _ = shoot.call(
+    "PUT",
+    "listings",
+    "b",
+    `{"files":[{"name":"A.JPG"},{"name":"B.JPG","camera":"R5"}]}`,
+  )
+  plan = new_plan(shoot, keep_names: true)
+  if plan.at("pictures").items().map(it => it.at("base").text()) != ["3_2", "4_2"] {
+    panic("a padded camera's count didn't carry on")
+  }
+}
+
 fn main() {
   with_old_data("old_release", old_release, check_loose_files)
   with_old_data("before_runs", before_runs, check_run)
   with_old_data("templates", before_runs, check_template)
   with_old_data("templates", [], check_restart)  // This starts again on what that left.
   with_old_data("swap", before_trades, check_swap)
+  with_old_data("clocks", before_trades, check_padded_clocks)
+  with_old_data("deleted_clocks", before_trades, check_deleted_clocks)
+  with_old_data("series", before_trades, check_padded_series)
 }
