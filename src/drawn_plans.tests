@@ -8,7 +8,8 @@ import ./renames { Step }
 import ./samples
 import ./series { Series }
 import ./shoot_model {
-  Companions, DrawnFile, DrawnShoot, Few, camera_name, draw_shoot, groups_in_folders, pictures_of,
+  Companions, DrawnFile, DrawnShoot, Few, camera_name, draw_shoot, groups_in_folders, padded,
+  pictures_of,
 }
 import ./templates
 import ./timeline
@@ -45,7 +46,7 @@ fn saved(files: [DrawnFile], disk: [Text]) -> List<SavedListing> {
       folder: "{folder}",
       files: here.map(at => ListedFile {
         name: disk[at],
-        camera: files[at].camera_text(),
+        camera: files[at].listed_camera(),
         taken_at: files[at].ms().map(time_at),
         is_folder: files[at].is_folder(),
       }),
@@ -96,7 +97,8 @@ fn planned(
   for pictures in earlier.chunks(3) { series.merge(Series(pictures)) }
 
   offsets = [0, 1, 2].filter_map(camera => {
-    "{camera_name(camera)}={timeline.Seconds.units(try shoot.offset(camera))}"
+    name = padded(camera_name(camera), shoot.padding).replace(" ", "~")
+    "{name}={timeline.Seconds.units(try shoot.offset(camera))}"
   })
 
   planner.make(
@@ -167,7 +169,7 @@ fn check_bases(
   days = ordered.map(picture => picture.corrected_ms(shoot).map(day_of) else -1)
   earlier_days = earlier.map(picture => picture.time.map(at => Int(at.date.day)) else -1)
   cameras = ordered.map(picture => picture.camera().map(camera_name))
-  earlier_cameras = earlier.map(picture => picture.camera.map(camera => folded(camera)))
+  earlier_cameras = earlier.map(picture => picture.camera.map(camera => folded(camera.trim())))
   for at, picture in ordered {
     wanted: Text = match scheme {
       :counter => counter([], ordered.map(_ => 0), at, first_number(shoot, earlier))
@@ -176,7 +178,7 @@ fn check_bases(
       :camera_counter => counter(earlier_cameras, cameras, at, 1)
       :dated => {
         date: Text = if days[at] < 0 { "undated" } else { "{days[at]}" }
-        "{date}_{counter(earlier_days, days, at, 1)}_{picture.camera_text() else "Lee"}"
+        "{date}_{counter(earlier_days, days, at, 1)}_{(picture.camera_text() else "Lee").trim()}"
       }
     }
 
@@ -280,6 +282,21 @@ test "the plans of shoots that are drawn a picture at a time keep the rules" {
   check_plans([0, 1, 2].map(later => draw_shoot(seed + later)))
 }
 
+test "padding cameras' names never changes a plan's steps" {
+  drawn = draw_shoot(each(0..seeds))
+  shoot = DrawnShoot { ..drawn, files: accepted(drawn.files) }
+  plain = DrawnShoot {
+    ..shoot,
+    files: shoot.files.map(it => DrawnFile { ..it, padding: 0 }),
+    padding: 0,
+  }
+
+  for scheme in Scheme.all {
+    expect planned(shoot, scheme, []).folders.map(it => it.steps)
+      == planned(plain, scheme, []).folders.map(it => it.steps)
+  }
+}
+
 test "at least a tenth of those series both keep and name pictures, by most schemes" {
   scheme = each(Scheme.counter, Scheme.client, Scheme.original, Scheme.camera_counter)
   shoots = List.filled_by(seeds + 1, seed => {
@@ -312,6 +329,8 @@ type Oddity =
   | loose_settled_by_camera
   | respelled_ending
   | clashing_endings
+  | padded_unevenly
+  | camera_of_spaces
 
 fn has_oddity(drawn: DrawnShoot, files: [DrawnFile], found: [Companions], oddity: Oddity) -> Bool {
   moves = found.filter_map(it => day_of(try it.corrected_ms(drawn)) - day_of(try it.ms()))
@@ -344,6 +363,10 @@ fn has_oddity(drawn: DrawnShoot, files: [DrawnFile], found: [Companions], oddity
     })
     :respelled_ending => new_jpeg_endings.has(".jpg")
     :clashing_endings => new_jpeg_endings.has(".jpeg")
+    :padded_unevenly => found.any(it => {
+      Set.of(it.files.filter(file => file.camera is not none).map(file => file.padding)).size > 1
+    })
+    :camera_of_spaces => found.any(it => it.camera() is none and it.files[0].padding != 0)
   }
 }
 

@@ -71,6 +71,7 @@ test "each file that trades its name has to have its camera and time, and no oth
   planned = "1.jpg,A,11:00 1.xmp 2.jpg,B,10:00 2.xmp 3.jpg,A,12:00 todo.txt"
   (now, file) = each<(Str, Text?)>(
     ("2.xmp 1.jpg,a,11:00:00.000 1.xmp 2.jpg,b,10:00 3.jpg,C,09:00 todo.txt,C", none),
+    (planned.replace("A,11:00", "~A~,11:00").replace("1.xmp", "1.xmp,~"), none),
     (planned.replace("A,11:00", "B,11:00"), "1.jpg"),
     (planned.replace("A,11:00", ",11:00"), "1.jpg"),
     (planned.replace("B,10:00", "B,10:00:00.001"), "2.jpg"),

@@ -19,7 +19,7 @@ const offsets: [Int; 8] = [0, 250, -750, 60_000, -60_000, 3_600_000, -3_600_000,
 const lags: [Int; 3] = [0, 250, 1_000]
 
 // `spelling` is lower case, upper case, or lower case with each accent joined to its letter.
-// One `mark` in eight makes it a subfolder.
+// One `mark` in eight makes it a subfolder. `padding` goes around its camera's name, or is all of it.
 pub data DrawnFile {
   folder: Few,
   base: Pick,
@@ -29,16 +29,25 @@ pub data DrawnFile {
   time: Pick?,
   lag: Few,
   mark: Pick = 0,
+  padding: Few = 0,
 }
 
-// `corrections` has an item for each camera.
-pub data DrawnShoot { files: List<DrawnFile>, corrections: [Pick?; 3], first_number: Pick }
+// `corrections` has an item for each camera, and `padding` goes around their names.
+pub data DrawnShoot { files: List<DrawnFile>, corrections: [Pick?; 3], first_number: Pick, padding: Few = 0 }
 
 pub fn DrawnShoot.first(self) -> Int { [1, 0, 2, 3, 7, 9, 98, 999_999_999][@first_number] }
 
 pub fn DrawnShoot.offset(self, camera: Few) -> Int? { offsets[try @corrections[camera]] }
 
 pub fn camera_name(camera: Few) -> Text { "cam{camera}" }
+
+pub fn padded(name: Str, padding: Few) -> Text {
+  match padding {
+    0 => name
+    1 => "{name}  "
+    else => " {name} "
+  }
+}
 
 fn DrawnFile.spelled(self, text: Str) -> Text {
   match @spelling {
@@ -54,7 +63,11 @@ pub fn DrawnFile.ending_text(self) -> Text { @spelled(endings[@ending]) }
 
 pub fn DrawnFile.name(self) -> Text { @base_text() + @ending_text() }
 
-pub fn DrawnFile.camera_text(self) -> Text? { @spelled(camera_name(try @camera)) }
+fn DrawnFile.camera_text(self) -> Text? { padded(@spelled(camera_name(try @camera)), @padding) }
+
+pub fn DrawnFile.listed_camera(self) -> Text? {
+  if @camera is none and @padding != 0 { padded("", @padding) } else { @camera_text() }
+}
 
 pub fn DrawnFile.ms(self) -> Int? { times[try @time] + lags[@lag] }
 
@@ -221,5 +234,7 @@ pub fn draw_shoot(seed: Int) -> DrawnShoot {
     files.insert(rng.below(files.size + 1), subfolder)
   }
 
-  DrawnShoot { files, corrections, first_number }
+  for edit file in files { file.padding = rng.below(3) }
+
+  DrawnShoot { files, corrections, first_number, padding: rng.below(3) }
 }
