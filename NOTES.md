@@ -26,6 +26,7 @@
     unless the plan is from an earlier release.
 11. `standard_extensions` changes only endings: pictures have the same files, numbers and base names as
     without it. Without it, every file keeps its own ending.
+12. Padding a camera's name with spaces never changes a plan's steps.
 
 ## Other rules
 - Names also count as the same if they differ only in how an accent is typed, or as ß and SS do, or
@@ -44,6 +45,12 @@
   as I1.MOV.xmp is after I1.MOV. It gives the picture no time or camera.
 - Base names and cameras are matched in any letter case. A camera is just its name in the listings, so
   each body needs its own, or they share a correction and their IMG_0001s in a folder are one picture.
+- Only plain spaces are padding, and they count toward a camera's 100 bytes. `pictures` shows a camera as
+  it was listed. A correction for only spaces is saved, and is never used.
+- A shoot shows its corrections in the order that their cameras were first corrected. Several spellings of
+  one camera count once toward the limit, and are in `unused_clocks` only if no picture has that camera.
+- A file whose camera is only spaces can't say which of several cameras it's from. If an earlier release
+  took such a listing, its shoot's plans are refused until it's replaced.
 - Files never move between folders. Pictures are numbered across all of a shoot's folders, and each
   file is renamed where it is.
 - If the images of one base name in a folder name different cameras, they're different pictures. Every

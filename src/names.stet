@@ -57,6 +57,9 @@ pub fn key_of(text: Str) -> Text {
   }
 }
 
+// Two cameras are the same if these are equal. Some pad their names with spaces.
+pub fn key_of_camera(name: Str) -> Text { key_of(name.trim()) }
+
 fn fold_unicode(text: Str) -> Text {
   without_dots_on_i(unicode.nfd(unicode.fold_full(unicode.upper(unicode.nfd(text)))))
 }

@@ -3,7 +3,7 @@ import json { Json }
 import zone { LocalTime }
 import server/store
 import ./old_rows { FileV1 }
-import ./names { FileName, folded, key_of, Name, Parts }
+import ./names { FileName, folded, key_of, key_of_camera, Name, Parts }
 
 part loose
 
@@ -29,7 +29,7 @@ pub ListedFile is store.Row {
   }
 }
 
-// A listed file or subfolder, with its name's key.
+// A listed file or subfolder, with its name's key. It has no camera if that was only spaces.
 pub data File { name: FileName, camera: Label?, taken_at: LocalTime?, is_folder: Bool }
 
 // A subfolder has no base name or extension, whatever it's called, so it's never in a picture.
@@ -44,7 +44,7 @@ type Signature = (Text, Text)
 fn File.image_signature(self) -> Signature? {
   parts = try @parts()
   if parts.kind is :notes { return none }
-  (@name.base_key(parts), key_of(try @camera))
+  (@name.base_key(parts), key_of_camera(try @camera))
 }
 
 // Two cameras can both write an IMG_0001. `base` is a key.
@@ -66,7 +66,9 @@ spec fn is_clear(files: [File], file: File) -> Bool {
   parts = file.parts() else return true
   not is_contested(files, folded(parts.base))
     or (file.camera is some(camera) and any image in files {
-      image.image_signature() is some(it) and it.0 == folded(parts.base) and it.1 == folded(camera)
+      image.image_signature() is some(it)
+        and it.0 == folded(parts.base)
+        and it.1 == key_of_camera(camera)
     })
 }
 
@@ -101,7 +103,7 @@ pub data SavedListing { folder: Label, files: List<ListedFile> }
 pub fn SavedListing.checked(self) -> Listing {
   Listing(@folder, @files.map(file => File {
     name: FileName(file.name),
-    camera: file.camera,
+    camera: if file.camera is some(name) and name.trim() != "" { name } else { none },
     taken_at: file.taken_at,
     is_folder: file.is_folder,
   }))
@@ -163,7 +165,8 @@ fn check_cameras(files: [File], contested: Set<Text>) {
 
     File { name, camera, .. } = file
     base: Text = name.base_key(file.parts() else continue)
-    if contested.has(base) and not (camera is some(own) and signatures.has((base, key_of(own)))) {
+    if contested.has(base)
+        and not (camera is some(own) and signatures.has((base, key_of_camera(own)))) {
       fail ListingError.unclear_camera(name.text)
     }
   }
@@ -220,7 +223,7 @@ pub spec fn Grouping.picture_of(self, index: Int, at: Int) -> Int? {
 
 pub spec fn File.is_image(self) -> Bool { @parts() is some(parts) and parts.kind is not :notes }
 
-pub spec fn File.folded_camera(self) -> [u8]? { folded(try @camera) }
+pub spec fn File.folded_camera(self) -> [u8]? { key_of_camera(try @camera) }
 
 // Two files have one base name, and if several cameras used that name, one camera.
 pub spec fn are_companions(files: [File], one: File, other: File) -> Bool {
@@ -290,7 +293,7 @@ spec fn is_group(group: [Candidate], listings: [Listing]) -> Bool {
   group.size > 0 and is_whole(group, folded(group[0].parts.base), listings)
 }
 
-fn camera_key(camera: Text?) -> Text? { key_of(try camera) }
+fn camera_key(camera: Text?) -> Text? { key_of_camera(try camera) }
 
 // The key of a base name, and of a camera if several used that name.
 type Family = (Text, Text?)

@@ -8,7 +8,7 @@ import server/rate
 import server/verbs { Verbs }
 import ./access { Viewer }
 import ./listings
-import ./names { key_of }
+import ./names { key_of_camera }
 import ./outcomes
 import ./paging { Page }
 import ./pictures { SavedListing }
@@ -223,8 +223,10 @@ fn draft(sources: Sources, series: Series, new: NewPlan, now: Moment) -> (PlanRe
 
 // A correction that no picture uses most likely has its camera misspelled.
 fn unused_clocks(shoot: Shoot, cameras: [Text]) -> List<Text> {
-  used = Set.of(cameras.map(camera => key_of(camera)))
-  shoot.clocks.filter(clock => not used.has(key_of(clock.camera))).map(clock => Text(clock.camera))
+  used = Set.of(cameras.map(camera => key_of_camera(camera)))
+  shoot.clocks
+    .filter(clock => not used.has(key_of_camera(clock.camera)))
+    .map(clock => Text(clock.camera))
 }
 
 fn refusal_for(problem: PlanError) -> error.Error {

@@ -1,6 +1,6 @@
 // The names and numbers that a shoot's series of runs has used, which a new plan carries on from.
 import sha256
-import ./names { folded, key_of }
+import ./names { folded, key_of, key_of_camera }
 import ./planner { NamedPicture }
 import ./timeline { day_of }
 
@@ -66,7 +66,7 @@ fn Series.add(edit self, picture: NamedPicture) {
   @bases.add(sha256.sha256(key_of(picture.base)))
   @highest = max(@highest else picture.number, picture.number)
   @per_day.increment(day_of(picture.time))
-  @per_camera.increment(sha256.sha256(key_of(picture.camera else "")))
+  @per_camera.increment(sha256.sha256(key_of_camera(picture.camera else "")))
 }
 
 pub fn Series.has_base(self, key: Str) -> Bool {

@@ -19,7 +19,8 @@ const offsets: [Int; 8] = [0, 250, -750, 60_000, -60_000, 3_600_000, -3_600_000,
 const lags: [Int; 3] = [0, 250, 1_000]
 
 // `spelling` is lower case, upper case, or lower case with each accent joined to its letter.
-// One `mark` in eight makes it a subfolder. `padding` goes around its camera's name, or is all of it.
+// One `mark` in eight makes it a subfolder. `padding` goes around its camera's name, or is all of
+// it.
 pub data DrawnFile {
   folder: Few,
   base: Pick,
@@ -33,7 +34,12 @@ pub data DrawnFile {
 }
 
 // `corrections` has an item for each camera, and `padding` goes around their names.
-pub data DrawnShoot { files: List<DrawnFile>, corrections: [Pick?; 3], first_number: Pick, padding: Few = 0 }
+pub data DrawnShoot {
+  files: List<DrawnFile>,
+  corrections: [Pick?; 3],
+  first_number: Pick,
+  padding: Few = 0,
+}
 
 pub fn DrawnShoot.first(self) -> Int { [1, 0, 2, 3, 7, 9, 98, 999_999_999][@first_number] }
 

@@ -7,7 +7,6 @@ import server/jobs
 import server/verbs { Verbs }
 import ./access { Viewer }
 import ./listings { ListingSummary }
-import ./names { key_of }
 import ./paging { Page }
 import ./refusals
 import ./state { database, Shoot, State, Title }
@@ -145,10 +144,8 @@ fn put_clock(
   correction = Correction { camera: refusals.label("camera", camera), offset_seconds: new.offset() }
   database.write(request, caller, (state, tx) => {
     var row = access.writer_for(state, tx, studio, :assistant).shoot(state, shoot)
-    var corrections = timeline.by_camera(row.clocks)
-    corrections[key_of(camera)] = correction
-    row.clocks = corrections.values()
-    if row.clocks.size > max_clocks {
+    row.clocks = timeline.with_correction(row.clocks, correction)
+    if timeline.by_camera(row.clocks).size > max_clocks {
       fail error.conflict("This shoot has too many clock corrections.", code: "too_many")
     }
 
@@ -166,9 +163,9 @@ fn delete_clock(
 ) -> Response {
   database.write(request, caller, (state, tx) => {
     var row = access.writer_for(state, tx, studio, :assistant).shoot(state, shoot)
-    var corrections = timeline.by_camera(row.clocks)
-    _ = error.found(corrections.swap_remove(key_of(camera)))
-    row.clocks = corrections.values()
+    others = timeline.without_camera(row.clocks, camera)
+    if others.size == row.clocks.size { fail error.not_found() }
+    row.clocks = others
     state.save_shoot(studio, shoot, row)
     http.empty(204)
   })

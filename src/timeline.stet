@@ -1,7 +1,7 @@
 // Corrects the cameras' clocks, and then sorts and numbers the pictures.
 import json { Json }
 import zone { LocalTime }
-import ./names { key_of }
+import ./names { key_of, key_of_camera }
 import ./pictures { Label, Picture }
 import ./series { Series }
 import ./templates { Count }
@@ -17,8 +17,28 @@ pub data Correction is Json { camera: Label, offset_seconds: Offset }
 // A shoot's corrections, by the key of each camera's name.
 pub type Corrections = Map<Text, Correction>
 
+// Earlier releases could save several for one camera, with different padding. The first is used.
 pub fn by_camera(clocks: [Correction]) -> Corrections {
-  Map.of(clocks, clock => (key_of(clock.camera), clock))
+  var corrections = Corrections()
+  for clock in clocks {
+    key = key_of_camera(clock.camera)
+    if not corrections.has(key) { corrections[key] = clock }
+  }
+
+  corrections
+}
+
+fn Correction.is_for(self, camera: Str) -> Bool { key_of_camera(@camera) == key_of_camera(camera) }
+
+// The others keep their order, since it says which of them are used.
+pub fn without_camera(clocks: [Correction], camera: Str) -> List<Correction> {
+  clocks.filter(clock => not clock.is_for(camera))
+}
+
+// It replaces all of its camera's, and takes the place of the first.
+pub fn with_correction(clocks: [Correction], new: Correction) -> List<Correction> {
+  at = clocks.find_where(clock => clock.is_for(new.camera)) else clocks.size
+  clocks[..at] + [new] + without_camera(clocks[at..], new.camera)
 }
 
 // Times have no zone, so this is only for comparing and subtracting them.
@@ -40,7 +60,7 @@ pub data TimeOutOfRange { camera: Text }
 pub spec fn is_corrected(time: LocalTime?, picture: Picture, corrections: Corrections) -> Bool {
   shown = picture.taken_at else return time is none
   corrected = time else return false
-  if picture.camera is some(name) and corrections.get(key_of(name)) is some(found) {
+  if picture.camera is some(name) and corrections.get(key_of_camera(name)) is some(found) {
     ms_of(corrected) == ms_of(shown) + found.offset_seconds.units
   } else {
     corrected == shown
@@ -52,7 +72,7 @@ pub fn corrected_time(picture: Picture, corrections: Corrections) -> LocalTime? 
 
   taken_at = try picture.taken_at
   camera = picture.camera else return taken_at
-  correction = corrections.get(key_of(camera)) else return taken_at
+  correction = corrections.get(key_of_camera(camera)) else return taken_at
   taken_at.plus(Duration.from_ms(correction.offset_seconds.units))
     else fail TimeOutOfRange { camera }
 }
@@ -71,7 +91,7 @@ pub fn shots_of(pictures: [Picture], corrections: Corrections) -> List<Shot> {
   List.filled_by(pictures.size, at => Shot {
     picture: at,
     time: corrected_time(pictures[at], corrections),
-    camera_key: key_of(pictures[at].camera else ""),
+    camera_key: key_of_camera(pictures[at].camera else ""),
     base_key: key_of(pictures[at].base),
   })
 }

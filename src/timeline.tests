@@ -38,3 +38,30 @@ test "counters run overall, by corrected day and by camera" {
   expect counts[0].map(count => count.highest) == [102, 3, 2]
   expect counts_of([], 1, Series()).is_empty()
 }
+
+type Spelling = Int where 0 <= it <= 5
+
+// Three cameras, each spelled in two ways.
+const spellings: [Str; 6] = ["A", "a ", "B", " B", "C ", "C  "]
+
+test "a camera's first correction is used, until that camera's are replaced or deleted" (
+  saved: List<Spelling>,
+  edited: Spelling,
+) {
+  clocks = List.filled_by(saved.size, at => {
+    Correction { camera: spellings[saved[at]], offset_seconds: Seconds.units(at) }
+  })
+
+  new = Correction { camera: spellings[edited], offset_seconds: -1 }
+  (replaced, deleted) = (with_correction(clocks, new), without_camera(clocks, new.camera))
+  for camera, key in ["a", "b", "c"] {
+    first = saved.find_where(spelling => spelling / 2 == camera).map(at => clocks[at])
+    is_edited = camera == edited / 2
+    expect by_camera(clocks).get(key) == first
+    expect by_camera(replaced).get(key) == if is_edited { some(new) } else { first }
+    expect by_camera(deleted).get(key) == if is_edited { none } else { first }
+  }
+
+  expect deleted.size == saved.count(spelling => spelling / 2 != edited / 2)
+  expect replaced.filter(clock => clock != new) == deleted
+}

@@ -1,7 +1,7 @@
 // If a plan's files only trade names, a listing's names don't show whether it was made before or
 // after the steps were run. Their cameras and times do.
 import zone { LocalTime }
-import ./names { FileName, key_of }
+import ./names { FileName, key_of_camera }
 import ./pictures { File, ListedFile }
 
 // What a file is listed with.
@@ -31,7 +31,7 @@ pub type CameraKeys { known: Map<Text, Text> }
 pub fn CameraKeys.new(cameras: [Text]) -> CameraKeys {
   var known = Map<Text, Text>()
   for camera in cameras {
-    if not known.has(camera) { known[camera] = key_of(camera) }
+    if not known.has(camera) { known[camera] = key_of_camera(camera) }
   }
 
   CameraKeys { known }
@@ -40,7 +40,7 @@ pub fn CameraKeys.new(cameras: [Text]) -> CameraKeys {
 // A camera that isn't known is in a listing that has just been replaced.
 fn CameraKeys.get(self, camera: Text?) -> Text {
   name = camera else return ""
-  @known.get(name) else key_of(name)
+  @known.get(name) else key_of_camera(name)
 }
 
 // Returns the name of the first of those files that's now listed with another camera or time.
