@@ -1188,6 +1188,29 @@ test "a correction is saved and deleted with any padding, and one for only space
   })
 }
 
+test "a Mac folder's icon is listed and stays, but no other name has a control character"
+    with scenarios {
+  with_server(() => {
+    Wedding { team, shoot, .. } = new_wedding()
+    (owner, path) = (team.owner, "{shoot}/listings/a")
+    body = `{"files":[{"name":"I1.CR3","camera":"R5","taken_at":"2027-06-12T10:00:00"},`
+      + `{"name":"Icon\r"}]}`
+    expect owner.put(path, body).status() == 200 and owner.get(path).body == body
+    plan = add_plan(owner, shoot)
+    expect steps_of(owner, plan) == "I1.CR3>Lee_0001.CR3"
+    expect paths_of(read_plan(owner, plan).skipped) == "a/Icon\r"
+    expect run_plan(owner, plan).status() == 200
+    expect owner.get(path).body == body.replace("I1", "Lee_0001")
+
+    for name in [`I1\r.JPG`, `Icon\n`] {
+      expect owner.put(path, body.replace(`Icon\r`, name)).status() == 400
+    }
+
+    expect owner.put(path, body.replace("R5", `Icon\r`)).status() == 400
+    expect owner.put("{shoot}/listings/Icon%0D", body).status() == 400
+  })
+}
+
 // `value` is the JSON for `standard_extensions`.
 fn standard_template(pattern: Str = `{client}_{counter}`, value: Str = "true") -> Text {
   object("pattern", pattern).trim_suffix("}") + `,"standard_extensions":` + value + "}"
