@@ -113,3 +113,36 @@ test "the raw file's time is trusted first, and then the preview's" {
     Picture { base: "2", camera: none, taken_at: clock("12:00") },
   ]
 }
+
+test "whatever a system puts in a folder can be listed, and is in no picture" {
+  name = each(
+    ".DS_Store",
+    ".localized",
+    "._I1.CR3",
+    ".VolumeIcon.icns",
+    "Icon\r",
+    "Thumbs.db",
+    "desktop.ini",
+    "$RECYCLE.BIN",
+    "System Volume Information",
+    ".directory",
+    "lost+found",
+    "@eaDir",
+  )
+
+  files = samples.files("I1.CR3 Icon.jpg")
+    + [ListedFile { name: Name.of(name) else panic("it's refused") }]
+  expect grouped([SavedListing { folder: "a", files }.checked()]) == "I1.CR3 | Icon.jpg"
+}
+
+test "only a Mac's icon has a control character in its name, and no folder or camera has one" {
+  for code in List.filled_by(0x20, it => it) + [0x7f] {
+    for plain in ["", "Icon", "icon", "Icon\r", "Icon.jpg", "._Icon"] {
+      for at in 0..=plain.size {
+        name = "{plain[..at]}{Char(u8(code))}{plain[at..]}"
+        expect (Name.of(name) is not none) == (name == "Icon\r")
+        expect Label.of(name) is none
+      }
+    }
+  }
+}
