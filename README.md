@@ -48,7 +48,8 @@ The Z8's clock was an hour fast, so its picture comes first. The plan's `folders
 
 - **List everything in each folder,** including subfolders and files that aren't photographs. A plan
   can only avoid the names that it was told about. Mark each subfolder with `"is_folder": true`, and
-  it keeps its name. Unmarked, one called `01. Ceremony` would be renamed along with `01.jpg`.
+  it keeps its name. Unmarked, one called `01. Ceremony` would be renamed along with `01.jpg`. No
+  name may have a control character, except a Mac folder's icon, which is exactly `"Icon\r"` in JSON.
 - Give each camera body its own name, even if two are the same model. Letter case and spaces at either
   end are ignored, and a name of only spaces is no camera. If an older shoot has corrections under
   several such spellings, the first that it shows is used, and saving or deleting one affects them all.

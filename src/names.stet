@@ -14,8 +14,10 @@ pub fn is_name(text: Str) -> Bool {
     and not text.bytes.any(byte => byte < 0x20 or byte == 0x7f or byte == '/' or byte == '\\')
 }
 
+// macOS keeps a folder's own icon in a file whose name ends in a carriage return.
 pub type Name = Text
-  where is_name(it), "must be a name of 1 to 255 bytes, with no slash or control character"
+  where is_name(it) or it == "Icon\r",
+    "must be a name of 1 to 255 bytes, with no slash or control character"
 
 // A new base name has no dot, no ASCII control character, and nothing else that a disk refuses.
 pub spec fn is_safe_base(text: [u8]) -> Bool {
