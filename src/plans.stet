@@ -271,14 +271,14 @@ fn list(
   })
 }
 
-data FolderView is Json { folder: Text, steps: List<Step>, undo: List<Step> }
+data FolderView is Json { folder: Text, steps: [Step], undo: List<Step> }
 
 data PlanView {
   summary: format.Flat<Summary>,
   folders: List<FolderView>,
-  pictures: List<NamedPicture>,
-  skipped: List<Place>,
-  kept: List<Place>,
+  pictures: [NamedPicture],
+  skipped: [Place],
+  kept: [Place],
   undo_blocked_by: List<Place>?,
 }
 
