@@ -9,7 +9,12 @@ import ./support/studio { File, Files, Shoot, join, max_files, new_shoot, start 
 
 data Step is Json { from: Text, to: Text }
 data Folder is Json { folder: Text, steps: List<Step>, undo: List<Step> }
-data Plan is Json { folders: List<Folder>, kept: List<json.RawJson> }
+
+data Plan is Json {
+  folders: List<Folder>,
+  kept: List<json.RawJson>,
+  undo_blocked_by: List<json.RawJson>?,
+}
 
 const cameras: [Str; 3] = ["a", "b", "c"]
 const pictures_per_camera = 1_000
@@ -88,6 +93,7 @@ fn rename_wedding(shoot: Shoot) -> List<Text> {
 
 fn undo_wedding(shoot: Shoot, plan_ids: [Text]) {
   for id in reverse plan_ids {
+    if plan_of(shoot, id).undo_blocked_by?.size != 0 { panic("a safe undo is blocked") }
     for folder in plan_of(shoot, id).folders { run_steps(folder.folder, folder.undo) }
     record(shoot, id, "undo")
   }
@@ -117,6 +123,15 @@ fn plan_largest_shoot(api: web.Client) {
   shoot.record(id, "run")
   later = plan_of(shoot, shoot.make_plan(keep_names: true))
   if later.kept.size != max_files { panic("the largest plan's names weren't kept") }
+
+  // Every old name comes back.
+  left = shoot.call("GET", "listings", folder).into_text() else panic("a listing isn't text")
+  _ = shoot.call("PUT", "listings", folder, listing)
+  if plan_of(shoot, id).undo_blocked_by?.size != max_files {
+    panic("an undo's blockers are missed")
+  }
+
+  _ = shoot.call("PUT", "listings", folder, left)
   shoot.record(id, "undo")
   if shoot.call("GET", "listings", folder) != listing.bytes { panic("the undo changed a listing") }
   _ = shoot.call("DELETE", "plans", id)
@@ -128,6 +143,26 @@ fn plan_largest_shoot(api: web.Client) {
   })
 
   if sent.status() != some(409) { panic("a shoot took too many files") }
+}
+
+// The most files, with the longest names and cameras, all of which trade names in one ring.
+fn trade_largest_shoot(api: web.Client) {
+  shoot = new_shoot(api, "a".repeat(246) + `{counter:5}`)
+  files = List.filled_by(max_files, i => File {
+    name: "{"a".repeat(246)}{(i + 1).zero_pad(5)}.jpg",
+    camera: i.zero_pad(100),
+    taken_at: clock_at((i + 1) % max_files),
+  })
+
+  (folder, listing) = ("f".repeat(100), json.encode(Files { files }))
+  _ = shoot.call("PUT", "listings", folder, listing)
+  id = shoot.make_plan()
+  if plan_of(shoot, id).folders[0].steps.size != max_files + 1 {
+    panic("the largest ring is wrong")
+  }
+
+  for what in ["run", "undo"] { shoot.record(id, what) }
+  if shoot.call("GET", "listings", folder) != listing.bytes { panic("the undo changed a listing") }
 }
 
 // The most files, with the most parts in their endings. Every other picture's endings clash.
@@ -162,6 +197,7 @@ fn main() {
   undo_wedding(shoot, plan_ids)
 
   plan_largest_shoot(api)
+  trade_largest_shoot(api)
   standardize_largest_shoot(api)
 
   // On Windows, :term is a kill.

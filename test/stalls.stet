@@ -1,11 +1,53 @@
 // Every studio's writes wait while one change runs, so no names may make a change slow.
 import json
-import ./support/studio { File, Files, join, new_shoot, start }
+import tasks
+import web
+import ./support/studio { File, Files, Shoot, join, max_files, new_shoot, start }
 
 fn time_of<E>(work: fn() fails E) -> Duration fails E {
   began = Clock.monotonic()
   work()
   Clock.monotonic() - began
+}
+
+// Files that trade names in pairs. Each has a camera of its own, whose name is slow to compare.
+fn list_pairs(shoot: Shoot, letter: Str) {
+  files = List.filled_by(max_files, i => File {
+    name: "{(i + 1).zero_pad(5)}.jpg",
+    camera: "{(i ^ 1).zero_pad(5)}{letter}{"ΐ".repeat(47)}",
+  })
+
+  _ = shoot.call("PUT", "listings", "card", json.encode(Files { files }))
+}
+
+// Recording has to compare the cameras, but not while another studio waits.
+fn record_trade(shoot: Shoot, other: Shoot) {
+  list_pairs(shoot, "a")
+  plan = shoot.make_plan()
+  list_pairs(shoot, "A")
+
+  // One task records, and the other writes until that's done.
+  times = tasks.map_index(2, task => {
+    if task == 0 { return time_of(() => shoot.record(plan, "run")) }
+    var longest = 0s
+    while not json.parse(
+      shoot.api.request("/studios/{shoot.studio}/shoots/{shoot.id}/plans", web.Request {}).body
+    )
+        .at("items")
+        .item(0)
+        .at("is_run")
+        .bool() {
+      longest = max(longest, time_of(() => {
+        _ = other.call("PUT", "clocks", "a", `{"offset_seconds":1}`)
+      }))
+    }
+
+    longest
+  })
+
+  if times[1] > times[0] / 2 {
+    panic("a write waited {times[1]}, and recording took {times[0]}")
+  }
 }
 
 fn main() {
@@ -33,5 +75,6 @@ fn main() {
     panic("deleting a listing took {deleting}, and planning {planning}")
   }
 
+  record_trade(new_shoot(shoot.api, `{counter}`), new_shoot(join("bo"), `{counter}`))
   _ = take server
 }
