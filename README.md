@@ -194,10 +194,9 @@ the longest, but only the files that are listed count toward the limit.
 
 ## What's proved, and what's tested
 
-The proofs are about each folder as it was listed. They don't cover files that weren't listed, or that
-came later.
+The proofs are about each folder as it's listed. They don't cover files that weren't listed.
 
-Proved, of every plan's steps:
+Proved, of every plan's steps, in its folders as they were listed when it was made:
 - Each step renames a file that exists onto a name that no file has at that moment, in any letter case.
 - No step renames a marked subfolder, or renames anything onto its name.
 - Running the steps and then their undo gives every file its exact name back, and the undo's steps
@@ -221,6 +220,7 @@ Proved, of every plan's names and numbers:
 - Every picture whose base name the series gave is kept, and no step touches its files. No other is
   kept, unless two names have one SHA-256 digest.
 - No picture gets a base name or a number that the series has used.
+- A plan that's asked to keep names is only made if a run is in force.
 
 Proved, of which files make a picture:
 - Every raw file and preview is in a picture, unless its name begins with a dot. No marked subfolder is.
@@ -236,8 +236,13 @@ Proved, of listings:
 - The check of a listing refuses just those with two names that count as the same, or with a file that
   doesn't say which of several cameras it's from. No plan is made from such a listing.
 - Recording a run or an undo in a listing gives each entry the name that the steps leave it with, and
-  changes nothing else. It refuses just a listing with an unexpected name, or the wrong number of names.
-  Recording a run and then its undo gives the listing back exactly.
+  changes nothing else. Its check of names refuses just a listing with an unexpected name, or the wrong
+  number of them. Recording a run and then its undo gives the listing back exactly.
+- Of a folder that's left with the names that it had, a plan notes each renamed file's camera and time,
+  and of other folders none. The check of those finds a file just if one of them is listed with others.
+- The search of a listing for what blocks an undo finds just the entries that the run didn't leave and
+  that the undo renames onto. If it finds none, no step of the undo renames onto a name in use there,
+  whatever has come or gone since the run.
 - A request to list a folder counts exactly its files toward its sender's daily limit, once, before the
   listing is saved. Recording counts at least the files of each listing that it saves, and no plan is
   made until a limit has let it through.
@@ -250,7 +255,10 @@ Proved, of who may do what, if sign-in is right about who's calling:
 - Only the owner changes the studio itself, though someone may leave, or join while it has an invitation.
 
 Where those proofs stop, and only tests go on:
-- Which names count as the same, beyond the case of A to Z, and which extensions are images.
+- Which names count as the same, beyond the case of A to Z, which are accepted, and which extensions
+  are images.
+- Which cameras are the same, that padding never changes a plan's steps, and which of a camera's
+  corrections is used.
 - That two cameras' files of one name are two pictures, which files in different folders are one
   picture, which picture `I1.MOV.xmp` joins, which file gives a picture its time and camera, and how
   ties are ordered.
@@ -262,8 +270,10 @@ Where those proofs stop, and only tests go on:
 - That a plan is made whenever one should be.
 - Which runs are in force, which are the series, and where its numbers carry on from. That a plan isn't
   deleted while its run is in force.
-- When a run or an undo may be recorded, which names it expects, and that it changes all of its listings
-  or none.
+- When a run or an undo may be recorded, which names, cameras and times it expects, and that it changes
+  all of its listings or none.
+- That `undo_blocked_by` has what that search finds in each of the plan's folders, in order, and when
+  it's null.
 - That a plan is made from the shoot's own listings, marks, clocks and series, with the first number and
   the template that were asked for. That it's saved and sent as it was made, with its undo and `is_stale`.
 - That data from earlier releases reads as it did, and recovery from crashes.
@@ -278,8 +288,10 @@ a file such as `I1.MOV.xmp` begins with its picture's base name.
 
 The tests compare drawn shoots' plans with a slow model of the rules, and run them on a pretend disk.
 Those have pictures across folders, loose files, several cameras in a folder, subfolders, missing
-times and cameras, corrections that cross midnight, and other first numbers. Other drawn folders have
-files that are named after each other, or whose standard endings clash. Drawn shoots are planned with
-`standard_extensions` and without. They also follow one another as a series, and recording their plans
-has to agree with the pretend disk. A 9,000-file wedding's plans are run on a real disk, and recorded.
+times and cameras, padded cameras, corrections that cross midnight, and other first numbers. Other drawn
+folders have files that are named after each other, or whose standard endings clash. Drawn shoots are
+planned with `standard_extensions` and without. They also follow one another as a series, and recording
+their plans has to agree with the pretend disk. So does `undo_blocked_by` once drawn files have come and
+gone, and recording in folders that were listed too early. A 9,000-file wedding's plans are run on a real
+disk, and recorded.
 slow/longest_series.stet, which `stet test` doesn't run, makes 30 runs of 30,000 pictures.

@@ -1,9 +1,9 @@
 // What running a plan, or its undo, does to the listings of its folders.
-import ./names { key_of }
+import ./names { folded, key_of }
 import ./pictures { ListedFile, SavedListing }
 import ./planner { FolderPlan, Place, Plan }
 import ./renames { Step, after, backward, is_safe, name_after, never_collide }
-import ./trades { Traded }
+import ./trades { CameraKeys, Traded }
 
 pub type Direction = run | undo
 
@@ -45,15 +45,27 @@ pub fn Outcome.new(folder: Str, listed: [Text], steps: [Step]) -> Outcome {
   Outcome { folder, new_names }
 }
 
+// The same files, by their new names.
+fn Outcome.traded_afterward(self, traded: Traded) -> Traded {
+  claim every name, capture in result {
+    any before, was in traded { @new_names.get(before) == name and was == capture }
+  }
+
+  var renamed = Traded()
+  for name, capture in traded {
+    renamed[@new_names.get(name) else panic("a plan shows each file that it renames")] = capture
+  }
+
+  renamed
+}
+
 fn outcome_in(plan: FolderPlan, planned: [Text], direction: Direction) -> Outcome {
   run = Outcome(plan.folder, planned, plan.steps)
   match direction {
     :run => Outcome { ..run, traded: plan.traded }
     :undo => Outcome {
       ..Outcome(plan.folder, run.new_names.values(), renames.undo(plan.steps)),
-      traded: Map.of_pairs(plan.traded.map((name, capture) => {
-        (run.new_names.get(name) else panic("a plan shows each file that it renames"), capture)
-      })),
+      traded: run.traded_afterward(plan.traded),
     }
   }
 }
@@ -113,6 +125,11 @@ pub fn undo_blockers(plan: Plan, listings: [SavedListing]) -> List<Place> {
 
 // The names that this doesn't expect, and that one of the steps renames onto.
 fn Outcome.in_way_of(self, steps: [Step], listed: [Text]) -> List<Text> {
+  claim every name: Text {
+    result.has(name)
+      == (listed.has(name) and not @new_names.has(name) and not never_onto(steps, name))
+  }
+
   unexpected = listed.filter(name => not @new_names.has(name))
 
   // Keys are slow to work out, and most folders are as their run left them.
@@ -121,15 +138,69 @@ fn Outcome.in_way_of(self, steps: [Step], listed: [Text]) -> List<Text> {
   unexpected.filter(name => targets.has(key_of(name)))
 }
 
+spec fn never_onto(steps: [Step], name: Text) -> Bool {
+  every step in steps { folded(step.to) != folded(name) }
+}
+
+// If nothing is in an undo's way, none of its steps renames onto a name in use, whatever has come
+// or gone since the run.
+pub proof fn unblocked_undo_is_safe(listed: [Text], planned: [Text], plan: FolderPlan) {
+  require never_collide(planned), is_safe(planned, plan.steps)
+  claim if outcome_in(plan, planned, :undo) returns undo
+      and undo.in_way_of(renames.undo(plan.steps), listed) returns in_way
+      and in_way.is_empty() {
+    overwrites_nothing(listed, backward(plan.steps))
+  }
+
+  renames.undo_restores(planned, plan.steps)
+  renames.stays_distinct(planned, plan.steps)
+  renames.each_goes_its_own_way(planned, plan.steps)
+  if every name in listed {
+    after(planned, plan.steps).has(name) or never_onto(backward(plan.steps), name)
+  } {
+    others_stay_clear(listed, after(planned, plan.steps), backward(plan.steps))
+  }
+}
+
+// No file has a step's new name when its turn comes. A step whose file has gone does nothing.
+spec fn overwrites_nothing(files: [Text], steps: [Step]) -> Bool {
+  every at, step in steps {
+    every file in after(files, steps[..at]) { folded(file) != folded(step.to) }
+  }
+}
+
+proof fn others_stay_clear(listed: [Text], expected: [Text], steps: [Step]) {
+  require is_safe(expected, steps)
+  require every name in listed { expected.has(name) or never_onto(steps, name) }
+  claim overwrites_nothing(listed, steps)
+  claim every file in after(listed, steps) {
+    after(expected, steps).has(file) or (listed.has(file) and not expected.has(file))
+  }
+
+  if not steps.is_empty() {
+    earlier = steps[..steps.size - 1]
+    others_stay_clear(listed, expected, earlier)
+    prove every at in 0..steps.size { steps[..at] == earlier[..at] }
+  }
+}
+
 // Once a run has been recorded, its undo can be, and that gives the listing back exactly. The
 // planner proves what this requires, of the names that it was given.
-pub proof fn undo_gives_back(listing: SavedListing, planned: [Text], plan: FolderPlan) {
+pub proof fn undo_gives_back(
+  listing: SavedListing,
+  planned: [Text],
+  plan: FolderPlan,
+  keys: CameraKeys,
+) {
   require never_collide(planned), is_safe(planned, plan.steps)
   claim if outcome_in(plan, planned, :run) returns run
       and outcome_in(plan, planned, :undo) returns undo
       and run.applied_to(listing) returns some(ran)
       and undo.applied_to(ran) returns undone {
     undone == listing
+      and if trades.first_changed(run.traded, listing.files, keys) is none {
+        trades.first_changed(undo.traded, ran.files, keys) is none
+      }
   }
 
   renames.undo_restores(planned, plan.steps)

@@ -14,6 +14,21 @@ pub type Traded = Map<Text, Capture>
 // has.
 pub fn traded_among(files: [File], wanted: [FileName]) -> Traded {
   require wanted.size == files.size
+  spec is_trade = every name in wanted {
+    any file in files { file.name.text == name.text }
+  }
+
+  claim every name, capture in result {
+    is_trade and any at, file in files {
+      file.name.text == name
+        and wanted[at].text != name
+        and capture == Capture { camera: file.camera, taken_at: file.taken_at }
+    }
+  }
+
+  claim every at, file in files {
+    if is_trade and wanted[at].text != file.name.text { result.has(file.name.text) }
+  }
 
   var traded = Traded()
   had = Set.of(files.map(file => file.name.text))
@@ -27,6 +42,7 @@ pub fn traded_among(files: [File], wanted: [FileName]) -> Traded {
 
 // Cameras' keys can take seconds to work out, so that's done before other writers have to wait.
 pub type CameraKeys { known: Map<Text, Text> }
+  claim every camera, key in @known { key == key_of_camera(camera) }
 
 pub fn CameraKeys.new(cameras: [Text]) -> CameraKeys {
   var known = Map<Text, Text>()
@@ -45,6 +61,13 @@ fn CameraKeys.get(self, camera: Text?) -> Text {
 
 // Returns the name of the first of those files that's now listed with another camera or time.
 pub fn first_changed(traded: Traded, files: [ListedFile], keys: CameraKeys) -> Text? {
+  claim (result is none) == every file in files {
+    if traded.get(file.name) is some(was) {
+      file.taken_at == was.taken_at
+        and key_of_camera(file.camera else "") == key_of_camera(was.camera else "")
+    }
+  }
+
   for file in files {
     was = traded.get(file.name) else continue
     if file.taken_at != was.taken_at or keys.get(file.camera) != keys.get(was.camera) {
