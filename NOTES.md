@@ -1,10 +1,7 @@
 # Notes
 
 ## Open questions about the spec
-- **What should `standard_extensions` do if a picture has both I1.JPG and I1.JPEG in one folder?** They
-  can't both end in `.jpg` (rule 1), or get different base names (rules 2 and 11). Here the plan is
-  still made, and they end in `.jpg` and `.jpeg`, so the lab's form won't take the second. The other
-  choice is to refuse the whole plan.
+None.
 
 ## Rules that must always hold
 1. No step renames a file onto a name in use, even one that differs only in letter case.

@@ -55,7 +55,7 @@ The Z8's clock was an hour fast, so its picture comes first. The plan's `folders
   several such spellings, the first that it shows is used, and saving or deleting one affects them all.
 - List times with their fractions of a second, as in `2027-06-12T14:00:00.250`, if the camera records
   them. A camera's ties go by name, so if its counter starts again, `IMG_0001` comes before an
-  `IMG_9999` of the same time.
+  `IMG_9999` of the same time. A `taken_at` with only a date is taken as midnight.
 - Run each folder's `steps` in order, and its `undo` in order to take them back. If you stopped after
   n steps, run just the last n of the undo.
 - A temporary name such as `renaming-1.tmp` appears only where files trade names in a ring, or a name
@@ -111,12 +111,14 @@ gets 409 `no_run`, so record the run first.
 **To carry on from names that were never recorded,** list the folders with just the delivered files, and
 make a plan that doesn't keep names, with the template, `first_number` and corrections that named them.
 Check that it has no steps, and record its run. Then list the late card, and make a plan that keeps names.
+If the numbers have gaps, use `{original}` for the first plan, and give the second a `first_number`.
 
 **Record every run.** Once one is in force, a later run that wasn't recorded goes unnoticed, and a plan
 that keeps names may rename its files.
 
-**Names alone decide.** A late picture that happens to have one of the series' names is kept, and a
-late preview doesn't join a raw file that's already been renamed.
+**Names alone decide.** A late picture that happens to have one of the series' names is kept, as is likely
+under `{original}`, so two pictures then share it. A late preview doesn't join a raw file that's already
+been renamed, even if their camera and time match.
 
 ## Companions in folders of their own
 
@@ -130,6 +132,14 @@ only that camera's pictures count.
 alone, and the only other `I1` is another camera's raw file, they're taken for one picture. If two
 pictures fit, the loose files join neither: a preview gets a number of its own, and notes stay. List
 each file's camera and time where you can, and look at `pictures` and `skipped` before you run a plan.
+
+Some companions are parted, with no warning:
+- **Those that are listed unevenly in different folders.** A raw file by name alone and its JPEG with a
+  time get two numbers, and so do two with one time if only one names its camera. In a folder of its own,
+  an `I1.CR3.pp3` is skipped, and so is an `I1.xmp` that has a time but not its picture's camera.
+- **Those whose base names differ.** A Pixel's `PXL_1.RAW-01.COVER.jpg` and `PXL_1.RAW-02.ORIGINAL.dng` get
+  two numbers, and an iPhone's `IMG_O1.AAE` is skipped while `IMG_1.HEIC` is renamed.
+- **A video and its notes, if it has a thumbnail.** `M1.MOV.xmp` goes with `M1.MOV.jpg`, and not `M1.MOV`.
 
 ## Templates
 
@@ -152,7 +162,11 @@ standard endings, even if its base name stays. Skipped and kept files keep their
 
 **Two files can't have one name.** If a picture has both `I1.JPG` and `I1.JPEG` in one folder, its JPEGs
 and their notes only get lower case, in all of its folders, so those two end in `.jpg` and `.jpeg`. The
-same goes for any two endings that would clash. Move or delete one, list the folder again, and plan again.
+same goes for any two endings that would clash, even notes' such as `I1.JPEG.xmp` and `I1.JPG.xmp`. The plan
+is still made, and doesn't flag it. Move or delete one, list the folder again, and plan again.
+
+**`{original}` can still change a base name.** It gets a suffix such as `-2` if an earlier picture or a
+skipped file in any folder has that name, and a suffix can take the name that a later picture has now.
 
 ## Routes
 

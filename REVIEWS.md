@@ -1,5 +1,8 @@
 # Reviews
 
+The owner has decided all of the points below. The first review's 1, 2 and 7 and the second's 1 and 2 are
+fixed. The rest stay as they are, and README.md gives them as limits.
+
 ## 2027-01-07, after standard extensions
 
 **No bug found.** One promise in the documents is too strong (1, below), and some rules could hurt a user.
