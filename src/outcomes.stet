@@ -153,7 +153,6 @@ pub proof fn unblocked_undo_is_safe(listed: [Text], planned: [Text], plan: Folde
   }
 
   renames.undo_restores(planned, plan.steps)
-  renames.stays_distinct(planned, plan.steps)
   renames.each_goes_its_own_way(planned, plan.steps)
   if every name in listed {
     after(planned, plan.steps).has(name) or never_onto(backward(plan.steps), name)
@@ -180,7 +179,6 @@ proof fn others_stay_clear(listed: [Text], expected: [Text], steps: [Step]) {
   if not steps.is_empty() {
     earlier = steps[..steps.size - 1]
     others_stay_clear(listed, expected, earlier)
-    prove every at in 0..steps.size { steps[..at] == earlier[..at] }
   }
 }
 
