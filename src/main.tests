@@ -99,13 +99,24 @@ test "an assistant who deletes their account leaves the studio" with scenarios {
   })
 }
 
+const numbered = `{client}_{counter}`
+
+// Saves the template "wedding". Here and in `request_plan`, an option that's none isn't sent.
+fn set_template(team: Team, pattern: Str, standard_extensions: Bool? = none) -> Reply {
+  body = json.encode(TemplateRequest { pattern, standard_extensions })
+  saved = team.owner.put("{team.path}/templates/wedding", body)
+  expect saved.status() == 200
+  saved
+}
+
+data TemplateRequest is Json { pattern: Text, standard_extensions: Bool? }
+
 // Defines the fields client and venue, and the template "wedding".
 fn define_scheme(team: Team) {
   Team { owner, path, .. } = team
   expect owner.put("{path}/fields/client", `{"label":"Client","required":true}`).status() == 200
   expect owner.put("{path}/fields/venue", `{"label":"Venue"}`).status() == 200
-  pattern = `{date|'undated'}_{venue|client}_{counter:2}`
-  expect owner.put("{path}/templates/wedding", object("pattern", pattern)).status() == 200
+  _ = set_template(team, `{date|'undated'}_{venue|client}_{counter:2}`)
 }
 
 test "the owner defines fields and templates, and assistants read them" with scenarios {
@@ -341,9 +352,16 @@ test "listings that are sent at the same time don't pass the daily limit"
   })
 }
 
-// `options` are more members of its JSON, each after a comma.
-fn request_plan(client: TestClient, shoot: Str, options: Str = "") -> Reply {
-  client.post("{shoot}/plans", `{"template":"wedding"` + options + "}")
+data PlanRequest is Json { template: Text, first_number: Int?, keep_names: Bool? }
+
+fn request_plan(
+  client: TestClient,
+  shoot: Str,
+  first_number: Int? = none,
+  keep_names: Bool? = none,
+) -> Reply {
+  body = json.encode(PlanRequest { template: "wedding", first_number, keep_names })
+  client.post("{shoot}/plans", body)
 }
 
 test "a plan has its steps and their undo, and outlasts what it was made from" with scenarios {
@@ -356,7 +374,7 @@ test "a plan has its steps and their undo, and outlasts what it was made from" w
     _ = assistant.put("{shoot}/clocks/B", `{"offset_seconds":-3600}`)
     _ = assistant.put("{shoot}/clocks/typo", `{"offset_seconds":5}`)
 
-    made = assistant.post("{shoot}/plans", `{"template":"wedding","first_number":7}`)
+    made = request_plan(assistant, shoot, first_number: 7)
     expect made.status() == 201 and made.int_at("picture_count") == 3
     expect made.int_at("step_count") == 4 and made.json_at("unused_clocks") == `["typo"]`
 
@@ -387,12 +405,6 @@ test "a plan has its steps and their undo, and outlasts what it was made from" w
   })
 }
 
-// Makes a plan with this pattern, and reads it.
-fn plan_with(team: Team, shoot: Str, pattern: Str) -> Reply {
-  _ = team.owner.put("{team.path}/templates/wedding", object("pattern", pattern))
-  team.owner.get("{shoot}/plans/{request_plan(team.owner, shoot).text_at("id")}")
-}
-
 test "a marked subfolder keeps its name, and its mark" with scenarios {
   with_server(() => {
     team = open_studio()
@@ -404,8 +416,9 @@ test "a marked subfolder keeps its name, and its mark" with scenarios {
     expect team.owner.get("{shoot}/listings/top").body == body
     expect team.owner.get(shoot).int_at("listings.0.file_count") == 3
 
-    for (pattern, base) in [(`{client}_{counter}`, "Lee"), (`{date}_{counter}`, "20270612")] {
-      plan = plan_with(team, shoot, pattern)
+    for (pattern, base) in [(numbered, "Lee"), (`{date}_{counter}`, "20270612")] {
+      _ = set_template(team, pattern)
+      plan = team.owner.get(add_plan(team.owner, shoot))
       expect plan.json_at("folders.0.steps")
         == `[{"from":"01.jpg","to":"BASE_0001.jpg"}]`.replace("BASE", base)
       expect plan.json_at("skipped")
@@ -421,7 +434,8 @@ test "a subfolder's name is in use" with scenarios {
     body = `{"files":[{"name":"x.jpg","camera":"R5","taken_at":"2027-06-12T10:00:00"},`
       + `{"name":"lee_0001.JPG","is_folder":true}]}`
     expect team.owner.put("{shoot}/listings/top", body).status() == 200
-    expect plan_with(team, shoot, `{client}_{counter}`).json_at("folders.0.steps")
+    _ = set_template(team, numbered)
+    expect team.owner.get(add_plan(team.owner, shoot)).json_at("folders.0.steps")
       == `[{"from":"x.jpg","to":"Lee_0001-2.jpg"}]`
 
     clash = `{"files":[{"name":"raw"},{"name":"RAW","is_folder":true}]}`
@@ -432,14 +446,13 @@ test "a subfolder's name is in use" with scenarios {
 test "a plan that can't be made is refused with the reason" with scenarios {
   with_server(() => {
     team = open_studio()
-    Team { owner, path, .. } = team
-    shoot = add_shoot(team)
+    (owner, shoot) = (team.owner, add_shoot(team))
     expect request_plan(owner, shoot).text_at("error") == "no_listing"
 
     _ = submit(owner, shoot, "a", "1.jpg,A,14:00")
     expect owner.post("{shoot}/plans", `{"template":"x"}`).text_at("error") == "unknown_template"
     for (pattern, code) in [(`{venue}`, "no_value"), (`{''}`, "empty_name")] {
-      _ = owner.put("{path}/templates/wedding", object("pattern", pattern))
+      _ = set_template(team, pattern)
       refused = request_plan(owner, shoot)
       expect refused.text_at("error") == code and refused.text_at("details.file") == "1.jpg"
     }
@@ -479,7 +492,7 @@ table Edit    | makes_stale: Bool {
 fn Edit.send(self, team: Team, shoot: Str) -> Reply {
   Team { owner, path, .. } = team
   match self {
-    :template => owner.put("{path}/templates/wedding", `{"pattern":"{venue}"}`)
+    :template => set_template(team, `{venue}`)
     :no_template => owner.delete("{path}/templates/wedding")
     :details =>
       owner.put(shoot, `{"title":"T","fields":{"client":"NAME"}}`.replace("NAME", "é".repeat(200)))
@@ -518,18 +531,27 @@ const first_card_renamed = "Lee_0001.CR3,R5,10:00 Lee_0001.xmp Lee_0002.CR3,R5,1
 // A shoot whose folder a has `card`, and the path of a plan of that.
 data Wedding { team: Team, shoot: Text, plan: Text }
 
-fn new_wedding(pattern: Str = `{client}_{counter}`, card: Str = first_card) -> Wedding {
+fn new_wedding(
+  pattern: Str = numbered,
+  card: Str = first_card,
+  standard_extensions: Bool? = none,
+) -> Wedding {
   team = open_studio()
   shoot = add_shoot(team)
-  _ = team.owner.put("{team.path}/templates/wedding", object("pattern", pattern))
+  _ = set_template(team, pattern, standard_extensions)
   expect submit(team.owner, shoot, "a", card).status() == 200
-  plan = add_plan(team.owner, shoot)
+  plan = add_plan(team.assistant, shoot)
   Wedding { team, shoot, plan }
 }
 
 // Returns the new plan's path.
-fn add_plan(client: TestClient, shoot: Str, options: Str = "") -> Text {
-  "{shoot}/plans/{request_plan(client, shoot, options).text_at("id")}"
+fn add_plan(
+  client: TestClient,
+  shoot: Str,
+  first_number: Int? = none,
+  keep_names: Bool? = none,
+) -> Text {
+  "{shoot}/plans/{request_plan(client, shoot, first_number, keep_names).text_at("id")}"
 }
 
 fn run_plan(client: TestClient, plan: Str) -> Reply { client.post("{plan}/run", "") }
@@ -673,7 +695,7 @@ test "of two runs, a deletion and a new listing at the same time, only those tha
     Wedding { team, shoot, plan } = new_wedding()
     Team { owner, assistant, .. } = team
     rival = each(0..4)
-    other = add_plan(owner, shoot, `,"first_number":5`)
+    other = add_plan(owner, shoot, first_number: 5)
     statuses = simulate(only: [], () => tasks.map_index(2, i => match (i, rival) {
       (0, _) => run_plan(assistant, plan).status()
       (_, 0) => run_plan(owner, other).status()
@@ -717,10 +739,8 @@ test "whatever fails, recording changes all of a plan's listings or none, and a 
   })
 }
 
-const keep = `,"keep_names":true`
-
 // The wedding, once its plan has been run.
-fn delivered(pattern: Str = `{client}_{counter}`) -> Wedding {
+fn delivered(pattern: Str = numbered) -> Wedding {
   wedding = new_wedding(pattern)
   expect run_plan(wedding.team.owner, wedding.plan).status() == 200
   wedding
@@ -960,22 +980,22 @@ test "a plan that keeps names numbers a late card after the delivered pictures" 
     Wedding { team, shoot, .. } = delivered()
     owner = team.owner
     _ = submit(owner, shoot, "b", late_card)
-    plan = add_plan(owner, shoot, keep)
+    plan = add_plan(owner, shoot, keep_names: true)
     expect steps_of(owner, plan) == "D1.NEF>Lee_0004.NEF D2.NEF>Lee_0003.NEF"
     expect owner.get(plan).int_at("picture_count") == 2
     expect paths_of(read_plan(owner, plan).kept) == "a/Lee_0001.CR3 a/Lee_0001.xmp a/Lee_0002.CR3"
     expect paths_of(read_plan(owner, plan).skipped) == "a/edits"
 
-    expect steps_of(owner, add_plan(owner, shoot, keep + `,"first_number":10`))
+    expect steps_of(owner, add_plan(owner, shoot, first_number: 10, keep_names: true))
       == "D1.NEF>Lee_0011.NEF D2.NEF>Lee_0010.NEF"
-    expect request_plan(owner, shoot, keep + `,"first_number":3`).status() == 201
-    expect request_plan(owner, shoot, `,"first_number":null`).status() == 400
+    expect request_plan(owner, shoot, first_number: 3, keep_names: true).status() == 201
+    expect owner.post("{shoot}/plans", `{"template":"wedding","first_number":null}`).status() == 400
     for number in 0..=2 {
-      refused = request_plan(owner, shoot, keep + `,"first_number":` + "{number}")
+      refused = request_plan(owner, shoot, first_number: number, keep_names: true)
       expect refused.status() == 422 and refused.text_at("error") == "number_used"
     }
 
-    afresh = add_plan(owner, shoot, each("", `,"keep_names":false`))
+    afresh = add_plan(owner, shoot, keep_names: each<Bool?>(none, false))
     expect owner.get(afresh).json_at("kept") == "[]"
     expect steps_of(owner, afresh)
       == "D1.NEF>Lee_0003.NEF D2.NEF>Lee_0001.NEF Lee_0001.CR3>Lee_0002.CR3"
@@ -989,22 +1009,22 @@ test "a series outlasts its listings, and starts again at a run that doesn't kee
     Wedding { team, shoot, plan } = delivered()
     owner = team.owner
     _ = submit(owner, shoot, "b", late_card)
-    expect run_plan(owner, add_plan(owner, shoot, keep)).status() == 200
+    expect run_plan(owner, add_plan(owner, shoot, keep_names: true)).status() == 200
     expect is_out_of_step(undo_plan(owner, plan), "later run")
 
     _ = owner.delete("{shoot}/listings/b")
     _ = submit(owner, shoot, "c", "E1.JPG,X,08:00")
-    expect steps_of(owner, add_plan(owner, shoot, keep)) == "E1.JPG>Lee_0005.JPG"
+    expect steps_of(owner, add_plan(owner, shoot, keep_names: true)) == "E1.JPG>Lee_0005.JPG"
 
     afresh = add_plan(owner, shoot)
     expect run_plan(owner, afresh).status() == 200
     expect [0, 1, 2].map(at => owner.get(afresh).int_at("pictures.{at}.number")) == [1, 2, 3]
     _ = submit(owner, shoot, "d", "F1.JPG")
-    expect steps_of(owner, add_plan(owner, shoot, keep)) == "F1.JPG>Lee_0004.JPG"
+    expect steps_of(owner, add_plan(owner, shoot, keep_names: true)) == "F1.JPG>Lee_0004.JPG"
 
     // Undoing that run brings the earlier series back.
     expect undo_plan(owner, afresh).status() == 200
-    expect steps_of(owner, add_plan(owner, shoot, keep))
+    expect steps_of(owner, add_plan(owner, shoot, keep_names: true))
       == "E1.JPG>Lee_0005.JPG F1.JPG>Lee_0006.JPG"
   })
 }
@@ -1019,7 +1039,7 @@ test "a kept picture's files keep their names wherever they are, and its camera 
     _ = submit(owner, shoot, "picks", "lee_0001.JPG")
     _ = submit(owner, shoot, "video", "Lee_0001.MP4")
     _ = submit(owner, shoot, "b", "D1.NEF,Z8,10:30")
-    plan = add_plan(owner, shoot, keep)
+    plan = add_plan(owner, shoot, keep_names: true)
     expect steps_of(owner, plan) == "D1.NEF>Lee_0003.NEF"
     expect paths_of(read_plan(owner, plan).kept)
       == "a/Lee_0001.CR3 a/Lee_0001.xmp picks/lee_0001.JPG"
@@ -1035,7 +1055,7 @@ test "the counters by day and by camera carry on from the series" with scenarios
     expect steps_of(owner, plan)
       == "I1.CR3>20270612_1_1.CR3 I1.xmp>20270612_1_1.xmp I2.CR3>20270612_2_2.CR3"
     _ = submit(owner, shoot, "b", "I3.CR3,r5,09:00 D1.NEF,Z8,12:00 D2.NEF,Z8,2027-06-13T10:00")
-    expect steps_of(owner, add_plan(owner, shoot, keep))
+    expect steps_of(owner, add_plan(owner, shoot, keep_names: true))
       == "D1.NEF>20270612_4_1.NEF D2.NEF>20270613_1_2.NEF I3.CR3>20270612_3_3.CR3"
   })
 }
@@ -1047,7 +1067,7 @@ test "a picture that wants one of the series' names gets the next free suffix" w
     expect steps_of(owner, plan) == "I1.CR3>Lee.CR3 I1.xmp>Lee.xmp I2.CR3>Lee-2.CR3"
     _ = submit(owner, shoot, "a", "Lee.CR3,R5,10:00 Lee.xmp edits/")
     _ = submit(owner, shoot, "b", "D1.NEF,Z8,09:00")
-    late = add_plan(owner, shoot, keep)
+    late = add_plan(owner, shoot, keep_names: true)
     expect steps_of(owner, late) == "D1.NEF>Lee-3.NEF"
     expect owner.get(late).int_at("pictures.0.number") == 3
   })
@@ -1061,12 +1081,12 @@ test "an undone run has no names to keep, and a new series may begin at any firs
     Wedding { team, shoot, plan } = delivered()
     owner = team.owner
     _ = undo_plan(owner, plan)
-    expect is_no_run(request_plan(owner, shoot, keep))
+    expect is_no_run(request_plan(owner, shoot, keep_names: true))
 
-    (first, next) = each(("0", "0002"), ("999999999", "1000000001"))
-    _ = run_plan(owner, add_plan(owner, shoot, `,"first_number":` + first))
+    (first, next) = each((0, "0002"), (999_999_999, "1000000001"))
+    _ = run_plan(owner, add_plan(owner, shoot, first_number: first))
     _ = submit(owner, shoot, "b", "D1.NEF")
-    expect steps_of(owner, add_plan(owner, shoot, keep)) == "D1.NEF>Lee_{next}.NEF"
+    expect steps_of(owner, add_plan(owner, shoot, keep_names: true)) == "D1.NEF>Lee_{next}.NEF"
   })
 }
 
@@ -1076,14 +1096,14 @@ test "names can't be kept until a run is recorded, even one with no steps" with 
     Wedding { team, shoot, .. } = new_wedding(card: card)
     owner = team.owner
     saved = owner.get("{shoot}/plans").body
-    refused = request_plan(owner, shoot, keep)
+    refused = request_plan(owner, shoot, keep_names: true)
     expect is_no_run(refused) and refused.text_at("message").contains("Record the run first")
     expect owner.get("{shoot}/plans").body == saved
 
     _ = submit(owner, shoot, "a", "Lee_0001.CR3,R5,10:00")
     expect run_plan(owner, add_plan(owner, shoot)).int_at("step_count") == 0
     _ = submit(owner, shoot, "a", card)
-    expect steps_of(owner, add_plan(owner, shoot, keep)) == "D1.NEF>Lee_0002.NEF"
+    expect steps_of(owner, add_plan(owner, shoot, keep_names: true)) == "D1.NEF>Lee_0002.NEF"
   })
 }
 
@@ -1092,12 +1112,12 @@ test "a series of 30 runs can't be added to, but a new one can begin" with scena
     Wedding { team, shoot, .. } = delivered()
     owner = team.owner
     added = List.filled_by(29, _ => {
-      plan = add_plan(owner, shoot, keep)
+      plan = add_plan(owner, shoot, keep_names: true)
       expect run_plan(owner, plan).int_at("picture_count") == 0
       plan
     })
 
-    refused = request_plan(owner, shoot, keep)
+    refused = request_plan(owner, shoot, keep_names: true)
     expect refused.status() == 409 and refused.text_at("error") == "too_many"
     freed = if each(true, false) {
       undo_plan(owner, added[28])
@@ -1107,7 +1127,7 @@ test "a series of 30 runs can't be added to, but a new one can begin" with scena
 
     expect freed.status() == 200
     _ = submit(owner, shoot, "b", "D1.NEF")
-    expect steps_of(owner, add_plan(owner, shoot, keep)) == "D1.NEF>Lee_0003.NEF"
+    expect steps_of(owner, add_plan(owner, shoot, keep_names: true)) == "D1.NEF>Lee_0003.NEF"
   })
 }
 
@@ -1119,7 +1139,7 @@ test "a plan that races a run can only be run if it kept that run's names" with 
     _ = submit(team.owner, shoot, "a", first_card)
     plan = add_plan(team.owner, shoot)
     replies = simulate(only: [], () => tasks.map_index(2, i => match i {
-      0 => request_plan(team.owner, shoot, keep)
+      0 => request_plan(team.owner, shoot, keep_names: true)
       else => run_plan(team.assistant, plan)
     }))
 
@@ -1139,7 +1159,7 @@ test "a plan that races the deletion of a run's plan is made from all of its ser
   with_server(() => {
     Wedding { team, shoot, plan } = delivered()
     replies = simulate(only: [], () => tasks.map_index(2, i => {
-      if i == 0 { return request_plan(team.assistant, shoot, keep) }
+      if i == 0 { return request_plan(team.assistant, shoot, keep_names: true) }
       _ = undo_plan(team.owner, plan)
       team.owner.delete(plan)
     }))
@@ -1211,11 +1231,6 @@ test "a Mac folder's icon is listed and stays, but no other name has a control c
   })
 }
 
-// `value` is the JSON for `standard_extensions`.
-fn standard_template(pattern: Str = `{client}_{counter}`, value: Str = "true") -> Text {
-  object("pattern", pattern).trim_suffix("}") + `,"standard_extensions":` + value + "}"
-}
-
 test "a template shows whether it has standard extensions, and only the owner sets that"
     with scenarios {
   with_server(() => {
@@ -1224,39 +1239,27 @@ test "a template shows whether it has standard extensions, and only the owner se
     define_scheme(team)
     (all, path) = ("{team.path}/templates", "{team.path}/templates/wedding")
     for value in [`"yes"`, `"true"`, "1", "null"] {
-      expect owner.put(path, standard_template(value: value)).status() == 400
+      body = json.object().put("pattern", numbered).raw("standard_extensions", value).finish()
+      expect owner.put(path, body).status() == 400
     }
 
-    expect assistant.put(path, standard_template()).status() == 403
+    expect assistant.put(path, `{"pattern":"a","standard_extensions":true}`).status() == 403
     expect assistant.get(all).json_at("items.0.standard_extensions") == "false"
 
-    value = each("true", "false")
-    saved = owner.put(path, standard_template(value: value))
-    expect saved.json_at("standard_extensions") == value
+    is_standard = each(true, false)
+    saved = set_template(team, numbered, standard_extensions: is_standard)
+    expect saved.json_at("standard_extensions") == "{is_standard}"
     kill()
     start([])
     expect assistant.get(all).json_at("items.0") == saved.body
   })
 }
 
-// A shoot with these folders and files, and a plan of it with standard extensions.
-fn standard_wedding(folders: [(Str, Str)], pattern: Str = `{client}_{counter}`) -> Wedding {
-  team = open_studio()
-  shoot = add_shoot(team)
-  expect team.owner.put("{team.path}/templates/wedding", standard_template(pattern)).status() == 200
-  for (folder, files) in folders {
-    expect submit(team.owner, shoot, folder, files).status() == 200
-  }
-
-  plan = add_plan(team.assistant, shoot)
-  Wedding { team, shoot, plan }
-}
-
 test "a plan with standard extensions is recorded and undone, whatever becomes of its template"
     with scenarios {
   with_server(() => {
     card = "I1.CR3,R5,10:00 I1.JPEG I1.CR3.XMP I1.WAV D1.TIFF,Z8,09:00 D1.TIFF.pp3"
-    Wedding { team, shoot, plan } = standard_wedding([("a", card)])
+    Wedding { team, shoot, plan } = new_wedding(card: card, standard_extensions: true)
     owner = team.owner
     expect steps_of(owner, plan)
       == "D1.TIFF.pp3>Lee_0001.tif.pp3 D1.TIFF>Lee_0001.tif I1.CR3.XMP>Lee_0002.cr3.xmp"
@@ -1268,7 +1271,7 @@ test "a plan with standard extensions is recorded and undone, whatever becomes o
       + " Lee_0001.tif,Z8,09:00 Lee_0001.tif.pp3"
     expect is_listed(owner, shoot, "a", renamed)
 
-    plain = owner.put("{team.path}/templates/wedding", object("pattern", `{client}_{counter}`))
+    plain = set_template(team, numbered)
     expect plain.json_at("standard_extensions") == "false"
     expect owner.get(plan).json_at("folders") == folders
     expect undo_plan(owner, plan).status() == 200
@@ -1282,7 +1285,7 @@ test "a plan with standard extensions is recorded and undone, whatever becomes o
 test "skipped files don't get standard extensions" with scenarios {
   with_server(() => {
     card = "I1.JPE,R5,10:00 I1.MOV I1.MOV.XMP M2.MP4 Notes.TXT Old.JPEG/"
-    Wedding { team, plan, .. } = standard_wedding([("a", card)])
+    Wedding { team, plan, .. } = new_wedding(card: card, standard_extensions: true)
     expect steps_of(team.owner, plan)
       == "I1.JPE>Lee_0001.jpg I1.MOV.XMP>Lee_0001.mov.xmp I1.MOV>Lee_0001.mov"
     expect paths_of(read_plan(team.owner, plan).skipped) == "a/M2.MP4 a/Notes.TXT a/Old.JPEG"
@@ -1291,9 +1294,9 @@ test "skipped files don't get standard extensions" with scenarios {
 
 test "loose files get standard extensions, in which only A to Z change case" with scenarios {
   with_server(() => {
-    Wedding { team, plan, .. } =
-      standard_wedding([("raw", "I1.NEF,Z8,10:00"), ("previews", "I1.Jpeg I1.ÉDIT")])
-    expect steps_of(team.owner, plan)
+    Wedding { team, shoot, .. } = new_wedding(card: "I1.NEF,Z8,10:00", standard_extensions: true)
+    expect submit(team.owner, shoot, "previews", "I1.Jpeg I1.ÉDIT").status() == 200
+    expect steps_of(team.owner, add_plan(team.assistant, shoot))
       == "I1.Jpeg>Lee_0001.jpg I1.NEF>Lee_0001.nef I1.ÉDIT>Lee_0001.Édit"
   })
 }
@@ -1301,7 +1304,7 @@ test "loose files get standard extensions, in which only A to Z change case" wit
 test "only a whole part of an ending is respelled, even if the base name stays" with scenarios {
   with_server(() => {
     card = "IMG_7.jpeg,R5,10:00 TIFF.heif,R5,11:00 TIFF.jpegmini"
-    Wedding { team, plan, .. } = standard_wedding([("a", card)], `{original}`)
+    Wedding { team, plan, .. } = new_wedding(`{original}`, card, standard_extensions: true)
     expect team.owner.get(plan).int_at("picture_count") == 2
     expect steps_of(team.owner, plan) == "IMG_7.jpeg>IMG_7.jpg"
   })
@@ -1312,9 +1315,9 @@ test "a late card gets standard extensions where they don't clash, and delivered
   with_server(() => {
     Wedding { team, shoot, .. } = delivered()
     owner = team.owner
-    _ = owner.put("{team.path}/templates/wedding", standard_template())
+    _ = set_template(team, numbered, standard_extensions: true)
     _ = submit(owner, shoot, "b", "D1.NEF D1.JPG D1.JPEG")
-    late = add_plan(owner, shoot, keep)
+    late = add_plan(owner, shoot, keep_names: true)
     expect steps_of(owner, late) == "D1.JPEG>Lee_0003.jpeg D1.JPG>Lee_0003.jpg D1.NEF>Lee_0003.nef"
     expect run_plan(owner, late).status() == 200
     expect is_listed(owner, shoot, "a", first_card_renamed)
@@ -1326,7 +1329,7 @@ test "a deleted studio is gone, even if the server stops at once" with scenarios
     team = open_studio()
     shoot = add_shoot(team)
     _ = submit(team.owner, shoot, "a", "1.jpg")
-    plan = "{shoot}/plans/{request_plan(team.owner, shoot).text_at("id")}"
+    plan = add_plan(team.owner, shoot)
 
     expect team.owner.delete(each(team.path, "/me")).status() == 204
     kill()
@@ -1425,8 +1428,8 @@ fn set_up_customer(name: Str) -> Customer {
   _ = assistant.put("{shoot}/clocks/{name}cam", times)
   _ = submit(assistant, shoot, "{name}card", "{name}.jpg,{name}cam,14:00 {name}.xmp")
   _ = run_plan(assistant, add_plan(assistant, shoot))
-  _ = owner.put("{path}/templates/wedding", standard_template())
-  _ = request_plan(assistant, shoot, keep)
+  _ = set_template(team, numbered, standard_extensions: true)
+  _ = request_plan(assistant, shoot, keep_names: true)
   (spare, session) = (sign_up("{name}spare"), log_in(name))
   spare_id = hire(owner, path, spare)
   Customer {
