@@ -1,9 +1,9 @@
 // Runs drawn shoots' plans on a pretend disk, and judges them by the spec's words and the model.
-import unicode
 import zone { LocalTime }
 import ./outcomes
 import ./pictures { ListedFile, Listing, SavedListing }
 import ./planner { NamedPicture, Naming, Place, Plan }
+import ./pretend_disk { caseless }
 import ./renames { Step }
 import ./samples
 import ./series { Series }
@@ -25,8 +25,6 @@ table Scheme     | pattern: Str {
   camera_counter | `{camera_counter:1}`
   dated          | `{date:DD|'undated'}_{day_counter:1}_{camera|client}`
 }
-
-fn folded(name: Str) -> Text { unicode.nfd(unicode.lower(name)) }
 
 fn day_of(ms: Int) -> Int { 13 + ms.floor_div(day_ms) }
 
@@ -84,7 +82,7 @@ fn first_number(shoot: DrawnShoot, earlier: [NamedPicture]) -> Int {
 }
 
 fn is_kept(picture: Companions, earlier: [NamedPicture]) -> Bool {
-  earlier.any(given => folded(given.base) == folded(picture.files[0].base_text()))
+  earlier.any(given => caseless(given.base) == caseless(picture.files[0].base_text()))
 }
 
 fn planned(
@@ -140,7 +138,7 @@ fn check_pictures(shoot: DrawnShoot, earlier: [NamedPicture], plan: Plan) -> Lis
 
   expect left.is_empty()
   ranks = ordered.map(picture => {
-    (ms, base) = (picture.corrected_ms(shoot), folded(picture.files[0].base_text()))
+    (ms, base) = (picture.corrected_ms(shoot), caseless(picture.files[0].base_text()))
     (ms else Int.max_value(), picture.camera().map(camera_name) else "", base.size, base)
   })
 
@@ -164,12 +162,12 @@ fn check_bases(
   plan: Plan,
 ) {
   strays = shoot.files.filter(file => plan.skipped.has(place_of(file)))
-  var taken = strays.map(file => folded(file.base_text().cut('.').0))
-    + earlier.map(picture => folded(picture.base))
+  var taken = strays.map(file => caseless(file.base_text().cut('.').0))
+    + earlier.map(picture => caseless(picture.base))
   days = ordered.map(picture => picture.corrected_ms(shoot).map(day_of) else -1)
   earlier_days = earlier.map(picture => picture.time.map(at => Int(at.date.day)) else -1)
   cameras = ordered.map(picture => picture.camera().map(camera_name))
-  earlier_cameras = earlier.map(picture => picture.camera.map(camera => folded(camera.trim())))
+  earlier_cameras = earlier.map(picture => picture.camera.map(camera => caseless(camera.trim())))
   for at, picture in ordered {
     wanted: Text = match scheme {
       :counter => counter([], ordered.map(_ => 0), at, first_number(shoot, earlier))
@@ -183,23 +181,24 @@ fn check_bases(
     }
 
     var base = copy wanted, suffix = 1
-    while taken.has(folded(base)) {
+    while taken.has(caseless(base)) {
       suffix += 1
       base = "{wanted}-{suffix}"
     }
 
     expect plan.pictures[at].base == base
-    taken.push(folded(base))
+    taken.push(caseless(base))
   }
 }
 
-// Runs a step on the files of one folder. `disk` has each drawn file's name.
-fn run(edit disk: List<Text>, files: [DrawnFile], folder: Str, step: Step) {
+// Runs the steps of one folder. `disk` has each drawn file's name, in all of the folders.
+fn run_in(folder: Str, steps: [Step], files: [DrawnFile], edit disk: List<Text>) {
   here = List.filled_by(files.size, at => at).filter(at => "{files[at].folder}" == folder)
-  expect not here.any(at => folded(disk[at]) == folded(step.to))
-  source = here.first_where(at => disk[at] == step.from) else panic("there's no such file")
-  expect not files[source].is_folder()
-  disk[source] = step.to
+  for at in here {
+    if files[at].is_folder() { expect steps.all(step => step.from != disk[at]) }
+  }
+
+  for i, name in pretend_disk.run(here.map(at => disk[at]), steps) { disk[here[i]] = name }
 }
 
 // Recording has to agree with the pretend disk.
@@ -216,9 +215,7 @@ fn check_recording(plan: Plan, before: [SavedListing], after: [SavedListing]) {
 fn check_steps(files: [DrawnFile], ordered: [Companions], plan: Plan, is_standard: Bool) {
   original = files.map(file => file.name())
   var disk = copy original
-  for folder in plan.folders {
-    for step in folder.steps { run(edit disk, files, folder.folder, step) }
-  }
+  for it in plan.folders { run_in(it.folder, it.steps, files, edit disk) }
 
   owners = files.map(file => ordered.find_where(picture => picture.with_joined().has(file)))
   new_endings = List.filled_by(files.size, at => {
@@ -229,7 +226,7 @@ fn check_steps(files: [DrawnFile], ordered: [Companions], plan: Plan, is_standar
     }
   })
 
-  new_bases = List.filled_by(files.size, at => folded(disk[at].trim_suffix(new_endings[at])))
+  new_bases = List.filled_by(files.size, at => caseless(disk[at].trim_suffix(new_endings[at])))
   for i, file in files {
     if owners[i] is some(owner) {
       expect disk[i] == plan.pictures[owner].base + new_endings[i]
@@ -242,9 +239,7 @@ fn check_steps(files: [DrawnFile], ordered: [Companions], plan: Plan, is_standar
   }
 
   check_recording(plan, saved(files, original), saved(files, disk))
-  for folder in plan.folders {
-    for step in renames.undo(folder.steps) { run(edit disk, files, folder.folder, step) }
-  }
+  for it in plan.folders { run_in(it.folder, renames.undo(it.steps), files, edit disk) }
 
   expect disk == original
 }
@@ -337,7 +332,7 @@ fn has_oddity(drawn: DrawnShoot, files: [DrawnFile], found: [Companions], oddity
   times = found.filter_map(it => it.corrected_ms(drawn))
   loose = groups_in_folders(files).filter(it => it.is_loose())
   new_jpeg_endings = found.flat_map(it => {
-    jpegs = it.with_joined().filter(file => folded(file.ending_text()) == ".jpeg")
+    jpegs = it.with_joined().filter(file => caseless(file.ending_text()) == ".jpeg")
     jpegs.map(file => it.standard_ending(file))
   })
 

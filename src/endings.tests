@@ -1,19 +1,13 @@
 // Draws one picture whose files have many spellings in two folders, and judges its standard endings
 // by the names alone.
 import random
-import unicode
 import ./planner { Naming }
+import ./pretend_disk { caseless, has_name, is_named_after }
 import ./samples
 import ./series { Series }
 import ./templates
 
 const parts: List<Text> = ["JPG", "jpg", "JPEG", "Jpe", "TIF", "tiff", "TİF", "CR3"]
-
-fn caseless(name: Str) -> Text { unicode.lower(name.replace("İ", "i")) }
-
-fn is_named_after(name: Str, other: Str) -> Bool {
-  caseless(name).starts_with(caseless(other) + ".")
-}
 
 // What the name would be if no other file were in its way.
 fn wished(name: Str) -> Text {
@@ -34,9 +28,7 @@ fn draw_folder(edit rng: random.Rng) -> List<Text> {
     for _ in 0..=rng.below(3) / 2 { name.add(".{parts[rng.below(parts.size)]}") }
 
     for one in [name, "{name}.XMP"] {
-      if rng.below(3) != 0 and not all.any(other => caseless(other) == caseless(one)) {
-        all.push(one)
-      }
+      if rng.below(3) != 0 and not has_name(all, one) { all.push(one) }
     }
   }
 
@@ -50,16 +42,7 @@ fn renamed(folders: [List<Text>]) -> List<List<Text>> {
 
   naming = Naming { template: templates.parse("x"), values: Map() }
   plan = planner.make(listings, Map(), naming, Series(), standard_extensions: true).plan
-  var disk = copy folders
-  for at, folder in plan.folders {
-    for step in folder.steps {
-      expect not disk[at].any(name => caseless(name) == caseless(step.to))
-      source = disk[at].find(step.from) else panic("there's no such file")
-      disk[at][source] = step.to
-    }
-  }
-
-  disk
+  List.filled_by(folders.size, at => pretend_disk.run(folders[at], plan.folders[at].steps))
 }
 
 test "endings are standard unless they clash, notes follow their image, and twice is like once" {

@@ -10,6 +10,7 @@ import server/scenarios { Reply, TestClient, anonymous, as_user, day, kill, star
 import server/two_worlds
 import ./pictures { ListedFile }
 import ./planner { Place }
+import ./pretend_disk
 import ./renames { Step }
 import ./samples
 
@@ -867,35 +868,17 @@ test "a folder whose names change is recorded whatever its times are" with scena
   })
 }
 
-fn is_same_name(one: Str, other: Str) -> Bool {
-  unicode.nfd(unicode.lower(one)) == unicode.nfd(unicode.lower(other))
-}
-
 // Adds names that look like the new and the temporary ones, in any spelling, and shuffles them all.
 fn with_drawn_names(edit rng: random.Rng, take names: List<Text>) -> List<Text> {
   for name in "1.jpg 2.jpg 3.jpg 1.xmp é.jpg é.xmp renaming-1.tmp todo.txt".words() {
     spellings: List<Text> = [name, name, unicode.upper(name), unicode.nfd(name)]
-    if rng.below(2) == 0 and not names.any(other => is_same_name(other, name)) {
+    if rng.below(2) == 0 and not pretend_disk.has_name(names, name) {
       names.push(spellings[rng.below(4)])
     }
   }
 
   rng.shuffle(edit names)
   names
-}
-
-// Runs steps on a pretend folder. Returns the names that are left, and the files that were in a
-// step's way, by their first names.
-fn run_on_disk(names: [Text], steps: [Step]) -> (List<Text>, List<Text>) {
-  var disk = Map.of(names, name => (name, name))
-  for step in steps {
-    disk.retain((_, now) => not is_same_name(now, step.to))
-    for first, now in copy disk {
-      if now == step.from { disk[first] = step.to }
-    }
-  }
-
-  (disk.values(), names.filter(name => not disk.has(name)))
 }
 
 test "whatever has come or gone since a run, its plan shows just what's in its undo's way"
@@ -915,10 +898,11 @@ test "whatever has come or gone since a run, its plan shows just what's in its u
       expect run_plan(owner, plan).status() == 200
       var in_the_way = List<Place>()
       for at, ShownFolder { folder, steps, undo } in read_plan(owner, plan).folders {
-        left = run_on_disk(listed[at], steps).0.filter(_ => rng.below(4) != 0)
+        left = pretend_disk.run(listed[at], steps).filter(_ => rng.below(4) != 0)
         now = if rng.below(2) == 0 { left } else { with_drawn_names(edit rng, left) }
         expect submit(owner, shoot, folder, now.join(" ")).status() == 200
-        in_the_way.append(run_on_disk(now, undo).1.map(name => Place { folder, name }))
+        overwritten = pretend_disk.force(now, undo).overwritten
+        in_the_way.append(overwritten.map(name => Place { folder, name }))
       }
 
       expect (read_plan(owner, plan).undo_blocked_by else []) == in_the_way
@@ -952,7 +936,7 @@ test "whenever a folder is listed, recording leaves each picture its own camera 
       _ = owner.put(path, json.object().put("files", before).finish())
       plan = add_plan(owner, shoot)
       old_names = before.map(file => Text(file.name))
-      new_names = run_on_disk(old_names, read_plan(owner, plan).folders[0].steps).0
+      new_names = pretend_disk.run(old_names, read_plan(owner, plan).folders[0].steps)
       after = List.filled_by(before.size, at => ListedFile { ..before[at], name: new_names[at] })
       if new_names != old_names and new_names.sorted() == old_names.sorted() { trading_rounds += 1 }
 

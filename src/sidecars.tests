@@ -1,7 +1,7 @@
 // Programs keep their notes on a file under its whole name and one more extension. This draws such
 // folders, and judges each plan by the names alone, without asking what a base name is.
-import unicode
 import ./planner { Naming, Plan }
+import ./pretend_disk { caseless, has_name, is_named_after }
 import ./samples
 import ./series { Series }
 import ./templates
@@ -14,18 +14,14 @@ const extensions: [Str; 8] = [".jpg", ".CR3", ".mov", ".MOV", ".xmp", ".k25", ".
 // Each file is named after an earlier one, or else after a stem.
 data Drawn { parent: Pick?, stem: Pick, extension: Pick }
 
-fn folded(name: Str) -> Text { unicode.nfd(unicode.lower(name)) }
-
 fn is_image(name: Str) -> Bool { name.ends_with(".jpg") or name.ends_with(".CR3") }
-
-fn is_named_after(name: Str, other: Str) -> Bool { folded(name).starts_with(folded(other) + ".") }
 
 fn names_of(drawn: [Drawn]) -> List<Text> {
   var all = List<Text>()
   for Drawn { parent, stem, extension } in drawn.first_items(30) {
     front: Text = if parent is some(at) and at < all.size { all[at] } else { stems[stem] }
     name = front + extensions[extension]
-    if not all.any(other => folded(other) == folded(name)) { all.push(name) }
+    if not has_name(all, name) { all.push(name) }
   }
 
   all
@@ -36,20 +32,10 @@ fn planned(words: [Text], pattern: Str) -> Plan {
   planner.make([samples.listing("a", words.join(" "))], Map(), naming, Series()).plan
 }
 
-fn renamed(before: [Text], pattern: Str) -> List<Text> {
-  plan = planned(before, pattern)
-  var disk = copy before
-  for step in plan.folders[0].steps {
-    expect not disk.any(name => folded(name) == folded(step.to))
-    disk[disk.find(step.from) else panic("there's no such file")] = step.to
-  }
-
-  disk
-}
-
 test "a plan neither parts a file from its notes, nor gives it another's" (drawn: List<Drawn>) {
   before = names_of(drawn)
-  after = renamed(before, each(`{counter:1}`, `{original}`, "2"))
+  plan = planned(before, each(`{counter:1}`, `{original}`, "2"))
+  after = pretend_disk.run(before, plan.folders[0].steps)
   for notes, name in before {
     for file, other in before {
       // An image is a picture in its own right, and may have a better claim to the notes.
@@ -79,7 +65,7 @@ test "a subfolder is left alone, and the pictures are as they'd be without it" (
   for name in subfolders {
     expect plan.skipped.any(place => place.name == name)
     for step in plan.folders[0].steps {
-      expect folded(step.from) != folded(name) and folded(step.to) != folded(name)
+      expect caseless(step.from) != caseless(name) and caseless(step.to) != caseless(name)
     }
   }
 }
