@@ -2,7 +2,7 @@
 import zone { LocalTime }
 import ./outcomes
 import ./pictures { ListedFile, Listing, SavedListing }
-import ./planner { NamedPicture, Naming, Place, Plan }
+import ./planner { NamedPicture, Place, Plan }
 import ./pretend_disk { caseless }
 import ./renames { Step }
 import ./samples
@@ -11,7 +11,6 @@ import ./shoot_model {
   Companions, DrawnFile, DrawnShoot, Few, camera_name, draw_shoot, groups_in_folders, padded,
   pictures_of,
 }
-import ./templates
 import ./timeline
 import ./trades { CameraKeys }
 
@@ -99,17 +98,14 @@ fn planned(
     "{name}={timeline.Seconds.units(try shoot.offset(camera))}"
   })
 
-  planner.make(
+  samples.planned(
+    scheme.pattern,
     listed(shoot.files),
-    samples.corrections(offsets.join(" ")),
-    Naming {
-      template: templates.parse(scheme.pattern),
-      values: Map.of_pairs([(Text("client"), Text("Lee"))]),
-      first_number: first_number(shoot, earlier),
-    },
+    offsets.join(" "),
     series,
+    first_number(shoot, earlier),
     standard_extensions,
-  ).plan
+  )
 }
 
 // Returns the model's pictures that aren't kept, in the plan's order.

@@ -1,11 +1,8 @@
 // Draws one picture whose files have many spellings in two folders, and judges its standard endings
 // by the names alone.
 import random
-import ./planner { Naming }
 import ./pretend_disk { caseless, has_name, is_named_after }
 import ./samples
-import ./series { Series }
-import ./templates
 
 const parts: List<Text> = ["JPG", "jpg", "JPEG", "Jpe", "TIF", "tiff", "TİF", "CR3"]
 
@@ -40,8 +37,7 @@ fn renamed(folders: [List<Text>]) -> List<List<Text>> {
     samples.listing("{at}", folders[at].map(name => "{name},A,10:00").join(" "))
   })
 
-  naming = Naming { template: templates.parse("x"), values: Map() }
-  plan = planner.make(listings, Map(), naming, Series(), standard_extensions: true).plan
+  plan = samples.planned("x", listings, standard_extensions: true)
   List.filled_by(folders.size, at => pretend_disk.run(folders[at], plan.folders[at].steps))
 }
 

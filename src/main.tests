@@ -12,7 +12,7 @@ import ./pictures { ListedFile }
 import ./planner { Place }
 import ./pretend_disk
 import ./renames { Step }
-import ./samples
+import ./samples { numbered }
 
 fn with_server(scenario: fn()) { scenarios.run(main, scenario) }
 
@@ -99,8 +99,6 @@ test "an assistant who deletes their account leaves the studio" with scenarios {
     expect team.owner.delete("{team.path}/assistants/{team.assistant_id}").status() == 404
   })
 }
-
-const numbered = `{client}_{counter}`
 
 // Saves the template "wedding". Here and in `request_plan`, an option that's none isn't sent.
 fn set_template(team: Team, pattern: Str, standard_extensions: Bool? = none) -> Reply {

@@ -1,14 +1,10 @@
-import ./planner { Naming }
 import ./samples
-import ./series { Series }
-import ./templates
 
 fn listed(words: Str) -> SavedListing { SavedListing { folder: "a", files: samples.files(words) } }
 
 // The outcome of a plan that numbers the `planned` files.
 fn numbering(planned: Str, direction: Direction) -> Outcome {
-  naming = Naming { template: templates.parse(`{counter:1}`), values: Map() }
-  of_plan(planner.make([listed(planned).checked()], Map(), naming, Series()).plan, direction)[0]
+  of_plan(samples.planned(`{counter:1}`, [samples.listing("a", planned)]), direction)[0]
 }
 
 // What's listed after that plan, if `now` was listed before it.

@@ -1,22 +1,10 @@
-import ./samples { corrections, listing }
+import ./samples { listing, numbered, planned }
 
-fn planned(pattern: Str, listings: [Listing], offsets: Str = "") -> Plan {
-  values = Map.of_pairs([(Text("client"), Text("Lee"))])
-  make(
-    listings,
-    corrections(offsets),
-    Naming { template: templates.parse(pattern), values },
-    Series(),
-  ).plan
-}
-
-// Carries on from earlier plans.
-fn planned_after(earlier: [Plan], pattern: Str, listings: [Listing], first_number: Int) -> Plan {
+fn series_of(earlier: [Plan]) -> Series {
   var series = Series()
   for plan in earlier { series.merge(Series(plan.pictures)) }
 
-  naming = Naming { template: templates.parse(pattern), values: Map(), first_number }
-  make(listings, corrections("late=60"), naming, series).plan
+  series
 }
 
 fn shown(plan: Plan) -> List<Text> {
@@ -60,8 +48,6 @@ test "a plan is refused if a name can't be made" {
   expect planned("n".repeat(252), card) fails :long_name(place)
   expect planned("n".repeat(251), card).folders[0].steps[0].to.size == 255
 }
-
-const numbered = `{client}_{counter}`
 
 test "a preview and notes in folders of their own join their raw file" {
   plan = planned(numbered, [
@@ -117,44 +103,43 @@ test "a picture doesn't adopt the stray notes on a video" {
 }
 
 test "a plan can't start at or below the series' highest number" {
-  first = planned_after([], `{counter}`, [listing("a", "x.jpg y.jpg")], 7)
-  earlier = [first, planned(`{counter}`, [listing("a", "x.jpg")]), planned(`{counter}`, [])]
+  first = planned(`{counter}`, [listing("a", "x.jpg y.jpg")], first_number: 7)
+  second = planned(`{counter}`, [listing("a", "x.jpg")])
+  series = series_of([first, second, planned(`{counter}`, [])])
   card = [listing("b", "z.jpg")]
-  expect planned_after(earlier, `{counter}`, card, each(0, 6, 8)) fails :number_used(9)
-  expect shown(planned_after(earlier, `{counter}`, card, 9)) == ["z.jpg>0009.jpg"]
+  expect planned(`{counter}`, card, series: series, first_number: each(0, 6, 8)) fails :number_used(
+    9
+  )
+  expect shown(planned(`{counter}`, card, series: series, first_number: 9)) == ["z.jpg>0009.jpg"]
 }
 
 test "counters carry on by corrected day and by camera, and are as wide as the new numbers" {
   pattern = `{counter:1}_{day_counter:1}_{camera_counter:1}`
   nine = List.filled_by(9, i => Text("{i}.jpg,A,10:00")).join(" ")
   first = planned(pattern, [listing("a", "{nine} x.jpg y.jpg,B,23:30")], "B=3600")
-  expect shown(
-    planned_after([first], pattern, [listing("b", "p.jpg,b,2027-06-13T00:00 q.jpg")], 12)
-  ) == ["p.jpg>12_2_2.jpg q.jpg>13_2_2.jpg"]
-  expect shown(planned_after([first], pattern, [listing("b", "p.jpg,C,09:00 q.jpg,a")], 12))
-    == ["p.jpg>12_10_01.jpg q.jpg>13_02_10.jpg"]
+  (files, steps) = each(
+    ("p.jpg,b,2027-06-13T00:00 q.jpg", "p.jpg>12_2_2.jpg q.jpg>13_2_2.jpg"),
+    ("p.jpg,C,09:00 q.jpg,a", "p.jpg>12_10_01.jpg q.jpg>13_02_10.jpg"),
+  )
+
+  later = planned(pattern, [listing("b", files)], series: series_of([first]), first_number: 12)
+  expect shown(later) == [steps]
 }
 
 test "the series' base names are taken in any letter case, though they aren't listed" {
   first = planned("É", [listing("a", "x.jpg y.jpg")])
-  expect shown(planned_after([first], "é", [listing("b", "z.jpg")], 3)) == ["z.jpg>é-3.jpg"]
+  later = planned("é", [listing("b", "z.jpg")], series: series_of([first]), first_number: 3)
+  expect shown(later) == ["z.jpg>é-3.jpg"]
 }
 
 test "a picture is kept if the series gave its base name, and then needs no value or valid time" {
   first = planned("Lee", [listing("a", "x.jpg y.jpg z.jpg")])
-  plan = planned_after(
-    [first],
-    `{date}`,
-    [
-      listing(
-        "a",
-        "LEE.mov new.jpg,A,10:00 Lee-2.jpg,late,9999-12-31T23:59:59 lee.CR3 Lee.mov.xmp",
-      ),
-      listing("b", "Lee-3.xmp Lee.xmp Lee-2.jpg/"),
-    ],
-    4,
-  )
+  cards = [
+    listing("a", "LEE.mov new.jpg,A,10:00 Lee-2.jpg,late,9999-12-31T23:59:59 lee.CR3 Lee.mov.xmp"),
+    listing("b", "Lee-3.xmp Lee.xmp Lee-2.jpg/"),
+  ]
 
+  plan = planned(`{date}`, cards, "late=60", series_of([first]), first_number: 4)
   expect shown(plan) == ["new.jpg>20270612.jpg", ""]
   expect plan.pictures.map(picture => picture.number) == [4]
   expect plan.kept.map(it => Text("{it.folder}/{it.name}")).join(" ")
@@ -165,14 +150,8 @@ test "a picture is kept if the series gave its base name, and then needs no valu
 test "names alone decide, so a late preview doesn't join a raw file that's been renamed" {
   first = planned(`{counter}`, [listing("a", "I1.CR3,A,10:00")])
   cards = [listing("a", "0001.CR3,A,10:00"), listing("b", "I1.JPG,A,10:00 0001.NEF,B,12:00")]
-  expect shown(planned_after([first], `{counter}`, cards, 2)) == ["", "I1.JPG>0002.JPG"]
-}
-
-fn standardized(pattern: Str, listings: [Listing], series: Series = Series()) -> Plan {
-  values = Map.of_pairs([(Text("client"), Text("Lee"))])
-  first_number = series.next_number() else 1
-  naming = Naming { template: templates.parse(pattern), values, first_number }
-  make(listings, Map(), naming, series, standard_extensions: true).plan
+  later = planned(`{counter}`, cards, series: series_of([first]), first_number: 2)
+  expect shown(later) == ["", "I1.JPG>0002.JPG"]
 }
 
 test "standard endings are in lower case, with jpg and tif spelled one way" {
@@ -188,19 +167,21 @@ test "standard endings are in lower case, with jpg and tif spelled one way" {
     (".TİFF", ".tİff"),
   )
 
-  plan = standardized("TIFF", [listing("a", "x.dng x{before}")])
+  plan = planned("TIFF", [listing("a", "x.dng x{before}")], standard_extensions: true)
   expect shown(plan) == ["x.dng>TIFF.dng x{before}>TIFF{after}"]
 }
 
 test "a skipped file, a subfolder and a kept picture keep their endings" {
   first = planned(numbered, [listing("a", "I1.JPEG")])
   card = listing("a", "Lee_0001.JPEG Lee_0001.XMP I2.JPEG I2.TIFF/ M2.MP4 Notes.TXT")
-  expect shown(standardized(numbered, [card], Series(first.pictures))) == ["I2.JPEG>Lee_0002.jpg"]
+  series = series_of([first])
+  later = planned(numbered, [card], series: series, first_number: 2, standard_extensions: true)
+  expect shown(later) == ["I2.JPEG>Lee_0002.jpg"]
 }
 
 test "an ending changes even if the base name doesn't, by a temporary name if only in case" {
-  expect shown(standardized(`{original}`, [listing("a", "A.jpeg B.JPG C.jpg")]))
-    == ["A.jpeg>A.jpg B.JPG>renaming-1.tmp renaming-1.tmp>B.jpg"]
+  plan = planned(`{original}`, [listing("a", "A.jpeg B.JPG C.jpg")], standard_extensions: true)
+  expect shown(plan) == ["A.jpeg>A.jpg B.JPG>renaming-1.tmp renaming-1.tmp>B.jpg"]
 }
 
 test "files that would get one name only get lower case, and so do their notes" {
@@ -209,7 +190,7 @@ test "files that would get one name only get lower case, and so do their notes" 
     listing("xmp", "I1.JPEG.xmp"),
   ]
 
-  expect shown(standardized(`{counter:1}`, cards)) == [
+  expect shown(planned(`{counter:1}`, cards, standard_extensions: true)) == [
     "I1.JPEG>1.jpeg I1.JPEG.XMP>1.jpeg.xmp I1.JPG>1.jpg I1.TIFF>1.tif I2.JPEG>2.jpg",
     "I1.JPEG.xmp>1.jpeg.xmp",
   ]
@@ -223,19 +204,22 @@ test "endings clash wherever their new names would count as the same" {
     ("x.JPEG x.JPEG.XMP x.JPG.XMP", "x.JPEG>1.jpeg x.JPEG.XMP>1.jpeg.xmp x.JPG.XMP>1.jpg.xmp"),
   )
 
-  expect shown(standardized(`{counter:1}`, [listing("a", files)])) == [steps]
+  expect shown(planned(`{counter:1}`, [listing("a", files)], standard_extensions: true)) == [steps]
 }
 
 test "endings don't clash across folders, or across two cameras' pictures of one name" {
   folders = [listing("a", "x.JPG,A,10:00"), listing("b", "x.JPEG,A,10:00")]
-  expect shown(standardized(`{counter:1}`, folders)) == ["x.JPG>1.jpg", "x.JPEG>1.jpg"]
-  expect shown(standardized(`{counter:1}`, [listing("a", "x.JPG,A x.JPEG,B")]))
+  expect shown(planned(`{counter:1}`, folders, standard_extensions: true))
+    == ["x.JPG>1.jpg", "x.JPEG>1.jpg"]
+  cameras = [listing("a", "x.JPG,A x.JPEG,B")]
+  expect shown(planned(`{counter:1}`, cameras, standard_extensions: true))
     == ["x.JPG>1.jpg x.JPEG>2.jpg"]
 }
 
 test "a name's size is judged with the ending that it gets" {
   (card, place) = ([listing("a", "x.jpeg")], Place { folder: "a", name: "x.jpeg" })
   expect planned("n".repeat(251), card) fails :long_name(place)
-  expect standardized("n".repeat(251), card).folders[0].steps[0].to.size == 255
-  expect standardized("n".repeat(252), card) fails :long_name(place)
+  expect planned("n".repeat(251), card, standard_extensions: true).folders[0].steps[0].to.size
+    == 255
+  expect planned("n".repeat(252), card, standard_extensions: true) fails :long_name(place)
 }

@@ -3,6 +3,9 @@ import json
 import time
 import zone { LocalTime }
 import ./pictures { ListedFile, Listing, SavedListing }
+import ./planner { Naming, Plan }
+import ./series { Series }
+import ./templates
 import ./timeline { Correction, Corrections }
 
 // A time on 12 June 2027, such as "14:00", or a date and a time, such as "2027-06-13T00:30".
@@ -43,4 +46,20 @@ pub fn corrections(words: Str) -> Corrections {
     offset_seconds = json.try_decode<timeline.Offset>(seconds else "") else panic("a bad offset")
     Correction { camera: camera.replace("~", " "), offset_seconds }
   }))
+}
+
+pub const numbered = `{client}_{counter}`
+
+// The plan of a shoot whose client is Lee. `offsets` are written as for `corrections`.
+pub fn planned(
+  pattern: Str,
+  listings: [Listing],
+  offsets: Str = "",
+  series: Series = Series(),
+  first_number: Int = 1,
+  standard_extensions: Bool = false,
+) -> Plan {
+  values = Map.of_pairs([(Text("client"), Text("Lee"))])
+  naming = Naming { template: templates.parse(pattern), values, first_number }
+  planner.make(listings, corrections(offsets), naming, series, standard_extensions).plan
 }

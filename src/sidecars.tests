@@ -1,10 +1,7 @@
 // Programs keep their notes on a file under its whole name and one more extension. This draws such
 // folders, and judges each plan by the names alone, without asking what a base name is.
-import ./planner { Naming, Plan }
 import ./pretend_disk { caseless, has_name, is_named_after }
-import ./samples
-import ./series { Series }
-import ./templates
+import ./samples { listing, planned }
 
 type Pick = Int where 0 <= it <= 7
 
@@ -27,14 +24,9 @@ fn names_of(drawn: [Drawn]) -> List<Text> {
   all
 }
 
-fn planned(words: [Text], pattern: Str) -> Plan {
-  naming = Naming { template: templates.parse(pattern), values: Map() }
-  planner.make([samples.listing("a", words.join(" "))], Map(), naming, Series()).plan
-}
-
 test "a plan neither parts a file from its notes, nor gives it another's" (drawn: List<Drawn>) {
   before = names_of(drawn)
-  plan = planned(before, each(`{counter:1}`, `{original}`, "2"))
+  plan = planned(each(`{counter:1}`, `{original}`, "2"), [listing("a", before.join(" "))])
   after = pretend_disk.run(before, plan.folders[0].steps)
   for notes, name in before {
     for file, other in before {
@@ -58,8 +50,10 @@ test "a subfolder is left alone, and the pictures are as they'd be without it" (
   all = names_of(drawn)
   subfolders = marks.filter_map(at => copy all.get(at))
   pattern = each(`{counter:1}`, `{original}`, "2")
-  plan = planned(all.map(name => if subfolders.has(name) { "{name}/" } else { name }), pattern)
-  without = planned(all.filter(name => not subfolders.has(name)), pattern)
+  marked = all.map(name => if subfolders.has(name) { "{name}/" } else { name })
+  files = all.filter(name => not subfolders.has(name))
+  plan = planned(pattern, [listing("a", marked.join(" "))])
+  without = planned(pattern, [listing("a", files.join(" "))])
   expect plan.pictures.map(it => it.files) == without.pictures.map(it => it.files)
 
   for name in subfolders {
