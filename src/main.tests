@@ -1,29 +1,28 @@
 // These tests run the real server on a simulated network, disk and clock.
-import json { Json }
+import json
 import random
 import tasks
 import unicode
 import server/access_test { Customer }
 import server/rate { Rates }
 import server/request_search
-import server/scenarios { Reply, TestClient, anonymous, as_user, day, kill, start, wait }
+import server/scenarios { Reply, TestClient, anonymous, day, kill, start, wait }
 import server/two_worlds
 import ./pictures { ListedFile }
 import ./planner { Place }
 import ./pretend_disk
-import ./renames { Step }
 import ./samples { numbered }
-
-fn with_server(scenario: fn()) { scenarios.run(main, scenario) }
-
-fn sign_up(name: Str) -> TestClient {
-  as_user(name).with_login(anonymous().post("/join", "name={name}&password={name}+password", :form))
+import ./scenes/calls {
+  ShownFolder, Team, add_plan, add_shoot, define_scheme, hire, invite, is_listed, is_out_of_step,
+  log_in, object, open_studio, paths_of, read_plan, request_plan, run_plan, set_template, sign_up,
+  steps_of, submit, undo_plan,
+}
+import ./scenes/weddings {
+  Wedding, after_swap, before_swap, delivered, first_card, first_card_renamed, new_wedding,
+  swapped_wedding,
 }
 
-fn log_in(name: Str) -> TestClient {
-  as_user(name)
-    .with_login(anonymous().post("/login", "name={name}&password={name}+password", :form))
-}
+pub fn with_server(scenario: fn()) { scenarios.run(main, scenario) }
 
 test "a member opens a studio" with scenarios {
   with_server(() => {
@@ -32,29 +31,6 @@ test "a member opens a studio" with scenarios {
     expect ann.post("/studios", `{"name":" "}`).status() == 400
     expect anonymous().post("/studios", `{"name":"Light"}`).status() == 401
   })
-}
-
-// `path` is the studio's.
-data Team { owner: TestClient, assistant: TestClient, assistant_id: Text, path: Text }
-
-fn object(key: Str, value: Str) -> Text { json.object().put(key, value).finish() }
-
-// Returns the body that accepts the invitation.
-fn invite(owner: TestClient, path: Str) -> Text {
-  object("code", owner.post("{path}/invitation", "").text_at("code"))
-}
-
-// Returns the new assistant's id.
-fn hire(owner: TestClient, path: Str, assistant: TestClient) -> Text {
-  expect assistant.post("{path}/assistants", invite(owner, path)).status() == 201
-  studio = owner.get(path)
-  studio.text_at("people.{studio.int_at("people.size") - 1}.id")
-}
-
-fn open_studio(name: Str = "ann") -> Team {
-  (owner, assistant) = (sign_up(name), sign_up("{name}helper"))
-  path = "/studios/{owner.post("/studios", object("name", "{name} studio")).text_at("id")}"
-  Team { owner, assistant, assistant_id: hire(owner, path, assistant), path }
 }
 
 test "an owner invites and dismisses assistants" with scenarios {
@@ -100,24 +76,6 @@ test "an assistant who deletes their account leaves the studio" with scenarios {
   })
 }
 
-// Saves the template "wedding". Here and in `request_plan`, an option that's none isn't sent.
-fn set_template(team: Team, pattern: Str, standard_extensions: Bool? = none) -> Reply {
-  body = json.encode(TemplateRequest { pattern, standard_extensions })
-  saved = team.owner.put("{team.path}/templates/wedding", body)
-  expect saved.status() == 200
-  saved
-}
-
-data TemplateRequest is Json { pattern: Text, standard_extensions: Bool? }
-
-// Defines the fields client and venue, and the template "wedding".
-fn define_scheme(team: Team) {
-  Team { owner, path, .. } = team
-  expect owner.put("{path}/fields/client", `{"label":"Client","required":true}`).status() == 200
-  expect owner.put("{path}/fields/venue", `{"label":"Venue"}`).status() == 200
-  _ = set_template(team, `{date|'undated'}_{venue|client}_{counter:2}`)
-}
-
 test "the owner defines fields and templates, and assistants read them" with scenarios {
   with_server(() => {
     team = open_studio()
@@ -150,14 +108,6 @@ test "a bad field or template is refused with the reason" with scenarios {
       == `{"error":"bad_pattern","message":"A counter's width is 1 to 9.",`
         + `"details":{"part":"counter:0"}}`
   })
-}
-
-// Defines the scheme, and returns the path of a new shoot.
-fn add_shoot(team: Team, client: Str = "Lee") -> Text {
-  define_scheme(team)
-  fields = json.object().put("client", client)
-  body = json.object().put("title", "{client} wedding").object("fields", fields).finish()
-  "{team.path}/shoots/{team.assistant.post("{team.path}/shoots", body).text_at("id")}"
 }
 
 test "a shoot has the studio's fields" with scenarios {
@@ -202,12 +152,6 @@ test "a clock is corrected by an offset, or by a pair of times" with scenarios {
     statuses = List.filled_by(101, i => assistant.put("{shoot}/clocks/c{i}", pair).status())
     expect statuses == List.filled(100, 200) + [409]
   })
-}
-
-// `files` are written as for `samples.files`.
-fn submit(client: TestClient, shoot: Str, folder: Str, files: Str) -> Reply {
-  body = json.object().put("files", samples.files(files)).finish()
-  client.put("{shoot}/listings/{folder}", body)
 }
 
 test "a listing is saved, replaced and deleted" with scenarios {
@@ -349,18 +293,6 @@ test "listings that are sent at the same time don't pass the daily limit"
     expect statuses.sorted() == [200, 200, 429]
     expect team.owner.get(shoot).int_at("listings.size") == 2
   })
-}
-
-data PlanRequest is Json { template: Text, first_number: Int?, keep_names: Bool? }
-
-fn request_plan(
-  client: TestClient,
-  shoot: Str,
-  first_number: Int? = none,
-  keep_names: Bool? = none,
-) -> Reply {
-  body = json.encode(PlanRequest { template: "wedding", first_number, keep_names })
-  client.post("{shoot}/plans", body)
 }
 
 test "a plan has its steps and their undo, and outlasts what it was made from" with scenarios {
@@ -522,49 +454,6 @@ test "after any edit, a retry gets the plan that was saved, which says if it's s
     expect plans.int_at("items.size") == 1
     expect plans.json_at("items.0.is_stale") == "{change.makes_stale}"
   })
-}
-
-const first_card = "I1.CR3,R5,10:00 I1.xmp I2.CR3,R5,11:00 edits/"
-const first_card_renamed = "Lee_0001.CR3,R5,10:00 Lee_0001.xmp Lee_0002.CR3,R5,11:00 edits/"
-
-// A shoot whose folder a has `card`, and the path of a plan of that.
-data Wedding { team: Team, shoot: Text, plan: Text }
-
-fn new_wedding(
-  pattern: Str = numbered,
-  card: Str = first_card,
-  standard_extensions: Bool? = none,
-) -> Wedding {
-  team = open_studio()
-  shoot = add_shoot(team)
-  _ = set_template(team, pattern, standard_extensions)
-  expect submit(team.owner, shoot, "a", card).status() == 200
-  plan = add_plan(team.assistant, shoot)
-  Wedding { team, shoot, plan }
-}
-
-// Returns the new plan's path.
-fn add_plan(
-  client: TestClient,
-  shoot: Str,
-  first_number: Int? = none,
-  keep_names: Bool? = none,
-) -> Text {
-  "{shoot}/plans/{request_plan(client, shoot, first_number, keep_names).text_at("id")}"
-}
-
-fn run_plan(client: TestClient, plan: Str) -> Reply { client.post("{plan}/run", "") }
-
-fn undo_plan(client: TestClient, plan: Str) -> Reply { client.post("{plan}/undo", "") }
-
-fn is_listed(client: TestClient, shoot: Str, folder: Str, files: Str) -> Bool {
-  client.get("{shoot}/listings/{folder}").json_at("files") == json.encode(samples.files(files))
-}
-
-fn is_out_of_step(reply: Reply, why: Str) -> Bool {
-  reply.status() == 409
-    and reply.text_at("error") == "out_of_step"
-    and reply.text_at("message").contains(why)
 }
 
 test "a recorded run renames the listing, and is in force until its undo is recorded"
@@ -738,35 +627,6 @@ test "whatever fails, recording changes all of a plan's listings or none, and a 
   })
 }
 
-// The wedding, once its plan has been run.
-fn delivered(pattern: Str = numbered) -> Wedding {
-  wedding = new_wedding(pattern)
-  expect run_plan(wedding.team.owner, wedding.plan).status() == 200
-  wedding
-}
-
-data ShownFolder is Json { folder: Text, steps: List<Step>, undo: List<Step> }
-
-data ShownPlan is Json {
-  folders: List<ShownFolder>,
-  kept: List<Place>,
-  skipped: List<Place>,
-  undo_blocked_by: List<Place>? = none,
-}
-
-fn read_plan(client: TestClient, plan: Str) -> ShownPlan {
-  json.decode<ShownPlan>(client.get(plan).body)
-}
-
-fn steps_of(client: TestClient, plan: Str) -> Text {
-  steps = read_plan(client, plan).folders.flat_map(folder => folder.steps)
-  steps.map(step => "{step.from}>{step.to}").sorted().join(" ")
-}
-
-fn paths_of(places: [Place]) -> Text {
-  places.map(place => "{place.folder}/{place.name}").join(" ")
-}
-
 fn undo_blockers(client: TestClient, plan: Str) -> Text {
   paths_of(json.decode<List<Place>>(client.get(plan).json_at("undo_blocked_by")))
 }
@@ -793,17 +653,6 @@ test "a plan whose run is in force shows the later entries that its undo would o
     expect undo_plan(owner, plan).status() == 200
     expect owner.get(plan).json_at("undo_blocked_by") == "null"
   })
-}
-
-const before_swap = "Lee_0001.JPG,R5,10:00 Lee_0002.JPG,Z8,10:30"
-const after_swap = "Lee_0002.JPG,R5,10:00 Lee_0001.JPG,Z8,10:30"
-
-// A shoot whose plan has two pictures trade names.
-fn swapped_wedding() -> Wedding {
-  Wedding { team, shoot, .. } = new_wedding(card: before_swap)
-  _ = team.owner.put("{shoot}/clocks/Z8", `{"offset_seconds":-3600}`)
-  plan = add_plan(team.owner, shoot)
-  Wedding { team, shoot, plan }
 }
 
 test "an undo is blocked by a file with its temporary name, but not by those that it moves"
