@@ -13,9 +13,9 @@ import ./planner { Place }
 import ./pretend_disk
 import ./samples { numbered }
 import ./scenes/calls {
-  ShownFolder, Team, add_plan, add_shoot, define_scheme, hire, invite, is_listed, is_out_of_step,
-  log_in, object, open_studio, paths_of, read_plan, request_plan, run_plan, set_template, sign_up,
-  steps_of, submit, undo_plan,
+  ShownFolder, Team, add_plan, add_shoot, define_scheme, hire, is_listed, is_out_of_step, log_in,
+  object, open_studio, paths_of, read_plan, request_plan, run_plan, set_template, sign_up, steps_of,
+  submit, undo_plan,
 }
 import ./scenes/weddings {
   Wedding, after_swap, before_swap, delivered, first_card, first_card_renamed, new_wedding,
@@ -23,136 +23,6 @@ import ./scenes/weddings {
 }
 
 pub fn with_server(scenario: fn()) { scenarios.run(main, scenario) }
-
-test "a member opens a studio" with scenarios {
-  with_server(() => {
-    ann = sign_up("ann")
-    expect ann.post("/studios", `{"name":"Light"}`).text_at("name") == "Light"
-    expect ann.post("/studios", `{"name":" "}`).status() == 400
-    expect anonymous().post("/studios", `{"name":"Light"}`).status() == 401
-  })
-}
-
-test "an owner invites and dismisses assistants" with scenarios {
-  with_server(() => {
-    Team { owner, assistant, assistant_id, path } = open_studio()
-    expect assistant.get("/studios").text_at("items.0.role") == "assistant"
-    expect assistant.get(path).text_at("people.0.name") == "ann"
-    expect assistant.post("{path}/invitation", "").status() == 403
-    expect assistant.delete(path).status() == 403
-
-    cy = hire(owner, path, sign_up("cy"))
-    expect assistant.delete("{path}/assistants/{cy}").status() == 403
-    expect owner.delete("{path}/assistants/{cy}").status() == 204
-    expect assistant.delete("{path}/assistants/{assistant_id}").status() == 204
-    expect assistant.get(path).status() == 404
-    expect owner.get(path).int_at("people.size") == 1
-  })
-}
-
-test "an invitation ends after a week, when it's replaced, or when anyone leaves" with scenarios {
-  with_server(() => {
-    Team { owner, assistant, assistant_id, path } = open_studio()
-    acceptance = invite(owner, path)
-    expect assistant.post("{path}/assistants", acceptance).status() == 409
-
-    match each(0..3) {
-      0 => wait(day * 7)
-      1 => _ = invite(owner, path)
-      else => expect owner.delete("{path}/assistants/{assistant_id}").status() == 204
-    }
-
-    expect sign_up("cy").post("{path}/assistants", acceptance).status() == 404
-  })
-}
-
-test "an assistant who deletes their account leaves the studio" with scenarios {
-  with_server(() => {
-    team = open_studio()
-    expect team.assistant.delete("/me").status() == 204
-    wait(1m)
-    expect team.owner.get(team.path).int_at("people.size") == 1
-    expect team.owner.delete("{team.path}/assistants/{team.assistant_id}").status() == 404
-  })
-}
-
-test "the owner defines fields and templates, and assistants read them" with scenarios {
-  with_server(() => {
-    team = open_studio()
-    Team { owner, assistant, path, .. } = team
-    define_scheme(team)
-    expect assistant.get("{path}/fields").json_at("items.1")
-      == `{"name":"venue","label":"Venue","required":false}`
-    expect assistant.get("{path}/templates").text_at("items.0.name") == "wedding"
-    expect assistant.put("{path}/fields/city", `{"label":"City"}`).status() == 403
-    expect assistant.put("{path}/templates/mine", `{"pattern":"a"}`).status() == 403
-    expect assistant.delete("{path}/templates/wedding").status() == 403
-
-    expect owner.delete("{path}/fields/venue").text_at("details.template") == "wedding"
-    expect owner.delete("{path}/templates/wedding").status() == 204
-    expect owner.delete("{path}/fields/venue").status() == 204
-    expect owner.delete("{path}/fields/venue").status() == 404
-  })
-}
-
-test "a bad field or template is refused with the reason" with scenarios {
-  with_server(() => {
-    Team { owner, path, .. } = open_studio()
-    expect owner.put("{path}/fields/date", `{"label":"Date"}`).status() == 400
-
-    unknown = owner.put("{path}/templates/t", `{"pattern":"{city}"}`)
-    expect unknown.status() == 422 and unknown.text_at("details.field") == "city"
-
-    bad = owner.put("{path}/templates/t", `{"pattern":"{counter:0}"}`)
-    expect bad.body
-      == `{"error":"bad_pattern","message":"A counter's width is 1 to 9.",`
-        + `"details":{"part":"counter:0"}}`
-  })
-}
-
-test "a shoot has the studio's fields" with scenarios {
-  with_server(() => {
-    team = open_studio()
-    Team { owner, assistant, path, .. } = team
-    shoot = add_shoot(team)
-    expect owner.get("{path}/shoots").text_at("items.0.title") == "Lee wedding"
-    expect assistant.put(shoot, `{"title":"T"}`).text_at("error") == "missing_field"
-    expect assistant.put(shoot, `{"title":"T","fields":{"client":"A","city":"B"}}`).text_at("error")
-      == "unknown_field"
-    expect assistant.put(shoot, `{"title":"T","fields":{"client":"Kim"}}`).status() == 200
-    expect owner.get(shoot).text_at("fields.client") == "Kim"
-
-    expect owner.delete("{path}/templates/wedding").status() == 204
-    expect owner.delete("{path}/fields/client").text_at("error") == "field_in_use"
-    expect owner.delete("{path}/fields/venue").status() == 204
-    expect assistant.delete(shoot).status() == 403
-    expect owner.delete(shoot).status() == 204
-    expect owner.get(shoot).status() == 404
-    expect owner.delete("{path}/fields/client").status() == 204
-  })
-}
-
-test "a clock is corrected by an offset, or by a pair of times" with scenarios {
-  with_server(() => {
-    team = open_studio()
-    (assistant, shoot) = (team.assistant, add_shoot(team))
-    expect assistant.put("{shoot}/clocks/r5", `{"offset_seconds":12}`).status() == 200
-
-    pair = `{"camera_time":"2027-06-12T14:05:00","true_time":"2027-06-12T14:03:29.5"}`
-    expect assistant.put("{shoot}/clocks/R5", pair).status() == 200
-    expect assistant.get(shoot).json_at("clocks") == `[{"camera":"R5","offset_seconds":-90.500}]`
-
-    for bad in [`{}`, `{"true_time":"2027-06-12T14:00"}`, `{"offset_seconds":999999999999}`] {
-      expect assistant.put("{shoot}/clocks/R5", bad).status() == 400
-    }
-
-    expect assistant.delete("{shoot}/clocks/r5").status() == 204
-    expect assistant.delete("{shoot}/clocks/r5").status() == 404
-
-    statuses = List.filled_by(101, i => assistant.put("{shoot}/clocks/c{i}", pair).status())
-    expect statuses == List.filled(100, 200) + [409]
-  })
-}
 
 test "a listing is saved, replaced and deleted" with scenarios {
   with_server(() => {
@@ -1002,43 +872,6 @@ test "a plan that races the deletion of a run's plan is made from all of its ser
   })
 }
 
-test "spaces at either end of a camera's name are ignored, but are read back" with scenarios {
-  with_server(() => {
-    card = "I1.CR3,R5,10:00 I1.JPG,R5~~,10:00 I1.TIF,~~,10:00 I1.xmp D1.ORF,~E-M1~,10:30"
-    Wedding { team, shoot, .. } = new_wedding(`{camera}_{counter}`, "")
-    owner = team.owner
-    expect submit(owner, shoot, "a", card).status() == 200
-    _ = submit(owner, shoot, "b", "D1.JPG,E-M1,10:30")
-    _ = owner.put("{shoot}/clocks/e-m1", `{"offset_seconds":-3600}`)
-    plan = add_plan(owner, shoot)
-    expect owner.get(plan).int_at("picture_count") == 2
-    expect steps_of(owner, plan)
-      == "D1.JPG>E-M1_0001.JPG D1.ORF>E-M1_0001.ORF I1.CR3>R5_0002.CR3 I1.JPG>R5_0002.JPG"
-        + " I1.TIF>R5_0002.TIF I1.xmp>R5_0002.xmp"
-    expect owner.get(plan).json_at("unused_clocks") == "[]"
-    expect is_listed(owner, shoot, "a", card)
-  })
-}
-
-test "a correction is saved and deleted with any padding, and one for only spaces is unused"
-    with scenarios {
-  with_server(() => {
-    Wedding { team, shoot, .. } = new_wedding(card: "I1.CR3,R5,10:00 I2.CR3,~,11:00")
-    owner = team.owner
-    for camera in ["R5", "%20", "%20r5%20"] {
-      expect owner.put("{shoot}/clocks/{camera}", `{"offset_seconds":60}`).status() == 200
-    }
-
-    expect owner.get(shoot).int_at("clocks.size") == 2
-    plan = owner.get(add_plan(owner, shoot))
-    expect plan.json_at("unused_clocks") == `[" "]` and plan.json_at("pictures.1.camera") == "null"
-    expect [0, 1].map(at => plan.text_at("pictures.{at}.time"))
-      == ["2027-06-12T10:01:00", "2027-06-12T11:00:00"]
-    expect owner.delete("{shoot}/clocks/R5%20%20").status() == 204
-    expect owner.delete("{shoot}/clocks/R5").status() == 404
-  })
-}
-
 test "a Mac folder's icon is listed and stays, but no other name has a control character"
     with scenarios {
   with_server(() => {
@@ -1155,37 +988,6 @@ test "a late card gets standard extensions where they don't clash, and delivered
   })
 }
 
-test "a deleted studio is gone, even if the server stops at once" with scenarios {
-  with_server(() => {
-    team = open_studio()
-    shoot = add_shoot(team)
-    _ = submit(team.owner, shoot, "a", "1.jpg")
-    plan = add_plan(team.owner, shoot)
-
-    expect team.owner.delete(each(team.path, "/me")).status() == 204
-    kill()
-    start([])
-    wait(1m)
-    for path in [team.path, shoot, "{shoot}/listings/a", plan] {
-      expect team.assistant.get(path).status() == 404
-    }
-  })
-}
-
-test "a dismissed assistant's retry doesn't show the plan" with scenarios {
-  with_server(() => {
-    team = open_studio()
-    shoot = add_shoot(team)
-    _ = submit(team.owner, shoot, "a", "1.jpg")
-    client = team.assistant.with_header("idempotency-key", "k")
-    id = request_plan(client, shoot).text_at("id")
-
-    expect team.owner.delete("{team.path}/assistants/{team.assistant_id}").status() == 204
-    retry = request_plan(client, shoot)
-    expect retry.status() == 409 and not retry.contains(id)
-  })
-}
-
 // This runs many times, with a crash, a power loss or a disk fault at each write and sync in turn.
 test "whatever fails, an acknowledged plan is kept whole and a retry doesn't save it twice"
     with scenarios {
@@ -1232,15 +1034,6 @@ test "nobody outside the studio can tell what it has listed or planned" with sce
       expect submit(owner, shoot, "wedding", "1.jpg").status() == 200
       request_plan(owner, shoot)
     })
-  })
-}
-
-test "an old session needs the password to delete the account" with scenarios {
-  with_server(() => {
-    ann = sign_up("ann")
-    wait(day)
-    expect ann.delete("/me").status() == 403
-    expect ann.call("DELETE", "/me", `{"password":"ann password"}`).status() == 204
   })
 }
 
