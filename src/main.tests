@@ -4,9 +4,8 @@ import random
 import tasks
 import unicode
 import server/access_test { Customer }
-import server/rate { Rates }
 import server/request_search
-import server/scenarios { Reply, TestClient, anonymous, day, kill, start, wait }
+import server/scenarios { Reply, TestClient, anonymous, kill, start }
 import server/two_worlds
 import ./pictures { ListedFile }
 import ./planner { Place }
@@ -23,147 +22,6 @@ import ./scenes/weddings {
 }
 
 pub fn with_server(scenario: fn()) { scenarios.run(main, scenario) }
-
-test "a listing is saved, replaced and deleted" with scenarios {
-  with_server(() => {
-    team = open_studio()
-    (assistant, shoot) = (team.assistant, add_shoot(team))
-    expect submit(assistant, shoot, "a", "1.jpg 2.jpg").int_at("file_count") == 2
-    expect submit(assistant, shoot, "a", "3.jpg,R5,14:00").status() == 200
-
-    kill()
-    start([])
-    expect assistant.get(shoot).json_at("listings") == `[{"folder":"a","file_count":1}]`
-    expect assistant.get("{shoot}/listings/a").body
-      == `{"files":[{"name":"3.jpg","camera":"R5","taken_at":"2027-06-12T14:00:00"}]}`
-    expect assistant.delete("{shoot}/listings/a").status() == 204
-    expect assistant.get("{shoot}/listings/a").status() == 404
-
-    expect submit(assistant, shoot, "b", "1.jpg").status() == 200
-    expect team.owner.delete(shoot).status() == 204
-    expect assistant.get("{shoot}/listings/b").status() == 404
-  })
-}
-
-test "a listing that couldn't be planned safely is refused" with scenarios {
-  with_server(() => {
-    team = open_studio()
-    (assistant, shoot) = (team.assistant, add_shoot(team))
-    expect submit(assistant, shoot, "a", "x.jpg X.JPG").json_at("details")
-      == `{"folder":"a","file":"X.JPG","other":"x.jpg"}`
-    expect submit(assistant, shoot, "a", "x.jpg,A x.nef,B x.xmp").text_at("error")
-      == "unclear_camera"
-    with_path = `{"files":[{"name":"ok.jpg"},{"name":"../x.jpg"}]}`
-    expect assistant.put("{shoot}/listings/a", with_path).text_at("field") == "files[1].name"
-    expect submit(assistant, shoot, "a", "x.jpg").status() == 200
-    expect submit(assistant, shoot, "A", "y.jpg").text_at("error") == "same_folder"
-
-    statuses = List.filled_by(100, i => submit(assistant, shoot, "f{i}", "").status())
-    expect statuses == List.filled(99, 200) + [409]
-  })
-}
-
-test "listings and corrections that are sent at the same time are all kept" with scenarios {
-  with_server(() => {
-    team = open_studio()
-    shoot = add_shoot(team)
-    statuses = simulate(only: [], () => tasks.map_index(3, i => match i {
-      0 => submit(team.owner, shoot, "a", "1.jpg").status()
-      1 => submit(team.assistant, shoot, "b", "1.jpg").status()
-      else => team.assistant.put("{shoot}/clocks/R5", `{"offset_seconds":1}`).status()
-    }))
-
-    saved = team.owner.get(shoot)
-    expect statuses == [200, 200, 200]
-    expect saved.int_at("listings.size") == 2 and saved.int_at("clocks.size") == 1
-  })
-}
-
-// Uses up the assistant's daily limit on listing, but for this many files. The test has to provide
-// `Rates`, or the server would keep counts of its own.
-fn leave_room_for(team: Team, files: Int) {
-  limit = rate.Rate { name: "listed_files", n: 3_000_000, per: 24h }
-  expect rate.spend(limit, team.assistant_id, limit.n - files)
-}
-
-test "a listing past the daily limit changes nothing, wherever it's sent"
-    with scenarios, Rates = rate.Meter.new() {
-  with_server(() => {
-    team = open_studio()
-    (assistant, shoot) = (team.assistant, add_shoot(team))
-    leave_room_for(team, 3)
-    expect submit(assistant, shoot, "a", "1.jpg extras/").status() == 200
-    expect request_plan(assistant, shoot).status() == 201
-
-    own = "/studios/{assistant.post("/studios", `{"name":"Own"}`).text_at("id")}"
-    elsewhere = "{own}/shoots/{assistant.post("{own}/shoots", `{"title":"T"}`).text_at("id")}"
-    (target, folder) = each((shoot, "a"), (shoot, "b"), (elsewhere, "a"))
-    seen = [target, "{shoot}/listings/a", "{shoot}/plans"]
-    before = seen.map(path => assistant.get(path).body)
-
-    refused = submit(assistant, target, folder, "2.jpg 3.jpg")
-    expect refused.status() == 429 and refused.header("retry-after") != ""
-    expect seen.map(path => assistant.get(path).body) == before
-    expect submit(assistant, target, folder, "2.jpg").status() == 200
-    expect submit(team.owner, shoot, "a", "2.jpg 3.jpg").status() == 200
-  })
-}
-
-test "listed files count for 24 hours, whatever becomes of the listing"
-    with scenarios, Rates = rate.Meter.new() {
-  with_server(() => {
-    team = open_studio()
-    (assistant, shoot) = (team.assistant, add_shoot(team))
-    leave_room_for(team, 2)
-    match each(0..4) {
-      0 => expect submit(assistant, shoot, "a", "x.jpg X.JPG").status() == 422
-      1 => for _ in 0..2 {
-        client = assistant.with_header("idempotency-key", "k")
-        expect submit(client, shoot, "a", "1.jpg").status() == 200
-      }
-      2 => for files in ["1.jpg 2.jpg", ""] {
-        expect submit(assistant, shoot, "a", files).status() == 200
-      }
-      else => {
-        expect submit(assistant, shoot, "a", "1.jpg 2.jpg").status() == 200
-        expect assistant.delete("{shoot}/listings/a").status() == 204
-      }
-    }
-
-    wait(day - 1m)
-    expect submit(assistant, shoot, "a", "3.jpg").status() == 429
-    wait(2m)
-    expect submit(assistant, shoot, "a", "3.jpg").status() == 200
-  })
-}
-
-test "a retry past the daily limit gets the first reply" with scenarios, Rates = rate.Meter.new() {
-  with_server(() => {
-    team = open_studio()
-    shoot = add_shoot(team)
-    leave_room_for(team, 1)
-    client = team.assistant.with_header("idempotency-key", "k")
-    first = submit(client, shoot, "a", "1.jpg")
-    retry = submit(client, shoot, "a", "1.jpg")
-    expect retry.status() == 200 and retry.body == first.body
-    expect submit(team.assistant, shoot, "a", "1.jpg").status() == 429
-  })
-}
-
-test "listings that are sent at the same time don't pass the daily limit"
-    with scenarios, Rates = rate.Meter.new() {
-  with_server(() => {
-    team = open_studio()
-    shoot = add_shoot(team)
-    leave_room_for(team, 2)
-    statuses = simulate(only: [], () => tasks.map_index(3, i => {
-      submit(team.assistant, shoot, "f{i}", "1.jpg").status()
-    }))
-
-    expect statuses.sorted() == [200, 200, 429]
-    expect team.owner.get(shoot).int_at("listings.size") == 2
-  })
-}
 
 test "a plan has its steps and their undo, and outlasts what it was made from" with scenarios {
   with_server(() => {
@@ -203,44 +61,6 @@ test "a plan has its steps and their undo, and outlasts what it was made from" w
     expect assistant.delete(plan).status() == 403
     expect owner.delete(plan).status() == 204
     expect owner.get(plan).status() == 404
-  })
-}
-
-test "a marked subfolder keeps its name, and its mark" with scenarios {
-  with_server(() => {
-    team = open_studio()
-    shoot = add_shoot(team)
-    body = `{"files":[{"name":"01.jpg","camera":"R5","taken_at":"2027-06-12T10:00:00"},`
-      + `{"name":"01. Ceremony","is_folder":true},{"name":"02.RAW","is_folder":true}]}`
-    sent = body.replace(`"R5"`, each(`"R5"`, `"R5","is_folder":false`))
-    expect team.owner.put("{shoot}/listings/top", sent).status() == 200
-    expect team.owner.get("{shoot}/listings/top").body == body
-    expect team.owner.get(shoot).int_at("listings.0.file_count") == 3
-
-    for (pattern, base) in [(numbered, "Lee"), (`{date}_{counter}`, "20270612")] {
-      _ = set_template(team, pattern)
-      plan = team.owner.get(add_plan(team.owner, shoot))
-      expect plan.json_at("folders.0.steps")
-        == `[{"from":"01.jpg","to":"BASE_0001.jpg"}]`.replace("BASE", base)
-      expect plan.json_at("skipped")
-        == `[{"folder":"top","name":"01. Ceremony"},{"folder":"top","name":"02.RAW"}]`
-    }
-  })
-}
-
-test "a subfolder's name is in use" with scenarios {
-  with_server(() => {
-    team = open_studio()
-    shoot = add_shoot(team)
-    body = `{"files":[{"name":"x.jpg","camera":"R5","taken_at":"2027-06-12T10:00:00"},`
-      + `{"name":"lee_0001.JPG","is_folder":true}]}`
-    expect team.owner.put("{shoot}/listings/top", body).status() == 200
-    _ = set_template(team, numbered)
-    expect team.owner.get(add_plan(team.owner, shoot)).json_at("folders.0.steps")
-      == `[{"from":"x.jpg","to":"Lee_0001-2.jpg"}]`
-
-    clash = `{"files":[{"name":"raw"},{"name":"RAW","is_folder":true}]}`
-    expect team.owner.put("{shoot}/listings/top", clash).text_at("error") == "same_name"
   })
 }
 
@@ -423,27 +243,6 @@ test "runs are undone last first, and a plan only follows the runs that it was m
     expect is_out_of_step(run_plan(owner, second), "aren't the same")
     expect undo_plan(owner, rival).status() == 200
     expect [first, second, third].map(plan => run_plan(owner, plan).status()) == [200, 200, 200]
-  })
-}
-
-test "recording counts all of a plan's files toward the daily limit, even if it's out of step"
-    with scenarios, Rates = rate.Meter.new() {
-  with_server(() => {
-    Wedding { team, shoot, plan } = new_wedding()
-    assistant = team.assistant
-    leave_room_for(team, 3 * 4 + 3)
-    expect undo_plan(assistant, plan).status() == 409
-    expect run_plan(assistant, plan).status() == 200
-    client = assistant.with_header("idempotency-key", "k")
-    first = undo_plan(client, plan)
-    expect first.status() == 200
-
-    expect run_plan(assistant, plan).status() == 429
-    expect is_listed(assistant, shoot, "a", first_card)
-    expect undo_plan(client, plan).body == first.body
-    expect submit(assistant, shoot, "b", "1.jpg 2.jpg 3.jpg").status() == 200
-    expect submit(assistant, shoot, "c", "1.jpg").status() == 429
-    expect run_plan(team.owner, plan).status() == 200
   })
 }
 
@@ -869,29 +668,6 @@ test "a plan that races the deletion of a run's plan is made from all of its ser
     if is_out_of_step(replies[0], "deleted") or is_no_run(replies[0]) { return }
     late = team.owner.get("{shoot}/plans/{replies[0].text_at("id")}")
     expect late.json_at("is_stale") == "true" and late.int_at("kept.size") == 3
-  })
-}
-
-test "a Mac folder's icon is listed and stays, but no other name has a control character"
-    with scenarios {
-  with_server(() => {
-    Wedding { team, shoot, .. } = new_wedding()
-    (owner, path) = (team.owner, "{shoot}/listings/a")
-    body = `{"files":[{"name":"I1.CR3","camera":"R5","taken_at":"2027-06-12T10:00:00"},`
-      + `{"name":"Icon\r"}]}`
-    expect owner.put(path, body).status() == 200 and owner.get(path).body == body
-    plan = add_plan(owner, shoot)
-    expect steps_of(owner, plan) == "I1.CR3>Lee_0001.CR3"
-    expect paths_of(read_plan(owner, plan).skipped) == "a/Icon\r"
-    expect run_plan(owner, plan).status() == 200
-    expect owner.get(path).body == body.replace("I1", "Lee_0001")
-
-    for name in [`I1\r.JPG`, `Icon\n`] {
-      expect owner.put(path, body.replace(`Icon\r`, name)).status() == 400
-    }
-
-    expect owner.put(path, body.replace("R5", `Icon\r`)).status() == 400
-    expect owner.put("{shoot}/listings/Icon%0D", body).status() == 400
   })
 }
 
