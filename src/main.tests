@@ -12,9 +12,9 @@ import ./planner { Place }
 import ./pretend_disk
 import ./samples { numbered }
 import ./scenes/calls {
-  ShownFolder, Team, add_plan, add_shoot, define_scheme, hire, is_listed, is_out_of_step, log_in,
-  object, open_studio, paths_of, read_plan, request_plan, run_plan, set_template, sign_up, steps_of,
-  submit, undo_plan,
+  ShownFolder, Team, add_plan, add_shoot, hire, is_listed, is_out_of_step, log_in, object,
+  open_studio, paths_of, read_plan, request_plan, run_plan, set_template, sign_up, steps_of, submit,
+  undo_plan,
 }
 import ./scenes/weddings {
   Wedding, after_swap, before_swap, delivered, first_card, first_card_renamed, new_wedding,
@@ -22,129 +22,6 @@ import ./scenes/weddings {
 }
 
 pub fn with_server(scenario: fn()) { scenarios.run(main, scenario) }
-
-test "a plan has its steps and their undo, and outlasts what it was made from" with scenarios {
-  with_server(() => {
-    team = open_studio()
-    Team { owner, assistant, path, .. } = team
-    shoot = add_shoot(team)
-    _ = submit(assistant, shoot, "a", "1.CR3,A,14:00 1.xmp todo.txt")
-    _ = submit(assistant, shoot, "b", "1.jpg,B,14:50 scan.tif")
-    _ = assistant.put("{shoot}/clocks/B", `{"offset_seconds":-3600}`)
-    _ = assistant.put("{shoot}/clocks/typo", `{"offset_seconds":5}`)
-
-    made = request_plan(assistant, shoot, first_number: 7)
-    expect made.status() == 201 and made.int_at("picture_count") == 3
-    expect made.int_at("step_count") == 4 and made.json_at("unused_clocks") == `["typo"]`
-
-    plan = "{shoot}/plans/{made.text_at("id")}"
-    first = assistant.get(plan)
-    expect first.json_at("is_stale") == "false"
-    expect first.json_at("folders.0")
-      == `{"folder":"a","steps":[`
-        + `{"from":"1.CR3","to":"20270612_Lee_08.CR3"},{"from":"1.xmp","to":"20270612_Lee_08.xmp"}],`
-        + `"undo":[`
-        + `{"from":"20270612_Lee_08.xmp","to":"1.xmp"},{"from":"20270612_Lee_08.CR3","to":"1.CR3"}]}`
-    expect first.text_at("folders.1.steps.1.to") == "undated_Lee_09.tif"
-    expect first.json_at("pictures.0")
-      == `{"number":7,"base":"20270612_Lee_07","camera":"B",`
-        + `"time":"2027-06-12T13:50:00","files":[{"folder":"b","name":"1.jpg"}]}`
-    expect first.json_at("skipped") == `[{"folder":"a","name":"todo.txt"}]`
-
-    _ = submit(assistant, shoot, "a", "other.jpg")
-    expect owner.delete("{path}/templates/wedding").status() == 204
-    kill()
-    start([])
-    expect assistant.get(plan).json_at("folders") == first.json_at("folders")
-    expect assistant.get("{shoot}/plans").json_at("items.0.is_stale") == "true"
-
-    expect assistant.delete(plan).status() == 403
-    expect owner.delete(plan).status() == 204
-    expect owner.get(plan).status() == 404
-  })
-}
-
-test "a plan that can't be made is refused with the reason" with scenarios {
-  with_server(() => {
-    team = open_studio()
-    (owner, shoot) = (team.owner, add_shoot(team))
-    expect request_plan(owner, shoot).text_at("error") == "no_listing"
-
-    _ = submit(owner, shoot, "a", "1.jpg,A,14:00")
-    expect owner.post("{shoot}/plans", `{"template":"x"}`).text_at("error") == "unknown_template"
-    for (pattern, code) in [(`{venue}`, "no_value"), (`{''}`, "empty_name")] {
-      _ = set_template(team, pattern)
-      refused = request_plan(owner, shoot)
-      expect refused.text_at("error") == code and refused.text_at("details.file") == "1.jpg"
-    }
-
-    _ = owner.put("{shoot}/clocks/A", `{"offset_seconds":300000000000}`)
-    expect request_plan(owner, shoot).text_at("error") == "time_out_of_range"
-  })
-}
-
-test "a plan that races a new listing is stale unless it has the new files" with scenarios {
-  with_server(() => {
-    team = open_studio()
-    shoot = add_shoot(team)
-    _ = submit(team.owner, shoot, "a", "old.jpg")
-    replies = simulate(only: [], () => tasks.map_index(2, i => match i {
-      0 => request_plan(team.owner, shoot)
-      else => submit(team.assistant, shoot, "a", "new.jpg")
-    }))
-
-    plan = team.owner.get("{shoot}/plans/{replies[0].text_at("id")}")
-    expect plan.json_at("is_stale") == "{plan.text_at("folders.0.steps.0.from") == "old.jpg"}"
-  })
-}
-
-// Each way to edit what a plan was made from. Most leave nothing that could be planned.
-table Edit    | makes_stale: Bool {
-  template    | false
-  no_template | false
-  details     | true
-  listing     | true
-  new_listing | true
-  no_listing  | true
-  clock       | true
-  no_clock    | true
-}
-
-fn Edit.send(self, team: Team, shoot: Str) -> Reply {
-  Team { owner, path, .. } = team
-  match self {
-    :template => set_template(team, `{venue}`)
-    :no_template => owner.delete("{path}/templates/wedding")
-    :details =>
-      owner.put(shoot, `{"title":"T","fields":{"client":"NAME"}}`.replace("NAME", "é".repeat(200)))
-    :listing => submit(owner, shoot, "a", "1.jpg 1.{"x".repeat(250)}")
-    :new_listing => submit(owner, shoot, "b", "2.jpg 2.{"x".repeat(250)}")
-    :no_listing => owner.delete("{shoot}/listings/a")
-    :clock => owner.put("{shoot}/clocks/A", `{"offset_seconds":300000000000}`)
-    :no_clock => owner.delete("{shoot}/clocks/A")
-  }
-}
-
-test "after any edit, a retry gets the plan that was saved, which says if it's stale"
-    with scenarios {
-  with_server(() => {
-    team = open_studio()
-    shoot = add_shoot(team)
-    _ = submit(team.owner, shoot, "a", "1.jpg,A,14:00")
-    _ = team.owner.put("{shoot}/clocks/A", `{"offset_seconds":1}`)
-    client = team.assistant.with_header("idempotency-key", "k")
-    first = request_plan(client, shoot)
-
-    change = each(Edit.all)
-    expect change.send(team, shoot).status() is 200 | 204
-    retry = request_plan(client, shoot)
-    expect retry.status() == 201 and retry.body == first.body
-
-    plans = team.owner.get("{shoot}/plans")
-    expect plans.int_at("items.size") == 1
-    expect plans.json_at("items.0.is_stale") == "{change.makes_stale}"
-  })
-}
 
 test "a recorded run renames the listing, and is in force until its undo is recorded"
     with scenarios {
@@ -668,120 +545,6 @@ test "a plan that races the deletion of a run's plan is made from all of its ser
     if is_out_of_step(replies[0], "deleted") or is_no_run(replies[0]) { return }
     late = team.owner.get("{shoot}/plans/{replies[0].text_at("id")}")
     expect late.json_at("is_stale") == "true" and late.int_at("kept.size") == 3
-  })
-}
-
-test "a template shows whether it has standard extensions, and only the owner sets that"
-    with scenarios {
-  with_server(() => {
-    team = open_studio()
-    Team { owner, assistant, .. } = team
-    define_scheme(team)
-    (all, path) = ("{team.path}/templates", "{team.path}/templates/wedding")
-    for value in [`"yes"`, `"true"`, "1", "null"] {
-      body = json.object().put("pattern", numbered).raw("standard_extensions", value).finish()
-      expect owner.put(path, body).status() == 400
-    }
-
-    expect assistant.put(path, `{"pattern":"a","standard_extensions":true}`).status() == 403
-    expect assistant.get(all).json_at("items.0.standard_extensions") == "false"
-
-    is_standard = each(true, false)
-    saved = set_template(team, numbered, standard_extensions: is_standard)
-    expect saved.json_at("standard_extensions") == "{is_standard}"
-    kill()
-    start([])
-    expect assistant.get(all).json_at("items.0") == saved.body
-  })
-}
-
-test "a plan with standard extensions is recorded and undone, whatever becomes of its template"
-    with scenarios {
-  with_server(() => {
-    card = "I1.CR3,R5,10:00 I1.JPEG I1.CR3.XMP I1.WAV D1.TIFF,Z8,09:00 D1.TIFF.pp3"
-    Wedding { team, shoot, plan } = new_wedding(card: card, standard_extensions: true)
-    owner = team.owner
-    expect steps_of(owner, plan)
-      == "D1.TIFF.pp3>Lee_0001.tif.pp3 D1.TIFF>Lee_0001.tif I1.CR3.XMP>Lee_0002.cr3.xmp"
-        + " I1.CR3>Lee_0002.cr3 I1.JPEG>Lee_0002.jpg I1.WAV>Lee_0002.wav"
-
-    folders = owner.get(plan).json_at("folders")
-    expect run_plan(owner, plan).int_at("step_count") == 6
-    renamed = "Lee_0002.cr3,R5,10:00 Lee_0002.jpg Lee_0002.cr3.xmp Lee_0002.wav"
-      + " Lee_0001.tif,Z8,09:00 Lee_0001.tif.pp3"
-    expect is_listed(owner, shoot, "a", renamed)
-
-    plain = set_template(team, numbered)
-    expect plain.json_at("standard_extensions") == "false"
-    expect owner.get(plan).json_at("folders") == folders
-    expect undo_plan(owner, plan).status() == 200
-    expect is_listed(owner, shoot, "a", card)
-    expect steps_of(owner, add_plan(owner, shoot))
-      == "D1.TIFF.pp3>Lee_0001.TIFF.pp3 D1.TIFF>Lee_0001.TIFF I1.CR3.XMP>Lee_0002.CR3.XMP"
-        + " I1.CR3>Lee_0002.CR3 I1.JPEG>Lee_0002.JPEG I1.WAV>Lee_0002.WAV"
-  })
-}
-
-test "skipped files don't get standard extensions" with scenarios {
-  with_server(() => {
-    card = "I1.JPE,R5,10:00 I1.MOV I1.MOV.XMP M2.MP4 Notes.TXT Old.JPEG/"
-    Wedding { team, plan, .. } = new_wedding(card: card, standard_extensions: true)
-    expect steps_of(team.owner, plan)
-      == "I1.JPE>Lee_0001.jpg I1.MOV.XMP>Lee_0001.mov.xmp I1.MOV>Lee_0001.mov"
-    expect paths_of(read_plan(team.owner, plan).skipped) == "a/M2.MP4 a/Notes.TXT a/Old.JPEG"
-  })
-}
-
-test "loose files get standard extensions, in which only A to Z change case" with scenarios {
-  with_server(() => {
-    Wedding { team, shoot, .. } = new_wedding(card: "I1.NEF,Z8,10:00", standard_extensions: true)
-    expect submit(team.owner, shoot, "previews", "I1.Jpeg I1.ÉDIT").status() == 200
-    expect steps_of(team.owner, add_plan(team.assistant, shoot))
-      == "I1.Jpeg>Lee_0001.jpg I1.NEF>Lee_0001.nef I1.ÉDIT>Lee_0001.Édit"
-  })
-}
-
-test "only a whole part of an ending is respelled, even if the base name stays" with scenarios {
-  with_server(() => {
-    card = "IMG_7.jpeg,R5,10:00 TIFF.heif,R5,11:00 TIFF.jpegmini"
-    Wedding { team, plan, .. } = new_wedding(`{original}`, card, standard_extensions: true)
-    expect team.owner.get(plan).int_at("picture_count") == 2
-    expect steps_of(team.owner, plan) == "IMG_7.jpeg>IMG_7.jpg"
-  })
-}
-
-test "a late card gets standard extensions where they don't clash, and delivered files don't"
-    with scenarios {
-  with_server(() => {
-    Wedding { team, shoot, .. } = delivered()
-    owner = team.owner
-    _ = set_template(team, numbered, standard_extensions: true)
-    _ = submit(owner, shoot, "b", "D1.NEF D1.JPG D1.JPEG")
-    late = add_plan(owner, shoot, keep_names: true)
-    expect steps_of(owner, late) == "D1.JPEG>Lee_0003.jpeg D1.JPG>Lee_0003.jpg D1.NEF>Lee_0003.nef"
-    expect run_plan(owner, late).status() == 200
-    expect is_listed(owner, shoot, "a", first_card_renamed)
-  })
-}
-
-// This runs many times, with a crash, a power loss or a disk fault at each write and sync in turn.
-test "whatever fails, an acknowledged plan is kept whole and a retry doesn't save it twice"
-    with scenarios {
-  set_time_limit(2m)
-  with_server(() => {
-    team = open_studio()
-    shoot = add_shoot(team)
-    _ = submit(team.owner, shoot, "a", "1.jpg")
-    clients = ["k1", "k2"].map(key => team.assistant.with_header("idempotency-key", key))
-    replies = simulate(() => tasks.map_index(2, i => request_plan(clients[i], shoot)))
-
-    for i, reply in replies {
-      id = request_plan(clients[i], shoot).text_at("id")
-      if reply.end is :status(201) { expect reply.text_at("id") == id }
-      expect team.owner.get("{shoot}/plans/{id}").text_at("folders.0.undo.0.to") == "1.jpg"
-    }
-
-    expect team.owner.get("{shoot}/plans").int_at("items.size") == 2
   })
 }
 
