@@ -6,7 +6,9 @@ import server/scenarios { TestClient }
 import ../main { with_server }
 import ../planner { Place }
 import ../pretend_disk
-import ./calls { ShownFolder, add_plan, paths_of, read_plan, run_plan, submit, undo_plan }
+import ./calls {
+  ShownFolder, add_plan, paths_of, read_plan, run_plan, set_template, submit, undo_plan,
+}
 import ./weddings {
   Wedding, after_swap, delivered, first_card_renamed, new_wedding, swapped_wedding,
 }
@@ -73,6 +75,22 @@ test "an undo is blocked in a folder that's been listed again under another spel
     _ = team.owner.delete("{shoot}/listings/a")
     _ = submit(team.owner, shoot, "A", "{first_card_renamed} I2.CR3")
     expect undo_blockers(team.owner, plan) == "A/I2.CR3"
+  })
+}
+
+test "an undo is blocked by what a later run left, until that run is undone" with scenarios {
+  with_server(() => {
+    Wedding { team, shoot, plan: first } = new_wedding(card: "I1.CR3,R5,10:00")
+    owner = team.owner
+    expect run_plan(owner, first).status() == 200
+    _ = set_template(team, "I1")
+    second = add_plan(owner, shoot)
+    expect run_plan(owner, second).status() == 200
+    expect undo_blockers(owner, first) == "a/I1.CR3" and undo_blockers(owner, second) == ""
+
+    expect undo_plan(owner, second).status() == 200
+    expect undo_blockers(owner, first) == ""
+    expect owner.get(second).json_at("undo_blocked_by") == "null"
   })
 }
 

@@ -1,7 +1,8 @@
 // Clock corrections, and the names of cameras.
+import json
 import server/scenarios
 import ../main { with_server }
-import ./calls { add_plan, add_shoot, is_listed, open_studio, steps_of, submit }
+import ./calls { add_plan, add_shoot, is_listed, open_studio, request_plan, steps_of, submit }
 import ./weddings { Wedding, new_wedding }
 
 test "a clock is corrected by an offset, or by a pair of times" with scenarios {
@@ -26,6 +27,22 @@ test "a clock is corrected by an offset, or by a pair of times" with scenarios {
   })
 }
 
+test "corrections stay in the order that their cameras were first corrected" with scenarios {
+  with_server(() => {
+    Wedding { team, shoot, .. } = new_wedding(card: "I1.CR3,R5,10:00")
+    owner = team.owner
+    for at, camera in ["R5", "Z8", "X1", "z8"] {
+      _ = owner.put("{shoot}/clocks/{camera}", json.object().put("offset_seconds", at + 1).finish())
+    }
+
+    others = `{"camera":"z8","offset_seconds":4.000},{"camera":"X1","offset_seconds":3.000}]`
+    expect owner.get(shoot).json_at("clocks") == `[{"camera":"R5","offset_seconds":1.000},` + others
+    expect owner.delete("{shoot}/clocks/R5").status() == 204
+    expect owner.get(shoot).json_at("clocks") == "[" + others
+    expect request_plan(owner, shoot).json_at("unused_clocks") == `["z8","X1"]`
+  })
+}
+
 test "spaces at either end of a camera's name are ignored, but are read back" with scenarios {
   with_server(() => {
     card = "I1.CR3,R5,10:00 I1.JPG,R5~~,10:00 I1.TIF,~~,10:00 I1.xmp D1.ORF,~E-M1~,10:30"
@@ -41,6 +58,19 @@ test "spaces at either end of a camera's name are ignored, but are read back" wi
         + " I1.TIF>R5_0002.TIF I1.xmp>R5_0002.xmp"
     expect owner.get(plan).json_at("unused_clocks") == "[]"
     expect is_listed(owner, shoot, "a", card)
+  })
+}
+
+test "only plain spaces are padding, and they count toward a camera's 100 bytes" with scenarios {
+  with_server(() => {
+    Wedding { team, shoot, plan } = new_wedding(card: "I1.CR3,R5,10:00 I1.JPG,R5\u{a0},10:00")
+    owner = team.owner
+    expect steps_of(owner, plan) == "I1.CR3>Lee_0001.CR3 I1.JPG>Lee_0002.JPG"
+    for (padding, status) in [(" ", 200), ("  ", 400)] {
+      file = json.object().put("name", "I1.CR3").put("camera", "c".repeat(99) + padding)
+      body = json.object().put("files", [file.finish_raw()]).finish()
+      expect owner.put("{shoot}/listings/a", body).status() == status
+    }
   })
 }
 
@@ -60,5 +90,18 @@ test "a correction is saved and deleted with any padding, and one for only space
       == ["2027-06-12T10:01:00", "2027-06-12T11:00:00"]
     expect owner.delete("{shoot}/clocks/R5%20%20").status() == 204
     expect owner.delete("{shoot}/clocks/R5").status() == 404
+  })
+}
+
+test "corrections for only spaces replace each other, and count once toward the limit"
+    with scenarios {
+  with_server(() => {
+    team = open_studio()
+    (owner, shoot) = (team.owner, add_shoot(team))
+    cameras = List.filled_by(99, i => Text("c{i}")) + ["%20", "%20%20", "c99"]
+    statuses = cameras.map(it => owner.put("{shoot}/clocks/{it}", `{"offset_seconds":1}`).status())
+    expect statuses == List.filled(101, 200) + [409]
+    expect owner.get(shoot).int_at("clocks.size") == 100
+    expect owner.delete("{shoot}/clocks/%20%20%20").status() == 204
   })
 }

@@ -63,6 +63,19 @@ test "listings and corrections that are sent at the same time are all kept" with
   })
 }
 
+test "a file that's listed with only a date was taken at midnight" with scenarios {
+  with_server(() => {
+    Wedding { team, shoot, .. } = new_wedding(`{counter}_{time}`)
+    (owner, path) = (team.owner, "{shoot}/listings/a")
+    body = `{"files":[{"name":"I1.CR3","camera":"R5","taken_at":"2027-06-12T10:00:00"},`
+      + `{"name":"I2.CR3","camera":"R5","taken_at":"2027-06-12"}]}`
+    expect owner.put(path, body).status() == 200
+    expect owner.get(path).text_at("files.1.taken_at") == "2027-06-12T00:00:00"
+    expect steps_of(owner, add_plan(owner, shoot))
+      == "I1.CR3>0002_100000.CR3 I2.CR3>0001_000000.CR3"
+  })
+}
+
 test "a marked subfolder keeps its name, and its mark" with scenarios {
   with_server(() => {
     team = open_studio()

@@ -2,7 +2,10 @@
 import tasks
 import server/scenarios { Reply, kill, start }
 import ../main { with_server }
-import ./calls { Team, add_shoot, open_studio, request_plan, set_template, submit }
+import ./calls {
+  Team, add_plan, add_shoot, open_studio, read_plan, request_plan, set_template, submit,
+}
+import ./weddings { Wedding, new_wedding }
 
 // Each way to edit what a plan was made from. Most leave nothing that could be planned.
 table Edit    | makes_stale: Bool {
@@ -69,6 +72,31 @@ test "a plan has its steps and their undo, and outlasts what it was made from" w
     expect assistant.delete(plan).status() == 403
     expect owner.delete(plan).status() == 204
     expect owner.get(plan).status() == 404
+  })
+}
+
+test "a plan's folders, and its last ties, go by the bytes of the folders' names" with scenarios {
+  with_server(() => {
+    Wedding { team, shoot, .. } = new_wedding(card: "01.jpg")
+    _ = submit(team.owner, shoot, "B", "01.jpg")
+    folders = read_plan(team.owner, add_plan(team.owner, shoot)).folders
+    expect folders.map(it => "{it.folder}/{it.steps[0].to}") == ["B/Lee_0001.jpg", "a/Lee_0002.jpg"]
+  })
+}
+
+test "plans are listed newest first, up to 200 at a time" with scenarios {
+  with_server(() => {
+    Wedding { team, shoot, plan: first } = new_wedding()
+    (owner, path) = (team.owner, "{shoot}/plans")
+    (second, third) = (add_plan(owner, shoot), add_plan(owner, shoot))
+    page = owner.get("{path}?limit=2")
+    expect page.int_at("items.size") == 2
+    expect [0, 1].map(at => "{path}/{page.text_at("items.{at}.id")}") == [third, second]
+
+    rest = owner.get("{path}?limit=2&from={page.text_at("next")}")
+    expect rest.int_at("items.size") == 1 and "{path}/{rest.text_at("items.0.id")}" == first
+    expect rest.json_at("next") == "null"
+    expect [200, 0, 201].map(limit => owner.get("{path}?limit={limit}").status()) == [200, 400, 400]
   })
 }
 

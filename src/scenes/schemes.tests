@@ -1,7 +1,8 @@
 // A studio's fields and templates, and its shoots' values for those fields.
 import server/scenarios
 import ../main { with_server }
-import ./calls { Team, add_shoot, define_scheme, open_studio }
+import ./calls { Team, add_plan, add_shoot, define_scheme, open_studio, steps_of }
+import ./weddings { Wedding, new_wedding }
 
 test "the owner defines fields and templates, and assistants read them" with scenarios {
   with_server(() => {
@@ -56,5 +57,18 @@ test "a shoot has the studio's fields" with scenarios {
     expect owner.delete(shoot).status() == 204
     expect owner.get(shoot).status() == 404
     expect owner.delete("{path}/fields/client").status() == 204
+  })
+}
+
+test "a field that becomes required is only missed when the shoot is saved again" with scenarios {
+  with_server(() => {
+    Wedding { team, shoot, .. } = new_wedding(`{venue|client}_{counter}`, "I1.CR3,R5,10:00")
+    Team { owner, path, .. } = team
+    expect owner.put("{path}/fields/venue", `{"label":"Venue","required":true}`).status() == 200
+    expect steps_of(owner, add_plan(owner, shoot)) == "I1.CR3>Lee_0001.CR3"
+
+    refused = owner.put(shoot, `{"title":"T","fields":{"client":"Lee"}}`)
+    expect refused.status() == 422 and refused.text_at("error") == "missing_field"
+    expect refused.text_at("details.field") == "venue"
   })
 }
