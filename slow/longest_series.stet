@@ -2,12 +2,9 @@
 // camera for each. It takes a few minutes. Run it as the scripts in test/ are run, in an empty
 // folder with PROGRAM, PORT and URL set.
 import exec
-import json { Json }
+import json
 import web
-import ../test/support/studio { File, Files, join, max_files, new_shoot, start }
-
-data Picture is Json { number: Int, base: Text }
-data Plan is Json { pictures: List<Picture> }
+import ../test/support/studio { File, Files, Picture, join, max_files, new_shoot, start }
 
 fn main() {
   server = start([exec.EnvVar { name: "STET_MEMORY", value: "1G" }])
@@ -26,7 +23,7 @@ fn main() {
     shoot.record(id, "run")
 
     number = (run + 1) * max_files
-    last = json.decode<Plan>(shoot.call("GET", "plans", id)).pictures.last()
+    last = shoot.plan(id).pictures.last()
     if last != some(Picture { number, base: "{wanted}-{number}" }) {
       panic("a plan didn't carry on")
     }

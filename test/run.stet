@@ -2,24 +2,13 @@
 // program's path in PROGRAM, a free port in PORT, and its address in URL.
 import exec
 import io
-import json { Json }
+import json
 import unix
 import web
-import ./support/studio { File, Files, Shoot, join, max_files, new_shoot, start }
-
-data Step is Json { from: Text, to: Text }
-data Folder is Json { folder: Text, steps: List<Step>, undo: List<Step> }
-
-data Plan is Json {
-  folders: List<Folder>,
-  kept: List<json.RawJson>,
-  undo_blocked_by: List<json.RawJson>?,
-}
+import ./support/studio { File, Files, Shoot, Step, join, max_files, new_shoot, start }
 
 const cameras: [Str; 3] = ["a", "b", "c"]
 const pictures_per_camera = 1_000
-
-fn plan_of(shoot: Shoot, id: Str) -> Plan { json.decode<Plan>(shoot.call("GET", "plans", id)) }
 
 fn clock_at(second: Int) -> Text {
   parts = [second / 3600, second / 60 % 60, second % 60].map(part => part.zero_pad(2))
@@ -79,7 +68,7 @@ fn rename_wedding(shoot: Shoot) -> List<Text> {
     submit_cards(shoot)
     _ = shoot.call("PUT", "clocks", "b", json.object().put("offset_seconds", offset).finish())
     id = shoot.make_plan()
-    for folder in plan_of(shoot, id).folders { run_steps(folder.folder, folder.steps) }
+    for folder in shoot.plan(id).folders { run_steps(folder.folder, folder.steps) }
     record(shoot, id, "run")
     for ending in ["CR3", "JPG", "CR3.xmp"] {
       expect_file("b", "20270612_{first_of_b}.{ending}", "IMG_0000.{ending}")
@@ -93,8 +82,8 @@ fn rename_wedding(shoot: Shoot) -> List<Text> {
 
 fn undo_wedding(shoot: Shoot, plan_ids: [Text]) {
   for id in reverse plan_ids {
-    if plan_of(shoot, id).undo_blocked_by?.size != 0 { panic("a safe undo is blocked") }
-    for folder in plan_of(shoot, id).folders { run_steps(folder.folder, folder.undo) }
+    if shoot.plan(id).undo_blocked_by?.size != 0 { panic("a safe undo is blocked") }
+    for folder in shoot.plan(id).folders { run_steps(folder.folder, folder.undo) }
     record(shoot, id, "undo")
   }
 
@@ -118,18 +107,16 @@ fn plan_largest_shoot(api: web.Client) {
   (folder, listing) = ("f".repeat(100), json.encode(Files { files }))
   _ = shoot.call("PUT", "listings", folder, listing)
   id = shoot.make_plan()
-  if plan_of(shoot, id).folders[0].undo.size != 2 * max_files { panic("the largest plan is wrong") }
+  if shoot.plan(id).folders[0].undo.size != 2 * max_files { panic("the largest plan is wrong") }
 
   shoot.record(id, "run")
-  later = plan_of(shoot, shoot.make_plan(keep_names: true))
+  later = shoot.plan(shoot.make_plan(keep_names: true))
   if later.kept.size != max_files { panic("the largest plan's names weren't kept") }
 
   // Every old name comes back.
   left = shoot.call("GET", "listings", folder).into_text() else panic("a listing isn't text")
   _ = shoot.call("PUT", "listings", folder, listing)
-  if plan_of(shoot, id).undo_blocked_by?.size != max_files {
-    panic("an undo's blockers are missed")
-  }
+  if shoot.plan(id).undo_blocked_by?.size != max_files { panic("an undo's blockers are missed") }
 
   _ = shoot.call("PUT", "listings", folder, left)
   shoot.record(id, "undo")
@@ -157,9 +144,7 @@ fn trade_largest_shoot(api: web.Client) {
   (folder, listing) = ("f".repeat(100), json.encode(Files { files }))
   _ = shoot.call("PUT", "listings", folder, listing)
   id = shoot.make_plan()
-  if plan_of(shoot, id).folders[0].steps.size != max_files + 1 {
-    panic("the largest ring is wrong")
-  }
+  if shoot.plan(id).folders[0].steps.size != max_files + 1 { panic("the largest ring is wrong") }
 
   for what in ["run", "undo"] { shoot.record(id, what) }
   if shoot.call("GET", "listings", folder) != listing.bytes { panic("the undo changed a listing") }

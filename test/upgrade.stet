@@ -4,9 +4,9 @@
 // that recorded by names alone and told padded cameras apart, and has three shoots.
 import exec
 import io
-import json { Json }
+import json
 import web
-import ./support/studio { Shoot, log_in, start }
+import ./support/studio { Plan, Shoot, log_in, start }
 
 const old_release = embed "old_release/data/"
 const before_runs = embed "before_runs/data/"
@@ -26,12 +26,12 @@ const listings: List<(Text, Text)> = [
   ),
 ]
 
-data Step is Json { from: Text, to: Text }
-data Folder is Json { folder: Text, steps: List<Step> }
-data Plan is Json { picture_count: Int, folders: List<Folder>, skipped: List<json.RawJson> }
-
 fn first_id(api: web.Client, path: Url) -> Text {
   json.parse(api.request(path, web.Request {}).body).at("items").item(0).at("id").text()
+}
+
+fn newest_plan(shoot: Shoot) -> Text {
+  first_id(shoot.api, "/studios/{shoot.studio}/shoots/{shoot.id}/plans")
 }
 
 fn check_new_plan(plan: Plan) {
@@ -44,8 +44,8 @@ fn check_new_plan(plan: Plan) {
   }
 }
 
-// Runs `check` on the newest shoot in this data, and the id of its one plan.
-fn with_old_data<E>(folder: Literal, files: [(Str, [u8])], check: fn(Shoot, Str) fails E) {
+// Runs `check` on the newest shoot in this data.
+fn with_old_data<E>(folder: Literal, files: [(Str, [u8])], check: fn(Shoot) fails E) {
   io.make_folders("{folder}")
   for (name, bytes) in files { io.save("{folder}/{name}", bytes) }
 
@@ -53,8 +53,7 @@ fn with_old_data<E>(folder: Literal, files: [(Str, [u8])], check: fn(Shoot, Str)
   api = log_in("ann")
   studio = first_id(api, "/studios")
   id = first_id(api, "/studios/{studio}/shoots")
-  plan = first_id(api, "/studios/{studio}/shoots/{id}/plans")
-  check(Shoot { api, studio, id }, plan)
+  check(Shoot { api, studio, id })
   _ = exec.stop(server, :kill, 0s)
 }
 
@@ -65,16 +64,18 @@ fn check_old_plan(shoot: Shoot, plan: Str, sent: [u8]) {
   if shoot.call("GET", "plans", plan) != expected { panic("a saved plan has changed") }
 }
 
-fn check_loose_files(shoot: Shoot, plan: Str) {
+fn check_loose_files(shoot: Shoot) {
+  plan = newest_plan(shoot)
   for (folder, body) in listings {
     if shoot.call("GET", "listings", folder) != body.bytes { panic("a saved listing has changed") }
   }
 
-  check_new_plan(json.decode<Plan>(shoot.call("GET", "plans", shoot.make_plan())))
+  check_new_plan(shoot.plan(shoot.make_plan()))
   check_old_plan(shoot, plan, old_release_plan)
 }
 
-fn check_run(shoot: Shoot, plan: Str) {
+fn check_run(shoot: Shoot) {
+  plan = newest_plan(shoot)
   check_old_plan(shoot, plan, before_runs_plan)
   shoot.record(plan, "run")
   renamed = `{"files":[{"name":"Lee_0001.CR3","camera":"R5","taken_at":"2027-06-12T10:00:00"},`
@@ -85,16 +86,16 @@ fn check_run(shoot: Shoot, plan: Str) {
 
 // A template that was saved before there were standard extensions doesn't have them, until it's
 // saved with them.
-fn check_template(shoot: Shoot, _plan: Str) {
+fn check_template(shoot: Shoot) {
   if has_standard_extensions(shoot) { panic("an old template has standard extensions") }
   body = `{"pattern":"{client}_{counter}","standard_extensions":true}`
   request = web.Request { method: "PUT", body: :json(body) }
   _ = shoot.api.request("/studios/{shoot.studio}/templates/t", request)
 }
 
-fn check_restart(shoot: Shoot, plan: Str) {
+fn check_restart(shoot: Shoot) {
   if not has_standard_extensions(shoot) { panic("a template lost its standard extensions") }
-  check_old_plan(shoot, plan, before_runs_plan)
+  check_old_plan(shoot, newest_plan(shoot), before_runs_plan)
 }
 
 fn has_standard_extensions(shoot: Shoot) -> Bool {
@@ -113,9 +114,9 @@ fn titled(shoot: Shoot, title: Str) -> Shoot {
 }
 
 // Its plan swaps Lee_0001.JPG and Lee_0002.JPG, and is recorded whatever they're listed with.
-fn check_swap(newest: Shoot, _plan: Str) {
+fn check_swap(newest: Shoot) {
   shoot = titled(newest, "swap")
-  plan = first_id(shoot.api, "/studios/{shoot.studio}/shoots/{shoot.id}/plans")
+  plan = newest_plan(shoot)
   for what in ["run", "undo"] { shoot.record(plan, what) }
 
   bare = `{"files":[{"name":"Lee_0001.JPG"},{"name":"Lee_0002.JPG"}]}`
@@ -123,11 +124,7 @@ fn check_swap(newest: Shoot, _plan: Str) {
   for what in ["run", "undo"] { shoot.record(plan, what) }
 }
 
-fn new_plan(shoot: Shoot, keep_names: Bool = false) -> json.Doc {
-  json.parse(shoot.call("GET", "plans", shoot.make_plan(keep_names)))
-}
-
-fn first_time(shoot: Shoot) -> Text { new_plan(shoot).at("pictures").item(0).at("time").text() }
+fn first_time(shoot: Shoot) -> Text? { shoot.plan(shoot.make_plan()).pictures[0].time }
 
 fn corrected_cameras(shoot: Shoot) -> List<Text> {
   shown = shoot.api.request("/studios/{shoot.studio}/shoots/{shoot.id}", web.Request {})
@@ -135,7 +132,7 @@ fn corrected_cameras(shoot: Shoot) -> List<Text> {
 }
 
 // It has I1.CR3 ("R5 ", 10:00), and corrections of 3600 for "R5" and then 60 for "R5 ".
-fn check_padded_clocks(newest: Shoot, _plan: Str) {
+fn check_padded_clocks(newest: Shoot) {
   shoot = titled(newest, "clocks")
   if first_time(shoot) != "2027-06-12T11:00:00" { panic("the first correction isn't used") }
   _ = shoot.call("PUT", "clocks", " r5", `{"offset_seconds":120}`)
@@ -145,7 +142,7 @@ fn check_padded_clocks(newest: Shoot, _plan: Str) {
   if not corrected_cameras(shoot).is_empty() { panic("a correction wasn't deleted") }
 }
 
-fn check_deleted_clocks(newest: Shoot, _plan: Str) {
+fn check_deleted_clocks(newest: Shoot) {
   shoot = titled(newest, "clocks")
   _ = shoot.call("PUT", "clocks", "Z8", `{"offset_seconds":1}`)
   if corrected_cameras(shoot) != ["R5", "R5 ", "Z8"] { panic("a camera lost a correction") }
@@ -154,7 +151,7 @@ fn check_deleted_clocks(newest: Shoot, _plan: Str) {
 }
 
 // Its only run kept names, and numbered a picture from "R5 " and one from "  ".
-fn check_padded_series(shoot: Shoot, _plan: Str) {
+fn check_padded_series(shoot: Shoot) {
   body = `{"pattern":"{counter:1}_{camera_counter:1}"}`
   request = web.Request { method: "PUT", body: :json(body) }
   _ = shoot.api.request("/studios/{shoot.studio}/templates/t", request)
@@ -164,8 +161,8 @@ fn check_padded_series(shoot: Shoot, _plan: Str) {
     "b",
     `{"files":[{"name":"A.JPG"},{"name":"B.JPG","camera":"R5"}]}`,
   )
-  plan = new_plan(shoot, keep_names: true)
-  if plan.at("pictures").items().map(it => it.at("base").text()) != ["3_2", "4_2"] {
+  plan = shoot.plan(shoot.make_plan(keep_names: true))
+  if plan.pictures.map(picture => picture.base) != ["3_2", "4_2"] {
     panic("a padded camera's count didn't carry on")
   }
 }

@@ -11,6 +11,20 @@ data Made is Json { id: Text }
 pub data File is Json { name: Text, camera: Text? = none, taken_at: Text? = none }
 pub data Files is Json { files: List<File> }
 
+// A plan, as the server sends it.
+pub data Plan is Json {
+  picture_count: Int,
+  folders: List<Folder>,
+  pictures: List<Picture>,
+  skipped: List<json.RawJson>,
+  kept: List<json.RawJson>,
+  undo_blocked_by: List<json.RawJson>?,
+}
+
+pub data Folder is Json { folder: Text, steps: List<Step>, undo: List<Step> }
+pub data Step is Json { from: Text, to: Text }
+pub data Picture is Json { number: Int, base: Text, time: Text? = none }
+
 // Starts the server, and waits until it says that it's ready.
 pub fn start(take variables: List<exec.EnvVar> = []) -> exec.Child {
   program = settings.program("PROGRAM") else panic("PROGRAM isn't set")
@@ -69,3 +83,5 @@ pub fn Shoot.make_plan(self, keep_names: Bool = false) -> Text {
   body = json.object().put("template", "t").put("keep_names", keep_names).finish()
   @api.post_json<Made>("/studios/{@studio}/shoots/{@id}/plans", body).id
 }
+
+pub fn Shoot.plan(self, id: Str) -> Plan { json.decode<Plan>(@call("GET", "plans", id)) }
