@@ -1,11 +1,12 @@
 // Runs drawn shoots' plans on a pretend disk, and judges them by the spec's words and the model.
 import zone { LocalTime }
+import ./checked_listings { Listing }
 import ./outcomes
-import ./pictures { ListedFile, Listing, SavedListing }
 import ./planner { NamedPicture, Place, Plan }
 import ./pretend_disk { caseless }
 import ./renames { Step }
 import ./samples
+import ./saved_listings { ListedFile, SavedListing }
 import ./series { Series }
 import ./shoot_model {
   Companions, DrawnFile, DrawnShoot, Few, camera_name, draw_shoot, groups_in_folders, padded,
@@ -52,7 +53,7 @@ fn saved(files: [DrawnFile], disk: [Text]) -> List<SavedListing> {
 }
 
 fn listed(files: [DrawnFile]) -> List<Listing> {
-  saved(files, files.map(file => file.name())).map(listing => listing.checked())
+  saved(files, files.map(file => file.name())).map(Listing.from_saved)
 }
 
 // Takes out the files that a listing has to be refused for, and sees that it is.

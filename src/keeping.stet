@@ -1,6 +1,7 @@
 // Sets aside the pictures that are kept, because the series gave them their base names.
+import ./checked_listings { Listing }
 import ./names { folded }
-import ./pictures { Grouping, Listing, Membership, Picture }
+import ./pictures { Grouping, Membership, Picture }
 import ./series { Series }
 
 // `fresh` is like `all`, but only has the pictures that are to be named. `positions` says where

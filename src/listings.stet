@@ -5,9 +5,10 @@ import server/http { Request, Response, SignedIn }
 import server/rate
 import server/verbs { Verbs }
 import ./access
+import ./checked_listings { Listing }
 import ./names { key_of }
-import ./pictures { ListedFile, Listing, SavedListing }
 import ./refusals
+import ./saved_listings { ListedFile, SavedListing }
 import ./state { database, Shoot, State }
 
 const max_folders = 100
@@ -70,7 +71,7 @@ fn put(
 
 // A saved listing can fail this too, if names have come to be compared differently since.
 pub fn checked(listing: SavedListing) -> Listing {
-  listing.checked() catch problem {
+  Listing.from_saved(listing) catch problem {
     fail match problem {
       :same_name(first, second) => refusals.new(
         422,

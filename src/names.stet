@@ -1,4 +1,5 @@
-// File names: which are valid, when two are the same, and where a base name ends.
+// The names of files, folders and cameras: which are valid, when two are the same, and where a
+// file's base name ends.
 import unicode
 
 part lemmas/names
@@ -18,6 +19,11 @@ pub fn is_name(text: Str) -> Bool {
 pub type Name = Text
   where is_name(it) or it == "Icon\r",
     "must be a name of 1 to 255 bytes, with no slash or control character"
+
+// What a folder, a camera or a template is called.
+pub type Label = Text
+  where it.size <= 100 and is_name(it),
+    "must be a name of 1 to 100 bytes, with no slash or control character"
 
 // A new base name has no dot, no ASCII control character, and nothing else that a disk refuses.
 pub spec fn is_safe_base(text: [u8]) -> Bool {

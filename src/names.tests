@@ -60,6 +60,18 @@ test "a path isn't a name" {
   expect Name.of(each("a", ".DS_Store", "a: b?.jpg", "x".repeat(255))) is not none
 }
 
+test "only a Mac's icon has a control character in its name, and no folder or camera has one" {
+  for code in List.filled_by(0x20, it => it) + [0x7f] {
+    for plain in ["", "Icon", "icon", "Icon\r", "Icon.jpg", "._Icon"] {
+      for at in 0..=plain.size {
+        name = "{plain[..at]}{Char(u8(code))}{plain[at..]}"
+        expect (Name.of(name) is not none) == (name == "Icon\r")
+        expect Label.of(name) is none
+      }
+    }
+  }
+}
+
 expect split("IMG_1.CR3") == Parts { base: "IMG_1", ending: ".CR3", kind: :raw }
 expect split("IMG_1.jpeg") == Parts { base: "IMG_1", ending: ".jpeg", kind: :preview }
 expect split("IMG_1.CR3.xmp") == Parts { base: "IMG_1", ending: ".CR3.xmp", kind: :notes }

@@ -1,8 +1,7 @@
 // Saved types as earlier releases had them. They're only read, and then upgraded.
 import zone { LocalTime }
 import server/store
-import ./names { Name }
-import ./pictures { Label }
+import ./names { Label, Name }
 import ./state { Title }
 import ./timeline { Correction }
 

@@ -1,176 +1,9 @@
 // Finds which of a shoot's files are companions of one picture.
-import json { Json }
 import zone { LocalTime }
-import server/store
-import ./old_rows { FileV1 }
-import ./names { FileName, folded, key_of, key_of_camera, Name, Parts }
+import ./checked_listings { File, Listing, is_contested }
+import ./names { folded, key_of, key_of_camera, Parts }
 
 part loose
-
-// What a folder, a camera or a template is called.
-pub type Label = Text
-  where it.size <= 100 and names.is_name(it),
-    "must be a name of 1 to 100 bytes, with no slash or control character"
-
-// A file or a subfolder, as it's sent and saved. `taken_at` is what the camera's own clock showed.
-pub data ListedFile {
-  name: Name,
-  camera: Label? = none,
-  taken_at: LocalTime? = none,
-  is_folder: Bool = false,
-}
-
-pub ListedFile is Json { omits_defaults = true }
-
-pub ListedFile is store.Row {
-  version = 2
-  fn upgrade(take old: FileV1) -> ListedFile {
-    ListedFile { name: old.name.text, camera: old.camera, taken_at: old.taken_at }
-  }
-}
-
-// A listed file or subfolder, with its name's key. It has no camera if that was only spaces.
-pub data File { name: FileName, camera: Label?, taken_at: LocalTime?, is_folder: Bool }
-
-// A subfolder has no base name or extension, whatever it's called, so it's never in a picture.
-fn File.parts(self) -> Parts? {
-  if @is_folder { none } else { names.split(@name.text) }
-}
-
-// The keys of a file's base name and its camera.
-type Signature = (Text, Text)
-
-// Returns none for notes, and for an image that doesn't name its camera.
-fn File.image_signature(self) -> Signature? {
-  parts = try @parts()
-  if parts.kind is :notes { return none }
-  (@name.base_key(parts), key_of_camera(try @camera))
-}
-
-// Two cameras can both write an IMG_0001. `base` is a key.
-pub spec fn is_contested(files: [File], base: [u8]) -> Bool {
-  any one in files {
-    any other in files {
-      one.image_signature() is some(a)
-        and other.image_signature() is some(b)
-        and a.0 == base
-        and b.0 == base
-        and a.1 != b.1
-    }
-  }
-}
-
-// Then every file of that name has to say whose it is, since a guess could give one picture
-// another's notes.
-spec fn is_clear(files: [File], file: File) -> Bool {
-  parts = file.parts() else return true
-  not is_contested(files, folded(parts.base))
-    or (file.camera is some(camera) and any image in files {
-      image.image_signature() is some(it)
-        and it.0 == folded(parts.base)
-        and it.1 == key_of_camera(camera)
-    })
-}
-
-spec fn have_distinct_names(files: [File]) -> Bool { files.all_distinct(file => file.name.key) }
-
-// Everything that's in one folder. There's no way to make one that couldn't be planned.
-pub type Listing {
-  pub readonly folder: Label,
-  pub readonly files: List<File>,
-  contested: Set<Text>,
-}
-  claim have_distinct_names(@files)
-  claim every file in @files { is_clear(@files, file) }
-  claim every base: Text { @contested.has(base) == is_contested(@files, base) }
-
-pub type ListingError = same_name(Text, Text) | unclear_camera(Text)
-
-// Fails if `group` couldn't tell what belongs together, or no plan could be undone safely.
-pub fn Listing.new(take folder: Label, take files: List<File>) -> Listing {
-  claim succeeds == (have_distinct_names(files) and every file in files { is_clear(files, file) })
-  claim if succeeds { result.folder == folder and result.files == files }
-
-  check_names(files)
-  contested = contested_bases(files)
-  check_cameras(files, contested)
-  Listing { folder, files, contested }
-}
-
-pub data SavedListing { folder: Label, files: List<ListedFile> }
-
-// This compares all of the names, so it's too slow to call inside a change.
-pub fn SavedListing.checked(self) -> Listing {
-  Listing(@folder, @files.map(file => File {
-    name: FileName(file.name),
-    camera: if file.camera is some(name) and name.trim() != "" { name } else { none },
-    taken_at: file.taken_at,
-    is_folder: file.is_folder,
-  }))
-}
-
-fn check_names(files: [File]) {
-  claim succeeds == have_distinct_names(files)
-
-  var seen = Map<Text, Size>()
-  for at, File { name, .. } in files {
-    invariant every done in 0..at { seen.get(files[done].name.key) == done }
-    invariant every key, done in seen { done < at and files[done].name.key == key }
-
-    if seen.get(name.key) is some(other) {
-      fail ListingError.same_name(files[other].name.text, name.text)
-    }
-
-    seen[name.key] = at
-  }
-}
-
-fn contested_bases(files: [File]) -> Set<Text> {
-  claim every base: Text { result.has(base) == is_contested(files, base) }
-
-  var first_camera = Map<Text, Text>(), contested = Set<Text>()
-  for at, file in files {
-    invariant every base, camera in first_camera {
-      any image in files {
-        image.image_signature() is some(it) and it.0 == base and it.1 == camera
-      }
-    }
-
-    invariant every base in contested { is_contested(files, base) }
-    invariant every done in 0..at {
-      if files[done].image_signature() is some(it) {
-        contested.has(it.0) or first_camera.get(it.0) == it.1
-      }
-    }
-
-    (base, camera) = file.image_signature() else continue
-    if first_camera.get(base) is some(first) {
-      if first != camera { contested.add(base) }
-    } else {
-      first_camera[base] = camera
-    }
-  }
-
-  contested
-}
-
-fn check_cameras(files: [File], contested: Set<Text>) {
-  proved require every base: Text { contested.has(base) == is_contested(files, base) }
-  claim succeeds == every file in files { is_clear(files, file) }
-
-  if contested.is_empty() { return }
-  signatures = Set.of(files.filter_map(file => file.image_signature()))
-  for at, file in files {
-    invariant every done in 0..at { is_clear(files, files[done]) }
-
-    File { name, camera, .. } = file
-    base: Text = name.base_key(file.parts() else continue)
-    if contested.has(base)
-        and not (camera is some(own) and signatures.has((base, key_of_camera(own)))) {
-      fail ListingError.unclear_camera(name.text)
-    }
-  }
-}
 
 // `base` is the base name that it has now.
 pub data Picture { base: Text, camera: Text?, taken_at: LocalTime? }
@@ -183,10 +16,10 @@ pub data Grouping { pictures: List<Picture>, memberships: List<List<Membership?>
 
 // The file's name is a base name of this key, and then just this ending. An image's is all of its
 // base name, so that 1.5.jpg is never taken for one of 1.jpg's files.
-pub spec fn File.is_named(self, base: [u8], ending: [u8]) -> Bool {
-  names.has_ending(@name.text, ending)
-    and folded(@name.text.bytes[..@name.text.size - ending.size]) == base
-    and @parts() is some(parts)
+pub spec fn is_named(file: File, base: [u8], ending: [u8]) -> Bool {
+  names.has_ending(file.name.text, ending)
+    and folded(file.name.text.bytes[..file.name.text.size - ending.size]) == base
+    and file.parts() is some(parts)
     and (parts.kind is :notes or parts.ending == ending)
 }
 
@@ -199,7 +32,7 @@ pub spec fn are_memberships_of(
   memberships.size == files.size and every at in 0..files.size {
     if memberships[at] is some(part) {
       part.picture < pictures.size
-        and files[at].is_named(folded(pictures[part.picture].base), part.ending)
+        and is_named(files[at], folded(pictures[part.picture].base), part.ending)
     }
   }
 }
@@ -221,10 +54,6 @@ pub spec fn Grouping.picture_of(self, index: Int, at: Int) -> Int? {
   }
 }
 
-pub spec fn File.is_image(self) -> Bool { @parts() is some(parts) and parts.kind is not :notes }
-
-pub spec fn File.folded_camera(self) -> [u8]? { key_of_camera(try @camera) }
-
 // Two files have one base name, and if several cameras used that name, one camera.
 pub spec fn are_companions(files: [File], one: File, other: File) -> Bool {
   one.parts() is some(a)
@@ -233,10 +62,10 @@ pub spec fn are_companions(files: [File], one: File, other: File) -> Bool {
     and (not is_contested(files, folded(a.base)) or one.folded_camera() == other.folded_camera())
 }
 
-// Its base name is the other file's whole name, or begins with that and a dot, as I1.MOV.xmp's does
-// with I1.MOV.
-pub spec fn File.is_named_after(self, host: File) -> Bool {
-  @parts() is some(parts) and begins_with_name(folded(parts.base), host.name.key)
+// The file's base name is the host's whole name, or begins with that and a dot, as I1.MOV.xmp's
+// does with I1.MOV.
+pub spec fn is_named_after(file: File, host: File) -> Bool {
+  file.parts() is some(parts) and begins_with_name(folded(parts.base), host.name.key)
 }
 
 spec fn begins_with_name(base: [u8], name: [u8]) -> Bool {
@@ -247,7 +76,7 @@ spec fn begins_with_name(base: [u8], name: [u8]) -> Bool {
 pub spec fn strands_none(memberships: [Membership?], files: [File]) -> Bool {
   memberships.size == files.size and every i, file in files {
     every j, host in files {
-      if file.is_named_after(host) and memberships[j] is not none { memberships[i] is not none }
+      if is_named_after(file, host) and memberships[j] is not none { memberships[i] is not none }
     }
   }
 }
@@ -298,14 +127,14 @@ fn camera_key(camera: Text?) -> Text? { key_of_camera(try camera) }
 // The key of a base name, and of a camera if several used that name.
 type Family = (Text, Text?)
 
-spec fn File.is_in(self, family: Family, contested: Set<Text>) -> Bool {
-  @parts() is some(parts)
+spec fn is_in_family(file: File, family: Family, contested: Set<Text>) -> Bool {
+  file.parts() is some(parts)
     and folded(parts.base) == family.0
     and if contested.has(family.0) {
       (if family.1 is some(key) {
-        @folded_camera() is some(own) and own == key
+        file.folded_camera() is some(own) and own == key
       } else {
-        @camera is none
+        file.camera is none
       })
     } else {
       family.1 is none
@@ -327,26 +156,28 @@ fn companions_in(index: Size, listings: [Listing]) -> List<List<Candidate>> {
   for at, file in listing.files {
     invariant every family, group in families {
       group.size > 0 and every one in group {
-        one.is_from(index, listing.files) and one.file.is_in(family, listing.contested)
+        one.is_from(index, listing.files) and is_in_family(one.file, family, listing.contested)
       }
     }
 
     invariant every done in 0..at {
       if listing.files[done].parts() is not none {
-        any family, _ in families { listing.files[done].is_in(family, listing.contested) }
+        any family, _ in families { is_in_family(listing.files[done], family, listing.contested) }
       }
     }
 
     invariant every family, group in families {
       every done in 0..at {
-        if listing.files[done].is_in(family, listing.contested) { includes(group, index, done) }
+        if is_in_family(listing.files[done], family, listing.contested) {
+          includes(group, index, done)
+        }
       }
     }
 
     parts = file.parts() else continue
     base: Text = file.name.base_key(parts)
     camera = if listing.contested.has(base) { camera_key(file.camera) } else { none }
-    prove file.is_in((base, camera), listing.contested)
+    prove is_in_family(file, (base, camera), listing.contested)
     families.get_or_insert((base, camera), []).push(Candidate { listing: index, at, file, parts })
   }
 
@@ -499,7 +330,7 @@ fn with_followers(
   all = List.filled_by(files.size, at => memberships[at] else follower(files[at], hosts, pictures))
   prove every i, file in files {
     every j, host in files {
-      if file.is_named_after(host) and all[j] is not none { all[i] is not none }
+      if is_named_after(file, host) and all[j] is not none { all[i] is not none }
     }
   } by {
     if memberships[j] is none { follows_in_turn(file, host, hosts) }
@@ -511,10 +342,11 @@ fn with_followers(
 // `hosts` has the picture of each file that's in one, by its name's key.
 fn follower(file: File, hosts: Map<Text, Size>, pictures: [Picture]) -> Membership? {
   claim if result is some(part) and not file.is_image() {
-    part.picture < pictures.size and file.is_named(folded(pictures[part.picture].base), part.ending)
+    part.picture < pictures.size
+      and is_named(file, folded(pictures[part.picture].base), part.ending)
   }
 
-  claim (result is not none) == file.has_host(hosts)
+  claim (result is not none) == has_host(file, hosts)
   claim if result is some(part) {
     file.parts() is some(parts) and is_nearest_host(part.picture, folded(parts.base), hosts)
   }
@@ -524,8 +356,9 @@ fn follower(file: File, hosts: Map<Text, Size>, pictures: [Picture]) -> Membersh
   Membership { picture, ending: names.ending_after(file.name.text, pictures[picture].base) }
 }
 
-spec fn File.has_host(self, hosts: Map<Text, Size>) -> Bool {
-  @parts() is some(parts) and any name, _ in hosts { begins_with_name(folded(parts.base), name) }
+spec fn has_host(file: File, hosts: Map<Text, Size>) -> Bool {
+  file.parts() is some(parts)
+    and any name, _ in hosts { begins_with_name(folded(parts.base), name) }
 }
 
 // It's the picture of the longest name that the base name begins with.
@@ -645,7 +478,7 @@ fn Grouping.add(edit self, described: Picture, companions: [Candidate], listings
 
 // A file that's named after a follower is named after that follower's host too.
 proof fn follows_in_turn(file: File, other: File, hosts: Map<Text, Size>) {
-  claim if file.is_named_after(other) and other.has_host(hosts) { file.has_host(hosts) }
+  claim if is_named_after(file, other) and has_host(other, hosts) { has_host(file, hosts) }
 
   if names.parts_of(other.name.text) is some(parts) {
     names.key_splits_at_ending(parts.base, parts.ending)

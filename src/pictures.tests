@@ -1,4 +1,6 @@
+import ./names { Name }
 import ./samples { clock, listing }
+import ./saved_listings { ListedFile, SavedListing }
 
 // Each picture's files, with " | " between pictures.
 fn grouped(listings: [Listing]) -> Text {
@@ -47,18 +49,9 @@ test "notes go with the nearest file that they're named after, whoever's it is" 
     == "1.jpg 1.mov | 1.mov.jpg 1.mov.jpg.a.b"
 }
 
-test "a file that could be either camera's is refused" {
-  notes = each("I1.xmp", "I1.xmp,third")
-  expect listing("all", "I1.CR3,canon I1.HEIC,phone {notes}") fails :unclear_camera("I1.xmp")
-}
-
 test "only images tell cameras apart" {
   expect grouped([listing("all", "I1.CR3,canon I1.JPG,CANON I1.xmp,editor")])
     == "I1.CR3 I1.JPG I1.xmp"
-}
-
-test "names that collide are refused" {
-  expect listing("card", "a.jpg b.jpg A.JPG") fails :same_name("a.jpg", "A.JPG")
 }
 
 test "files with times span folders only if their camera and their second match" {
@@ -132,17 +125,5 @@ test "whatever a system puts in a folder can be listed, and is in no picture" {
 
   files = samples.files("I1.CR3 Icon.jpg")
     + [ListedFile { name: Name.of(name) else panic("it's refused") }]
-  expect grouped([SavedListing { folder: "a", files }.checked()]) == "I1.CR3 | Icon.jpg"
-}
-
-test "only a Mac's icon has a control character in its name, and no folder or camera has one" {
-  for code in List.filled_by(0x20, it => it) + [0x7f] {
-    for plain in ["", "Icon", "icon", "Icon\r", "Icon.jpg", "._Icon"] {
-      for at in 0..=plain.size {
-        name = "{plain[..at]}{Char(u8(code))}{plain[at..]}"
-        expect (Name.of(name) is not none) == (name == "Icon\r")
-        expect Label.of(name) is none
-      }
-    }
-  }
+  expect grouped([Listing.from_saved(SavedListing { folder: "a", files })]) == "I1.CR3 | Icon.jpg"
 }

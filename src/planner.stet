@@ -2,10 +2,11 @@
 import json { Json }
 import zone { LocalTime }
 import ./bases
+import ./checked_listings { File, Listing }
 import ./endings { Endings }
 import ./keeping { Division, Fate }
 import ./names { FileName, folded, is_safe_base, key_of, texts_of }
-import ./pictures { File, Grouping, Listing, Membership, Picture, are_memberships_of }
+import ./pictures { Grouping, Membership, Picture, are_memberships_of }
 import ./renames { Step, after, are_distinct, is_safe, never_collide }
 import ./series { Series }
 import ./templates { Facts, Template }

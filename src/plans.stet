@@ -11,10 +11,10 @@ import ./listings
 import ./names { key_of_camera }
 import ./outcomes
 import ./paging { Page }
-import ./pictures { SavedListing }
 import ./planner { Draft, NamedPicture, Naming, Place, Plan, PlanError }
 import ./refusals
 import ./renames { Step }
+import ./saved_listings { SavedListing }
 import ./series { Series }
 import ./state { database, PlanRecord, SavedTemplate, Shoot, State }
 import ./timeline

@@ -2,7 +2,7 @@
 import error
 import json { Json }
 import server/http { Request, Response }
-import ./pictures { Label }
+import ./names { Label }
 
 // `details` are sent to the client, but aren't logged.
 pub fn new(status: u16, code: Literal, message: Literal, details: [(Text, Text)]) -> error.Error {

@@ -6,9 +6,9 @@ import server/verbs { Verbs }
 import ./access { Viewer }
 import ./listings
 import ./outcomes { Direction, Outcome }
-import ./pictures { SavedListing }
 import ./plans
 import ./refusals
+import ./saved_listings { SavedListing }
 import ./state { database, PlanRecord, Shoot, State }
 import ./trades { CameraKeys }
 

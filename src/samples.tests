@@ -2,8 +2,9 @@
 import json
 import time
 import zone { LocalTime }
-import ./pictures { ListedFile, Listing, SavedListing }
+import ./checked_listings { Listing }
 import ./planner { Naming, Plan }
+import ./saved_listings { ListedFile, SavedListing }
 import ./series { Series }
 import ./templates
 import ./timeline { Correction, Corrections }
@@ -36,7 +37,7 @@ pub fn files(words: Str) -> List<ListedFile> {
 }
 
 pub fn listing(folder: Str, words: Str) -> Listing {
-  SavedListing { folder, files: files(words) }.checked()
+  Listing.from_saved(SavedListing { folder, files: files(words) })
 }
 
 // Each word is a correction, written as `camera=seconds`.

@@ -1,8 +1,8 @@
 // Corrects the cameras' clocks, and then sorts and numbers the pictures.
 import json { Json }
 import zone { LocalTime }
-import ./names { key_of, key_of_camera }
-import ./pictures { Label, Picture }
+import ./names { Label, key_of, key_of_camera }
+import ./pictures { Picture }
 import ./series { Series }
 import ./templates { Count }
 

@@ -1,8 +1,9 @@
 // If a plan's files only trade names, a listing's names don't show whether it was made before or
 // after the steps were run. Their cameras and times do.
 import zone { LocalTime }
+import ./checked_listings { File }
 import ./names { FileName, key_of_camera }
-import ./pictures { File, ListedFile }
+import ./saved_listings { ListedFile }
 
 // What a file is listed with.
 pub data Capture { camera: Text?, taken_at: LocalTime? }

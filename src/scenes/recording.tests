@@ -4,9 +4,9 @@ import random
 import tasks
 import server/scenarios { kill, start }
 import ../main { with_server }
-import ../pictures { ListedFile }
 import ../pretend_disk
 import ../samples
+import ../saved_listings { ListedFile }
 import ./calls {
   Team, add_plan, is_listed, is_out_of_step, read_plan, run_plan, sign_up, submit, undo_plan,
 }
