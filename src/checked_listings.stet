@@ -13,8 +13,6 @@ pub fn File.parts(self) -> Parts? {
 
 pub spec fn File.is_image(self) -> Bool { @parts() is some(parts) and parts.kind is not :notes }
 
-pub spec fn File.folded_camera(self) -> [u8]? { key_of_camera(try @camera) }
-
 // The keys of a file's base name and its camera.
 type Signature = (Text, Text)
 
@@ -22,7 +20,7 @@ type Signature = (Text, Text)
 fn File.image_signature(self) -> Signature? {
   parts = try @parts()
   if parts.kind is :notes { return none }
-  (@name.base_key(parts), key_of_camera(try @camera))
+  (@name.base_key(parts), try key_of_camera(@camera))
 }
 
 // Two cameras can both write an IMG_0001. `base` is a key.
@@ -43,10 +41,8 @@ pub spec fn is_contested(files: [File], base: [u8]) -> Bool {
 spec fn is_clear(files: [File], file: File) -> Bool {
   parts = file.parts() else return true
   not is_contested(files, folded(parts.base))
-    or (file.camera is some(camera) and any image in files {
-      image.image_signature() is some(it)
-        and it.0 == folded(parts.base)
-        and it.1 == key_of_camera(camera)
+    or (key_of_camera(file.camera) is some(camera) and any image in files {
+      image.image_signature() is some(it) and it.0 == folded(parts.base) and it.1 == camera
     })
 }
 
@@ -80,7 +76,7 @@ pub fn Listing.new(take folder: Label, take files: List<File>) -> Listing {
 pub fn Listing.from_saved(saved: SavedListing) -> Listing {
   Listing(saved.folder, saved.files.map(file => File {
     name: FileName(file.name),
-    camera: if file.camera is some(name) and name.trim() != "" { name } else { none },
+    camera: if names.unpadded(file.camera) is none { none } else { file.camera },
     taken_at: file.taken_at,
     is_folder: file.is_folder,
   }))
@@ -143,7 +139,7 @@ fn check_cameras(files: [File], contested: Set<Text>) {
     File { name, camera, .. } = file
     base: Text = name.base_key(file.parts() else continue)
     if contested.has(base)
-        and not (camera is some(own) and signatures.has((base, key_of_camera(own)))) {
+        and not (key_of_camera(camera) is some(own) and signatures.has((base, own))) {
       fail ListingError.unclear_camera(name.text)
     }
   }

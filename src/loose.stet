@@ -25,13 +25,13 @@ fn Cluster.may_take_loose(self) -> Bool { @has_image() and @has_raw_or_time() }
 // The keys of a base name, and of a camera or else none for any.
 type Wanted = (Text, Text?)
 
-fn Cluster.keys(self) -> Wanted { (key_of(@picture.base), camera_key(@picture.camera)) }
+fn Cluster.keys(self) -> Wanted { (key_of(@picture.base), key_of_camera(@picture.camera)) }
 
 // It's a picture with a raw file or a time, and has that base name and any camera that's named.
 spec fn Cluster.answers(self, wanted: Wanted) -> Bool {
   @may_take_loose()
     and folded(@picture.base) == wanted.0
-    and (wanted.1 is none or camera_key(@picture.camera) == wanted.1)
+    and (wanted.1 is none or key_of_camera(@picture.camera) == wanted.1)
 }
 
 spec fn is_sole_owner(clusters: [Cluster], owner: Int, loose: Cluster) -> Bool {

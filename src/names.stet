@@ -65,8 +65,14 @@ pub fn key_of(text: Str) -> Text {
   }
 }
 
-// Two cameras are the same if these are equal. Some pad their names with spaces.
-pub fn key_of_camera(name: Str) -> Text { key_of(name.trim()) }
+// Some cameras pad their names with spaces, and a name of only spaces is no camera.
+pub fn unpadded(camera: Str?) -> Str? {
+  name = (try camera).trim()
+  if name == "" { none } else { name }
+}
+
+// Two cameras are the same if these are equal. No camera has no key.
+pub fn key_of_camera(camera: Str?) -> Text? { key_of(try unpadded(camera)) }
 
 fn fold_unicode(text: Str) -> Text {
   without_dots_on_i(unicode.nfd(unicode.fold_full(unicode.upper(unicode.nfd(text)))))

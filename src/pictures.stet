@@ -59,7 +59,8 @@ pub spec fn are_companions(files: [File], one: File, other: File) -> Bool {
   one.parts() is some(a)
     and other.parts() is some(b)
     and folded(a.base) == folded(b.base)
-    and (not is_contested(files, folded(a.base)) or one.folded_camera() == other.folded_camera())
+    and (not is_contested(files, folded(a.base))
+      or key_of_camera(one.camera) == key_of_camera(other.camera))
 }
 
 // The file's base name is the host's whole name, or begins with that and a dot, as I1.MOV.xmp's
@@ -122,23 +123,13 @@ spec fn is_group(group: [Candidate], listings: [Listing]) -> Bool {
   group.size > 0 and is_whole(group, folded(group[0].parts.base), listings)
 }
 
-fn camera_key(camera: Text?) -> Text? { key_of_camera(try camera) }
-
 // The key of a base name, and of a camera if several used that name.
 type Family = (Text, Text?)
 
 spec fn is_in_family(file: File, family: Family, contested: Set<Text>) -> Bool {
   file.parts() is some(parts)
     and folded(parts.base) == family.0
-    and if contested.has(family.0) {
-      (if family.1 is some(key) {
-        file.folded_camera() is some(own) and own == key
-      } else {
-        file.camera is none
-      })
-    } else {
-      family.1 is none
-    }
+    and family.1 == if contested.has(family.0) { key_of_camera(file.camera) } else { none }
 }
 
 // Divides one folder's files into their families.
@@ -176,7 +167,7 @@ fn companions_in(index: Size, listings: [Listing]) -> List<List<Candidate>> {
 
     parts = file.parts() else continue
     base: Text = file.name.base_key(parts)
-    camera = if listing.contested.has(base) { camera_key(file.camera) } else { none }
+    camera = if listing.contested.has(base) { key_of_camera(file.camera) } else { none }
     prove is_in_family(file, (base, camera), listing.contested)
     families.get_or_insert((base, camera), []).push(Candidate { listing: index, at, file, parts })
   }
@@ -202,14 +193,14 @@ fn describe(companions: [Candidate]) -> Picture {
 }
 
 // Groups in different folders, such as RAW and JPEG, are one picture if these are equal.
-type Exposure = (Text, Text, Int)
+type Exposure = (Text, Text?, Int)
 
 fn exposure_of(picture: Picture) -> Exposure? {
   claim if result is some(exposure) { exposure.0 == folded(picture.base) }
 
   taken_at = try picture.taken_at
   second = taken_at.date.day_number() * 86_400 + taken_at.time.ms_since_midnight() / 1000
-  (key_of(picture.base), camera_key(picture.camera) else "", second)
+  (key_of(picture.base), key_of_camera(picture.camera), second)
 }
 
 pub spec fn keeps_companions(memberships: [List<Membership?>], listings: [Listing]) -> Bool {

@@ -11,8 +11,8 @@ pub type Series {
   pub readonly given: ProofOnly<List<NamedPicture>> = proof_only([]),
   bases: Set<Digest> = Set(),
   highest: Int? = none,
-  per_day: Map<Text, Int> = Map(),
-  per_camera: Map<Digest, Int> = Map(),
+  per_day: Map<Text?, Int> = Map(),
+  per_camera: Map<Digest?, Int> = Map(),
 }
   claim every picture in @given {
     @bases.has(sha256.sha256_of(folded(picture.base)))
@@ -66,7 +66,7 @@ fn Series.add(edit self, picture: NamedPicture) {
   @bases.add(sha256.sha256(key_of(picture.base)))
   @highest = max(@highest else picture.number, picture.number)
   @per_day.increment(day_of(picture.time))
-  @per_camera.increment(sha256.sha256(key_of_camera(picture.camera else "")))
+  @per_camera.increment(digest_of(key_of_camera(picture.camera)))
 }
 
 pub fn Series.has_base(self, key: Str) -> Bool {
@@ -91,6 +91,8 @@ pub fn Series.next_number(self) -> Int? {
   (try @highest) + 1
 }
 
-pub fn Series.count_on_day(self, day: Str) -> Int { @per_day.get(day) else 0 }
+pub fn Series.count_on_day(self, day: Text?) -> Int { @per_day.get(day) else 0 }
 
-pub fn Series.count_by_camera(self, key: Str) -> Int { @per_camera.get(sha256.sha256(key)) else 0 }
+pub fn Series.count_by_camera(self, key: Str?) -> Int { @per_camera.get(digest_of(key)) else 0 }
+
+fn digest_of(camera_key: Str?) -> Digest? { sha256.sha256(try camera_key) }

@@ -145,7 +145,7 @@ fn put_clock(
   database.write(request, caller, (state, tx) => {
     var row = access.writer_for(state, tx, studio, :assistant).shoot(state, shoot)
     row.clocks = timeline.with_correction(row.clocks, correction)
-    if timeline.by_camera(row.clocks).size > max_clocks {
+    if timeline.camera_count(row.clocks) > max_clocks {
       fail error.conflict("This shoot has too many clock corrections.", code: "too_many")
     }
 

@@ -18,14 +18,20 @@ pub data Correction is Json { camera: Label, offset_seconds: Offset }
 pub type Corrections = Map<Text, Correction>
 
 // Earlier releases could save several for one camera, with different padding. The first is used.
+// One for only spaces is no camera's, so it's left out.
 pub fn by_camera(clocks: [Correction]) -> Corrections {
   var corrections = Corrections()
   for clock in clocks {
-    key = key_of_camera(clock.camera)
+    key = key_of_camera(clock.camera) else continue
     if not corrections.has(key) { corrections[key] = clock }
   }
 
   corrections
+}
+
+// Each camera's spellings count once, and so do all names of only spaces.
+pub fn camera_count(clocks: [Correction]) -> Int {
+  Set.of(clocks.map(clock => key_of_camera(clock.camera))).size
 }
 
 fn Correction.is_for(self, camera: Str) -> Bool { key_of_camera(@camera) == key_of_camera(camera) }
@@ -60,7 +66,7 @@ pub data TimeOutOfRange { camera: Text }
 pub spec fn is_corrected(time: LocalTime?, picture: Picture, corrections: Corrections) -> Bool {
   shown = picture.taken_at else return time is none
   corrected = time else return false
-  if picture.camera is some(name) and corrections.get(key_of_camera(name)) is some(found) {
+  if key_of_camera(picture.camera) is some(key) and corrections.get(key) is some(found) {
     ms_of(corrected) == ms_of(shown) + found.offset_seconds.units
   } else {
     corrected == shown
@@ -72,13 +78,14 @@ pub fn corrected_time(picture: Picture, corrections: Corrections) -> LocalTime? 
 
   taken_at = try picture.taken_at
   camera = picture.camera else return taken_at
-  correction = corrections.get(key_of_camera(camera)) else return taken_at
+  key = key_of_camera(camera) else return taken_at
+  correction = corrections.get(key) else return taken_at
   taken_at.plus(Duration.from_ms(correction.offset_seconds.units))
     else fail TimeOutOfRange { camera }
 }
 
 // A picture with its corrected time. `picture` is its position in the list that was given.
-pub data Shot { picture: Size, time: LocalTime?, camera_key: Text, base_key: Text }
+pub data Shot { picture: Size, time: LocalTime?, camera_key: Text?, base_key: Text }
 
 pub fn shots_of(pictures: [Picture], corrections: Corrections) -> List<Shot> {
   claim if succeeds { result.size == pictures.size }
@@ -91,7 +98,7 @@ pub fn shots_of(pictures: [Picture], corrections: Corrections) -> List<Shot> {
   List.filled_by(pictures.size, at => Shot {
     picture: at,
     time: corrected_time(pictures[at], corrections),
-    camera_key: key_of_camera(pictures[at].camera else ""),
+    camera_key: key_of_camera(pictures[at].camera),
     base_key: key_of(pictures[at].base),
   })
 }
@@ -113,7 +120,10 @@ pub fn in_order(shots: [Shot]) -> List<Shot> {
     every earlier in 0..later { may_precede(result[earlier].time, result[later].time) }
   }
 
-  shots.sorted_by(shot => (shot.rank(), shot.camera_key[..], shot.base_key.size, shot.base_key[..]))
+  shots.sorted_by(shot => {
+    camera: Str = shot.camera_key else ""  // So no camera comes before any other.
+    (shot.rank(), camera, shot.base_key.size, shot.base_key[..])
+  })
 }
 
 // There's just one shot of each of this many pictures.
@@ -143,18 +153,18 @@ pub fn arrange(pictures: [Picture], corrections: Corrections) -> List<Shot> {
 }
 
 // Numbers the items of each group, counting up. `groups` names each item's, and `firsts` has the
-// first number of that group.
-pub fn number_within(groups: [Text], firsts: [Int]) -> List<Int> {
+// first number of that group. The items with none are a group too.
+pub fn number_within(groups: [Text?], firsts: [Int]) -> List<Int> {
   require firsts.size == groups.size
   claim result.size == groups.size
   claim every at in 0..groups.size {
     result[at] == firsts[at] + groups[..at].count(other => other == groups[at])
   }
 
-  var numbers = List<Int>(), seen = Map<Text, Int>()
+  var numbers = List<Int>(), seen = Map<Text?, Int>()
   for at, name in groups {
     invariant numbers.size == at
-    invariant every one: Text {
+    invariant every one: Text? {
       (seen.get(one) else 0) == groups[..at].count(other => other == one)
     }
 
@@ -170,16 +180,16 @@ pub fn number_within(groups: [Text], firsts: [Int]) -> List<Int> {
   numbers
 }
 
-// Pictures with no time count as one day.
-pub fn day_of(time: LocalTime?) -> Text { time.map(at => "{at.date}") else "" }
+pub fn day_of(time: LocalTime?) -> Text? { time.map(at => "{at.date}") }
 
 // Returns each shot's counts, as `templates.Facts` has them. The overall counter begins at `first`,
-// and the others carry on from the series. Shots with no camera count as one camera.
+// and the others carry on from the series. Shots with no time count as one day, and those with no
+// camera as one camera.
 pub fn counts_of(ordered: [Shot], first: Int, series: Series) -> List<List<Count>> {
   claim result.size == ordered.size
   claim every at, counts in result { has_number(counts, first + at) }
 
-  overall = count_within(ordered.map(_ => Text("")), ordered.map(_ => first))
+  overall = count_within(List<Text?>.filled(ordered.size, none), ordered.map(_ => first))
   days = ordered.map(shot => day_of(shot.time))
   per_day = count_within(days, days.map(day => series.count_on_day(day) + 1))
   cameras = ordered.map(shot => shot.camera_key)
@@ -192,7 +202,7 @@ pub spec fn has_number(counts: [Count], number: Int) -> Bool {
   counts.get(Int(templates.Counter.overall)) is some(count) and count.number == number
 }
 
-fn count_within(groups: [Text], firsts: [Int]) -> List<Count> {
+fn count_within(groups: [Text?], firsts: [Int]) -> List<Count> {
   require firsts.size == groups.size
   claim result.size == groups.size
   claim every at in 0..groups.size {

@@ -42,11 +42,11 @@ pub fn traded_among(files: [File], wanted: [FileName]) -> Traded {
 }
 
 // Cameras' keys can take seconds to work out, so that's done before other writers have to wait.
-pub type CameraKeys { known: Map<Text, Text> }
+pub type CameraKeys { known: Map<Text, Text?> }
   claim every camera, key in @known { key == key_of_camera(camera) }
 
 pub fn CameraKeys.new(cameras: [Text]) -> CameraKeys {
-  var known = Map<Text, Text>()
+  var known = Map<Text, Text?>()
   for camera in cameras {
     if not known.has(camera) { known[camera] = key_of_camera(camera) }
   }
@@ -55,8 +55,8 @@ pub fn CameraKeys.new(cameras: [Text]) -> CameraKeys {
 }
 
 // A camera that isn't known is in a listing that has just been replaced.
-fn CameraKeys.get(self, camera: Text?) -> Text {
-  name = camera else return ""
+fn CameraKeys.get(self, camera: Text?) -> Text? {
+  name = try camera
   @known.get(name) else key_of_camera(name)
 }
 
@@ -64,8 +64,7 @@ fn CameraKeys.get(self, camera: Text?) -> Text {
 pub fn first_changed(traded: Traded, files: [ListedFile], keys: CameraKeys) -> Text? {
   claim (result is none) == every file in files {
     if traded.get(file.name) is some(was) {
-      file.taken_at == was.taken_at
-        and key_of_camera(file.camera else "") == key_of_camera(was.camera else "")
+      file.taken_at == was.taken_at and key_of_camera(file.camera) == key_of_camera(was.camera)
     }
   }
 
