@@ -13,14 +13,15 @@ pub fn File.parts(self) -> Parts? {
 
 pub spec fn File.is_image(self) -> Bool { @parts() is some(parts) and parts.kind is not :notes }
 
-// The keys of a file's base name and its camera.
-type Signature = (Text, Text)
+// The keys of a base name and of any camera, by which files are matched with each other.
+pub data Signature { base: Text, camera: Text? }
 
 // Returns none for notes, and for an image that doesn't name its camera.
 fn File.image_signature(self) -> Signature? {
   parts = try @parts()
   if parts.kind is :notes { return none }
-  (@name.base_key(parts), try key_of_camera(@camera))
+  camera = try key_of_camera(@camera)
+  Signature { base: @name.base_key(parts), camera }
 }
 
 // Two cameras can both write an IMG_0001. `base` is a key.
@@ -29,9 +30,9 @@ pub spec fn is_contested(files: [File], base: [u8]) -> Bool {
     any other in files {
       one.image_signature() is some(a)
         and other.image_signature() is some(b)
-        and a.0 == base
-        and b.0 == base
-        and a.1 != b.1
+        and a.base == base
+        and b.base == base
+        and a.camera != b.camera
     }
   }
 }
@@ -40,10 +41,11 @@ pub spec fn is_contested(files: [File], base: [u8]) -> Bool {
 // another's notes.
 spec fn is_clear(files: [File], file: File) -> Bool {
   parts = file.parts() else return true
-  not is_contested(files, folded(parts.base))
-    or (key_of_camera(file.camera) is some(camera) and any image in files {
-      image.image_signature() is some(it) and it.0 == folded(parts.base) and it.1 == camera
-    })
+  not is_contested(files, folded(parts.base)) or any image in files {
+    image.image_signature() is some(it)
+      and it.base == folded(parts.base)
+      and it.camera == key_of_camera(file.camera)
+  }
 }
 
 spec fn have_distinct_names(files: [File]) -> Bool { files.all_distinct(file => file.name.key) }
@@ -101,22 +103,22 @@ fn check_names(files: [File]) {
 fn contested_bases(files: [File]) -> Set<Text> {
   claim every base: Text { result.has(base) == is_contested(files, base) }
 
-  var first_camera = Map<Text, Text>(), contested = Set<Text>()
+  var first_camera = Map<Text, Text?>(), contested = Set<Text>()
   for at, file in files {
     invariant every base, camera in first_camera {
       any image in files {
-        image.image_signature() is some(it) and it.0 == base and it.1 == camera
+        image.image_signature() is some(it) and it.base == base and it.camera == camera
       }
     }
 
     invariant every base in contested { is_contested(files, base) }
     invariant every done in 0..at {
       if files[done].image_signature() is some(it) {
-        contested.has(it.0) or first_camera.get(it.0) == it.1
+        contested.has(it.base) or first_camera.get(it.base) == some(it.camera)
       }
     }
 
-    (base, camera) = file.image_signature() else continue
+    Signature { base, camera } = file.image_signature() else continue
     if first_camera.get(base) is some(first) {
       if first != camera { contested.add(base) }
     } else {
@@ -139,7 +141,7 @@ fn check_cameras(files: [File], contested: Set<Text>) {
     File { name, camera, .. } = file
     base: Text = name.base_key(file.parts() else continue)
     if contested.has(base)
-        and not (key_of_camera(camera) is some(own) and signatures.has((base, own))) {
+        and not signatures.has(Signature { base, camera: key_of_camera(camera) }) {
       fail ListingError.unclear_camera(name.text)
     }
   }

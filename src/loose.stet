@@ -22,22 +22,18 @@ fn Cluster.is_loose(self) -> Bool {
 
 fn Cluster.may_take_loose(self) -> Bool { @has_image() and @has_raw_or_time() }
 
-// The keys of a base name, and of a camera or else none for any.
-type Wanted = (Text, Text?)
-
-fn Cluster.keys(self) -> Wanted { (key_of(@picture.base), key_of_camera(@picture.camera)) }
-
-// It's a picture with a raw file or a time, and has that base name and any camera that's named.
-spec fn Cluster.answers(self, wanted: Wanted) -> Bool {
+// It's a picture with a raw file or a time, and has that base name. If a camera is wanted, it has
+// that too.
+spec fn Cluster.answers(self, wanted: Signature) -> Bool {
   @may_take_loose()
-    and folded(@picture.base) == wanted.0
-    and (wanted.1 is none or key_of_camera(@picture.camera) == wanted.1)
+    and folded(@picture.base) == wanted.base
+    and (wanted.camera is none or key_of_camera(@picture.camera) == wanted.camera)
 }
 
 spec fn is_sole_owner(clusters: [Cluster], owner: Int, loose: Cluster) -> Bool {
-  loose.is_loose()
-    and 0 <= owner < clusters.size
-    and every at, cluster in clusters { cluster.answers(loose.keys()) == (at == owner) }
+  loose.is_loose() and 0 <= owner < clusters.size and every at, cluster in clusters {
+    cluster.answers(loose.picture.signature()) == (at == owner)
+  }
 }
 
 // Returns the position of the cluster that each one's files go in.
@@ -60,7 +56,7 @@ fn homes_of(clusters: [Cluster]) -> List<Size> {
 
   owners = owners_of(clusters)
   List.filled_by(clusters.size, at => {
-    if clusters[at].is_loose() and owners.get(clusters[at].keys()) is some([owner]) {
+    if clusters[at].is_loose() and owners.get(clusters[at].picture.signature()) is some([owner]) {
       owner
     } else {
       at
@@ -69,31 +65,31 @@ fn homes_of(clusters: [Cluster]) -> List<Size> {
 }
 
 // Finds the positions of the pictures that loose files could belong to.
-fn owners_of(clusters: [Cluster]) -> Map<Wanted, List<Size>> {
+fn owners_of(clusters: [Cluster]) -> Map<Signature, List<Size>> {
   claim are_owners(result, clusters, clusters.size)
 
-  var owners = Map<Wanted, List<Size>>()
+  var owners = Map<Signature, List<Size>>()
   for at, cluster in clusters {
     invariant are_owners(owners, clusters, at)
 
     if not cluster.may_take_loose() { continue }
-    (base, camera) = cluster.keys()
-    owners.get_or_insert((base, none), []).push(at)
-    if camera is not none { owners.get_or_insert((base, camera), []).push(at) }
+    own = cluster.picture.signature()
+    owners.get_or_insert(Signature { base: own.base, camera: none }, []).push(at)
+    if own.camera is not none { owners.get_or_insert(own, []).push(at) }
   }
 
   owners
 }
 
 // It lists each of the first `count` clusters once under all that it answers, and no others.
-spec fn are_owners(owners: Map<Wanted, List<Size>>, clusters: [Cluster], count: Int) -> Bool {
+spec fn are_owners(owners: Map<Signature, List<Size>>, clusters: [Cluster], count: Int) -> Bool {
   count <= clusters.size
     and (every wanted, found in owners {
       found.size > 0
         and (found.size == 1 or found[0] != found[1])
         and every at in found { at < count and clusters[at].answers(wanted) }
     })
-    and every wanted: Wanted {
+    and every wanted: Signature {
       every at in 0..count {
         if clusters[at].answers(wanted) { owners.get(wanted) is some(found) and found.has(at) }
       }

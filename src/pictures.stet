@@ -1,12 +1,16 @@
 // Finds which of a shoot's files are companions of one picture.
 import zone { LocalTime }
-import ./checked_listings { File, Listing, is_contested }
+import ./checked_listings { File, Listing, Signature, is_contested }
 import ./names { folded, key_of, key_of_camera, Parts }
 
 part loose
 
 // `base` is the base name that it has now.
 pub data Picture { base: Text, camera: Text?, taken_at: LocalTime? }
+
+fn Picture.signature(self) -> Signature {
+  Signature { base: key_of(@base), camera: key_of_camera(@camera) }
+}
 
 // A file's part in a picture. `picture` is a position in `Grouping.pictures`.
 pub data Membership { picture: Size, ending: Text }
@@ -123,13 +127,11 @@ spec fn is_group(group: [Candidate], listings: [Listing]) -> Bool {
   group.size > 0 and is_whole(group, folded(group[0].parts.base), listings)
 }
 
-// The key of a base name, and of a camera if several used that name.
-type Family = (Text, Text?)
-
-spec fn is_in_family(file: File, family: Family, contested: Set<Text>) -> Bool {
+// A family is a folder's files of one base name. It only has a camera if several used that name.
+spec fn is_in_family(file: File, family: Signature, contested: Set<Text>) -> Bool {
   file.parts() is some(parts)
-    and folded(parts.base) == family.0
-    and family.1 == if contested.has(family.0) { key_of_camera(file.camera) } else { none }
+    and folded(parts.base) == family.base
+    and family.camera == if contested.has(family.base) { key_of_camera(file.camera) } else { none }
 }
 
 // Divides one folder's files into their families.
@@ -143,7 +145,7 @@ fn companions_in(index: Size, listings: [Listing]) -> List<List<Candidate>> {
   }
 
   listing = listings[index]
-  var families = Map<Family, List<Candidate>>()
+  var families = Map<Signature, List<Candidate>>()
   for at, file in listing.files {
     invariant every family, group in families {
       group.size > 0 and every one in group {
@@ -168,13 +170,14 @@ fn companions_in(index: Size, listings: [Listing]) -> List<List<Candidate>> {
     parts = file.parts() else continue
     base: Text = file.name.base_key(parts)
     camera = if listing.contested.has(base) { key_of_camera(file.camera) } else { none }
-    prove is_in_family(file, (base, camera), listing.contested)
-    families.get_or_insert((base, camera), []).push(Candidate { listing: index, at, file, parts })
+    family = Signature { base, camera }
+    prove is_in_family(file, family, listing.contested)
+    families.get_or_insert(family, []).push(Candidate { listing: index, at, file, parts })
   }
 
-  prove every family, group in families { is_whole(group, family.0, listings) }
+  prove every family, group in families { is_whole(group, family.base, listings) }
   prove every family, group in families { is_group(group, listings) } by {
-    whole_is_group(group, family.0, listings)
+    whole_is_group(group, family.base, listings)
   }
 
   families.values()
@@ -193,14 +196,14 @@ fn describe(companions: [Candidate]) -> Picture {
 }
 
 // Groups in different folders, such as RAW and JPEG, are one picture if these are equal.
-type Exposure = (Text, Text?, Int)
+data Exposure { signature: Signature, second: Int }
 
 fn exposure_of(picture: Picture) -> Exposure? {
-  claim if result is some(exposure) { exposure.0 == folded(picture.base) }
+  claim if result is some(exposure) { exposure.signature.base == folded(picture.base) }
 
   taken_at = try picture.taken_at
   second = taken_at.date.day_number() * 86_400 + taken_at.time.ms_since_midnight() / 1000
-  (key_of(picture.base), key_of_camera(picture.camera), second)
+  Exposure { signature: picture.signature(), second }
 }
 
 pub spec fn keeps_companions(memberships: [List<Membership?>], listings: [Listing]) -> Bool {
@@ -256,7 +259,9 @@ fn join_exposures(groups: [List<Candidate>], listings: [Listing]) -> List<List<C
   var untimed = List<List<Candidate>>(), by_exposure = Map<Exposure, List<Candidate>>()
   for at, companions in groups {
     invariant every exposure, group in by_exposure {
-      group.size > 0 and is_group(group, listings) and folded(group[0].parts.base) == exposure.0
+      group.size > 0
+        and is_group(group, listings)
+        and folded(group[0].parts.base) == exposure.signature.base
     }
 
     invariant every done in 0..at {
