@@ -4,8 +4,8 @@ import error
 import server/http
 import server/private_rows { Private, Reader }
 import server/saved_state { Tx }
-import ./planner { Plan }
 import ./saved_listings { SavedListing }
+import ./saved_plans { Plan }
 import ./state { Field, PlanRecord, Role, SavedTemplate, Shoot, State, Studio }
 
 // Someone who works at a studio. The fields are private, so that handlers can't test a role.

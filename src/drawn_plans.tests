@@ -2,11 +2,11 @@
 import zone { LocalTime }
 import ./checked_listings { Listing }
 import ./outcomes
-import ./planner { NamedPicture, Place, Plan }
 import ./pretend_disk { caseless }
 import ./renames { Step }
 import ./samples
 import ./saved_listings { ListedFile, SavedListing }
+import ./saved_plans { NamedPicture, Place, Plan }
 import ./series { Series }
 import ./shoot_model {
   Companions, DrawnFile, DrawnShoot, Few, camera_name, draw_shoot, groups_in_folders, padded,

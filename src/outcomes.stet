@@ -1,8 +1,8 @@
 // What running a plan, or its undo, does to the listings of its folders.
 import ./names { folded, key_of }
-import ./planner { FolderPlan, Place, Plan }
 import ./renames { Step, after, backward, is_safe, name_after, never_collide }
 import ./saved_listings { ListedFile, SavedListing }
+import ./saved_plans { FolderPlan, Place, Plan }
 import ./trades { CameraKeys, Traded }
 
 pub type Direction = run | undo

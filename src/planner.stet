@@ -1,5 +1,4 @@
 // Makes a whole shoot's plan, from its listings, its clock corrections and a template.
-import json { Json }
 import zone { LocalTime }
 import ./bases
 import ./checked_listings { File, Listing }
@@ -7,39 +6,14 @@ import ./endings { Endings }
 import ./keeping { Division, Fate }
 import ./names { FileName, folded, is_safe_base, key_of, texts_of }
 import ./pictures { Grouping, Membership, Picture, are_memberships_of }
-import ./renames { Step, after, are_distinct, is_safe, never_collide }
+import ./renames { after, are_distinct, is_safe, never_collide }
+import ./saved_plans { FolderPlan, NamedPicture, Place, Plan }
 import ./series { Series }
 import ./templates { Facts, Template }
 import ./timeline { Corrections, Shot }
-import ./trades { Traded }
+import ./trades
 
 pub data Naming { template: Template, values: Map<Text, Text>, first_number: Int = 1 }
-
-// A file as it's listed, before any renaming.
-pub data Place is Json { folder: Text, name: Text }
-
-// `base` is the new base name, and `time` is the corrected time.
-pub data NamedPicture {
-  number: Int,
-  base: Text,
-  camera: Text?,
-  time: LocalTime?,
-  files: List<Place>,
-}
-
-pub NamedPicture is Json { writes_null = true }
-
-// `traded` is only for recording, and is empty in plans from earlier releases.
-pub data FolderPlan { folder: Text, steps: List<Step>, traded: Traded = Map() }
-
-// `pictures` are those that it names, in order. `kept` are the other pictures' files, and `skipped`
-// are the files that are in none.
-pub data Plan {
-  folders: List<FolderPlan>,
-  pictures: List<NamedPicture>,
-  skipped: List<Place>,
-  kept: List<Place> = [],
-}
 
 // `cameras` are those of all the shoot's pictures, including the kept ones.
 pub data Draft { plan: Plan, cameras: List<Text> }
@@ -70,20 +44,21 @@ pub fn make(
   }
 
   // No two pictures have one base name, and none has that of a file that stays.
-  claim if succeeds { result.plan.has_unique_bases() }
+  claim if succeeds { has_unique_bases(result.plan) }
 
   // Numbers follow the corrected times, with none skipped or repeated.
-  claim if succeeds { result.plan.is_numbered_from(naming.first_number) }
+  claim if succeeds { is_numbered_from(result.plan, naming.first_number) }
 
   // A base name is what the template gives for that number and time, with perhaps a -2 or the like.
   claim if succeeds {
-    every picture in result.plan.pictures { picture.is_named_by(naming) }
+    every picture in result.plan.pictures { is_named_by(picture, naming) }
   }
 
   // `pictures` has each picture once, and agrees with the names that the steps give.
   claim if succeeds {
     timeline.arrange(found.fresh.pictures, corrections) returns shots
-      and result.plan.describes(
+      and describes(
+        result.plan,
         listings,
         found,
         corrections,
@@ -176,23 +151,25 @@ pub proof fn only_endings_change(
   }
 }
 
-spec fn Plan.has_unique_bases(self) -> Bool {
-  @pictures.all_distinct(picture => folded(picture.base)) and every picture in @pictures {
-    is_safe_base(picture.base)
-      and every place in @skipped + @kept { names.has_other_base(place.name, folded(picture.base)) }
+spec fn has_unique_bases(plan: Plan) -> Bool {
+  plan.pictures.all_distinct(picture => folded(picture.base)) and every picture in plan.pictures {
+    is_safe_base(picture.base) and every place in plan.skipped + plan.kept {
+      names.has_other_base(place.name, folded(picture.base))
+    }
   }
 }
 
-spec fn Plan.is_numbered_from(self, first: Int) -> Bool {
-  every at, picture in @pictures {
-    picture.number == first + at
-      and every earlier in 0..at { timeline.may_precede(@pictures[earlier].time, picture.time) }
+spec fn is_numbered_from(plan: Plan, first: Int) -> Bool {
+  every at, picture in plan.pictures {
+    picture.number == first + at and every earlier in 0..at {
+      timeline.may_precede(plan.pictures[earlier].time, picture.time)
+    }
   }
 }
 
-spec fn NamedPicture.is_named_by(self, naming: Naming) -> Bool {
+spec fn is_named_by(picture: NamedPicture, naming: Naming) -> Bool {
   any wanted: Text {
-    bases.is_version_of(@base, wanted) and naming.gives(wanted, @number, @time)
+    bases.is_version_of(picture.base, wanted) and naming.gives(wanted, picture.number, picture.time)
   }
 }
 
@@ -208,8 +185,8 @@ spec fn Naming.gives(self, base: Str, number: Int, time: LocalTime?) -> Bool {
 }
 
 // `shots` only says which of the fresh pictures each of the plan's is.
-spec fn Plan.describes(
-  self,
+spec fn describes(
+  plan: Plan,
   listings: [Listing],
   division: Division,
   corrections: Corrections,
@@ -218,23 +195,23 @@ spec fn Plan.describes(
 ) -> Bool {
   grouping = division.fresh
   timeline.has_each_once(shots, grouping.pictures.size)
-    and @pictures.size == shots.size
-    and are_places_of(@skipped, listings, division, :skipped)
-    and are_places_of(@kept, listings, division, :kept)
-    and (every at, picture in @pictures {
+    and plan.pictures.size == shots.size
+    and are_places_of(plan.skipped, listings, division, :skipped)
+    and are_places_of(plan.kept, listings, division, :kept)
+    and (every at, picture in plan.pictures {
       grouping.pictures.get(shots[at].picture) is some(source)
         and picture.camera == source.camera
         and timeline.is_corrected(picture.time, source, corrections)
         and are_places_of(picture.files, listings, division, :named(shots[at].picture))
     })
-    and @folders.size == listings.size
+    and plan.folders.size == listings.size
     and grouping.memberships.size == listings.size
     and every index, listing in listings {
       have_names_of(
-        @pictures,
+        plan.pictures,
         shots,
         listing.files,
-        after(names_in(listing), @folders[index].steps),
+        after(names_in(listing), plan.folders[index].steps),
         grouping.memberships[index],
         new_endings,
       )
@@ -267,15 +244,15 @@ spec fn have_names_of(
     }
 }
 
-spec fn Place.is_of(self, listing: Listing, file: File) -> Bool {
-  @folder == listing.folder and @name == file.name.text
+spec fn is_place_of(place: Place, listing: Listing, file: File) -> Bool {
+  place.folder == listing.folder and place.name == file.name.text
 }
 
 // It's where a file with this fate is listed.
-spec fn Place.belongs_to(self, listings: [Listing], division: Division, fate: Fate) -> Bool {
+spec fn belongs_to(place: Place, listings: [Listing], division: Division, fate: Fate) -> Bool {
   any index, listing in listings {
     any at, file in listing.files {
-      division.fate_of(index, at) == fate and @is_of(listing, file)
+      division.fate_of(index, at) == fate and is_place_of(place, listing, file)
     }
   }
 }
@@ -289,11 +266,11 @@ spec fn are_places_of(
 ) -> Bool {
   opaque
 
-  (every place in places { place.belongs_to(listings, division, fate) })
+  (every place in places { belongs_to(place, listings, division, fate) })
     and every index, listing in listings {
       every at, file in listing.files {
         if division.fate_of(index, at) == fate {
-          any place in places { place.is_of(listing, file) }
+          any place in places { is_place_of(place, listing, file) }
         }
       }
     }
@@ -386,18 +363,19 @@ fn places(listings: [Listing], division: Division) -> Places {
 
 spec fn Places.are_sorted_out(self, listings: [Listing], division: Division) -> Bool {
   @files_of.size == division.fresh.pictures.size
-    and (every place in @skipped { place.belongs_to(listings, division, :skipped) })
-    and (every place in @kept { place.belongs_to(listings, division, :kept) })
+    and (every place in @skipped { belongs_to(place, listings, division, :skipped) })
+    and (every place in @kept { belongs_to(place, listings, division, :kept) })
     and every picture, files in @files_of {
-      every place in files { place.belongs_to(listings, division, :named(picture)) }
+      every place in files { belongs_to(place, listings, division, :named(picture)) }
     }
 }
 
 spec fn Places.has(self, fate: Fate, listing: Listing, file: File) -> Bool {
   match fate {
-    :named(at) => at < @files_of.size and any place in @files_of[at] { place.is_of(listing, file) }
-    :kept => any place in @kept { place.is_of(listing, file) }
-    :skipped => any place in @skipped { place.is_of(listing, file) }
+    :named(at) => at < @files_of.size
+      and any place in @files_of[at] { is_place_of(place, listing, file) }
+    :kept => any place in @kept { is_place_of(place, listing, file) }
+    :skipped => any place in @skipped { is_place_of(place, listing, file) }
   }
 }
 

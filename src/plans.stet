@@ -11,10 +11,11 @@ import ./listings
 import ./names { key_of_camera }
 import ./outcomes
 import ./paging { Page }
-import ./planner { Draft, NamedPicture, Naming, Place, Plan, PlanError }
+import ./planner { Draft, Naming, PlanError }
 import ./refusals
 import ./renames { Step }
 import ./saved_listings { SavedListing }
+import ./saved_plans { NamedPicture, Place, Plan }
 import ./series { Series }
 import ./state { database, PlanRecord, SavedTemplate, Shoot, State }
 import ./timeline

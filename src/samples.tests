@@ -3,8 +3,9 @@ import json
 import time
 import zone { LocalTime }
 import ./checked_listings { Listing }
-import ./planner { Naming, Plan }
+import ./planner { Naming }
 import ./saved_listings { ListedFile, SavedListing }
+import ./saved_plans { Plan }
 import ./series { Series }
 import ./templates
 import ./timeline { Correction, Corrections }

@@ -1,7 +1,7 @@
 // The names and numbers that a shoot's series of runs has used, which a new plan carries on from.
 import sha256
 import ./names { folded, key_of, key_of_camera }
-import ./planner { NamedPicture }
+import ./saved_plans { NamedPicture }
 import ./timeline { day_of }
 
 // A series may have 900,000 pictures, whose keys wouldn't fit in a request's memory.

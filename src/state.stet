@@ -5,8 +5,8 @@ import server/private_rows { Private }
 import server/saved_state { Tx }
 import server/store
 import ./old_rows { ShootV1 }
-import ./planner { Plan }
 import ./saved_listings { SavedListing }
+import ./saved_plans { Plan }
 import ./templates { Template }
 import ./timeline { Correction }
 

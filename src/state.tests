@@ -1,5 +1,6 @@
 // These tests break each rule in `State.rules` on purpose. The routes never do, so nothing else
 // would notice if a rule were weakened or removed.
+import ./saved_plans { FolderPlan }
 
 // Ann owns the studio "s", where Bo and Di assist. It has the shoot "0", with the plan "p".
 fn sample_state() -> State {
@@ -121,7 +122,7 @@ fn put_record(edit state: State, id: Str, pattern: Str = "a") {
 }
 
 fn put_contents(edit state: State, id: Str, folder: Str = "a") {
-  plan = Plan { folders: [planner.FolderPlan { folder, steps: [] }], pictures: [], skipped: [] }
+  plan = Plan { folders: [FolderPlan { folder, steps: [] }], pictures: [], skipped: [] }
   state.plan_contents.put(("s", "0", id), Private("s", plan))
 }
 

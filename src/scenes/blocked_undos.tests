@@ -4,8 +4,8 @@ import random
 import unicode
 import server/scenarios { TestClient }
 import ../main { with_server }
-import ../planner { Place }
 import ../pretend_disk
+import ../saved_plans { Place }
 import ./calls {
   ShownFolder, add_plan, paths_of, read_plan, run_plan, set_template, submit, undo_plan,
 }

@@ -1,9 +1,9 @@
 // The calls that scenes make on the server. Studios, shoots and plans are known by their paths.
 import json { Json }
 import server/scenarios { Reply, TestClient, anonymous, as_user }
-import ../planner { Place }
 import ../renames { Step }
 import ../samples
+import ../saved_plans { Place }
 
 pub fn object(key: Str, value: Str) -> Text { json.object().put(key, value).finish() }
 
