@@ -1,4 +1,5 @@
-// Makes a whole shoot's plan, from its listings, its clock corrections and a template.
+// Makes a whole shoot's plan, from its listings, its clock corrections and a template. It finds the
+// pictures, sets aside those that are kept, names the rest, and then orders each folder's steps.
 import zone { LocalTime }
 import ./bases
 import ./checked_listings { File, Listing }
@@ -15,6 +16,8 @@ import ./trades
 
 part specs/planner, lemmas/planner
 
+// How pictures get their numbers and base names. `standard_extensions` is kept out of this so that
+// `name_pictures` can't see it, which is how that's proved to change only the steps.
 pub data Naming { template: Template, values: Map<Text, Text>, first_number: Int = 1 }
 
 // `cameras` are those of all the shoot's pictures, including the kept ones.
@@ -93,7 +96,9 @@ pub fn make(
   // Only the steps depend on `standard_extensions`.
   claim if succeeds {
     name_pictures(listings, found, corrections, naming, series) returns named
-      and Plan { ..result.plan, folders: [] } == named.plan
+      and result.plan.pictures == named.pictures
+      and result.plan.skipped == named.skipped
+      and result.plan.kept == named.kept
   }
 
   if series.next_number() is some(next) and naming.first_number < next {
@@ -105,11 +110,18 @@ pub fn make(
   new_endings = Endings(standard_extensions, division.fresh.memberships)
   folders = plan_folders(listings, division.fresh, named.new_bases, new_endings)
   cameras = division.all.pictures.filter_map(picture => picture.camera)
-  Draft { plan: Plan { ..named.plan, folders }, cameras }
+  plan = Plan { folders, pictures: named.pictures, skipped: named.skipped, kept: named.kept }
+  Draft { plan, cameras }
 }
 
-// A plan that has no folders yet, and the new base name of each of the fresh pictures.
-data Named { plan: Plan, new_bases: List<FileName> }
+// The first three are as a plan shows them. `new_bases` has the same base names as `pictures`, but
+// in the order of the fresh pictures.
+data Named {
+  pictures: List<NamedPicture>,
+  skipped: List<Place>,
+  kept: List<Place>,
+  new_bases: List<FileName>,
+}
 
 fn name_pictures(
   listings: [Listing],
@@ -134,10 +146,7 @@ fn name_pictures(
     files: files_of[order[at].picture],
   })
 
-  Named {
-    plan: Plan { folders: [], pictures: named, skipped, kept },
-    new_bases: by_picture(given, order),
-  }
+  Named { pictures: named, skipped, kept, new_bases: by_picture(given, order) }
 }
 
 // `files_of` has each fresh picture's.
