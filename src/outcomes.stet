@@ -8,16 +8,46 @@ import ./trades { CameraKeys, Traded }
 pub type Direction = run | undo
 
 // `new_names` has every name that the folder has beforehand, and what that's called afterward.
-pub data Outcome { folder: Text, new_names: Map<Text, Text>, traded: Traded = Map() }
+// `traded` has the cameras and times to expect there, if its files only trade names.
+pub data Outcome { folder: Text, new_names: Map<Text, Text>, traded: Traded }
 
-pub fn Outcome.new(folder: Str, listed: [Text], steps: [Step]) -> Outcome {
+// Returns the outcome in each of the plan's folders.
+pub fn of_plan(plan: Plan, direction: Direction) -> List<Outcome> {
+  planned = planned_names(plan)
+  plan.folders.map(it => Outcome(it, planned.get(it.folder) else [], direction))
+}
+
+// A plan shows every name that it was made from, so it needs no copy of its listings. This returns
+// them by folder.
+fn planned_names(plan: Plan) -> Map<Text, List<Text>> {
+  places: List<Place> = plan.pictures.flat_map(picture => picture.files) + plan.skipped + plan.kept
+  var planned = Map<Text, List<Text>>()
+  for place in places { planned.get_or_insert(place.folder, []).push(place.name) }
+
+  planned
+}
+
+// Here and below, `planned` has the names that the folder's plan was made from.
+fn Outcome.new(plan: FolderPlan, planned: [Text], direction: Direction) -> Outcome {
+  by_run = new_names_of(planned, plan.steps)
+  match direction {
+    :run => Outcome { folder: plan.folder, new_names: by_run, traded: plan.traded }
+    :undo => Outcome {
+      folder: plan.folder,
+      new_names: new_names_of(by_run.values(), renames.undo(plan.steps)),
+      traded: traded_afterward(plan.traded, by_run),
+    }
+  }
+}
+
+// What each of the listed names is after the steps.
+fn new_names_of(listed: [Text], steps: [Step]) -> Map<Text, Text> {
   claim every name: Text {
-    result.new_names.get(name)
-      == if listed.has(name) { some(name_after(name, steps)) } else { none }
+    result.get(name) == if listed.has(name) { some(name_after(name, steps)) } else { none }
   }
 
   claim if never_collide(listed) {
-    result.new_names.values() == listed.map(name => name_after(name, steps))
+    result.values() == listed.map(name => name_after(name, steps))
   }
 
   // Going from the last step to the first, it's already known where each step's new name ends up.
@@ -42,41 +72,21 @@ pub fn Outcome.new(folder: Str, listed: [Text], steps: [Step]) -> Outcome {
     new_names[name] = ends.get(name) else name
   }
 
-  Outcome { folder, new_names }
+  new_names
 }
 
 // The same files, by their new names.
-fn Outcome.traded_afterward(self, traded: Traded) -> Traded {
+fn traded_afterward(traded: Traded, new_names: Map<Text, Text>) -> Traded {
   claim every name, capture in result {
-    any before, was in traded { @new_names.get(before) == name and was == capture }
+    any before, was in traded { new_names.get(before) == name and was == capture }
   }
 
   var renamed = Traded()
   for name, capture in traded {
-    renamed[@new_names.get(name) else panic("a plan shows each file that it renames")] = capture
+    renamed[new_names.get(name) else panic("a plan shows each file that it renames")] = capture
   }
 
   renamed
-}
-
-fn outcome_in(plan: FolderPlan, planned: [Text], direction: Direction) -> Outcome {
-  run = Outcome(plan.folder, planned, plan.steps)
-  match direction {
-    :run => Outcome { ..run, traded: plan.traded }
-    :undo => Outcome {
-      ..Outcome(plan.folder, run.new_names.values(), renames.undo(plan.steps)),
-      traded: run.traded_afterward(plan.traded),
-    }
-  }
-}
-
-// A plan shows every name that it was made from, so it needs no copy of its listings.
-pub fn of_plan(plan: Plan, direction: Direction) -> List<Outcome> {
-  places: List<Place> = plan.pictures.flat_map(picture => picture.files) + plan.skipped + plan.kept
-  var planned = Map<Text, List<Text>>()
-  for place in places { planned.get_or_insert(place.folder, []).push(place.name) }
-
-  plan.folders.map(it => outcome_in(it, planned.get(it.folder) else [], direction))
 }
 
 // Returns none unless the listing has just the names that this expects. No listing has a name
@@ -111,11 +121,12 @@ pub fn Outcome.applied_to(self, listing: SavedListing) -> SavedListing? {
 pub fn undo_blockers(plan: Plan, listings: [SavedListing]) -> List<Place> {
   // A folder may have been listed again under another spelling.
   by_folder = listings.group_by(listing => key_of(listing.folder))
+  planned = planned_names(plan)
   var blockers = List<Place>()
-  for at, outcome in of_plan(plan, :undo) {
-    for listing in by_folder.get(key_of(outcome.folder)) else [] {
+  for it in plan.folders {
+    for listing in by_folder.get(key_of(it.folder)) else [] {
       listed = listing.files.map(file => Text(file.name))
-      in_way = outcome.in_way_of(renames.undo(plan.folders[at].steps), listed)
+      in_way = in_way_of_undo(it, planned.get(it.folder) else [], listed)
       blockers.append(in_way.map(name => Place { folder: listing.folder, name }))
     }
   }
@@ -123,14 +134,19 @@ pub fn undo_blockers(plan: Plan, listings: [SavedListing]) -> List<Place> {
   blockers
 }
 
-// The names that this doesn't expect, and that one of the steps renames onto.
-fn Outcome.in_way_of(self, steps: [Step], listed: [Text]) -> List<Text> {
+fn in_way_of_undo(plan: FolderPlan, planned: [Text], listed: [Text]) -> List<Text> {
+  left_by_run = Set.of(new_names_of(planned, plan.steps).values())
+  in_way_of(renames.undo(plan.steps), left_by_run, listed)
+}
+
+// The listed names that aren't expected, and that one of the steps renames onto.
+fn in_way_of(steps: [Step], expected: Set<Text>, listed: [Text]) -> List<Text> {
   claim every name: Text {
     result.has(name)
-      == (listed.has(name) and not @new_names.has(name) and not never_onto(steps, name))
+      == (listed.has(name) and not expected.has(name) and not never_onto(steps, name))
   }
 
-  unexpected = listed.filter(name => not @new_names.has(name))
+  unexpected = listed.filter(name => not expected.has(name))
 
   // Keys are slow to work out, and most folders are as their run left them.
   if unexpected.is_empty() { return [] }
@@ -146,9 +162,7 @@ spec fn never_onto(steps: [Step], name: Text) -> Bool {
 // or gone since the run.
 pub proof fn unblocked_undo_is_safe(listed: [Text], planned: [Text], plan: FolderPlan) {
   require never_collide(planned), is_safe(planned, plan.steps)
-  claim if outcome_in(plan, planned, :undo) returns undo
-      and undo.in_way_of(renames.undo(plan.steps), listed) returns in_way
-      and in_way.is_empty() {
+  claim if in_way_of_undo(plan, planned, listed) returns in_way and in_way.is_empty() {
     overwrites_nothing(listed, backward(plan.steps))
   }
 
@@ -191,8 +205,8 @@ pub proof fn undo_gives_back(
   keys: CameraKeys,
 ) {
   require never_collide(planned), is_safe(planned, plan.steps)
-  claim if outcome_in(plan, planned, :run) returns run
-      and outcome_in(plan, planned, :undo) returns undo
+  claim if Outcome(plan, planned, :run) returns run
+      and Outcome(plan, planned, :undo) returns undo
       and run.applied_to(listing) returns some(ran)
       and undo.applied_to(ran) returns undone {
     undone == listing
