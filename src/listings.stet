@@ -8,6 +8,7 @@ import ./access
 import ./checked_listings { Listing }
 import ./names { key_of }
 import ./refusals
+import ./retries
 import ./saved_listings { ListedFile, SavedListing }
 import ./state { database, Shoot, State }
 
@@ -54,8 +55,7 @@ fn put(
   listing = SavedListing { folder: refusals.label("folder", folder), files: body.read().files }
   if listing.files.size > max_files { fail too_many_files() }
   rate.enforce(listed_files, caller.id, listing.files.size) catch refusal {
-    // Only a write can tell whether this is a retry, which has to get the first reply.
-    return database.write(request, caller, (_, _) => fail refusal)
+    return retries.refuse_unless_retry(caller, request, refusal)
   }
 
   request.compute(() => { _ = checked(listing) })

@@ -14,6 +14,7 @@ import ./paging { Page }
 import ./planner { Draft, Naming, PlanError }
 import ./refusals
 import ./renames { Step }
+import ./retries
 import ./saved_listings { SavedListing }
 import ./saved_plans { NamedPicture, Place, Plan }
 import ./series { Series }
@@ -81,8 +82,7 @@ fn create(
   new: NewPlan,
 ) -> Response {
   (record, plan) = prepare(caller, request, studio, shoot, new) catch refusal {
-    // Only a write can tell whether this is a retry, which has to get the plan that was saved.
-    return database.write(request, caller, (_, _) => fail refusal)
+    return retries.refuse_unless_retry(caller, request, refusal)
   }
 
   database.write(request, caller, (state, tx) => {

@@ -8,6 +8,7 @@ import ./listings
 import ./outcomes { Direction, Outcome }
 import ./plans
 import ./refusals
+import ./retries
 import ./saved_listings { SavedListing }
 import ./state { database, PlanRecord, Shoot, State }
 import ./trades { CameraKeys }
@@ -38,8 +39,7 @@ fn record(
   direction: Direction,
 ) -> Response {
   (expected, keys) = prepare(caller, request, studio, shoot, plan, direction) catch refusal {
-    // Only a write can tell whether this is a retry, which has to get the first reply.
-    return database.write(request, caller, (_, _) => fail refusal)
+    return retries.refuse_unless_retry(caller, request, refusal)
   }
 
   database.write(request, caller, (state, tx) => {
