@@ -3,14 +3,14 @@ import error
 import server/http { Request, Response, SignedIn }
 import server/rate
 import server/verbs { Verbs }
-import ./access { Viewer }
+import ./access
 import ./listings
 import ./outcomes { Direction, Outcome }
 import ./plans
 import ./refusals
 import ./retries
 import ./saved_listings { SavedListing }
-import ./state { database, PlanRecord, Shoot, State }
+import ./state { database, PlanRecord, Shoot }
 import ./trades { CameraKeys }
 
 pub fn add_routes(edit router: http.Router<Text>) {
@@ -38,7 +38,7 @@ fn record(
   plan: Str,
   direction: Direction,
 ) -> Response {
-  (expected, keys) = prepare(caller, request, studio, shoot, plan, direction) catch refusal {
+  expected = prepare(caller, request, studio, shoot, plan, direction) catch refusal {
     return retries.refuse_unless_retry(caller, request, refusal)
   }
 
@@ -47,14 +47,21 @@ fn record(
     saved = viewer.plan_record(state, shoot, plan)
     var row = viewer.shoot(state, shoot)
     take_turn(edit row, plan, saved, direction)
-    for outcome in expected {
-      state.save_listing(studio, shoot, renamed(state, viewer, shoot, row, outcome, keys))
+    for outcome in expected.outcomes {
+      check_file_count(row, outcome)
+      listed = viewer.listing(state, shoot, outcome.folder)
+      renamed = outcome.applied_to(listed) else fail other_names(outcome)
+      check_trades(listed, outcome, expected.camera_keys)
+      state.save_listing(studio, shoot, renamed)
     }
 
     state.save_shoot(studio, shoot, row)
     http.json_of(200, plans.summarize(plan, saved, viewer.shoot(state, shoot)))
   })
 }
+
+// What recording works out before its change. `outcomes` has one for each of the plan's folders.
+data Expected { outcomes: List<Outcome>, camera_keys: CameraKeys }
 
 fn prepare(
   caller: SignedIn<Text>,
@@ -63,20 +70,20 @@ fn prepare(
   shoot: Str,
   plan: Str,
   direction: Direction,
-) -> (List<Outcome>, CameraKeys) {
+) -> Expected {
   claim if succeeds {
     any rate.enforce(_, _, counted) returned _ {
-      counted == result.0.sum(outcome => outcome.new_names.size)
-        and every outcome in result.0 { outcome.new_names.size <= counted }
+      counted == result.outcomes.sum(outcome => outcome.new_names.size)
+        and every outcome in result.outcomes { outcome.new_names.size <= counted }
     }
   }
 
-  expected = database.read(request, state => {
+  found = database.read(request, state => {
     outcomes.of_plan(access.viewer_for(state, caller, studio).plan(state, shoot, plan), direction)
   })
 
-  rate.enforce(listings.listed_files, caller.id, expected.sum(outcome => outcome.new_names.size))
-  (expected, camera_keys(caller, request, studio, shoot, expected))
+  rate.enforce(listings.listed_files, caller.id, found.sum(outcome => outcome.new_names.size))
+  Expected { outcomes: found, camera_keys: camera_keys(caller, request, studio, shoot, found) }
 }
 
 // The keys of the cameras that recording may have to compare.
@@ -119,38 +126,30 @@ fn take_turn(edit shoot: Shoot, id: Str, plan: PlanRecord, direction: Direction)
   }
 }
 
-fn renamed(
-  state: State,
-  viewer: Viewer,
-  id: Str,
-  shoot: Shoot,
-  outcome: Outcome,
-  keys: CameraKeys,
-) -> SavedListing {
-  claim if succeeds { result.files.size == outcome.new_names.size }
+// This comes before the listing is read, so that a small plan can't hold up other writers with a
+// large one.
+fn check_file_count(row: Shoot, outcome: Outcome) {
+  file_count = row.file_counts.get(outcome.folder)
+    else fail out_of_step("One of the plan's folders is no longer listed.", [
+      ("folder", outcome.folder),
+    ])
 
-  details: List<(Text, Text)> = [("folder", outcome.folder)]
-  file_count = shoot.file_counts.get(outcome.folder)
-    else fail out_of_step("One of the plan's folders is no longer listed.", details)
+  if file_count != outcome.new_names.size { fail other_names(outcome) }
+}
 
-  // The count comes first, so that a small plan can't hold up other writers with a large listing.
-  if file_count != outcome.new_names.size { fail other_names(details) }
-  listed = viewer.listing(state, id, outcome.folder)
-  listing = outcome.applied_to(listed) else fail other_names(details)
+fn check_trades(listed: SavedListing, outcome: Outcome, keys: CameraKeys) {
   if trades.first_changed(outcome.traded, listed.files, keys) is some(file) {
     fail out_of_step(
       "Files trade names here, and one has another camera or time. List them as before the steps.",
-      details + [("file", file)],
+      [("folder", outcome.folder), ("file", file)],
     )
   }
-
-  listing
 }
 
-fn other_names(details: [(Text, Text)]) -> error.Error {
+fn other_names(outcome: Outcome) -> error.Error {
   out_of_step(
     "A folder's names aren't those that the plan was made from, or for an undo, that its run left.",
-    details,
+    [("folder", outcome.folder)],
   )
 }
 
