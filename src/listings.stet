@@ -62,7 +62,7 @@ fn put(
 
   database.write(request, caller, (state, tx) => {
     var row = access.writer_for(state, tx, studio, :assistant).shoot(state, shoot)
-    record(edit row, listing)
+    count_folder(edit row, listing)
     state.save_shoot(studio, shoot, row)
     state.save_listing(studio, shoot, listing)
     http.json_of(200, ListingSummary { folder, file_count: listing.files.size })
@@ -89,18 +89,19 @@ pub fn checked(listing: SavedListing) -> Listing {
   }
 }
 
-fn record(edit shoot: Shoot, listing: SavedListing) {
+// Notes how many files the folder has, and fails if the shoot can't take it.
+fn count_folder(edit row: Shoot, listing: SavedListing) {
   // On many disks these would be one folder, and each listing's steps would miss the other's files.
-  for other, _ in shoot.file_counts {
+  for other, _ in row.file_counts {
     if other != listing.folder and key_of(other) == key_of(listing.folder) {
       message: Literal = "This folder is already listed under another spelling."
       fail refusals.new(409, "same_folder", message, [("other", other)])
     }
   }
 
-  shoot.file_counts[listing.folder] = listing.files.size
-  if shoot.file_counts.values().sum() > max_files { fail too_many_files() }
-  if shoot.file_counts.size > max_folders {
+  row.file_counts[listing.folder] = listing.files.size
+  if row.file_counts.values().sum() > max_files { fail too_many_files() }
+  if row.file_counts.size > max_folders {
     fail error.conflict("A shoot has at most {max_folders} folders.", code: "too_many")
   }
 }

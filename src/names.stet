@@ -170,7 +170,7 @@ spec fn is_cut_before_extensions(base: [u8], ending: [u8]) -> Bool {
   stem(folded(base)) == folded(base) and base_in(folded(ending)) == []
 }
 
-// The ending starts with a dot, and is kept exactly as it is when the file is renamed.
+// The ending starts with a dot. A plan keeps it, unless the template asks for standard ones.
 pub data Parts { base: Text, ending: Text, kind: Kind }
 
 pub spec fn is_ending(text: [u8]) -> Bool { text.size > 0 and text[0] == '.' }

@@ -22,7 +22,7 @@ test "files with one base name are a picture, whatever their case or extension" 
     == "A1.CR3 a1.jpg A1.CR3.xmp A1.WAV A1.new | A2.CR3 A2.xmp"
 }
 
-test "files with no image, hidden files and subfolders are in no picture" {
+test "hidden files, names with no extension and files with no image are in no picture" {
   expect grouped([listing("card", "A1.jpg ._A1.jpg A1 lost.xmp film.mp4")]) == "A1.jpg"
 }
 

@@ -48,7 +48,7 @@ pub data Summary {
 
 pub Summary is Json
 
-pub fn summarize(id: Str, record: PlanRecord, shoot: Shoot) -> Summary {
+pub fn summarize(id: Str, record: PlanRecord, row: Shoot) -> Summary {
   PlanRecord { created_at, template, pattern, picture_count, step_count, unused_clocks, .. } =
     record
   Summary {
@@ -59,8 +59,8 @@ pub fn summarize(id: Str, record: PlanRecord, shoot: Shoot) -> Summary {
     picture_count,
     step_count,
     unused_clocks,
-    is_stale: record.revision != shoot.revision,
-    is_run: shoot.is_run(id),
+    is_stale: record.revision != row.revision,
+    is_run: row.is_run(id),
   }
 }
 
@@ -81,7 +81,7 @@ fn create(
   shoot: Str,
   new: NewPlan,
 ) -> Response {
-  (record, plan) = prepare(caller, request, studio, shoot, new) catch refusal {
+  (record, contents) = prepare(caller, request, studio, shoot, new) catch refusal {
     return retries.refuse_unless_retry(caller, request, refusal)
   }
 
@@ -89,7 +89,7 @@ fn create(
     row = access.writer_for(state, tx, studio, :assistant).shoot(state, shoot)
     id = tx.new_id()
     state.plans.insert((studio, shoot, id), Private(studio, record))
-    state.plan_contents.insert((studio, shoot, id), Private(studio, plan))
+    state.plan_contents.insert((studio, shoot, id), Private(studio, contents))
     Created(summarize(id, record, row)).respond()
   })
 }
@@ -121,7 +121,7 @@ fn prepare(
 
 // What a plan is made from. `series` has the ids of the plans whose names it keeps.
 data Sources {
-  shoot: Shoot,
+  row: Shoot,
   template: SavedTemplate,
   listings: List<SavedListing>,
   series: List<Text>,
@@ -130,7 +130,7 @@ data Sources {
 fn sources_for(state: State, viewer: Viewer, shoot: Str, new: NewPlan) -> Sources {
   // A plan that's asked to keep names always carries on from the latest run in force.
   claim if succeeds and new.keep_names {
-    result.shoot.latest_run() is some(latest) and result.series.has(latest)
+    result.row.latest_run() is some(latest) and result.series.has(latest)
   }
 
   row = viewer.shoot(state, shoot)
@@ -142,17 +142,17 @@ fn sources_for(state: State, viewer: Viewer, shoot: Str, new: NewPlan) -> Source
   }
 
   series = if new.keep_names { series_of(state, viewer, shoot, row) } else { [] }
-  Sources { shoot: row, template: saved, listings: viewer.listings(state, shoot), series }
+  Sources { row, template: saved, listings: viewer.listings(state, shoot), series }
 }
 
 const max_series_runs = 30
 
 // The series is the latest run in force that didn't keep names and those after it. It's all of them
 // if the first kept names, which earlier releases allowed.
-fn series_of(state: State, viewer: Viewer, id: Str, shoot: Shoot) -> List<Text> {
-  claim if succeeds { result.size > 0 and shoot.latest_run() == result[0] }
+fn series_of(state: State, viewer: Viewer, shoot: Str, row: Shoot) -> List<Text> {
+  claim if succeeds { result.size > 0 and row.latest_run() == result[0] }
 
-  if shoot.runs.is_empty() {
+  if row.runs.is_empty() {
     fail error.conflict(
       "No run is in force, so there are no names to keep. Record the run first.",
       code: "no_run",
@@ -160,13 +160,13 @@ fn series_of(state: State, viewer: Viewer, id: Str, shoot: Shoot) -> List<Text> 
   }
 
   var runs = List<Text>()
-  for plan in reverse shoot.runs {
+  for plan in reverse row.runs {
     runs.push(plan)
     if runs.size == max_series_runs {
       fail error.conflict("A series has at most {max_series_runs} runs.", code: "too_many")
     }
 
-    if not viewer.plan_record(state, id, plan).keeps_names { break }
+    if not viewer.plan_record(state, shoot, plan).keeps_names { break }
   }
 
   runs
@@ -185,11 +185,11 @@ fn given_by(state: State, viewer: Viewer, shoot: Str, plan: Str) -> Series {
 }
 
 fn draft(sources: Sources, series: Series, new: NewPlan, now: Moment) -> (PlanRecord, Plan) {
-  (row, saved) = (sources.shoot, sources.template)
+  (row, saved) = (sources.row, sources.template)
   folders = sources.listings.map(listings.checked)
   first_number: Int = new.first_number else series.next_number() else 1
   naming = Naming { template: saved.parsed(), values: row.values, first_number }
-  Draft { plan, cameras } = planner.make(
+  Draft { plan: contents, cameras } = planner.make(
     folders,
     timeline.by_camera(row.clocks),
     naming,
@@ -212,20 +212,20 @@ fn draft(sources: Sources, series: Series, new: NewPlan, now: Moment) -> (PlanRe
     template: new.template,
     pattern: saved.pattern,
     revision: row.revision,
-    picture_count: plan.pictures.size,
-    step_count: plan.folders.sum(folder => folder.steps.size),
+    picture_count: contents.pictures.size,
+    step_count: contents.folders.sum(folder => folder.steps.size),
     unused_clocks: unused_clocks(row, cameras),
     follows: row.latest_run(),
     keeps_names: new.keep_names,
   }
 
-  (record, plan)
+  (record, contents)
 }
 
 // A correction that no picture uses most likely has its camera misspelled.
-fn unused_clocks(shoot: Shoot, cameras: [Text]) -> List<Text> {
+fn unused_clocks(row: Shoot, cameras: [Text]) -> List<Text> {
   used = Set.of(cameras.map(camera => key_of_camera(camera)))
-  shoot.clocks
+  row.clocks
     .filter(clock => not used.has(key_of_camera(clock.camera)))
     .map(clock => Text(clock.camera))
 }

@@ -152,8 +152,8 @@ fn Folder.settle(
 
 // Returns the file that holds this one's new name, then the one that holds that file's, and so on.
 // Settling those from last to first takes no temporary name, or just one if they form a ring.
-fn Folder.blockers(self, file: Size, wanted: [FileName]) -> List<Size> {
-  claim every blocker in result { blocker < @files.size }
+fn Folder.chain_from(self, file: Size, wanted: [FileName]) -> List<Size> {
+  claim every holder in result { holder < @files.size }
 
   var chain = List<Size>(), last = file
   while @holders.get(wanted[last].key) is some(holder) and holder != file {
@@ -198,13 +198,13 @@ pub fn plan(files: [FileName], wanted: [FileName]) -> List<Step>? {
   for file in 0..files.size {
     invariant folder.spares_settled(files, wanted)
 
-    for blocker in reverse folder.blockers(file, wanted) {
+    for holder in reverse folder.chain_from(file, wanted) {
       invariant folder.spares_settled(files, wanted)
 
       // Clearing the way never moves a file that's already settled.
       invariant every done in 0..file { folder.files[done] == wanted[done] }
 
-      folder.settle(blocker, wanted, claimed, edit spares_used)
+      folder.settle(holder, wanted, claimed, edit spares_used)
     }
 
     folder.settle(file, wanted, claimed, edit spares_used)

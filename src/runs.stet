@@ -106,22 +106,22 @@ fn camera_keys(
 }
 
 // Puts the plan's run in force, or ends it.
-fn take_turn(edit shoot: Shoot, id: Str, plan: PlanRecord, direction: Direction) {
+fn take_turn(edit row: Shoot, plan: Str, saved: PlanRecord, direction: Direction) {
   match direction {
     :run => {
-      if shoot.is_run(id) { fail out_of_step("This plan's run is already in force.") }
+      if row.is_run(plan) { fail out_of_step("This plan's run is already in force.") }
 
       // Each run only ever follows the one that its plan names, so the earlier ones match too.
-      if shoot.latest_run() != plan.follows {
+      if row.latest_run() != saved.follows {
         fail out_of_step("The runs in force aren't the same as when this plan was made.")
       }
 
-      shoot.runs.push(id)
+      row.runs.push(plan)
     }
     :undo => {
-      if not shoot.is_run(id) { fail out_of_step("This plan has no run in force.") }
-      if shoot.latest_run() != id { fail out_of_step("A later run has to be undone first.") }
-      _ = shoot.runs.pop()
+      if not row.is_run(plan) { fail out_of_step("This plan has no run in force.") }
+      if row.latest_run() != plan { fail out_of_step("A later run has to be undone first.") }
+      _ = row.runs.pop()
     }
   }
 }

@@ -50,13 +50,13 @@ data ShootView is Json {
   listings: List<ListingSummary>,
 }
 
-fn view(id: Str, shoot: Shoot) -> ShootView {
+fn view(id: Str, row: Shoot) -> ShootView {
   ShootView {
     id,
-    title: shoot.title,
-    fields: shoot.values,
-    clocks: shoot.clocks,
-    listings: shoot.file_counts.map((folder, file_count) => ListingSummary { folder, file_count }),
+    title: row.title,
+    fields: row.values,
+    clocks: row.clocks,
+    listings: row.file_counts.map((folder, file_count) => ListingSummary { folder, file_count }),
   }
 }
 

@@ -78,8 +78,8 @@ pub fn SavedTemplate.parsed(self) -> Template {
 }
 
 // `values` are those of the studio's fields, by name, and `file_counts` has each listed folder.
-// `revision` counts the edits to the shoot, its clocks and its listings. `runs` has the ids of the
-// plans whose runs are in force, oldest first.
+// `revision` goes up with each edit to the shoot, its clocks or its listings, and with each run or
+// undo that's recorded. `runs` has the ids of the plans whose runs are in force, oldest first.
 pub data Shoot {
   title: Title,
   values: Map<Text, Text>,
