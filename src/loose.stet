@@ -6,6 +6,8 @@ part of pictures
 data Cluster { companions: List<Candidate>, picture: Picture }
 
 spec fn Cluster.is_whole_in(self, listings: [Listing]) -> Bool {
+  opaque
+
   is_whole(@companions, folded(@picture.base), listings)
 }
 

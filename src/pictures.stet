@@ -404,6 +404,29 @@ fn clusters_of(take groups: List<List<Candidate>>, listings: [Listing]) -> List<
   clusters
 }
 
+spec fn has_every_image(clusters: [Cluster], listings: [Listing]) -> Bool {
+  every index, listing in listings {
+    every at, file in listing.files {
+      if file.is_image() {
+        any cluster in clusters { includes(cluster.companions, index, at) }
+      }
+    }
+  }
+}
+
+// Returns the files that belong together, with loose ones placed.
+fn clusters_in(listings: [Listing]) -> List<Cluster> {
+  claim every cluster in result { cluster.is_whole_in(listings) }
+  claim has_every_image(result, listings)
+
+  found = clusters_of(companions_across(listings), listings)
+  spec before = found
+  prove has_every_image(before, listings)
+  clusters = join_loose(found, listings)
+  proof moves_lose_no_image(before, homes_of(before), clusters, listings)
+  clusters
+}
+
 fn group_by_base(listings: [Listing]) -> Grouping {
   claim result.is_of(listings)
   claim every index, listing in listings {
@@ -419,7 +442,7 @@ fn group_by_base(listings: [Listing]) -> Grouping {
     memberships: listings.map(listing => List<Membership?>.filled(listing.files.size, none)),
   }
 
-  clusters = join_loose(clusters_of(companions_across(listings), listings), listings)
+  clusters = clusters_in(listings)
   for at, cluster in clusters {
     invariant grouping.is_of(listings) and keeps_companions(grouping.memberships, listings)
     invariant every done in 0..at {
@@ -504,4 +527,14 @@ proof fn group_is_whole(group: [Candidate], base: [u8], listings: [Listing]) {
   claim is_whole(group, base, listings)
 
   prove folded(group[0].parts.base) == base
+}
+
+proof fn moves_lose_no_image(
+  before: [Cluster],
+  homes: [Size],
+  joined: [Cluster],
+  listings: [Listing],
+) {
+  require has_every_image(before, listings), are_moved(before, homes, before.size, joined)
+  claim has_every_image(joined, listings)
 }
