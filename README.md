@@ -1,10 +1,14 @@
 # Photo Naming Schemes
 
-An HTTP service where a studio defines file naming templates and gets collision-free rename plans
-that keep each photograph's companion files together. It never touches the photographs. You send it
-listings, and run the steps that it returns.
+After a wedding, a photographer has thousands of files from several cameras whose clocks disagree. This
+HTTP service works out how to rename them. It keeps each picture's raw file, preview and notes together,
+numbers the pictures by their corrected times, and names them by the studio's template.
 
-## Running it
+It never touches the photographs. You send it a *listing* of each of a shoot's folders, and it returns a
+*plan*, which has the renames in an order that overwrites nothing, and the steps that undo them. You run
+those yourself. Pictures are numbered across all of the folders, but each file is renamed where it is.
+
+## Starting the server
 
     stet build
     tmp/main
@@ -12,9 +16,14 @@ listings, and run the steps that it returns.
 It listens on 127.0.0.1:8080 and keeps its data in data/. `HOST`, `PORT` and `DATA` change those,
 and `HOSTS` lists the public names that it answers to. Allow it 1 GB of memory for the largest shoots.
 
-## An example
+## Renaming a shoot
+
+Run these in another terminal, with bash, curl and Python 3. They make three empty files in a new folder,
+and then join the service, open a studio and give it a template.
 
 ```sh
+cd "$(mktemp -d)" && mkdir card1 card2 && touch card1/IMG_1.CR3 card1/IMG_1.xmp card2/DSC_7.NEF
+
 api() { curl -s -X "$1" "127.0.0.1:8080$2" -H "Authorization: Bearer $TOKEN" ${3:+--json "$3"}; echo; }
 pick() { python3 -c "import json, sys; print(json.load(sys.stdin)['$1'])"; }
 
@@ -22,7 +31,11 @@ TOKEN=$(curl -s 127.0.0.1:8080/join --json '{"name": "ann", "password": "a long 
 STUDIO=/studios/$(api POST /studios '{"name": "Golden Hour"}' | pick id)
 api PUT $STUDIO/fields/client '{"label": "Client", "required": true}'
 api PUT $STUDIO/templates/wedding '{"pattern": "{date}_{client}_{counter:3}"}'
+```
 
+Add a shoot, list its two folders, correct a camera whose clock was an hour fast, and make a plan.
+
+```sh
 SHOOT=$STUDIO/shoots/$(api POST $STUDIO/shoots '{"title": "June", "fields": {"client": "Lee"}}' | pick id)
 api PUT $SHOOT/listings/card1 '{"files": [
   {"name": "IMG_1.CR3", "camera": "R5", "taken_at": "2027-06-12T14:00:00"}, {"name": "IMG_1.xmp"}]}'
@@ -30,10 +43,11 @@ api PUT $SHOOT/listings/card2 '{"files": [
   {"name": "DSC_7.NEF", "camera": "Z8", "taken_at": "2027-06-12T14:50:00"}]}'
 api PUT $SHOOT/clocks/Z8 '{"offset_seconds": -3600}'
 
-api GET $SHOOT/plans/$(api POST $SHOOT/plans '{"template": "wedding"}' | pick id)
+PLAN=$SHOOT/plans/$(api POST $SHOOT/plans '{"template": "wedding"}' | pick id)
+api GET $PLAN
 ```
 
-The Z8's clock was an hour fast, so its picture comes first. The plan's `folders` are:
+The Z8's picture was really taken at 13:50, so it comes first. The plan's `folders` are:
 
 ```json
 [{"folder": "card1",
@@ -44,33 +58,80 @@ The Z8's clock was an hour fast, so its picture comes first. The plan's `folders
   "undo": [{"from": "20270612_Lee_001.NEF", "to": "DSC_7.NEF"}]}]
 ```
 
-## Running a plan
+Run each folder's `steps` in order, and then *record* the run, which tells the service that you have.
+
+```sh
+rename_by() {
+  api GET $PLAN | python3 -c '
+import json, os, sys
+for it in json.load(sys.stdin)["folders"]:
+    for step in it[sys.argv[1]]:
+        os.rename(os.path.join(it["folder"], step["from"]), os.path.join(it["folder"], step["to"]))
+' "$1"
+}
+
+rename_by steps
+api POST $PLAN/run | pick is_run      # True
+echo */*    # card1/20270612_Lee_002.CR3 card1/20270612_Lee_002.xmp card2/20270612_Lee_001.NEF
+```
+
+The run is now *in force*, which means that it has been recorded and its undo hasn't. To take it back,
+see that nothing is in the undo's way, run each folder's `undo` in order, and record that.
+
+```sh
+api GET $PLAN | pick undo_blocked_by  # []
+rename_by undo
+api POST $PLAN/undo | pick is_run     # False
+echo */*    # card1/IMG_1.CR3 card1/IMG_1.xmp card2/DSC_7.NEF
+```
+
+## What a plan has
+
+Making, listing or recording a plan returns its *summary*, which has these fields.
+
+| Field | What it has |
+|-|-|
+| `id`, `created_at` | The plan's id, and when it was made |
+| `template`, `pattern` | The template's name, and the pattern that it had then |
+| `picture_count`, `step_count` | How many pictures the plan numbers, and how many steps it takes |
+| `unused_clocks` | The cameras that have a correction but no picture, most likely from a misspelling |
+| `is_stale` | Whether the shoot, its listings or its clocks have been edited since, or a run or an undo recorded |
+| `is_run` | Whether its run is in force |
+
+Reading a plan returns those, and these as well. A picture's *base name* is what its files' names begin
+with, such as `IMG_1`, and the rest of each name is its *ending*.
+
+| Field | What it has |
+|-|-|
+| `folders` | Each folder's `steps` and `undo` |
+| `pictures` | Each picture's `number`, new `base` name, `camera`, corrected `time` and `files` |
+| `skipped` | The `folder` and `name` of each subfolder, and of each file that's in no picture. They keep their names |
+| `kept` | In the same form, the files that keep the names that an earlier run gave them (see below) |
+| `undo_blocked_by` | In the same form, what's in the undo's way. It's null unless the plan's run is in force |
+
+A step only uses a temporary name, such as `renaming-1.tmp`, where files trade names in a ring or a name
+changes only in case.
+
+## Before you rename real files
 
 - **List everything in each folder,** including subfolders and files that aren't photographs. A plan
   can only avoid the names that it was told about. Mark each subfolder with `"is_folder": true`, and
   it keeps its name. Unmarked, one called `01. Ceremony` would be renamed along with `01.jpg`. No
   name may have a control character, except a Mac folder's icon, which is exactly `"Icon\r"` in JSON.
-- Give each camera body its own name, even if two are the same model. Letter case and spaces at either
-  end are ignored, and a name of only spaces is no camera. If an older shoot has corrections under
-  several such spellings, the first that it shows is used, and saving or deleting one affects them all.
-- List times with their fractions of a second, as in `2027-06-12T14:00:00.250`, if the camera records
+- **Give each camera body its own name,** even if two are the same model, or they're taken for one camera.
+  Letter case and spaces at either end are ignored, and a name of only spaces is no camera. If an older
+  shoot has corrections under several such spellings, the first that it shows is used, and saving or
+  deleting one affects them all.
+- **List times with their fractions of a second,** as in `2027-06-12T14:00:00.250`, if the camera records
   them. A camera's ties go by name, so if its counter starts again, `IMG_0001` comes before an
   `IMG_9999` of the same time. A `taken_at` with only a date is taken as midnight.
-- Run each folder's `steps` in order, and its `undo` in order to take them back. If you stopped after
-  n steps, run just the last n of the undo.
-- A temporary name such as `renaming-1.tmp` appears only where files trade names in a ring, or a name
-  changes only in case.
-- Don't start a plan whose `is_stale` is true: the shoot, its listings or its clocks have been edited
-  since, or a run or an undo has been recorded. If you already ran it, you can still record it, as long
+- **Don't start a plan whose `is_stale` is true.** If you already ran it, you can still record it, as long
   as its folders are listed as they were.
+- **If you stopped after n steps,** run just the last n of that folder's undo to take them back.
 - **Before you undo a plan, list its folders again and look at its `undo_blocked_by`.** A late card may
-  have brought back an old name such as `IMG_0001.CR3`, and the undo would overwrite that file. It has
-  the form of `skipped`, with each listed entry that the run didn't leave and whose name the undo renames
-  onto, even as a temporary one. Move those out, and list again until it's empty. It's null unless the
-  plan's run is in force (see below), and summaries don't have it.
-- `pictures` has each picture's number, new base name, corrected time and files. `skipped` has the
-  other files and the subfolders, which keep their names, and `unused_clocks` the corrections that
-  match no picture's camera.
+  have brought back an old name such as `IMG_0001.CR3`, and the undo would overwrite that file. The field
+  has each listed entry that the run didn't leave and whose name the undo renames onto, even as a
+  temporary one. Move those out, and list again until it's empty.
 
 ## Recording a run
 
@@ -78,9 +139,8 @@ Once you've run all of a plan's steps, POST to its `/run`, and once you've run a
 `/undo`. The listings of its folders then take the resulting names, so you needn't list them again.
 Their entries keep their order, camera, time and mark. Either makes all of the shoot's plans stale.
 
-A run is *in force* until its undo is recorded. Its plan's `is_run` is then true, and deleting the plan
-gets 409 `is_run`, though the shoot may be deleted. Recording gets 409 `out_of_step`, with the reason,
-and changes nothing, unless:
+While a run is in force, deleting its plan gets 409 `is_run`, though the shoot may be deleted. Recording
+gets 409 `out_of_step`, with the reason, and changes nothing, unless these all hold:
 - For a run, the same runs are in force as when the plan was made, and each of its folders is listed
   with exactly the names that it was made from, in any order.
 - For an undo, it's the latest run in force, and each of its folders is listed with exactly the names
@@ -98,8 +158,8 @@ List the card, and make a plan with `"keep_names": true`. It carries on from the
 which is the latest run in force that didn't keep names and those after it. With no run in force it
 gets 409 `no_run`, so record the run first.
 - A picture is *kept* if its base name, in any letter case, is one that the series gave. Its files keep
-  their names wherever they now are, and are in the plan's `kept`, which has the form of `skipped`.
-  Its camera still counts for `unused_clocks`.
+  their names wherever they now are, and are in the plan's `kept`. Its camera still counts for
+  `unused_clocks`.
 - The other pictures are numbered by corrected time from one past the series' highest number, even if
   they were taken earlier. `first_number` may start them higher, and a lower one gets 422 `number_used`.
 - `{day_counter}` and `{camera_counter}` carry on after the series' pictures of that day or camera, as
@@ -123,10 +183,10 @@ been renamed, even if their camera and time match.
 ## Companions in folders of their own
 
 Files of one base name in different folders are one picture if their camera and second match. Previews
-and XMP files may also be listed with no time. They're then *loose*, along with their folder's other
-files of that base name, unless one of those is a raw file or has a time. Loose files join the picture
-of that base name that has a raw file or a time, if the shoot has exactly one. If they name a camera,
-only that camera's pictures count.
+and `.xmp` files, in any letter case, may also be listed with no time. They're then *loose*, along with
+their folder's other files of that base name, unless one of those is a raw file or has a time. Loose
+files join the picture of that base name that has a raw file or a time, if the shoot has exactly one. If
+they name a camera, only that camera's pictures count, and not those with no camera.
 
 **Cameras reuse names, so this can't always be right.** If one camera's `I1.JPG` is listed by name
 alone, and the only other `I1` is another camera's raw file, they're taken for one picture. If two
@@ -142,6 +202,8 @@ Some companions are parted, with no warning:
 - **A video and its notes, if it has a thumbnail.** `M1.MOV.xmp` goes with `M1.MOV.jpg`, and not `M1.MOV`.
 
 ## Templates
+
+A template's pattern is plain text with placeholders, as in `{date}_{client}_{counter:3}`.
 
 | Placeholder | Gives |
 |-|-|
@@ -162,8 +224,10 @@ standard endings, even if its base name stays. Skipped and kept files keep their
 
 **Two files can't have one name.** If a picture has both `I1.JPG` and `I1.JPEG` in one folder, its JPEGs
 and their notes only get lower case, in all of its folders, so those two end in `.jpg` and `.jpeg`. The
-same goes for any two endings that would clash, even notes' such as `I1.JPEG.xmp` and `I1.JPG.xmp`. The plan
-is still made, and doesn't flag it. Move or delete one, list the folder again, and plan again.
+same goes for any two endings that would clash, even notes' such as `I1.JPEG.xmp` and `I1.JPG.xmp`. That
+affects each of the picture's files whose ending has the same first part, in any spelling, so its
+`I1.TIFF` still gets `.tif`. The plan is still made, and doesn't flag it. Move or delete one, list the
+folder again, and plan again.
 
 **`{original}` can still change a base name.** It gets a suffix such as `-2` if an earlier picture or a
 skipped file in any folder has that name, and a suffix can take the name that a later picture has now.
@@ -193,9 +257,15 @@ use a route, unless its method is in bold, which means only the owner.
 | `H/plans/:plan` | GET, **DELETE** | |
 | `H/plans/:plan/run`, `H/plans/:plan/undo` | POST | None. Returns the plan's summary |
 
-Times are as a clock shows them, with no zone. A list has `items`, and a `next` to pass as `?from=`.
-An error has an `error` code, a `message`, and often a `field` or `details`. A write that repeats an
-`Idempotency-Key` header isn't done twice. `GET /healthz` says whether the server is up.
+A list has `items`, and a `next` to pass as `?from=`, which is null on the last page. The lists of studios,
+shoots and plans take a `?limit=` from 1 to 200, which is 50 if left out, and the last two are newest
+first. Fields and templates come in one page.
+
+A picture's times are as a clock shows them, with no zone. An error has an `error` code, a `message`,
+and often a `field` or `details`. A write that repeats an `Idempotency-Key` header isn't done twice.
+`GET /healthz` says whether the server is up.
+
+## Limits
 
 A shoot may have 30,000 files in 100 folders, and 100 clock corrections. A studio may have 2,000
 shoots, 5,000 plans, 100 templates, 50 fields and 100 assistants, and a member may own 10 studios.
@@ -206,106 +276,67 @@ Subfolders count as files, and recording a run or an undo counts as listing all 
 still be filled, or kept busy: a plan that keeps names reads all of its series, which takes seconds for
 the longest, but only the files that are listed count toward the limit.
 
-## What's proved, and what's tested
+## What's proved, and what's only tested
 
-The proofs are about each folder as it's listed. They don't cover files that weren't listed.
+The proofs are about each folder as it was listed, so they don't cover files that weren't. They assume
+that Stet's own libraries work. It's only tested that a plan is made whenever it should be, from the
+right listings, corrections, template and series, and that it's saved and sent as it was made.
 
-Proved, of every plan's steps, in its folders as they were listed when it was made:
-- Each step renames a file that exists onto a name that no file has at that moment, in any letter case.
-- No step renames a marked subfolder, or renames anything onto its name.
-- Running the steps and then their undo gives every file its exact name back, and the undo's steps
-  are just as safe. That holds for a plan that was stopped partway too.
-- After the steps, each file in `pictures` has its picture's `base` and then an ending. Every other file
-  has the name that it had.
-- Without `standard_extensions`, each file keeps its ending. With it, each file in `pictures` gets the
-  standard one, except in a clash: if a picture has `I1.JPG` and `I1.JPEG` in one folder, its JPEGs and
-  their notes only get lower case.
-- `standard_extensions` makes no difference to `pictures`, `skipped` or `kept`.
+**No file is overwritten.** It's proved that each step renames a file that exists onto a name that no
+file has at that moment, in any letter case, and that no step touches a marked subfolder or its name.
+Which names count as the same, beyond the case of A to Z, is only tested.
 
-Proved, of every plan's names and numbers:
-- Each picture that isn't kept is in `pictures` once, with just its own files. `kept` has the kept
-  pictures' files, and `skipped` has the rest.
-- Each picture's time is moved by exactly its camera's offset. Numbers count up in the order of those
-  times, with none skipped or repeated, and pictures with no time come last.
-- A base name is what the template gives for that number and time, followed by nothing but dashes
-  and digits. It has no dot, no ASCII control character and none of `/ \ : * ? " < > |`.
-- No two in `pictures` have the same base name, and no skipped or kept file's name begins with one of
-  those and a dot.
-- Every picture whose base name the series gave is kept, and no step touches its files. No other is
-  kept, unless two names have one SHA-256 digest.
-- No picture gets a base name or a number that the series has used.
-- A plan that's asked to keep names is only made if a run is in force.
+**The undo gives every name back.** It's proved that it does so exactly, by steps that are just as safe,
+even if the plan was stopped partway. It's also proved that if the search of a later listing finds
+nothing in the undo's way, the undo overwrites nothing there. That `undo_blocked_by` has what that
+search finds in each folder is only tested.
 
-Proved, of which files make a picture:
-- Every raw file and preview is in a picture, unless its name begins with a dot. No marked subfolder is.
-- A picture's images all had one base name, and its other files' names began with that and a dot.
-- Files of one base name in a folder are never parted, unless several cameras' images have that name.
-  Then each camera's files stay together.
-- If `I1.MOV` is in a picture, notes that are named after it in its folder, such as `I1.MOV.xmp`, are
-  never skipped. They may be in another picture, though, as they are if there's an `I1.MOV.jpg`.
-- Placing loose files puts them with the one picture that they could belong to, and never with one of
-  several. It moves no other files, and changes no picture's time, camera or old name.
+**Companions stay together.** It's proved that every raw file and preview is in a picture unless its
+name begins with a dot, and that a folder's files of one base name are never parted, except by camera
+where several used that name. It's also proved that the steps give each file in `pictures` its picture's
+base name, that no two pictures get the same one, and that every other file keeps its name. Loose files
+are proved to be placed with the one picture that fits them, and never with one of several. It's only
+tested which files are images or are loose, which pictures fit, that loose files stay where they're
+placed, and how files are matched across folders or told apart by camera.
 
-Proved, of listings:
-- The check of a listing refuses just those with two names that count as the same, or with a file that
-  doesn't say which of several cameras it's from. No plan is made from such a listing.
-- Recording a run or an undo in a listing gives each entry the name that the steps leave it with, and
-  changes nothing else. Its check of names refuses just a listing with an unexpected name, or the wrong
-  number of them. Recording a run and then its undo gives the listing back exactly.
-- Of a folder that's left with the names that it had, a plan notes each renamed file's camera and time,
-  and of other folders none. The check of those finds a file just if one of them is listed with others.
-- The search of a listing for what blocks an undo finds just the entries that the run didn't leave and
-  that the undo renames onto. If it finds none, no step of the undo renames onto a name in use there,
-  whatever has come or gone since the run.
-- A request to list a folder counts exactly its files toward its sender's daily limit, once, before the
-  listing is saved. Recording counts at least the files of each listing that it saves, and no plan is
-  made until a limit has let it through.
+**Numbers follow the corrected times.** It's proved that each picture's time is moved by exactly its
+camera's offset, and that numbers count up in that order, with none skipped or repeated. It's only
+tested which file gives a picture its time and camera, which correction is that camera's, how ties are
+ordered, and that padding a camera's name changes no step.
 
-Proved, of who may do what, if sign-in is right about who's calling:
-- A studio's fields, templates, shoots, listings and plans can only be read for someone who works
-  there. The check of a caller's role lets in everyone who has that role.
-- A saved plan never changes, and only the owner deletes one or its shoot.
-- Only the owner changes a studio's fields and templates, and only its people its shoots and listings.
-- Only the owner changes the studio itself, though someone may leave, or join while it has an invitation.
+**Names follow the template.** It's proved that a base name is what the template gives for that number
+and time, followed by nothing but dashes and digits, and has no dot, ASCII control character or any of
+`/ \ : * ? " < > |`. It's also proved that each file keeps its ending, or gets the standard one unless
+that would clash, and that `standard_extensions` changes nothing but the steps. It's only tested what a
+template writes, how days and cameras are counted, which suffix a name gets, and that a name fits in 255
+bytes and isn't one that Windows reserves.
 
-Where those proofs stop, and only tests go on:
-- Which names count as the same, beyond the case of A to Z, which are accepted, and which extensions
-  are images.
-- Which cameras are the same, that padding never changes a plan's steps, and which of a camera's
-  corrections is used.
-- That two cameras' files of one name are two pictures, which files in different folders are one
-  picture, which picture `I1.MOV.xmp` joins, which file gives a picture its time and camera, and how
-  ties are ordered.
-- Which files are loose, which pictures they could belong to, and that they stay where they're placed.
-- What a template writes, which camera and old name it's given, and the counters by day and by camera.
-- That only a name that's taken gets a suffix such as `-2`, and which suffix.
-- That notes are still named after their image once both have standard endings.
-- That a new name has at most 255 bytes, and isn't one that Windows reserves.
-- That a plan is made whenever one should be.
-- Which runs are in force, which are the series, and where its numbers carry on from. That a plan isn't
-  deleted while its run is in force.
-- When a run or an undo may be recorded, which names, cameras and times it expects, and that it changes
-  all of its listings or none.
-- That `undo_blocked_by` has what that search finds in each of the plan's folders, in order, and when
-  it's null.
-- That a plan is made from the shoot's own listings, marks, clocks and series, with the first number and
-  the template that were asked for. That it's saved and sent as it was made, with its undo and `is_stale`.
-- That data from earlier releases reads as it did, and recovery from crashes.
-- How much the daily limits allow, how many files a plan counts, and whose limit a plan or a recording
-  uses. That one studio can't fill the memory or hold up others' writes.
-- That joining takes the right code, in time. That an outsider learns nothing from a count or a refusal,
-  nor a dismissed assistant from a retry.
+**Delivered names are kept.** It's proved that a plan that keeps names needs a run in force, touches no
+file of a picture whose base name the series gave, and uses none of the series' base names or numbers
+again. No other picture is kept, unless two names have one SHA-256 digest. Which runs are in force, and
+which are the series, is only tested.
 
-Checked as the server runs, and not proved: the quotas, and that the cleanup after a deletion has the
-right rows. Making a plan checks that its saved template parses, that each picture has a file, and that
-a file such as `I1.MOV.xmp` begins with its picture's base name.
+**Recording keeps a listing true.** It's proved that it gives each entry the name that the steps leave
+it with and changes nothing else, and that recording a run and then its undo gives the listing back.
+Which recordings are refused, and that one changes all of its listings or none, is only tested.
 
-The tests compare drawn shoots' plans with a slow model of the rules, and run them on a pretend disk.
-Those have pictures across folders, loose files, several cameras in a folder, subfolders, missing
-times and cameras, padded cameras, corrections that cross midnight, and other first numbers. Other drawn
-folders have files that are named after each other, or whose standard endings clash. Drawn shoots are
-planned with `standard_extensions` and without. They also follow one another as a series, and recording
-their plans has to agree with the pretend disk. So does `undo_blocked_by` once drawn files have come and
-gone, and recording in folders that were listed too early. A 9,000-file wedding's plans are run on a real
-disk, and recorded.
-slow/longest_series.stet, which `stet test` doesn't run, makes 30 runs of 30,000 pictures.
+**A studio's data is its own.** If sign-in is right about who's calling, it's proved that only a
+studio's people can read its fields, templates, shoots, listings and plans, or change its shoots and
+listings. It's also proved that only the owner changes fields and templates or deletes a shoot or a
+plan, and that a saved plan never changes. It's only tested that joining takes the right code, and that
+an outsider learns nothing from a count or a refusal.
+
+**The daily limits apply.** It's proved that a listing's files are counted toward a limit before it's
+saved, and that no plan is made until a limit has let it through. It's only tested how much those
+limits allow, and that one studio can't fill the memory or hold up others' writes.
+
+A few rules are checked as the server runs, and aren't proved. They're the quotas, that the cleanup
+after a deletion has the right rows, and that a name such as `I1.MOV.xmp` begins with its
+picture's base name.
+
+Treat everything else as only tested, including recovery from crashes and the reading of earlier
+releases' data. The tests compare random shoots' plans with a slow model of the rules, and run them on a
+pretend disk. They also rename a 9,000-file wedding on a real disk, and undo that.
+
+`stet prove` checks the proofs, and `stet test --scripts` runs the tests. The tests leave out
+slow/longest_series.stet, which makes 30 runs of 30,000 pictures.
