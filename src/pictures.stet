@@ -397,7 +397,6 @@ fn clusters_of(take groups: List<List<Candidate>>, listings: [Listing]) -> List<
     }
 
     picture = describe(companions)
-    proof group_is_whole(companions, folded(picture.base), listings)
     clusters.push(Cluster { companions, picture })
   }
 
@@ -518,13 +517,6 @@ proof fn joined_is_group(first: [Candidate], second: [Candidate], listings: [Lis
 proof fn whole_is_group(group: [Candidate], base: [u8], listings: [Listing]) {
   require group.size > 0, is_whole(group, base, listings)
   claim is_group(group, listings)
-
-  prove folded(group[0].parts.base) == base
-}
-
-proof fn group_is_whole(group: [Candidate], base: [u8], listings: [Listing]) {
-  require is_group(group, listings), any one in group { folded(one.parts.base) == base }
-  claim is_whole(group, base, listings)
 
   prove folded(group[0].parts.base) == base
 }
